@@ -1,0 +1,40 @@
+# Notes
+
+## Open questions
+The brief leaves these open. Each says what the app does today.
+- **Does full credit need the right decision too?** No. The brief ties full credit to the reversal, so the decision is marked separately, and both marks are shown. A junior is told the true result before they try to reverse it.
+- **Does freezing a test stop new clients?** No. The test's wording and conditions freeze, and so does each client whom someone has answered. Other clients can still be added, changed or removed, since no mark depends on them.
+- **Can two conditions be about one fact, as in "from 18 to 64"?** No. Each condition has a fact of its own, and a test that names a fact twice is refused.
+- **If changing any one fact would do, does it matter which?** No. Days can't be weighed against dollars, so each earns full credit at its own nearest number.
+- **Who may join?** Anyone with an email address, as a junior. share/joining.stet can make it by invitation only.
+
+## Rules that always hold
+Who may do what:
+- A visitor sees nothing but the forms to sign in, join or reset a password.
+- A junior sees the open tests, answers their cases, and sees their own attempts. They learn nothing of anyone else's attempts, and nothing of a draft.
+- A senior writes tests and clients, and sees every test, its answer key and everyone's attempts. Seniors don't answer cases.
+- Only the senior who wrote a test, or an admin, changes it or its clients.
+- An admin is a senior who also gives out roles.
+
+Marking:
+- Full credit goes to a reversal that works, changes the fewest facts that could work, and moves each only to the nearest whole number that works. Nothing else gets it.
+- Every case can be reversed for full credit.
+
+Attempts:
+- Nobody answers in someone else's name, and only an open test takes answers.
+- A decision or a try is never changed or removed once it's sent.
+- Once anyone has answered a case, its test can't be edited or deleted, and nor can that client.
+- Nobody is marked against a test or a client that changed after they read it.
+- A junior isn't told the result before deciding, nor the worked answer and the senior's note before finishing the case.
+
+## Other rules that a user would notice
+- A test has one to six conditions. Each says that a fact is at least, more than, at most or less than a threshold.
+- Facts and thresholds are whole numbers from 0 to 999,999,999,999. A unit only says how they're written, so nothing stops 400 days in a year.
+- A condition that every client would meet, or none could, such as "at least 0", is refused.
+- A test starts as a draft, and needs a client before it opens. Closing it stops new answers, and juniors keep the cases that they began.
+- If a condition is added, each client is hidden from juniors until the senior gives them that fact.
+- To decide, a junior marks each condition met or not met, and says whether the client qualifies. They decide once.
+- They then have three tries at the reversal. The case is finished at full credit or after the third. A try that changes nothing, or repeats an earlier one, is refused and isn't counted.
+- A threshold counts as misunderstood in an attempt if the junior misread it, or if their first try moved its fact the wrong way, not far enough or too far. Later tries follow hints, so they don't count.
+- Changing too many or too few facts, or a decision that doesn't follow from the junior's own reading, counts against "all or any" and not against a threshold.
+- Any senior can copy a test, with its clients and without its attempts, into a draft of their own. That's how a frozen test is corrected.

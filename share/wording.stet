@@ -1,0 +1,37 @@
+// How rules and amounts are put into words.
+import ./eligibility { Comparison, Condition, Needs, Unit }
+
+pub table comparison(comparison: Comparison) -> Str {
+  :at_least  => "at least"
+  :more_than => "more than"
+  :at_most   => "at most"
+  :less_than => "less than"
+}
+
+pub table needs(needs: Needs) -> Str {
+  :all_of => "All of these must hold"
+  :any_of => "Any one of these is enough"
+}
+
+pub fn amount(value: Int, unit: Unit) -> Text {
+  digits = value.with_commas()
+  plural = if value == 1 { "" } else { "s" }
+  match unit {
+    :days => "{digits} day{plural}"
+    :months => "{digits} month{plural}"
+    :years => "{digits} year{plural}"
+    :dollars => "${digits}"
+    :percent => "{digits}%"
+    :number => digits
+  }
+}
+
+// Gives words such as "at least 330 days".
+pub fn requirement(condition: Condition) -> Text {
+  "{comparison(condition.comparison)} {amount(condition.threshold, condition.unit)}"
+}
+
+expect amount(1, :days) == "1 day" and amount(1_095, :days) == "1,095 days"
+expect amount(0, :months) == "0 months" and amount(1, :years) == "1 year"
+expect amount(10_000, :dollars) == "$10,000"
+expect amount(50, :percent) == "50%" and amount(2, :number) == "2"

@@ -1,0 +1,17 @@
+import ../../share/eligibility { Rule }
+import ../../share/wording
+
+// A test's conditions, and whether all or any of them must hold.
+pub view RuleSummary(rule: Rule) {
+  <div class="rule">
+    <p class="needs">{wording.needs(rule.needs)}</p>
+    <ul>
+      for condition in rule.conditions {
+        <li>
+          <span>"{condition.fact} "</span>
+          <strong>{wording.requirement(condition)}</strong>
+        </li>
+      }
+    </ul>
+  </div>
+}

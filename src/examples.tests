@@ -1,0 +1,22 @@
+// The tests and clients that the scenes use.
+import ../share/eligibility { Condition, Rule }
+import ./state { Definition }
+
+pub fn presence_test() -> Definition {
+  conditions: List<Condition> = [
+    Condition { id: 1, fact: "Days abroad", comparison: :at_least, threshold: 330, unit: :days },
+    Condition { id: 2, fact: "Income", comparison: :at_most, threshold: 130_000, unit: :dollars },
+    Condition { id: 3, fact: "US stay", comparison: :less_than, threshold: 31, unit: :days },
+  ]
+
+  Definition { title: "Presence", rule: Rule { needs: :all_of, conditions } }
+}
+
+pub fn accounts_test() -> Definition {
+  conditions: List<Condition> = [
+    Condition { id: 1, fact: "Year end", comparison: :more_than, threshold: 200, unit: :dollars },
+    Condition { id: 2, fact: "Peak", comparison: :more_than, threshold: 300, unit: :dollars },
+  ]
+
+  Definition { title: "Accounts", rule: Rule { needs: :any_of, conditions } }
+}

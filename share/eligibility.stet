@@ -34,3 +34,48 @@ pub fn dividing_line(comparison: Comparison, threshold: Amount) -> Int {
     :more_than | :at_most => threshold + 1
   }
 }
+
+pub fn Condition.is_met(self, value: Amount) -> Bool {
+  match @comparison {
+    :at_least => value >= @threshold
+    :more_than => value > @threshold
+    :at_most => value <= @threshold
+    :less_than => value < @threshold
+  }
+}
+
+// Returns the nearest whole number to `value` that's on the other side of the threshold.
+pub fn Condition.nearest_across(self, value: Amount) -> Amount {
+  claim @is_met(result) != @is_met(value)
+  claim every other: Amount {
+    if @is_met(other) != @is_met(value) { (result - value).abs() <= (other - value).abs() }
+  }
+
+  line = dividing_line(@comparison, @threshold)
+  if value < line { line } else { line - 1 }
+}
+
+// Says whether a client qualifies, given whether they meet each condition.
+pub fn Needs.is_satisfied(self, met: [Bool]) -> Bool {
+  match self {
+    :all_of => met.all(is_met => is_met)
+    :any_of => met.any(is_met => is_met)
+  }
+}
+
+// A client's facts are a value for each condition, in the same order.
+pub fn Rule.met(self, facts: [Amount]) -> List<Bool> {
+  require facts.size == @conditions.size
+
+  List.filled_by(facts.size, i => @conditions[i].is_met(facts[i]))
+}
+
+pub fn Rule.qualifies(self, facts: [Amount]) -> Bool {
+  require facts.size == @conditions.size
+  claim result == match @needs {
+    :all_of => every i, condition in @conditions { condition.is_met(facts[i]) }
+    :any_of => any i, condition in @conditions { condition.is_met(facts[i]) }
+  }
+
+  @needs.is_satisfied(@met(facts))
+}

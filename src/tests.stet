@@ -20,10 +20,10 @@ export query list(senior: Staff, db: State) -> List<ListedTest> {
 }
 
 // Returns the new test's id.
-export mutation add(senior: Staff, edit db: State, edit tx: Tx, definition: Definition) -> Text {
+export mutation add(_: Staff, edit db: State, edit tx: Tx, definition: Definition) -> Text {
   check_distinct(definition.rule.conditions)
   id = tx.new_id()
-  db.tests.insert(id, Test { author_id: senior.id, definition })
+  db.tests.insert(id, Test { author_id: tx.user_id, definition })
   id
 }
 

@@ -1,0 +1,76 @@
+// Marks a try at reversing a client's result. `facts` are the client's, and `altered` are what the
+// junior has made of them. marking_proofs.stet shows that this is the brief's rule.
+import ../share/eligibility { Amount, Condition, Rule }
+
+pub type Grade = not_reversed | too_much | full_credit
+
+// What a try did to one fact. Changing it is `needless` if it wasn't holding the result in place.
+pub type Move = kept | exact | too_far | too_short | wrong_way | needless
+
+pub data Mark { grade: Grade, moves: List<Move>, changed: Int, fewest: Int }
+
+pub fn mark(rule: Rule, facts: [Amount], altered: [Amount]) -> Mark {
+  require facts.size == rule.conditions.size and altered.size == facts.size
+
+  qualifies = rule.qualifies(facts)
+  moves = List.filled_by(
+    facts.size,
+    i => move(rule.conditions[i], qualifies, from: facts[i], to: altered[i]),
+  )
+
+  (changed, fewest) = (count_changed(facts, altered), fewest_changes(rule, facts))
+  grade: Grade = if rule.qualifies(altered) == qualifies {
+    :not_reversed
+  } else if changed == fewest and moves.all(move => move is :kept | :exact) {
+    :full_credit
+  } else {
+    :too_much
+  }
+
+  Mark { grade, moves, changed, fewest }
+}
+
+fn move(condition: Condition, qualifies: Bool, from: Amount, to: Amount) -> Move {
+  if to == from { return :kept }
+  if condition.is_met(from) != qualifies { return :needless }
+  target = condition.nearest_across(from)
+  if to == target { return :exact }
+  if condition.is_met(to) != qualifies { return :too_far }
+  if (to > from) == (target > from) { :too_short } else { :wrong_way }
+}
+
+pub fn count_changed(facts: [Amount], altered: [Amount]) -> Int {
+  require altered.size == facts.size
+
+  positions(facts.size).count(i => altered[i] != facts[i])
+}
+
+// One change is enough for a client who meets all of "all", or none of "any". For anyone else,
+// every fact that's on the result's side has to cross its threshold.
+pub fn is_one_change_enough(rule: Rule, facts: [Amount]) -> Bool {
+  require facts.size == rule.conditions.size
+
+  rule.qualifies(facts) == (rule.needs is :all_of)
+}
+
+pub fn fewest_changes(rule: Rule, facts: [Amount]) -> Int {
+  require facts.size == rule.conditions.size
+
+  if is_one_change_enough(rule, facts) { return 1 }
+  qualifies = rule.qualifies(facts)
+  positions(facts.size).count(i => rule.conditions[i].is_met(facts[i]) == qualifies)
+}
+
+// Returns a reversal that earns full credit. If any one change is enough, it takes the first.
+pub fn best_reversal(rule: Rule, facts: [Amount]) -> List<Amount> {
+  require facts.size == rule.conditions.size
+
+  (qualifies, is_one_enough) = (rule.qualifies(facts), is_one_change_enough(rule, facts))
+  List.filled_by(facts.size, i => {
+    condition = rule.conditions[i]
+    has_to_cross = if is_one_enough { i == 0 } else { condition.is_met(facts[i]) == qualifies }
+    if has_to_cross { condition.nearest_across(facts[i]) } else { facts[i] }
+  })
+}
+
+pub fn positions(size: Size) -> List<Int> { List.filled_by(size, i => i) }

@@ -31,6 +31,18 @@ pub fn requirement(condition: Condition) -> Text {
   "{comparison(condition.comparison)} {amount(condition.threshold, condition.unit)}"
 }
 
+// Names the whole numbers on either side of a threshold, which is where mistakes are made.
+pub fn boundary(condition: Condition) -> Text {
+  across = condition.nearest_across(condition.threshold)
+  (passing, failing) = if condition.is_met(across) {
+    (across, condition.threshold)
+  } else {
+    (condition.threshold, across)
+  }
+
+  "{amount(passing, condition.unit)} meets it, and {amount(failing, condition.unit)} doesn't."
+}
+
 expect amount(1, :days) == "1 day" and amount(1_095, :days) == "1,095 days"
 expect amount(0, :months) == "0 months" and amount(1, :years) == "1 year"
 expect amount(10_000, :dollars) == "$10,000"

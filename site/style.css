@@ -6,7 +6,11 @@
 :root { --font-heading: "Iowan Old Style", "Palatino Linotype", Charter, Georgia, serif }
 
 .lead { font-size: 1.125rem; line-height: 1.6; max-width: 42rem }
+.prose { max-width: 42rem; line-height: 1.6; white-space: pre-line; overflow-wrap: anywhere }
+.back { display: flex; gap: .375rem; align-items: center; width: fit-content; font-size: .875rem; text-decoration: none }
+.choices { display: flex; flex-wrap: wrap; gap: .5rem 1.5rem }
 .short-form { max-width: 30rem }
+.long-form { max-width: 52rem }
 .cards { display: grid; gap: 1rem; grid-template-columns: repeat(auto-fill, minmax(min(100%, 24rem), 1fr)) }
 
 /* Signing in */

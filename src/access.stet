@@ -1,9 +1,34 @@
 // Who may see and do what. Queries and mutations get their rows from these functions, and don't
 // test the user themselves.
-import server/backend { Staff }
+import calls
+import server/backend { Staff, Tx }
+import ./roles { Role }
 import ./state { State, Test }
+
+// ## Seniors
 
 // Every senior sees every test. They come newest first, with their ids.
 pub fn all_tests(db: State, _senior: Staff) -> List<(Text, Test)> {
   db.tests.all().reversed().to_list()
+}
+
+pub fn test(db: State, _senior: Staff, id: Str) -> Test { existing_test(db, id) }
+
+// The page asks this too, so that it offers only what the server would allow.
+pub fn may_change(user_id: Str, rank: Int, test: Test) -> Bool {
+  rank >= Role.admin.rank() or (rank >= Role.senior.rank() and test.author_id == user_id)
+}
+
+// Returns the test if the caller may change it or its clients.
+pub fn test_to_change(db: State, tx: Tx, id: Str) -> Test {
+  test = existing_test(db, id)
+  if not may_change(tx.user_id, tx.role, test) {
+    fail calls.forbidden("Only the senior who wrote this test, or an admin, can change it.")
+  }
+
+  test
+}
+
+fn existing_test(db: State, id: Str) -> Test {
+  db.tests.get(id) else fail calls.not_found("There's no such test. It may have been deleted.")
 }

@@ -63,5 +63,15 @@ pub State is saved_state.Stored {
     kept_only_own_tests =
       tx.keeps_rule("only a senior writes a test, and in their own name", only_own_tests)
     proved require kept_only_own_tests
+
+    only_authors = tests.all_old_rows(before.tests, test => is_in_charge(tx.user_id, tx.role, test))
+    kept_only_authors =
+      tx.keeps_rule("only its author or an admin changes or deletes a test", only_authors)
+    proved require kept_only_authors
   }
+}
+
+// This is apart from `access.may_change`, so that a slip in one is caught by the other.
+fn is_in_charge(user_id: Str, rank: Int, test: Test) -> Bool {
+  if user_id == test.author_id { rank >= Role.senior.rank() } else { rank >= Role.admin.rank() }
 }

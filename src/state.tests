@@ -31,3 +31,9 @@ test "only a senior writes a test, and in their own name" {
   expect not is_allowed("sam", db => db.tests.put("new", test_by("sue")))
   expect not is_allowed("jo", db => db.tests.put("new", test_by("jo")))
 }
+
+test "only its author or an admin changes or deletes a test" {
+  expect is_allowed(each("sue", "admin"), db => db.tests.remove("draft"))
+  expect not is_allowed(each("sam", "jo"), db => db.tests.remove("draft"))
+  expect not is_allowed("sam", db => db.tests.put("draft", test_by("sam")))
+}

@@ -1,5 +1,5 @@
 // What seniors do with eligibility tests.
-import calls
+import calls { Edit, Seen }
 import unicode
 import server/backend { Staff, Tx }
 import ../share/eligibility { Condition }
@@ -9,14 +9,23 @@ import ./state { State, Test }
 
 pub type Definition = state.Definition
 
-pub data ListedTest { key id: Text, definition: Definition, author: Text }
+pub data ShownTest { key id: Text, definition: Definition, author: Text, may_change: Bool }
 
-export query list(senior: Staff, db: State) -> List<ListedTest> {
-  access.all_tests(db, senior).map(((id, test)) => ListedTest {
+fn shown(db: State, senior: Staff, id: Str, test: Test) -> ShownTest {
+  ShownTest {
     id,
     definition: test.definition,
     author: account.name_of(db, test.author_id),
-  })
+    may_change: access.may_change(senior.id, senior.role, test),
+  }
+}
+
+export query list(senior: Staff, db: State) -> List<ShownTest> {
+  access.all_tests(db, senior).map(((id, test)) => shown(db, senior, id, test))
+}
+
+export query get(senior: Staff, db: State, id: Text) -> ShownTest {
+  shown(db, senior, id, access.test(db, senior, id))
 }
 
 // Returns the new test's id.
@@ -25,6 +34,25 @@ export mutation add(_: Staff, edit db: State, edit tx: Tx, definition: Definitio
   id = tx.new_id()
   db.tests.insert(id, Test { author_id: tx.user_id, definition })
   id
+}
+
+export mutation update(
+  _: Staff,
+  edit db: State,
+  edit tx: Tx,
+  id: Text,
+  definition: Edit<Definition>,
+) -> Definition {
+  var test = access.test_to_change(db, tx, id)
+  test.definition = definition.over(test.definition)
+  check_distinct(test.definition.rule.conditions)
+  db.tests.put(id, test)
+  test.definition
+}
+
+export mutation delete(_: Staff, edit db: State, edit tx: Tx, id: Text, seen: Seen<Definition>) {
+  seen.check_unchanged(access.test_to_change(db, tx, id).definition)
+  db.tests.remove(id)
 }
 
 // If two conditions were about one fact, a client could have two values for it at once.

@@ -1,6 +1,6 @@
 import test_tabs { css }
 import server/scenarios { anonymous }
-import ./account { joined }
+import ./account { joined, signed_in }
 import ./examples { accounts_test, presence_test }
 import ./main { play }
 import ./people { invited }
@@ -22,6 +22,82 @@ test "a senior sees every test in words, newest first" {
       "Income at most $130,000",
       "US stay less than 31 days",
     ]
+  })
+}
+
+test "a senior writes a test, edits it and deletes it" {
+  play(() => {
+    tab = invited("sue", :senior).0.open_tab("/")
+    tab.click("New test")
+    tab.type("Title", "Accounts")
+    tab.click("Any condition holds")
+    tab.type("Fact 1", "Days abroad")
+    tab.type("Threshold 1", "330")
+    tab.click("Add a condition")
+    tab.type("Fact 2", "Peak")
+    tab.type("Comparison 2", "more than")
+    tab.type("Threshold 2", "10,000")
+    tab.type("Unit 2", "dollars")
+    expect tab.texts(css(".boundary"))
+      == ["330 days meets it, and 329 days doesn't.", "$10,001 meets it, and $10,000 doesn't."]
+    tab.click("Save as a draft")
+    expect tab.texts(css(".needs")) == ["Any one of these is enough"]
+    expect tab.texts(css(".rule li")) == ["Days abroad at least 330 days", "Peak more than $10,000"]
+
+    tab.click("Edit")
+    tab.click("Remove condition 1")
+    tab.click("Save")
+    expect tab.texts(css(".rule li")) == ["Peak more than $10,000"]
+
+    tab.click("Delete")
+    tab.click("Delete the test")
+    expect tab.address() == "/" and tab.count(css("article")) == 0
+  })
+}
+
+test "a threshold that can't be used is explained, and what was typed stays" {
+  play(() => {
+    tab = invited("sue", :senior).0.open_tab("/new-test")
+    tab.type("Title", "Presence")
+    tab.type("Fact 1", "Days abroad")
+    (typed, message) = each(
+      ("0", "No client's fact could be on the other side of this threshold."),
+      ("-1", "Enter a whole number from 0 to 999,999,999,999."),
+      ("1.5", "Enter a whole number."),
+    )
+    tab.type("Threshold 1", typed)
+    tab.click("Save as a draft")
+    expect tab.has_text(css("form"), message) and tab.value("Fact 1") == "Days abroad"
+  })
+}
+
+test "only its author or an admin can change a test" {
+  play(() => {
+    ((sue, _), (sam, _)) = (invited("sue", :senior), invited("sam", :senior))
+    id = sue.send(Server.tests.add(presence_test()))
+    tab = sam.open_tab("/tests/{id}")
+    expect tab.is_visible("Presence")
+      and not tab.is_visible("Edit")
+      and not tab.is_visible("Delete")
+
+    editing = Server.tests.update(id, Edit.of(presence_test(), accounts_test()))
+    expect sam.send(editing) fails e and e.kind is :forbidden
+    expect sam.send(Server.tests.delete(id, Seen.of(presence_test()))) fails e
+      and e.kind is :forbidden
+    expect signed_in("admin").send(editing) == accounts_test()
+  })
+}
+
+test "a screen that's out of date can't overwrite or delete a test" {
+  play(() => {
+    (sue, _) = invited("sue", :senior)
+    id = sue.send(Server.tests.add(presence_test()))
+    _ = sue.send(Server.tests.update(id, Edit.of(presence_test(), accounts_test())))
+    renamed = Definition { ..presence_test(), title: "Renamed" }
+    expect sue.send(Server.tests.update(id, Edit.of(presence_test(), renamed))) fails e
+      and e.code == "changed_elsewhere"
+    expect sue.send(Server.tests.delete(id, Seen.of(presence_test()))) fails e
+      and e.code == "changed_elsewhere"
   })
 }
 

@@ -7,6 +7,8 @@ import ./account_screen
 import ./people_screen
 import ./reset_screens
 import ./sign_in { Welcome }
+import ./test_editor
+import ./test_screen
 import ./tests_screen
 
 // The page's settings, which an ordinary app leaves as they are.

@@ -15,3 +15,11 @@ pub view RuleSummary(rule: Rule) {
     </ul>
   </div>
 }
+
+// What goes under a test's title.
+pub view TestIntro(background: Str, rule: Rule) {
+  <div class="columns">
+    <RuleSummary rule={rule}/>
+    if not background.is_blank() { <p class="prose">{background}</p> }
+  </div>
+}

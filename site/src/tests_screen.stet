@@ -1,6 +1,7 @@
 // A senior's list of every test.
+import icons { Icon }
 import ../../src/account
-import ../../src/tests { ListedTest }
+import ../../src/tests { ShownTest }
 import ./layout { Shell }
 import ./rule_summary { RuleSummary }
 
@@ -18,15 +19,20 @@ view TestList() {
   live listed = Server.tests.list()
 
   <title>"Tests"</title>
-  <h1>"Tests"</h1>
+  <header>
+    <h1>"Tests"</h1>
+    <a class="button primary" href="/new-test"><Icon name={icons.plus}/>"New test"</a>
+  </header>
   <div class="cards">
     for test in @listed else [] { <TestCard test={test}/> }
   </div>
 }
 
-view TestCard(test: ListedTest) {
+view TestCard(test: ShownTest) {
   <article class="card stack">
-    <hgroup><h2>{test.definition.title}</h2><p>"By {test.author}"</p></hgroup>
+    <hgroup>
+      <h2><a href="/tests/{test.id}">{test.definition.title}</a></h2><p>"By {test.author}"</p>
+    </hgroup>
     <RuleSummary rule={test.definition.rule}/>
   </article>
 }

@@ -1,0 +1,39 @@
+// One test, as a senior sees it.
+import calls
+import icons { Icon }
+import router
+import widgets/dialog
+import ../../src/tests { ShownTest }
+import ./layout { BackLink, Shell }
+import ./rule_summary { TestIntro }
+
+view TestScreen(id: Text) at "/tests/{id}" in Shell {
+  live test = await Server.tests.get(id)
+
+  <title>{@test.definition.title}</title>
+  <BackLink href="/" label="All tests"/>
+  <header>
+    <hgroup><h1>{@test.definition.title}</h1><p>"By {@test.author}"</p></hgroup>
+    <TestButtons test={@test}/>
+  </header>
+  <TestIntro background={@test.definition.background} rule={@test.definition.rule}/>
+}
+
+view TestButtons(test: ShownTest) {
+  live decision = calls.deciding_on(test.definition)
+
+  fn delete() {
+    question = "Delete “{test.definition.title}” and its clients?"
+    if await dialog.confirm(question, accept: "Delete the test", is_destructive: true) {
+      await Server.tests.delete(test.id, @decision.seen)
+      router.push("/")
+    }
+  }
+
+  <div class="row">
+    if test.may_change {
+      <a class="button ghost" href="/tests/{test.id}/edit"><Icon name={icons.pencil}/>"Edit"</a>
+      <button class="ghost" on.click={await delete()}><Icon name={icons.trash_2}/>"Delete"</button>
+    }
+  </div>
+}

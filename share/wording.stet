@@ -1,5 +1,5 @@
 // How rules and amounts are put into words.
-import ./eligibility { Comparison, Condition, Needs, Unit }
+import ./eligibility { Amount, Comparison, Condition, Needs, Rule, Unit }
 
 pub table comparison(comparison: Comparison) -> Str {
   :at_least  => "at least"
@@ -11,6 +11,10 @@ pub table comparison(comparison: Comparison) -> Str {
 pub table needs(needs: Needs) -> Str {
   :all_of => "All of these must hold"
   :any_of => "Any one of these is enough"
+}
+
+pub fn result(qualifies: Bool) -> Str {
+  if qualifies { "qualifies" } else { "doesn't qualify" }
 }
 
 pub fn amount(value: Int, unit: Unit) -> Text {
@@ -41,6 +45,18 @@ pub fn boundary(condition: Condition) -> Text {
   }
 
   "{amount(passing, condition.unit)} meets it, and {amount(failing, condition.unit)} doesn't."
+}
+
+// Gives words such as "Days abroad to 330 days, and Income to $9".
+pub fn changes(rule: Rule, facts: [Amount], altered: [Amount]) -> Text {
+  var parts = List<Text>()
+  for i, condition in rule.conditions {
+    if altered[i] != facts[i] {
+      parts.push("{condition.fact} to {amount(altered[i], condition.unit)}")
+    }
+  }
+
+  parts.join(", and ")
 }
 
 expect amount(1, :days) == "1 day" and amount(1_095, :days) == "1,095 days"

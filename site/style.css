@@ -6,12 +6,21 @@
 :root { --font-heading: "Iowan Old Style", "Palatino Linotype", Charter, Georgia, serif }
 
 .lead { font-size: 1.125rem; line-height: 1.6; max-width: 42rem }
+.eyebrow { color: var(--primary-text); font-size: .75rem; font-weight: 700; letter-spacing: .06em; text-transform: uppercase }
 .prose { max-width: 42rem; line-height: 1.6; white-space: pre-line; overflow-wrap: anywhere }
 .back { display: flex; gap: .375rem; align-items: center; width: fit-content; font-size: .875rem; text-decoration: none }
 .choices { display: flex; flex-wrap: wrap; gap: .5rem 1.5rem }
 .short-form { max-width: 30rem }
 .long-form { max-width: 52rem }
 .cards { display: grid; gap: 1rem; grid-template-columns: repeat(auto-fill, minmax(min(100%, 24rem), 1fr)) }
+.cards > .card { display: flex; flex-direction: column; align-items: stretch; overflow-wrap: anywhere }
+.card-foot { margin-top: auto }
+
+/* A row for each fact, with its name first. */
+.facts { margin: 0; padding: 0; list-style: none }
+.facts > li { display: flex; align-items: center; gap: .25rem .75rem; margin: 0; padding-block: .4rem; border-top: 1px solid var(--border) }
+.facts > li > :first-child { flex: 1 }
+.facts strong { font-variant-numeric: tabular-nums; white-space: nowrap }
 
 /* Signing in */
 .welcome { display: grid; grid-template-columns: repeat(auto-fit, minmax(min(100%, 20rem), 1fr)); gap: 3rem; align-items: center; align-content: center; max-width: 60rem; min-height: 100dvh; margin-inline: auto; padding: 1.5rem }

@@ -3,7 +3,7 @@
 import calls
 import server/backend { Staff, Tx }
 import ./roles { Role }
-import ./state { State, Test }
+import ./state { Client, State, Test }
 
 // ## Seniors
 
@@ -13,6 +13,15 @@ pub fn all_tests(db: State, _senior: Staff) -> List<(Text, Test)> {
 }
 
 pub fn test(db: State, _senior: Staff, id: Str) -> Test { existing_test(db, id) }
+
+// A test's clients, with their ids, in the order that they were added.
+pub fn clients(db: State, _senior: Staff, test_id: Str) -> List<(Text, Client)> {
+  db.clients.all().under(test_id).map(row => (row.key().1, row.value()))
+}
+
+pub fn client(db: State, _senior: Staff, test_id: Str, id: Str) -> Client {
+  existing_client(db, test_id, id)
+}
 
 // The page asks this too, so that it offers only what the server would allow.
 pub fn may_change(user_id: Str, rank: Int, test: Test) -> Bool {
@@ -29,6 +38,16 @@ pub fn test_to_change(db: State, tx: Tx, id: Str) -> Test {
   test
 }
 
+pub fn client_to_change(db: State, tx: Tx, test_id: Str, id: Str) -> Client {
+  _ = test_to_change(db, tx, test_id)
+  existing_client(db, test_id, id)
+}
+
 fn existing_test(db: State, id: Str) -> Test {
   db.tests.get(id) else fail calls.not_found("There's no such test. It may have been deleted.")
+}
+
+fn existing_client(db: State, test_id: Str, id: Str) -> Client {
+  db.clients.get((test_id, id))
+    else fail calls.not_found("There's no such client. They may have been removed.")
 }

@@ -1,5 +1,6 @@
 // The tests and clients that the scenes use.
-import ../share/eligibility { Condition, Rule }
+import ../share/eligibility { Amount, Condition, Rule }
+import ./clients { Details, Fact }
 import ./state { Definition }
 
 pub fn presence_test() -> Definition {
@@ -19,4 +20,10 @@ pub fn accounts_test() -> Definition {
   ]
 
   Definition { title: "Accounts", rule: Rule { needs: :any_of, conditions } }
+}
+
+// The conditions above have the ids 1, 2 and so on.
+pub fn client(name: Str, values: [Amount]) -> Details {
+  facts = List.filled_by(values.size, i => Fact { condition_id: i + 1, value: values[i] })
+  Details { name, note: "A note on {name}.", facts }
 }

@@ -61,15 +61,37 @@ pub fn fewest_changes(rule: Rule, facts: [Amount]) -> Int {
   positions(facts.size).count(i => rule.conditions[i].is_met(facts[i]) == qualifies)
 }
 
-// Returns a reversal that earns full credit. If any one change is enough, it takes the first.
-pub fn best_reversal(rule: Rule, facts: [Amount]) -> List<Amount> {
+// Returns the worked answer: each set of facts that earns full credit.
+pub fn best_reversals(rule: Rule, facts: [Amount]) -> List<List<Amount>> {
   require facts.size == rule.conditions.size
 
-  (qualifies, is_one_enough) = (rule.qualifies(facts), is_one_change_enough(rule, facts))
+  if is_one_change_enough(rule, facts) {
+    List.filled_by(facts.size, only => with_one_crossed(rule, facts, only))
+  } else {
+    [with_all_crossed(rule, facts)]
+  }
+}
+
+pub fn with_one_crossed(rule: Rule, facts: [Amount], only: Int) -> List<Amount> {
+  require facts.size == rule.conditions.size
+
+  List.filled_by(facts.size, i => {
+    if i == only { rule.conditions[i].nearest_across(facts[i]) } else { facts[i] }
+  })
+}
+
+// Moves every fact that's on the result's side of its threshold.
+pub fn with_all_crossed(rule: Rule, facts: [Amount]) -> List<Amount> {
+  require facts.size == rule.conditions.size
+
+  qualifies = rule.qualifies(facts)
   List.filled_by(facts.size, i => {
     condition = rule.conditions[i]
-    has_to_cross = if is_one_enough { i == 0 } else { condition.is_met(facts[i]) == qualifies }
-    if has_to_cross { condition.nearest_across(facts[i]) } else { facts[i] }
+    if condition.is_met(facts[i]) == qualifies {
+      condition.nearest_across(facts[i])
+    } else {
+      facts[i]
+    }
   })
 }
 

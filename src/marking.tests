@@ -45,6 +45,6 @@ test "a move is named by where it lands" {
 }
 
 test "the worked answer moves each fact that has to move" {
-  expect best_reversal(presence_test().rule, [300, 90_000, 31]) == [330, 90_000, 30]
-  expect best_reversal(presence_test().rule, [340, 90_000, 10]) == [329, 90_000, 10]
+  expect best_reversals(presence_test().rule, [300, 90_000, 31]) == [[330, 90_000, 30]]
+  expect best_reversals(accounts_test().rule, [5, 300]) == [[201, 300], [5, 301]]
 }

@@ -2,7 +2,7 @@
 // that marking.stet follows it.
 import ../share/eligibility { Amount, Rule }
 import ./marking {
-  best_reversal, count_changed, fewest_changes, is_one_change_enough, mark, positions,
+  best_reversals, count_changed, fewest_changes, is_one_change_enough, mark, positions,
 }
 
 spec fn reverses(rule: Rule, facts: [Amount], altered: [Amount]) -> Bool {
@@ -64,10 +64,13 @@ pub proof fn full_credit_follows_the_brief(rule: Rule, facts: [Amount], altered:
   if moves_least(rule, facts, altered) { least_moves_are_exact(rule, facts, altered) }
 }
 
-// No junior is set a case that can't be done.
-pub proof fn every_case_can_earn_full_credit(rule: Rule, facts: [Amount]) {
+// No junior is set a case that can't be done, or shown a worked answer that would lose credit.
+pub proof fn worked_answers_earn_full_credit(rule: Rule, facts: [Amount]) {
   require facts.size == rule.conditions.size
-  claim mark(rule, facts, best_reversal(rule, facts)).grade == :full_credit
+  claim not best_reversals(rule, facts).is_empty()
+  claim every altered in best_reversals(rule, facts) {
+    altered.size == facts.size and mark(rule, facts, altered).grade == :full_credit
+  }
 }
 
 // ## Lemmas
@@ -81,11 +84,11 @@ proof fn counts_agree(facts: [Amount], altered: [Amount]) {
 
 proof fn fewest_is_reached(rule: Rule, facts: [Amount]) {
   require facts.size == rule.conditions.size
-  claim reverses(rule, facts, best_reversal(rule, facts))
-  claim changes(facts, best_reversal(rule, facts)) == fewest_changes(rule, facts)
+  claim reverses(rule, facts, best_reversals(rule, facts)[0])
+  claim changes(facts, best_reversals(rule, facts)[0]) == fewest_changes(rule, facts)
 
-  every_case_can_earn_full_credit(rule, facts)
-  counts_agree(facts, best_reversal(rule, facts))
+  worked_answers_earn_full_credit(rule, facts)
+  counts_agree(facts, best_reversals(rule, facts)[0])
 }
 
 proof fn no_reversal_changes_fewer(rule: Rule, facts: [Amount], other: [Amount]) {

@@ -3,11 +3,11 @@
 import server/members
 import server/saved_state
 import server/store
-import ../share/eligibility { Rule }
+import ../share/eligibility { Amount, Rule }
 import ./roles { Role }
 
 // A form shows the message that follows each `where`.
-pub type UserName = Text
+pub type Name = Text
   where not it.is_blank() and it.char_count() <= 100, "Enter a name of up to 100 characters."
 
 pub type Title = Text
@@ -20,10 +20,26 @@ pub data Definition { title: Title, background: Paragraph = "", rule: Rule }
 
 pub data Test { author_id: Text, definition: Definition }
 
+// `note` is what the senior wants a junior to learn from the case.
+pub data Client {
+  name: Name,
+  story: Paragraph,
+  note: Paragraph,
+  facts: Map<Int, Amount>,  // by condition id
+}
+
+// Returns a value for each of the rule's conditions, in order, or none if the client lacks one.
+pub fn Client.facts_for(self, rule: Rule) -> List<Amount>? {
+  var facts = List<Amount>()
+  for condition in rule.conditions { facts.push(try @facts.get(condition.id)) }
+  facts
+}
+
 pub type State {
   // By user id. Show these to others, and not email addresses.
-  pub names: store.Table<Text, UserName> = store.Table(),
-  pub tests: store.Table<Text, Test> = store.Table(),  // by id
+  pub names: store.Table<Text, Name> = store.Table(),
+  pub tests: store.Table<Text, Test> = store.Table(),              // by id
+  pub clients: store.Table<(Text, Text), Client> = store.Table(),  // by test id and client id
 }
 
 pub State is store.Tables
@@ -49,7 +65,7 @@ pub State is saved_state.Stored {
   // This runs after every change, whichever mutation, job or sign-up made it. If a rule is broken,
   // nothing is saved. Each `proved require` has the prover show that no mutation breaks its rule.
   fn rules(before: State, after: State, edit tx: saved_state.Tx) {
-    State { names, tests } = after
+    State { names, tests, clients } = after
     is_senior = tx.role >= Role.senior.rank()
 
     only_own_name = names.all_changes(before.names, (member_id, _, _) => member_id == tx.user_id)
@@ -68,6 +84,19 @@ pub State is saved_state.Stored {
     kept_only_authors =
       tx.keeps_rule("only its author or an admin changes or deletes a test", only_authors)
     proved require kept_only_authors
+
+    only_authors_clients = clients.all_changes(before.clients, ((test_id, _), _, _) => {
+      (before.tests.get(test_id) else tests.get(test_id)) is some(test)
+        and is_in_charge(tx.user_id, tx.role, test)
+    })
+
+    tx.guard_rule("only a test's author or an admin changes its clients", only_authors_clients)
+
+    no_clients_left = tests.all_changes(before.tests, (id, _, test) => {
+      test is not none or clients.count_under(id) == 0
+    })
+
+    tx.guard_rule("a deleted test leaves no clients behind", no_clients_left)
   }
 }
 

@@ -52,6 +52,7 @@ export mutation update(
 
 export mutation delete(_: Staff, edit db: State, edit tx: Tx, id: Text, seen: Seen<Definition>) {
   seen.check_unchanged(access.test_to_change(db, tx, id).definition)
+  for key in db.clients.all().under(id).keys() { db.clients.remove(key) }
   db.tests.remove(id)
 }
 

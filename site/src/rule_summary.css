@@ -1,5 +1,4 @@
 .rule { padding: .75rem 1rem; border-inline-start: 3px solid var(--primary); border-radius: 0 var(--radius) var(--radius) 0; background: var(--muted) }
-.needs { color: var(--primary-text); font-size: .75rem; font-weight: 700; letter-spacing: .06em; text-transform: uppercase }
 ul { margin: .25rem 0 0; padding: 0; list-style: none }
 li { display: flex; flex-wrap: wrap; justify-content: space-between; gap: 0 1rem; margin: 0; padding-block: .3rem; overflow-wrap: anywhere }
 li + li { border-top: 1px solid var(--border) }

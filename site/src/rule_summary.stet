@@ -4,7 +4,7 @@ import ../../share/wording
 // A test's conditions, and whether all or any of them must hold.
 pub view RuleSummary(rule: Rule) {
   <div class="rule">
-    <p class="needs">{wording.needs(rule.needs)}</p>
+    <p class="eyebrow needs">{wording.needs(rule.needs)}</p>
     <ul>
       for condition in rule.conditions {
         <li>

@@ -4,11 +4,14 @@ import icons { Icon }
 import router
 import widgets/dialog
 import ../../src/tests { ShownTest }
+import ./client_cards { ClientCards }
 import ./layout { BackLink, Shell }
 import ./rule_summary { TestIntro }
+import ../../src/clients
 
 view TestScreen(id: Text) at "/tests/{id}" in Shell {
   live test = await Server.tests.get(id)
+  live clients = await Server.clients.list(id)
 
   <title>{@test.definition.title}</title>
   <BackLink href="/" label="All tests"/>
@@ -17,6 +20,8 @@ view TestScreen(id: Text) at "/tests/{id}" in Shell {
     <TestButtons test={@test}/>
   </header>
   <TestIntro background={@test.definition.background} rule={@test.definition.rule}/>
+  <h2>"Clients"</h2>
+  <ClientCards test={@test} clients={@clients}/>
 }
 
 view TestButtons(test: ShownTest) {

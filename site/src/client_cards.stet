@@ -1,0 +1,86 @@
+// A test's clients, each with the answer key that a senior sees.
+import calls
+import icons { Icon }
+import widgets/dialog
+import ../../share/eligibility { Rule }
+import ../../share/wording
+import ../../src/clients { ShownClient }
+import ../../src/tests { ShownTest }
+import ./worked_answer { MetBadge, ResultBadge, WorkedAnswer }
+
+pub view ClientCards(test: ShownTest, clients: [ShownClient]) {
+  if clients.is_empty() {
+    <p class="empty">
+      "There are no clients yet. The best ones sit on a threshold, or just beside it."
+    </p>
+  }
+  <div class="cards">
+    for client in clients { <ClientCard test={test} client={client}/> }
+  </div>
+  if test.may_change {
+    <div>
+      <a class="button" href="/tests/{test.id}/new-client">
+        <Icon name={icons.user_plus}/>"Add a client"
+      </a>
+    </div>
+  }
+}
+
+view ClientCard(test: ShownTest, client: ShownClient) {
+  live details = client.details
+  live rule = test.definition.rule
+
+  <article class="card stack client">
+    <div class="row">
+      <h3>{@details.name}</h3>
+      if client.key is some(key) { <ResultBadge qualifies={key.qualifies} class="end"/> }
+    </div>
+    if not @details.story.is_blank() { <p class="prose muted">{@details.story}</p> }
+    <FactList rule={@rule} client={client}/>
+    if client.key is some(key) {
+      <WorkedAnswer rule={@rule} facts={key.facts} reversals={key.reversals} note={@details.note}/>
+    } else {
+      <p class="alert warning">"Juniors won't see this client until every fact is filled in."</p>
+    }
+    if test.may_change { <ClientButtons test_id={test.id} client={client}/> }
+  </article>
+}
+
+view FactList(rule: Rule, client: ShownClient) {
+  <ul class="facts">
+    for condition in rule.conditions {
+      fact = client.details.facts.first_where(fact => fact.condition_id == condition.id)
+      <li>
+        <span>"{condition.fact} "</span>
+        if fact?.value is some(value) {
+          <strong>"{wording.amount(value, condition.unit)} "</strong>
+          <MetBadge is_met={condition.is_met(value)}/>
+        } else {
+          <span class="badge warning">"Missing"</span>
+        }
+      </li>
+    }
+  </ul>
+}
+
+view ClientButtons(test_id: Str, client: ShownClient) {
+  live name = client.details.name
+  live decision = calls.deciding_on(client.details)
+
+  <div class="row card-foot">
+    <a class="button small" href="/tests/{test_id}/clients/{client.id}" aria-label="Edit {@name}">
+      "Edit"
+    </a>
+    <button
+      class="ghost small"
+      aria-label="Remove {@name}"
+      on.click={
+        if await dialog.confirm("Remove {@name}?", accept: "Remove", is_destructive: true) {
+          await Server.clients.remove(test_id, client.id, @decision.seen)
+        }
+      }
+    >
+      "Remove"
+    </button>
+  </div>
+}

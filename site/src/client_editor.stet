@@ -1,0 +1,104 @@
+// Where a senior adds a fictional client to a test, or edits one.
+import editing { Draft }
+import router
+import ../../share/eligibility { Rule }
+import ../../share/wording
+import ../../src/clients { Details }
+import ./layout { Field, Shell }
+import ../../src/tests
+
+view NewClient(test_id: Text) at "/tests/{test_id}/new-client" in Shell {
+  live test = await Server.tests.get(test_id)
+  var draft = Draft<Details>.blank().preset((edit new) => {
+    for condition in @test.definition.rule.conditions {
+      new.facts.add().condition_id.set(condition.id)
+    }
+  })
+
+  <title>"New client"</title>
+  <hgroup><h1>"New client"</h1><p>{@test.definition.title}</p></hgroup>
+  <form
+    class="long-form"
+    edits={edit @draft}
+    key={test_id}
+    on.submit={
+      _ = await Server.clients.add(test_id, form)
+      router.push("/tests/{test_id}")
+    }
+  >
+    <ClientFields client={edit @draft} rule={@test.definition.rule} test_id={test_id}/>
+  </form>
+}
+
+view EditClient(test_id: Text, id: Text) at "/tests/{test_id}/clients/{id}" in Shell {
+  live test = await Server.tests.get(test_id)
+  live client = await Server.clients.get(test_id, id)
+  var draft = Draft.of(@client.details)
+
+  <title>"Edit {@client.details.name}"</title>
+  <hgroup><h1>"Edit the client"</h1><p>{@test.definition.title}</p></hgroup>
+  <form
+    class="long-form"
+    edits={edit @draft}
+    key={id}
+    on.submit={
+      await Server.clients.update(test_id, id, form)
+      router.push("/tests/{test_id}")
+    }
+  >
+    <ClientFields client={edit @draft} rule={@test.definition.rule} test_id={test_id}/>
+  </form>
+}
+
+view ClientFields(edit client: Draft<Details>, rule: Rule, test_id: Str) {
+  live facts = @client.facts.filter_map(fact => fact.value.value())
+
+  <Field label="Name" value={edit @client.name} placeholder="Someone invented" required/>
+  <div>
+    <label>
+      "Story"
+      <textarea
+        value={edit @client.story}
+        placeholder="Who are they, and where do they live?"
+      ></textarea>
+    </label>
+  </div>
+  <div class="card stack">
+    <div class="columns">
+      for i, fact in @client.facts {
+        condition =
+          rule.conditions.first_where(it => it.id == fact.condition_id.value()) else continue
+        <div>
+          <label>
+            {condition.fact}
+            <input
+              aria-label={condition.fact}
+              inputmode="numeric"
+              value={edit @client.facts[i].value}
+              required
+            />
+            <small>"The test asks for {wording.requirement(condition)}."</small>
+          </label>
+        </div>
+      }
+    </div>
+    <output class="muted">
+      if @facts.size == rule.conditions.size {
+        "On these facts, the client {wording.result(rule.qualifies(@facts))}."
+      } else {
+        "Fill in every fact to see whether the client qualifies."
+      }
+    </output>
+  </div>
+  <div>
+    <label>
+      "Teaching note"
+      <textarea aria-label="Teaching note" value={edit @client.note}></textarea>
+      <small>"A junior reads this once they've finished the case."</small>
+    </label>
+  </div>
+  <footer>
+    <button class="primary">"Save the client"</button>
+    <button type="button" on.click={router.push("/tests/{test_id}")}>"Cancel"</button>
+  </footer>
+}

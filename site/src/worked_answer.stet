@@ -1,0 +1,32 @@
+// The right answers to a case, which a senior sees at once and a junior earns.
+import icons { Icon }
+import ../../share/eligibility { Amount, Rule }
+import ../../share/wording
+
+pub view ResultBadge(qualifies: Bool, ...span) {
+  <span class="badge result" class.primary={qualifies} ...>
+    if qualifies { "Qualifies" } else { "Doesn't qualify" }
+  </span>
+}
+
+pub view MetBadge(is_met: Bool) {
+  <span class="badge met" class.primary={is_met}>
+    if is_met { "Met" } else { "Not met" }
+  </span>
+}
+
+// Each of `reversals` is a whole set of facts that earns full credit.
+pub view WorkedAnswer(rule: Rule, facts: [Amount], reversals: [List<Amount>], note: Str) {
+  <div class="worked">
+    <p class="eyebrow">
+      "What would change the answer"
+      if reversals.size > 1 { ": any one of these" }
+    </p>
+    <ul>
+      for i, altered in reversals key i { <li>{wording.changes(rule, facts, altered)}</li> }
+    </ul>
+    if not note.is_blank() {
+      <div class="note"><Icon name={icons.lightbulb}/><p class="prose">{note}</p></div>
+    }
+  </div>
+}

@@ -1,0 +1,94 @@
+// What seniors do with a test's fictional clients.
+import calls { Edit, Seen }
+import server/backend { Staff, Tx }
+import ../share/eligibility { Amount, Rule }
+import ./access
+import ./marking
+import ./state { Client, Name, Paragraph, State }
+
+// `value` is none if its condition was added after the client was.
+pub data Fact { key condition_id: Int, value: Amount? }
+
+pub data Details { name: Name, story: Paragraph = "", note: Paragraph = "", facts: List<Fact> }
+pub data AnswerKey { facts: List<Amount>, qualifies: Bool, reversals: List<List<Amount>> }
+
+// A client who lacks a fact has no `key`.
+pub data ShownClient { key id: Text, details: Details, key: AnswerKey? }
+
+export query list(senior: Staff, db: State, test_id: Text) -> List<ShownClient> {
+  rule = access.test(db, senior, test_id).definition.rule
+  access.clients(db, senior, test_id).map(((id, client)) => shown(id, client, rule))
+}
+
+export query get(senior: Staff, db: State, test_id: Text, id: Text) -> ShownClient {
+  rule = access.test(db, senior, test_id).definition.rule
+  shown(id, access.client(db, senior, test_id, id), rule)
+}
+
+// Returns the new client's id.
+export mutation add(
+  _: Staff,
+  edit db: State,
+  edit tx: Tx,
+  test_id: Text,
+  details: Details,
+) -> Text {
+  rule = access.test_to_change(db, tx, test_id).definition.rule
+  id = tx.new_id()
+  db.clients.insert((test_id, id), to_save(details, rule))
+  id
+}
+
+export mutation update(
+  _: Staff,
+  edit db: State,
+  edit tx: Tx,
+  test_id: Text,
+  id: Text,
+  details: Edit<Details>,
+) -> Details {
+  rule = access.test_to_change(db, tx, test_id).definition.rule
+  saved = access.client_to_change(db, tx, test_id, id)
+  client = to_save(details.over(details_of(saved, rule)), rule)
+  db.clients.put((test_id, id), client)
+  details_of(client, rule)
+}
+
+export mutation remove(
+  _: Staff,
+  edit db: State,
+  edit tx: Tx,
+  test_id: Text,
+  id: Text,
+  seen: Seen<Details>,
+) {
+  rule = access.test_to_change(db, tx, test_id).definition.rule
+  seen.check_unchanged(details_of(access.client_to_change(db, tx, test_id, id), rule))
+  db.clients.remove((test_id, id))
+}
+
+fn shown(id: Str, client: Client, rule: Rule) -> ShownClient {
+  key = client.facts_for(rule).map(facts => AnswerKey {
+    facts,
+    qualifies: rule.qualifies(facts),
+    reversals: marking.best_reversals(rule, facts),
+  })
+
+  ShownClient { id, details: details_of(client, rule), key }
+}
+
+fn details_of(client: Client, rule: Rule) -> Details {
+  facts = rule.conditions.map(it => Fact { condition_id: it.id, value: client.facts.get(it.id) })
+  Details { name: client.name, story: client.story, note: client.note, facts }
+}
+
+// The conditions may have changed since the form was opened, so this keeps what still applies.
+fn to_save(details: Details, rule: Rule) -> Client {
+  var facts = Map<Int, Amount>()
+  for fact in details.facts {
+    value = fact.value else continue
+    if rule.conditions.any(it => it.id == fact.condition_id) { facts[fact.condition_id] = value }
+  }
+
+  Client { name: details.name, story: details.story, note: details.note, facts }
+}

@@ -1,0 +1,89 @@
+import test_tabs { css }
+import server/scenarios
+import ../share/eligibility { Condition }
+import ./account { joined }
+import ./examples { client, presence_test }
+import ./main { play }
+import ./people { invited }
+import ./tests
+
+with scenarios, test_tabs
+
+test "a senior adds a client, reads the answer key, edits them and removes them" {
+  play(() => {
+    (sue, _) = invited("sue", :senior)
+    tab = sue.open_tab("/tests/{sue.send(Server.tests.add(presence_test()))}")
+    tab.click("Add a client")
+    tab.type("Name", "Maya")
+    tab.type("Days abroad", "300")
+    tab.type("Income", "130,000")
+    tab.type("US stay", "31")
+    expect tab.is_visible("On these facts, the client doesn't qualify.")
+    tab.click("Save the client")
+    expect tab.texts(css(".result")) == ["Doesn't qualify"]
+    expect tab.texts(css(".facts li"))
+      == ["Days abroad 300 days Not met", "Income $130,000 Met", "US stay 31 days Not met"]
+    expect tab.texts(css(".worked li")) == ["Days abroad to 330 days, and US stay to 30 days"]
+
+    tab.click("Edit Maya")
+    tab.type("Days abroad", "330")
+    tab.type("US stay", "0")
+    tab.click("Save the client")
+    expect tab.texts(css(".result")) == ["Qualifies"]
+    expect tab.texts(css(".worked li"))
+      == ["Days abroad to 329 days", "Income to $130,001", "US stay to 31 days"]
+
+    tab.click("Remove Maya")
+    tab.click("Remove")
+    expect tab.count(css(".client")) == 0
+  })
+}
+
+test "facts stay with their conditions when the test is edited, and a new one is asked for" {
+  play(() => {
+    (sue, _) = invited("sue", :senior)
+    id = sue.send(Server.tests.add(presence_test()))
+    _ = sue.send(Server.clients.add(id, client("Maya", [300, 90_000, 10])))
+    var edited = presence_test()
+    _ = edited.rule.conditions.remove(0)
+    edited.rule.conditions.push(Condition { id: 9, fact: "Age", threshold: 18, unit: :years })
+    _ = sue.send(Server.tests.update(id, Edit.of(presence_test(), edited)))
+
+    tab = sue.open_tab("/tests/{id}")
+    expect tab.texts(css(".facts li"))
+      == ["Income $90,000 Met", "US stay 10 days Met", "Age Missing"]
+    expect tab.is_visible("Juniors won't see this client until every fact is filled in.")
+    tab.click("Edit Maya")
+    tab.type("Age", "17")
+    tab.click("Save the client")
+    expect tab.texts(css(".worked li")) == ["Age to 18 years"]
+  })
+}
+
+test "a junior can't read an answer key, and only the test's author changes its clients" {
+  play(() => {
+    ((sue, _), (sam, _), jo) = (invited("sue", :senior), invited("sam", :senior), joined("jo"))
+    (test_id, maya) = (sue.send(Server.tests.add(presence_test())), client("Maya", [1, 2, 3]))
+    id = sue.send(Server.clients.add(test_id, maya))
+    expect jo.send(Server.clients.list(test_id)) fails e and e.kind is :forbidden
+    expect not sam.open_tab("/tests/{test_id}").is_visible("Edit Maya")
+    for other in [sam, jo] {
+      expect other.send(Server.clients.add(test_id, maya)) fails e and e.kind is :forbidden
+      expect other.send(Server.clients.update(test_id, id, Edit.of(maya, maya))) fails e
+        and e.kind is :forbidden
+      expect other.send(Server.clients.remove(test_id, id, Seen.of(maya))) fails e
+        and e.kind is :forbidden
+    }
+  })
+}
+
+test "a client can't be added to a test that has been deleted" {
+  play(() => {
+    (sue, _) = invited("sue", :senior)
+    (id, maya) = (sue.send(Server.tests.add(presence_test())), client("Maya", [1, 2, 3]))
+    _ = sue.send(Server.clients.add(id, maya))
+    sue.send(Server.tests.delete(id, Seen.of(presence_test())))
+    expect sue.send(Server.clients.add(id, maya)) fails e
+      and e.message == "There's no such test. It may have been deleted."
+  })
+}

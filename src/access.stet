@@ -1,7 +1,8 @@
 // Who may see and do what. Queries and mutations get their rows from these functions, and don't
 // test the user themselves.
 import calls
-import server/backend { Staff, Tx }
+import server/backend { Staff, Tx, User }
+import ../share/eligibility { Amount }
 import ./roles { Role }
 import ./state { Client, State, Test }
 
@@ -42,6 +43,25 @@ pub fn client_to_change(db: State, tx: Tx, test_id: Str, id: Str) -> Client {
   _ = test_to_change(db, tx, test_id)
   existing_client(db, test_id, id)
 }
+
+// ## Juniors
+
+pub data Case { client_id: Text, client: Client, facts: List<Amount> }
+
+// The tests in which this user has a case to see, oldest first.
+pub fn practice_tests(db: State, user: User) -> List<(Text, Test)> {
+  db.tests.all().to_list().filter(((id, _)) => not cases(db, user, id).is_empty())
+}
+
+pub fn cases(db: State, _user: User, test_id: Str) -> List<Case> {
+  test = db.tests.get(test_id) else return []
+  if not test.is_open { return [] }
+  db.clients.all().under(test_id).to_list().filter_map((((_, client_id), client)) => {
+    Case { client_id, client, facts: try client.facts_for(test.definition.rule) }
+  })
+}
+
+// ## Finding rows
 
 fn existing_test(db: State, id: Str) -> Test {
   db.tests.get(id) else fail calls.not_found("There's no such test. It may have been deleted.")

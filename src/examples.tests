@@ -1,7 +1,9 @@
 // The tests and clients that the scenes use.
+import server/scenarios { TestClient }
 import ../share/eligibility { Amount, Condition, Rule }
 import ./clients { Details, Fact }
 import ./state { Definition }
+import ./tests
 
 pub fn presence_test() -> Definition {
   conditions: List<Condition> = [
@@ -26,4 +28,12 @@ pub fn accounts_test() -> Definition {
 pub fn client(name: Str, values: [Amount]) -> Details {
   facts = List.filled_by(values.size, i => Fact { condition_id: i + 1, value: values[i] })
   Details { name, note: "A note on {name}.", facts }
+}
+
+// Has a senior write a test and open it. Returns its id, and those of its clients.
+pub fn open_test(senior: TestClient, definition: Definition, all: [Details]) -> (Text, List<Text>) {
+  id = senior.send(Server.tests.add(definition))
+  client_ids = all.map(details => senior.send(Server.clients.add(id, details)))
+  senior.send(Server.tests.set_open(id, true))
+  (id, client_ids)
 }

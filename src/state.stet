@@ -18,7 +18,8 @@ pub type Paragraph = Text where it.char_count() <= 2_000, "Keep this to 2,000 ch
 // All that a senior writes of a test, apart from its clients.
 pub data Definition { title: Title, background: Paragraph = "", rule: Rule }
 
-pub data Test { author_id: Text, definition: Definition }
+// Juniors can answer its cases only while it's open.
+pub data Test { author_id: Text, definition: Definition, is_open: Bool = false }
 
 // `note` is what the senior wants a junior to learn from the case.
 pub data Client {

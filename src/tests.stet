@@ -9,13 +9,20 @@ import ./state { State, Test }
 
 pub type Definition = state.Definition
 
-pub data ShownTest { key id: Text, definition: Definition, author: Text, may_change: Bool }
+pub data ShownTest {
+  key id: Text,
+  definition: Definition,
+  author: Text,
+  is_open: Bool,
+  may_change: Bool,
+}
 
 fn shown(db: State, senior: Staff, id: Str, test: Test) -> ShownTest {
   ShownTest {
     id,
     definition: test.definition,
     author: account.name_of(db, test.author_id),
+    is_open: test.is_open,
     may_change: access.may_change(senior.id, senior.role, test),
   }
 }
@@ -48,6 +55,18 @@ export mutation update(
   check_distinct(test.definition.rule.conditions)
   db.tests.put(id, test)
   test.definition
+}
+
+export mutation set_open(senior: Staff, edit db: State, edit tx: Tx, id: Text, is_open: Bool) {
+  test = access.test_to_change(db, tx, id)
+  has_case = access.clients(db, senior, id)
+    .any(((_, client)) => { client.facts_for(test.definition.rule) is not none })
+
+  if is_open and not has_case {
+    fail calls.invalid("Add a client, with every fact filled in, before you open the test.")
+  }
+
+  db.tests.put(id, Test { ..test, is_open })
 }
 
 export mutation delete(_: Staff, edit db: State, edit tx: Tx, id: Text, seen: Seen<Definition>) {

@@ -51,7 +51,7 @@ test "a senior writes a test, edits it and deletes it" {
 
     tab.click("Delete")
     tab.click("Delete the test")
-    expect tab.address() == "/" and tab.count(css("article")) == 0
+    expect tab.address() == "/tests" and tab.count(css("article")) == 0
   })
 }
 

@@ -6,6 +6,7 @@ import ./layout { Layout }
 import ./account_screen
 import ./client_editor
 import ./people_screen
+import ./practice_screen
 import ./reset_screens
 import ./sign_in { Welcome }
 import ./test_editor

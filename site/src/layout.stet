@@ -33,7 +33,10 @@ pub view Shell(children: view()) in Layout {
     <header>
       <a class="brand" href="/"><Icon name={icons.scale}/>"What Would Change the Answer"</a>
       <nav>
-        <a href="/" aria-current={if @section is not ("people" | "account") { "page" }}>
+        <a
+          href={if @is_senior { "/tests" } else { "/" }}
+          aria-current={if @section is not ("people" | "account") { "page" }}
+        >
           <Icon name={icons.list_checks}/>
           if @is_senior { "Tests" } else { "Practice" }
         </a>

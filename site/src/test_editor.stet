@@ -25,7 +25,7 @@ view NewTest() at "/new-test" in Shell {
     <DefinitionFields definition={edit @draft}/>
     <footer>
       <button class="primary">"Save as a draft"</button>
-      <button type="button" on.click={router.push("/")}>"Cancel"</button>
+      <button type="button" on.click={router.push("/tests")}>"Cancel"</button>
     </footer>
   </form>
 }

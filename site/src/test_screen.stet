@@ -7,6 +7,7 @@ import ../../src/tests { ShownTest }
 import ./client_cards { ClientCards }
 import ./layout { BackLink, Shell }
 import ./rule_summary { TestIntro }
+import ./tests_screen { TestByline }
 import ../../src/clients
 
 view TestScreen(id: Text) at "/tests/{id}" in Shell {
@@ -14,9 +15,9 @@ view TestScreen(id: Text) at "/tests/{id}" in Shell {
   live clients = await Server.clients.list(id)
 
   <title>{@test.definition.title}</title>
-  <BackLink href="/" label="All tests"/>
+  <BackLink href="/tests" label="All tests"/>
   <header>
-    <hgroup><h1>{@test.definition.title}</h1><p>"By {@test.author}"</p></hgroup>
+    <hgroup><h1>{@test.definition.title}</h1><TestByline test={@test}/></hgroup>
     <TestButtons test={@test}/>
   </header>
   <TestIntro background={@test.definition.background} rule={@test.definition.rule}/>
@@ -31,7 +32,7 @@ view TestButtons(test: ShownTest) {
     question = "Delete “{test.definition.title}” and its clients?"
     if await dialog.confirm(question, accept: "Delete the test", is_destructive: true) {
       await Server.tests.delete(test.id, @decision.seen)
-      router.push("/")
+      router.push("/tests")
     }
   }
 
@@ -39,6 +40,12 @@ view TestButtons(test: ShownTest) {
     if test.may_change {
       <a class="button ghost" href="/tests/{test.id}/edit"><Icon name={icons.pencil}/>"Edit"</a>
       <button class="ghost" on.click={await delete()}><Icon name={icons.trash_2}/>"Delete"</button>
+      <button
+        class.primary={not test.is_open}
+        on.click={await Server.tests.set_open(test.id, not test.is_open)}
+      >
+        if test.is_open { "Close to juniors" } else { "Open to juniors" }
+      </button>
     }
   </div>
 }

@@ -1,22 +1,11 @@
 // A senior's list of every test.
 import icons { Icon }
-import ../../src/account
 import ../../src/tests { ShownTest }
 import ./layout { Shell }
 import ./rule_summary { RuleSummary }
 
-view Home() at "/" in Shell {
-  live profile = await Server.account.profile()
-
-  if @profile.role is :junior {
-    <p class="empty">"No tests are open yet."</p>
-  } else {
-    <TestList/>
-  }
-}
-
-view TestList() {
-  live listed = Server.tests.list()
+view TestsScreen() at "/tests" in Shell {
+  live listed = await Server.tests.list()
 
   <title>"Tests"</title>
   <header>
@@ -24,15 +13,27 @@ view TestList() {
     <a class="button primary" href="/new-test"><Icon name={icons.plus}/>"New test"</a>
   </header>
   <div class="cards">
-    for test in @listed else [] { <TestCard test={test}/> }
+    for test in @listed { <TestCard test={test}/> }
   </div>
 }
 
 view TestCard(test: ShownTest) {
   <article class="card stack">
     <hgroup>
-      <h2><a href="/tests/{test.id}">{test.definition.title}</a></h2><p>"By {test.author}"</p>
+      <h2><a href="/tests/{test.id}">{test.definition.title}</a></h2>
+      <TestByline test={test}/>
     </hgroup>
     <RuleSummary rule={test.definition.rule}/>
   </article>
+}
+
+pub view TestByline(test: ShownTest) {
+  <p class="row byline">
+    if test.is_open {
+      <span class="badge success">"Open"</span>
+    } else {
+      <span class="badge">"Draft"</span>
+    }
+    "By {test.author}"
+  </p>
 }

@@ -2,9 +2,10 @@
 // test the user themselves.
 import calls
 import server/backend { Staff, Tx, User }
+import server/private_rows { Private }
 import ../share/eligibility { Amount }
 import ./roles { Role }
-import ./state { Client, State, Test }
+import ./state { Attempt, Client, State, Test }
 
 // ## Seniors
 
@@ -39,26 +40,86 @@ pub fn test_to_change(db: State, tx: Tx, id: Str) -> Test {
   test
 }
 
-pub fn client_to_change(db: State, tx: Tx, test_id: Str, id: Str) -> Client {
+// Returns the test if the caller may also reword it or delete it.
+pub fn unfrozen_test(db: State, tx: Tx, id: Str) -> Test {
+  test = test_to_change(db, tx, id)
+  if db.attempts.count_under(id) > 0 {
+    fail calls.forbidden("This test is frozen, since someone has answered a case under it.")
+  }
+
+  test
+}
+
+pub fn unfrozen_client(db: State, tx: Tx, test_id: Str, id: Str) -> Client {
   _ = test_to_change(db, tx, test_id)
+  if db.attempts.count_under((test_id, id)) > 0 {
+    fail calls.forbidden("This client is frozen, since someone has answered their case.")
+  }
+
   existing_client(db, test_id, id)
+}
+
+pub fn test_answers(db: State, _senior: Staff, id: Str) -> Int { db.attempts.count_under(id) }
+
+pub fn client_answers(db: State, _senior: Staff, test_id: Str, id: Str) -> Int {
+  db.attempts.count_under((test_id, id))
 }
 
 // ## Juniors
 
-pub data Case { client_id: Text, client: Client, facts: List<Amount> }
+// One client under one test, with the asker's own attempt.
+pub data Case {
+  client_id: Text,
+  test: Test,
+  client: Client,
+  facts: List<Amount>,
+  attempt: Attempt?,
+}
 
 // The tests in which this user has a case to see, oldest first.
 pub fn practice_tests(db: State, user: User) -> List<(Text, Test)> {
   db.tests.all().to_list().filter(((id, _)) => not cases(db, user, id).is_empty())
 }
 
-pub fn cases(db: State, _user: User, test_id: Str) -> List<Case> {
-  test = db.tests.get(test_id) else return []
-  if not test.is_open { return [] }
-  db.clients.all().under(test_id).to_list().filter_map((((_, client_id), client)) => {
-    Case { client_id, client, facts: try client.facts_for(test.definition.rule) }
-  })
+pub fn cases(db: State, user: User, test_id: Str) -> List<Case> {
+  keys = db.clients.all().under(test_id).keys()
+  keys.filter_map(((_, client_id)) => find_case(db, user.id, test_id, client_id))
+}
+
+pub fn case(db: State, user: User, test_id: Str, client_id: Str) -> Case {
+  find_case(db, user.id, test_id, client_id) else fail calls.not_found(not_open)
+}
+
+pub fn case_to_answer(db: State, tx: Tx, test_id: Str, client_id: Str) -> Case {
+  if tx.role >= Role.senior.rank() {
+    fail calls.forbidden("Seniors have the answer key, so they don't answer cases.")
+  }
+
+  found = find_case(db, tx.user_id, test_id, client_id) else fail calls.not_found(not_open)
+  if not found.test.is_open { fail calls.forbidden(not_open) }
+  found
+}
+
+// This is said of a draft too, so that a junior can't tell that one exists.
+const not_open = "This case isn't open. A senior may have closed its test."
+
+// Once a test is closed, a junior keeps the cases that they had begun.
+fn find_case(db: State, user_id: Str, test_id: Str, client_id: Str) -> Case? {
+  test = try db.tests.get(test_id)
+  client = try db.clients.get((test_id, client_id))
+  facts = try client.facts_for(test.definition.rule)
+  if db.attempts.get((test_id, client_id, user_id)) is some(stored) {
+    return Case { client_id, test, client, facts, attempt: try read_own(user_id, stored) }
+  }
+
+  if test.is_open { Case { client_id, test, client, facts, attempt: none } } else { none }
+}
+
+// Returns none if the attempt is someone else's.
+fn read_own(user_id: Str, stored: Private<Attempt>) -> Attempt? {
+  claim if result is not none { stored.owner == user_id }
+
+  stored.read(private_rows.read_as(user_id))
 }
 
 // ## Finding rows

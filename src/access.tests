@@ -1,9 +1,13 @@
+import calls { Edit, Seen }
 import server/access_test { Customer }
-import server/scenarios { anonymous }
+import server/scenarios { TestClient, anonymous }
 import server/two_worlds
 import ./account { joined, signed_in }
+import ./examples { accounts_test, deciding, open_test, presence_test }
 import ./main { play }
 import ./people { invited }
+import ./tests
+import ./clients
 
 // This fails if a user can see or change what's another's, or use what's only for seniors. It
 // finds each export by itself. What the app is meant to share is listed here.
@@ -12,6 +16,10 @@ test "each route keeps users apart" with scenarios {
   access_test.run(play, set_up_users, [
     :shared("/_calls/account/join"),
     :shared("/_calls/reset/*"),
+    // Every junior sees the same open tests. The tests below show that their attempts stay apart.
+    :shared_reply("/_calls/practice/list"),
+    :shared_input("/_calls/practice/*", "test_id"),
+    :shared_input("/_calls/practice/*", "client_id"),
   ])
 }
 
@@ -30,6 +38,29 @@ test "only seniors can tell what a junior's email address is" with scenarios {
   })
 }
 
+test "a junior can't tell that another has answered, or how" with scenarios {
+  set_time_limit(5m)
+  two_worlds.run(play, worlds => {
+    ((sue, _), jo, kit) = (invited("sue", :senior), joined("jo"), joined("kit"))
+    cases = [examples.client("Maya", [300, 9, 9]), examples.client("Lee", [340, 9, 9])]
+    (test_id, client_ids) = open_test(sue, presence_test(), cases)
+    answer = deciding(jo, test_id, client_ids[0], [false, true, true], false)
+    _ = worlds.secretly(owner: jo, outsiders: [copy kit, anonymous()], () => jo.post_call(answer))
+    kit.send(deciding(kit, test_id, client_ids[0], [true, true, true], true))
+  })
+}
+
+test "a junior can't tell that there's a draft" with scenarios {
+  set_time_limit(5m)
+  two_worlds.run(play, worlds => {
+    ((sue, _), jo) = (invited("sue", :senior), joined("jo"))
+    _ = worlds.secretly(owner: sue, outsiders: [jo, anonymous()], () => {
+      id = sue.send(Server.tests.add(presence_test()))
+      sue.post_call(Server.clients.add(id, examples.client("Maya", [300, 9, 9])))
+    })
+  })
+}
+
 // List what a lower role may use after `except`, so that a route that's added later is refused too.
 const only_for_admins = """
   /_calls/people/* except /_calls/people/list /_calls/people/invite /_calls/people/withdraw
@@ -43,6 +74,10 @@ fn set_up_users(name: Str) -> Customer {
   expect signed_out.post("/_calls/sign_out", "").status() == 204
   ((senior, _), (leaver, leaver_id)) =
     (invited("senior-{name}", :senior), invited("left-{name}", :senior))
+  work_on_a_draft(senior)
+  cases = [examples.client("Maya", [300, 9, 9]), examples.client("Lee", [340, 9, 9])]
+  (test_id, client_ids) = open_test(senior, presence_test(), cases)
+  user.send(deciding(user, test_id, client_ids[0], [false, true, true], false))
   Customer {
     people: [user],
     staff: [copy admin, copy senior],  // They may see every user's data.
@@ -50,4 +85,15 @@ fn set_up_users(name: Str) -> Customer {
     refused: [(signed_out, "/_calls/account/profile"), (senior, only_for_admins)],
     leavers: [(leaver, admin.new_call(Server.people.set_disabled(leaver_id, true)))],
   }
+}
+
+// Sends the calls that only work until a test is frozen.
+fn work_on_a_draft(senior: TestClient) {
+  test_id = senior.send(Server.tests.add(presence_test()))
+  _ = senior.send(Server.tests.update(test_id, Edit.of(presence_test(), accounts_test())))
+  (maya, lee) = (examples.client("Maya", [1, 2]), examples.client("Lee", [3, 4]))
+  id = senior.send(Server.clients.add(test_id, maya))
+  _ = senior.send(Server.clients.update(test_id, id, Edit.of(maya, lee)))
+  senior.send(Server.clients.remove(test_id, id, Seen.of(lee)))
+  senior.send(Server.tests.delete(test_id, Seen.of(accounts_test())))
 }

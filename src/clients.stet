@@ -12,17 +12,24 @@ pub data Fact { key condition_id: Int, value: Amount? }
 pub data Details { name: Name, story: Paragraph = "", note: Paragraph = "", facts: List<Fact> }
 pub data AnswerKey { facts: List<Amount>, qualifies: Bool, reversals: List<List<Amount>> }
 
-// A client who lacks a fact has no `key`.
-pub data ShownClient { key id: Text, details: Details, key: AnswerKey? }
+// A client who lacks a fact has no `key`. One who has any `answers` is frozen.
+pub data ShownClient { key id: Text, details: Details, key: AnswerKey?, answers: Int }
 
 export query list(senior: Staff, db: State, test_id: Text) -> List<ShownClient> {
   rule = access.test(db, senior, test_id).definition.rule
-  access.clients(db, senior, test_id).map(((id, client)) => shown(id, client, rule))
+  access.clients(db, senior, test_id).map(((id, client)) => {
+    shown(id, client, rule, access.client_answers(db, senior, test_id, id))
+  })
 }
 
 export query get(senior: Staff, db: State, test_id: Text, id: Text) -> ShownClient {
   rule = access.test(db, senior, test_id).definition.rule
-  shown(id, access.client(db, senior, test_id, id), rule)
+  shown(
+    id,
+    access.client(db, senior, test_id, id),
+    rule,
+    access.client_answers(db, senior, test_id, id),
+  )
 }
 
 // Returns the new client's id.
@@ -48,7 +55,7 @@ export mutation update(
   details: Edit<Details>,
 ) -> Details {
   rule = access.test_to_change(db, tx, test_id).definition.rule
-  saved = access.client_to_change(db, tx, test_id, id)
+  saved = access.unfrozen_client(db, tx, test_id, id)
   client = to_save(details.over(details_of(saved, rule)), rule)
   db.clients.put((test_id, id), client)
   details_of(client, rule)
@@ -63,18 +70,18 @@ export mutation remove(
   seen: Seen<Details>,
 ) {
   rule = access.test_to_change(db, tx, test_id).definition.rule
-  seen.check_unchanged(details_of(access.client_to_change(db, tx, test_id, id), rule))
+  seen.check_unchanged(details_of(access.unfrozen_client(db, tx, test_id, id), rule))
   db.clients.remove((test_id, id))
 }
 
-fn shown(id: Str, client: Client, rule: Rule) -> ShownClient {
+fn shown(id: Str, client: Client, rule: Rule, answers: Int) -> ShownClient {
   key = client.facts_for(rule).map(facts => AnswerKey {
     facts,
     qualifies: rule.qualifies(facts),
     reversals: marking.best_reversals(rule, facts),
   })
 
-  ShownClient { id, details: details_of(client, rule), key }
+  ShownClient { id, details: details_of(client, rule), key, answers }
 }
 
 fn details_of(client: Client, rule: Rule) -> Details {

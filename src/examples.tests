@@ -1,8 +1,10 @@
 // The tests and clients that the scenes use.
+import calls { ExportCall, Seen }
 import server/scenarios { TestClient }
 import ../share/eligibility { Amount, Condition, Rule }
 import ./clients { Details, Fact }
-import ./state { Definition }
+import ./practice
+import ./state { Decision, Definition }
 import ./tests
 
 pub fn presence_test() -> Definition {
@@ -36,4 +38,16 @@ pub fn open_test(senior: TestClient, definition: Definition, all: [Details]) -> 
   client_ids = all.map(details => senior.send(Server.clients.add(id, details)))
   senior.send(Server.tests.set_open(id, true))
   (id, client_ids)
+}
+
+// Has a junior read a case, and returns the call that sends their decision.
+pub fn deciding(
+  junior: TestClient,
+  test_id: Str,
+  client_id: Str,
+  readings: [Bool],
+  qualifies: Bool,
+) -> ExportCall<()> {
+  seen = Seen.of(junior.send(Server.practice.get(test_id, client_id)).brief)
+  Server.practice.decide(test_id, client_id, seen, Decision { readings, qualifies })
 }

@@ -1,13 +1,66 @@
 // What juniors see and do. A case is one client under one test.
-import server/backend { User }
-import ./access
-import ./state { Definition, State, Test }
+import calls { Seen }
+import server/backend { Tx, User }
+import server/private_rows { Private }
+import ../share/eligibility { Amount }
+import ./access { Case }
+import ./attempts { MarkedAttempt }
+import ./state { Attempt, Definition, State, Test }
+
+pub type Decision = state.Decision
 
 pub data ListedCase { key client_id: Text, name: Text }
 pub data PracticeTest { key id: Text, definition: Definition, cases: List<ListedCase> }
 
+// All that a junior goes by when they decide.
+pub data Brief { definition: Definition, name: Text, story: Text, facts: List<Amount> }
+
+pub data ShownCase { brief: Brief, is_open: Bool, attempt: MarkedAttempt? }
+
 export query list(user: User, db: State) -> List<PracticeTest> {
   access.practice_tests(db, user).map(((id, test)) => listed(db, user, id, test))
+}
+
+export query get(user: User, db: State, test_id: Text, client_id: Text) -> ShownCase {
+  case = access.case(db, user, test_id, client_id)
+  rule = case.test.definition.rule
+  ShownCase {
+    brief: brief(case),
+    is_open: case.test.is_open,
+    attempt: case.attempt.map(attempt => attempts.marked(rule, case.facts, attempt)),
+  }
+}
+
+// The first answer freezes the case, so until then the senior may have changed what was `seen`.
+export mutation decide(
+  edit db: State,
+  edit tx: Tx,
+  test_id: Text,
+  client_id: Text,
+  seen: Seen<Brief>,
+  decision: Decision,
+) {
+  case = access.case_to_answer(db, tx, test_id, client_id)
+  if case.attempt is not none { fail calls.invalid("You've already decided this case.") }
+  seen.check_unchanged(
+    brief(case),
+    "This case has just been edited. Read it again before you decide.",
+  )
+  if decision.readings.size != case.facts.size {
+    fail calls.invalid("Say whether each condition is met.")
+  }
+
+  attempt = Attempt { decision, decided_at: tx.now }
+  db.attempts.insert((test_id, client_id, tx.user_id), Private(tx.user_id, attempt))
+}
+
+fn brief(case: Case) -> Brief {
+  Brief {
+    definition: case.test.definition,
+    name: case.client.name,
+    story: case.client.story,
+    facts: case.facts,
+  }
 }
 
 fn listed(db: State, user: User, id: Str, test: Test) -> PracticeTest {

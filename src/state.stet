@@ -1,10 +1,12 @@
 // What the server saves, and the rules that it follows. Rows are held in memory, and each change is
 // synced to a log on disk before the reply is sent.
 import server/members
+import server/private_rows { Private }
 import server/saved_state
 import server/store
 import ../share/eligibility { Amount, Rule }
 import ./roles { Role }
+import ./rules
 
 // A form shows the message that follows each `where`.
 pub type Name = Text
@@ -36,11 +38,23 @@ pub fn Client.facts_for(self, rule: Rule) -> List<Amount>? {
   facts
 }
 
+// `readings` says whether the junior thinks that each condition is met.
+pub data Decision { readings: List<Bool>, qualifies: Bool }
+
+// One junior's work on one case.
+pub data Attempt { decision: Decision, decided_at: Moment }
+
+fn Attempt.follows(self, earlier: Attempt) -> Bool {
+  @decision == earlier.decision and @decided_at == earlier.decided_at
+}
+
 pub type State {
   // By user id. Show these to others, and not email addresses.
   pub names: store.Table<Text, Name> = store.Table(),
   pub tests: store.Table<Text, Test> = store.Table(),              // by id
   pub clients: store.Table<(Text, Text), Client> = store.Table(),  // by test id and client id
+  // By test id, client id and the junior's id. The junior is the row's owner.
+  pub attempts: store.Table<(Text, Text, Text), Private<Attempt>> = store.Table(),
 }
 
 pub State is store.Tables
@@ -66,42 +80,70 @@ pub State is saved_state.Stored {
   // This runs after every change, whichever mutation, job or sign-up made it. If a rule is broken,
   // nothing is saved. Each `proved require` has the prover show that no mutation breaks its rule.
   fn rules(before: State, after: State, edit tx: saved_state.Tx) {
-    State { names, tests, clients } = after
-    is_senior = tx.role >= Role.senior.rank()
+    // A new table won't compile until it's listed here, and has been thought about.
+    State { names: _, tests: _, clients: _, attempts } = after
 
-    only_own_name = names.all_changes(before.names, (member_id, _, _) => member_id == tx.user_id)
-    tx.guard_rule("only a senior can set someone else's name", only_own_name or is_senior)
-
-    only_own_tests = tests.all_new_values(
-      before.tests,
-      test => test.author_id,
-      author_id => is_senior and author_id == tx.user_id,
+    tx.guard_rule(
+      "only a senior can set someone else's name",
+      rules.names_are_set_fairly(before, after, tx),
     )
-    kept_only_own_tests =
-      tx.keeps_rule("only a senior writes a test, and in their own name", only_own_tests)
-    proved require kept_only_own_tests
 
-    only_authors = tests.all_old_rows(before.tests, test => is_in_charge(tx.user_id, tx.role, test))
-    kept_only_authors =
-      tx.keeps_rule("only its author or an admin changes or deletes a test", only_authors)
-    proved require kept_only_authors
+    is_signed = tx.keeps_rule(
+      "only a senior writes a test, and in their own name",
+      rules.seniors_sign_their_tests(before, after, tx),
+    )
+    proved require is_signed
 
-    only_authors_clients = clients.all_changes(before.clients, ((test_id, _), _, _) => {
-      (before.tests.get(test_id) else tests.get(test_id)) is some(test)
-        and is_in_charge(tx.user_id, tx.role, test)
+    is_own_test = tx.keeps_rule(
+      "only its author or an admin changes or deletes a test",
+      rules.authors_change_tests(before, after, tx),
+    )
+    proved require is_own_test
+
+    is_own_client = tx.keeps_rule(
+      "only a test's author or an admin changes its clients",
+      rules.authors_change_clients(before, after, tx),
+    )
+    proved require is_own_client
+
+    tx.guard_rule(
+      "a deleted test leaves no clients behind",
+      rules.clients_go_with_their_test(before, after),
+    )
+
+    is_test_frozen = tx.keeps_rule(
+      "a test is frozen once anyone has answered a case under it",
+      rules.answered_tests_stay(before, after),
+    )
+    proved require is_test_frozen
+
+    is_client_frozen = tx.keeps_rule(
+      "a client is frozen once anyone has answered their case",
+      rules.answered_clients_stay(before, after),
+    )
+    proved require is_client_frozen
+
+    is_own_answer = tx.keeps_rule(
+      "only a junior answers, and in their own name",
+      rules.juniors_answer_for_themselves(before, after, tx),
+    )
+    proved require is_own_answer
+
+    is_open_case = tx.keeps_rule(
+      "only an open test's cases take answers",
+      rules.answers_are_to_open_cases(before, after),
+    )
+    proved require is_open_case
+
+    // This rule looks inside private rows, which main.stet allows here and not in rules.stet.
+    only_adds = attempts.all_changes(before.attempts, (_, old_row, new_row) => {
+      earlier = old_row else return true
+      later = new_row else return false
+      reader = private_rows.read_as(earlier.owner)
+      earlier.read(reader) is some(was) and later.read(reader) is some(now) and now.follows(was)
     })
 
-    tx.guard_rule("only a test's author or an admin changes its clients", only_authors_clients)
-
-    no_clients_left = tests.all_changes(before.tests, (id, _, test) => {
-      test is not none or clients.count_under(id) == 0
-    })
-
-    tx.guard_rule("a deleted test leaves no clients behind", no_clients_left)
+    is_kept = tx.keeps_rule("what a junior has sent is never changed or removed", only_adds)
+    proved require is_kept
   }
-}
-
-// This is apart from `access.may_change`, so that a slip in one is caught by the other.
-fn is_in_charge(user_id: Str, rank: Int, test: Test) -> Bool {
-  if user_id == test.author_id { rank >= Role.senior.rank() } else { rank >= Role.admin.rank() }
 }

@@ -1,17 +1,26 @@
 // These tests break each rule in `State.rules` on purpose. The mutations never do, so nothing else
 // would notice if a rule were weakened or removed.
-import ./examples { presence_test }
+import ./examples { accounts_test, presence_test }
 
 fn test_by(author_id: Str) -> Test { Test { author_id, definition: presence_test() } }
 
 fn someone(name: Name) -> Client { Client { name, story: "", note: "", facts: Map() } }
 
-// Returns whether the rules let this user make this edit. Sue and Sam are seniors, and Sue has
-// written a test that has a client.
+fn attempt_by(junior_id: Str, qualifies: Bool = true) -> Private<Attempt> {
+  decision = Decision { readings: [], qualifies }
+  Private(junior_id, Attempt { decision, decided_at: Moment.epoch() })
+}
+
+// Returns whether the rules let this user make this edit. Sue and Sam are seniors. Sue has a draft
+// and an open test, and in that Jo has answered Maya's case and nobody has answered Lee's.
 fn is_allowed(user_id: Str, make_edit: fn(edit State)) -> Bool {
   var before = State {}
   before.tests.insert("draft", test_by("sue"))
   before.clients.insert(("draft", "maya"), someone("Maya"))
+  before.tests.insert("open", Test { ..test_by("sue"), is_open: true })
+  before.clients.insert(("open", "maya"), someone("Maya"))
+  before.clients.insert(("open", "lee"), someone("Lee"))
+  before.attempts.insert(("open", "maya", "jo"), attempt_by("jo"))
   var after = copy before, tx = saved_state.fake_tx(user_id, Moment.epoch(), role(user_id).rank())
   make_edit(edit after)
   saved_state.run_rules(before, after, edit tx)
@@ -56,4 +65,35 @@ test "only a test's author or an admin changes its clients" {
 
 test "a deleted test leaves no clients behind" {
   expect not is_allowed("sue", db => db.tests.remove("draft"))
+}
+
+test "a test is frozen once anyone has answered a case under it, but it can be closed" {
+  (user_id, edited) = (each("sue", "admin"), Test { author_id: "sue", definition: accounts_test() })
+  expect is_allowed(user_id, db => db.tests.put("draft", edited))
+  expect not is_allowed(user_id, db => db.tests.put("open", edited))
+  expect is_allowed(user_id, db => db.tests.put("open", test_by("sue")))
+}
+
+test "a client is frozen once anyone has answered their case" {
+  expect is_allowed("sue", db => db.clients.put(("open", each("lee", "new")), someone("Kim")))
+  expect not is_allowed("sue", db => db.clients.put(("open", "maya"), someone("Kim")))
+  expect not is_allowed("sue", db => db.clients.remove(("open", "maya")))
+}
+
+test "only a junior answers, and in their own name" {
+  expect is_allowed("kit", db => db.attempts.put(("open", "lee", "kit"), attempt_by("kit")))
+  expect not is_allowed("kit", db => db.attempts.put(("open", "lee", "jo"), attempt_by("kit")))
+  expect not is_allowed("kit", db => db.attempts.put(("open", "lee", "kit"), attempt_by("jo")))
+  expect not is_allowed("sam", db => db.attempts.put(("open", "lee", "sam"), attempt_by("sam")))
+}
+
+test "only an open test's cases take answers" {
+  (test_id, client_id) = each(("draft", "maya"), ("open", "nobody"), ("no test", "maya"))
+  expect not is_allowed("jo", db => db.attempts.put((test_id, client_id, "jo"), attempt_by("jo")))
+}
+
+test "what a junior has sent is never changed or removed" {
+  key = ("open", "maya", "jo")
+  expect not is_allowed("jo", db => db.attempts.put(key, attempt_by("jo", qualifies: false)))
+  expect not is_allowed(each("jo", "sue", "admin"), db => db.attempts.remove(key))
 }

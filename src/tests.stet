@@ -2,10 +2,11 @@
 import calls { Edit, Seen }
 import unicode
 import server/backend { Staff, Tx }
+import server/store
 import ../share/eligibility { Condition }
 import ./access
 import ./account
-import ./state { State, Test }
+import ./state { Client, State, Test }
 
 pub type Definition = state.Definition
 
@@ -14,6 +15,7 @@ pub data ShownTest {
   definition: Definition,
   author: Text,
   is_open: Bool,
+  answers: Int,  // A test that has any is frozen.
   may_change: Bool,
 }
 
@@ -23,6 +25,7 @@ fn shown(db: State, senior: Staff, id: Str, test: Test) -> ShownTest {
     definition: test.definition,
     author: account.name_of(db, test.author_id),
     is_open: test.is_open,
+    answers: access.test_answers(db, senior, id),
     may_change: access.may_change(senior.id, senior.role, test),
   }
 }
@@ -50,7 +53,7 @@ export mutation update(
   id: Text,
   definition: Edit<Definition>,
 ) -> Definition {
-  var test = access.test_to_change(db, tx, id)
+  var test = access.unfrozen_test(db, tx, id)
   test.definition = definition.over(test.definition)
   check_distinct(test.definition.rule.conditions)
   db.tests.put(id, test)
@@ -70,9 +73,23 @@ export mutation set_open(senior: Staff, edit db: State, edit tx: Tx, id: Text, i
 }
 
 export mutation delete(_: Staff, edit db: State, edit tx: Tx, id: Text, seen: Seen<Definition>) {
-  seen.check_unchanged(access.test_to_change(db, tx, id).definition)
-  for key in db.clients.all().under(id).keys() { db.clients.remove(key) }
+  seen.check_unchanged(access.unfrozen_test(db, tx, id).definition)
+  remove_clients(edit db.clients, id)
   db.tests.remove(id)
+}
+
+fn remove_clients(edit clients: store.Table<(Text, Text), Client>, test_id: Str) {
+  claim every key: (Text, Text) {
+    key.0 == test_id or identical(clients.row(key), old clients.row(key))
+  }
+
+  for (_, client_id) in clients.all().under(test_id).keys() {
+    invariant every key: (Text, Text) {
+      key.0 == test_id or identical(clients.row(key), old clients.row(key))
+    }
+
+    clients.remove((test_id, client_id))
+  }
 }
 
 // If two conditions were about one fact, a client could have two values for it at once.

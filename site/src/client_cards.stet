@@ -42,7 +42,14 @@ view ClientCard(test: ShownTest, client: ShownClient) {
     } else {
       <p class="alert warning">"Juniors won't see this client until every fact is filled in."</p>
     }
-    if test.may_change { <ClientButtons test_id={test.id} client={client}/> }
+    if client.answers > 0 {
+      <p class="row muted card-foot">
+        <Icon name={icons.snowflake}/>
+        "Frozen, with {client.answers.with_noun("answer", "answers")}"
+      </p>
+    } else if test.may_change {
+      <ClientButtons test_id={test.id} client={client}/>
+    }
   </article>
 }
 

@@ -37,9 +37,11 @@ view TestButtons(test: ShownTest) {
   }
 
   <div class="row">
-    if test.may_change {
+    if test.may_change and test.answers == 0 {
       <a class="button ghost" href="/tests/{test.id}/edit"><Icon name={icons.pencil}/>"Edit"</a>
       <button class="ghost" on.click={await delete()}><Icon name={icons.trash_2}/>"Delete"</button>
+    }
+    if test.may_change {
       <button
         class.primary={not test.is_open}
         on.click={await Server.tests.set_open(test.id, not test.is_open)}

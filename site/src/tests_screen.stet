@@ -31,8 +31,13 @@ pub view TestByline(test: ShownTest) {
   <p class="row byline">
     if test.is_open {
       <span class="badge success">"Open"</span>
+    } else if test.answers > 0 {
+      <span class="badge">"Closed"</span>
     } else {
-      <span class="badge">"Draft"</span>
+      <span class="badge warning">"Draft"</span>
+    }
+    if test.answers > 0 {
+      <span class="badge primary"><Icon name={icons.snowflake}/>"Frozen"</span>
     }
     "By {test.author}"
   </p>

@@ -1,0 +1,66 @@
+// The tests that `State.rules` makes of every change. They share nothing with access.stet, so that
+// a slip in one is caught by the other.
+import server/saved_state { Tx }
+import ./roles { Role }
+import ./state { State, Test }
+
+fn is_senior(tx: Tx) -> Bool { tx.role >= Role.senior.rank() }
+
+fn is_in_charge(tx: Tx, test: Test) -> Bool {
+  if tx.user_id == test.author_id { is_senior(tx) } else { tx.role >= Role.admin.rank() }
+}
+
+pub fn names_are_set_fairly(before: State, after: State, tx: Tx) -> Bool {
+  is_senior(tx) or after.names.all_changes(before.names, (id, _, _) => id == tx.user_id)
+}
+
+pub fn seniors_sign_their_tests(before: State, after: State, tx: Tx) -> Bool {
+  after.tests.all_new_values(
+    before.tests,
+    test => test.author_id,
+    author_id => is_senior(tx) and author_id == tx.user_id,
+  )
+}
+
+pub fn authors_change_tests(before: State, after: State, tx: Tx) -> Bool {
+  after.tests.all_old_rows(before.tests, test => is_in_charge(tx, test))
+}
+
+pub fn authors_change_clients(before: State, after: State, tx: Tx) -> Bool {
+  after.clients.all_changes(before.clients, ((test_id, _), _, _) => {
+    (before.tests.get(test_id) else after.tests.get(test_id)) is some(test)
+      and is_in_charge(tx, test)
+  })
+}
+
+pub fn clients_go_with_their_test(before: State, after: State) -> Bool {
+  after.tests.all_changes(before.tests, (id, _, test) => {
+    test is not none or after.clients.count_under(id) == 0
+  })
+}
+
+pub fn answered_tests_stay(before: State, after: State) -> Bool {
+  after.tests.all_changes(before.tests, (id, old_test, new_test) => {
+    old_test is none
+      or old_test?.definition == new_test?.definition
+      or after.attempts.count_under(id) == 0
+  })
+}
+
+pub fn answered_clients_stay(before: State, after: State) -> Bool {
+  after.clients.all_changes(before.clients, (key, old_client, _) => {
+    old_client is none or after.attempts.count_under(key) == 0
+  })
+}
+
+pub fn juniors_answer_for_themselves(before: State, after: State, tx: Tx) -> Bool {
+  after.attempts.all_changes(before.attempts, ((_, _, junior_id), _, attempt) => {
+    not is_senior(tx) and junior_id == tx.user_id and attempt?.owner == tx.user_id
+  })
+}
+
+pub fn answers_are_to_open_cases(before: State, after: State) -> Bool {
+  after.attempts.all_changes(before.attempts, ((test_id, client_id, _), _, _) => {
+    before.tests.get(test_id)?.is_open == true and before.clients.has((test_id, client_id))
+  })
+}

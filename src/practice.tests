@@ -1,10 +1,10 @@
 import calls { Edit }
-import test_tabs { css }
-import server/scenarios { becomes_true }
+import test_tabs { BrowserTab, css }
+import server/scenarios { anonymous, becomes_true, wait }
 import ../share/eligibility { Condition }
 import ./account { joined }
 import ./clients
-import ./examples { client, open_test, presence_test }
+import ./examples { client, deciding, open_test, presence_test }
 import ./main { play }
 import ./people { invited }
 import ./tests
@@ -49,5 +49,86 @@ test "only its author opens or closes a test" {
     for other in [invited("sam", :senior).0, joined("jo")] {
       expect other.send(Server.tests.set_open(id, false)) fails e and e.kind is :forbidden
     }
+  })
+}
+
+// ## Deciding
+
+// Marks Days abroad, Income and US stay, and sends the decision.
+fn fill_in_decision(tab: BrowserTab, readings: [Str], verdict: Str) {
+  for i, fact in ["Days abroad", "Income", "US stay"] { tab.click("{fact}: {readings[i]}") }
+  tab.click(verdict)
+  tab.click("Send my decision")
+}
+
+test "a junior decides, and is then told the result and what they misread" {
+  play(() => {
+    _ = open_test(invited("sue", :senior).0, presence_test(), [client("Maya", [330, 90_000, 31])])
+    tab = joined("jo").open_tab("/")
+    tab.click("Maya")
+    (us_stay, verdict, told, misread) =
+      each(("not met", "No", "Right decision.", ""), ("met", "Yes", "Wrong decision.", "Misread "))
+    fill_in_decision(tab, ["met", "met", us_stay], verdict)
+    expect tab.texts(css(".decided")) == ["{told} The client doesn't qualify."]
+    expect tab.texts(css(".readings li")) == [
+      "Days abroad: 330 days The test asks for at least 330 days. Met",
+      "Income: $90,000 The test asks for at most $130,000. Met",
+      "US stay: 31 days The test asks for less than 31 days. {misread}Not met",
+    ]
+  })
+}
+
+test "a decision isn't sent with a condition left out" {
+  play(() => {
+    (id, ids) = open_test(invited("sue", :senior).0, presence_test(), [client("Maya", [1, 2, 3])])
+    jo = joined("jo")
+    tab = jo.open_tab("/practice/{id}/{ids[0]}")
+    tab.click("Income: met")
+    tab.click("No")
+    tab.click("Send my decision")
+    expect tab.count(css(".field-error")) == 2
+    expect jo.send(deciding(jo, id, ids[0], [true], false)) fails e
+      and e.message == "Say whether each condition is met."
+    expect jo.send(Server.practice.get(id, ids[0])).attempt is none
+  })
+}
+
+test "a junior decides once, even if the reply is lost" {
+  play(() => {
+    (id, ids) = open_test(invited("sue", :senior).0, presence_test(), [client("Maya", [1, 2, 3])])
+    jo = joined("jo")
+    tab = jo.open_tab("/practice/{id}/{ids[0]}")
+    tab.set_network(each(:lost_request(1), :lost_reply(1), :repeat(5s)))
+    fill_in_decision(tab, ["met", "met", "met"], "Yes")
+    wait(45s)
+    expect tab.has_text(css(".decided"), "Wrong decision.")
+    expect not tab.has_text(css("body"), "already")
+    expect jo.send(deciding(jo, id, ids[0], [false, true, true], false)) fails e
+      and e.message == "You've already decided this case."
+  })
+}
+
+test "a junior's choices start over if the senior edits the client meanwhile" {
+  play(() => {
+    ((sue, _), maya) = (invited("sue", :senior), client("Maya", [1, 2, 3]))
+    (id, ids) = open_test(sue, presence_test(), [maya])
+    tab = joined("jo").open_tab("/practice/{id}/{ids[0]}")
+    tab.click("Days abroad: not met")
+    _ = sue.send(Server.clients.update(id, ids[0], Edit.of(maya, client("Maya", [340, 2, 3]))))
+    expect becomes_true(15s, () => tab.has_text(css("form"), "Days abroad: 340 days"))
+    expect not tab.is_checked("Days abroad: not met")
+  })
+}
+
+test "seniors and visitors can't answer, and nor can a junior once the test is closed" {
+  play(() => {
+    ((sue, _), jo) = (invited("sue", :senior), joined("jo"))
+    (id, ids) = open_test(sue, presence_test(), [client("Maya", [1, 2, 3])])
+    answer = deciding(jo, id, ids[0], [false, true, true], false)
+    expect sue.send(answer) fails e and e.kind is :forbidden
+    expect anonymous().send(answer) fails e and e.kind is :signed_out
+    sue.send(Server.tests.set_open(id, false))
+    expect jo.send(answer) fails e and e.message.starts_with("This case isn't open.")
+    expect jo.send(Server.practice.get(id, ids[0])) fails e and e.kind is :not_found
   })
 }

@@ -4,6 +4,7 @@ import calls { CallError }
 import site
 import ./layout { Layout }
 import ./account_screen
+import ./case_screen
 import ./client_editor
 import ./people_screen
 import ./practice_screen

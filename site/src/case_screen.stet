@@ -1,0 +1,54 @@
+// Where a junior works on one case.
+import avatar { Avatar }
+import calls
+import ../../src/practice { ShownCase }
+import ./decision { DecisionForm, MarkedDecision }
+import ./layout { BackLink, Shell }
+import ./rule_summary { RuleSummary }
+
+view CaseScreen(test_id: Text, client_id: Text) at "/practice/{test_id}/{client_id}" in Shell {
+  live case = await Server.practice.get(test_id, client_id)
+  live brief = @case.brief
+
+  <title>{@brief.name}</title>
+  <BackLink href="/" label="All cases"/>
+  <div class="case">
+    <aside class="stack">
+      <div class="row"><Avatar name={@brief.name}/><h1>{@brief.name}</h1></div>
+      if not @brief.story.is_blank() { <p class="prose">{@brief.story}</p> }
+      <h2>{@brief.definition.title}</h2>
+      <RuleSummary rule={@brief.definition.rule}/>
+      <p class="prose muted">{@brief.definition.background}</p>
+    </aside>
+    <div class="stack">
+      if not @case.is_open {
+        <p class="alert">"This test is closed. You can read your work, but can't add to it."</p>
+      }
+      <DecisionStep test_id={test_id} client_id={client_id} case={@case}/>
+    </div>
+  </div>
+}
+
+view DecisionStep(test_id: Str, client_id: Str, case: ShownCase) {
+  live shown = calls.deciding_on(case.brief)
+
+  <Step number={1} title="Decide">
+    if case.attempt is some(attempt) {
+      <MarkedDecision rule={case.brief.definition.rule} facts={case.brief.facts} attempt={attempt}/>
+    } else {
+      // If the senior edits the case meanwhile, the choices start over.
+      <DecisionForm
+        key={(case.brief.definition.rule, case.brief.facts)}
+        brief={case.brief}
+        on.decide={await Server.practice.decide(test_id, client_id, @shown.seen, value)}
+      />
+    }
+  </Step>
+}
+
+view Step(number: Int, title: Str, children: view()) {
+  <div class="card stack">
+    <h2 class="step"><span aria-hidden="true">"{number}"</span>{title}</h2>
+    children()
+  </div>
+}

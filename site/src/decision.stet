@@ -1,0 +1,84 @@
+// The first step of a case: whether each condition is met, and whether the client qualifies.
+import icons { Icon }
+import ../../share/eligibility { Amount, Condition, Rule }
+import ../../share/wording
+import ../../src/attempts { MarkedAttempt }
+import ../../src/practice { Brief, Decision }
+import ./worked_answer { MetBadge }
+
+pub view DecisionForm(brief: Brief, on.decide: Decision) {
+  <form on.submit={await on.decide(form)}>
+    <ul class="facts">
+      for i, condition in brief.definition.rule.conditions {
+        <li>
+          <FactAndRequirement condition={condition} value={brief.facts[i]}/>
+          <fieldset class="toggle" name="readings[{i}]" aria-label={condition.fact}>
+            <label>
+              <input
+                type="radio"
+                name="readings[{i}]"
+                value="true"
+                aria-label="{condition.fact}: met"
+                required
+              />
+              "Met"
+            </label>
+            <label>
+              <input
+                type="radio"
+                name="readings[{i}]"
+                value="false"
+                aria-label="{condition.fact}: not met"
+                required
+              />
+              "Not met"
+            </label>
+          </fieldset>
+        </li>
+      }
+      <li class="verdict">
+        <strong>"So does {brief.name} qualify?"</strong>
+        <fieldset class="toggle" name="qualifies" aria-label="Does {brief.name} qualify?">
+          <label><input type="radio" name="qualifies" value="true" required/>"Yes"</label>
+          <label><input type="radio" name="qualifies" value="false" required/>"No"</label>
+        </fieldset>
+      </li>
+    </ul>
+    <footer>
+      <button class="primary">"Send my decision"</button>
+      <small class="muted">"You decide once."</small>
+    </footer>
+  </form>
+}
+
+pub view MarkedDecision(rule: Rule, facts: [Amount], attempt: MarkedAttempt) {
+  live is_right = attempt.decision.qualifies == attempt.qualifies
+
+  <p class="alert decided" class.success={@is_right} class.danger={not @is_right} role="status">
+    <Icon name={if @is_right { icons.circle_check } else { icons.circle_x }}/>
+    <span>
+      <strong>
+        if @is_right { "Right decision. " } else { "Wrong decision. " }
+      </strong>
+      "The client {wording.result(attempt.qualifies)}."
+    </span>
+  </p>
+  <ul class="facts readings">
+    for i, condition in rule.conditions {
+      <li>
+        <FactAndRequirement condition={condition} value={facts[i]}/>
+        if attempt.decision.readings[i] != attempt.met[i] {
+          <span class="badge danger">"Misread "</span>
+        }
+        <MetBadge is_met={attempt.met[i]}/>
+      </li>
+    }
+  </ul>
+}
+
+pub view FactAndRequirement(condition: Condition, value: Amount) {
+  <div class="fact">
+    <span>"{condition.fact}: " <strong>"{wording.amount(value, condition.unit)} "</strong></span>
+    <small class="muted">"The test asks for {wording.requirement(condition)}. "</small>
+  </div>
+}

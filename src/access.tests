@@ -5,6 +5,7 @@ import server/two_worlds
 import ./account { joined, signed_in }
 import ./examples { accounts_test, deciding, open_test, presence_test }
 import ./main { play }
+import ./practice
 import ./people { invited }
 import ./tests
 import ./clients
@@ -45,7 +46,11 @@ test "a junior can't tell that another has answered, or how" with scenarios {
     cases = [examples.client("Maya", [300, 9, 9]), examples.client("Lee", [340, 9, 9])]
     (test_id, client_ids) = open_test(sue, presence_test(), cases)
     answer = deciding(jo, test_id, client_ids[0], [false, true, true], false)
-    _ = worlds.secretly(owner: jo, outsiders: [copy kit, anonymous()], () => jo.post_call(answer))
+    _ = worlds.secretly(owner: jo, outsiders: [copy kit, anonymous()], () => {
+      jo.send(answer)
+      jo.post_call(Server.practice.try_reversal(test_id, client_ids[0], [330, 9, 9]))
+    })
+
     kit.send(deciding(kit, test_id, client_ids[0], [true, true, true], true))
   })
 }
@@ -78,6 +83,7 @@ fn set_up_users(name: Str) -> Customer {
   cases = [examples.client("Maya", [300, 9, 9]), examples.client("Lee", [340, 9, 9])]
   (test_id, client_ids) = open_test(senior, presence_test(), cases)
   user.send(deciding(user, test_id, client_ids[0], [false, true, true], false))
+  user.send(Server.practice.try_reversal(test_id, client_ids[0], [331, 9, 9]))
   Customer {
     people: [user],
     staff: [copy admin, copy senior],  // They may see every user's data.

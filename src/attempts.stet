@@ -1,14 +1,38 @@
 // An attempt with its marks. Marks aren't saved, since what they depend on is frozen.
 import ../share/eligibility { Amount, Rule }
-import ./state { Attempt, Decision }
+import ./marking { Mark }
+import ./state { Attempt, Decision, max_tries }
+
+pub type Standing = not_begun | under_way | full_credit | out_of_tries
+
+pub fn Standing.is_finished(self) -> Bool { self is :full_credit | :out_of_tries }
+
+pub data MarkedTry { altered: List<Amount>, mark: Mark }
 
 // `met` and `qualifies` are the right answers.
-pub data MarkedAttempt { decision: Decision, met: List<Bool>, qualifies: Bool }
+pub data MarkedAttempt {
+  decision: Decision,
+  met: List<Bool>,
+  qualifies: Bool,
+  tries: List<MarkedTry>,
+  tries_left: Int,
+  standing: Standing,
+}
 
 pub fn marked(rule: Rule, facts: [Amount], attempt: Attempt) -> MarkedAttempt {
+  tries =
+    attempt.tries.map(altered => MarkedTry { altered, mark: marking.mark(rule, facts, altered) })
   MarkedAttempt {
     decision: attempt.decision,
     met: rule.met(facts),
     qualifies: rule.qualifies(facts),
+    tries_left: max_tries - tries.size,
+    standing: standing(tries),
+    tries,
   }
+}
+
+fn standing(tries: [MarkedTry]) -> Standing {
+  if tries.any(it => it.mark.grade is :full_credit) { return :full_credit }
+  if tries.size < max_tries { :under_way } else { :out_of_tries }
 }

@@ -4,7 +4,8 @@ import server/backend { Tx, User }
 import server/private_rows { Private }
 import ../share/eligibility { Amount }
 import ./access { Case }
-import ./attempts { MarkedAttempt }
+import ./attempts { MarkedAttempt, Standing }
+import ./marking
 import ./state { Attempt, Definition, State, Test }
 
 pub type Decision = state.Decision
@@ -15,7 +16,10 @@ pub data PracticeTest { key id: Text, definition: Definition, cases: List<Listed
 // All that a junior goes by when they decide.
 pub data Brief { definition: Definition, name: Text, story: Text, facts: List<Amount> }
 
-pub data ShownCase { brief: Brief, is_open: Bool, attempt: MarkedAttempt? }
+// What a junior is shown once they've finished a case.
+pub data Solution { reversals: List<List<Amount>>, note: Text }
+
+pub data ShownCase { brief: Brief, is_open: Bool, attempt: MarkedAttempt?, solution: Solution? }
 
 export query list(user: User, db: State) -> List<PracticeTest> {
   access.practice_tests(db, user).map(((id, test)) => listed(db, user, id, test))
@@ -23,11 +27,11 @@ export query list(user: User, db: State) -> List<PracticeTest> {
 
 export query get(user: User, db: State, test_id: Text, client_id: Text) -> ShownCase {
   case = access.case(db, user, test_id, client_id)
-  rule = case.test.definition.rule
   ShownCase {
     brief: brief(case),
     is_open: case.test.is_open,
-    attempt: case.attempt.map(attempt => attempts.marked(rule, case.facts, attempt)),
+    attempt: marked(case),
+    solution: solution(case),
   }
 }
 
@@ -52,6 +56,37 @@ export mutation decide(
 
   attempt = Attempt { decision, decided_at: tx.now }
   db.attempts.insert((test_id, client_id, tx.user_id), Private(tx.user_id, attempt))
+}
+
+// `altered` has a value for every fact, whether or not it was changed.
+export mutation try_reversal(
+  edit db: State,
+  edit tx: Tx,
+  test_id: Text,
+  client_id: Text,
+  altered: List<Amount>,
+) {
+  case = access.case_to_answer(db, tx, test_id, client_id)
+  var attempt = case.attempt else fail calls.invalid("Decide whether the client qualifies first.")
+  if standing(case).is_finished() { fail calls.invalid("You've already finished this case.") }
+  if altered.size != case.facts.size { fail calls.invalid("Give a value for each fact.") }
+  if altered == case.facts { fail calls.invalid("Change at least one fact.") }
+  if attempt.tries.has(altered) { fail calls.invalid("You've already tried those numbers.") }
+
+  attempt.tries.push(altered)
+  db.attempts.put((test_id, client_id, tx.user_id), Private(tx.user_id, attempt))
+}
+
+fn marked(case: Case) -> MarkedAttempt? {
+  case.attempt.map(attempt => attempts.marked(case.test.definition.rule, case.facts, attempt))
+}
+
+fn standing(case: Case) -> Standing { marked(case)?.standing else :not_begun }
+
+fn solution(case: Case) -> Solution? {
+  if not standing(case).is_finished() { return none }
+  reversals = marking.best_reversals(case.test.definition.rule, case.facts)
+  Solution { reversals, note: case.client.note }
 }
 
 fn brief(case: Case) -> Brief {

@@ -41,11 +41,17 @@ pub fn Client.facts_for(self, rule: Rule) -> List<Amount>? {
 // `readings` says whether the junior thinks that each condition is met.
 pub data Decision { readings: List<Bool>, qualifies: Bool }
 
-// One junior's work on one case.
-pub data Attempt { decision: Decision, decided_at: Moment }
+pub const max_tries = 3
+
+// One junior's work on one case. Each try at the reversal has a value for every fact.
+pub data Attempt { decision: Decision, decided_at: Moment, tries: List<List<Amount>> = [] }
+  where tries.size <= max_tries
 
 fn Attempt.follows(self, earlier: Attempt) -> Bool {
-  @decision == earlier.decision and @decided_at == earlier.decided_at
+  @decision == earlier.decision
+    and @decided_at == earlier.decided_at
+    and earlier.tries.size <= @tries.size
+    and @tries[..earlier.tries.size] == earlier.tries
 }
 
 pub type State {

@@ -6,9 +6,13 @@ fn test_by(author_id: Str) -> Test { Test { author_id, definition: presence_test
 
 fn someone(name: Name) -> Client { Client { name, story: "", note: "", facts: Map() } }
 
-fn attempt_by(junior_id: Str, qualifies: Bool = true) -> Private<Attempt> {
+fn attempt_by(
+  junior_id: Str,
+  qualifies: Bool = true,
+  tries: List<List<Amount>> = [[5]],
+) -> Private<Attempt> {
   decision = Decision { readings: [], qualifies }
-  Private(junior_id, Attempt { decision, decided_at: Moment.epoch() })
+  Private(junior_id, Attempt { decision, decided_at: Moment.epoch(), tries })
 }
 
 // Returns whether the rules let this user make this edit. Sue and Sam are seniors. Sue has a draft
@@ -95,5 +99,8 @@ test "only an open test's cases take answers" {
 test "what a junior has sent is never changed or removed" {
   key = ("open", "maya", "jo")
   expect not is_allowed("jo", db => db.attempts.put(key, attempt_by("jo", qualifies: false)))
+  expect is_allowed("jo", db => db.attempts.put(key, attempt_by("jo", tries: [[5], [6]])))
+  expect not is_allowed("jo", db => db.attempts.put(key, attempt_by("jo", tries: [[6], [5]])))
+  expect not is_allowed("jo", db => db.attempts.put(key, attempt_by("jo", tries: [])))
   expect not is_allowed(each("jo", "sue", "admin"), db => db.attempts.remove(key))
 }

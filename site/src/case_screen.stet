@@ -1,10 +1,14 @@
 // Where a junior works on one case.
 import avatar { Avatar }
 import calls
+import ../../share/wording
 import ../../src/practice { ShownCase }
 import ./decision { DecisionForm, MarkedDecision }
 import ./layout { BackLink, Shell }
+import ./marked_tries { MarkedTries }
+import ./reversal_form { ReversalForm }
 import ./rule_summary { RuleSummary }
+import ./worked_answer { WorkedAnswer }
 
 view CaseScreen(test_id: Text, client_id: Text) at "/practice/{test_id}/{client_id}" in Shell {
   live case = await Server.practice.get(test_id, client_id)
@@ -25,6 +29,7 @@ view CaseScreen(test_id: Text, client_id: Text) at "/practice/{test_id}/{client_
         <p class="alert">"This test is closed. You can read your work, but can't add to it."</p>
       }
       <DecisionStep test_id={test_id} client_id={client_id} case={@case}/>
+      <ReversalStep test_id={test_id} client_id={client_id} case={@case}/>
     </div>
   </div>
 }
@@ -38,10 +43,45 @@ view DecisionStep(test_id: Str, client_id: Str, case: ShownCase) {
     } else {
       // If the senior edits the case meanwhile, the choices start over.
       <DecisionForm
-        key={(case.brief.definition.rule, case.brief.facts)}
+        key={case.brief}
         brief={case.brief}
         on.decide={await Server.practice.decide(test_id, client_id, @shown.seen, value)}
       />
+    }
+  </Step>
+}
+
+view ReversalStep(test_id: Str, client_id: Str, case: ShownCase) {
+  live rule = case.brief.definition.rule
+  live facts = case.brief.facts
+
+  <Step number={2} title="Reverse the result">
+    if case.attempt is some(attempt) {
+      <p class="goal">
+        "Change as few facts as you can, each only as far as it has to go, so that "
+        <strong>"{case.brief.name} {wording.result(not attempt.qualifies)}"</strong>
+        "."
+      </p>
+      <MarkedTries rule={@rule} facts={@facts} attempt={attempt}/>
+      if case.solution is some(solution) {
+        <WorkedAnswer
+          rule={@rule}
+          facts={@facts}
+          reversals={solution.reversals}
+          note={solution.note}
+        />
+      } else if case.is_open {
+        <ReversalForm
+          rule={@rule}
+          facts={@facts}
+          attempt={attempt}
+          on.try_out={await Server.practice.try_reversal(test_id, client_id, value)}
+        />
+      }
+    } else {
+      <p class="muted">
+        "Once you've decided, you'll alter the facts just enough to change the answer."
+      </p>
     }
   </Step>
 }

@@ -1,0 +1,79 @@
+// Says of each try whether it reversed the result, and whether it changed too much.
+import ../../share/eligibility { Amount, Condition, Rule }
+import ../../share/wording
+import ../../src/attempts { MarkedAttempt, MarkedTry }
+import ../../src/marking { Grade, Mark, Move }
+import ./number_line { NumberLine }
+
+pub view MarkedTries(rule: Rule, facts: [Amount], attempt: MarkedAttempt) {
+  for i, tried in attempt.tries key i {
+    <details class="try" open={i == attempt.tries.size - 1}>
+      <summary>
+        "Try {i + 1} "
+        <GradeBadge grade={tried.mark.grade}/>
+      </summary>
+      <p class="explanation" role="status">{explanation(tried.mark, attempt.qualifies)}</p>
+      for at, move in tried.mark.moves if move is not :kept key at {
+        <MovedFact
+          condition={rule.conditions[at]}
+          from={facts[at]}
+          to={tried.altered[at]}
+          move={move}
+        />
+      }
+    </details>
+  }
+}
+
+pub view GradeBadge(grade: Grade) {
+  match grade {
+    :full_credit => <span class="badge success">"Full credit"</span>
+    :too_much => <span class="badge warning">"Changed too much"</span>
+    :not_reversed => <span class="badge danger">"Not reversed"</span>
+  }
+}
+
+view MovedFact(condition: Condition, from: Amount, to: Amount, move: Move) {
+  <div class="moved">
+    <p class="row">
+      <span>"{condition.fact} "</span>
+      <span class="badge end" class.success={move is :exact} class.warning={move is not :exact}>
+        {move_label(move)}
+      </span>
+    </p>
+    <NumberLine condition={condition} from={from} to={to}/>
+  </div>
+}
+
+table move_label(move: Move) -> Str {
+  :kept      => "Unchanged"
+  :exact     => "Just far enough"
+  :too_far   => "Too far"
+  :too_short => "Not far enough"
+  :wrong_way => "Wrong way"
+  :needless  => "Should have stayed"
+}
+
+fn explanation(mark: Mark, qualified: Bool) -> Text {
+  if mark.grade is :not_reversed {
+    hint = if mark.moves.all(move => move is :kept | :exact | :too_far) {
+      " Another fact has to change too."
+    } else {
+      ""
+    }
+
+    return "On these facts the client still {wording.result(qualified)}.{hint}"
+  }
+
+  var text = "The reversal worked: the client now {wording.result(not qualified)}."
+  if mark.grade is :full_credit {
+    text += " No fewer facts would do, and none could move less."
+  }
+
+  if mark.changed > mark.fewest {
+    text += " It changed {mark.changed} facts, where {mark.fewest} would do."
+  }
+
+  if mark.moves.has(:too_far) { text += " A nearer number would have worked." }
+  text
+}

@@ -94,3 +94,20 @@ test "a decision isn't marked against a client who has changed since they were r
       and e.message == "This case has just been edited. Read it again before you decide."
   })
 }
+
+test "another senior corrects a frozen test by copying it, which leaves the original alone" {
+  play(() => {
+    ((sue, _), (sam, _), jo) = (invited("sue", :senior), invited("sam", :senior), joined("jo"))
+    (id, client_ids) = open_test(sue, presence_test(), [client("Maya", [340, 9, 9])])
+    jo.send(deciding(jo, id, client_ids[0], [true, true, true], true))
+    tab = sam.open_tab("/tests/{id}")
+    tab.click("Copy")
+    expect tab.is_visible("Presence (copy)") and tab.texts(css(".byline .badge")) == ["Draft"]
+    tab.click("Edit")
+    tab.type("Threshold 1", "350")
+    tab.click("Save")
+    expect tab.texts(css(".client h3")) == ["Maya"]
+      and tab.texts(css(".result")) == ["Doesn't qualify"]
+    expect sue.send(Server.tests.get(id)).definition == presence_test()
+  })
+}

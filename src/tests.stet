@@ -6,7 +6,8 @@ import server/store
 import ../share/eligibility { Condition }
 import ./access
 import ./account
-import ./state { Client, State, Test }
+import ./samples
+import ./state { Client, State, Test, Title }
 
 pub type Definition = state.Definition
 
@@ -41,8 +42,47 @@ export query get(senior: Staff, db: State, id: Text) -> ShownTest {
 // Returns the new test's id.
 export mutation add(_: Staff, edit db: State, edit tx: Tx, definition: Definition) -> Text {
   check_distinct(definition.rule.conditions)
+  insert(edit db, edit tx, definition, [], is_open: false)
+}
+
+// Makes the caller a draft that has this test's clients and none of its attempts. Returns its id.
+export mutation duplicate(senior: Staff, edit db: State, edit tx: Tx, id: Text) -> Text {
+  original = access.test(db, senior, id).definition
+  title = Title.of("{original.title} (copy)") else original.title
+  clients = access.clients(db, senior, id).map(((_, client)) => client)
+  insert(edit db, edit tx, Definition { ..original, title }, clients, is_open: false)
+}
+
+// Adds the sample tests, already open, to an app that has no tests.
+export mutation load_samples(senior: Staff, edit db: State, edit tx: Tx) {
+  if not access.all_tests(db, senior).is_empty() {
+    fail calls.invalid("There are tests here already, so the samples weren't added.")
+  }
+
+  for sample in samples.all() {
+    _ = insert(edit db, edit tx, sample.definition, sample.clients, is_open: true)
+  }
+}
+
+fn insert(
+  edit db: State,
+  edit tx: Tx,
+  definition: Definition,
+  clients: [Client],
+  is_open: Bool,
+) -> Text {
   id = tx.new_id()
-  db.tests.insert(id, Test { author_id: tx.user_id, definition })
+  db.tests.insert(id, Test { author_id: tx.user_id, definition, is_open })
+  spec earlier = db.clients
+  for client in clients {
+    // Each row is as it was, or else is a new one of this test's.
+    invariant every key: (Text, Text) {
+      identical(db.clients.row(key), earlier.row(key)) or (key.0 == id and earlier.row(key) is none)
+    }
+
+    db.clients.insert((id, tx.new_id()), client)
+  }
+
   id
 }
 

@@ -3,6 +3,7 @@ import server/scenarios { anonymous }
 import ./account { joined, signed_in }
 import ./examples { accounts_test, presence_test }
 import ./main { play }
+import ./practice
 import ./people { invited }
 
 with scenarios, test_tabs
@@ -120,5 +121,17 @@ test "two conditions can't be about the same fact" {
 
     expect invited("sue", :senior).0.send(Server.tests.add(definition)) fails e
       and e.message == "Another condition is already about this fact."
+  })
+}
+
+test "a senior loads the samples once, and juniors can start on them" {
+  play(() => {
+    admin = signed_in("admin")
+    tab = admin.open_tab("/")
+    tab.click("Load the samples")
+    expect tab.count(css("article")) == 3
+    expect joined("jo").send(Server.practice.list()).map(test => test.cases.size) == [3, 3, 2]
+    expect admin.send(Server.tests.load_samples()) fails e
+      and e.message.contains("tests here already")
   })
 }

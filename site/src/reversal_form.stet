@@ -13,7 +13,7 @@ pub view ReversalForm(
   on.try_out: List<Amount>,
 ) {
   live start = attempt.tries.last()?.altered else facts
-  var draft = Draft.of(@start)
+  var draft = Draft<List<Amount>>.blank().preset((edit new) => new.set(@start))
   live changed = List.filled_by(facts.size, i => @draft.get(i)?.value() != facts[i])
   live count = @changed.count(is_changed => is_changed)
 

@@ -37,6 +37,16 @@ view TestButtons(test: ShownTest) {
   }
 
   <div class="row">
+    <button
+      class="ghost"
+      on.click={
+        copy_id = await Server.tests.duplicate(test.id)
+        router.push("/tests/{copy_id}")
+      }
+    >
+      <Icon name={icons.files}/>
+      "Copy"
+    </button>
     if test.may_change and test.answers == 0 {
       <a class="button ghost" href="/tests/{test.id}/edit"><Icon name={icons.pencil}/>"Edit"</a>
       <button class="ghost" on.click={await delete()}><Icon name={icons.trash_2}/>"Delete"</button>

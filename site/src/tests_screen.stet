@@ -12,6 +12,14 @@ view TestsScreen() at "/tests" in Shell {
     <h1>"Tests"</h1>
     <a class="button primary" href="/new-test"><Icon name={icons.plus}/>"New test"</a>
   </header>
+  if @listed.is_empty() {
+    <div class="empty">
+      <p>
+        "There are no tests yet. Write one, or start with three samples that juniors can answer straight away."
+      </p>
+      <button on.click={await Server.tests.load_samples()}>"Load the samples"</button>
+    </div>
+  }
   <div class="cards">
     for test in @listed { <TestCard test={test}/> }
   </div>

@@ -19,6 +19,8 @@ pub data MarkedAttempt {
   standing: Standing,
 }
 
+pub fn MarkedAttempt.is_decision_right(self) -> Bool { @decision.qualifies == @qualifies }
+
 pub fn marked(rule: Rule, facts: [Amount], attempt: Attempt) -> MarkedAttempt {
   tries =
     attempt.tries.map(altered => MarkedTry { altered, mark: marking.mark(rule, facts, altered) })

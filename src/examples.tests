@@ -40,6 +40,21 @@ pub fn open_test(senior: TestClient, definition: Definition, all: [Details]) -> 
   (id, client_ids)
 }
 
+// Has a junior decide a case, and then send each of `tries`.
+pub fn answer(
+  junior: TestClient,
+  test_id: Str,
+  client_id: Str,
+  readings: [Bool],
+  qualifies: Bool,
+  tries: [List<Amount>],
+) {
+  junior.send(deciding(junior, test_id, client_id, readings, qualifies))
+  for altered in tries {
+    junior.send(Server.practice.try_reversal(test_id, client_id, altered))
+  }
+}
+
 // Has a junior read a case, and returns the call that sends their decision.
 pub fn deciding(
   junior: TestClient,

@@ -10,8 +10,15 @@ import ./state { Attempt, Definition, State, Test }
 
 pub type Decision = state.Decision
 
-pub data ListedCase { key client_id: Text, name: Text }
-pub data PracticeTest { key id: Text, definition: Definition, cases: List<ListedCase> }
+// `is_decision_right` is none until the junior has decided.
+pub data ListedCase {
+  key client_id: Text,
+  name: Text,
+  standing: Standing,
+  is_decision_right: Bool?,
+}
+
+pub data PracticeTest { key id: Text, title: Text, is_open: Bool, cases: List<ListedCase> }
 
 // All that a junior goes by when they decide.
 pub data Brief { definition: Definition, name: Text, story: Text, facts: List<Amount> }
@@ -19,7 +26,13 @@ pub data Brief { definition: Definition, name: Text, story: Text, facts: List<Am
 // What a junior is shown once they've finished a case.
 pub data Solution { reversals: List<List<Amount>>, note: Text }
 
-pub data ShownCase { brief: Brief, is_open: Bool, attempt: MarkedAttempt?, solution: Solution? }
+pub data ShownCase {
+  brief: Brief,
+  is_open: Bool,
+  attempt: MarkedAttempt?,
+  solution: Solution?,
+  next_client_id: Text?,
+}
 
 export query list(user: User, db: State) -> List<PracticeTest> {
   access.practice_tests(db, user).map(((id, test)) => listed(db, user, id, test))
@@ -32,6 +45,7 @@ export query get(user: User, db: State, test_id: Text, client_id: Text) -> Shown
     is_open: case.test.is_open,
     attempt: marked(case),
     solution: solution(case),
+    next_client_id: next_unfinished(access.cases(db, user, test_id), after: client_id),
   }
 }
 
@@ -98,9 +112,19 @@ fn brief(case: Case) -> Brief {
   }
 }
 
-fn listed(db: State, user: User, id: Str, test: Test) -> PracticeTest {
-  cases = access.cases(db, user, id)
-    .map(case => ListedCase { client_id: case.client_id, name: case.client.name })
+// Ids sort in the order that clients were added. After the last, this goes round to the first.
+fn next_unfinished(cases: [Case], after: Str) -> Text? {
+  waiting = cases.filter(case => case.client_id != after and not standing(case).is_finished())
+  (waiting.first_where(case => case.client_id > after) else waiting.first())?.client_id
+}
 
-  PracticeTest { id, definition: test.definition, cases }
+fn listed(db: State, user: User, id: Str, test: Test) -> PracticeTest {
+  cases = access.cases(db, user, id).map(case => ListedCase {
+    client_id: case.client_id,
+    name: case.client.name,
+    standing: standing(case),
+    is_decision_right: marked(case)?.is_decision_right(),
+  })
+
+  PracticeTest { id, title: test.definition.title, is_open: test.is_open, cases }
 }

@@ -4,7 +4,7 @@ import server/scenarios { anonymous, becomes_true, wait }
 import ../share/eligibility { Condition }
 import ./account { joined }
 import ./clients
-import ./examples { client, deciding, open_test, presence_test }
+import ./examples { accounts_test, client, deciding, open_test, presence_test }
 import ./main { play }
 import ./people { invited }
 import ./tests
@@ -130,5 +130,59 @@ test "seniors and visitors can't answer, and nor can a junior once the test is c
     sue.send(Server.tests.set_open(id, false))
     expect jo.send(answer) fails e and e.message.starts_with("This case isn't open.")
     expect jo.send(Server.practice.get(id, ids[0])) fails e and e.kind is :not_found
+  })
+}
+
+// ## Progress
+
+test "a junior's first screen counts their own work, and nobody else's" {
+  play(() => {
+    ((sue, _), jo, kit) = (invited("sue", :senior), joined("jo"), joined("kit"))
+    all = ["Ana", "Ben", "Cy", "Di", "Ed"].map(name => client(name, [0, 0]))
+    (id, ids) = open_test(sue, accounts_test(), all)
+    examples.answer(jo, id, ids[0], [false, false], false, [[200, 0], [201, 0]])
+    examples.answer(jo, id, ids[1], [true, false], true, [[1, 0], [2, 0], [3, 0]])
+    examples.answer(jo, id, ids[2], [false, false], false, [[200, 0]])
+    examples.answer(jo, id, ids[3], [false, false], false, [])
+    examples.answer(kit, id, ids[4], [false, false], false, [[201, 0]])
+    tab = jo.open_tab("/")
+    expect tab.texts(css(".stats dd")) == ["2 of 5", "3 of 4", "1 of 2"]
+    expect tab.texts(css(".case-row")) == [
+      "Ana Full credit",
+      "Ben Wrong decision Out of tries",
+      "Cy Under way",
+      "Di Under way",
+      "Ed Not begun",
+    ]
+
+    sue.send(Server.tests.set_open(id, false))
+    expect becomes_true(15s, () => tab.is_visible("Closed"))
+    expect tab.texts(css(".case-row a")) == ["Ana", "Ben", "Cy", "Di"]
+    tab.click("Cy")
+    expect tab.is_visible("This test is closed. You can read your work, but can't add to it.")
+    expect not tab.is_visible("Check my reversal")
+  })
+}
+
+test "Next case skips the finished ones, and goes round to any that were left" {
+  play(() => {
+    all = ["Ana", "Ben", "Cy", "Di"].map(name => client(name, [0, 0]))
+    ((id, ids), jo) = (open_test(invited("sue", :senior).0, accounts_test(), all), joined("jo"))
+    for i in [1, 2] {
+      examples.answer(jo, id, ids[i], [false, false], false, [[201, 0]])
+    }
+
+    tab = jo.open_tab("/practice/{id}/{ids[1]}")
+    tab.click("Next case")
+    expect tab.texts(css("h1")) == ["Di"]
+
+    examples.answer(jo, id, ids[3], [false, false], false, [[201, 0]])
+    tab.reload()
+    tab.click("Next case")
+    expect tab.texts(css("h1")) == ["Ana"]
+
+    examples.answer(jo, id, ids[0], [false, false], false, [[201, 0]])
+    tab.reload()
+    expect tab.is_visible("Back to all cases")
   })
 }

@@ -70,6 +70,13 @@ view ReversalStep(test_id: Str, client_id: Str, case: ShownCase) {
           reversals={solution.reversals}
           note={solution.note}
         />
+        <div>
+          if case.is_open and case.next_client_id is some(next_id) {
+            <a class="button primary" href="/practice/{test_id}/{next_id}">"Next case"</a>
+          } else {
+            <a class="button primary" href="/">"Back to all cases"</a>
+          }
+        </div>
       } else if case.is_open {
         <ReversalForm
           rule={@rule}

@@ -1,7 +1,7 @@
 // Says of each try whether it reversed the result, and whether it changed too much.
 import ../../share/eligibility { Amount, Condition, Rule }
 import ../../share/wording
-import ../../src/attempts { MarkedAttempt, MarkedTry }
+import ../../src/attempts { MarkedAttempt, Standing }
 import ../../src/marking { Grade, Mark, Move }
 import ./number_line { NumberLine }
 
@@ -25,7 +25,16 @@ pub view MarkedTries(rule: Rule, facts: [Amount], attempt: MarkedAttempt) {
   }
 }
 
-pub view GradeBadge(grade: Grade) {
+pub view StandingBadge(standing: Standing) {
+  match standing {
+    :not_begun => <span class="badge">"Not begun"</span>
+    :under_way => <span class="badge primary">"Under way"</span>
+    :full_credit => <span class="badge success">"Full credit"</span>
+    :out_of_tries => <span class="badge warning">"Out of tries"</span>
+  }
+}
+
+view GradeBadge(grade: Grade) {
   match grade {
     :full_credit => <span class="badge success">"Full credit"</span>
     :too_much => <span class="badge warning">"Changed too much"</span>

@@ -1,8 +1,10 @@
 // A junior's first screen, which has the tests that they can practice on.
+import icons { Icon }
 import router
 import ../../src/account
 import ../../src/practice { ListedCase, PracticeTest }
 import ./layout { Shell }
+import ./marked_tries { StandingBadge }
 
 view PracticeScreen() at "/" in Shell {
   live profile = await Server.account.profile()
@@ -24,6 +26,8 @@ view PracticeScreen() at "/" in Shell {
     </hgroup>
     if @tests.is_empty() {
       <p class="empty">"No tests are open yet. They'll appear here when a senior opens one."</p>
+    } else {
+      <Totals cases={@tests.flat_map(test => test.cases)}/>
     }
     <div class="cards">
       for test in @tests { <PracticeCard test={test}/> }
@@ -31,9 +35,29 @@ view PracticeScreen() at "/" in Shell {
   }
 }
 
+view Totals(cases: [ListedCase]) {
+  live decided = cases.count(case => case.is_decision_right is not none)
+  live finished = cases.count(case => case.standing is :full_credit | :out_of_tries)
+
+  <dl class="stats">
+    <div><dt>"Cases finished"</dt><dd>"{@finished} of {cases.size}"</dd></div>
+    <div>
+      <dt>"Right decisions"</dt>
+      <dd>"{cases.count(case => case.is_decision_right == true)} of {@decided}"</dd>
+    </div>
+    <div>
+      <dt>"Reversals with full credit"</dt>
+      <dd>"{cases.count(case => case.standing is :full_credit)} of {@finished}"</dd>
+    </div>
+  </dl>
+}
+
 view PracticeCard(test: PracticeTest) {
   <article class="card stack">
-    <h2>{test.definition.title}</h2>
+    <div class="row">
+      <h2>{test.title}</h2>
+      if not test.is_open { <span class="badge">"Closed"</span> }
+    </div>
     <ul class="facts">
       for case in test.cases { <CaseRow test_id={test.id} case={case}/> }
     </ul>
@@ -41,5 +65,10 @@ view PracticeCard(test: PracticeTest) {
 }
 
 view CaseRow(test_id: Str, case: ListedCase) {
-  <li><a href="/practice/{test_id}/{case.client_id}">{case.name}</a></li>
+  <li class="case-row">
+    <span><a href="/practice/{test_id}/{case.client_id}">{case.name}</a>" "</span>
+    if case.is_decision_right == false { <small class="muted">"Wrong decision "</small> }
+    <StandingBadge standing={case.standing}/>
+    <Icon name={icons.chevron_right}/>
+  </li>
 }

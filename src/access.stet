@@ -65,6 +65,21 @@ pub fn client_answers(db: State, _senior: Staff, test_id: Str, id: Str) -> Int {
   db.attempts.count_under((test_id, id))
 }
 
+// Everyone's attempts at one case, each with its junior's id.
+pub fn attempts(db: State, senior: Staff, test_id: Str, client_id: Str) -> List<(Text, Attempt)> {
+  db.attempts.all()
+    .under((test_id, client_id))
+    .values()
+    .filter_map(stored => { (stored.owner, try read_as_senior(senior, stored)) })
+}
+
+fn read_as_senior(senior: Staff, stored: Private<Attempt>) -> Attempt? {
+  claim if result is not none { senior.role > Role.junior.rank() }
+
+  if senior.role < Role.senior.rank() { return none }
+  stored.read(private_rows.read_as(stored.owner))
+}
+
 // ## Juniors
 
 // One client under one test, with the asker's own attempt.

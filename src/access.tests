@@ -87,7 +87,7 @@ fn set_up_users(name: Str) -> Customer {
   Customer {
     people: [user],
     staff: [copy admin, copy senior],  // They may see every user's data.
-    staff_only: ["/_calls/people/*", "/_calls/tests/*", "/_calls/clients/*"],
+    staff_only: ["/_calls/people/*", "/_calls/tests/*", "/_calls/clients/*", "/_calls/results/*"],
     refused: [(signed_out, "/_calls/account/profile"), (senior, only_for_admins)],
     leavers: [(leaver, admin.new_call(Server.people.set_disabled(leaver_id, true)))],
   }

@@ -9,8 +9,9 @@ pub fn Standing.is_finished(self) -> Bool { self is :full_credit | :out_of_tries
 
 pub data MarkedTry { altered: List<Amount>, mark: Mark }
 
-// `met` and `qualifies` are the right answers.
+// `facts` are the client's, and `met` and `qualifies` are the right answers.
 pub data MarkedAttempt {
+  facts: List<Amount>,
   decision: Decision,
   met: List<Bool>,
   qualifies: Bool,
@@ -25,6 +26,7 @@ pub fn marked(rule: Rule, facts: [Amount], attempt: Attempt) -> MarkedAttempt {
   tries =
     attempt.tries.map(altered => MarkedTry { altered, mark: marking.mark(rule, facts, altered) })
   MarkedAttempt {
+    facts,
     decision: attempt.decision,
     met: rule.met(facts),
     qualifies: rule.qualifies(facts),

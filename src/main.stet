@@ -19,7 +19,11 @@ import ./routes
 import ./state { database }
 
 // Nothing else can look inside a saved attempt.
-claim never uses private_rows.read_as except [access.read_own, state.State.rules]
+claim never uses private_rows.read_as except [
+  access.read_own,
+  access.read_as_senior,
+  state.State.rules,
+]
 
 fn main() {
   system.private_file_modes()  // so that this machine's other users can't read what it saves

@@ -7,6 +7,7 @@ import ./clients
 import ./people
 import ./practice
 import ./reset
+import ./results
 import ./state { database }
 import ./tests
 
@@ -24,6 +25,7 @@ pub fn add(edit router: backend.Router) {
   people.add_routes(edit router)
   practice.add_routes(edit router)
   reset.add_routes(edit router)
+  results.add_routes(edit router)
   tests.add_routes(edit router)
   backend.add_sign_out(edit router, database)
   router.background(() => account_mail.send_codes(database))

@@ -39,7 +39,7 @@ view DecisionStep(test_id: Str, client_id: Str, case: ShownCase) {
 
   <Step number={1} title="Decide">
     if case.attempt is some(attempt) {
-      <MarkedDecision rule={case.brief.definition.rule} facts={case.brief.facts} attempt={attempt}/>
+      <MarkedDecision rule={case.brief.definition.rule} attempt={attempt}/>
     } else {
       // If the senior edits the case meanwhile, the choices start over.
       <DecisionForm
@@ -53,7 +53,6 @@ view DecisionStep(test_id: Str, client_id: Str, case: ShownCase) {
 
 view ReversalStep(test_id: Str, client_id: Str, case: ShownCase) {
   live rule = case.brief.definition.rule
-  live facts = case.brief.facts
 
   <Step number={2} title="Reverse the result">
     if case.attempt is some(attempt) {
@@ -62,11 +61,11 @@ view ReversalStep(test_id: Str, client_id: Str, case: ShownCase) {
         <strong>"{case.brief.name} {wording.result(not attempt.qualifies)}"</strong>
         "."
       </p>
-      <MarkedTries rule={@rule} facts={@facts} attempt={attempt}/>
+      <MarkedTries rule={@rule} attempt={attempt}/>
       if case.solution is some(solution) {
         <WorkedAnswer
           rule={@rule}
-          facts={@facts}
+          facts={attempt.facts}
           reversals={solution.reversals}
           note={solution.note}
         />
@@ -80,7 +79,6 @@ view ReversalStep(test_id: Str, client_id: Str, case: ShownCase) {
       } else if case.is_open {
         <ReversalForm
           rule={@rule}
-          facts={@facts}
           attempt={attempt}
           on.try_out={await Server.practice.try_reversal(test_id, client_id, value)}
         />

@@ -51,7 +51,7 @@ pub view DecisionForm(brief: Brief, on.decide: Decision) {
   </form>
 }
 
-pub view MarkedDecision(rule: Rule, facts: [Amount], attempt: MarkedAttempt) {
+pub view MarkedDecision(rule: Rule, attempt: MarkedAttempt) {
   live is_right = attempt.decision.qualifies == attempt.qualifies
 
   <p class="alert decided" class.success={@is_right} class.danger={not @is_right} role="status">
@@ -66,7 +66,7 @@ pub view MarkedDecision(rule: Rule, facts: [Amount], attempt: MarkedAttempt) {
   <ul class="facts readings">
     for i, condition in rule.conditions {
       <li>
-        <FactAndRequirement condition={condition} value={facts[i]}/>
+        <FactAndRequirement condition={condition} value={attempt.facts[i]}/>
         if attempt.decision.readings[i] != attempt.met[i] {
           <span class="badge danger">"Misread "</span>
         }

@@ -5,7 +5,7 @@ import ../../src/attempts { MarkedAttempt, Standing }
 import ../../src/marking { Grade, Mark, Move }
 import ./number_line { NumberLine }
 
-pub view MarkedTries(rule: Rule, facts: [Amount], attempt: MarkedAttempt) {
+pub view MarkedTries(rule: Rule, attempt: MarkedAttempt) {
   for i, tried in attempt.tries key i {
     <details class="try" open={i == attempt.tries.size - 1}>
       <summary>
@@ -16,7 +16,7 @@ pub view MarkedTries(rule: Rule, facts: [Amount], attempt: MarkedAttempt) {
       for at, move in tried.mark.moves if move is not :kept key at {
         <MovedFact
           condition={rule.conditions[at]}
-          from={facts[at]}
+          from={attempt.facts[at]}
           to={tried.altered[at]}
           move={move}
         />

@@ -6,22 +6,18 @@ import ../../src/attempts { MarkedAttempt }
 import ./decision { FactAndRequirement }
 
 // Each try starts from the one before it.
-pub view ReversalForm(
-  rule: Rule,
-  facts: List<Amount>,
-  attempt: MarkedAttempt,
-  on.try_out: List<Amount>,
-) {
-  live start = attempt.tries.last()?.altered else facts
+pub view ReversalForm(rule: Rule, attempt: MarkedAttempt, on.try_out: List<Amount>) {
+  live facts = attempt.facts
+  live start = attempt.tries.last()?.altered else @facts
   var draft = Draft<List<Amount>>.blank().preset((edit new) => new.set(@start))
-  live changed = List.filled_by(facts.size, i => @draft.get(i)?.value() != facts[i])
+  live changed = List.filled_by(@facts.size, i => @draft.get(i)?.value() != @facts[i])
   live count = @changed.count(is_changed => is_changed)
 
   <form edits={edit @draft} key={attempt.tries.size} on.submit={await on.try_out(form)}>
     <ul class="facts">
       for i, condition in rule.conditions {
         <li class.changed={@changed[i]}>
-          <FactAndRequirement condition={condition} value={facts[i]}/>
+          <FactAndRequirement condition={condition} value={@facts[i]}/>
           <div class="entry">
             <input
               aria-label={condition.fact}
@@ -36,7 +32,7 @@ pub view ReversalForm(
             class="ghost icon"
             aria-label="Put back {condition.fact}"
             disabled={not @changed[i]}
-            on.click={@draft[i].set(facts[i])}
+            on.click={@draft[i].set(@facts[i])}
           >
             <Icon name={icons.undo_2}/>
           </button>

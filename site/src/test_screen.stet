@@ -3,16 +3,27 @@ import calls
 import icons { Icon }
 import router
 import widgets/dialog
+import widgets/tabs
+import ../../src/results
 import ../../src/tests { ShownTest }
 import ./client_cards { ClientCards }
 import ./layout { BackLink, Shell }
 import ./rule_summary { TestIntro }
 import ./tests_screen { TestByline }
+import ./threshold_cards { ThresholdCards }
 import ../../src/clients
 
-view TestScreen(id: Text) at "/tests/{id}" in Shell {
+type Part = clients | thresholds
+
+table part_label(part: Part) -> Str {
+  :clients    => "Clients"
+  :thresholds => "Thresholds"
+}
+
+view TestScreen(id: Text, edit part: Part = :clients) at "/tests/{id}" in Shell {
   live test = await Server.tests.get(id)
   live clients = await Server.clients.list(id)
+  live report = await Server.results.report(id)
 
   <title>{@test.definition.title}</title>
   <BackLink href="/tests" label="All tests"/>
@@ -21,8 +32,21 @@ view TestScreen(id: Text) at "/tests/{id}" in Shell {
     <TestButtons test={@test}/>
   </header>
   <TestIntro background={@test.definition.background} rule={@test.definition.rule}/>
-  <h2>"Clients"</h2>
-  <ClientCards test={@test} clients={@clients}/>
+  <tabs.Tabs
+    id="parts"
+    aria-label="This test"
+    items={Part.all}
+    selected={@part}
+    on.select={@part = value}
+  >
+    view label(item) { {part_label(item)} }
+  </tabs.Tabs>
+  <tabs.Panel id="parts" class="stack">
+    match @part {
+      :clients => <ClientCards test={@test} clients={@clients}/>
+      :thresholds => <ThresholdCards report={@report} needs={@test.definition.rule.needs}/>
+    }
+  </tabs.Panel>
 }
 
 view TestButtons(test: ShownTest) {

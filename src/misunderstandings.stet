@@ -1,0 +1,100 @@
+// Works out what a test's attempts say about its thresholds. Only an attempt's decision and its
+// first try count, since the later tries follow hints.
+import ../share/eligibility { Condition, Rule }
+import ./attempts { MarkedAttempt }
+
+// Where a first try put a fact, compared with the nearest number across its threshold.
+pub type Landing = wrong_way | short | one_short | exact | one_too_far | too_far
+
+pub data Tally { key landing: Landing, count: Int }
+
+// `misunderstood` and `misread` count attempts, and `juniors` names those who made the former.
+pub data ThresholdReport {
+  condition: Condition,
+  misunderstood: Int,
+  misread: Int,
+  landings: List<Tally>,
+  juniors: List<Text>,
+}
+
+// Counts of attempts that mistook how the conditions combine.
+pub data LogicReport {
+  misunderstood: Int,
+  inconsistent: Int,
+  changed_extra: Int,
+  changed_too_few: Int,
+}
+
+pub data Answer { junior_id: Text, junior: Text, client_id: Text, attempt: MarkedAttempt }
+
+// The most misunderstood come first, and ties keep the test's order.
+pub fn thresholds(rule: Rule, answers: [Answer]) -> List<ThresholdReport> {
+  reports = List.filled_by(rule.conditions.size, at => threshold(rule.conditions[at], at, answers))
+  reports.sorted_by(report => -report.misunderstood)
+}
+
+fn threshold(condition: Condition, at: Int, answers: [Answer]) -> ThresholdReport {
+  mistaken = answers.filter(answer => misunderstands(answer.attempt, at))
+  landings = answers.filter_map(answer => landing(answer.attempt, condition, at))
+  ThresholdReport {
+    condition,
+    misunderstood: mistaken.size,
+    misread: answers.count(answer => misreads(answer.attempt, at)),
+    landings: Landing.all.map(kind => Tally {
+      landing: kind,
+      count: landings.count(it => it == kind),
+    }),
+    juniors: Map.of(mistaken, answer => (answer.junior_id, answer.junior)).values().sorted(),
+  }
+}
+
+// `at` is the condition's position in its test.
+pub fn misunderstands(attempt: MarkedAttempt, at: Int) -> Bool {
+  misreads(attempt, at)
+    or (attempt.tries.first() is some(first)
+      and first.mark.moves[at] is :wrong_way | :too_short | :too_far)
+}
+
+fn misreads(attempt: MarkedAttempt, at: Int) -> Bool {
+  attempt.decision.readings[at] != attempt.met[at]
+}
+
+// Returns none unless the first try moved this fact, and moving it could have helped.
+fn landing(attempt: MarkedAttempt, condition: Condition, at: Int) -> Landing? {
+  first = try attempt.tries.first()
+  is_one_off = (first.altered[at] - condition.nearest_across(attempt.facts[at])).abs() == 1
+  match first.mark.moves[at] {
+    :kept | :needless => none
+    :exact => some(:exact)
+    :wrong_way => some(:wrong_way)
+    :too_short => some(if is_one_off { :one_short } else { :short })
+    :too_far => some(if is_one_off { :one_too_far } else { :too_far })
+  }
+}
+
+pub fn logic(rule: Rule, answers: [Answer]) -> LogicReport {
+  all = answers.map(answer => answer.attempt)
+  LogicReport {
+    misunderstood: all.count(
+      it => is_inconsistent(rule, it) or changes_extra(it) or changes_too_few(it)
+    ),
+    inconsistent: all.count(it => is_inconsistent(rule, it)),
+    changed_extra: all.count(changes_extra),
+    changed_too_few: all.count(changes_too_few),
+  }
+}
+
+// The decision doesn't follow from the junior's own reading of the conditions.
+fn is_inconsistent(rule: Rule, attempt: MarkedAttempt) -> Bool {
+  rule.needs.is_satisfied(attempt.decision.readings) != attempt.decision.qualifies
+}
+
+fn changes_extra(attempt: MarkedAttempt) -> Bool {
+  first = attempt.tries.first() else return false
+  first.mark.changed > first.mark.fewest or first.mark.moves.has(:needless)
+}
+
+fn changes_too_few(attempt: MarkedAttempt) -> Bool {
+  first = attempt.tries.first() else return false
+  first.mark.changed < first.mark.fewest
+}

@@ -13,6 +13,7 @@ pub data MarkedTry { altered: List<Amount>, mark: Mark }
 pub data MarkedAttempt {
   facts: List<Amount>,
   decision: Decision,
+  decided_at: Moment,
   met: List<Bool>,
   qualifies: Bool,
   tries: List<MarkedTry>,
@@ -28,6 +29,7 @@ pub fn marked(rule: Rule, facts: [Amount], attempt: Attempt) -> MarkedAttempt {
   MarkedAttempt {
     facts,
     decision: attempt.decision,
+    decided_at: attempt.decided_at,
     met: rule.met(facts),
     qualifies: rule.qualifies(facts),
     tries_left: max_tries - tries.size,

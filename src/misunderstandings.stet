@@ -25,7 +25,13 @@ pub data LogicReport {
   changed_too_few: Int,
 }
 
-pub data Answer { junior_id: Text, junior: Text, client_id: Text, attempt: MarkedAttempt }
+pub data Answer {
+  junior_id: Text,
+  junior: Text,
+  client_id: Text,
+  client: Text,
+  attempt: MarkedAttempt,
+}
 
 // The most misunderstood come first, and ties keep the test's order.
 pub fn thresholds(rule: Rule, answers: [Answer]) -> List<ThresholdReport> {
@@ -48,8 +54,18 @@ fn threshold(condition: Condition, at: Int, answers: [Answer]) -> ThresholdRepor
   }
 }
 
+// Returns the conditions that any of these attempts misunderstood.
+pub fn misunderstood_by(all: [MarkedAttempt], rule: Rule) -> List<Condition> {
+  var found = List<Condition>()
+  for at, condition in rule.conditions {
+    if all.any(attempt => misunderstands(attempt, at)) { found.push(condition) }
+  }
+
+  found
+}
+
 // `at` is the condition's position in its test.
-pub fn misunderstands(attempt: MarkedAttempt, at: Int) -> Bool {
+fn misunderstands(attempt: MarkedAttempt, at: Int) -> Bool {
   misreads(attempt, at)
     or (attempt.tries.first() is some(first)
       and first.mark.moves[at] is :wrong_way | :too_short | :too_far)

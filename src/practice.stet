@@ -2,10 +2,11 @@
 import calls { Seen }
 import server/backend { Tx, User }
 import server/private_rows { Private }
-import ../share/eligibility { Amount }
+import ../share/eligibility { Amount, Condition }
 import ./access { Case }
 import ./attempts { MarkedAttempt, Standing }
 import ./marking
+import ./misunderstandings
 import ./state { Attempt, Definition, State, Test }
 
 pub type Decision = state.Decision
@@ -18,7 +19,13 @@ pub data ListedCase {
   is_decision_right: Bool?,
 }
 
-pub data PracticeTest { key id: Text, title: Text, is_open: Bool, cases: List<ListedCase> }
+pub data PracticeTest {
+  key id: Text,
+  title: Text,
+  is_open: Bool,
+  cases: List<ListedCase>,
+  misunderstood: List<Condition>,
+}
 
 // All that a junior goes by when they decide.
 pub data Brief { definition: Definition, name: Text, story: Text, facts: List<Amount> }
@@ -119,12 +126,14 @@ fn next_unfinished(cases: [Case], after: Str) -> Text? {
 }
 
 fn listed(db: State, user: User, id: Str, test: Test) -> PracticeTest {
-  cases = access.cases(db, user, id).map(case => ListedCase {
+  own = access.cases(db, user, id)
+  misunderstood = misunderstandings.misunderstood_by(own.filter_map(marked), test.definition.rule)
+  cases = own.map(case => ListedCase {
     client_id: case.client_id,
     name: case.client.name,
     standing: standing(case),
     is_decision_right: marked(case)?.is_decision_right(),
   })
 
-  PracticeTest { id, title: test.definition.title, is_open: test.is_open, cases }
+  PracticeTest { id, title: test.definition.title, is_open: test.is_open, cases, misunderstood }
 }

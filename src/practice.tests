@@ -147,6 +147,9 @@ test "a junior's first screen counts their own work, and nobody else's" {
     examples.answer(kit, id, ids[4], [false, false], false, [[201, 0]])
     tab = jo.open_tab("/")
     expect tab.texts(css(".stats dd")) == ["2 of 5", "3 of 4", "1 of 2"]
+    expect tab.texts(css(".revisit p:not(.eyebrow)"))
+      == ["Year end: $201 meets it, and $200 doesn't."]
+    expect kit.open_tab("/").count(css(".revisit")) == 0
     expect tab.texts(css(".case-row")) == [
       "Ana Full credit",
       "Ben Wrong decision Out of tries",

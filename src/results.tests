@@ -71,10 +71,35 @@ test "the report follows new answers, and tells a near miss from a wide one" {
   })
 }
 
+test "a senior sees each junior's scores, and then their attempts" {
+  play(() => {
+    (sue, id) = after_a_class()
+    tab = sue.open_tab("/tests/{id}")
+    tab.click("Scores by junior")
+    expect tab.texts(css("tbody td")).chunks(6).map(row => row.join("|"))
+      == ["al|1|0|0|0|Days abroad", "jo|2|2|0|1|US stay", "kit|2|2|1|1|US stay"]
+
+    tab.click("kit")
+    expect tab.texts(css("article h2")) == ["Maya", "Lee"]
+    expect tab.texts(css(".try summary"))
+      == ["Try 1 Not reversed", "Try 2 Not reversed", "Try 3 Not reversed", "Try 1 Full credit"]
+  })
+}
+
+test "a senior sees how hard each case was" {
+  play(() => {
+    (sue, id) = after_a_class()
+    tab = sue.open_tab("/tests/{id}?part=cases")
+    expect tab.texts(css("tbody td")).chunks(6).map(row => row.join("|"))
+      == ["Lee|2|2|1|1|US stay", "Maya|3|2|0|1|Days abroad; US stay"]
+  })
+}
+
 test "a junior can't see the results" {
   play(() => {
     (id, _) = open_test(invited("sue", :senior).0, accounts_test(), [client("Maya", [250, 0])])
-    jo = joined("jo")
+    (jo, (_, kit_id)) = (joined("jo"), invited("kit"))
+    expect jo.send(Server.results.junior(id, kit_id)) fails e and e.kind is :forbidden
     expect jo.send(Server.results.report(id)) fails e and e.kind is :forbidden
     expect not jo.open_tab("/tests/{id}").has_text(css("body"), "Maya")
   })

@@ -6,6 +6,7 @@ import ./layout { Layout }
 import ./account_screen
 import ./case_screen
 import ./client_editor
+import ./junior_screen
 import ./people_screen
 import ./practice_screen
 import ./reset_screens

@@ -3,3 +3,5 @@
 .case-row a { color: inherit; font-weight: 500; text-decoration: none }
 .case-row a::after { content: ""; position: absolute; inset: 0 }
 .case-row:hover { color: var(--primary-text) }
+
+.revisit { display: grid; gap: .25rem; padding: .75rem 1rem; border-radius: var(--radius); background: var(--muted) }

@@ -1,6 +1,7 @@
 // A junior's first screen, which has the tests that they can practice on.
 import icons { Icon }
 import router
+import ../../share/wording
 import ../../src/account
 import ../../src/practice { ListedCase, PracticeTest }
 import ./layout { Shell }
@@ -61,6 +62,14 @@ view PracticeCard(test: PracticeTest) {
     <ul class="facts">
       for case in test.cases { <CaseRow test_id={test.id} case={case}/> }
     </ul>
+    if not test.misunderstood.is_empty() {
+      <div class="revisit card-foot">
+        <p class="eyebrow">"Worth another look"</p>
+        for condition in test.misunderstood {
+          <p><strong>"{condition.fact}: "</strong>{wording.boundary(condition)}</p>
+        }
+      </div>
+    }
   </article>
 }
 

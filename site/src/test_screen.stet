@@ -9,15 +9,18 @@ import ../../src/tests { ShownTest }
 import ./client_cards { ClientCards }
 import ./layout { BackLink, Shell }
 import ./rule_summary { TestIntro }
+import ./score_tables { CaseScores, JuniorScores }
 import ./tests_screen { TestByline }
 import ./threshold_cards { ThresholdCards }
 import ../../src/clients
 
-type Part = clients | thresholds
+type Part = clients | thresholds | juniors | cases
 
 table part_label(part: Part) -> Str {
   :clients    => "Clients"
   :thresholds => "Thresholds"
+  :juniors    => "Scores by junior"
+  :cases      => "Scores by case"
 }
 
 view TestScreen(id: Text, edit part: Part = :clients) at "/tests/{id}" in Shell {
@@ -45,6 +48,8 @@ view TestScreen(id: Text, edit part: Part = :clients) at "/tests/{id}" in Shell 
     match @part {
       :clients => <ClientCards test={@test} clients={@clients}/>
       :thresholds => <ThresholdCards report={@report} needs={@test.definition.rule.needs}/>
+      :juniors => <JuniorScores test_id={id} scores={@report.juniors}/>
+      :cases => <CaseScores scores={@report.cases}/>
     }
   </tabs.Panel>
 }

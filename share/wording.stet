@@ -47,16 +47,16 @@ pub fn boundary(condition: Condition) -> Text {
   "{amount(passing, condition.unit)} meets it, and {amount(failing, condition.unit)} doesn't."
 }
 
-// Gives words such as "Days abroad to 330 days, and Income to $9".
-pub fn changes(rule: Rule, facts: [Amount], altered: [Amount]) -> Text {
-  var parts = List<Text>()
+// Gives a line such as "Days abroad: 300 days → 330 days" for each fact that's altered.
+pub fn changes(rule: Rule, facts: [Amount], altered: [Amount]) -> List<Text> {
+  var lines = List<Text>()
   for i, condition in rule.conditions {
-    if altered[i] != facts[i] {
-      parts.push("{condition.fact} to {amount(altered[i], condition.unit)}")
-    }
+    if altered[i] == facts[i] { continue }
+    (from, to) = (amount(facts[i], condition.unit), amount(altered[i], condition.unit))
+    lines.push("{condition.fact}: {from} → {to}")
   }
 
-  parts.join(", and ")
+  lines
 }
 
 expect amount(1, :days) == "1 day" and amount(1_095, :days) == "1,095 days"

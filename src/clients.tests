@@ -23,15 +23,21 @@ test "a senior adds a client, reads the answer key, edits them and removes them"
     expect tab.texts(css(".result")) == ["Doesn't qualify"]
     expect tab.texts(css(".facts li"))
       == ["Days abroad 300 days Not met", "Income $130,000 Met", "US stay 31 days Not met"]
-    expect tab.texts(css(".worked li")) == ["Days abroad to 330 days, and US stay to 30 days"]
+    expect tab.texts(css(".worked li"))
+      == ["Days abroad: 300 days → 330 days", "US stay: 31 days → 30 days"]
+    expect tab.is_visible("What would change the answer: all of these")
 
     tab.click("Edit Maya")
     tab.type("Days abroad", "330")
     tab.type("US stay", "0")
     tab.click("Save the client")
     expect tab.texts(css(".result")) == ["Qualifies"]
-    expect tab.texts(css(".worked li"))
-      == ["Days abroad to 329 days", "Income to $130,001", "US stay to 31 days"]
+    expect tab.texts(css(".worked li")) == [
+      "Days abroad: 330 days → 329 days",
+      "Income: $130,000 → $130,001",
+      "US stay: 0 days → 31 days",
+    ]
+    expect tab.is_visible("What would change the answer: any one of these")
 
     tab.click("Remove Maya")
     tab.click("Remove")
@@ -56,7 +62,7 @@ test "facts stay with their conditions when the test is edited, and a new one is
     tab.click("Edit Maya")
     tab.type("Age", "17")
     tab.click("Save the client")
-    expect tab.texts(css(".worked li")) == ["Age to 18 years"]
+    expect tab.texts(css(".worked li")) == ["Age: 17 years → 18 years"]
   })
 }
 

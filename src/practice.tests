@@ -66,8 +66,10 @@ test "a junior decides, and is then told the result and what they misread" {
     _ = open_test(invited("sue", :senior).0, presence_test(), [client("Maya", [330, 90_000, 31])])
     tab = joined("jo").open_tab("/")
     tab.click("Maya")
-    (us_stay, verdict, told, misread) =
-      each(("not met", "No", "Right decision.", ""), ("met", "Yes", "Wrong decision.", "Misread "))
+    (us_stay, verdict, told, misread) = each(
+      ("not met", "No", "Right decision.", ""),
+      ("met", "Yes", "Wrong decision.", "Misread as met "),
+    )
     fill_in_decision(tab, ["met", "met", us_stay], verdict)
     expect tab.texts(css(".decided")) == ["{told} The client doesn't qualify."]
     expect tab.texts(css(".readings li")) == [

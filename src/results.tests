@@ -30,9 +30,9 @@ fn after_a_class() -> (TestClient, Text) {
 
 test "a senior sees which thresholds are misunderstood, the worst first" {
   play(() => {
-    (sue, id) = after_a_class()
-    tab = sue.open_tab("/tests/{id}")
-    tab.click("Thresholds")
+    (sue, _) = after_a_class()
+    tab = sue.open_tab("/tests")
+    tab.click("See what 5 answers say about its thresholds")
     expect tab.texts(css(".threshold h3")) == [
       "US stay: less than 31 days",
       "Days abroad: at least 330 days",
@@ -41,8 +41,8 @@ test "a senior sees which thresholds are misunderstood, the worst first" {
     expect tab.texts(css(".threshold .share strong"))
       == ["3 of 5 answers", "1 of 5 answers", "0 of 5 answers"]
     expect tab.texts(css(".who")) == [
-      "Misread 1 time when deciding. Go over it with jo, kit.",
-      "Misread 1 time when deciding. Go over it with al.",
+      "Misread in 1 decision. Go over it with jo, kit.",
+      "Misread in 1 decision. Go over it with al.",
     ]
     expect tab.texts(css(".chart li:not(.zero)"))
       == ["Wrong way 1", "One short 1", "One past 1", "Exact 2", "Exact 1"]
@@ -75,7 +75,7 @@ test "a senior sees each junior's scores, and then their attempts" {
   play(() => {
     (sue, id) = after_a_class()
     tab = sue.open_tab("/tests/{id}")
-    tab.click("Scores by junior")
+    tab.click("Juniors")
     expect tab.texts(css("tbody td")).chunks(6).map(row => row.join("|"))
       == ["al|1|0|0|0|Days abroad", "jo|2|2|0|1|US stay", "kit|2|2|1|1|US stay"]
 

@@ -46,7 +46,8 @@ test "a junior falls short, then overshoots, and then earns full credit" {
     check(tab, [("US stay", "30")])
     expect tab.texts(css(".try summary"))
       == ["Try 1 Not reversed", "Try 2 Changed too much", "Try 3 Full credit"]
-    expect tab.texts(css(".worked li")) == ["Days abroad to 330 days, and US stay to 30 days"]
+    expect tab.texts(css(".worked li"))
+      == ["Days abroad: 300 days → 330 days", "US stay: 40 days → 30 days"]
     expect tab.is_visible("A note on Maya.") and not tab.is_visible("Check my reversal")
   })
 }

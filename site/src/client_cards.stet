@@ -9,6 +9,13 @@ import ../../src/tests { ShownTest }
 import ./worked_answer { MetBadge, ResultBadge, WorkedAnswer }
 
 pub view ClientCards(test: ShownTest, clients: [ShownClient]) {
+  if test.may_change {
+    <div>
+      <a class="button" href="/tests/{test.id}/new-client">
+        <Icon name={icons.user_plus}/>"Add a client"
+      </a>
+    </div>
+  }
   if clients.is_empty() {
     <p class="empty">
       "There are no clients yet. The best ones sit on a threshold, or just beside it."
@@ -17,13 +24,6 @@ pub view ClientCards(test: ShownTest, clients: [ShownClient]) {
   <div class="cards">
     for client in clients { <ClientCard test={test} client={client}/> }
   </div>
-  if test.may_change {
-    <div>
-      <a class="button" href="/tests/{test.id}/new-client">
-        <Icon name={icons.user_plus}/>"Add a client"
-      </a>
-    </div>
-  }
 }
 
 view ClientCard(test: ShownTest, client: ShownClient) {

@@ -45,8 +45,8 @@ pub view DecisionForm(brief: Brief, on.decide: Decision) {
       </li>
     </ul>
     <footer>
-      <button class="primary">"Send my decision"</button>
       <small class="muted">"You decide once."</small>
+      <button class="primary">"Send my decision"</button>
     </footer>
   </form>
 }
@@ -68,7 +68,9 @@ pub view MarkedDecision(rule: Rule, attempt: MarkedAttempt) {
       <li>
         <FactAndRequirement condition={condition} value={attempt.facts[i]}/>
         if attempt.decision.readings[i] != attempt.met[i] {
-          <span class="badge danger">"Misread "</span>
+          <span class="badge danger">
+            "Misread as {if attempt.met[i] { "not met" } else { "met" }} "
+          </span>
         }
         <MetBadge is_met={attempt.met[i]}/>
       </li>

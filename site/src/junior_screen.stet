@@ -16,7 +16,7 @@ view JuniorScreen(
 
   <title>"{@junior.name}'s attempts"</title>
   <BackLink href="/tests/{test_id}?part=juniors" label={@test.definition.title}/>
-  <h1>"{@junior.name}'s attempts"</h1>
+  <header><h1>"{@junior.name}'s attempts"</h1></header>
   for work in @junior.cases { <WorkCard rule={@test.definition.rule} work={work}/> }
 }
 

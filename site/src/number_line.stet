@@ -38,9 +38,17 @@ fn distance(value: Int, line: Int) -> Int {
 
 // Returns a percentage of the drawing's width. `reach` is the greatest distance that's drawn.
 fn place(value: Int, line: Int, reach: Int) -> Int {
-  share = F64(distance(value, line) + 1).ln() / F64(max(reach, 20) + 1).ln()
-  offset = 2 + (share * 28.0).round().to_int_clamped(0, 28)
+  var offset = scaled(distance(value, line), reach)
+
+  // Two large values can scale to the same place, so the nearer one is kept clear of the other.
+  if distance(value, line) < reach { offset = min(offset, scaled(reach, reach) - 4) }
   if value < line { 50 - offset } else { 50 + offset }
 }
 
+fn scaled(gap: Int, reach: Int) -> Int {
+  share = F64(gap + 1).ln() / F64(max(reach, 20) + 1).ln()
+  2 + (share * 28.0).round().to_int_clamped(0, 28)
+}
+
 expect [300, 328, 329, 330, 331].map(value => place(value, 330, 29)) == [20, 42, 48, 52, 58]
+expect [90_000, 96_500].map(value => place(value, 130_001, 40_000)) == [20, 24]

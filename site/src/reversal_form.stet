@@ -40,10 +40,10 @@ pub view ReversalForm(rule: Rule, attempt: MarkedAttempt, on.try_out: List<Amoun
       }
     </ul>
     <footer>
-      <button class="primary">"Check my reversal"</button>
       <small class="muted tally">
         "{@count.with_noun("fact", "facts")} changed · {attempt.tries_left.with_noun("try", "tries")} left"
       </small>
+      <button class="primary">"Check my reversal"</button>
     </footer>
   </form>
 }

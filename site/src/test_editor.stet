@@ -36,6 +36,9 @@ view EditTest(id: Text) at "/tests/{id}/edit" in Shell {
 
   <title>"Edit {@test.definition.title}"</title>
   <h1>"Edit the test"</h1>
+  if @test.answers > 0 {
+    <p class="alert warning">"Someone has answered a case, so changes can no longer be saved."</p>
+  }
   <form
     class="long-form"
     edits={edit @draft}

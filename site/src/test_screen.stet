@@ -19,8 +19,8 @@ type Part = clients | thresholds | juniors | cases
 table part_label(part: Part) -> Str {
   :clients    => "Clients"
   :thresholds => "Thresholds"
-  :juniors    => "Scores by junior"
-  :cases      => "Scores by case"
+  :juniors    => "Juniors"
+  :cases      => "Difficulty"
 }
 
 view TestScreen(id: Text, edit part: Part = :clients) at "/tests/{id}" in Shell {
@@ -34,6 +34,11 @@ view TestScreen(id: Text, edit part: Part = :clients) at "/tests/{id}" in Shell 
     <hgroup><h1>{@test.definition.title}</h1><TestByline test={@test}/></hgroup>
     <TestButtons test={@test}/>
   </header>
+  if @test.answers > 0 {
+    <p class="muted">
+      "Juniors have answered this test, so it's frozen. To correct it, make a copy."
+    </p>
+  }
   <TestIntro background={@test.definition.background} rule={@test.definition.rule}/>
   <tabs.Tabs
     id="parts"

@@ -28,10 +28,15 @@ view TestsScreen() at "/tests" in Shell {
 view TestCard(test: ShownTest) {
   <article class="card stack">
     <hgroup>
-      <h2><a href="/tests/{test.id}">{test.definition.title}</a></h2>
+      <h2><a class="title" href="/tests/{test.id}">{test.definition.title}</a></h2>
       <TestByline test={test}/>
     </hgroup>
     <RuleSummary rule={test.definition.rule}/>
+    if test.answers > 0 {
+      <a class="card-foot" href="/tests/{test.id}?part=thresholds">
+        "See what {test.answers.with_noun("answer says", "answers say")} about its thresholds"
+      </a>
+    }
   </article>
 }
 

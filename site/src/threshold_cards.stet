@@ -32,7 +32,10 @@ view ThresholdCard(threshold: ThresholdReport, answers: Int) {
       <Share count={threshold.misunderstood} answers={answers}/>
       if threshold.misunderstood > 0 {
         <p class="muted who">
-          "Misread {threshold.misread.with_noun("time", "times")} when deciding. Go over it with {threshold.juniors.join(", ")}."
+          if threshold.misread > 0 {
+            "Misread in {threshold.misread.with_noun("decision", "decisions")}. "
+          }
+          "Go over it with {threshold.juniors.join(", ")}."
         </p>
       }
     </div>

@@ -17,13 +17,15 @@ pub view MetBadge(is_met: Bool) {
 
 // Each of `reversals` is a whole set of facts that earns full credit.
 pub view WorkedAnswer(rule: Rule, facts: [Amount], reversals: [List<Amount>], note: Str) {
+  live changes = reversals.flat_map(altered => wording.changes(rule, facts, altered))
+
   <div class="worked">
     <p class="eyebrow">
       "What would change the answer"
-      if reversals.size > 1 { ": any one of these" }
+      if reversals.size > 1 { ": any one of these" } else if @changes.size > 1 { ": all of these" }
     </p>
     <ul>
-      for i, altered in reversals key i { <li>{wording.changes(rule, facts, altered)}</li> }
+      for i, change in @changes key i { <li>{change}</li> }
     </ul>
     if not note.is_blank() {
       <div class="note"><Icon name={icons.lightbulb}/><p class="prose">{note}</p></div>

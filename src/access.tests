@@ -52,6 +52,8 @@ test "a junior can't tell that another has answered, or how" with scenarios {
     })
 
     kit.send(deciding(kit, test_id, client_ids[0], [true, true, true], true))
+    kit.send(Server.practice.try_reversal(test_id, client_ids[0], [330, 9, 9]))
+    _ = kit.send(Server.practice.get(test_id, client_ids[0]))
   })
 }
 
@@ -59,10 +61,14 @@ test "a junior can't tell that there's a draft" with scenarios {
   set_time_limit(5m)
   two_worlds.run(play, worlds => {
     ((sue, _), jo) = (invited("sue", :senior), joined("jo"))
-    _ = worlds.secretly(owner: sue, outsiders: [jo, anonymous()], () => {
+    (open_id, client_ids) = open_test(sue, accounts_test(), [examples.client("Lee", [1, 2])])
+    jo.send(deciding(jo, open_id, client_ids[0], [false, false], false))
+    _ = worlds.secretly(owner: sue, outsiders: [copy jo, anonymous()], () => {
       id = sue.send(Server.tests.add(presence_test()))
       sue.post_call(Server.clients.add(id, examples.client("Maya", [300, 9, 9])))
     })
+
+    jo.send(Server.practice.try_reversal(open_id, client_ids[0], [201, 2]))
   })
 }
 

@@ -47,7 +47,7 @@ pub fn count_changed(facts: [Amount], altered: [Amount]) -> Int {
 
 // One change is enough for a client who meets all of "all", or none of "any". For anyone else,
 // every fact that's on the result's side has to cross its threshold.
-pub fn is_one_change_enough(rule: Rule, facts: [Amount]) -> Bool {
+fn is_one_change_enough(rule: Rule, facts: [Amount]) -> Bool {
   require facts.size == rule.conditions.size
 
   rule.qualifies(facts) == (rule.needs is :all_of)
@@ -72,7 +72,7 @@ pub fn best_reversals(rule: Rule, facts: [Amount]) -> List<List<Amount>> {
   }
 }
 
-pub fn with_one_crossed(rule: Rule, facts: [Amount], only: Int) -> List<Amount> {
+fn with_one_crossed(rule: Rule, facts: [Amount], only: Int) -> List<Amount> {
   require facts.size == rule.conditions.size
 
   List.filled_by(facts.size, i => {
@@ -81,7 +81,7 @@ pub fn with_one_crossed(rule: Rule, facts: [Amount], only: Int) -> List<Amount> 
 }
 
 // Moves every fact that's on the result's side of its threshold.
-pub fn with_all_crossed(rule: Rule, facts: [Amount]) -> List<Amount> {
+fn with_all_crossed(rule: Rule, facts: [Amount]) -> List<Amount> {
   require facts.size == rule.conditions.size
 
   qualifies = rule.qualifies(facts)

@@ -1,9 +1,7 @@
 // The brief's rule for full credit, written with no thought of how to work it out, and the proofs
 // that marking.stet follows it.
 import ../share/eligibility { Amount, Rule }
-import ./marking {
-  best_reversals, count_changed, fewest_changes, is_one_change_enough, mark, positions,
-}
+import ./marking { best_reversals, count_changed, fewest_changes, mark, positions }
 
 spec fn reverses(rule: Rule, facts: [Amount], altered: [Amount]) -> Bool {
   facts.size == rule.conditions.size

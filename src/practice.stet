@@ -127,7 +127,10 @@ fn next_unfinished(cases: [Case], after: Str) -> Text? {
 
 fn listed(db: State, user: User, id: Str, test: Test) -> PracticeTest {
   own = access.cases(db, user, id)
-  misunderstood = misunderstandings.misunderstood_by(own.filter_map(marked), test.definition.rule)
+
+  // The page spells out each of these thresholds, which would give away a case that's under way.
+  finished = own.filter_map(marked).filter(attempt => attempt.standing.is_finished())
+  misunderstood = misunderstandings.misunderstood_by(finished, test.definition.rule)
   cases = own.map(case => ListedCase {
     client_id: case.client_id,
     name: case.client.name,

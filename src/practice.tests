@@ -147,6 +147,7 @@ test "a junior's first screen counts their own work, and nobody else's" {
     examples.answer(jo, id, ids[2], [false, false], false, [[200, 0]])
     examples.answer(jo, id, ids[3], [false, false], false, [])
     examples.answer(kit, id, ids[4], [false, false], false, [[201, 0]])
+    examples.answer(kit, id, ids[0], [false, true], true, [[200, 0]])  // This one isn't finished.
     tab = jo.open_tab("/")
     expect tab.texts(css(".stats dd")) == ["2 of 5", "3 of 4", "1 of 2"]
     expect tab.texts(css(".revisit p:not(.eyebrow)"))

@@ -72,6 +72,38 @@ test "a threshold that can't be used is explained, and what was typed stays" {
   })
 }
 
+test "a fact that's named twice is pointed out on the form" {
+  play(() => {
+    (sue, _) = invited("sue", :senior)
+    tab = sue.open_tab("/tests/{sue.send(Server.tests.add(presence_test()))}/edit")
+    tab.type("Fact 3", "income")
+    tab.click("Save")
+    expect tab.texts(css(`[aria-label="Condition 3"] .field-error`))
+      == ["Another condition is already about this fact."]
+  })
+}
+
+test "the server refuses a rule that the form wouldn't send" {
+  play(() => {
+    (sue, _) = invited("sue", :senior)
+    seven = List.filled_by(7, id => condition_json(id, "5")).join(",")
+    (conditions, reply) = each(
+      (condition_json(1, "5"), 200),
+      (Text(""), 400),
+      (seven, 400),
+      (condition_json(1, "0"), 400),
+      (condition_json(1, "-5"), 400),
+      (condition_json(1, "1000000000000"), 400),
+    )
+    body = `{"definition":{"title":"T","rule":{"conditions":[` + conditions + "]}}}"
+    expect sue.post("/_calls/tests/add", body).status() == reply
+  })
+}
+
+fn condition_json(id: Int, threshold: Str) -> Text {
+  "\{\"id\":{id},\"fact\":\"Fact {id}\",\"threshold\":{threshold}}"
+}
+
 test "only its author or an admin can change a test" {
   play(() => {
     ((sue, _), (sam, _)) = (invited("sue", :senior), invited("sam", :senior))

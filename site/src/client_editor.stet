@@ -51,7 +51,11 @@ view EditClient(test_id: Text, id: Text) at "/tests/{test_id}/clients/{id}" in S
 }
 
 view ClientFields(edit client: Draft<Details>, rule: Rule, test_id: Str) {
-  live facts = @client.facts.filter_map(fact => fact.value.value())
+  // These go by id, since the test's conditions may change while the form is open.
+  live facts = rule.conditions.filter_map(condition => {
+    fact = try @client.facts.first_where(it => it.condition_id.value() == condition.id)
+    fact.value.value()
+  })
 
   <Field label="Name" value={edit @client.name} placeholder="Someone invented" required/>
   <div>

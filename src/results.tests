@@ -71,6 +71,17 @@ test "the report follows new answers, and tells a near miss from a wide one" {
   })
 }
 
+test "moving a fact the wrong way counts against its threshold, even if it was read right" {
+  play(() => {
+    (sue, _) = invited("sue", :senior)
+    (id, ids) = open_test(sue, accounts_test(), [client("Maya", [250, 0])])
+    answer(joined("jo"), id, ids[0], [true, false], true, [[260, 0]])
+    tab = sue.open_tab("/tests/{id}?part=thresholds")
+    expect tab.texts(css(".threshold .share strong")) == ["1 of 1 answer", "0 of 1 answer"]
+    expect tab.texts(css(".who")) == ["Go over it with jo."]
+  })
+}
+
 test "a senior sees each junior's scores, and then their attempts" {
   play(() => {
     (sue, id) = after_a_class()
@@ -81,6 +92,7 @@ test "a senior sees each junior's scores, and then their attempts" {
 
     tab.click("kit")
     expect tab.texts(css("article h2")) == ["Maya", "Lee"]
+    expect tab.texts(css("article h2 + .badge")) == ["Out of tries", "Full credit"]
     expect tab.texts(css(".try summary"))
       == ["Try 1 Not reversed", "Try 2 Not reversed", "Try 3 Not reversed", "Try 1 Full credit"]
   })

@@ -83,6 +83,15 @@ test "the number line puts each value on its side of the threshold" {
   })
 }
 
+test "for an upper limit, the number line is met on its low side" {
+  play(() => {
+    tab = after_deciding([340, 90_000, 40])
+    check(tab, [("US stay", "30")])
+    expect tab.texts(css(".number-line .side")) == ["Met", "Not met"]
+    expect tab.attribute(css(".point.to"), "style") == "left: 48%;"
+  })
+}
+
 test "a slip at the keyboard costs no try" {
   play(() => {
     tab = after_deciding([300, 90_000, 10])

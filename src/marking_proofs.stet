@@ -1,6 +1,6 @@
-// The brief's rule for full credit, written with no thought of how to work it out, and the proofs
-// that marking.stet follows it.
-import ../share/eligibility { Amount, Rule }
+// The brief's rule for full credit and the meaning of each mark, written with no thought of how to
+// work them out, and the proofs that marking.stet follows them.
+import ../share/eligibility { Amount, Condition, Rule }
 import ./marking { best_reversals, count_changed, fewest_changes, mark, positions }
 
 spec fn reverses(rule: Rule, facts: [Amount], altered: [Amount]) -> Bool {
@@ -69,6 +69,84 @@ pub proof fn worked_answers_earn_full_credit(rule: Rule, facts: [Amount]) {
   claim every altered in best_reversals(rule, facts) {
     altered.size == facts.size and mark(rule, facts, altered).grade == :full_credit
   }
+}
+
+// All of the above rests on `is_met`, so this says what the four comparisons mean.
+pub proof fn comparisons_mean_what_they_say(condition: Condition, value: Amount) {
+  claim condition.is_met(value)
+    == if value == condition.threshold {
+      condition.comparison is :at_least | :at_most
+    } else {
+      (value > condition.threshold) == (condition.comparison is :at_least | :more_than)
+    }
+}
+
+// ## What a junior is told of a try
+
+// `from` and `to` are on different sides of the threshold.
+spec fn crosses(condition: Condition, from: Amount, to: Amount) -> Bool {
+  condition.is_met(to) != condition.is_met(from)
+}
+
+// A shorter move would cross it.
+spec fn could_cross_sooner(condition: Condition, from: Amount, to: Amount) -> Bool {
+  any nearer: Amount {
+    (nearer - from).abs() < (to - from).abs() and crosses(condition, from, nearer)
+  }
+}
+
+// Going on in the same direction would cross it.
+spec fn could_cross_later(condition: Condition, from: Amount, to: Amount) -> Bool {
+  any further: Amount {
+    (further > from) == (to > from) and crosses(condition, from, further)
+  }
+}
+
+pub proof fn moves_are_named_truly(rule: Rule, facts: [Amount], altered: [Amount], at: Int) {
+  require facts.size == rule.conditions.size and altered.size == facts.size
+  require 0 <= at < facts.size
+
+  spec condition = rule.conditions[at]
+  spec from = facts[at]
+  spec to = altered[at]
+  claim mark(rule, facts, altered).moves.size == facts.size
+  claim mark(rule, facts, altered).moves[at]
+    == if to == from {
+      :kept
+    } else if condition.is_met(from) != rule.qualifies(facts) {
+      :needless
+    } else if crosses(condition, from, to) {
+      if could_cross_sooner(condition, from, to) { :too_far } else { :exact }
+    } else {
+      if could_cross_later(condition, from, to) { :too_short } else { :wrong_way }
+    }
+}
+
+// Nobody is told that a fact should have stayed if their reversal needed it to move.
+pub proof fn needless_moves_can_be_undone(rule: Rule, facts: [Amount], altered: [Amount], at: Int) {
+  require reverses(rule, facts, altered) and 0 <= at < facts.size
+  require mark(rule, facts, altered).moves[at] == :needless
+  claim reverses(rule, facts, altered.with_item_at(at, facts[at]))
+}
+
+// These are the two numbers in "It changed 3 facts, where 1 would do".
+pub proof fn changes_are_counted_truly(rule: Rule, facts: [Amount], altered: [Amount]) {
+  require facts.size == rule.conditions.size and altered.size == facts.size
+
+  spec fewest = mark(rule, facts, altered).fewest
+  claim mark(rule, facts, altered).changed == changes(facts, altered)
+  claim any other: List<Amount> {
+    reverses(rule, facts, other) and changes(facts, other) == fewest
+  }
+
+  claim every other: List<Amount> {
+    if reverses(rule, facts, other) { fewest <= changes(facts, other) }
+  } by {
+    no_reversal_changes_fewer(rule, facts, other)
+  }
+
+  counts_agree(facts, altered)
+  fewest_is_reached(rule, facts)
 }
 
 // ## Lemmas

@@ -23,6 +23,7 @@ claim never uses private_rows.read_as except [
   access.read_own,
   access.read_as_senior,
   state.State.rules,
+  state.State.invariants,
 ]
 
 fn main() {

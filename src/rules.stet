@@ -1,8 +1,9 @@
-// The tests that `State.rules` makes of every change. They share nothing with access.stet, so that
-// a slip in one is caught by the other.
+// The tests that `State.rules` and `State.invariants` make of every change. They share nothing with
+// access.stet, so that a slip in one is caught by the other.
 import server/saved_state { Tx }
+import ./marking
 import ./roles { Role }
-import ./state { State, Test }
+import ./state { Attempt, State, Test }
 
 fn is_senior(tx: Tx) -> Bool { tx.role >= Role.senior.rank() }
 
@@ -62,5 +63,24 @@ pub fn juniors_answer_for_themselves(before: State, after: State, tx: Tx) -> Boo
 pub fn answers_are_to_open_cases(before: State, after: State) -> Bool {
   after.attempts.all_changes(before.attempts, ((test_id, client_id, _), _, _) => {
     before.tests.get(test_id)?.is_open == true and before.clients.has((test_id, client_id))
+  })
+}
+
+pub fn fits_its_case(db: State, test_id: Str, client_id: Str, attempt: Attempt) -> Bool {
+  test = db.tests.get(test_id) else return false
+  client = db.clients.get((test_id, client_id)) else return false
+  conditions = test.definition.rule.conditions
+  conditions.all(condition => client.facts.has(condition.id))
+    and attempt.decision.readings.size == conditions.size
+    and attempt.tries.all(altered => altered.size == conditions.size)
+}
+
+// An attempt that can't be marked is left to `fits_its_case`.
+pub fn stops_at_full_credit(db: State, test_id: Str, client_id: Str, attempt: Attempt) -> Bool {
+  rule = db.tests.get(test_id)?.definition.rule else return true
+  facts = db.clients.get((test_id, client_id))?.facts_for(rule) else return true
+  followed = attempt.tries[..max(attempt.tries.size - 1, 0)]
+  not followed.any(altered => {
+    altered.size == facts.size and marking.mark(rule, facts, altered).grade is :full_credit
   })
 }

@@ -33,6 +33,12 @@ pub data Client {
 
 // Returns a value for each of the rule's conditions, in order, or none if the client lacks one.
 pub fn Client.facts_for(self, rule: Rule) -> List<Amount>? {
+  claim (result is none) == any condition in rule.conditions { not @facts.has(condition.id) }
+  claim if result is some(values) {
+    values.size == rule.conditions.size
+      and every i, condition in rule.conditions { @facts.get(condition.id) == values[i] }
+  }
+
   var facts = List<Amount>()
   for condition in rule.conditions { facts.push(try @facts.get(condition.id)) }
   facts
@@ -151,5 +157,55 @@ pub State is saved_state.Stored {
 
     is_kept = tx.keeps_rule("what a junior has sent is never changed or removed", only_adds)
     proved require is_kept
+
+    // No mutation saves an attempt that can't be marked, so the first guard below never trips.
+    if not tx.skips_proof {
+      proved require if before.is_valid() { after.is_valid() }
+    }
+  }
+
+  // These are true of all the rows, so a new release also tests the rows that it starts with.
+  fn invariants(before: State, after: State, edit checks: saved_state.Checks) {
+    // Marks are worked out on each read, so one attempt that didn't fit would stop a whole report.
+    all_fit = after.attempts.all_changes(before.attempts, (key, _, row) => {
+      stored = row else return true
+      stored.read(private_rows.read_as(key.2)) is some(attempt)
+        and rules.fits_its_case(after, key.0, key.1, attempt)
+    })
+
+    checks.guard_rule(
+      "a decision, each try and their client have a value for each condition",
+      all_fit,
+    )
+
+    all_stop = after.attempts.all_changes(before.attempts, (key, _, row) => {
+      attempt = row?.read(private_rows.read_as(key.2)) else return true
+      rules.stops_at_full_credit(after, key.0, key.1, attempt)
+    })
+
+    is_stopped = checks.keeps_rule("no try follows full credit", all_stop)
+    proved require is_stopped
+
+    proved require if before.is_valid() and checks.have_passed() { after.is_valid() }
   }
 }
+
+// ## What proofs may assume of the rows
+
+// The attempt that this junior has made at this case. Only proofs can call this.
+pub spec fn State.attempt(self, test_id: Text, client_id: Text, junior_id: Text) -> Attempt? {
+  stored = try @attempts.row((test_id, client_id, junior_id))
+  stored.read(private_rows.read_as(junior_id))
+}
+
+// Each attempt is filed under its owner, and can be marked.
+pub spec fn State.is_valid(self) -> Bool {
+  every key: (Text, Text, Text) {
+    if @attempts.row(key) is not none {
+      @attempt(key.0, key.1, key.2) is some(attempt)
+        and rules.fits_its_case(self, key.0, key.1, attempt)
+    }
+  }
+}
+
+pub proof fn new_state_is_valid() { claim State {}.is_valid() }

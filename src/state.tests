@@ -1,34 +1,48 @@
-// These tests break each rule in `State.rules` on purpose. The mutations never do, so nothing else
-// would notice if a rule were weakened or removed.
+// These tests break each rule in `State.rules` and `State.invariants` on purpose. The mutations
+// never do, so nothing else would notice if a rule were weakened or removed.
 import ./examples { accounts_test, presence_test }
 
 fn test_by(author_id: Str) -> Test { Test { author_id, definition: presence_test() } }
 
-fn someone(name: Name) -> Client { Client { name, story: "", note: "", facts: Map() } }
+// This client is 30 days abroad short of qualifying.
+fn someone(name: Name) -> Client {
+  facts: List<(Int, Amount)> = [(1, 300), (2, 9), (3, 9)]
+  Client { name, story: "", note: "", facts: Map.of(facts, fact => fact) }
+}
+
+fn days(values: [Amount]) -> List<List<Amount>> { values.map(value => [value, 9, 9]) }
 
 fn attempt_by(
   junior_id: Str,
   qualifies: Bool = true,
-  tries: List<List<Amount>> = [[5]],
+  readings: List<Bool> = [true, true, true],
+  tries: List<List<Amount>> = [[5, 9, 9]],
 ) -> Private<Attempt> {
-  decision = Decision { readings: [], qualifies }
+  decision = Decision { readings, qualifies }
   Private(junior_id, Attempt { decision, decided_at: Moment.epoch(), tries })
 }
 
-// Returns whether the rules let this user make this edit. Sue and Sam are seniors. Sue has a draft
-// and an open test, and in that Jo has answered Maya's case and nobody has answered Lee's.
-fn is_allowed(user_id: Str, make_edit: fn(edit State)) -> Bool {
+// Returns the first rule that this user's edit breaks. Sue and Sam are seniors. Sue has a draft and
+// an open test. In that, Jo has answered Maya's case, nobody has answered Lee's, and Al lacks a
+// fact.
+fn broken_rule(user_id: Str, make_edit: fn(edit State)) -> Text? {
   var before = State {}
   before.tests.insert("draft", test_by("sue"))
   before.clients.insert(("draft", "maya"), someone("Maya"))
   before.tests.insert("open", Test { ..test_by("sue"), is_open: true })
   before.clients.insert(("open", "maya"), someone("Maya"))
   before.clients.insert(("open", "lee"), someone("Lee"))
+  before.clients.insert(("open", "al"), someone("Al"))
+  _ = before.clients.update(("open", "al"), al => { _ = al.facts.swap_remove(2) })
   before.attempts.insert(("open", "maya", "jo"), attempt_by("jo"))
   var after = copy before, tx = saved_state.fake_tx(user_id, Moment.epoch(), role(user_id).rank())
   make_edit(edit after)
   saved_state.run_rules(before, after, edit tx)
-  tx.broken_rule is none
+  tx.broken_rule.map(rule => Text(rule.text()))
+}
+
+fn is_allowed(user_id: Str, make_edit: fn(edit State)) -> Bool {
+  broken_rule(user_id, db => make_edit(edit db)) is none
 }
 
 fn delete_draft(edit db: State) {
@@ -86,21 +100,47 @@ test "a client is frozen once anyone has answered their case" {
 
 test "only a junior answers, and in their own name" {
   expect is_allowed("kit", db => db.attempts.put(("open", "lee", "kit"), attempt_by("kit")))
-  expect not is_allowed("kit", db => db.attempts.put(("open", "lee", "jo"), attempt_by("kit")))
-  expect not is_allowed("kit", db => db.attempts.put(("open", "lee", "kit"), attempt_by("jo")))
-  expect not is_allowed("sam", db => db.attempts.put(("open", "lee", "sam"), attempt_by("sam")))
+  (user_id, filed_under, owner) =
+    each(("kit", "jo", "kit"), ("kit", "kit", "jo"), ("sam", "sam", "sam"))
+  expect broken_rule(
+    user_id,
+    db => db.attempts.put(("open", "lee", filed_under), attempt_by(owner)),
+  ) == "only a junior answers, and in their own name"
 }
 
 test "only an open test's cases take answers" {
   (test_id, client_id) = each(("draft", "maya"), ("open", "nobody"), ("no test", "maya"))
-  expect not is_allowed("jo", db => db.attempts.put((test_id, client_id, "jo"), attempt_by("jo")))
+  expect broken_rule("jo", db => db.attempts.put((test_id, client_id, "jo"), attempt_by("jo")))
+    == "only an open test's cases take answers"
 }
 
 test "what a junior has sent is never changed or removed" {
   key = ("open", "maya", "jo")
   expect not is_allowed("jo", db => db.attempts.put(key, attempt_by("jo", qualifies: false)))
-  expect is_allowed("jo", db => db.attempts.put(key, attempt_by("jo", tries: [[5], [6]])))
-  expect not is_allowed("jo", db => db.attempts.put(key, attempt_by("jo", tries: [[6], [5]])))
+  expect is_allowed("jo", db => db.attempts.put(key, attempt_by("jo", tries: days([5, 6]))))
+  expect not is_allowed("jo", db => db.attempts.put(key, attempt_by("jo", tries: days([6, 5]))))
   expect not is_allowed("jo", db => db.attempts.put(key, attempt_by("jo", tries: [])))
   expect not is_allowed(each("jo", "sue", "admin"), db => db.attempts.remove(key))
+}
+
+test "a decision, each try and their client have a value for each condition" {
+  (client_id, attempt) = each(
+    ("lee", attempt_by("kit", readings: [true, true])),
+    ("lee", attempt_by("kit", readings: [true, true, true, true])),
+    ("lee", attempt_by("kit", tries: [[5, 9]])),
+    ("lee", attempt_by("kit", tries: [[5, 9, 9], [5, 9, 9, 9]])),
+    ("al", attempt_by("kit")),
+  )
+  expect broken_rule("kit", db => db.attempts.put(("open", client_id, "kit"), attempt))
+    == "a decision, each try and their client have a value for each condition"
+}
+
+test "no try follows full credit" {
+  key = ("open", "lee", "kit")
+  expect is_allowed("kit", db => db.attempts.put(key, attempt_by("kit", tries: days([
+    5, 331, 330,
+  ]))))
+  tries = days(each([330, 5], [330, 5, 6], [5, 330, 6]))
+  expect broken_rule("kit", db => db.attempts.put(key, attempt_by("kit", tries: tries)))
+    == "no try follows full credit"
 }

@@ -5,7 +5,7 @@ import server/backend { Staff, Tx, User }
 import server/private_rows { Private }
 import ../share/eligibility { Amount }
 import ./roles { Role }
-import ./state { Attempt, Client, State, Test }
+import ./state { Attempt, Client, Definition, State, Test }
 
 // ## Seniors
 
@@ -82,18 +82,23 @@ fn read_as_senior(senior: Staff, stored: Private<Attempt>) -> Attempt? {
 
 // ## Juniors
 
-// One client under one test, with the asker's own attempt.
+// One client under one test, with the asker's own attempt. It has nothing that they may not see.
 pub data Case {
   client_id: Text,
-  test: Test,
-  client: Client,
+  definition: Definition,
+  is_open: Bool,
+  name: Text,
+  story: Text,
   facts: List<Amount>,
   attempt: Attempt?,
 }
 
-// The tests in which this user has a case to see, oldest first.
-pub fn practice_tests(db: State, user: User) -> List<(Text, Test)> {
-  db.tests.all().to_list().filter(((id, _)) => not cases(db, user, id).is_empty())
+// The id of each test in which this user has a case to see, oldest first, with those cases.
+pub fn cases_by_test(db: State, user: User) -> List<(Text, List<Case>)> {
+  db.tests.all().keys().filter_map(id => {
+    found = cases(db, user, id)
+    if found.is_empty() { none } else { (id, found) }
+  })
 }
 
 pub fn cases(db: State, user: User, test_id: Str) -> List<Case> {
@@ -111,8 +116,13 @@ pub fn case_to_answer(db: State, tx: Tx, test_id: Str, client_id: Str) -> Case {
   }
 
   found = find_case(db, tx.user_id, test_id, client_id) else fail calls.not_found(not_open)
-  if not found.test.is_open { fail calls.forbidden(not_open) }
+  if not found.is_open { fail calls.forbidden(not_open) }
   found
+}
+
+// A Case leaves this out, since it's only due once the case is finished.
+pub fn note(db: State, test_id: Str, case: Case) -> Text {
+  db.clients.get((test_id, case.client_id))?.note else panic("a Case is made from its client")
 }
 
 // This is said of a draft too, so that a junior can't tell that one exists.
@@ -123,11 +133,22 @@ fn find_case(db: State, user_id: Str, test_id: Str, client_id: Str) -> Case? {
   test = try db.tests.get(test_id)
   client = try db.clients.get((test_id, client_id))
   facts = try client.facts_for(test.definition.rule)
-  if db.attempts.get((test_id, client_id, user_id)) is some(stored) {
-    return Case { client_id, test, client, facts, attempt: try read_own(user_id, stored) }
+  attempt = if db.attempts.get((test_id, client_id, user_id)) is some(stored) {
+    some(try read_own(user_id, stored))
+  } else {
+    none
   }
 
-  if test.is_open { Case { client_id, test, client, facts, attempt: none } } else { none }
+  if attempt is none and not test.is_open { return none }
+  Case {
+    client_id,
+    definition: test.definition,
+    is_open: test.is_open,
+    name: client.name,
+    story: client.story,
+    facts,
+    attempt,
+  }
 }
 
 // Returns none if the attempt is someone else's.

@@ -7,7 +7,7 @@ import ./access { Case }
 import ./attempts { MarkedAttempt, Standing }
 import ./marking
 import ./misunderstandings
-import ./state { Attempt, Definition, State, Test }
+import ./state { Attempt, Definition, State }
 
 pub type Decision = state.Decision
 
@@ -42,16 +42,16 @@ pub data ShownCase {
 }
 
 export query list(user: User, db: State) -> List<PracticeTest> {
-  access.practice_tests(db, user).map(((id, test)) => listed(db, user, id, test))
+  access.cases_by_test(db, user).map(((id, own)) => listed(id, own))
 }
 
 export query get(user: User, db: State, test_id: Text, client_id: Text) -> ShownCase {
   case = access.case(db, user, test_id, client_id)
   ShownCase {
     brief: brief(case),
-    is_open: case.test.is_open,
+    is_open: case.is_open,
     attempt: marked(case),
-    solution: solution(case),
+    solution: solution(db, test_id, case),
     next_client_id: next_unfinished(access.cases(db, user, test_id), after: client_id),
   }
 }
@@ -99,24 +99,19 @@ export mutation try_reversal(
 }
 
 fn marked(case: Case) -> MarkedAttempt? {
-  case.attempt.map(attempt => attempts.marked(case.test.definition.rule, case.facts, attempt))
+  case.attempt.map(attempt => attempts.marked(case.definition.rule, case.facts, attempt))
 }
 
 fn standing(case: Case) -> Standing { marked(case)?.standing else :not_begun }
 
-fn solution(case: Case) -> Solution? {
+fn solution(db: State, test_id: Str, case: Case) -> Solution? {
   if not standing(case).is_finished() { return none }
-  reversals = marking.best_reversals(case.test.definition.rule, case.facts)
-  Solution { reversals, note: case.client.note }
+  reversals = marking.best_reversals(case.definition.rule, case.facts)
+  Solution { reversals, note: access.note(db, test_id, case) }
 }
 
 fn brief(case: Case) -> Brief {
-  Brief {
-    definition: case.test.definition,
-    name: case.client.name,
-    story: case.client.story,
-    facts: case.facts,
-  }
+  Brief { definition: case.definition, name: case.name, story: case.story, facts: case.facts }
 }
 
 // Ids sort in the order that clients were added. After the last, this goes round to the first.
@@ -125,18 +120,20 @@ fn next_unfinished(cases: [Case], after: Str) -> Text? {
   (waiting.first_where(case => case.client_id > after) else waiting.first())?.client_id
 }
 
-fn listed(db: State, user: User, id: Str, test: Test) -> PracticeTest {
-  own = access.cases(db, user, id)
+fn listed(id: Str, own: [Case]) -> PracticeTest {
+  require not own.is_empty()
+
+  Case { definition, is_open, .. } = own[0]
 
   // The page spells out each of these thresholds, which would give away a case that's under way.
   finished = own.filter_map(marked).filter(attempt => attempt.standing.is_finished())
-  misunderstood = misunderstandings.misunderstood_by(finished, test.definition.rule)
+  misunderstood = misunderstandings.misunderstood_by(finished, definition.rule)
   cases = own.map(case => ListedCase {
     client_id: case.client_id,
-    name: case.client.name,
+    name: case.name,
     standing: standing(case),
     is_decision_right: marked(case)?.is_decision_right(),
   })
 
-  PracticeTest { id, title: test.definition.title, is_open: test.is_open, cases, misunderstood }
+  PracticeTest { id, title: definition.title, is_open, cases, misunderstood }
 }

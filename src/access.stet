@@ -4,6 +4,7 @@ import calls
 import server/backend { Staff, Tx, User }
 import server/private_rows { Private }
 import ../share/eligibility { Amount }
+import ./due
 import ./roles { Role }
 import ./state { Attempt, Client, Definition, State, Test }
 
@@ -95,6 +96,18 @@ pub data Case {
 
 // The id of each test in which this user has a case to see, oldest first, with those cases.
 pub fn cases_by_test(db: State, user: User) -> List<(Text, List<Case>)> {
+  claim every (id, found) in result {
+    not found.is_empty() and due.are_cases(found, db, user.id, id)
+  }
+
+  claim every id: Text, client_id: Text {
+    if due.case(db, user.id, id, client_id) is not none {
+      any entry in result { entry.0 == id }
+    }
+  }
+
+  claim result.strictly_sorted((a, b) => a.0 < b.0)
+
   db.tests.all().keys().filter_map(id => {
     found = cases(db, user, id)
     if found.is_empty() { none } else { (id, found) }
@@ -102,7 +115,10 @@ pub fn cases_by_test(db: State, user: User) -> List<(Text, List<Case>)> {
 }
 
 pub fn cases(db: State, user: User, test_id: Str) -> List<Case> {
+  claim due.are_cases(result, db, user.id, test_id)
+
   keys = db.clients.all().under(test_id).keys()
+  proof due.keeps_order(keys, key => find_case(db, user.id, test_id, key.1))
   keys.filter_map(((_, client_id)) => find_case(db, user.id, test_id, client_id))
 }
 
@@ -130,6 +146,8 @@ const not_open = "This case isn't open. A senior may have closed its test."
 
 // Once a test is closed, a junior keeps the cases that they had begun.
 fn find_case(db: State, user_id: Str, test_id: Str, client_id: Str) -> Case? {
+  claim identical(result, due.case(db, user_id, test_id, client_id))
+
   test = try db.tests.get(test_id)
   client = try db.clients.get((test_id, client_id))
   facts = try client.facts_for(test.definition.rule)

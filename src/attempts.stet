@@ -1,6 +1,8 @@
 // An attempt with its marks. Marks aren't saved, since what they depend on is frozen.
 import ../share/eligibility { Amount, Rule }
+import ./due
 import ./marking { Mark }
+import ./marking_proofs { earns_full_credit, full_credit_follows_the_brief }
 import ./state { Attempt, Decision, max_tries }
 
 pub type Standing = not_begun | under_way | full_credit | out_of_tries
@@ -24,8 +26,17 @@ pub data MarkedAttempt {
 pub fn MarkedAttempt.is_decision_right(self) -> Bool { @decision.qualifies == @qualifies }
 
 pub fn marked(rule: Rule, facts: [Amount], attempt: Attempt) -> MarkedAttempt {
+  claim due.is_marked(result, rule, facts, attempt)
+
   tries =
     attempt.tries.map(altered => MarkedTry { altered, mark: marking.mark(rule, facts, altered) })
+  prove every altered in attempt.tries {
+    (marking.mark(rule, facts, altered).grade == :full_credit)
+      == earns_full_credit(rule, facts, altered)
+  } by {
+    full_credit_follows_the_brief(rule, facts, altered)
+  }
+
   MarkedAttempt {
     facts,
     decision: attempt.decision,

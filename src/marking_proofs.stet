@@ -37,16 +37,22 @@ spec fn moves_least(rule: Rule, facts: [Amount], altered: [Amount]) -> Bool {
   }
 }
 
+pub spec fn earns_full_credit(rule: Rule, facts: [Amount], altered: [Amount]) -> Bool {
+  opaque
+
+  reverses(rule, facts, altered)
+    and changes_fewest(rule, facts, altered)
+    and moves_least(rule, facts, altered)
+}
+
 pub proof fn full_credit_follows_the_brief(rule: Rule, facts: [Amount], altered: [Amount]) {
   require facts.size == rule.conditions.size and altered.size == facts.size
 
   spec grade = mark(rule, facts, altered).grade
   claim (grade != :not_reversed) == reverses(rule, facts, altered)
-  claim (grade == :full_credit)
-    == (reverses(rule, facts, altered)
-      and changes_fewest(rule, facts, altered)
-      and moves_least(rule, facts, altered))
+  claim (grade == :full_credit) == earns_full_credit(rule, facts, altered)
 
+  unfold earns_full_credit(rule, facts, altered)
   if not reverses(rule, facts, altered) { return }
   fewest_is_reached(rule, facts)
   counts_agree(facts, altered)

@@ -5,6 +5,7 @@ import server/private_rows { Private }
 import ../share/eligibility { Amount, Condition }
 import ./access { Case }
 import ./attempts { MarkedAttempt, Standing }
+import ./due
 import ./marking
 import ./misunderstandings
 import ./state { Attempt, Definition, State }
@@ -42,10 +43,36 @@ pub data ShownCase {
 }
 
 export query list(user: User, db: State) -> List<PracticeTest> {
+  // It lists just the cases that the user may see, each with the marks that their own attempt
+  // earned.
+  claim succeeds and every test in result {
+    every shown in test.cases {
+      due.case(db, user.id, test.id, shown.client_id) is some(own) and due.is_listed(shown, own)
+    }
+  }
+
+  claim succeeds and every test_id: Text, client_id: Text {
+    if due.case(db, user.id, test_id, client_id) is not none {
+      any test in result {
+        test.id == test_id and any shown in test.cases { shown.client_id == client_id }
+      }
+    }
+  }
+
   access.cases_by_test(db, user).map(((id, own)) => listed(id, own))
 }
 
 export query get(user: User, db: State, test_id: Text, client_id: Text) -> ShownCase {
+  spec own = due.case(db, user.id, test_id, client_id)
+  claim succeeds == (own is not none)
+  claim if succeeds and own is some(found) { result.brief == due.brief(found) }
+
+  // The result comes with the marked attempt, so only once the junior has decided.
+  claim if succeeds and own is some(found) { due.is_marked_case(result.attempt, found) }
+
+  // The worked answer and the note come once the case is finished, and not before.
+  claim if succeeds and own is some(found) { result.solution == due.solution(db, test_id, found) }
+
   case = access.case(db, user, test_id, client_id)
   ShownCase {
     brief: brief(case),

@@ -1,0 +1,116 @@
+// What each person is due to be shown, said in terms of the saved rows and the brief's rule. The
+// claims in the other files use these words. Nothing here runs.
+import ../share/eligibility { Amount, Rule }
+import ./access { Case }
+import ./attempts { MarkedAttempt, Standing }
+import ./marking
+import ./marking_proofs { earns_full_credit }
+import ./practice { Brief, ListedCase, Solution }
+import ./state { Attempt, State }
+
+// ## Marks
+
+pub spec fn standing(rule: Rule, facts: [Amount], attempt: Attempt?) -> Standing {
+  tries = attempt?.tries else return :not_begun
+  if any altered in tries { earns_full_credit(rule, facts, altered) } { return :full_credit }
+  if tries.size == 3 { :out_of_tries } else { :under_way }
+}
+
+// `shown` has what the junior sent, and marks it against these facts.
+pub spec fn is_marked(shown: MarkedAttempt, rule: Rule, facts: [Amount], attempt: Attempt) -> Bool {
+  facts.size == rule.conditions.size
+    and shown.facts == facts
+    and shown.decision == attempt.decision
+    and shown.decided_at == attempt.decided_at
+    and shown.met.size == facts.size
+    and (every i, condition in rule.conditions { shown.met[i] == condition.is_met(facts[i]) })
+    and shown.qualifies == rule.qualifies(facts)
+    and shown.tries.size == attempt.tries.size
+    and (every i, altered in attempt.tries {
+      altered.size == facts.size
+        and shown.tries[i].altered == altered
+        and shown.tries[i].mark == marking.mark(rule, facts, altered)
+    })
+    and shown.tries_left == 3 - attempt.tries.size
+    and shown.standing == standing(rule, facts, attempt)
+}
+
+// ## Juniors
+
+// A case can be seen once its client has every fact, while its test is open or by whoever began it.
+// It's made from three rows: the test, the client and this user's own attempt.
+pub spec fn case(db: State, user_id: Text, test_id: Text, client_id: Text) -> Case? {
+  test = try db.tests.row(test_id)
+  client = try db.clients.row((test_id, client_id))
+  facts = try client.facts_for(test.definition.rule)
+  attempt = db.attempt(test_id, client_id, user_id)
+  is_begun = db.attempts.row((test_id, client_id, user_id)) is not none
+  if is_begun != (attempt is not none) or not (test.is_open or is_begun) { return none }
+  Case {
+    client_id,
+    definition: test.definition,
+    is_open: test.is_open,
+    name: client.name,
+    story: client.story,
+    facts,
+    attempt,
+  }
+}
+
+pub spec fn case_standing(own: Case) -> Standing {
+  standing(own.definition.rule, own.facts, own.attempt)
+}
+
+pub spec fn is_finished(own: Case) -> Bool { case_standing(own) is :full_credit | :out_of_tries }
+
+// `cases` has each case of this test that the user may see, once, in order.
+pub spec fn are_cases(cases: [Case], db: State, user_id: Text, test_id: Text) -> Bool {
+  (every found in cases {
+    identical(case(db, user_id, test_id, found.client_id), some(found))
+  })
+    and (every client_id: Text {
+      if case(db, user_id, test_id, client_id) is not none {
+        any found in cases { found.client_id == client_id }
+      }
+    })
+    and cases.strictly_sorted((a, b) => a.client_id < b.client_id)
+}
+
+pub spec fn brief(own: Case) -> Brief {
+  Brief { definition: own.definition, name: own.name, story: own.story, facts: own.facts }
+}
+
+pub spec fn is_marked_case(shown: MarkedAttempt?, own: Case) -> Bool {
+  attempt = own.attempt else return shown is none
+  shown is some(marked) and is_marked(marked, own.definition.rule, own.facts, attempt)
+}
+
+pub spec fn solution(db: State, test_id: Text, own: Case) -> Solution? {
+  require own.facts.size == own.definition.rule.conditions.size
+
+  if not is_finished(own) { return none }
+  note = try db.clients.row((test_id, own.client_id))?.note
+  Solution { reversals: marking.best_reversals(own.definition.rule, own.facts), note }
+}
+
+pub spec fn is_listed(shown: ListedCase, own: Case) -> Bool {
+  require own.facts.size == own.definition.rule.conditions.size
+
+  shown.name == own.name
+    and shown.standing == case_standing(own)
+    and shown.is_decision_right
+      == own.attempt.map(it => it.decision.qualifies == own.definition.rule.qualifies(own.facts))
+}
+
+// ## Lemmas
+
+pub proof fn keeps_order(keys: [(Text, Text)], find: fn((Text, Text)) -> Case?) {
+  require keys.strictly_sorted((a, b) => a.1 < b.1)
+  require every key in keys {
+    if find(key) is some(found) { found.client_id == key.1 }
+  }
+
+  claim keys.filter_map(find).strictly_sorted((a, b) => a.client_id < b.client_id)
+
+  if keys.size > 0 { keeps_order(keys[..keys.size - 1], find) }
+}

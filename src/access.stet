@@ -96,17 +96,7 @@ pub data Case {
 
 // The id of each test in which this user has a case to see, oldest first, with those cases.
 pub fn cases_by_test(db: State, user: User) -> List<(Text, List<Case>)> {
-  claim every (id, found) in result {
-    not found.is_empty() and due.are_cases(found, db, user.id, id)
-  }
-
-  claim every id: Text, client_id: Text {
-    if due.case(db, user.id, id, client_id) is not none {
-      any entry in result { entry.0 == id }
-    }
-  }
-
-  claim result.strictly_sorted((a, b) => a.0 < b.0)
+  claim due.are_cases_by_test(result, db, user.id)
 
   db.tests.all().keys().filter_map(id => {
     found = cases(db, user, id)

@@ -76,6 +76,17 @@ pub spec fn are_cases(cases: [Case], db: State, user_id: Text, test_id: Text) ->
     and cases.strictly_sorted((a, b) => a.client_id < b.client_id)
 }
 
+// `tests` has each test in which the user may see a case, once, in order, with those cases.
+pub spec fn are_cases_by_test(tests: [(Text, List<Case>)], db: State, user_id: Text) -> Bool {
+  (every (id, cases) in tests { not cases.is_empty() and are_cases(cases, db, user_id, id) })
+    and (every id: Text, client_id: Text {
+      if case(db, user_id, id, client_id) is not none {
+        any entry in tests { entry.0 == id }
+      }
+    })
+    and tests.strictly_sorted((a, b) => a.0 < b.0)
+}
+
 pub spec fn brief(own: Case) -> Brief {
   Brief { definition: own.definition, name: own.name, story: own.story, facts: own.facts }
 }

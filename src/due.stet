@@ -1,11 +1,13 @@
 // What each person is due to be shown, said in terms of the saved rows and the brief's rule. The
 // claims in the other files use these words. Nothing here runs.
+import server/backend { Tx }
 import ../share/eligibility { Amount, Rule }
 import ./access { Case }
 import ./attempts { MarkedAttempt, Standing }
 import ./marking
 import ./marking_proofs { earns_full_credit }
 import ./practice { Brief, ListedCase, Solution }
+import ./roles { Role }
 import ./state { Attempt, State }
 
 // ## Marks
@@ -55,6 +57,12 @@ pub spec fn case(db: State, user_id: Text, test_id: Text, client_id: Text) -> Ca
     facts,
     attempt,
   }
+}
+
+// Only a junior answers, and only while the test is open.
+pub spec fn case_to_answer(db: State, tx: Tx, test_id: Text, client_id: Text) -> Case? {
+  own = try case(db, tx.user_id, test_id, client_id)
+  if own.is_open and tx.role < Role.senior.rank() { own } else { none }
 }
 
 pub spec fn case_standing(own: Case) -> Standing {

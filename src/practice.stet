@@ -92,6 +92,17 @@ export mutation decide(
   seen: Seen<Brief>,
   decision: Decision,
 ) {
+  spec own = due.case_to_answer(old db, old tx, test_id, client_id)
+  claim succeeds
+    == (own is some(found)
+      and found.attempt is none
+      and seen.value == due.brief(found)
+      and decision.readings.size == found.facts.size)
+  claim if succeeds {
+    db.attempt(test_id, client_id, tx.user_id)
+      == Attempt { decision, decided_at: tx.now, tries: [] }
+  }
+
   case = access.case_to_answer(db, tx, test_id, client_id)
   if case.attempt is not none { fail calls.invalid("You've already decided this case.") }
   seen.check_unchanged(
@@ -114,6 +125,20 @@ export mutation try_reversal(
   client_id: Text,
   altered: List<Amount>,
 ) {
+  spec own = due.case_to_answer(old db, old tx, test_id, client_id)
+  claim succeeds
+    == (own is some(found)
+      and found.attempt is some(earlier)
+      and not due.is_finished(found)
+      and altered.size == found.facts.size
+      and altered != found.facts
+      and not earlier.tries.has(altered))
+  claim if succeeds {
+    own?.attempt is some(earlier)
+      and db.attempt(test_id, client_id, tx.user_id) is some(later)
+      and later.tries == earlier.tries + [altered]
+  }
+
   case = access.case_to_answer(db, tx, test_id, client_id)
   var attempt = case.attempt else fail calls.invalid("Decide whether the client qualifies first.")
   if standing(case).is_finished() { fail calls.invalid("You've already finished this case.") }

@@ -19,7 +19,16 @@ pub fn test(db: State, _senior: Staff, id: Str) -> Test { existing_test(db, id) 
 
 // A test's clients, with their ids, in the order that they were added.
 pub fn clients(db: State, _senior: Staff, test_id: Str) -> List<(Text, Client)> {
-  db.clients.all().under(test_id).map(row => (row.key().1, row.value()))
+  claim every (id, client) in result { identical(db.clients.row((test_id, id)), some(client)) }
+  claim every id: Text {
+    if db.clients.row((test_id, id)) is not none {
+      any entry in result { entry.0 == id }
+    }
+  }
+
+  claim result.strictly_sorted((a, b) => a.0 < b.0)
+
+  db.clients.all().under(test_id).to_list().map(((key, client)) => (key.1, client))
 }
 
 pub fn client(db: State, _senior: Staff, test_id: Str, id: Str) -> Client {
@@ -68,10 +77,46 @@ pub fn client_answers(db: State, _senior: Staff, test_id: Str, id: Str) -> Int {
 
 // Everyone's attempts at one case, each with its junior's id.
 pub fn attempts(db: State, senior: Staff, test_id: Str, client_id: Str) -> List<(Text, Attempt)> {
-  db.attempts.all()
-    .under((test_id, client_id))
-    .values()
-    .filter_map(stored => { (stored.owner, try read_as_senior(senior, stored)) })
+  spec is_whole = due.sees_all(db, senior)
+  claim if is_whole {
+    every (id, attempt) in result { identical(db.attempt(test_id, client_id, id), some(attempt)) }
+  }
+
+  claim if is_whole {
+    every id: Text {
+      if db.attempt(test_id, client_id, id) is not none {
+        any entry in result { entry.0 == id }
+      }
+    }
+  }
+
+  claim if is_whole { result.strictly_sorted((a, b) => a.0 < b.0) }
+
+  rows = db.attempts.all().under((test_id, client_id)).to_list()
+  proof if is_whole {
+    prove every row in rows {
+      row.0.0 == test_id and row.0.1 == client_id and identical(db.attempts.row(row.0), some(row.1))
+    }
+
+    prove every row in rows {
+      identical(read_as_senior(senior, row.1), db.attempt(test_id, client_id, row.0.2))
+    }
+
+    prove every id: Text {
+      if db.attempts.row((test_id, client_id, id)) is not none {
+        any row in rows { row.0.2 == id }
+      }
+    }
+
+    due.keeps_order(
+      rows,
+      row => (row.0.2, try read_as_senior(senior, row.1)),
+      row => row.0.2,
+      it => it.0,
+    )
+  }
+
+  rows.filter_map(row => (row.0.2, try read_as_senior(senior, row.1)))
 }
 
 fn read_as_senior(senior: Staff, stored: Private<Attempt>) -> Attempt? {
@@ -108,7 +153,12 @@ pub fn cases(db: State, user: User, test_id: Str) -> List<Case> {
   claim due.are_cases(result, db, user.id, test_id)
 
   keys = db.clients.all().under(test_id).keys()
-  proof due.keeps_order(keys, key => find_case(db, user.id, test_id, key.1))
+  proof due.keeps_order(
+    keys,
+    key => find_case(db, user.id, test_id, key.1),
+    key => key.1,
+    it => it.client_id,
+  )
   keys.filter_map(((_, client_id)) => find_case(db, user.id, test_id, client_id))
 }
 

@@ -1,12 +1,14 @@
 // What each person is due to be shown, said in terms of the saved rows and the brief's rule. The
 // claims in the other files use these words. Nothing here runs.
-import server/backend { Tx }
+import server/backend { Staff, Tx }
 import ../share/eligibility { Amount, Rule }
 import ./access { Case }
 import ./attempts { MarkedAttempt, Standing }
 import ./marking
 import ./marking_proofs { earns_full_credit }
+import ./misunderstandings { Answer }
 import ./practice { Brief, ListedCase, Solution }
+import ./results { Score }
 import ./roles { Role }
 import ./state { Attempt, State }
 
@@ -121,15 +123,92 @@ pub spec fn is_listed(shown: ListedCase, own: Case) -> Bool {
       == own.attempt.map(it => it.decision.qualifies == own.definition.rule.qualifies(own.facts))
 }
 
+// ## Seniors
+
+// The store only holds valid rows (state.stet), and Stet only makes a Staff of a senior.
+pub spec fn sees_all(db: State, senior: Staff) -> Bool {
+  db.is_valid() and senior.role >= Role.senior.rank()
+}
+
+// `answer` is a saved attempt under this test, marked against its own client's facts.
+pub spec fn is_answer(answer: Answer, db: State, test_id: Text) -> Bool {
+  rule = db.tests.row(test_id)?.definition.rule else return false
+  client = db.clients.row((test_id, answer.client_id)) else return false
+  facts = client.facts_for(rule) else return false
+  attempt = db.attempt(test_id, answer.client_id, answer.junior_id) else return false
+  answer.client == client.name
+    and answer.junior == (db.names.row(answer.junior_id) else "")
+    and is_marked(answer.attempt, rule, facts, attempt)
+}
+
+pub spec fn has_answer(answers: [Answer], client_id: Text, junior_id: Text) -> Bool {
+  any answer in answers {
+    answer.client_id == client_id and answer.junior_id == junior_id
+  }
+}
+
+pub spec fn is_before(a: Answer, b: Answer) -> Bool {
+  a.client_id < b.client_id or (a.client_id == b.client_id and a.junior_id < b.junior_id)
+}
+
+// `answers` has each attempt under this test, once.
+pub spec fn are_answers(answers: [Answer], db: State, test_id: Text) -> Bool {
+  (every answer in answers { is_answer(answer, db, test_id) })
+    and (every client_id: Text, junior_id: Text {
+      if db.attempt(test_id, client_id, junior_id) is not none {
+        has_answer(answers, client_id, junior_id)
+      }
+    })
+    and every j in 0..answers.size {
+      every i in 0..j { is_before(answers[i], answers[j]) }
+    }
+}
+
+pub spec fn are_totals(score: Score, own: [MarkedAttempt]) -> Bool {
+  score.answers == own.size
+    and score.right_decisions == own.count(it => it.decision.qualifies == it.qualifies)
+    and score.first_try_credit
+      == own.count(it => it.tries.size > 0 and it.tries[0].mark.grade == :full_credit)
+    and score.full_credit == own.count(it => it.standing == :full_credit)
+}
+
+// There's one row for each junior, or for each case, and it adds up just that one's answers.
+pub spec fn are_scores(
+  scores: [Score],
+  answers: [Answer],
+  row_of: fn(Answer) -> (Text, Text),
+) -> Bool {
+  (every score in scores {
+    score.answers > 0
+      and are_totals(
+        score,
+        answers.filter(it => row_of(it) == (score.id, score.name)).map(it => it.attempt),
+      )
+  })
+    and (every answer in answers {
+      any score in scores { row_of(answer) == (score.id, score.name) }
+    })
+    and every j in 0..scores.size {
+      every i in 0..j {
+        (scores[i].id, scores[i].name) != (scores[j].id, scores[j].name)
+      }
+    }
+}
+
 // ## Lemmas
 
-pub proof fn keeps_order(keys: [(Text, Text)], find: fn((Text, Text)) -> Case?) {
-  require keys.strictly_sorted((a, b) => a.1 < b.1)
-  require every key in keys {
-    if find(key) is some(found) { found.client_id == key.1 }
+pub proof fn keeps_order<Row, Found>(
+  rows: [Row],
+  find: fn(Row) -> Found?,
+  row_id: fn(Row) -> Text,
+  found_id: fn(Found) -> Text,
+) {
+  require rows.strictly_sorted((a, b) => row_id(a) < row_id(b))
+  require every row in rows {
+    if find(row) is some(found) { found_id(found) == row_id(row) }
   }
 
-  claim keys.filter_map(find).strictly_sorted((a, b) => a.client_id < b.client_id)
+  claim rows.filter_map(find).strictly_sorted((a, b) => found_id(a) < found_id(b))
 
-  if keys.size > 0 { keeps_order(keys[..keys.size - 1], find) }
+  if rows.size > 0 { keeps_order(rows[..rows.size - 1], find, row_id, found_id) }
 }

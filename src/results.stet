@@ -6,6 +6,7 @@ import ../share/eligibility { Rule }
 import ./access
 import ./account
 import ./attempts { MarkedAttempt }
+import ./due
 import ./misunderstandings { Answer, LogicReport, ThresholdReport }
 import ./state { State }
 
@@ -34,6 +35,16 @@ pub data Work { key client_id: Text, client: Text, attempt: MarkedAttempt }
 pub data JuniorsWork { name: Text, cases: List<Work> }
 
 export query report(senior: Staff, db: State, test_id: Text) -> Report {
+  claim succeeds == (db.tests.row(test_id) is not none)
+  claim if succeeds and due.sees_all(db, senior) {
+    any answers: List<Answer> {
+      due.are_answers(answers, db, test_id)
+        and result.answers == answers.size
+        and due.are_scores(result.juniors, answers, it => (it.junior_id, it.junior))
+        and due.are_scores(result.cases, answers, it => (it.client_id, it.client))
+    }
+  }
+
   rule = access.test(db, senior, test_id).definition.rule
   answers = marked_answers(db, senior, test_id, rule)
   Report {
@@ -46,6 +57,30 @@ export query report(senior: Staff, db: State, test_id: Text) -> Report {
 }
 
 export query junior(senior: Staff, db: State, test_id: Text, junior_id: Text) -> JuniorsWork {
+  claim if succeeds and due.sees_all(db, senior) {
+    every work in result.cases {
+      due.is_answer(
+        Answer {
+          junior_id,
+          junior: result.name,
+          client_id: work.client_id,
+          client: work.client,
+          attempt: work.attempt,
+        },
+        db,
+        test_id,
+      )
+    }
+  }
+
+  claim if due.sees_all(db, senior) {
+    every client_id: Text {
+      if db.attempt(test_id, client_id, junior_id) is not none {
+        succeeds and any work in result.cases { work.client_id == client_id }
+      }
+    }
+  }
+
   rule = access.test(db, senior, test_id).definition.rule
   theirs = marked_answers(db, senior, test_id, rule).filter(it => it.junior_id == junior_id)
   if theirs.is_empty() {
@@ -63,18 +98,46 @@ export query junior(senior: Staff, db: State, test_id: Text, junior_id: Text) ->
 }
 
 fn marked_answers(db: State, senior: Staff, test_id: Str, rule: Rule) -> List<Answer> {
+  proved require identical(db.tests.row(test_id)?.definition.rule, some(rule))
+  spec is_whole = due.sees_all(db, senior)
+  claim if is_whole { due.are_answers(result, db, test_id) }
+
   var answers = List<Answer>()
-  for (client_id, client) in access.clients(db, senior, test_id) {
+  clients = access.clients(db, senior, test_id)
+  for at, (client_id, client) in clients {
+    invariant if is_whole {
+      every answer in answers { due.is_answer(answer, db, test_id) }
+    }
+
+    invariant if is_whole {
+      every answer in answers {
+        any i in 0..at { answer.client_id == clients[i].0 }
+      }
+    }
+
+    invariant if is_whole {
+      every j in 0..answers.size {
+        every i in 0..j { due.is_before(answers[i], answers[j]) }
+      }
+    }
+
+    invariant if is_whole {
+      every i in 0..at, id: Text {
+        if db.attempt(test_id, clients[i].0, id) is not none {
+          due.has_answer(answers, clients[i].0, id)
+        }
+      }
+    }
+
     facts = client.facts_for(rule) else continue  // No junior has been able to answer this one.
-    for (junior_id, attempt) in access.attempts(db, senior, test_id, client_id) {
-      answers.push(Answer {
+    answers += access.attempts(db, senior, test_id, client_id)
+      .map(((junior_id, attempt)) => Answer {
         junior_id,
         junior: account.name_of(db, junior_id),
         client_id,
         client: client.name,
         attempt: attempts.marked(rule, facts, attempt),
       })
-    }
   }
 
   answers
@@ -82,8 +145,19 @@ fn marked_answers(db: State, senior: Staff, test_id: Str, rule: Rule) -> List<An
 
 // `by` gives the id and the name of the row that an answer counts toward.
 fn scores(rule: Rule, answers: [Answer], by: fn(Answer) -> (Text, Text)) -> List<Score> {
+  claim due.are_scores(result, answers, by)
+
   var groups = Map<(Text, Text), List<MarkedAttempt>>()
-  for answer in answers { groups.get_or_insert(by(answer), []).push(answer.attempt) }
+  for at, answer in answers {
+    invariant every row, group in groups {
+      group.size > 0
+        and identical(group, answers[..at].filter(it => by(it) == row).map(it => it.attempt))
+    }
+
+    invariant every done in answers[..at] { groups.has(by(done)) }
+
+    groups.get_or_insert(by(answer), []).push(answer.attempt)
+  }
 
   groups.map(((id, name), group) => Score {
     id,

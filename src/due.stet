@@ -1,12 +1,12 @@
 // What each person is due to be shown, said in terms of the saved rows and the brief's rule. The
 // claims in the other files use these words. Nothing here runs.
 import server/backend { Staff, Tx }
-import ../share/eligibility { Amount, Rule }
+import ../share/eligibility { Amount, Condition, Rule }
 import ./access { Case }
 import ./attempts { MarkedAttempt, Standing }
 import ./marking
 import ./marking_proofs { earns_full_credit }
-import ./misunderstandings { Answer }
+import ./misunderstandings { Answer, ThresholdReport }
 import ./practice { Brief, ListedCase, Solution }
 import ./results { Score }
 import ./roles { Role }
@@ -20,23 +20,42 @@ pub spec fn standing(rule: Rule, facts: [Amount], attempt: Attempt?) -> Standing
   if tries.size == 3 { :out_of_tries } else { :under_way }
 }
 
+// Its marks are those of its own facts and tries.
+pub spec fn is_sound(shown: MarkedAttempt, rule: Rule) -> Bool {
+  shown.facts.size == rule.conditions.size
+    and shown.met.size == shown.facts.size
+    and (every i, condition in rule.conditions { shown.met[i] == condition.is_met(shown.facts[i]) })
+    and shown.qualifies == rule.qualifies(shown.facts)
+    and every it in shown.tries {
+      it.altered.size == shown.facts.size and it.mark == marking.mark(rule, shown.facts, it.altered)
+    }
+}
+
 // `shown` has what the junior sent, and marks it against these facts.
 pub spec fn is_marked(shown: MarkedAttempt, rule: Rule, facts: [Amount], attempt: Attempt) -> Bool {
-  facts.size == rule.conditions.size
+  is_sound(shown, rule)
     and shown.facts == facts
     and shown.decision == attempt.decision
     and shown.decided_at == attempt.decided_at
-    and shown.met.size == facts.size
-    and (every i, condition in rule.conditions { shown.met[i] == condition.is_met(facts[i]) })
-    and shown.qualifies == rule.qualifies(facts)
     and shown.tries.size == attempt.tries.size
-    and (every i, altered in attempt.tries {
-      altered.size == facts.size
-        and shown.tries[i].altered == altered
-        and shown.tries[i].mark == marking.mark(rule, facts, altered)
-    })
+    and (every i, altered in attempt.tries { shown.tries[i].altered == altered })
     and shown.tries_left == 3 - attempt.tries.size
     and shown.standing == standing(rule, facts, attempt)
+}
+
+// `at` is the condition's position in its test.
+pub spec fn misreads(shown: MarkedAttempt, condition: Condition, at: Int) -> Bool {
+  shown.facts.get(at) is some(fact)
+    and shown.decision.readings.get(at) == not condition.is_met(fact)
+}
+
+// They misread it, or its fact was holding the result in place and their first try moved that to
+// anywhere but the nearest number across.
+pub spec fn misunderstands(shown: MarkedAttempt, condition: Condition, at: Int) -> Bool {
+  if misreads(shown, condition, at) { return true }
+  from = shown.facts.get(at) else return false
+  to = shown.tries.first()?.altered.get(at) else return false
+  condition.is_met(from) == shown.qualifies and to != from and to != condition.nearest_across(from)
 }
 
 // ## Juniors
@@ -112,6 +131,15 @@ pub spec fn solution(db: State, test_id: Text, own: Case) -> Solution? {
   if not is_finished(own) { return none }
   note = try db.clients.row((test_id, own.client_id))?.note
   Solution { reversals: marking.best_reversals(own.definition.rule, own.facts), note }
+}
+
+// The page spells out a threshold that's listed, so that has to come from a case that's finished.
+pub spec fn may_spell_out(listed: Condition, own: Case) -> Bool {
+  is_finished(own) and any shown: MarkedAttempt {
+    is_marked_case(shown, own) and any at, condition in own.definition.rule.conditions {
+      listed == condition and misunderstands(shown, condition, at)
+    }
+  }
 }
 
 pub spec fn is_listed(shown: ListedCase, own: Case) -> Bool {
@@ -193,6 +221,26 @@ pub spec fn are_scores(
         (scores[i].id, scores[i].name) != (scores[j].id, scores[j].name)
       }
     }
+}
+
+pub spec fn is_threshold(
+  card: ThresholdReport,
+  condition: Condition,
+  at: Int,
+  answers: [Answer],
+) -> Bool {
+  card.condition == condition
+    and card.misread == answers.count(it => misreads(it.attempt, condition, at))
+    and card.misunderstood == answers.count(it => misunderstands(it.attempt, condition, at))
+}
+
+// There's one card for each condition, the most misunderstood first.
+pub spec fn are_thresholds(cards: [ThresholdReport], rule: Rule, answers: [Answer]) -> Bool {
+  cards.size == rule.conditions.size
+    and (every at, condition in rule.conditions {
+      any card in cards { is_threshold(card, condition, at, answers) }
+    })
+    and every i in 1..cards.size { cards[i - 1].misunderstood >= cards[i].misunderstood }
 }
 
 // ## Lemmas

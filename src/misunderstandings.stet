@@ -2,6 +2,7 @@
 // first try count, since the later tries follow hints.
 import ../share/eligibility { Condition, Rule }
 import ./attempts { MarkedAttempt }
+import ./due
 
 // Where a first try put a fact, compared with the nearest number across its threshold.
 pub type Landing = wrong_way | short | one_short | exact | one_too_far | too_far
@@ -35,12 +36,30 @@ pub data Answer {
 
 // The most misunderstood come first, and ties keep the test's order.
 pub fn thresholds(rule: Rule, answers: [Answer]) -> List<ThresholdReport> {
-  reports = List.filled_by(rule.conditions.size, at => threshold(rule.conditions[at], at, answers))
+  claim if every it in answers { due.is_sound(it.attempt, rule) } {
+    due.are_thresholds(result, rule, answers)
+  }
+
+  reports = List.filled_by(rule.conditions.size, at => threshold(rule, at, answers))
   reports.sorted_by(report => -report.misunderstood)
 }
 
-fn threshold(condition: Condition, at: Int, answers: [Answer]) -> ThresholdReport {
+fn threshold(rule: Rule, at: Int, answers: [Answer]) -> ThresholdReport {
+  require 0 <= at < rule.conditions.size
+  claim if every it in answers { due.is_sound(it.attempt, rule) } {
+    due.is_threshold(result, rule.conditions[at], at, answers)
+  }
+
+  condition = rule.conditions[at]
   mistaken = answers.filter(answer => misunderstands(answer.attempt, at))
+  proof if every it in answers { due.is_sound(it.attempt, rule) } {
+    count_same(
+      answers,
+      it => misunderstands(it.attempt, at),
+      it => due.misunderstands(it.attempt, condition, at),
+    )
+  }
+
   landings = answers.filter_map(answer => landing(answer.attempt, condition, at))
   ThresholdReport {
     condition,
@@ -56,6 +75,14 @@ fn threshold(condition: Condition, at: Int, answers: [Answer]) -> ThresholdRepor
 
 // Returns the conditions that any of these attempts misunderstood.
 pub fn misunderstood_by(all: [MarkedAttempt], rule: Rule) -> List<Condition> {
+  claim if every it in all { due.is_sound(it, rule) } {
+    every found in result {
+      any at, condition in rule.conditions {
+        found == condition and any it in all { due.misunderstands(it, condition, at) }
+      }
+    }
+  }
+
   var found = List<Condition>()
   for at, condition in rule.conditions {
     if all.any(attempt => misunderstands(attempt, at)) { found.push(condition) }
@@ -66,6 +93,12 @@ pub fn misunderstood_by(all: [MarkedAttempt], rule: Rule) -> List<Condition> {
 
 // `at` is the condition's position in its test.
 fn misunderstands(attempt: MarkedAttempt, at: Int) -> Bool {
+  claim every rule: Rule {
+    if due.is_sound(attempt, rule) and rule.conditions.get(at) is some(condition) {
+      result == due.misunderstands(attempt, condition, at)
+    }
+  }
+
   misreads(attempt, at)
     or (attempt.tries.first() is some(first)
       and first.mark.moves[at] is :wrong_way | :too_short | :too_far)

@@ -59,6 +59,14 @@ export query list(user: User, db: State) -> List<PracticeTest> {
     }
   }
 
+  claim succeeds and every test in result {
+    every condition in test.misunderstood {
+      any client_id: Text {
+        due.case(db, user.id, test.id, client_id) is some(own) and due.may_spell_out(condition, own)
+      }
+    }
+  }
+
   access.cases_by_test(db, user).map(((id, own)) => listed(id, own))
 }
 
@@ -174,6 +182,19 @@ fn next_unfinished(cases: [Case], after: Str) -> Text? {
 
 fn listed(id: Str, own: [Case]) -> PracticeTest {
   require not own.is_empty()
+  proved require every case in own {
+    identical(case.definition, own[0].definition)
+      and case.facts.size == case.definition.rule.conditions.size
+  }
+
+  claim result.id == id and result.cases.size == own.size
+  claim every i, case in own {
+    result.cases[i].client_id == case.client_id and due.is_listed(result.cases[i], case)
+  }
+
+  claim every condition in result.misunderstood {
+    any case in own { due.may_spell_out(condition, case) }
+  }
 
   Case { definition, is_open, .. } = own[0]
 

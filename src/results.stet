@@ -40,6 +40,8 @@ export query report(senior: Staff, db: State, test_id: Text) -> Report {
     any answers: List<Answer> {
       due.are_answers(answers, db, test_id)
         and result.answers == answers.size
+        and db.tests.row(test_id) is some(test)
+        and due.are_thresholds(result.thresholds, test.definition.rule, answers)
         and due.are_scores(result.juniors, answers, it => (it.junior_id, it.junior))
         and due.are_scores(result.cases, answers, it => (it.client_id, it.client))
     }

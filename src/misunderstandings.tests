@@ -1,0 +1,88 @@
+import ../share/eligibility { Amount, Comparison }
+import ./plain_model { DrawnRule, DrawnTry, Small, Work }
+import ./state { Attempt, Decision }
+
+type Junior = jo | kit | al
+type DrawnTries = List<DrawnTry> where it.size <= 3
+
+// A junior who reads the conditions right only slips where `misread` says so.
+data DrawnAnswer {
+  junior: Junior,
+  facts: [Small; 3],
+  misread: [Bool; 3],
+  qualifies: Bool,
+  tries: DrawnTries,
+}
+
+type Class = List<DrawnAnswer> where it.size <= 6
+
+fn DrawnAnswer.work(self, rule: Rule) -> Work {
+  facts: List<Amount> = List.filled_by(rule.conditions.size, i => @facts[i])
+  met = plain_model.readings(rule, facts)
+  Work {
+    junior: @junior.name,
+    client: "Maya",
+    facts,
+    best: plain_model.best_reversals(rule, facts),
+    decision: Decision {
+      readings: List.filled_by(met.size, i => met[i] != @misread[i]),
+      qualifies: @qualifies,
+    },
+    tries: @tries.map(it => it.altered(rule, facts)),
+  }
+}
+
+fn answer_for(rule: Rule, work: Work) -> Answer {
+  attempt = Attempt { decision: work.decision, decided_at: Moment.epoch(), tries: work.tries }
+  Answer {
+    junior_id: "id of {work.junior}",
+    junior: work.junior,
+    client_id: "id of {work.client}",
+    client: work.client,
+    attempt: attempts.marked(rule, work.facts, attempt),
+  }
+}
+
+test "the report agrees with a plain version" (drawn: DrawnRule, class: Class) {
+  rule = drawn.rule()
+  works = class.map(it => it.work(rule))
+  answers = works.map(it => answer_for(rule, it))
+  for i, work in works {
+    marks = answers[i].attempt.tries.map(it => (it.mark.grade, it.mark.moves))
+    expect marks == work.tries.map(it => (work.grade(rule, it), work.moves(it)))
+  }
+
+  expect thresholds(rule, answers) == plain_model.thresholds(rule, works)
+  expect logic(rule, answers) == plain_model.logic(rule, works)
+  expect misunderstood_by(answers.map(it => it.attempt), rule)
+    == plain_model.misunderstood(rule, works)
+}
+
+test "a junior who gets everything right at once counts against nothing" (
+  drawn: DrawnRule,
+  facts: [Small; 3],
+) {
+  rule = drawn.rule()
+  var work =
+    DrawnAnswer { junior: :jo, facts, misread: [false; 3], qualifies: false, tries: [] }.work(rule)
+  work.decision.qualifies = plain_model.qualifies(rule, work.facts)
+  for best in work.best {
+    answers = [answer_for(rule, Work { ..work, tries: [best] })]
+    expect thresholds(rule, answers).all(it => it.misunderstood == 0 and it.juniors.is_empty())
+    expect logic(rule, answers).misunderstood == 0
+  }
+}
+
+test "two juniors who share a name are both named" {
+  rule = DrawnRule { needs: :all_of, size: 1, conditions: [(Comparison.at_least, 3); 3] }.rule()
+  work = DrawnAnswer {
+    junior: :jo,
+    facts: [0; 3],
+    misread: [true; 3],
+    qualifies: true,
+    tries: [],
+  }.work(rule)
+
+  (one, other) = (answer_for(rule, work), Answer { ..answer_for(rule, work), junior_id: "another" })
+  expect thresholds(rule, [one, other, one])[0].juniors == ["jo", "jo"]
+}

@@ -1,6 +1,6 @@
 import calls { Edit, Seen }
 import server/access_test { Customer }
-import server/scenarios { TestClient, anonymous }
+import server/scenarios { Reply, TestClient, anonymous }
 import server/two_worlds
 import ./account { joined, signed_in }
 import ./examples { accounts_test, deciding, open_test, presence_test }
@@ -8,7 +8,8 @@ import ./main { play }
 import ./practice
 import ./people { invited }
 import ./tests
-import ./clients
+import ./clients { Details }
+import ./results
 
 // This fails if a user can see or change what's another's, or use what's only for seniors. It
 // finds each export by itself. What the app is meant to share is listed here.
@@ -36,13 +37,14 @@ test "only seniors can tell what a junior's email address is" with scenarios {
       () => admin.post_call(Server.people.invite("Ann", "ann@example.com", :junior)),
       () => admin.post_call(Server.people.invite("Ann", "amy@example.com", :junior)),
     )
+    expect bo.post_call(Server.tests.load_samples()).status() == 403
   })
 }
 
 test "a junior can't tell that another has answered, or how" with scenarios {
   set_time_limit(5m)
   two_worlds.run(play, worlds => {
-    ((sue, _), jo, kit) = (invited("sue", :senior), joined("jo"), joined("kit"))
+    ((sue, _), (jo, jo_id), kit) = (invited("sue", :senior), invited("jo"), joined("kit"))
     cases = [examples.client("Maya", [300, 9, 9]), examples.client("Lee", [340, 9, 9])]
     (test_id, client_ids) = open_test(sue, presence_test(), cases)
     answer = deciding(jo, test_id, client_ids[0], [false, true, true], false)
@@ -51,26 +53,75 @@ test "a junior can't tell that another has answered, or how" with scenarios {
       jo.post_call(Server.practice.try_reversal(test_id, client_ids[0], [330, 9, 9]))
     })
 
+    pry(kit, test_id, client_ids, jo_id)
     kit.send(deciding(kit, test_id, client_ids[0], [true, true, true], true))
     kit.send(Server.practice.try_reversal(test_id, client_ids[0], [330, 9, 9]))
-    _ = kit.send(Server.practice.get(test_id, client_ids[0]))
+    pry(kit, test_id, client_ids, jo_id)
   })
 }
 
 test "a junior can't tell that there's a draft" with scenarios {
   set_time_limit(5m)
   two_worlds.run(play, worlds => {
-    ((sue, _), jo) = (invited("sue", :senior), joined("jo"))
+    ((sue, _), (jo, jo_id)) = (invited("sue", :senior), invited("jo"))
     (open_id, client_ids) = open_test(sue, accounts_test(), [examples.client("Lee", [1, 2])])
     jo.send(deciding(jo, open_id, client_ids[0], [false, false], false))
-    _ = worlds.secretly(owner: sue, outsiders: [copy jo, anonymous()], () => {
+    hidden = worlds.secretly(owner: sue, outsiders: [copy jo, anonymous()], () => {
       id = sue.send(Server.tests.add(presence_test()))
-      sue.post_call(Server.clients.add(id, examples.client("Maya", [300, 9, 9])))
+      reply = sue.post_call(Server.clients.add(id, examples.client("Maya", [300, 9, 9])))
+
+      // Only this reply reaches the other world, so it carries both ids.
+      Reply { ..reply, body: `{"test":"` + id + `","client":` + reply.body + "}" }
     })
 
+    pry(jo, hidden.text_at("test"), [hidden.text_at("client")], jo_id)
     jo.send(Server.practice.try_reversal(open_id, client_ids[0], [201, 2]))
   })
 }
+
+test "a junior can't tell what the note says until they've finished the case" with scenarios {
+  set_time_limit(5m)
+  two_worlds.run(play, worlds => {
+    ((sue, _), (jo, jo_id), kit) = (invited("sue", :senior), invited("jo"), joined("kit"))
+    (maya, lee) = (examples.client("Maya", [1, 2]), examples.client("Lee", [1, 2]))
+    (test_id, ids) = open_test(sue, accounts_test(), [maya, lee])
+    _ = worlds.secretly(owner: sue, outsiders: [copy jo, anonymous()], () => {
+      sue.post_call(Server.clients.update(test_id, ids[0], Edit.of(maya, Details {
+        ..maya,
+        note: "Psst.",
+      })))
+    })
+
+    // It stays hidden when another junior finishes that case, and when Jo finishes another.
+    pry(jo, test_id, ids, jo_id)
+    examples.answer(kit, test_id, ids[0], [false, false], false, [[201, 2]])
+    examples.answer(jo, test_id, ids[1], [false, false], false, [[201, 2]])
+    examples.answer(jo, test_id, ids[0], [false, false], false, [[200, 2], [202, 2]])
+    pry(jo, test_id, ids, jo_id)
+  })
+}
+
+// two_worlds can't try every pair of ids in these queries, and finds no way to call load_samples.
+// So the outsider makes the calls that would find a secret, and it compares those replies too.
+fn pry(outsider: TestClient, test_id: Str, client_ids: [Text], junior_id: Str) {
+  for client_id in client_ids {
+    _ = outsider.post_call(Server.practice.get(test_id, client_id))
+    expect outsider.post_call(Server.clients.get(test_id, client_id)).status() == 403
+  }
+
+  expect outsider.post_call(Server.results.junior(test_id, junior_id)).status() == 403
+  expect outsider.post_call(Server.tests.load_samples()).status() == 403
+}
+
+// privacy.stet has a proof for each of these that reads a test, a client or an attempt. Any other
+// export has to refuse a junior, so one that's added for them fails here until it's been thought
+// about.
+const not_for_juniors = """
+  /_calls/* except /_calls/practice/list /_calls/practice/get /_calls/practice/decide
+  /_calls/practice/try_reversal /_calls/account/profile /_calls/account/join /_calls/account/sign_in
+  /_calls/account/change_password /_calls/reset/send_link /_calls/reset/set_password
+  /_calls/session /_calls/sign_out
+  """
 
 // List what a lower role may use after `except`, so that a route that's added later is refused too.
 const only_for_admins = """
@@ -91,10 +142,14 @@ fn set_up_users(name: Str) -> Customer {
   user.send(deciding(user, test_id, client_ids[0], [false, true, true], false))
   user.send(Server.practice.try_reversal(test_id, client_ids[0], [331, 9, 9]))
   Customer {
-    people: [user],
+    people: [copy user],
     staff: [copy admin, copy senior],  // They may see every user's data.
     staff_only: ["/_calls/people/*", "/_calls/tests/*", "/_calls/clients/*", "/_calls/results/*"],
-    refused: [(signed_out, "/_calls/account/profile"), (senior, only_for_admins)],
+    refused: [
+      (signed_out, "/_calls/account/profile"),
+      (user, not_for_juniors),
+      (senior, only_for_admins),
+    ],
     leavers: [(leaver, admin.new_call(Server.people.set_disabled(leaver_id, true)))],
   }
 }

@@ -95,10 +95,11 @@ pub State is saved_state.Stored {
     // A new table won't compile until it's listed here, and has been thought about.
     State { names: _, tests: _, clients: _, attempts } = after
 
-    tx.guard_rule(
+    is_own_name = tx.keeps_rule(
       "only a senior can set someone else's name",
       rules.names_are_set_fairly(before, after, tx),
     )
+    proved require is_own_name
 
     is_signed = tx.keeps_rule(
       "only a senior writes a test, and in their own name",
@@ -118,10 +119,11 @@ pub State is saved_state.Stored {
     )
     proved require is_own_client
 
-    tx.guard_rule(
+    is_cleared = tx.keeps_rule(
       "a deleted test leaves no clients behind",
       rules.clients_go_with_their_test(before, after),
     )
+    proved require is_cleared
 
     is_test_frozen = tx.keeps_rule(
       "a test is frozen once anyone has answered a case under it",

@@ -2,7 +2,6 @@
 import calls { Edit, Seen }
 import unicode
 import server/backend { Staff, Tx }
-import server/store
 import ../share/eligibility { Condition }
 import ./access
 import ./account
@@ -114,22 +113,8 @@ export mutation set_open(senior: Staff, edit db: State, edit tx: Tx, id: Text, i
 
 export mutation delete(_: Staff, edit db: State, edit tx: Tx, id: Text, seen: Seen<Definition>) {
   seen.check_unchanged(access.unfrozen_test(db, tx, id).definition)
-  remove_clients(edit db.clients, id)
+  _ = db.clients.remove_range(:under(id))
   db.tests.remove(id)
-}
-
-fn remove_clients(edit clients: store.Table<(Text, Text), Client>, test_id: Str) {
-  claim every key: (Text, Text) {
-    key.0 == test_id or identical(clients.row(key), old clients.row(key))
-  }
-
-  for (_, client_id) in clients.all().under(test_id).keys() {
-    invariant every key: (Text, Text) {
-      key.0 == test_id or identical(clients.row(key), old clients.row(key))
-    }
-
-    clients.remove((test_id, client_id))
-  }
 }
 
 // If two conditions were about one fact, a client could have two values for it at once.

@@ -1,6 +1,7 @@
 // The tests that `State.rules` and `State.invariants` make of every change. They share nothing with
 // access.stet, so that a slip in one is caught by the other.
 import server/saved_state { Tx }
+import ../share/eligibility { Condition }
 import ./marking
 import ./roles { Role }
 import ./state { Attempt, State, Test }
@@ -64,6 +65,21 @@ pub fn answers_are_to_open_cases(before: State, after: State) -> Bool {
   after.attempts.all_changes(before.attempts, ((test_id, client_id, _), _, _) => {
     before.tests.get(test_id)?.is_open == true and before.clients.has((test_id, client_id))
   })
+}
+
+// If two conditions shared an id, a junior could change one fact for one and not for the other.
+pub fn has_distinct_ids(conditions: [Condition]) -> Bool {
+  every j in 0..conditions.size {
+    every i in 0..j { conditions[i].id != conditions[j].id }
+  }
+}
+
+pub fn conditions_have_own_facts(before: State, after: State) -> Bool {
+  after.tests.all_new_values(
+    before.tests,
+    test => test.definition.rule,
+    rule => has_distinct_ids(rule.conditions),
+  )
 }
 
 pub fn fits_its_case(db: State, test_id: Str, client_id: Str, attempt: Attempt) -> Bool {

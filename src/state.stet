@@ -160,7 +160,7 @@ pub State is saved_state.Stored {
     is_kept = tx.keeps_rule("what a junior has sent is never changed or removed", only_adds)
     proved require is_kept
 
-    // No mutation saves an attempt that can't be marked, so the first guard below never trips.
+    // No mutation saves an attempt that can't be marked, so the guard for that below never trips.
     if not tx.skips_proof {
       proved require if before.is_valid() { after.is_valid() }
     }
@@ -168,6 +168,12 @@ pub State is saved_state.Stored {
 
   // These are true of all the rows, so a new release also tests the rows that it starts with.
   fn invariants(before: State, after: State, edit checks: saved_state.Checks) {
+    are_distinct = checks.keeps_rule(
+      "each condition has a fact of its own",
+      rules.conditions_have_own_facts(before, after),
+    )
+    proved require are_distinct
+
     // Marks are worked out on each read, so one attempt that didn't fit would stop a whole report.
     all_fit = after.attempts.all_changes(before.attempts, (key, _, row) => {
       stored = row else return true

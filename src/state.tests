@@ -45,9 +45,9 @@ fn is_allowed(user_id: Str, make_edit: fn(edit State)) -> Bool {
   broken_rule(user_id, db => make_edit(edit db)) is none
 }
 
-fn delete_draft(edit db: State) {
-  db.clients.remove(("draft", "maya"))
-  db.tests.remove("draft")
+fn delete(edit db: State, test_id: Str) {
+  _ = db.clients.remove_range(:under(test_id))
+  db.tests.remove(test_id)
 }
 
 table role(user_id: Str) -> Role {
@@ -68,8 +68,8 @@ test "only a senior writes a test, and in their own name" {
 }
 
 test "only its author or an admin changes or deletes a test" {
-  expect is_allowed(each("sue", "admin"), db => delete_draft(edit db))
-  expect not is_allowed(each("sam", "jo"), db => delete_draft(edit db))
+  expect is_allowed(each("sue", "admin"), db => delete(edit db, "draft"))
+  expect not is_allowed(each("sam", "jo"), db => delete(edit db, "draft"))
   expect not is_allowed("sam", db => db.tests.put("draft", test_by("sam")))
 }
 
@@ -90,6 +90,8 @@ test "a test is frozen once anyone has answered a case under it, but it can be c
   expect is_allowed(user_id, db => db.tests.put("draft", edited))
   expect not is_allowed(user_id, db => db.tests.put("open", edited))
   expect is_allowed(user_id, db => db.tests.put("open", test_by("sue")))
+  expect broken_rule(user_id, db => delete(edit db, "open"))
+    == "a test is frozen once anyone has answered a case under it"
 }
 
 test "a client is frozen once anyone has answered their case" {
@@ -121,6 +123,13 @@ test "what a junior has sent is never changed or removed" {
   expect not is_allowed("jo", db => db.attempts.put(key, attempt_by("jo", tries: days([6, 5]))))
   expect not is_allowed("jo", db => db.attempts.put(key, attempt_by("jo", tries: [])))
   expect not is_allowed(each("jo", "sue", "admin"), db => db.attempts.remove(key))
+}
+
+test "each condition has a fact of its own" {
+  var doubled = test_by("sue")
+  doubled.definition.rule.conditions[2].id = 1
+  expect broken_rule("sue", db => db.tests.put(each("draft", "new"), doubled))
+    == "each condition has a fact of its own"
 }
 
 test "a decision, each try and their client have a value for each condition" {

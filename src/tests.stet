@@ -5,6 +5,7 @@ import server/backend { Staff, Tx }
 import ../share/eligibility { Condition }
 import ./access
 import ./account
+import ./rules
 import ./samples
 import ./state { Client, State, Test, Title }
 
@@ -40,7 +41,6 @@ export query get(senior: Staff, db: State, id: Text) -> ShownTest {
 
 // Returns the new test's id.
 export mutation add(_: Staff, edit db: State, edit tx: Tx, definition: Definition) -> Text {
-  check_distinct(definition.rule.conditions)
   insert(edit db, edit tx, definition, [], is_open: false)
 }
 
@@ -59,6 +59,12 @@ export mutation load_samples(senior: Staff, edit db: State, edit tx: Tx) {
   }
 
   for sample in samples.all() {
+    invariant every id: Text {
+      identical(db.tests.row(id), (old db).tests.row(id))
+        or (db.tests.row(id) is some(added)
+          and rules.has_distinct_ids(added.definition.rule.conditions))
+    }
+
     _ = insert(edit db, edit tx, sample.definition, sample.clients, is_open: true)
   }
 }
@@ -70,6 +76,7 @@ fn insert(
   clients: [Client],
   is_open: Bool,
 ) -> Text {
+  check_distinct(definition.rule.conditions)
   id = tx.new_id()
   db.tests.insert(id, Test { author_id: tx.user_id, definition, is_open })
   spec earlier = db.clients
@@ -119,6 +126,8 @@ export mutation delete(_: Staff, edit db: State, edit tx: Tx, id: Text, seen: Se
 
 // If two conditions were about one fact, a client could have two values for it at once.
 fn check_distinct(conditions: [Condition]) {
+  claim if succeeds { rules.has_distinct_ids(conditions) }
+
   var ids = Set<Int>(), facts = Set<Text>()
   for i, condition in conditions {
     if not ids.add(condition.id) or not facts.add(unicode.name_key(condition.fact)) {

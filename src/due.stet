@@ -145,10 +145,13 @@ pub spec fn may_spell_out(listed: Condition, own: Case) -> Bool {
 pub spec fn is_listed(shown: ListedCase, own: Case) -> Bool {
   require own.facts.size == own.definition.rule.conditions.size
 
-  shown.name == own.name
-    and shown.standing == case_standing(own)
-    and shown.is_decision_right
-      == own.attempt.map(it => it.decision.qualifies == own.definition.rule.qualifies(own.facts))
+  qualifies = own.definition.rule.qualifies(own.facts)
+  shown == ListedCase {
+    client_id: own.client_id,
+    name: own.name,
+    standing: case_standing(own),
+    is_decision_right: own.attempt.map(it => it.decision.qualifies == qualifies),
+  }
 }
 
 // ## Seniors

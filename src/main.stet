@@ -13,8 +13,11 @@ import server/http
 import server/private_rows
 import server/saved_state
 import ./access
+import ./clients
+import ./marking
 import ./marking_proofs
 import ./people
+import ./practice
 import ./privacy
 import ./routes
 import ./state { database }
@@ -26,6 +29,9 @@ claim never uses private_rows.read_as except [
   state.State.rules,
   state.State.invariants,
 ]
+
+// Only a finished case and the senior's answer key get a worked answer.
+claim never uses marking.best_reversals except [practice.solution, clients.shown]
 
 fn main() {
   system.private_file_modes()  // so that this machine's other users can't read what it saves

@@ -43,8 +43,7 @@ pub data ShownCase {
 }
 
 export query list(user: User, db: State) -> List<PracticeTest> {
-  // It lists just the cases that the user may see, each with the marks that their own attempt
-  // earned.
+  // It lists just the cases that the user may see, each with what their own attempt earned.
   claim succeeds and every test in result {
     every shown in test.cases {
       due.case(db, user.id, test.id, shown.client_id) is some(own) and due.is_listed(shown, own)
@@ -73,7 +72,17 @@ export query list(user: User, db: State) -> List<PracticeTest> {
 export query get(user: User, db: State, test_id: Text, client_id: Text) -> ShownCase {
   spec own = due.case(db, user.id, test_id, client_id)
   claim succeeds == (own is not none)
-  claim if succeeds and own is some(found) { result.brief == due.brief(found) }
+
+  // This names every field, so one that's added can't slip past these claims.
+  claim if succeeds and own is some(found) {
+    result == ShownCase {
+      brief: due.brief(found),
+      is_open: found.is_open,
+      attempt: result.attempt,
+      solution: result.solution,
+      next_client_id: result.next_client_id,
+    }
+  }
 
   // The result comes with the marked attempt, so only once the junior has decided.
   claim if succeeds and own is some(found) { due.is_marked_case(result.attempt, found) }

@@ -23,6 +23,7 @@ Marking:
 Attempts:
 - Nobody answers in someone else's name, and only an open test takes answers.
 - A decision or a try is never changed or removed once it's sent.
+- A decision and each try have one value for each condition, and no try follows full credit.
 - Once anyone has answered a case, its test can't be edited or deleted, and nor can that client.
 - Nobody is marked against a test or a client that changed after they read it.
 - A junior isn't told the result before deciding, nor the worked answer and the senior's note before finishing the case.

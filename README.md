@@ -14,24 +14,45 @@ Open http://127.0.0.1:8081, sign in as that admin, and press "Load the samples".
 
 ## What's proved
 
+The proofs take it that Stet's store works as documented, and that Stet hands each export the user who is signed in and their role. They say nothing of how long a call takes, of a call that panics, or of the page.
+
 Of the marking, for every test, client and try (src/marking_proofs.stet):
 - A try gets full credit exactly when it reverses the result, no reversal changes fewer facts, and it would stop working if any one fact were moved less. It's marked "not reversed" exactly when the result stays the same.
 - Every case has a worked answer, and each worked answer earns full credit.
+- "At least" and the other three comparisons mean what they say.
+- Each move is named truly, as the wrong way, not far enough, just far enough, too far or needless. A reversal still works if a needless move is undone. The counts of facts changed, and of the fewest that would do, are right.
 
-Those proofs rely on what "at least" and the other three comparisons mean, and on being handed the right client's facts. Both are only tested.
+Of what a junior is sent (src/privacy.stet, and the claims in src/practice.stet):
+- Nothing that they get from the practice list, a case, a decision, a try or their profile depends on anyone else's attempts, on a draft, or on the note of a case that they haven't finished. That includes refusals, counts and order. Their other exports are for joining, signing in and passwords, and aren't covered.
+- A case comes with the result exactly when they've decided it, and with the worked answer and the note exactly when they've finished it. Their list says whether a decision was right only once it's made, and spells out a threshold only if a finished case misunderstood it.
+- Their tries are marked against that client's facts, in the conditions' order. Their list has just the cases that they may see, and says "Full credit" exactly when one of their own tries earned it.
+- A decision or a try is accepted exactly when NOTES.md allows it, and is saved as it was sent. A decision is refused if the case has changed since they read it.
 
-Of every mutation, given that Stet's store works as documented (`State.rules` in src/state.stet):
+Of the senior's report (the claims in src/results.stet):
+- It counts each attempt under the test once, marked against its own client's facts. For each junior and each case, the totals of answers, right decisions and full credit, on the first try and on any, are right.
+- Each threshold's counts of answers that misread it and misunderstood it are right, and the most misunderstood come first.
+- One junior's page has each of their attempts under the test, and nobody else's.
+
+Of every mutation, including any that's added later (`State.rules` and `State.invariants` in src/state.stet):
 - Once anyone has answered a case, its test can't be reworded or deleted, and that client can't be changed or removed.
 - Only a junior answers, only in their own name, and only under an open test. A decision or a try is never changed or removed.
-- Only a senior writes a test, and only its author or an admin changes it or its clients.
+- Only a senior writes a test, and only its author or an admin changes it or its clients. A deleted test leaves no clients behind.
+- Only a senior sets someone else's name.
+- A decision, each try and their client have a value for each condition. No try follows full credit. No two conditions of a test read the same saved fact.
 
-Attempts are private rows. Apart from those rules, only two functions can look inside one. It's proved that one reads only for the id of the attempt's owner, and the other only for a senior. That queries pass the caller's own id is only tested.
+## What's checked at run time
+
+No rule on saved data is only checked at run time, and no change may skip its proof. Each is still checked on every change. Rows that another release saved are outside the proofs, so a new release checks the last line above on all of them, and doesn't start if one fails. Limits on a single value, such as an amount's range or a title's length, are checked as each request is read.
+
+The compiler checks two more things (src/main.stet). Apart from the rules, only two functions can look inside a saved attempt, and it's proved that one reads only for its owner and the other only for a senior. Only a finished case and the answer key can call the code for a worked answer.
 
 ## What's only tested
 
-- A junior learns nothing of drafts or of others' attempts. Tests compare the server's replies with the secret and without it.
-- The result, the worked answer and the teaching note are held back until they're due, and a finished case takes no more tries.
-- The hints, the senior's report, and every figure and drawing on the page. Nothing about the page is proved.
+- That a junior can call no other exports, that a visitor sees nothing, and who may invite, disable or promote someone. src/access.tests finds each export by itself, and also compares the real server's replies with each secret and without it.
+- The rest of the report: the chart of where first tries landed, the "all or any" counts, the names under each threshold and the "Misunderstood" column. Also that a junior's list leaves out no threshold that they misunderstood. These are compared with a plain version on generated classes (src/plain_model.tests), and so are the replies of the real server.
+- That a client's facts are saved as the senior typed them, the answer key, the refusal of a fact that's named twice, and which case comes next.
+- That no request makes the server panic.
+- The hints, and every word, figure and drawing on the page.
 - Screens that are out of date, people acting at once, lost replies, crashes and restarts.
 
 ## The code
@@ -39,6 +60,7 @@ Attempts are private rows. Apart from those rules, only two functions can look i
 - share/eligibility.stet defines a test's rule, and src/marking.stet marks a try. Start with those.
 - src/state.stet has the saved data, src/rules.stet what every change has to pass, and src/access.stet who may see and do what.
 - src/tests.stet, clients.stet and results.stet serve seniors, and practice.stet serves juniors. The screens are in site/src/.
+- src/due.stet defines the words that their claims use, such as which cases a junior may see.
 
 The page uses Stet's look, data table, tabs, dialog, avatar and icons. The number line and the bar chart are drawn by hand, since this copy of Stet has no part for charts. Clients are cards and not a data table, since each has a story and a worked answer.
 

@@ -1,7 +1,8 @@
 import test_tabs { css }
 import server/scenarios { anonymous }
 import ./account { joined, signed_in }
-import ./examples { accounts_test, presence_test }
+import ./clients
+import ./examples { accounts_test, client, presence_test }
 import ./main { play }
 import ./practice
 import ./people { invited }
@@ -131,6 +132,19 @@ test "a screen that's out of date can't overwrite or delete a test" {
       and e.code == "changed_elsewhere"
     expect sue.send(Server.tests.delete(id, Seen.of(presence_test()))) fails e
       and e.code == "changed_elsewhere"
+  })
+}
+
+test "a test isn't deleted with a client who was added after Delete was pressed" {
+  play(() => {
+    (sue, _) = invited("sue", :senior)
+    id = sue.send(Server.tests.add(accounts_test()))
+    tab = signed_in("admin").open_tab("/tests/{id}")
+    tab.click("Delete")
+    _ = sue.send(Server.clients.add(id, client("Lee", [1, 2])))
+    tab.click("Delete the test")
+    expect sue.send(Server.tests.list()).size == 1
+    expect tab.texts(css(".client h3")) == ["Lee"]
   })
 }
 

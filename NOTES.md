@@ -38,6 +38,7 @@ Attempts:
 - They then have three tries at the reversal. The case is finished at full credit or after the third. A try that changes nothing, or repeats an earlier one, is refused and isn't counted.
 - A threshold counts as misunderstood in an attempt if the junior misread it, or if their first try moved its fact the wrong way, not far enough or too far. Later tries follow hints, so they don't count.
 - Changing too few facts, or one that could have stayed, or a decision that doesn't follow from the junior's own reading, counts against "all or any" and not against a threshold.
+- Deleting a test deletes its clients. It's refused if the test or any client has changed since they were shown.
 - Any senior can copy a test, with its clients and without its attempts, into a draft of their own. That's how a frozen test is corrected.
 - A junior's first screen spells out the thresholds that they misunderstood, but only from cases that they've finished.
 - The sample tests can be loaded only while there are no tests, and are open at once.

@@ -162,5 +162,5 @@ fn work_on_a_draft(senior: TestClient) {
   id = senior.send(Server.clients.add(test_id, maya))
   _ = senior.send(Server.clients.update(test_id, id, Edit.of(maya, lee)))
   senior.send(Server.clients.remove(test_id, id, Seen.of(lee)))
-  senior.send(Server.tests.delete(test_id, Seen.of(accounts_test())))
+  senior.send(examples.deleting(senior, test_id))
 }

@@ -1,5 +1,7 @@
 // What seniors do with a test's fictional clients.
 import calls { Edit, Seen }
+import json { Json }
+import xxh
 import server/backend { Staff, Tx }
 import ../share/eligibility { Amount, Rule }
 import ./access
@@ -10,10 +12,14 @@ import ./state { Client, Name, Paragraph, State }
 pub data Fact { key condition_id: Int, value: Amount? }
 
 pub data Details { name: Name, story: Paragraph = "", note: Paragraph = "", facts: List<Fact> }
+
+Fact is Json
+Details is Json
+
 pub data AnswerKey { facts: List<Amount>, qualifies: Bool, reversals: List<List<Amount>> }
 
 // A client who lacks a fact has no `key`. One who has any `answers` is frozen.
-pub data ShownClient { key id: Text, details: Details, key: AnswerKey?, answers: Int }
+pub data ShownClient { key id: Text, details: Details, digest: Text, key: AnswerKey?, answers: Int }
 
 export query list(senior: Staff, db: State, test_id: Text) -> List<ShownClient> {
   rule = access.test(db, senior, test_id).definition.rule
@@ -81,7 +87,12 @@ fn shown(id: Str, client: Client, rule: Rule, answers: Int) -> ShownClient {
     reversals: marking.best_reversals(rule, facts),
   })
 
-  ShownClient { id, details: details_of(client, rule), key, answers }
+  ShownClient { id, details: details_of(client, rule), digest: digest(client, rule), key, answers }
+}
+
+// Changes whenever the client's details do. It only has to catch accidents, so a fast hash will do.
+pub fn digest(client: Client, rule: Rule) -> Text {
+  "{xxh.xxh64(json.encode(details_of(client, rule)))}"
 }
 
 fn details_of(client: Client, rule: Rule) -> Details {

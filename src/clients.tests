@@ -88,7 +88,7 @@ test "a client can't be added to a test that has been deleted" {
     (sue, _) = invited("sue", :senior)
     (id, maya) = (sue.send(Server.tests.add(presence_test())), client("Maya", [1, 2, 3]))
     _ = sue.send(Server.clients.add(id, maya))
-    sue.send(Server.tests.delete(id, Seen.of(presence_test())))
+    sue.send(examples.deleting(sue, id))
     expect sue.send(Server.clients.add(id, maya)) fails e
       and e.message == "There's no such test. It may have been deleted."
   })

@@ -5,7 +5,7 @@ import ../share/eligibility { Amount, Condition, Rule }
 import ./clients { Details, Fact }
 import ./practice
 import ./state { Decision, Definition }
-import ./tests
+import ./tests { Contents }
 
 pub fn presence_test() -> Definition {
   conditions: List<Condition> = [
@@ -38,6 +38,13 @@ pub fn open_test(senior: TestClient, definition: Definition, all: [Details]) -> 
   client_ids = all.map(details => senior.send(Server.clients.add(id, details)))
   senior.send(Server.tests.set_open(id, true))
   (id, client_ids)
+}
+
+// Has a senior read a test and its clients, and returns the call that deletes them.
+pub fn deleting(senior: TestClient, id: Str) -> ExportCall<()> {
+  definition = senior.send(Server.tests.get(id)).definition
+  client_digests = senior.send(Server.clients.list(id)).map(it => it.digest)
+  Server.tests.delete(id, Seen.of(Contents { definition, client_digests }))
 }
 
 // Has a junior decide a case, and then send each of `tries`.

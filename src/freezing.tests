@@ -34,8 +34,7 @@ test "one answer freezes the test and that client, for good" {
     for senior in [sue, signed_in("admin")] {
       expect senior.send(Server.tests.update(id, Edit.of(presence_test(), stricter()))) fails e
         and e.message == frozen_test
-      expect senior.send(Server.tests.delete(id, Seen.of(presence_test()))) fails e
-        and e.message == frozen_test
+      expect senior.send(examples.deleting(senior, id)) fails e and e.message == frozen_test
       change = Edit.of(maya, client("Maya", [1, 9, 9]))
       expect senior.send(Server.clients.update(id, client_ids[0], change)) fails e
         and e.message == "This client is frozen, since someone has answered their case."

@@ -5,6 +5,7 @@ import server/backend { Staff, Tx }
 import ../share/eligibility { Condition }
 import ./access
 import ./account
+import ./clients { digest }
 import ./rules
 import ./samples
 import ./state { Client, State, Test, Title }
@@ -118,8 +119,14 @@ export mutation set_open(senior: Staff, edit db: State, edit tx: Tx, id: Text, i
   db.tests.put(id, Test { ..test, is_open })
 }
 
-export mutation delete(_: Staff, edit db: State, edit tx: Tx, id: Text, seen: Seen<Definition>) {
-  seen.check_unchanged(access.unfrozen_test(db, tx, id).definition)
+// All that deleting a test erases. Its clients go by their digests, since in full they might not
+// fit in a request.
+pub data Contents { definition: Definition, client_digests: List<Text> }
+
+export mutation delete(senior: Staff, edit db: State, edit tx: Tx, id: Text, seen: Seen<Contents>) {
+  definition = access.unfrozen_test(db, tx, id).definition
+  client_digests = access.clients(db, senior, id).map(((_, it)) => digest(it, definition.rule))
+  seen.check_unchanged(Contents { definition, client_digests })
   _ = db.clients.remove_range(:under(id))
   db.tests.remove(id)
 }

@@ -116,8 +116,7 @@ test "only its author or an admin can change a test" {
 
     editing = Server.tests.update(id, Edit.of(presence_test(), accounts_test()))
     expect sam.send(editing) fails e and e.kind is :forbidden
-    expect sam.send(Server.tests.delete(id, Seen.of(presence_test()))) fails e
-      and e.kind is :forbidden
+    expect sam.send(examples.deleting(sam, id)) fails e and e.kind is :forbidden
     expect signed_in("admin").send(editing) == accounts_test()
   })
 }
@@ -126,12 +125,12 @@ test "a screen that's out of date can't overwrite or delete a test" {
   play(() => {
     (sue, _) = invited("sue", :senior)
     id = sue.send(Server.tests.add(presence_test()))
+    deleting = examples.deleting(sue, id)
     _ = sue.send(Server.tests.update(id, Edit.of(presence_test(), accounts_test())))
     renamed = Definition { ..presence_test(), title: "Renamed" }
     expect sue.send(Server.tests.update(id, Edit.of(presence_test(), renamed))) fails e
       and e.code == "changed_elsewhere"
-    expect sue.send(Server.tests.delete(id, Seen.of(presence_test()))) fails e
-      and e.code == "changed_elsewhere"
+    expect sue.send(deleting) fails e and e.code == "changed_elsewhere"
   })
 }
 
@@ -145,6 +144,11 @@ test "a test isn't deleted with a client who was added after Delete was pressed"
     tab.click("Delete the test")
     expect sue.send(Server.tests.list()).size == 1
     expect tab.texts(css(".client h3")) == ["Lee"]
+
+    // Now that Lee has been seen, it goes through.
+    tab.click("Delete")
+    tab.click("Delete the test")
+    expect sue.send(Server.tests.list()).is_empty()
   })
 }
 

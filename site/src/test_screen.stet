@@ -4,15 +4,15 @@ import icons { Icon }
 import router
 import widgets/dialog
 import widgets/tabs
+import ../../src/clients { ShownClient }
 import ../../src/results
-import ../../src/tests { ShownTest }
+import ../../src/tests { Contents, ShownTest }
 import ./client_cards { ClientCards }
 import ./layout { BackLink, Shell }
 import ./rule_summary { TestIntro }
 import ./score_tables { CaseScores, JuniorScores }
 import ./tests_screen { TestByline }
 import ./threshold_cards { ThresholdCards }
-import ../../src/clients
 
 type Part = clients | thresholds | juniors | cases
 
@@ -32,7 +32,7 @@ view TestScreen(id: Text, edit part: Part = :clients) at "/tests/{id}" in Shell 
   <BackLink href="/tests" label="All tests"/>
   <header>
     <hgroup><h1>{@test.definition.title}</h1><TestByline test={@test}/></hgroup>
-    <TestButtons test={@test}/>
+    <TestButtons test={@test} clients={@clients}/>
   </header>
   if @test.answers > 0 {
     <p class="muted">
@@ -59,8 +59,10 @@ view TestScreen(id: Text, edit part: Part = :clients) at "/tests/{id}" in Shell 
   </tabs.Panel>
 }
 
-view TestButtons(test: ShownTest) {
-  live decision = calls.deciding_on(test.definition)
+view TestButtons(test: ShownTest, clients: [ShownClient]) {
+  live client_digests = clients.map(client => client.digest)
+  live decision =
+    calls.deciding_on(Contents { definition: test.definition, client_digests: @client_digests })
 
   fn delete() {
     question = "Delete “{test.definition.title}” and its clients?"

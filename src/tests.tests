@@ -57,6 +57,17 @@ test "a senior writes a test, edits it and deletes it" {
   })
 }
 
+test "a new test's conditions are still there after a reload" {
+  play(() => {
+    tab = invited("sue", :senior).0.open_tab("/new-test")
+    tab.type("Title", "Accounts")
+    tab.click("Add a condition")
+    tab.type("Fact 2", "Peak")
+    tab.reload()
+    expect tab.value("Title") == "Accounts" and tab.value("Fact 2") == "Peak"
+  })
+}
+
 test "a threshold that can't be used is explained, and what was typed stays" {
   play(() => {
     tab = invited("sue", :senior).0.open_tab("/new-test")

@@ -32,6 +32,7 @@ Attempts:
 - A test has one to six conditions. Each says that a fact is at least, more than, at most or less than a threshold.
 - Facts and thresholds are whole numbers from 0 to 999,999,999,999. A unit only says how they're written, so nothing stops 400 days in a year.
 - A condition that every client would meet, or none could, such as "at least 0", is refused.
+- Unsaved changes to a test stay on the senior's device, for their account, until they save or cancel. That lasts through a sign-out.
 - A test starts as a draft, and needs a client before it opens. Closing it stops new answers, and juniors keep the cases that they began.
 - If a condition is added, each client is hidden from juniors until the senior gives them that fact.
 - To decide, a junior marks each condition met or not met, and says whether the client qualifies. They decide once.

@@ -1,4 +1,6 @@
-// Where a senior writes a test, or edits one.
+// Where a senior writes a test, or edits one. Both forms have an Autosave, since without it a page
+// can't put back a form whose rows have changed.
+import drafts
 import editing { Draft }
 import icons { Icon }
 import router
@@ -22,10 +24,19 @@ view NewTest() at "/new-test" in Shell {
       router.push("/tests/{id}")
     }
   >
+    <drafts.Autosave name="test"/>
     <DefinitionFields definition={edit @draft}/>
     <footer>
       <button class="primary">"Save as a draft"</button>
-      <button type="button" on.click={router.push("/tests")}>"Cancel"</button>
+      <button
+        type="button"
+        on.click={
+          form.reset()
+          router.push("/tests")
+        }
+      >
+        "Cancel"
+      </button>
     </footer>
   </form>
 }
@@ -48,10 +59,19 @@ view EditTest(id: Text) at "/tests/{id}/edit" in Shell {
       router.push("/tests/{id}")
     }
   >
+    <drafts.Autosave name="test"/>
     <DefinitionFields definition={edit @draft}/>
     <footer>
       <button class="primary">"Save"</button>
-      <button type="button" on.click={router.push("/tests/{id}")}>"Cancel"</button>
+      <button
+        type="button"
+        on.click={
+          form.reset()
+          router.push("/tests/{id}")
+        }
+      >
+        "Cancel"
+      </button>
     </footer>
   </form>
 }

@@ -1,5 +1,5 @@
 import test_tabs { css }
-import server/scenarios
+import server/scenarios { wait }
 import ../share/eligibility { Condition }
 import ./account { joined }
 import ./examples { client, presence_test }
@@ -63,6 +63,20 @@ test "facts stay with their conditions when the test is edited, and a new one is
     tab.type("Age", "17")
     tab.click("Save the client")
     expect tab.texts(css(".worked li")) == ["Age: 17 years → 18 years"]
+  })
+}
+
+test "a new client's form asks for a condition that's added while it's being filled in" {
+  play(() => {
+    (sue, _) = invited("sue", :senior)
+    id = sue.send(Server.tests.add(presence_test()))
+    tab = sue.open_tab("/tests/{id}/new-client")
+    tab.type("Name", "Maya")
+    var longer = presence_test()
+    longer.rule.conditions.push(Condition { id: 9, fact: "Age", threshold: 18 })
+    _ = sue.send(Server.tests.update(id, Edit.of(presence_test(), longer)))
+    wait(5s)
+    expect tab.count(css(`input[aria-label="Age"]`)) == 1 and tab.value("Name") == "Maya"
   })
 }
 

@@ -80,6 +80,48 @@ test "a new client's form asks for a condition that's added while it's being fil
   })
 }
 
+test "a client's form follows any change to the conditions, and saves each fact as it was typed" {
+  set_time_limit(2m)
+  play(() => {
+    (sue, _) = invited("sue", :senior)
+    id = sue.send(Server.tests.add(presence_test()))
+    maya_id = sue.send(Server.clients.add(id, client("Maya", [1, 2, 3])))
+    tab = sue.open_tab("/tests/{id}/" + each("new-client", Text("clients/{maya_id}")))
+
+    // Each condition's fact is given ten times its id.
+    was = presence_test().rule.conditions
+    has_begun = each(true, false)
+    if has_begun {
+      for condition in was { tab.type(condition.fact, "{condition.id * 10}") }
+    }
+
+    age = Condition { id: 9, fact: "Age", threshold: 18 }
+    var edited = presence_test()
+    edited.rule.conditions = match each(0..4) {
+      0 => was + [age]
+      1 => [was[0], was[2]]
+      2 => [age, was[1]]
+      else => was.reversed()
+    }
+
+    _ = sue.send(Server.tests.update(id, Edit.of(presence_test(), edited)))
+    wait(5s)
+    conditions = edited.rule.conditions
+    expect tab.count(css("input[inputmode=numeric]")) == conditions.size
+    tab.type("Name", "Lee")
+    for condition in conditions {
+      if not (has_begun and was.has(condition)) { tab.type(condition.fact, "{condition.id * 10}") }
+    }
+
+    // A form that edits a saved client stops once, to point out the change.
+    tab.click("Save the client")
+    while tab.is_visible("Keep mine") { tab.click(css("button", text: "Keep mine")) }
+    if tab.is_visible("Save the client") { tab.click("Save the client") }
+    lee = sue.send(Server.clients.list(id)).first_where(it => it.details.name == "Lee")
+    expect lee?.key?.facts == conditions.map(it => it.id * 10)
+  })
+}
+
 test "a junior can't read an answer key, and only the test's author changes its clients" {
   play(() => {
     ((sue, _), (sam, _), jo) = (invited("sue", :senior), invited("sam", :senior), joined("jo"))

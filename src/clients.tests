@@ -88,25 +88,27 @@ test "a client's form follows any change to the conditions, and saves each fact 
     maya_id = sue.send(Server.clients.add(id, client("Maya", [1, 2, 3])))
     tab = sue.open_tab("/tests/{id}/" + each("new-client", Text("clients/{maya_id}")))
 
-    // Each condition's fact is given ten times its id.
-    was = presence_test().rule.conditions
-    has_begun = each(true, false)
-    if has_begun {
-      for condition in was { tab.type(condition.fact, "{condition.id * 10}") }
-    }
-
-    age = Condition { id: 9, fact: "Age", threshold: 18 }
-    var edited = presence_test()
-    edited.rule.conditions = match each(0..4) {
+    (was, age) = (presence_test().rule.conditions, Condition { id: 9, fact: "Age", threshold: 18 })
+    conditions: List<Condition> = match each(0..4) {
       0 => was + [age]
       1 => [was[0], was[2]]
       2 => [age, was[1]]
       else => was.reversed()
     }
 
+    // Each fact is given ten times its condition's id. One that's about to go may be mistyped.
+    begun = each("not yet", "rightly", "with a slip")
+    has_begun = begun != "not yet"
+    for condition in was {
+      if not has_begun { break }
+      is_slip = begun == "with a slip" and not conditions.has(condition)
+      tab.type(condition.fact, if is_slip { "x" } else { "{condition.id * 10}" })
+    }
+
+    var edited = presence_test()
+    edited.rule.conditions = conditions
     _ = sue.send(Server.tests.update(id, Edit.of(presence_test(), edited)))
     wait(5s)
-    conditions = edited.rule.conditions
     expect tab.count(css("input[inputmode=numeric]")) == conditions.size
     tab.type("Name", "Lee")
     for condition in conditions {

@@ -9,11 +9,8 @@ import ../../src/tests
 
 view NewClient(test_id: Text) at "/tests/{test_id}/new-client" in Shell {
   live test = await Server.tests.get(test_id)
-  var draft = Draft<Details>.blank().preset((edit new) => {
-    for condition in @test.definition.rule.conditions {
-      new.facts.add().condition_id.set(condition.id)
-    }
-  })
+  var draft =
+    Draft<Details>.blank().preset((edit new) => fit_facts(edit new, @test.definition.rule))
 
   <title>"New client"</title>
   <hgroup><h1>"New client"</h1><p>{@test.definition.title}</p></hgroup>
@@ -56,6 +53,12 @@ view ClientFields(edit client: Draft<Details>, rule: Rule, test_id: Str) {
     fact = try @client.facts.first_where(it => it.condition_id.value() == condition.id)
     fact.value.value()
   })
+
+  task follow_conditions {
+    restart on rule
+
+    fit_facts(edit @client, rule)
+  }
 
   <Field label="Name" value={edit @client.name} placeholder="Someone invented" required/>
   <div>
@@ -105,4 +108,15 @@ view ClientFields(edit client: Draft<Details>, rule: Rule, test_id: Str) {
     <button class="primary">"Save the client"</button>
     <button type="button" on.click={router.push("/tests/{test_id}")}>"Cancel"</button>
   </footer>
+}
+
+// Leaves the draft with one fact for each of the rule's conditions, and keeps what's typed in
+// those.
+fn fit_facts(edit client: Draft<Details>, rule: Rule) {
+  client.facts.retain(fact => rule.conditions.any(it => fact.condition_id.value() == it.id))
+  for condition in rule.conditions {
+    if not client.facts.any(fact => fact.condition_id.value() == condition.id) {
+      client.facts.add().condition_id.set(condition.id)
+    }
+  }
 }

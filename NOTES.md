@@ -6,7 +6,10 @@ The brief leaves these open. Each says what the app does today.
 - **Does freezing a test stop new clients?** No. The test's wording and conditions freeze, and so does each client whom someone has answered. Other clients can still be added, changed or removed, since no mark depends on them.
 - **Can two conditions be about one fact, as in "from 18 to 64"?** No. Each condition has a fact of its own, and a test that names a fact twice is refused.
 - **If changing any one fact would do, does it matter which?** No. Days can't be weighed against dollars, so each earns full credit at its own nearest number.
-- **Who may join?** Anyone with an email address, as a junior. share/joining.stet can make it by invitation only.
+- **Who may join?** Anyone with an email address, as a junior. So a stranger's one answer freezes an open test for good, and stays in its report even once they're disabled. A junior can also get worked answers from a second account, or join under a colleague's name. share/joining.stet can make it by invitation only.
+- **Should rewriting a condition clear the clients' values for it?** No, so that correcting its spelling loses nothing. But if "Days abroad" becomes "Net worth" in dollars, a client's 340 days become $340, and juniors can answer that at once if the test is open. To be asked for new values, add a condition and remove the old one.
+- **If one change reverses the result, does a second, inexact one count against its threshold?** Yes, if that fact could have been the one to change. The junior is told "Not far enough", "Too far" or "Wrong way", and the report counts it against both that threshold and "all or any". The alternative is to say "Should have stayed", and count only the latter.
+- **Should a unit limit its values?** No. So "more than 100%" is accepted, and its worked answer is 101%. A try may also have 400 days in a year, or a year-end balance above the year's peak.
 
 ## Rules that always hold
 Who may do what:
@@ -30,7 +33,7 @@ Attempts:
 
 ## Other rules that a user would notice
 - A test has one to six conditions. Each says that a fact is at least, more than, at most or less than a threshold.
-- Facts and thresholds are whole numbers from 0 to 999,999,999,999. A unit only says how they're written, so nothing stops 400 days in a year.
+- Facts and thresholds are whole numbers from 0 to 999,999,999,999. A unit only says how they're written.
 - A condition that every client would meet, or none could, such as "at least 0", is refused.
 - Unsaved changes to a test stay on the senior's device, for their account, until they save or cancel. That lasts through a sign-out.
 - A test starts as a draft, and needs a client before it opens. Closing it stops new answers, and juniors keep the cases that they began.
@@ -38,7 +41,7 @@ Attempts:
 - To decide, a junior marks each condition met or not met, and says whether the client qualifies. They decide once.
 - They then have three tries at the reversal. The case is finished at full credit or after the third. A try that changes nothing, or repeats an earlier one, is refused and isn't counted.
 - A threshold counts as misunderstood in an attempt if the junior misread it, or if their first try moved its fact the wrong way, not far enough or too far. Later tries follow hints, so they don't count.
-- Changing too few facts, or one that could have stayed, or a decision that doesn't follow from the junior's own reading, counts against "all or any" and not against a threshold.
+- Changing too few facts or too many, or a decision that doesn't follow from the junior's own reading, counts against "all or any". So does moving a fact that was already on the side that the reversal needs, and that never counts against its threshold.
 - Deleting a test deletes its clients. It's refused if the test or any client has changed since they were shown.
 - Any senior can copy a test, with its clients and without its attempts, into a draft of their own. That's how a frozen test is corrected.
 - A junior's first screen spells out the thresholds that they misunderstood, but only from cases that they've finished.

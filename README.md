@@ -20,7 +20,7 @@ Of the marking, for every test, client and try (src/marking_proofs.stet):
 - A try gets full credit exactly when it reverses the result, no reversal changes fewer facts, and it would stop working if any one fact were moved less. It's marked "not reversed" exactly when the result stays the same.
 - Every case has a worked answer, and each worked answer earns full credit.
 - "At least" and the other three comparisons mean what they say.
-- Each move is named truly, as the wrong way, not far enough, just far enough, too far or needless. A reversal still works if a needless move is undone. The counts of facts changed, and of the fewest that would do, are right.
+- Each move is named truly, as the wrong way, not far enough, just far enough, too far or needless. "Needless" means only that the fact was already on the side that the reversal needs, and a reversal still works if such a move is undone. The counts of facts changed, and of the fewest that would do, are right.
 
 Of what a junior is sent (src/privacy.stet, and the claims in src/practice.stet):
 - Nothing that they get from the practice list, a case, a decision, a try or their profile depends on anyone else's attempts, on a draft, or on the note of a case that they haven't finished. That includes refusals, counts and order. Their other exports are for joining, signing in and passwords, and aren't covered.
@@ -53,6 +53,7 @@ The compiler checks two more things (src/main.stet). Apart from the rules, only 
 - That a client's facts are saved as the senior typed them, the answer key, the refusal of a fact that's named twice, and which case comes next.
 - That no request makes the server panic.
 - The hints, and every word, figure and drawing on the page.
+- That unsaved typing comes back after a reload, and that deleting a test erases nothing that the senior hadn't been shown.
 - Screens that are out of date, people acting at once, lost replies, crashes and restarts.
 
 ## The code

@@ -10,6 +10,8 @@ import server/compression
 import server/config
 import server/earlier_pages
 import server/http
+import server/members
+import server/password_reset
 import server/private_rows
 import server/saved_state
 import ./access
@@ -21,6 +23,21 @@ import ./practice
 import ./privacy
 import ./routes
 import ./state { database }
+
+// An account is only made by an invitation, or for the admin whom the settings name. The claims
+// after the first two rule out Stet's other ways to make one.
+claim never uses password_reset.invite except [people.Invitation.save]
+claim never uses members.add_admin_from_env_with except [people.add_first_admin]
+claim never uses backend.sign_up
+claim never uses backend.sign_up_with_code
+claim never uses members.add_account
+claim never uses members.add_admin_from_env
+claim never uses members.sign_up
+claim never uses members.sign_up_and_log_in
+claim never uses members.sign_up_as_guest
+claim never uses members.sign_up_by_name
+claim never uses members.sign_up_with_identity
+claim never uses password_reset.invite_by_hand
 
 // Nothing else can look inside a saved attempt.
 claim never uses private_rows.read_as except [

@@ -6,14 +6,14 @@ The brief leaves these open. Each says what the app does today.
 - **Does freezing a test stop new clients?** No. The test's wording and conditions freeze, and so does each client whom someone has answered. Other clients can still be added, changed or removed, since no mark depends on them.
 - **Can two conditions be about one fact, as in "from 18 to 64"?** No. Each condition has a fact of its own, and a test that names a fact twice is refused.
 - **If changing any one fact would do, does it matter which?** No. Days can't be weighed against dollars, so each earns full credit at its own nearest number.
-- **Who may join?** Anyone with an email address, as a junior. So a stranger's one answer freezes an open test for good, and stays in its report even once they're disabled. A junior can also get worked answers from a second account, or join under a colleague's name. share/joining.stet can make it by invitation only.
 - **Should rewriting a condition clear the clients' values for it?** No, so that correcting its spelling loses nothing. But if "Days abroad" becomes "Net worth" in dollars, a client's 340 days become $340, and juniors can answer that at once if the test is open. To be asked for new values, add a condition and remove the old one.
 - **If one change reverses the result, does a second, inexact one count against its threshold?** Yes, if that fact could have been the one to change. The junior is told "Not far enough", "Too far" or "Wrong way", and the report counts it against both that threshold and "all or any". The alternative is to say "Should have stayed", and count only the latter.
 - **Should a unit limit its values?** No. So "more than 100%" is accepted, and its worked answer is 101%. A try may also have 400 days in a year, or a year-end balance above the year's peak.
 
 ## Rules that always hold
 Who may do what:
-- A visitor sees nothing but the forms to sign in, join or reset a password.
+- Apart from an admin named in the server's settings, nobody gets a new account without an invitation. A request to join is refused, and sends no mail.
+- A visitor sees nothing but the forms to sign in and to set or reset a password.
 - A junior sees the open tests, answers their cases, and sees their own attempts. They learn nothing of anyone else's attempts, and nothing of a draft.
 - A senior writes tests and clients, and sees every test, its answer key and everyone's attempts. Seniors don't answer cases.
 - Only the senior who wrote a test, or an admin, changes it or its clients.

@@ -8,7 +8,7 @@ SPEC.md is the brief. NOTES.md has the open questions and the rules.
 
     ADMIN_EMAIL=you@example.com ADMIN_PASSWORD=a-long-password stet run --watch
 
-Open http://127.0.0.1:8081, sign in as that admin, and press "Load the samples". To be a junior, create an account in a private window. Its code is printed in the terminal, in place of mail. On the People screen, seniors invite and disable juniors, and admins give roles. Any admin can demote or disable another. The server also starts with no settings, but then nobody can write a test.
+Open http://127.0.0.1:8081, sign in as that admin, and press "Load the samples". Joining is by invitation only. To be a junior, invite another address on the People screen. Its link is printed in the terminal, in place of mail. Open that in a private window, choose a password and sign in. On the People screen, seniors invite and disable juniors, and admins give roles. Any admin can demote or disable another. The server also starts with no settings, but then nobody can write a test.
 
 `stet prove` checks the proofs, and `stet test` runs the tests. Those and `stet run --watch` need Node 22.15 or later.
 

@@ -34,4 +34,3 @@ form > footer > small { align-self: center; margin-inline-end: auto }
 .sign-in-again[open] { display: grid; gap: 1rem }
 .sign-in-again > .row { order: -1 }
 .sign-in-again::backdrop { background: var(--background) }
-fieldset[name=code] { display: contents }

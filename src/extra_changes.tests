@@ -1,0 +1,99 @@
+// What a junior and a senior are told of a try that changes more facts than it has to.
+import test_tabs { BrowserTab, css }
+import server/scenarios { TestClient }
+import ../share/eligibility { Amount }
+import ./account { joined }
+import ./examples { answer, client, open_test, presence_test }
+import ./main { play }
+import ./people { invited }
+import ./practice
+
+with scenarios, test_tabs
+
+// Dana qualifies. Eli has too few days abroad, and too much income.
+data Scene { sue: TestClient, jo: TestClient, test_id: Text, dana: Text, eli: Text }
+
+fn set_up() -> Scene {
+  (sue, _) = invited("sue", :senior)
+  all = [client("Dana", [340, 90_000, 10]), client("Eli", [320, 140_000, 10])]
+  (test_id, ids) = open_test(sue, presence_test(), all)
+  Scene { sue, jo: joined("jo"), test_id, dana: ids[0], eli: ids[1] }
+}
+
+fn Scene.try_for_dana(self, altered: List<Amount>) {
+  answer(@jo, @test_id, @dana, [true, true, true], true, [altered])
+}
+
+// The grade of each of Jo's tries, followed by what it says of each move.
+fn Scene.marks(self, client_id: Str) -> List<Text> {
+  @jo.open_tab("/practice/{@test_id}/{client_id}").texts(css(".try .badge"))
+}
+
+fn Scene.report(self) -> BrowserTab { @sue.open_tab("/tests/{@test_id}?part=thresholds") }
+
+// Each card's fact, and how often it was misunderstood.
+fn findings(report: BrowserTab) -> List<Text> {
+  (titles, shares) = (report.texts(css(".finding h3")), report.texts(css(".share strong")))
+  List.filled_by(titles.size, i => "{titles[i].cut(':').0}: {shares[i]}")
+}
+
+test "a fact that's only nudged beside a reversal should have stayed, and counts against no threshold" {
+  play(() => {
+    scene = set_up()
+    scene.try_for_dana([329, 100_000, 5])
+    expect scene.marks(scene.dana)
+      == ["Changed too much", "Just far enough", "Should have stayed", "Should have stayed"]
+    report = scene.report()
+    expect findings(report) == [
+      "Days abroad: 0 of 1 answer",
+      "Income: 0 of 1 answer",
+      "US stay: 0 of 1 answer",
+      "All or any: 1 of 1 answer",
+    ]
+    expect report.count(css(".chart")) == 1
+    expect report.texts(css(".chart li:not(.zero)")) == ["Exact 1"]
+
+    scene.jo.send(Server.practice.try_reversal(scene.test_id, scene.dana, [329, 90_000, 10]))
+    home = scene.jo.open_tab("/")
+    expect home.is_visible("Full credit") and home.count(css(".revisit")) == 0
+  })
+}
+
+test "an extra fact that went well past its threshold still counts against it" {
+  play(() => {
+    scene = set_up()
+    scene.try_for_dana([329, 150_000, 30])
+    expect scene.marks(scene.dana)
+      == ["Changed too much", "Just far enough", "Too far", "Should have stayed"]
+    expect findings(scene.report()) == [
+      "Income: 1 of 1 answer",
+      "Days abroad: 0 of 1 answer",
+      "US stay: 0 of 1 answer",
+      "All or any: 1 of 1 answer",
+    ]
+  })
+}
+
+test "misreading a threshold counts against it, though its fact should have stayed" {
+  play(() => {
+    scene = set_up()
+    answer(scene.jo, scene.test_id, scene.dana, [true, false, true], false, [[329, 100_000, 10]])
+    expect findings(scene.report())[0] == "Income: 1 of 1 answer"
+  })
+}
+
+test "in a try that doesn't reverse the result, a nudge isn't far enough" {
+  play(() => {
+    scene = set_up()
+    scene.try_for_dana([330, 100_000, 10])
+    answer(scene.jo, scene.test_id, scene.eli, [false, false, true], false, [[330, 135_000, 10]])
+    expect scene.marks(scene.dana) == ["Not reversed", "Not far enough", "Not far enough"]
+    expect scene.marks(scene.eli) == ["Not reversed", "Just far enough", "Not far enough"]
+    expect findings(scene.report()) == [
+      "Income: 2 of 2 answers",
+      "Days abroad: 1 of 2 answers",
+      "US stay: 0 of 2 answers",
+      "All or any: 1 of 2 answers",
+    ]
+  })
+}

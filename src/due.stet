@@ -50,12 +50,16 @@ pub spec fn misreads(shown: MarkedAttempt, condition: Condition, at: Int) -> Boo
 }
 
 // They misread it, or its fact was holding the result in place and their first try moved that to
-// anywhere but the nearest number across.
+// anywhere but the nearest number across. If the try worked, only a fact that crossed can count.
 pub spec fn misunderstands(shown: MarkedAttempt, condition: Condition, at: Int) -> Bool {
   if misreads(shown, condition, at) { return true }
+  first = shown.tries.first() else return false
   from = shown.facts.get(at) else return false
-  to = shown.tries.first()?.altered.get(at) else return false
-  condition.is_met(from) == shown.qualifies and to != from and to != condition.nearest_across(from)
+  to = first.altered.get(at) else return false
+  condition.is_met(from) == shown.qualifies
+    and to != from
+    and to != condition.nearest_across(from)
+    and (first.mark.grade is :not_reversed or condition.is_met(to) != condition.is_met(from))
 }
 
 // ## Juniors

@@ -123,9 +123,17 @@ pub proof fn moves_are_named_truly(rule: Rule, facts: [Amount], altered: [Amount
       :needless
     } else if crosses(condition, from, to) {
       if could_cross_sooner(condition, from, to) { :too_far } else { :exact }
+    } else if reverses(rule, facts, altered) {
+      :needless
     } else {
       if could_cross_later(condition, from, to) { :too_short } else { :wrong_way }
     }
+}
+
+// Nobody whose reversal has worked is sent to move a fact further, or the other way.
+pub proof fn reversals_are_never_sent_on(rule: Rule, facts: [Amount], altered: [Amount]) {
+  require reverses(rule, facts, altered)
+  claim every move in mark(rule, facts, altered).moves { move is not (:too_short | :wrong_way) }
 }
 
 // Nobody is told that a fact should have stayed if their reversal needed it to move.

@@ -49,7 +49,7 @@ test "the report agrees with a plain version" (drawn: DrawnRule, class: Class) {
   answers = works.map(it => answer_for(rule, it))
   for i, work in works {
     marks = answers[i].attempt.tries.map(it => (it.mark.grade, it.mark.moves))
-    expect marks == work.tries.map(it => (work.grade(rule, it), work.moves(it)))
+    expect marks == work.tries.map(it => (work.grade(rule, it), work.moves(rule, it)))
   }
 
   expect thresholds(rule, answers) == plain_model.thresholds(rule, works)

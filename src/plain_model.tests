@@ -102,8 +102,11 @@ pub fn Work.grade(self, rule: Rule, altered: List<Amount>) -> Grade {
   if qualifies(rule, altered) == qualifies(rule, @facts) { :not_reversed } else { :too_much }
 }
 
-// Returns none if the try left this fact alone, or if no best reversal moves it.
-fn Work.landing(self, altered: [Amount], at: Int) -> Landing? {
+// Returns none if the try left this fact alone, if it reversed the result with this fact still on
+// the same side, or if no best reversal moves it.
+fn Work.landing(self, rule: Rule, altered: [Amount], at: Int) -> Landing? {
+  is_reversed = qualifies(rule, altered) != qualifies(rule, @facts)
+  if is_reversed and readings(rule, altered)[at] == readings(rule, @facts)[at] { return none }
   (from, to) = (@facts[at], altered[at])
   target = try @best.map(it => it[at]).first_where(it => it != from)
   way = if target > from { 1 } else { -1 }
@@ -121,8 +124,8 @@ fn Work.landing(self, altered: [Amount], at: Int) -> Landing? {
   )
 }
 
-pub fn Work.moves(self, altered: [Amount]) -> List<Move> {
-  List.filled_by(altered.size, at => match @landing(altered, at) {
+pub fn Work.moves(self, rule: Rule, altered: [Amount]) -> List<Move> {
+  List.filled_by(altered.size, at => match @landing(rule, altered, at) {
     none => if altered[at] == @facts[at] { :kept } else { :needless }
     some(:wrong_way) => :wrong_way
     some(:short | :one_short) => :too_short
@@ -133,14 +136,14 @@ pub fn Work.moves(self, altered: [Amount]) -> List<Move> {
 
 // ## The report
 
-fn Work.first_landing(self, at: Int) -> Landing? { @landing(try @tries.first(), at) }
+fn Work.first_landing(self, rule: Rule, at: Int) -> Landing? { @landing(rule, try @tries.first(), at) }
 
 fn Work.misreads(self, rule: Rule, at: Int) -> Bool {
   @decision.readings[at] != meets(rule.conditions[at], @facts[at])
 }
 
 fn Work.misunderstands(self, rule: Rule, at: Int) -> Bool {
-  @misreads(rule, at) or (@first_landing(at) else :exact) != :exact
+  @misreads(rule, at) or (@first_landing(rule, at) else :exact) != :exact
 }
 
 pub fn misunderstood(rule: Rule, class: [Work]) -> List<Condition> {
@@ -164,7 +167,7 @@ pub fn thresholds(rule: Rule, class: [Work]) -> List<ThresholdReport> {
       misread: class.count(it => it.misreads(rule, at)),
       landings: Landing.all.map(landing => Tally {
         landing,
-        count: class.count(it => it.first_landing(at) == landing),
+        count: class.count(it => it.first_landing(rule, at) == landing),
       }),
       juniors: juniors.sorted(),
     }

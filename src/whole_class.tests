@@ -156,7 +156,7 @@ fn Class.check_case(self, junior: Junior, client: Person) {
   expect attempt.met == plain_model.readings(rule, work.facts)
   expect attempt.qualifies == plain_model.qualifies(rule, work.facts)
   expect attempt.tries.map(it => (it.altered, it.mark.grade, it.mark.moves))
-    == work.tries.map(it => (it, work.grade(rule, it), work.moves(it)))
+    == work.tries.map(it => (it, work.grade(rule, it), work.moves(rule, it)))
   expect shown.solution?.reversals.sorted()
     == if work.is_finished() { work.best.sorted() } else { none }
 }

@@ -7,7 +7,6 @@ The brief leaves these open. Each says what the app does today.
 - **Can two conditions be about one fact, as in "from 18 to 64"?** No. Each condition has a fact of its own, and a test that names a fact twice is refused.
 - **If changing any one fact would do, does it matter which?** No. Days can't be weighed against dollars, so each earns full credit at its own nearest number.
 - **Should rewriting a condition clear the clients' values for it?** No, so that correcting its spelling loses nothing. But if "Days abroad" becomes "Net worth" in dollars, a client's 340 days become $340, and juniors can answer that at once if the test is open. To be asked for new values, add a condition and remove the old one.
-- **If one change reverses the result, does a second, inexact one count against its threshold?** Yes, if that fact could have been the one to change. The junior is told "Not far enough", "Too far" or "Wrong way", and the report counts it against both that threshold and "all or any". The alternative is to say "Should have stayed", and count only the latter.
 - **Should a unit limit its values?** No. So "more than 100%" is accepted, and its worked answer is 101%. A try may also have 400 days in a year, or a year-end balance above the year's peak.
 
 ## Rules that always hold
@@ -22,6 +21,7 @@ Who may do what:
 Marking:
 - Full credit goes to a reversal that works, changes the fewest facts that could work, and moves each only to the nearest whole number that works. Nothing else gets it.
 - Every case can be reversed for full credit.
+- A try that reverses the result is never told "Not far enough" or "Wrong way".
 
 Attempts:
 - Nobody answers in someone else's name, and only an open test takes answers.
@@ -40,8 +40,9 @@ Attempts:
 - If a condition is added, each client is hidden from juniors until the senior gives them that fact.
 - To decide, a junior marks each condition met or not met, and says whether the client qualifies. They decide once.
 - They then have three tries at the reversal. The case is finished at full credit or after the third. A try that changes nothing, or repeats an earlier one, is refused and isn't counted.
-- A threshold counts as misunderstood in an attempt if the junior misread it, or if their first try moved its fact the wrong way, not far enough or too far. Later tries follow hints, so they don't count.
-- Changing too few facts or too many, or a decision that doesn't follow from the junior's own reading, counts against "all or any". So does moving a fact that was already on the side that the reversal needs, and that never counts against its threshold.
+- A changed fact is marked "Should have stayed" if it was already on the side that the reversal needs, or if it stayed on the same side of its threshold in a try that reversed the result. Tries that an earlier release saved are marked in the same way.
+- A threshold counts as misunderstood in an attempt if the junior misread it, or if their first try's move of its fact is marked "Wrong way", "Not far enough" or "Too far". Later tries follow hints, so they don't count.
+- Changing too few facts or too many, or a decision that doesn't follow from the junior's own reading, counts against "all or any". So does a move that's marked "Should have stayed", which never counts against its threshold and isn't in the chart of first tries.
 - Deleting a test deletes its clients. It's refused if the test or any client has changed since they were shown.
 - Any senior can copy a test, with its clients and without its attempts, into a draft of their own. That's how a frozen test is corrected.
 - A junior's first screen spells out the thresholds that they misunderstood, but only from cases that they've finished.

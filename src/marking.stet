@@ -4,7 +4,8 @@ import ../share/eligibility { Amount, Condition, Rule }
 
 pub type Grade = not_reversed | too_much | full_credit
 
-// What a try did to one fact. Changing it is `needless` if it wasn't holding the result in place.
+// What a try did to one fact. Changing it is `needless` if it wasn't holding the result in place,
+// or if the result was reversed without its crossing the threshold.
 pub type Move = kept | exact | too_far | too_short | wrong_way | needless
 
 pub data Mark { grade: Grade, moves: List<Move>, changed: Int, fewest: Int }
@@ -13,13 +14,14 @@ pub fn mark(rule: Rule, facts: [Amount], altered: [Amount]) -> Mark {
   require facts.size == rule.conditions.size and altered.size == facts.size
 
   qualifies = rule.qualifies(facts)
+  is_reversed = rule.qualifies(altered) != qualifies
   moves = List.filled_by(
     facts.size,
-    i => move(rule.conditions[i], qualifies, from: facts[i], to: altered[i]),
+    i => move(rule.conditions[i], qualifies, is_reversed, from: facts[i], to: altered[i]),
   )
 
   (changed, fewest) = (count_changed(facts, altered), fewest_changes(rule, facts))
-  grade: Grade = if rule.qualifies(altered) == qualifies {
+  grade: Grade = if not is_reversed {
     :not_reversed
   } else if changed == fewest and moves.all(move => move is :kept | :exact) {
     :full_credit
@@ -30,12 +32,19 @@ pub fn mark(rule: Rule, facts: [Amount], altered: [Amount]) -> Mark {
   Mark { grade, moves, changed, fewest }
 }
 
-fn move(condition: Condition, qualifies: Bool, from: Amount, to: Amount) -> Move {
+fn move(
+  condition: Condition,
+  qualifies: Bool,
+  is_reversed: Bool,
+  from: Amount,
+  to: Amount,
+) -> Move {
   if to == from { return :kept }
   if condition.is_met(from) != qualifies { return :needless }
   target = condition.nearest_across(from)
   if to == target { return :exact }
   if condition.is_met(to) != qualifies { return :too_far }
+  if is_reversed { return :needless }
   if (to > from) == (target > from) { :too_short } else { :wrong_way }
 }
 

@@ -136,7 +136,9 @@ pub fn Work.moves(self, rule: Rule, altered: [Amount]) -> List<Move> {
 
 // ## The report
 
-fn Work.first_landing(self, rule: Rule, at: Int) -> Landing? { @landing(rule, try @tries.first(), at) }
+fn Work.first_landing(self, rule: Rule, at: Int) -> Landing? {
+  @landing(rule, try @tries.first(), at)
+}
 
 fn Work.misreads(self, rule: Rule, at: Int) -> Bool {
   @decision.readings[at] != meets(rule.conditions[at], @facts[at])

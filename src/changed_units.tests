@@ -1,0 +1,121 @@
+// A client's value is only ever shown in the unit that it was entered in.
+import calls { Edit }
+import test_tabs { BrowserTab, css }
+import server/scenarios { TestClient, wait }
+import ../share/eligibility { Amount, Unit }
+import ./account { joined }
+import ./clients
+import ./examples { client, open_test, presence_test }
+import ./main { play }
+import ./people { invited }
+import ./practice
+import ./tests
+
+with scenarios, test_tabs
+
+data Scene { sue: TestClient, test_id: Text, dana_id: Text }
+
+fn set_up() -> Scene {
+  (sue, _) = invited("sue", :senior)
+  var dana = client("Dana", [340, 90_000, 10])
+  dana.story = "Dana lives in Oslo."
+  (test_id, ids) = open_test(sue, presence_test(), [dana, client("Eli", [320, 140_000, 10])])
+  Scene { sue, test_id, dana_id: ids[0] }
+}
+
+fn Scene.set_first_unit(self, unit: Unit) {
+  was = @sue.send(Server.tests.get(@test_id)).definition
+  var edited = copy was
+  edited.rule.conditions[0].unit = unit
+  _ = @sue.send(Server.tests.update(@test_id, Edit.of(was, edited)))
+}
+
+// Returns none if no client has that name.
+fn Scene.values(self, name: Str) -> List<Amount?>? {
+  found = try @sue.send(Server.clients.list(@test_id)).first_where(it => it.details.name == name)
+  found.details.facts.map(it => it.value)
+}
+
+fn cases(junior: TestClient) -> List<Text> {
+  junior.send(Server.practice.list()).flat_map(test => test.cases.map(it => it.name))
+}
+
+fn warnings(tab: BrowserTab) -> List<Text> { tab.texts(css("form .alert.warning")) }
+
+test "a new unit is warned of, and clears that fact from this test's clients" {
+  play(() => {
+    (scene, jo) = (set_up(), joined("jo"))
+    copy_id = scene.sue.send(Server.tests.duplicate(scene.test_id))
+    tab = scene.sue.open_tab("/tests/{scene.test_id}/edit")
+    tab.type("Fact 1", "Net worth")
+    tab.type("Threshold 1", "2,000,000")
+    tab.type("Unit 1", "dollars")
+    warned = warnings(tab)
+    tab.click("Save")
+    expect scene.values("Dana") == [none, 90_000, 10] and cases(jo).is_empty()
+    expect tab.is_visible("Dana lives in Oslo.")
+    expect warned == [
+      "The unit has changed, so saving clears every client's value for “Days abroad”. Juniors won't see a client until you've filled in “Net worth” for them.",
+    ]
+
+    tab.click("Edit Dana")
+    tab.type("Net worth", "2,500,000")
+    tab.click("Save the client")
+    expect scene.values("Dana") == [2_500_000, 90_000, 10] and cases(jo) == ["Dana"]
+    expect tab.is_visible("A note on Dana.")
+    tab.visit("/tests/{copy_id}")
+    expect tab.texts(css(".facts li"))[0] == "Days abroad 340 days Met"
+  })
+}
+
+test "a new name, comparison and threshold keep the values, and so does a unit that's put back" {
+  play(() => {
+    scene = set_up()
+    tab = scene.sue.open_tab("/tests/{scene.test_id}/edit")
+    tab.type("Fact 1", "Full days abroad")
+    tab.type("Comparison 1", "more than")
+    tab.type("Threshold 1", "335")
+    tab.type("Unit 1", "months")
+    expect warnings(tab).size == 1
+    tab.type("Unit 1", "days")
+    expect warnings(tab).is_empty()
+    tab.click("Save")
+    expect tab.texts(css(".rule li"))[0] == "Full days abroad more than 335 days"
+    expect scene.values("Dana") == [340, 90_000, 10] and scene.values("Eli") == [320, 140_000, 10]
+    expect cases(joined("jo")) == ["Dana", "Eli"]
+  })
+}
+
+test "putting a unit back after it was saved restores nothing" {
+  play(() => {
+    scene = set_up()
+    scene.set_first_unit(:months)
+    scene.set_first_unit(:days)
+    expect scene.values("Dana") == [none, 90_000, 10]
+  })
+}
+
+test "days that were typed for a new client aren't saved as months, and the rest isn't lost" {
+  play(() => {
+    (scene, has_heard) = (set_up(), each(true, false))
+    tab = scene.sue.open_tab("/tests/{scene.test_id}/new-client")
+    tab.type("Name", "Fay")
+    tab.type("Days abroad", "335")
+    tab.type("Income", "80,000")
+    tab.type("US stay", "12")
+    if has_heard {
+      scene.set_first_unit(:months)
+      wait(5s)
+      tab.click("Save the client")
+      expect scene.values("Fay") is none
+      expect ["Name", "Days abroad", "Income", "US stay"].map(it => tab.value(it))
+        == ["Fay", "", "80,000", "12"]
+    } else {
+      tab.set_network(:late_request(10s))
+      tab.click("Save the client")
+      scene.set_first_unit(:months)
+      wait(1m)
+      expect scene.values("Fay") == [none, 80_000, 12]
+    }
+  })
+}

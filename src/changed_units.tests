@@ -119,3 +119,75 @@ test "days that were typed for a new client aren't saved as months, and the rest
     }
   })
 }
+
+// A test's form that's out of date can send a condition that someone else has removed.
+test "a condition that's removed, and comes back in another unit, brings no values with it" {
+  play(() => {
+    scene = set_up()
+    var without = presence_test(), in_months = presence_test()
+    _ = without.rule.conditions.remove(0)
+    in_months.rule.conditions[0].unit = :months
+    _ = scene.sue.send(Server.tests.update(scene.test_id, Edit.of(presence_test(), without)))
+    _ = scene.sue.send(Server.tests.update(scene.test_id, Edit.of(without, in_months)))
+    expect scene.values("Dana") == [none, 90_000, 10]
+  })
+}
+
+// What a client's form is doing when the unit changes.
+type Meanwhile =
+  | listening
+  | offline
+  | reloading
+  | listening_then_reloading
+  | on_another_screen
+  | closed
+
+// Returns the tab that has the form afterward.
+fn Scene.change_unit_behind(self, tab: BrowserTab, meanwhile: Meanwhile) -> BrowserTab {
+  address = tab.address()
+  match meanwhile {
+    :offline | :reloading => tab.set_network(:offline)
+    :on_another_screen => tab.click("People")
+    :closed => tab.close()
+    :listening | :listening_then_reloading => {}
+  }
+
+  @set_first_unit(:months)
+  wait(5s)
+  if meanwhile is :closed { return @sue.open_tab(address) }
+  if meanwhile is :offline | :reloading { tab.set_network(:ok) }
+  if meanwhile is :reloading | :listening_then_reloading { tab.reload() }
+  if meanwhile is :on_another_screen { tab.back() }
+  tab
+}
+
+// A form that edits a saved client stops to point out each change. This insists on what it holds.
+fn insist_on_saving(tab: BrowserTab) {
+  for _ in 0..3 {
+    while tab.is_visible("Keep mine") { tab.click(css("button", text: "Keep mine")) }
+    if tab.is_visible("Save the client") { tab.click("Save the client") }
+  }
+}
+
+test "neither client form saves a value from before the unit changed, whatever it was doing" {
+  set_time_limit(2m)
+  play(() => {
+    scene = set_up()
+    editing: Text = "clients/{scene.dana_id}"
+    (screen, days) = each((Text("new-client"), "335"), (editing, "335"), (editing, ""))
+    first_tab = scene.sue.open_tab("/tests/{scene.test_id}/" + screen)
+    first_tab.type("Name", "Fay")
+    if days != "" { first_tab.type("Days abroad", days) }
+    first_tab.type("Income", "80,000")
+    first_tab.type("US stay", "12")
+
+    tab = scene.change_unit_behind(first_tab, each(Meanwhile.all))
+    insist_on_saving(tab)
+    expect scene.values("Fay") is none and tab.value("Days abroad") == ""
+
+    // The form has asked for the months, and has kept the rest.
+    tab.type("Days abroad", "11")
+    insist_on_saving(tab)
+    expect scene.values("Fay") == [11, 80_000, 12]
+  })
+}

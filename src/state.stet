@@ -137,6 +137,12 @@ pub State is saved_state.Stored {
     )
     proved require is_client_frozen
 
+    are_units_kept = tx.keeps_rule(
+      "no edit of a test puts a client's value in another unit",
+      rules.values_keep_their_units(before, after),
+    )
+    proved require are_units_kept
+
     is_own_answer = tx.keeps_rule(
       "only a junior answers, and in their own name",
       rules.juniors_answer_for_themselves(before, after, tx),

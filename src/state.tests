@@ -1,6 +1,6 @@
 // These tests break each rule in `State.rules` and `State.invariants` on purpose. The mutations
 // never do, so nothing else would notice if a rule were weakened or removed.
-import ./examples { accounts_test, presence_test }
+import ./examples { presence_test }
 
 fn test_by(author_id: Str) -> Test { Test { author_id, definition: presence_test() } }
 
@@ -86,7 +86,9 @@ test "a deleted test leaves no clients behind" {
 }
 
 test "a test is frozen once anyone has answered a case under it, but it can be closed" {
-  (user_id, edited) = (each("sue", "admin"), Test { author_id: "sue", definition: accounts_test() })
+  user_id = each("sue", "admin")
+  var edited = test_by("sue")
+  edited.definition.rule.conditions[0].threshold = 335
   expect is_allowed(user_id, db => db.tests.put("draft", edited))
   expect not is_allowed(user_id, db => db.tests.put("open", edited))
   expect is_allowed(user_id, db => db.tests.put("open", test_by("sue")))
@@ -98,6 +100,17 @@ test "a client is frozen once anyone has answered their case" {
   expect is_allowed("sue", db => db.clients.put(("open", each("lee", "new")), someone("Kim")))
   expect not is_allowed("sue", db => db.clients.put(("open", "maya"), someone("Kim")))
   expect not is_allowed("sue", db => db.clients.remove(("open", "maya")))
+}
+
+test "no edit of a test puts a client's value in another unit" {
+  var edited = test_by("sue")
+  edited.definition.rule.conditions[0].unit = :dollars
+  expect broken_rule("sue", db => db.tests.put("draft", edited))
+    == "no edit of a test puts a client's value in another unit"
+  expect is_allowed("sue", db => {
+    db.tests.put("draft", edited)
+    _ = db.clients.update(("draft", "maya"), maya => { _ = maya.facts.swap_remove(1) })
+  })
 }
 
 test "only a junior answers, and in their own name" {

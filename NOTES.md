@@ -6,7 +6,6 @@ The brief leaves these open. Each says what the app does today.
 - **Does freezing a test stop new clients?** No. The test's wording and conditions freeze, and so does each client whom someone has answered. Other clients can still be added, changed or removed, since no mark depends on them.
 - **Can two conditions be about one fact, as in "from 18 to 64"?** No. Each condition has a fact of its own, and a test that names a fact twice is refused.
 - **If changing any one fact would do, does it matter which?** No. Days can't be weighed against dollars, so each earns full credit at its own nearest number.
-- **Should rewriting a condition clear the clients' values for it?** No, so that correcting its spelling loses nothing. But if "Days abroad" becomes "Net worth" in dollars, a client's 340 days become $340, and juniors can answer that at once if the test is open. To be asked for new values, add a condition and remove the old one.
 - **Should a unit limit its values?** No. So "more than 100%" is accepted, and its worked answer is 101%. A try may also have 400 days in a year, or a year-end balance above the year's peak.
 
 ## Rules that always hold
@@ -23,6 +22,9 @@ Marking:
 - Every case can be reversed for full credit.
 - A try that reverses the result is never told "Not far enough" or "Wrong way".
 
+Clients:
+- No edit makes a client's value appear in a unit other than the one it was entered in.
+
 Attempts:
 - Nobody answers in someone else's name, and only an open test takes answers.
 - A decision or a try is never changed or removed once it's sent.
@@ -33,11 +35,13 @@ Attempts:
 
 ## Other rules that a user would notice
 - A test has one to six conditions. Each says that a fact is at least, more than, at most or less than a threshold.
-- Facts and thresholds are whole numbers from 0 to 999,999,999,999. A unit only says how they're written.
+- Facts and thresholds are whole numbers from 0 to 999,999,999,999.
 - A condition that every client would meet, or none could, such as "at least 0", is refused.
 - Unsaved changes to a test stay on the senior's device, for their account, until they save or cancel. That lasts through a sign-out.
 - A test starts as a draft, and needs a client before it opens. Closing it stops new answers, and juniors keep the cases that they began.
 - If a condition is added, each client is hidden from juniors until the senior gives them that fact.
+- Saving a condition with a different unit clears every client's value for it, under that test alone, which hides them in the same way. The test's form warns of that first, naming the fact. Changing the unit back before saving clears nothing, and changing it back afterwards restores nothing.
+- When a client's form hears that a unit has changed, it empties that field and keeps the rest. A new client who's sent before it has heard is saved without that fact.
 - To decide, a junior marks each condition met or not met, and says whether the client qualifies. They decide once.
 - They then have three tries at the reversal. The case is finished at full credit or after the third. A try that changes nothing, or repeats an earlier one, is refused and isn't counted.
 - A changed fact is marked "Should have stayed" if it was already on the side that the reversal needs, or if it stayed on the same side of its threshold in a try that reversed the result. Tries that an earlier release saved are marked in the same way.

@@ -1,4 +1,5 @@
 // The rule of an eligibility test: a few numeric conditions, of which all or any must hold.
+import json { Json }
 
 pub const max_amount = 999_999_999_999
 pub const max_conditions = 6
@@ -26,6 +27,17 @@ pub data Condition {
 
 pub data Rule { needs: Needs = :all_of, conditions: List<Condition> }
   where 1 <= conditions.size <= max_conditions, "A test needs one to six conditions."
+
+// What a client's value is a value of. It only applies to a condition that has the same measure.
+pub data Measure { condition_id: Int, unit: Unit }
+
+pub Measure is Json
+
+pub fn Condition.measure(self) -> Measure { Measure { condition_id: @id, unit: @unit } }
+
+pub fn Rule.asks_for(self, measure: Measure) -> Bool {
+  @conditions.any(condition => condition.measure() == measure)
+}
 
 // Returns the lowest whole number on the upper side of a threshold.
 pub fn dividing_line(comparison: Comparison, threshold: Amount) -> Int {

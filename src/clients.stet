@@ -3,13 +3,14 @@ import calls { Edit, Seen }
 import json { Json }
 import xxh
 import server/backend { Staff, Tx }
-import ../share/eligibility { Amount, Rule }
+import ../share/eligibility { Amount, Measure, Rule }
 import ./access
 import ./marking
 import ./state { Client, Name, Paragraph, State }
 
-// `value` is none if its condition was added after the client was.
-pub data Fact { key condition_id: Int, value: Amount? }
+// `value` is none if its condition has been added, or given a new unit, since the client was saved.
+// The unit is in the key so that a form never merges what was typed under one unit into another.
+pub data Fact { key measure: Measure, value: Amount? }
 
 pub data Details { name: Name, story: Paragraph = "", note: Paragraph = "", facts: List<Fact> }
 
@@ -96,16 +97,26 @@ pub fn digest(client: Client, rule: Rule) -> Text {
 }
 
 fn details_of(client: Client, rule: Rule) -> Details {
-  facts = rule.conditions.map(it => Fact { condition_id: it.id, value: client.facts.get(it.id) })
+  facts = rule.conditions.map(it => Fact { measure: it.measure(), value: client.facts.get(it.id) })
   Details { name: client.name, story: client.story, note: client.note, facts }
 }
 
 // The conditions may have changed since the form was opened, so this keeps what still applies.
 fn to_save(details: Details, rule: Rule) -> Client {
+  // A value is only saved if it was entered in the unit that its condition has now.
+  claim every id, value in result.facts {
+    any condition in rule.conditions {
+      condition.id == id and details.facts.has(Fact {
+        measure: Measure { condition_id: id, unit: condition.unit },
+        value,
+      })
+    }
+  }
+
   var facts = Map<Int, Amount>()
   for fact in details.facts {
     value = fact.value else continue
-    if rule.conditions.any(it => it.id == fact.condition_id) { facts[fact.condition_id] = value }
+    if rule.asks_for(fact.measure) { facts[fact.measure.condition_id] = value }
   }
 
   Client { name: details.name, story: details.story, note: details.note, facts }

@@ -10,7 +10,7 @@ import ./misunderstandings { Answer, ThresholdReport }
 import ./practice { Brief, ListedCase, Solution }
 import ./results { Score }
 import ./roles { Role }
-import ./state { Attempt, State }
+import ./state { Attempt, Client, State }
 
 // ## Marks
 
@@ -163,6 +163,22 @@ pub spec fn is_listed(shown: ListedCase, own: Case) -> Bool {
 // The store only holds valid rows (state.stet), and Stet only makes a Staff of a senior.
 pub spec fn sees_all(db: State, senior: Staff) -> Bool {
   db.is_valid() and senior.role >= Role.senior.rank()
+}
+
+// `now` is what's left of a client once their test's rule is edited. They keep their value for each
+// condition that has kept its unit, and have none for any other. The rest of them is as it was.
+pub spec fn is_carried_over(now: Client?, was: Client?, earlier: Rule, later: Rule) -> Bool {
+  before = was else return now is none
+  after = now else return false
+  identical(after, Client { ..before, facts: after.facts })
+    and every condition in later.conditions {
+      after.facts.get(condition.id)
+        == if any it in earlier.conditions { it.id == condition.id and it.unit == condition.unit } {
+          before.facts.get(condition.id)
+        } else {
+          none
+        }
+    }
 }
 
 // `answer` is a saved attempt under this test, marked against its own client's facts.

@@ -26,9 +26,21 @@ pub fn accounts_test() -> Definition {
   Definition { title: "Accounts", rule: Rule { needs: :any_of, conditions } }
 }
 
-// The conditions above have the ids 1, 2 and so on.
+// Three values make a client for the presence test, and two make one for the accounts test.
 pub fn client(name: Str, values: [Amount]) -> Details {
-  facts = List.filled_by(values.size, i => Fact { condition_id: i + 1, value: values[i] })
+  client_under(
+    (if values.size == 2 { accounts_test() } else { presence_test() }).rule,
+    name,
+    values,
+  )
+}
+
+pub fn client_under(rule: Rule, name: Str, values: [Amount]) -> Details {
+  facts = List.filled_by(values.size, i => Fact {
+    measure: rule.conditions[i].measure(),
+    value: values[i],
+  })
+
   Details { name, note: "A note on {name}.", facts }
 }
 

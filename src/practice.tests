@@ -4,7 +4,7 @@ import server/scenarios { anonymous, becomes_true, wait }
 import ../share/eligibility { Condition }
 import ./account { joined }
 import ./clients
-import ./examples { accounts_test, client, deciding, open_test, presence_test }
+import ./examples { accounts_test, client, client_under, deciding, open_test, presence_test }
 import ./main { play }
 import ./people { invited }
 import ./tests
@@ -38,7 +38,7 @@ test "a client who lacks a fact is hidden from juniors" {
     _ = sue.send(Server.tests.update(id, Edit.of(presence_test(), longer)))
     expect jo.send(Server.practice.list()).is_empty()
 
-    _ = sue.send(Server.clients.add(id, client("Lee", [300, 90_000, 10, 40])))
+    _ = sue.send(Server.clients.add(id, client_under(longer.rule, "Lee", [300, 90_000, 10, 40])))
     expect jo.send(Server.practice.list())[0].cases.map(case => case.name) == ["Lee"]
   })
 }

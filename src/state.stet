@@ -4,7 +4,7 @@ import server/members
 import server/private_rows { Private }
 import server/saved_state
 import server/store
-import ../share/eligibility { Amount, Rule }
+import ../share/eligibility { Amount, Condition, Rule }
 import ./roles { Role }
 import ./rules
 
@@ -42,6 +42,15 @@ pub fn Client.facts_for(self, rule: Rule) -> List<Amount>? {
   var facts = List<Amount>()
   for condition in rule.conditions { facts.push(try @facts.get(condition.id)) }
   facts
+}
+
+pub fn Client.clear_values(edit self, conditions: [Condition]) {
+  claim identical(self, Client { ..old self, facts: @facts })
+  claim every id: Int {
+    @facts.get(id) == if any it in conditions { it.id == id } { none } else { (old @facts).get(id) }
+  }
+
+  for condition in conditions { @facts.swap_remove(condition.id) }
 }
 
 // `readings` says whether the junior thinks that each condition is met.

@@ -2,10 +2,11 @@
 import calls { Edit, Seen }
 import unicode
 import server/backend { Staff, Tx }
-import ../share/eligibility { Condition }
+import ../share/eligibility { Condition, Rule }
 import ./access
 import ./account
 import ./clients { digest }
+import ./due
 import ./rules
 import ./samples
 import ./state { Client, State, Test, Title }
@@ -100,11 +101,55 @@ export mutation update(
   id: Text,
   definition: Edit<Definition>,
 ) -> Definition {
+  claim if succeeds {
+    db.tests.differs_only_at((old db).tests, id)
+      and identical(db.tests.row(id)?.definition, some(result))
+  }
+
+  // Its clients lose just the values whose unit has changed, and other tests' aren't touched.
+  claim if succeeds {
+    (old db).tests.row(id) is some(was) and every key: (Text, Text) {
+      if key.0 == id {
+        due.is_carried_over(
+          db.clients.row(key),
+          (old db).clients.row(key),
+          was.definition.rule,
+          result.rule,
+        )
+      } else {
+        identical(db.clients.row(key), (old db).clients.row(key))
+      }
+    }
+  }
+
   var test = access.unfrozen_test(db, tx, id)
+  earlier = test.definition.rule
   test.definition = definition.over(test.definition)
   check_distinct(test.definition.rule.conditions)
   db.tests.put(id, test)
+  clear_values(edit db, id, earlier, test.definition.rule)
   test.definition
+}
+
+// Clears each client's values for the conditions whose unit has changed. An added condition counts
+// too, since it may have the id of one that was removed.
+fn clear_values(edit db: State, test_id: Str, earlier: Rule, later: Rule) {
+  proved require rules.has_distinct_ids(later.conditions)
+
+  changed = later.conditions.filter(it => not earlier.asks_for(it.measure()))
+  if changed.is_empty() { return }
+  keys = db.clients.all().under(test_id).keys()
+  for done, key in keys {
+    invariant every other: (Text, Text) {
+      if any i in 0..done { keys[i] == other } {
+        due.is_carried_over(db.clients.row(other), (old db).clients.row(other), earlier, later)
+      } else {
+        identical(db.clients.row(other), (old db).clients.row(other))
+      }
+    }
+
+    _ = db.clients.update(key, client => client.clear_values(changed))
+  }
 }
 
 export mutation set_open(senior: Staff, edit db: State, edit tx: Tx, id: Text, is_open: Bool) {

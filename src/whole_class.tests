@@ -42,8 +42,11 @@ data Class {
 }
 
 fn details(rule: Rule, client: Person, values: [Amount]) -> Details {
-  facts =
-    List.filled_by(values.size, i => Fact { condition_id: rule.conditions[i].id, value: values[i] })
+  facts = List.filled_by(values.size, i => Fact {
+    measure: rule.conditions[i].measure(),
+    value: values[i],
+  })
+
   Details { name: client.name, note: "A note on {client.name}.", facts }
 }
 

@@ -56,7 +56,7 @@ view ClientCard(test: ShownTest, client: ShownClient) {
 view FactList(rule: Rule, client: ShownClient) {
   <ul class="facts">
     for condition in rule.conditions {
-      fact = client.details.facts.first_where(fact => fact.condition_id == condition.id)
+      fact = client.details.facts.first_where(fact => fact.measure == condition.measure())
       <li>
         <span>"{condition.fact} "</span>
         if fact?.value is some(value) {

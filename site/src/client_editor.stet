@@ -3,7 +3,7 @@ import editing { Draft }
 import router
 import ../../share/eligibility { Rule }
 import ../../share/wording
-import ../../src/clients { Details }
+import ../../src/clients { Details, Fact }
 import ./layout { Field, Shell }
 import ../../src/tests
 
@@ -48,9 +48,9 @@ view EditClient(test_id: Text, id: Text) at "/tests/{test_id}/clients/{id}" in S
 }
 
 view ClientFields(edit client: Draft<Details>, rule: Rule, test_id: Str) {
-  // These go by id, since the test's conditions may change while the form is open.
+  // These go by measure, since the test's conditions may change while the form is open.
   live facts = rule.conditions.filter_map(condition => {
-    fact = try @client.facts.first_where(it => it.condition_id.value() == condition.id)
+    fact = try @client.facts.first_where(it => it.measure.value() == condition.measure())
     fact.value.value()
   })
 
@@ -74,7 +74,7 @@ view ClientFields(edit client: Draft<Details>, rule: Rule, test_id: Str) {
     <div class="columns">
       for i, fact in @client.facts {
         condition =
-          rule.conditions.first_where(it => it.id == fact.condition_id.value()) else continue
+          rule.conditions.first_where(it => it.measure() == fact.measure.value()) else continue
         <div>
           <label>
             {condition.fact}
@@ -111,12 +111,12 @@ view ClientFields(edit client: Draft<Details>, rule: Rule, test_id: Str) {
 }
 
 // Leaves the draft with one fact for each of the rule's conditions, and keeps what's typed in
-// those.
+// those whose unit is the same.
 fn fit_facts(edit client: Draft<Details>, rule: Rule) {
-  client.facts.retain(fact => rule.conditions.any(it => fact.condition_id.value() == it.id))
-  for condition in rule.conditions {
-    if not client.facts.any(fact => fact.condition_id.value() == condition.id) {
-      client.facts.add().condition_id.set(condition.id)
+  client.facts.retain(fact => fact.measure.value() is some(measure) and rule.asks_for(measure))
+  for at, condition in rule.conditions {
+    if not client.facts.any(fact => fact.measure.value() == condition.measure()) {
+      client.facts.insert(at, Draft.of(Fact { measure: condition.measure(), value: none }))
     }
   }
 }

@@ -25,7 +25,7 @@ view NewTest() at "/new-test" in Shell {
     }
   >
     <drafts.Autosave name="test"/>
-    <DefinitionFields definition={edit @draft}/>
+    <DefinitionFields definition={edit @draft} saved={[]}/>
     <footer>
       <button class="primary">"Save as a draft"</button>
       <button
@@ -60,7 +60,7 @@ view EditTest(id: Text) at "/tests/{id}/edit" in Shell {
     }
   >
     <drafts.Autosave name="test"/>
-    <DefinitionFields definition={edit @draft}/>
+    <DefinitionFields definition={edit @draft} saved={@test.definition.rule.conditions}/>
     <footer>
       <button class="primary">"Save"</button>
       <button
@@ -76,7 +76,8 @@ view EditTest(id: Text) at "/tests/{id}/edit" in Shell {
   </form>
 }
 
-view DefinitionFields(edit definition: Draft<Definition>) {
+// `saved` has the test's conditions as the server has them.
+view DefinitionFields(edit definition: Draft<Definition>, saved: [Condition]) {
   <Field label="Title" value={edit @definition.title} required/>
   <div>
     <label>
@@ -84,10 +85,10 @@ view DefinitionFields(edit definition: Draft<Definition>) {
       <textarea value={edit @definition.background} placeholder="What is this test for?"></textarea>
     </label>
   </div>
-  <RuleFields rule={edit @definition.rule}/>
+  <RuleFields rule={edit @definition.rule} saved={saved}/>
 }
 
-view RuleFields(edit rule: Draft<Rule>) {
+view RuleFields(edit rule: Draft<Rule>, saved: [Condition]) {
   <fieldset class="choices">
     <legend>"A client qualifies if"</legend>
     <label>
@@ -99,9 +100,10 @@ view RuleFields(edit rule: Draft<Rule>) {
       "Any condition holds"
     </label>
   </fieldset>
-  for i, _ in @rule.conditions {
+  for i, row in @rule.conditions {
     <ConditionFields
       condition={edit @rule.conditions[i]}
+      saved={saved.first_where(it => it.id == row.id.value())}
       number={i + 1}
       is_only={@rule.conditions.size == 1}
       on.remove={_ = @rule.conditions.remove(i)}
@@ -118,7 +120,13 @@ view RuleFields(edit rule: Draft<Rule>) {
   }
 }
 
-view ConditionFields(edit condition: Draft<Condition>, number: Int, is_only: Bool, on.remove) {
+view ConditionFields(
+  edit condition: Draft<Condition>,
+  saved: Condition?,
+  number: Int,
+  is_only: Bool,
+  on.remove,
+) {
   <div class="card condition" role="group" aria-label="Condition {number}">
     <Field
       label="Fact"
@@ -148,6 +156,12 @@ view ConditionFields(edit condition: Draft<Condition>, number: Int, is_only: Boo
         for unit in Unit.all { <option value={unit}>{unit.name}</option> }
       </select>
     </label>
+    if saved is some(was) and @condition.unit.value() != was.unit {
+      <p class="alert warning" role="alert">
+        "The unit has changed, so saving clears every client's value for “{was.fact}”. "
+        "Juniors won't see a client until you've filled in “{@condition.fact.value() else was.fact}” for them."
+      </p>
+    }
     <footer>
       <small class="muted boundary">
         if @condition.value() is some(whole) { {wording.boundary(whole)} }

@@ -1,12 +1,7 @@
 # Notes
 
 ## Open questions
-The brief leaves these open. Each says what the app does today.
-- **Does full credit need the right decision too?** No. The brief ties full credit to the reversal, so the decision is marked separately, and both marks are shown. A junior is told the true result before they try to reverse it.
-- **Does freezing a test stop new clients?** No. The test's wording and conditions freeze, and so does each client whom someone has answered. Other clients can still be added, changed or removed, since no mark depends on them.
-- **Can two conditions be about one fact, as in "from 18 to 64"?** No. Each condition has a fact of its own, and a test that names a fact twice is refused.
-- **If changing any one fact would do, does it matter which?** No. Days can't be weighed against dollars, so each earns full credit at its own nearest number.
-- **Should a unit limit its values?** No. So "more than 100%" is accepted, and its worked answer is 101%. A try may also have 400 days in a year, or a year-end balance above the year's peak.
+None.
 
 ## Rules that always hold
 Who may do what:
@@ -21,6 +16,7 @@ Marking:
 - Full credit goes to a reversal that works, changes the fewest facts that could work, and moves each only to the nearest whole number that works. Nothing else gets it.
 - Every case can be reversed for full credit.
 - A try that reverses the result is never told "Not far enough" or "Wrong way".
+- Marks needn't be saved, but no release may change the grade of a saved try.
 
 Clients:
 - No edit makes a client's value appear in a unit other than the one it was entered in.
@@ -35,7 +31,8 @@ Attempts:
 
 ## Other rules that a user would notice
 - A test has one to six conditions. Each says that a fact is at least, more than, at most or less than a threshold.
-- Facts and thresholds are whole numbers from 0 to 999,999,999,999.
+- Each condition has a fact of its own, so a test that names a fact twice is refused.
+- Facts and thresholds are whole numbers from 0 to 999,999,999,999. A unit doesn't limit them, so "more than 100%" is accepted, and a try may have 400 days in a year.
 - A condition that every client would meet, or none could, such as "at least 0", is refused.
 - Unsaved changes to a test stay on the senior's device, for their account, until they save or cancel. That lasts through a sign-out.
 - A test starts as a draft, and needs a client before it opens. Closing it stops new answers, and juniors keep the cases that they began.
@@ -44,6 +41,8 @@ Attempts:
 - When a client's form hears that a unit has changed, it empties that field and keeps the rest. A new client who's sent before it has heard is saved without that fact.
 - To decide, a junior marks each condition met or not met, and says whether the client qualifies. They decide once.
 - They then have three tries at the reversal. The case is finished at full credit or after the third. A try that changes nothing, or repeats an earlier one, is refused and isn't counted.
+- The decision is marked apart from the reversal, so a wrong one doesn't cost full credit. A junior is told the true result before they try to reverse it.
+- Where changing any one fact would do, each earns full credit at its own nearest number.
 - A changed fact is marked "Should have stayed" if it was already on the side that the reversal needs, or if it stayed on the same side of its threshold in a try that reversed the result. Tries that an earlier release saved are marked in the same way.
 - A threshold counts as misunderstood in an attempt if the junior misread it, or if their first try's move of its fact is marked "Wrong way", "Not far enough" or "Too far". Later tries follow hints, so they don't count.
 - Changing too few facts or too many, or a decision that doesn't follow from the junior's own reading, counts against "all or any". So does a move that's marked "Should have stayed", which never counts against its threshold and isn't in the chart of first tries.

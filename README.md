@@ -12,6 +12,10 @@ Open http://127.0.0.1:8081, sign in as that admin, and press "Load the samples".
 
 `stet prove` checks the proofs, and `stet test` runs the tests. Those and `stet run --watch` need Node 22.15 or later.
 
+## Rewriting a condition
+
+Giving a condition a different unit clears every client's value for it, and the form warns of that. A new name, comparison or threshold with the same unit keeps the values, since the app can't tell a corrected spelling from a different fact. So if "Days abroad" becomes "Days in the US", a client's 340 days stay. To be asked for new values, add a condition and remove the old one.
+
 ## What's proved
 
 The proofs take it that Stet's store works as documented, and that Stet hands each export the user who is signed in and their role. They say nothing of how long a call takes, of a call that panics, or of the page.
@@ -20,7 +24,7 @@ Of the marking, for every test, client and try (src/marking_proofs.stet):
 - A try gets full credit exactly when it reverses the result, no reversal changes fewer facts, and it would stop working if any one fact were moved less. It's marked "not reversed" exactly when the result stays the same.
 - Every case has a worked answer, and each worked answer earns full credit.
 - "At least" and the other three comparisons mean what they say.
-- Each move is named truly, as the wrong way, not far enough, just far enough, too far or needless. "Needless" means only that the fact was already on the side that the reversal needs, and a reversal still works if such a move is undone. The counts of facts changed, and of the fewest that would do, are right.
+- Each move is named truly, as the wrong way, not far enough, just far enough, too far or needless. "Needless", which the page calls "Should have stayed", means that the fact was already on the side that the reversal needs, or that the try reversed the result without taking it across. A reversal still works if such a move is undone, and is never told "not far enough" or "wrong way". The counts of facts changed, and of the fewest that would do, are right.
 
 Of what a junior is sent (src/privacy.stet, and the claims in src/practice.stet):
 - Nothing that they get from the practice list, a case, a decision, a try or their profile depends on anyone else's attempts, on a draft, or on the note of a case that they haven't finished. That includes refusals, counts and order. Their other exports are for joining, signing in and passwords, and aren't covered.
@@ -33,22 +37,27 @@ Of the senior's report (the claims in src/results.stet):
 - Each threshold's counts of answers that misread it and misunderstood it are right, and the most misunderstood come first.
 - One junior's page has each of their attempts under the test, and nobody else's.
 
+Of editing a test or a client (the claims in src/tests.stet and src/clients.stet):
+- Saving a test keeps its clients' names, stories and notes, and their values for each condition that has kept its unit. It changes no other test's clients.
+- The code that turns a client's form into a saved client only takes a value that was sent in its condition's present unit. That the form sends each value with the unit that it was typed under is only tested.
+
 Of every mutation, including any that's added later (`State.rules` and `State.invariants` in src/state.stet):
 - Once anyone has answered a case, its test can't be reworded or deleted, and that client can't be changed or removed.
 - Only a junior answers, only in their own name, and only under an open test. A decision or a try is never changed or removed.
 - Only a senior writes a test, and only its author or an admin changes it or its clients. A deleted test leaves no clients behind.
 - Only a senior sets someone else's name.
+- After a test is edited, its clients have values only for conditions that it already had, in the same units.
 - A decision, each try and their client have a value for each condition. No try follows full credit. No two conditions of a test read the same saved fact.
 
 ## What's checked at run time
 
 No rule on saved data is only checked at run time, and no change may skip its proof. Each is still checked on every change. Rows that another release saved are outside the proofs, so a new release checks the last line above on all of them, and doesn't start if one fails. Limits on a single value, such as an amount's range or a title's length, are checked as each request is read.
 
-The compiler checks two more things (src/main.stet). Apart from the rules, only two functions can look inside a saved attempt, and it's proved that one reads only for its owner and the other only for a senior. Only a finished case and the answer key can call the code for a worked answer.
+The compiler checks three more things (src/main.stet). Of the calls that this version of Stet has for making an account, only a senior's invitation and the adding of the settings' admin use any. Apart from the rules, only two functions can look inside a saved attempt, and it's proved that one reads only for its owner and the other only for a senior. Only a finished case and the answer key can call the code for a worked answer.
 
 ## What's only tested
 
-- That a junior can call no other exports, that a visitor sees nothing, and who may invite, disable or promote someone. src/access.tests finds each export by itself, and also compares the real server's replies with each secret and without it.
+- That a junior can call no other exports, that a visitor sees nothing, that a request to join is refused and sends no mail, and who may invite, disable or promote someone. src/access.tests finds each export by itself, and also compares the real server's replies with each secret and without it.
 - The rest of the report: the chart of where first tries landed, the "all or any" counts, the names under each threshold and the "Misunderstood" column. Also that a junior's list leaves out no threshold that they misunderstood. These are compared with a plain version on generated classes (src/plain_model.tests), and so are the replies of the real server.
 - That a client's facts are saved as the senior typed them, the answer key, the refusal of a fact that's named twice, and which case comes next.
 - That no request makes the server panic.

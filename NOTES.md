@@ -36,6 +36,7 @@ Attempts:
 - A condition that every client would meet, or none could, such as "at least 0", is refused.
 - Unsaved changes to a test stay on the senior's device, for their account, until they save or cancel. That lasts through a sign-out.
 - A test starts as a draft, and needs a client before it opens. Closing it stops new answers, and juniors keep the cases that they began.
+- A frozen test takes new clients, and those whom nobody has answered can still be changed or removed.
 - If a condition is added, each client is hidden from juniors until the senior gives them that fact.
 - Saving a condition with a different unit clears every client's value for it, under that test alone, which hides them in the same way. The test's form warns of that first, naming the fact. Changing the unit back before saving clears nothing, and changing it back afterwards restores nothing.
 - When a client's form hears that a unit has changed, it empties that field and keeps the rest. A new client who's sent before it has heard is saved without that fact.

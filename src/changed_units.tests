@@ -120,6 +120,20 @@ test "days that were typed for a new client aren't saved as months, and the rest
   })
 }
 
+test "a new unit that arrives just after the first answer is refused, and clears nothing" {
+  play(() => {
+    (scene, jo) = (set_up(), joined("jo"))
+    tab = scene.sue.open_tab("/tests/{scene.test_id}/edit")
+    tab.type("Unit 1", "months")
+    tab.set_network(:late_request(10s))
+    tab.click("Save")
+    examples.answer(jo, scene.test_id, scene.dana_id, [true, true, true], true, [])
+    wait(1m)
+    expect tab.has_text(css("form"), "This test is frozen")
+    expect scene.values("Dana") == [340, 90_000, 10] and scene.values("Eli") == [320, 140_000, 10]
+  })
+}
+
 // A test's form that's out of date can send a condition that someone else has removed.
 test "a condition that's removed, and comes back in another unit, brings no values with it" {
   play(() => {
@@ -148,7 +162,10 @@ fn Scene.change_unit_behind(self, tab: BrowserTab, meanwhile: Meanwhile) -> Brow
   match meanwhile {
     :offline | :reloading => tab.set_network(:offline)
     :on_another_screen => tab.click("People")
-    :closed => tab.close()
+    :closed => {
+      wait(3s)  // A real browser takes a moment to store what was typed.
+      tab.close()
+    }
     :listening | :listening_then_reloading => {}
   }
 

@@ -1,6 +1,6 @@
 // What a junior and a senior are told of a try that changes more facts than it has to.
 import test_tabs { BrowserTab, css }
-import server/scenarios { TestClient }
+import server/scenarios { TestClient, kill, start }
 import ../share/eligibility { Amount }
 import ./account { joined }
 import ./examples { answer, client, open_test, presence_test }
@@ -56,6 +56,20 @@ test "a fact that's only nudged beside a reversal should have stayed, and counts
     scene.jo.send(Server.practice.try_reversal(scene.test_id, scene.dana, [329, 90_000, 10]))
     home = scene.jo.open_tab("/")
     expect home.is_visible("Full credit") and home.count(css(".revisit")) == 0
+  })
+}
+
+test "tries that the server starts with keep their grades, and are marked in the same way" {
+  play(() => {
+    scene = set_up()
+    tries: List<List<Amount>> = [[329, 100_000, 5], [329, 90_000, 10]]
+    answer(scene.jo, scene.test_id, scene.dana, [true, true, true], true, tries)
+    kill()
+    start([])
+    attempt = scene.jo.send(Server.practice.get(scene.test_id, scene.dana)).attempt
+    marks = (attempt else panic("their attempt is missing")).tries.map(it => it.mark)
+    expect marks.map(it => it.grade) == [:too_much, :full_credit]
+    expect marks[0].moves == [:exact, :needless, :needless]
   })
 }
 

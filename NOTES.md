@@ -1,7 +1,7 @@
 # Notes
 
 ## Open questions
-None.
+- Should the sample Daniel Reyes get a lowest of 30 months? The ticket cites him, but asks only for two new samples, so he has no limits.
 
 ## Rules that always hold
 Who may do what:
@@ -14,39 +14,52 @@ Who may do what:
 
 Marking:
 - Full credit goes to a reversal that works, changes the fewest facts that could work, and moves each only to the nearest whole number that works. Nothing else gets it.
-- Every case can be reversed for full credit.
+- Every case can be solved, either by full credit or by ruling it out, and never both.
+- No saved try and no worked answer puts a fact outside its limits.
 - A try that reverses the result is never told "Not far enough" or "Wrong way".
-- Marks needn't be saved, but no release may change the grade of a saved try.
+- Marks needn't be saved, but no release may change the grade of a saved try. Attempts from before there were limits keep their marks and their counts.
 
 Clients:
-- No edit makes a client's value appear in a unit other than the one it was entered in.
+- No edit makes a client's value or limit appear in a unit other than the one it was entered in.
+- A value is within its own limits, and whatever clears a value clears its limits.
 
 Attempts:
 - Nobody answers in someone else's name, and only an open test takes answers.
 - A decision or a try is never changed or removed once it's sent.
-- A decision and each try have one value for each condition, and no try follows full credit.
+- A decision and each try have one value or tick for each condition, and no try follows one that solved the case.
 - Once anyone has answered a case, its test can't be edited or deleted, and nor can that client.
 - Nobody is marked against a test or a client that changed after they read it.
 - A junior isn't told the result before deciding, nor the worked answer and the senior's note before finishing the case.
+- Until their first try, a junior isn't told which facts are stuck, or whether a reversal fits.
 
 ## Other rules that a user would notice
 - A test has one to six conditions. Each says that a fact is at least, more than, at most or less than a threshold.
 - Each condition has a fact of its own, so a test that names a fact twice is refused.
-- Facts and thresholds are whole numbers from 0 to 999,999,999,999. A unit doesn't limit them, so "more than 100%" is accepted, and a try may have 400 days in a year.
+- Facts and thresholds are whole numbers from 0 to 999,999,999,999. A unit doesn't limit them, so "more than 100%" is accepted, and a try may have 400 days in a year unless the client's limits forbid it.
+- Each of a client's facts may have a lowest and a highest number. Both ends are allowed, and a blank is no limit. "Can't change" takes the place of both, and holds the fact at whatever value it's saved with.
+- A client whose value is outside its own limits is refused, at the field of the limit that it breaks.
+- Limits show beside their fact, for juniors from the start. They're frozen and copied with the client, and an edit of the test that keeps a value keeps its limits.
+- A fact is stuck if it's on the result's side (met by a client who qualifies, or not met by one who doesn't) and no number within its limits crosses its threshold.
 - A condition that every client would meet, or none could, such as "at least 0", is refused.
 - Unsaved changes to a test stay on the senior's device, for their account, until they save or cancel. That lasts through a sign-out.
 - A test starts as a draft, and needs a client before it opens. Closing it stops new answers, and juniors keep the cases that they began.
 - A frozen test takes new clients, and those whom nobody has answered can still be changed or removed.
 - If a condition is added, each client is hidden from juniors until the senior gives them that fact.
 - Saving a condition with a different unit clears every client's value for it, under that test alone, which hides them in the same way. The test's form warns of that first, naming the fact. Changing the unit back before saving clears nothing, and changing it back afterwards restores nothing.
-- When a client's form hears that a unit has changed, it empties that field and keeps the rest. A new client who's sent before it has heard is saved without that fact.
+- When a client's form hears that a unit has changed, it empties that fact's value and limits, and keeps the rest. A new client who's sent before it has heard is saved without that fact.
 - To decide, a junior marks each condition met or not met, and says whether the client qualifies. They decide once.
-- They then have three tries at the reversal. The case is finished at full credit or after the third. A try that changes nothing, or repeats an earlier one, is refused and isn't counted.
+- They then have three tries, each of which alters the facts or rules the case out. The case is solved by full credit or "Rightly ruled out", and is finished once it's solved or after the third try. Full credit is for reversals alone, and the totals count what's solved.
+- A try that changes nothing, ticks nothing or repeats an earlier one is refused and isn't counted. So is one that puts a fact outside its limits, and its refusal names the first such fact and its limit.
+- Any case can be ruled out, by choosing "Nothing would change it" and ticking the facts that are stuck. That's marked "It can be reversed" if some reversal fits the limits, "Rightly ruled out" if none does and the ticks are exactly the stuck facts, and otherwise "Wrong reason", which doesn't say which ticks are wrong.
+- A worked answer lists only the reversals that fit the limits. Where none does, it says so, and gives each stuck fact with its limit and the number that it would need. So do the answer key and, as the senior types, the client's form.
 - The decision is marked apart from the reversal, so a wrong one doesn't cost full credit. A junior is told the true result before they try to reverse it.
 - Where changing any one fact would do, each earns full credit at its own nearest number.
 - A changed fact is marked "Should have stayed" if it was already on the side that the reversal needs, or if it stayed on the same side of its threshold in a try that reversed the result. Tries that an earlier release saved are marked in the same way.
-- A threshold counts as misunderstood in an attempt if the junior misread it, or if their first try's move of its fact is marked "Wrong way", "Not far enough" or "Too far". Later tries follow hints, so they don't count.
-- Changing too few facts or too many, or a decision that doesn't follow from the junior's own reading, counts against "all or any". So does a move that's marked "Should have stayed", which never counts against its threshold and isn't in the chart of first tries.
+- A stuck fact's move that would be "Not far enough" or "Wrong way" is "Out of reach" instead. The hint "Another fact has to change too" is given whether or not that fact could.
+- A threshold counts as misunderstood in an attempt if the junior misread it, if their first try's move of its fact is marked "Wrong way", "Not far enough", "Out of reach" or "Too far", or if their first try ruled the case out with its fact wrongly ticked or wrongly left unticked. Ruling out isn't charted. Later tries follow hints, so they don't count.
+- Changing too few facts or too many, or a decision that doesn't follow from the junior's own reading, counts against "all or any". So does a move that's marked "Should have stayed", which never counts against its threshold and isn't in the chart of first tries. Where no reversal fits, the number of facts changed doesn't count.
+- Ruling out with the right ticks where a reversal fits counts against "all or any", as deciding against their own reading.
+- "Possible or not" counts the first tries that altered facts where no reversal fits, and separately those that ruled out where one does.
 - Deleting a test deletes its clients. It's refused if the test or any client has changed since they were shown.
 - Any senior can copy a test, with its clients and without its attempts, into a draft of their own. That's how a frozen test is corrected.
 - A junior's first screen spells out the thresholds that they misunderstood, but only from cases that they've finished.

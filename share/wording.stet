@@ -1,5 +1,6 @@
 // How rules and amounts are put into words.
 import ./eligibility { Amount, Comparison, Condition, Needs, Rule, Unit }
+import ./limits { Limits }
 
 pub table comparison(comparison: Comparison) -> Str {
   :at_least  => "at least"
@@ -45,6 +46,17 @@ pub fn boundary(condition: Condition) -> Text {
   }
 
   "{amount(passing, condition.unit)} meets it, and {amount(failing, condition.unit)} doesn't."
+}
+
+// Gives words such as "Lowest 300 days, highest 329 days", or none if there's no limit.
+pub fn range(limits: Limits, unit: Unit) -> Text? {
+  if limits.is_fixed { return "Can't change" }
+  match (limits.lowest, limits.highest) {
+    (some(low), some(high)) => "Lowest {amount(low, unit)}, highest {amount(high, unit)}"
+    (some(low), none) => "Lowest {amount(low, unit)}"
+    (none, some(high)) => "Highest {amount(high, unit)}"
+    (none, none) => none
+  }
 }
 
 // Gives a line such as "Days abroad: 300 days → 330 days" for each fact that's altered.

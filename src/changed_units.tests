@@ -1,8 +1,9 @@
-// A client's value is only ever shown in the unit that it was entered in.
+// A client's value and its limits are only ever shown in the unit that they were entered in.
 import calls { Edit }
 import test_tabs { BrowserTab, css }
 import server/scenarios { TestClient, wait }
 import ../share/eligibility { Amount, Unit }
+import ../share/limits { Limits }
 import ./account { joined }
 import ./clients
 import ./examples { client, open_test, presence_test }
@@ -19,6 +20,7 @@ fn set_up() -> Scene {
   (sue, _) = invited("sue", :senior)
   var dana = client("Dana", [340, 90_000, 10])
   dana.story = "Dana lives in Oslo."
+  dana.facts[0].limits.highest = 365
   (test_id, ids) = open_test(sue, presence_test(), [dana, client("Eli", [320, 140_000, 10])])
   Scene { sue, test_id, dana_id: ids[0] }
 }
@@ -34,6 +36,11 @@ fn Scene.set_first_unit(self, unit: Unit) {
 fn Scene.values(self, name: Str) -> List<Amount?>? {
   found = try @sue.send(Server.clients.list(@test_id)).first_where(it => it.details.name == name)
   found.details.facts.map(it => it.value)
+}
+
+fn Scene.limits_of(self, name: Str) -> List<Limits>? {
+  found = try @sue.send(Server.clients.list(@test_id)).first_where(it => it.details.name == name)
+  found.details.facts.map(it => it.limits)
 }
 
 fn cases(junior: TestClient) -> List<Text> {
@@ -64,7 +71,7 @@ test "a new unit is warned of, and clears that fact from this test's clients" {
     expect scene.values("Dana") == [2_500_000, 90_000, 10] and cases(jo) == ["Dana"]
     expect tab.is_visible("A note on Dana.")
     tab.visit("/tests/{copy_id}")
-    expect tab.texts(css(".facts li"))[0] == "Days abroad 340 days Met"
+    expect tab.texts(css(".facts li"))[0] == "Days abroad Highest 365 days 340 days Met"
   })
 }
 
@@ -101,6 +108,7 @@ test "days that were typed for a new client aren't saved as months, and the rest
     tab = scene.sue.open_tab("/tests/{scene.test_id}/new-client")
     tab.type("Name", "Fay")
     tab.type("Days abroad", "335")
+    tab.type("Days abroad: highest", "365")
     tab.type("Income", "80,000")
     tab.type("US stay", "12")
     if has_heard {
@@ -116,6 +124,7 @@ test "days that were typed for a new client aren't saved as months, and the rest
       scene.set_first_unit(:months)
       wait(1m)
       expect scene.values("Fay") == [none, 80_000, 12]
+      expect scene.limits_of("Fay") == [Limits {}, Limits {}, Limits {}]
     }
   })
 }
@@ -186,7 +195,7 @@ fn insist_on_saving(tab: BrowserTab) {
   }
 }
 
-test "neither client form saves a value from before the unit changed, whatever it was doing" {
+test "neither client form saves a value or a limit from before the unit changed, whatever it was doing" {
   set_time_limit(2m)
   play(() => {
     scene = set_up()
@@ -194,9 +203,14 @@ test "neither client form saves a value from before the unit changed, whatever i
     (screen, days) = each((Text("new-client"), "335"), (editing, "335"), (editing, ""))
     first_tab = scene.sue.open_tab("/tests/{scene.test_id}/" + screen)
     first_tab.type("Name", "Fay")
-    if days != "" { first_tab.type("Days abroad", days) }
+    if days != "" {
+      first_tab.type("Days abroad", days)
+      first_tab.type("Days abroad: lowest", "5")
+    }
+
     first_tab.type("Income", "80,000")
     first_tab.type("US stay", "12")
+    first_tab.type("US stay: highest", "40")
 
     tab = scene.change_unit_behind(first_tab, each(Meanwhile.all))
     insist_on_saving(tab)
@@ -206,5 +220,6 @@ test "neither client form saves a value from before the unit changed, whatever i
     tab.type("Days abroad", "11")
     insist_on_saving(tab)
     expect scene.values("Fay") == [11, 80_000, 12]
+    expect scene.limits_of("Fay") == [Limits {}, Limits {}, Limits { highest: 40 }]
   })
 }

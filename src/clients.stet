@@ -4,13 +4,15 @@ import json { Json }
 import xxh
 import server/backend { Staff, Tx }
 import ../share/eligibility { Amount, Measure, Rule }
+import ../share/limits { Limits }
+import ../share/wording
 import ./access
 import ./marking
 import ./state { Client, Name, Paragraph, State }
 
 // `value` is none if its condition has been added, or given a new unit, since the client was saved.
 // The unit is in the key so that a form never merges what was typed under one unit into another.
-pub data Fact { key measure: Measure, value: Amount? }
+pub data Fact { key measure: Measure, value: Amount?, limits: Limits = Limits {} }
 
 pub data Details { name: Name, story: Paragraph = "", note: Paragraph = "", facts: List<Fact> }
 
@@ -97,27 +99,55 @@ pub fn digest(client: Client, rule: Rule) -> Text {
 }
 
 fn details_of(client: Client, rule: Rule) -> Details {
-  facts = rule.conditions.map(it => Fact { measure: it.measure(), value: client.facts.get(it.id) })
+  facts = rule.conditions.map(it => Fact {
+    measure: it.measure(),
+    value: client.facts.get(it.id),
+    limits: client.limits_on(it),
+  })
+
   Details { name: client.name, story: client.story, note: client.note, facts }
 }
 
 // The conditions may have changed since the form was opened, so this keeps what still applies.
 fn to_save(details: Details, rule: Rule) -> Client {
-  // A value is only saved if it was entered in the unit that its condition has now.
-  claim every id, value in result.facts {
-    any condition in rule.conditions {
-      condition.id == id and details.facts.has(Fact {
-        measure: Measure { condition_id: id, unit: condition.unit },
-        value,
-      })
+  // A value and its limits are only saved if they were entered together, in the unit that their
+  // condition has now.
+  claim if succeeds {
+    every id, value in result.facts {
+      any condition in rule.conditions {
+        condition.id == id and any sent in details.facts {
+          sent.measure == Measure { condition_id: id, unit: condition.unit }
+            and sent.value == value
+            and result.limits.get(id)
+              == if sent.limits.is_fixed { Limits { is_fixed: true } } else { sent.limits }
+        }
+      }
     }
   }
 
-  var facts = Map<Int, Amount>()
-  for fact in details.facts {
+  var facts = Map<Int, Amount>(), limits = Map<Int, Limits>()
+  for at, fact in details.facts {
     value = fact.value else continue
-    if rule.asks_for(fact.measure) { facts[fact.measure.condition_id] = value }
+    if not rule.asks_for(fact.measure) { continue }
+    facts[fact.measure.condition_id] = value
+    limits[fact.measure.condition_id] = limits_to_save(fact, value, at)
   }
 
-  Client { name: details.name, story: details.story, note: details.note, facts }
+  Client { name: details.name, story: details.story, note: details.note, facts, limits }
+}
+
+// `at` is the fact's position in the form.
+fn limits_to_save(fact: Fact, value: Amount, at: Int) -> Limits {
+  if fact.limits.is_fixed { return Limits { is_fixed: true } }
+  if fact.limits.admit(value) { return fact.limits }
+  (end, side) = if fact.limits.lowest is some(lowest) and value < lowest {
+    ("lowest", "above")
+  } else {
+    ("highest", "below")
+  }
+
+  fail calls.invalid(
+    "The {end} can't be {side} the client's own {wording.amount(value, fact.measure.unit)}.",
+    field: "details.facts[{at}].limits.{end}",
+  )
 }

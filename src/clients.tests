@@ -109,7 +109,7 @@ test "a client's form follows any change to the conditions, and saves each fact 
     edited.rule.conditions = conditions
     _ = sue.send(Server.tests.update(id, Edit.of(presence_test(), edited)))
     wait(5s)
-    expect tab.count(css("input[inputmode=numeric]")) == conditions.size
+    expect tab.count(css("input[inputmode=numeric][required]")) == conditions.size
     tab.type("Name", "Lee")
     for condition in conditions {
       if not (has_begun and was.has(condition)) { tab.type(condition.fact, "{condition.id * 10}") }

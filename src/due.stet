@@ -165,18 +165,19 @@ pub spec fn sees_all(db: State, senior: Staff) -> Bool {
   db.is_valid() and senior.role >= Role.senior.rank()
 }
 
-// `now` is what's left of a client once their test's rule is edited. They keep their value for each
-// condition that has kept its unit, and have none for any other. The rest of them is as it was.
+// `now` is what's left of a client once their test's rule is edited. They keep their value and its
+// limits for each condition that has kept its unit, and have neither for any other. The rest of
+// them is as it was.
 pub spec fn is_carried_over(now: Client?, was: Client?, earlier: Rule, later: Rule) -> Bool {
   before = was else return now is none
   after = now else return false
-  identical(after, Client { ..before, facts: after.facts })
+  identical(after, Client { ..before, facts: after.facts, limits: after.limits })
     and every condition in later.conditions {
-      after.facts.get(condition.id)
+      (after.facts.get(condition.id), after.limits.get(condition.id))
         == if any it in earlier.conditions { it.id == condition.id and it.unit == condition.unit } {
-          before.facts.get(condition.id)
+          (before.facts.get(condition.id), before.limits.get(condition.id))
         } else {
-          none
+          (none, none)
         }
     }
 }

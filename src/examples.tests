@@ -2,6 +2,7 @@
 import calls { ExportCall, Seen }
 import server/scenarios { TestClient }
 import ../share/eligibility { Amount, Condition, Rule }
+import ../share/limits { Limits }
 import ./clients { Details, Fact }
 import ./practice
 import ./state { Decision, Definition }
@@ -42,6 +43,31 @@ pub fn client_under(rule: Rule, name: Str, values: [Amount]) -> Details {
   })
 
   Details { name, note: "A note on {name}.", facts }
+}
+
+pub const fixed = Limits { is_fixed: true }
+
+pub fn with_limits(take details: Details, all: [Limits]) -> Details {
+  for i, it in all { details.facts[i].limits = it }
+  details
+}
+
+// She qualifies under the presence test, and only her US stay could cross its threshold.
+pub fn dana() -> Details {
+  with_limits(client("Dana", [340, 90_000, 10]), [
+    fixed,
+    Limits { highest: 130_000 },
+    Limits { highest: 31 },
+  ])
+}
+
+// He doesn't qualify, and his days abroad can't get to 330.
+pub fn eli() -> Details {
+  with_limits(client("Eli", [320, 140_000, 10]), [
+    Limits { lowest: 300, highest: 329 },
+    Limits {},
+    fixed,
+  ])
 }
 
 // Has a senior write a test and open it. Returns its id, and those of its clients.

@@ -42,14 +42,17 @@ pub fn clients_go_with_their_test(before: State, after: State) -> Bool {
 }
 
 // A saved value has no unit of its own, and is shown in its condition's. So once a test is edited,
-// a client may only have a value for a condition that was there before, in that same unit.
+// a client may only have a value or limits for a condition that was there before, in that same
+// unit.
 pub fn values_keep_their_units(before: State, after: State) -> Bool {
   after.tests.all_changes(before.tests, (id, old_test, new_test) => {
     earlier = old_test?.definition.rule.conditions else return true
     later = new_test?.definition.rule.conditions else return true
     later.all(condition => {
       earlier.any(it => it.id == condition.id and it.unit == condition.unit)
-        or after.clients.all().under(id).values().all(client => not client.facts.has(condition.id))
+        or after.clients.all().under(id).values().all(client => {
+          not client.facts.has(condition.id) and not client.limits.has(condition.id)
+        })
     })
   })
 }

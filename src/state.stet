@@ -5,6 +5,7 @@ import server/private_rows { Private }
 import server/saved_state
 import server/store
 import ../share/eligibility { Amount, Condition, Rule }
+import ../share/limits { Limits }
 import ./roles { Role }
 import ./rules
 
@@ -28,8 +29,9 @@ pub data Client {
   name: Name,
   story: Paragraph,
   note: Paragraph,
-  facts: Map<Int, Amount>,  // by condition id
-}
+  facts: Map<Int, Amount>,           // by condition id
+  limits: Map<Int, Limits> = Map(),  // by condition id
+} where limits.all((id, it) => facts.get(id) is some(value) and it.admit(value))
 
 // Returns a value for each of the rule's conditions, in order, or none if the client lacks one.
 pub fn Client.facts_for(self, rule: Rule) -> List<Amount>? {
@@ -44,13 +46,26 @@ pub fn Client.facts_for(self, rule: Rule) -> List<Amount>? {
   facts
 }
 
+pub fn Client.limits_on(self, condition: Condition) -> Limits {
+  @limits.get(condition.id) else Limits {}
+}
+
+// A value's limits go with it.
 pub fn Client.clear_values(edit self, conditions: [Condition]) {
-  claim identical(self, Client { ..old self, facts: @facts })
+  claim identical(self, Client { ..old self, facts: @facts, limits: @limits })
   claim every id: Int {
     @facts.get(id) == if any it in conditions { it.id == id } { none } else { (old @facts).get(id) }
   }
 
-  for condition in conditions { @facts.swap_remove(condition.id) }
+  claim every id: Int {
+    @limits.get(id)
+      == if any it in conditions { it.id == id } { none } else { (old @limits).get(id) }
+  }
+
+  for condition in conditions {
+    @limits.swap_remove(condition.id)
+    @facts.swap_remove(condition.id)
+  }
 }
 
 // `readings` says whether the junior thinks that each condition is met.

@@ -6,7 +6,7 @@ import ../../share/eligibility { Rule }
 import ../../share/wording
 import ../../src/clients { ShownClient }
 import ../../src/tests { ShownTest }
-import ./worked_answer { MetBadge, ResultBadge, WorkedAnswer }
+import ./worked_answer { LimitsNote, MetBadge, ResultBadge, WorkedAnswer }
 
 pub view ClientCards(test: ShownTest, clients: [ShownClient]) {
   if test.may_change {
@@ -58,7 +58,12 @@ view FactList(rule: Rule, client: ShownClient) {
     for condition in rule.conditions {
       fact = client.details.facts.first_where(fact => fact.measure == condition.measure())
       <li>
-        <span>"{condition.fact} "</span>
+        <div>
+          "{condition.fact} "
+          if fact is some(found) {
+            <LimitsNote limits={found.limits} unit={condition.unit}/>
+          }
+        </div>
         if fact?.value is some(value) {
           <strong>"{wording.amount(value, condition.unit)} "</strong>
           <MetBadge is_met={condition.is_met(value)}/>

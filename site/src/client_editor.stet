@@ -1,7 +1,8 @@
 // Where a senior adds a fictional client to a test, or edits one.
 import editing { Draft }
 import router
-import ../../share/eligibility { Rule }
+import ../../share/eligibility { Condition, Rule }
+import ../../share/limits { Limits }
 import ../../share/wording
 import ../../src/clients { Details, Fact }
 import ./layout { Field, Shell }
@@ -71,24 +72,11 @@ view ClientFields(edit client: Draft<Details>, rule: Rule, test_id: Str) {
     </label>
   </div>
   <div class="card stack">
-    <div class="columns">
-      for i, fact in @client.facts {
-        condition =
-          rule.conditions.first_where(it => it.measure() == fact.measure.value()) else continue
-        <div>
-          <label>
-            {condition.fact}
-            <input
-              aria-label={condition.fact}
-              inputmode="numeric"
-              value={edit @client.facts[i].value}
-              required
-            />
-            <small>"The test asks for {wording.requirement(condition)}."</small>
-          </label>
-        </div>
-      }
-    </div>
+    for i, fact in @client.facts {
+      condition =
+        rule.conditions.first_where(it => it.measure() == fact.measure.value()) else continue
+      <FactFields fact={edit @client.facts[i]} condition={condition}/>
+    }
     <output class="muted">
       if @facts.size == rule.conditions.size {
         "On these facts, the client {wording.result(rule.qualifies(@facts))}."
@@ -108,6 +96,45 @@ view ClientFields(edit client: Draft<Details>, rule: Rule, test_id: Str) {
     <button class="primary">"Save the client"</button>
     <button type="button" on.click={router.push("/tests/{test_id}")}>"Cancel"</button>
   </footer>
+}
+
+view FactFields(edit fact: Draft<Fact>, condition: Condition) {
+  live is_fixed = @fact.limits.is_fixed.value() == true
+
+  <div class="fact-fields">
+    <div class="value">
+      <label>
+        {condition.fact}
+        <input aria-label={condition.fact} inputmode="numeric" value={edit @fact.value} required/>
+        <small>"The test asks for {wording.requirement(condition)}."</small>
+      </label>
+    </div>
+    <Field
+      label="Lowest"
+      aria-label="{condition.fact}: lowest"
+      inputmode="numeric"
+      placeholder={if not @is_fixed { "No limit" }}
+      value={edit @fact.limits.lowest}
+      disabled={@is_fixed}
+    />
+    <Field
+      label="Highest"
+      aria-label="{condition.fact}: highest"
+      inputmode="numeric"
+      placeholder={if not @is_fixed { "No limit" }}
+      value={edit @fact.limits.highest}
+      disabled={@is_fixed}
+    />
+    <label class="fixed">
+      <input
+        type="checkbox"
+        aria-label="{condition.fact}: can't change"
+        checked={edit @fact.limits.is_fixed}
+        on.change={if checked { @fact.limits.set(Limits { is_fixed: true }) }}
+      />
+      "Can't change"
+    </label>
+  </div>
 }
 
 // Leaves the draft with one fact for each of the rule's conditions, and keeps what's typed in

@@ -14,3 +14,10 @@ pub fn Limits.allow(self, from: Amount, to: Amount) -> Bool {
 
 // Says whether a client may have this value under these limits.
 pub fn Limits.admit(self, value: Amount) -> Bool { @allow(from: value, to: value) }
+
+// `facts` are a client's and `limits` are theirs, both in the conditions' order.
+pub fn fits(facts: [Amount], limits: [Limits], altered: [Amount]) -> Bool {
+  require limits.size == facts.size and altered.size == facts.size
+
+  every i in 0..facts.size { limits[i].allow(from: facts[i], to: altered[i]) }
+}

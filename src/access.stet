@@ -4,6 +4,7 @@ import calls
 import server/backend { Staff, Tx, User }
 import server/private_rows { Private }
 import ../share/eligibility { Amount }
+import ../share/limits { Limits }
 import ./due
 import ./roles { Role }
 import ./state { Attempt, Client, Definition, State, Test }
@@ -136,6 +137,7 @@ pub data Case {
   name: Text,
   story: Text,
   facts: List<Amount>,
+  limits: List<Limits>,
   attempt: Attempt?,
 }
 
@@ -205,6 +207,7 @@ fn find_case(db: State, user_id: Str, test_id: Str, client_id: Str) -> Case? {
     name: client.name,
     story: client.story,
     facts,
+    limits: client.limits_for(test.definition.rule),
     attempt,
   }
 }

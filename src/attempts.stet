@@ -1,5 +1,6 @@
 // An attempt with its marks. Marks aren't saved, since what they depend on is frozen.
 import ../share/eligibility { Amount, Rule }
+import ../share/limits { Limits }
 import ./due
 import ./marking { Mark }
 import ./marking_proofs { earns_full_credit, full_credit_follows_the_brief }
@@ -11,9 +12,10 @@ pub fn Standing.is_finished(self) -> Bool { self is :full_credit | :out_of_tries
 
 pub data MarkedTry { altered: List<Amount>, mark: Mark }
 
-// `facts` are the client's, and `met` and `qualifies` are the right answers.
+// `facts` and `limits` are the client's, and `met` and `qualifies` are the right answers.
 pub data MarkedAttempt {
   facts: List<Amount>,
+  limits: List<Limits>,
   decision: Decision,
   decided_at: Moment,
   met: List<Bool>,
@@ -25,8 +27,8 @@ pub data MarkedAttempt {
 
 pub fn MarkedAttempt.is_decision_right(self) -> Bool { @decision.qualifies == @qualifies }
 
-pub fn marked(rule: Rule, facts: [Amount], attempt: Attempt) -> MarkedAttempt {
-  claim due.is_marked(result, rule, facts, attempt)
+pub fn marked(rule: Rule, facts: [Amount], limits: [Limits], attempt: Attempt) -> MarkedAttempt {
+  claim due.is_marked(result, rule, facts, limits, attempt)
 
   tries =
     attempt.tries.map(altered => MarkedTry { altered, mark: marking.mark(rule, facts, altered) })
@@ -39,6 +41,7 @@ pub fn marked(rule: Rule, facts: [Amount], attempt: Attempt) -> MarkedAttempt {
 
   MarkedAttempt {
     facts,
+    limits,
     decision: attempt.decision,
     decided_at: attempt.decided_at,
     met: rule.met(facts),

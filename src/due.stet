@@ -2,6 +2,7 @@
 // claims in the other files use these words. Nothing here runs.
 import server/backend { Staff, Tx }
 import ../share/eligibility { Amount, Condition, Rule }
+import ../share/limits { Limits }
 import ./access { Case }
 import ./attempts { MarkedAttempt, Standing }
 import ./marking
@@ -23,6 +24,7 @@ pub spec fn standing(rule: Rule, facts: [Amount], attempt: Attempt?) -> Standing
 // Its marks are those of its own facts and tries.
 pub spec fn is_sound(shown: MarkedAttempt, rule: Rule) -> Bool {
   shown.facts.size == rule.conditions.size
+    and shown.limits.size == shown.facts.size
     and shown.met.size == shown.facts.size
     and (every i, condition in rule.conditions { shown.met[i] == condition.is_met(shown.facts[i]) })
     and shown.qualifies == rule.qualifies(shown.facts)
@@ -31,10 +33,17 @@ pub spec fn is_sound(shown: MarkedAttempt, rule: Rule) -> Bool {
     }
 }
 
-// `shown` has what the junior sent, and marks it against these facts.
-pub spec fn is_marked(shown: MarkedAttempt, rule: Rule, facts: [Amount], attempt: Attempt) -> Bool {
+// `shown` has what the junior sent, and marks it against these facts and limits.
+pub spec fn is_marked(
+  shown: MarkedAttempt,
+  rule: Rule,
+  facts: [Amount],
+  limits: [Limits],
+  attempt: Attempt,
+) -> Bool {
   is_sound(shown, rule)
     and shown.facts == facts
+    and shown.limits == limits
     and shown.decision == attempt.decision
     and shown.decided_at == attempt.decided_at
     and shown.tries.size == attempt.tries.size
@@ -80,6 +89,7 @@ pub spec fn case(db: State, user_id: Text, test_id: Text, client_id: Text) -> Ca
     name: client.name,
     story: client.story,
     facts,
+    limits: client.limits_for(test.definition.rule),
     attempt,
   }
 }
@@ -121,12 +131,18 @@ pub spec fn are_cases_by_test(tests: [(Text, List<Case>)], db: State, user_id: T
 }
 
 pub spec fn brief(own: Case) -> Brief {
-  Brief { definition: own.definition, name: own.name, story: own.story, facts: own.facts }
+  Brief {
+    definition: own.definition,
+    name: own.name,
+    story: own.story,
+    facts: own.facts,
+    limits: own.limits,
+  }
 }
 
 pub spec fn is_marked_case(shown: MarkedAttempt?, own: Case) -> Bool {
   attempt = own.attempt else return shown is none
-  shown is some(marked) and is_marked(marked, own.definition.rule, own.facts, attempt)
+  shown is some(marked) and is_marked(marked, own.definition.rule, own.facts, own.limits, attempt)
 }
 
 pub spec fn solution(db: State, test_id: Text, own: Case) -> Solution? {
@@ -190,7 +206,7 @@ pub spec fn is_answer(answer: Answer, db: State, test_id: Text) -> Bool {
   attempt = db.attempt(test_id, answer.client_id, answer.junior_id) else return false
   answer.client == client.name
     and answer.junior == (db.names.row(answer.junior_id) else "")
-    and is_marked(answer.attempt, rule, facts, attempt)
+    and is_marked(answer.attempt, rule, facts, client.limits_for(rule), attempt)
 }
 
 pub spec fn has_answer(answers: [Answer], client_id: Text, junior_id: Text) -> Bool {

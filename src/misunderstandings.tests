@@ -1,4 +1,5 @@
 import ../share/eligibility { Amount, Comparison }
+import ../share/limits { Limits }
 import ./plain_model { DrawnRule, DrawnTry, Small, Work }
 import ./state { Attempt, Decision }
 
@@ -39,7 +40,7 @@ fn answer_for(rule: Rule, work: Work) -> Answer {
     junior: work.junior,
     client_id: "id of {work.client}",
     client: work.client,
-    attempt: attempts.marked(rule, work.facts, attempt),
+    attempt: attempts.marked(rule, work.facts, work.facts.map(_ => Limits {}), attempt),
   }
 }
 

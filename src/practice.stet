@@ -3,6 +3,8 @@ import calls { Seen }
 import server/backend { Tx, User }
 import server/private_rows { Private }
 import ../share/eligibility { Amount, Condition }
+import ../share/limits { Limits }
+import ../share/wording
 import ./access { Case }
 import ./attempts { MarkedAttempt, Standing }
 import ./due
@@ -29,7 +31,13 @@ pub data PracticeTest {
 }
 
 // All that a junior goes by when they decide.
-pub data Brief { definition: Definition, name: Text, story: Text, facts: List<Amount> }
+pub data Brief {
+  definition: Definition,
+  name: Text,
+  story: Text,
+  facts: List<Amount>,
+  limits: List<Limits>,
+}
 
 // What a junior is shown once they've finished a case.
 pub data Solution { reversals: List<List<Amount>>, note: Text }
@@ -149,6 +157,7 @@ export mutation try_reversal(
       and not due.is_finished(found)
       and altered.size == found.facts.size
       and altered != found.facts
+      and limits.fits(found.facts, found.limits, altered)
       and not earlier.tries.has(altered))
   claim if succeeds {
     own?.attempt is some(earlier)
@@ -161,14 +170,29 @@ export mutation try_reversal(
   if standing(case).is_finished() { fail calls.invalid("You've already finished this case.") }
   if altered.size != case.facts.size { fail calls.invalid("Give a value for each fact.") }
   if altered == case.facts { fail calls.invalid("Change at least one fact.") }
+  check_limits(case, altered)
   if attempt.tries.has(altered) { fail calls.invalid("You've already tried those numbers.") }
 
   attempt.tries.push(altered)
   db.attempts.put((test_id, client_id, tx.user_id), Private(tx.user_id, attempt))
 }
 
+fn check_limits(case: Case, altered: [Amount]) {
+  for at, condition in case.definition.rule.conditions {
+    (from, to) = (case.facts[at], altered[at])
+    if not case.limits[at].allow(from, to) {
+      fail calls.invalid(
+        "{condition.fact} {wording.broken_limit(case.limits[at], condition.unit, from, to)}.",
+        field: "altered[{at}]",
+      )
+    }
+  }
+}
+
 fn marked(case: Case) -> MarkedAttempt? {
-  case.attempt.map(attempt => attempts.marked(case.definition.rule, case.facts, attempt))
+  case.attempt.map(
+    attempt => attempts.marked(case.definition.rule, case.facts, case.limits, attempt)
+  )
 }
 
 fn standing(case: Case) -> Standing { marked(case)?.standing else :not_begun }
@@ -180,7 +204,13 @@ fn solution(db: State, test_id: Str, case: Case) -> Solution? {
 }
 
 fn brief(case: Case) -> Brief {
-  Brief { definition: case.definition, name: case.name, story: case.story, facts: case.facts }
+  Brief {
+    definition: case.definition,
+    name: case.name,
+    story: case.story,
+    facts: case.facts,
+    limits: case.limits,
+  }
 }
 
 // Ids sort in the order that clients were added. After the last, this goes round to the first.
@@ -194,6 +224,7 @@ fn listed(id: Str, own: [Case]) -> PracticeTest {
   proved require every case in own {
     identical(case.definition, own[0].definition)
       and case.facts.size == case.definition.rule.conditions.size
+      and case.limits.size == case.facts.size
   }
 
   claim result.id == id and result.cases.size == own.size

@@ -132,13 +132,14 @@ fn marked_answers(db: State, senior: Staff, test_id: Str, rule: Rule) -> List<An
     }
 
     facts = client.facts_for(rule) else continue  // No junior has been able to answer this one.
+    limits = client.limits_for(rule)
     answers += access.attempts(db, senior, test_id, client_id)
       .map(((junior_id, attempt)) => Answer {
         junior_id,
         junior: account.name_of(db, junior_id),
         client_id,
         client: client.name,
-        attempt: attempts.marked(rule, facts, attempt),
+        attempt: attempts.marked(rule, facts, limits, attempt),
       })
   }
 

@@ -2,6 +2,7 @@
 // access.stet, so that a slip in one is caught by the other.
 import server/saved_state { Tx }
 import ../share/eligibility { Condition }
+import ../share/limits
 import ./marking
 import ./roles { Role }
 import ./state { Attempt, State, Test }
@@ -107,7 +108,16 @@ pub fn fits_its_case(db: State, test_id: Str, client_id: Str, attempt: Attempt) 
     and attempt.tries.all(altered => altered.size == conditions.size)
 }
 
-// An attempt that can't be marked is left to `fits_its_case`.
+// An attempt that can't be marked is left to `fits_its_case`, here and below.
+pub fn keeps_to_its_limits(db: State, test_id: Str, client_id: Str, attempt: Attempt) -> Bool {
+  rule = db.tests.get(test_id)?.definition.rule else return true
+  client = db.clients.get((test_id, client_id)) else return true
+  facts = client.facts_for(rule) else return true
+  attempt.tries.all(altered => {
+    altered.size != facts.size or limits.fits(facts, client.limits_for(rule), altered)
+  })
+}
+
 pub fn stops_at_full_credit(db: State, test_id: Str, client_id: Str, attempt: Attempt) -> Bool {
   rule = db.tests.get(test_id)?.definition.rule else return true
   facts = db.clients.get((test_id, client_id))?.facts_for(rule) else return true

@@ -50,6 +50,10 @@ pub fn Client.limits_on(self, condition: Condition) -> Limits {
   @limits.get(condition.id) else Limits {}
 }
 
+pub fn Client.limits_for(self, rule: Rule) -> List<Limits> {
+  rule.conditions.map(condition => @limits_on(condition))
+}
+
 // A value's limits go with it.
 pub fn Client.clear_values(edit self, conditions: [Condition]) {
   claim identical(self, Client { ..old self, facts: @facts, limits: @limits })
@@ -215,6 +219,14 @@ pub State is saved_state.Stored {
       "a decision, each try and their client have a value for each condition",
       all_fit,
     )
+
+    all_within = after.attempts.all_changes(before.attempts, (key, _, row) => {
+      attempt = row?.read(private_rows.read_as(key.2)) else return true
+      rules.keeps_to_its_limits(after, key.0, key.1, attempt)
+    })
+
+    is_within = checks.keeps_rule("no try puts a fact outside its limits", all_within)
+    proved require is_within
 
     all_stop = after.attempts.all_changes(before.attempts, (key, _, row) => {
       attempt = row?.read(private_rows.read_as(key.2)) else return true

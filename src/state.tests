@@ -4,10 +4,12 @@ import ./examples { presence_test }
 
 fn test_by(author_id: Str) -> Test { Test { author_id, definition: presence_test() } }
 
-// This client is 30 days abroad short of qualifying.
+// This client is 30 days abroad short of qualifying, and can have from 5 to 365.
 fn someone(name: Name) -> Client {
   facts: List<(Int, Amount)> = [(1, 300), (2, 9), (3, 9)]
-  Client { name, story: "", note: "", facts: Map.of(facts, fact => fact) }
+  var client = Client { name, story: "", note: "", facts: Map.of(facts, fact => fact) }
+  client.limits[1] = Limits { lowest: 5, highest: 365 }
+  client
 }
 
 fn days(values: [Amount]) -> List<List<Amount>> { values.map(value => [value, 9, 9]) }
@@ -109,7 +111,10 @@ test "no edit of a test puts a client's value in another unit" {
     == "no edit of a test puts a client's value in another unit"
   expect is_allowed("sue", db => {
     db.tests.put("draft", edited)
-    _ = db.clients.update(("draft", "maya"), maya => { _ = maya.facts.swap_remove(1) })
+    _ = db.clients.update(("draft", "maya"), maya => {
+      _ = maya.limits.swap_remove(1)
+      _ = maya.facts.swap_remove(1)
+    })
   })
 }
 
@@ -155,6 +160,14 @@ test "a decision, each try and their client have a value for each condition" {
   )
   expect broken_rule("kit", db => db.attempts.put(("open", client_id, "kit"), attempt))
     == "a decision, each try and their client have a value for each condition"
+}
+
+test "no try puts a fact outside its limits" {
+  key = ("open", "lee", "kit")
+  expect is_allowed("kit", db => db.attempts.put(key, attempt_by("kit", tries: days([5, 365]))))
+  tries = days(each([4, 5], [5, 366]))
+  expect broken_rule("kit", db => db.attempts.put(key, attempt_by("kit", tries: tries)))
+    == "no try puts a fact outside its limits"
 }
 
 test "no try follows full credit" {

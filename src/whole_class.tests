@@ -3,6 +3,7 @@
 import calls { Edit, Seen }
 import server/scenarios { Reply, TestClient, kill, start }
 import ../share/eligibility { Amount, Rule }
+import ../share/limits { Limits }
 import ./account { joined }
 import ./attempts { Standing }
 import ./clients { Details, Fact }
@@ -80,7 +81,13 @@ fn Class.find(self, junior: Junior, client: Person) -> Int? {
 }
 
 fn Class.brief(self, client: Person) -> Brief {
-  Brief { definition: @definition, name: client.name, story: "", facts: @facts[Int(client)] }
+  Brief {
+    definition: @definition,
+    name: client.name,
+    story: "",
+    facts: @facts[Int(client)],
+    limits: @facts[Int(client)].map(_ => Limits {}),
+  }
 }
 
 fn Class.decide(edit self, junior: Junior, client: Person, decision: Decision) {

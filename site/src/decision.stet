@@ -1,17 +1,22 @@
 // The first step of a case: whether each condition is met, and whether the client qualifies.
 import icons { Icon }
 import ../../share/eligibility { Amount, Condition, Rule }
+import ../../share/limits { Limits }
 import ../../share/wording
 import ../../src/attempts { MarkedAttempt }
 import ../../src/practice { Brief, Decision }
-import ./worked_answer { MetBadge }
+import ./worked_answer { LimitsNote, MetBadge }
 
 pub view DecisionForm(brief: Brief, on.decide: Decision) {
   <form on.submit={await on.decide(form)}>
     <ul class="facts">
       for i, condition in brief.definition.rule.conditions {
         <li>
-          <FactAndRequirement condition={condition} value={brief.facts[i]}/>
+          <FactAndRequirement
+            condition={condition}
+            value={brief.facts[i]}
+            limits={brief.limits[i]}
+          />
           <fieldset class="toggle" name="readings[{i}]" aria-label={condition.fact}>
             <label>
               <input
@@ -66,7 +71,11 @@ pub view MarkedDecision(rule: Rule, attempt: MarkedAttempt) {
   <ul class="facts readings">
     for i, condition in rule.conditions {
       <li>
-        <FactAndRequirement condition={condition} value={attempt.facts[i]}/>
+        <FactAndRequirement
+          condition={condition}
+          value={attempt.facts[i]}
+          limits={attempt.limits[i]}
+        />
         if attempt.decision.readings[i] != attempt.met[i] {
           <span class="badge danger">
             "Misread as {if attempt.met[i] { "not met" } else { "met" }} "
@@ -78,9 +87,10 @@ pub view MarkedDecision(rule: Rule, attempt: MarkedAttempt) {
   </ul>
 }
 
-pub view FactAndRequirement(condition: Condition, value: Amount) {
+pub view FactAndRequirement(condition: Condition, value: Amount, limits: Limits) {
   <div class="fact">
     <span>"{condition.fact}: " <strong>"{wording.amount(value, condition.unit)} "</strong></span>
+    <LimitsNote limits={limits} unit={condition.unit}/>
     <small class="muted">"The test asks for {wording.requirement(condition)}. "</small>
   </div>
 }

@@ -17,7 +17,7 @@ pub view ReversalForm(rule: Rule, attempt: MarkedAttempt, on.try_out: List<Amoun
     <ul class="facts">
       for i, condition in rule.conditions {
         <li class.changed={@changed[i]}>
-          <FactAndRequirement condition={condition} value={@facts[i]}/>
+          <FactAndRequirement condition={condition} value={@facts[i]} limits={attempt.limits[i]}/>
           <div class="entry">
             <input
               aria-label={condition.fact}

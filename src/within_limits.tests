@@ -1,0 +1,82 @@
+// What a junior is shown of a client's limits, and how their reversals are held to them.
+import calls { Edit }
+import test_tabs { BrowserTab, css }
+import server/scenarios { TestClient }
+import ./account { joined }
+import ./clients
+import ./examples { answer, dana, deciding, eli, open_test, presence_test }
+import ./main { play }
+import ./people { invited }
+import ./practice
+
+with scenarios, test_tabs
+
+data Scene { sue: TestClient, jo: TestClient, test_id: Text, dana_id: Text, eli_id: Text }
+
+fn set_up() -> Scene {
+  (sue, _) = invited("sue", :senior)
+  (test_id, ids) = open_test(sue, presence_test(), [dana(), eli()])
+  Scene { sue, jo: joined("jo"), test_id, dana_id: ids[0], eli_id: ids[1] }
+}
+
+fn Scene.open_case(self, client_id: Str) -> BrowserTab {
+  @jo.open_tab("/practice/{@test_id}/{client_id}")
+}
+
+fn check(tab: BrowserTab, values: [Str]) {
+  for i, fact in ["Days abroad", "Income", "US stay"] { tab.type(fact, values[i]) }
+  tab.click("Check my reversal")
+}
+
+test "a junior sees the limits before deciding, and a try outside them costs nothing" {
+  play(() => {
+    scene = set_up()
+    tab = scene.open_case(scene.dana_id)
+    expect tab.texts(css(".fact")) == [
+      "Days abroad: 340 days Can't change The test asks for at least 330 days.",
+      "Income: $90,000 Highest $130,000 The test asks for at most $130,000.",
+      "US stay: 10 days Highest 31 days The test asks for less than 31 days.",
+    ]
+
+    answer(scene.jo, scene.test_id, scene.dana_id, [true, true, true], true, [])
+    tab.reload()
+    check(tab, ["329", "90,000", "10"])
+    expect tab.texts(css(".field-error")) == ["Days abroad can't change from 340 days."]
+    check(tab, ["340", "130,001", "10"])
+    expect tab.texts(css(".field-error")) == ["Income can be at most $130,000."]
+    expect tab.has_text(css(".tally"), "3 tries left")
+
+    check(tab, ["340", "90,000", "31"])
+    expect tab.texts(css(".try summary")) == ["Try 1 Full credit"]
+  })
+}
+
+test "a try may go down to the lowest, and no further" {
+  play(() => {
+    scene = set_up()
+    answer(scene.jo, scene.test_id, scene.eli_id, [false, false, true], false, [[300, 0, 10]])
+    expect scene.jo.send(Server.practice.try_reversal(scene.test_id, scene.eli_id, [
+      299, 0, 10,
+    ])) fails e and e.message == "Days abroad can't be less than 300 days."
+    expect scene.open_case(scene.eli_id).texts(css(".readings .limits"))
+      == ["Lowest 300 days, highest 329 days", "Can't change"]
+  })
+}
+
+test "a decision on limits that have since changed is refused, and a decision freezes them" {
+  play(() => {
+    Scene { sue, jo, test_id, eli_id, .. } = set_up()
+    var raised = eli()
+    raised.facts[0].limits.highest = 330
+    stale = deciding(jo, test_id, eli_id, [false, false, true], false)
+    _ = sue.send(Server.clients.update(test_id, eli_id, Edit.of(eli(), raised)))
+    expect jo.send(stale) fails e
+      and e.message == "This case has just been edited. Read it again before you decide."
+
+    jo.send(deciding(jo, test_id, eli_id, [false, false, true], false))
+    expect sue.send(Server.clients.update(test_id, eli_id, Edit.of(raised, eli()))) fails e
+      and e.message == "This client is frozen, since someone has answered their case."
+    jo.send(Server.practice.try_reversal(test_id, eli_id, [330, 130_000, 10]))
+    expect jo.send(Server.practice.get(test_id, eli_id)).attempt?.standing == :full_credit
+  })
+}

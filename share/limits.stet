@@ -1,6 +1,7 @@
-// How far a client could really change each fact.
+// How far a client could really change each fact, and whether that's enough to reverse their
+// result.
 import json { Json }
-import ./eligibility { Amount }
+import ./eligibility { Amount, Rule }
 
 // Both ends are allowed, and none is no limit. `is_fixed` holds a fact at its value instead.
 pub data Limits { lowest: Amount? = none, highest: Amount? = none, is_fixed: Bool = false }
@@ -20,4 +21,25 @@ pub fn fits(facts: [Amount], limits: [Limits], altered: [Amount]) -> Bool {
   require limits.size == facts.size and altered.size == facts.size
 
   every i in 0..facts.size { limits[i].allow(from: facts[i], to: altered[i]) }
+}
+
+// Says of each fact whether it's on the result's side, with no way across within its limits.
+pub fn stuck(rule: Rule, facts: [Amount], limits: [Limits]) -> List<Bool> {
+  require facts.size == rule.conditions.size and limits.size == facts.size
+
+  qualifies = rule.qualifies(facts)
+  List.filled_by(facts.size, i => {
+    (condition, value) = (rule.conditions[i], facts[i])
+    condition.is_met(value) == qualifies
+      and not limits[i].allow(from: value, to: condition.nearest_across(value))
+  })
+}
+
+// The most that can be done is to have every fact that isn't stuck on the other result's side.
+pub fn can_reverse(rule: Rule, facts: [Amount], limits: [Limits]) -> Bool {
+  require facts.size == rule.conditions.size and limits.size == facts.size
+
+  qualifies = rule.qualifies(facts)
+  met = stuck(rule, facts, limits).map(is_stuck => is_stuck == qualifies)
+  rule.needs.is_satisfied(met) != qualifies
 }

@@ -1,6 +1,6 @@
 // How rules and amounts are put into words.
 import ./eligibility { Amount, Comparison, Condition, Needs, Rule, Unit }
-import ./limits { Limits }
+import ./limits { Limits, stuck }
 
 pub table comparison(comparison: Comparison) -> Str {
   :at_least  => "at least"
@@ -75,6 +75,21 @@ pub fn changes(rule: Rule, facts: [Amount], altered: [Amount]) -> List<Text> {
     if altered[i] == facts[i] { continue }
     (from, to) = (amount(facts[i], condition.unit), amount(altered[i], condition.unit))
     lines.push("{condition.fact}: {from} → {to}")
+  }
+
+  lines
+}
+
+// Gives a line such as "Days abroad would need 330 days, and can be at most 329 days." for each
+// fact that's stuck.
+pub fn obstacles(rule: Rule, facts: [Amount], limits: [Limits]) -> List<Text> {
+  var lines = List<Text>()
+  for i, is_stuck in stuck(rule, facts, limits) {
+    if not is_stuck { continue }
+    condition = rule.conditions[i]
+    needed = condition.nearest_across(facts[i])
+    limit = broken_limit(limits[i], condition.unit, from: facts[i], to: needed)
+    lines.push("{condition.fact} would need {amount(needed, condition.unit)}, and {limit}.")
   }
 
   lines

@@ -87,7 +87,7 @@ fn shown(id: Str, client: Client, rule: Rule, answers: Int) -> ShownClient {
   key = client.facts_for(rule).map(facts => AnswerKey {
     facts,
     qualifies: rule.qualifies(facts),
-    reversals: marking.best_reversals(rule, facts),
+    reversals: marking.fitting_reversals(rule, facts, client.limits_for(rule)),
   })
 
   ShownClient { id, details: details_of(client, rule), digest: digest(client, rule), key, answers }

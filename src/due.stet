@@ -147,10 +147,14 @@ pub spec fn is_marked_case(shown: MarkedAttempt?, own: Case) -> Bool {
 
 pub spec fn solution(db: State, test_id: Text, own: Case) -> Solution? {
   require own.facts.size == own.definition.rule.conditions.size
+    and own.limits.size == own.facts.size
 
   if not is_finished(own) { return none }
   note = try db.clients.row((test_id, own.client_id))?.note
-  Solution { reversals: marking.best_reversals(own.definition.rule, own.facts), note }
+  Solution {
+    reversals: marking.fitting_reversals(own.definition.rule, own.facts, own.limits),
+    note,
+  }
 }
 
 // The page spells out a threshold that's listed, so that has to come from a case that's finished.

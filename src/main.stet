@@ -47,8 +47,9 @@ claim never uses private_rows.read_as except [
   state.State.invariants,
 ]
 
-// Only a finished case and the senior's answer key get a worked answer.
+// Only a finished case and the senior's answer key get a worked answer, and only within the limits.
 claim never uses marking.best_reversals except [practice.solution, clients.shown]
+claim never uses marking.best_reversals except [marking.fitting_reversals]
 
 fn main() {
   system.private_file_modes()  // so that this machine's other users can't read what it saves

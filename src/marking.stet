@@ -1,6 +1,7 @@
 // Marks a try at reversing a client's result. `facts` are the client's, and `altered` are what the
 // junior has made of them. marking_proofs.stet shows that this is the brief's rule.
 import ../share/eligibility { Amount, Condition, Rule }
+import ../share/limits { Limits, fits }
 
 pub type Grade = not_reversed | too_much | full_credit
 
@@ -70,7 +71,14 @@ pub fn fewest_changes(rule: Rule, facts: [Amount]) -> Int {
   positions(facts.size).count(i => rule.conditions[i].is_met(facts[i]) == qualifies)
 }
 
-// Returns the worked answer: each set of facts that earns full credit.
+// Returns the worked answer, which is empty if nothing would reverse the result.
+pub fn fitting_reversals(rule: Rule, facts: [Amount], limits: [Limits]) -> List<List<Amount>> {
+  require facts.size == rule.conditions.size and limits.size == facts.size
+
+  best_reversals(rule, facts).filter(altered => fits(facts, limits, altered))
+}
+
+// Returns each set of facts that would earn full credit if there were no limits.
 pub fn best_reversals(rule: Rule, facts: [Amount]) -> List<List<Amount>> {
   require facts.size == rule.conditions.size
 

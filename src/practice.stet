@@ -39,7 +39,7 @@ pub data Brief {
   limits: List<Limits>,
 }
 
-// What a junior is shown once they've finished a case.
+// What a junior is shown once they've finished a case. `reversals` has those that fit the limits.
 pub data Solution { reversals: List<List<Amount>>, note: Text }
 
 pub data ShownCase {
@@ -199,7 +199,7 @@ fn standing(case: Case) -> Standing { marked(case)?.standing else :not_begun }
 
 fn solution(db: State, test_id: Str, case: Case) -> Solution? {
   if not standing(case).is_finished() { return none }
-  reversals = marking.best_reversals(case.definition.rule, case.facts)
+  reversals = marking.fitting_reversals(case.definition.rule, case.facts, case.limits)
   Solution { reversals, note: access.note(db, test_id, case) }
 }
 

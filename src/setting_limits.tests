@@ -40,6 +40,7 @@ test "a senior gives a client limits, and one that the value breaks is refused a
       "Income Highest $130,000 $90,000 Met",
       "US stay Highest 31 days 10 days Met",
     ]
+    expect tab.texts(css(".worked li")) == ["US stay: 10 days → 31 days"]
 
     tab.click("Edit Dana")
     tab.type("US stay: lowest", "11")
@@ -71,6 +72,26 @@ test "`Can't change` takes the place of a lowest and a highest, even of one that
   })
 }
 
+test "a client's form says when nothing would reverse the result, as the senior types" {
+  play(() => {
+    (sue, _) = invited("sue", :senior)
+    (id, ids) = open_test(sue, presence_test(), [dana()])
+    tab = sue.open_tab("/tests/{id}/clients/{ids[0]}")
+    expect not tab.is_visible("Nothing would change the answer")
+    tab.type("US stay: highest", "30")
+    expect tab.is_visible("Nothing would change the answer")
+    expect tab.texts(css(".stuck li")) == [
+      "Days abroad would need 329 days, and can't change from 340 days.",
+      "Income would need $130,001, and can be at most $130,000.",
+      "US stay would need 31 days, and can be at most 30 days.",
+    ]
+
+    // It says nothing while it can't tell, or once there's a way.
+    tab.type("US stay: highest", each("30x", "9", "31", ""))
+    expect not tab.is_visible("Nothing would change the answer")
+  })
+}
+
 test "the server keeps no limit that the form wouldn't send" {
   play(() => {
     (sue, _) = invited("sue", :senior)
@@ -92,6 +113,7 @@ test "limits are copied, outlast a new threshold, and go with a value whose unit
     tab.type("Threshold 1", "329")
     tab.click("Save")
     expect saved_limits(sue, id) == all
+    expect sue.send(Server.clients.list(id))[0].key?.reversals == [[329, 130_000, 10]]
 
     tab.click("Edit")
     tab.type("Unit 1", "months")
@@ -101,5 +123,9 @@ test "limits are copied, outlast a new threshold, and go with a value whose unit
     tab.click("Save the client")
     expect saved_limits(sue, id) == [Limits {}, Limits {}, fixed]
     expect saved_limits(sue, copy_id) == all
+    tab.visit("/tests/{copy_id}")
+    expect tab.texts(css(".worked .eyebrow")) == ["Nothing would change the answer"]
+    expect tab.texts(css(".worked li"))
+      == ["Days abroad would need 330 days, and can be at most 329 days."]
   })
 }

@@ -48,6 +48,7 @@ test "a junior sees the limits before deciding, and a try outside them costs not
 
     check(tab, ["340", "90,000", "31"])
     expect tab.texts(css(".try summary")) == ["Try 1 Full credit"]
+    expect tab.texts(css(".worked li")) == ["US stay: 10 days → 31 days"]
   })
 }
 

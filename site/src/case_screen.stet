@@ -66,6 +66,7 @@ view ReversalStep(test_id: Str, client_id: Str, case: ShownCase) {
         <WorkedAnswer
           rule={@rule}
           facts={attempt.facts}
+          limits={attempt.limits}
           reversals={solution.reversals}
           note={solution.note}
         />

@@ -38,7 +38,13 @@ view ClientCard(test: ShownTest, client: ShownClient) {
     if not @details.story.is_blank() { <p class="prose muted">{@details.story}</p> }
     <FactList rule={@rule} client={client}/>
     if client.key is some(key) {
-      <WorkedAnswer rule={@rule} facts={key.facts} reversals={key.reversals} note={@details.note}/>
+      <WorkedAnswer
+        rule={@rule}
+        facts={key.facts}
+        limits={@details.facts.map(fact => fact.limits)}
+        reversals={key.reversals}
+        note={@details.note}
+      />
     } else {
       <p class="alert warning">"Juniors won't see this client until every fact is filled in."</p>
     }

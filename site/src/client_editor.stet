@@ -2,10 +2,11 @@
 import editing { Draft }
 import router
 import ../../share/eligibility { Condition, Rule }
-import ../../share/limits { Limits }
+import ../../share/limits { Limits, can_reverse }
 import ../../share/wording
 import ../../src/clients { Details, Fact }
 import ./layout { Field, Shell }
+import ./worked_answer { StuckFacts }
 import ../../src/tests
 
 view NewClient(test_id: Text) at "/tests/{test_id}/new-client" in Shell {
@@ -50,9 +51,16 @@ view EditClient(test_id: Text, id: Text) at "/tests/{test_id}/clients/{id}" in S
 
 view ClientFields(edit client: Draft<Details>, rule: Rule, test_id: Str) {
   // These go by measure, since the test's conditions may change while the form is open.
-  live facts = rule.conditions.filter_map(condition => {
-    fact = try @client.facts.first_where(it => it.measure.value() == condition.measure())
-    fact.value.value()
+  live drafts = rule.conditions.filter_map(condition => {
+    @client.facts.first_where(it => it.measure.value() == condition.measure())
+  })
+
+  live facts = @drafts.filter_map(fact => fact.value.value())
+
+  // This leaves out any that are mistyped, or that their own value breaks.
+  live limits = @drafts.filter_map(fact => {
+    typed = try fact.limits.value()
+    if typed.admit(try fact.value.value()) { typed } else { none }
   })
 
   task follow_conditions {
@@ -84,6 +92,11 @@ view ClientFields(edit client: Draft<Details>, rule: Rule, test_id: Str) {
         "Fill in every fact to see whether the client qualifies."
       }
     </output>
+    <div class="stuck" aria-live="polite">
+      if @limits.size == rule.conditions.size and not can_reverse(rule, @facts, @limits) {
+        <StuckFacts rule={rule} facts={@facts} limits={@limits}/>
+      }
+    </div>
   </div>
   <div>
     <label>

@@ -23,20 +23,42 @@ pub view LimitsNote(limits: Limits, unit: Unit) {
   }
 }
 
-// Each of `reversals` is a whole set of facts that earns full credit.
-pub view WorkedAnswer(rule: Rule, facts: [Amount], reversals: [List<Amount>], note: Str) {
+// Each of `reversals` is a whole set of facts that fits the limits and earns full credit.
+pub view WorkedAnswer(
+  rule: Rule,
+  facts: [Amount],
+  limits: [Limits],
+  reversals: [List<Amount>],
+  note: Str,
+) {
   live changes = reversals.flat_map(altered => wording.changes(rule, facts, altered))
 
   <div class="worked">
-    <p class="eyebrow">
-      "What would change the answer"
-      if reversals.size > 1 { ": any one of these" } else if @changes.size > 1 { ": all of these" }
-    </p>
-    <ul>
-      for i, change in @changes key i { <li>{change}</li> }
-    </ul>
+    if reversals.is_empty() {
+      <StuckFacts rule={rule} facts={facts} limits={limits}/>
+    } else {
+      <p class="eyebrow">
+        "What would change the answer"
+        if reversals.size > 1 {
+          ": any one of these"
+        } else if @changes.size > 1 {
+          ": all of these"
+        }
+      </p>
+      <ul>
+        for i, change in @changes key i { <li>{change}</li> }
+      </ul>
+    }
     if not note.is_blank() {
       <div class="note"><Icon name={icons.lightbulb}/><p class="prose">{note}</p></div>
     }
   </div>
+}
+
+// Says why no reversal fits the limits.
+pub view StuckFacts(rule: Rule, facts: [Amount], limits: [Limits]) {
+  <p class="eyebrow">"Nothing would change the answer"</p>
+  <ul>
+    for i, obstacle in wording.obstacles(rule, facts, limits) key i { <li>{obstacle}</li> }
+  </ul>
 }

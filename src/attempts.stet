@@ -30,8 +30,11 @@ pub fn MarkedAttempt.is_decision_right(self) -> Bool { @decision.qualifies == @q
 pub fn marked(rule: Rule, facts: [Amount], limits: [Limits], attempt: Attempt) -> MarkedAttempt {
   claim due.is_marked(result, rule, facts, limits, attempt)
 
-  tries =
-    attempt.tries.map(altered => MarkedTry { altered, mark: marking.mark(rule, facts, altered) })
+  tries = attempt.tries.map(altered => MarkedTry {
+    altered,
+    mark: marking.mark_within(rule, facts, limits, altered),
+  })
+
   prove every altered in attempt.tries {
     (marking.mark(rule, facts, altered).grade == :full_credit)
       == earns_full_credit(rule, facts, altered)

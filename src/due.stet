@@ -29,7 +29,8 @@ pub spec fn is_sound(shown: MarkedAttempt, rule: Rule) -> Bool {
     and (every i, condition in rule.conditions { shown.met[i] == condition.is_met(shown.facts[i]) })
     and shown.qualifies == rule.qualifies(shown.facts)
     and every it in shown.tries {
-      it.altered.size == shown.facts.size and it.mark == marking.mark(rule, shown.facts, it.altered)
+      it.altered.size == shown.facts.size
+        and it.mark == marking.mark_within(rule, shown.facts, shown.limits, it.altered)
     }
 }
 

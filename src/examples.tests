@@ -1,5 +1,6 @@
 // The tests and clients that the scenes use.
 import calls { ExportCall, Seen }
+import test_tabs { BrowserTab, css }
 import server/scenarios { TestClient }
 import ../share/eligibility { Amount, Condition, Rule }
 import ../share/limits { Limits }
@@ -110,4 +111,10 @@ pub fn deciding(
 ) -> ExportCall<()> {
   seen = Seen.of(junior.send(Server.practice.get(test_id, client_id)).brief)
   Server.practice.decide(test_id, client_id, seen, Decision { readings, qualifies })
+}
+
+// Each card's fact, and how often it was misunderstood.
+pub fn findings(report: BrowserTab) -> List<Text> {
+  (titles, shares) = (report.texts(css(".finding h3")), report.texts(css(".share strong")))
+  List.filled_by(titles.size, i => "{titles[i].cut(':').0}: {shares[i]}")
 }

@@ -3,7 +3,7 @@ import test_tabs { BrowserTab, css }
 import server/scenarios { TestClient, kill, start }
 import ../share/eligibility { Amount }
 import ./account { joined }
-import ./examples { answer, client, open_test, presence_test }
+import ./examples { answer, client, findings, open_test, presence_test }
 import ./main { play }
 import ./people { invited }
 import ./practice
@@ -30,12 +30,6 @@ fn Scene.marks(self, client_id: Str) -> List<Text> {
 }
 
 fn Scene.report(self) -> BrowserTab { @sue.open_tab("/tests/{@test_id}?part=thresholds") }
-
-// Each card's fact, and how often it was misunderstood.
-fn findings(report: BrowserTab) -> List<Text> {
-  (titles, shares) = (report.texts(css(".finding h3")), report.texts(css(".share strong")))
-  List.filled_by(titles.size, i => "{titles[i].cut(':').0}: {shares[i]}")
-}
 
 test "a fact that's only nudged beside a reversal should have stayed, and counts against no threshold" {
   play(() => {

@@ -1,15 +1,32 @@
 // Marks a try at reversing a client's result. `facts` are the client's, and `altered` are what the
 // junior has made of them. marking_proofs.stet shows that this is the brief's rule.
 import ../share/eligibility { Amount, Condition, Rule }
-import ../share/limits { Limits, fits }
+import ../share/limits { Limits, fits, stuck }
 
 pub type Grade = not_reversed | too_much | full_credit
 
 // What a try did to one fact. Changing it is `needless` if it wasn't holding the result in place,
 // or if the result was reversed without its crossing the threshold.
-pub type Move = kept | exact | too_far | too_short | wrong_way | needless
+pub type Move = kept | exact | too_far | too_short | wrong_way | needless | out_of_reach
 
 pub data Mark { grade: Grade, moves: List<Move>, changed: Int, fewest: Int }
+
+// Limits change no grade. They only stop a junior being sent on toward a number that isn't allowed.
+pub fn mark_within(rule: Rule, facts: [Amount], limits: [Limits], altered: [Amount]) -> Mark {
+  require facts.size == rule.conditions.size and altered.size == facts.size
+  require limits.size == facts.size
+
+  (plain, is_stuck) = (mark(rule, facts, altered), stuck(rule, facts, limits))
+  moves: List<Move> = List.filled_by(facts.size, i => {
+    if is_stuck[i] and plain.moves[i] is :too_short | :wrong_way {
+      :out_of_reach
+    } else {
+      plain.moves[i]
+    }
+  })
+
+  Mark { ..plain, moves }
+}
 
 pub fn mark(rule: Rule, facts: [Amount], altered: [Amount]) -> Mark {
   require facts.size == rule.conditions.size and altered.size == facts.size

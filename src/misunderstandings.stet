@@ -1,11 +1,12 @@
 // Works out what a test's attempts say about its thresholds. Only an attempt's decision and its
 // first try count, since the later tries follow hints.
 import ../share/eligibility { Condition, Rule }
+import ../share/limits
 import ./attempts { MarkedAttempt }
 import ./due
 
 // Where a first try put a fact, compared with the nearest number across its threshold.
-pub type Landing = wrong_way | short | one_short | exact | one_too_far | too_far
+pub type Landing = out_of_reach | wrong_way | short | one_short | exact | one_too_far | too_far
 
 pub data Tally { key landing: Landing, count: Int }
 
@@ -101,7 +102,7 @@ fn misunderstands(attempt: MarkedAttempt, at: Int) -> Bool {
 
   misreads(attempt, at)
     or (attempt.tries.first() is some(first)
-      and first.mark.moves[at] is :wrong_way | :too_short | :too_far)
+      and first.mark.moves[at] is :wrong_way | :too_short | :out_of_reach | :too_far)
 }
 
 fn misreads(attempt: MarkedAttempt, at: Int) -> Bool {
@@ -115,6 +116,7 @@ fn landing(attempt: MarkedAttempt, condition: Condition, at: Int) -> Landing? {
   match first.mark.moves[at] {
     :kept | :needless => none
     :exact => some(:exact)
+    :out_of_reach => some(:out_of_reach)
     :wrong_way => some(:wrong_way)
     :too_short => some(if is_one_off { :one_short } else { :short })
     :too_far => some(if is_one_off { :one_too_far } else { :too_far })
@@ -125,11 +127,11 @@ pub fn logic(rule: Rule, answers: [Answer]) -> LogicReport {
   all = answers.map(answer => answer.attempt)
   LogicReport {
     misunderstood: all.count(
-      it => is_inconsistent(rule, it) or changes_extra(it) or changes_too_few(it)
+      it => is_inconsistent(rule, it) or changes_extra(rule, it) or changes_too_few(rule, it)
     ),
     inconsistent: all.count(it => is_inconsistent(rule, it)),
-    changed_extra: all.count(changes_extra),
-    changed_too_few: all.count(changes_too_few),
+    changed_extra: all.count(it => changes_extra(rule, it)),
+    changed_too_few: all.count(it => changes_too_few(rule, it)),
   }
 }
 
@@ -138,12 +140,18 @@ fn is_inconsistent(rule: Rule, attempt: MarkedAttempt) -> Bool {
   rule.needs.is_satisfied(attempt.decision.readings) != attempt.decision.qualifies
 }
 
-fn changes_extra(attempt: MarkedAttempt) -> Bool {
+// Where no reversal fits, there's no right number of facts to change.
+fn changes_extra(rule: Rule, attempt: MarkedAttempt) -> Bool {
   first = attempt.tries.first() else return false
-  first.mark.changed > first.mark.fewest or first.mark.moves.has(:needless)
+  (first.mark.changed > first.mark.fewest and can_reverse(rule, attempt))
+    or first.mark.moves.has(:needless)
 }
 
-fn changes_too_few(attempt: MarkedAttempt) -> Bool {
+fn changes_too_few(rule: Rule, attempt: MarkedAttempt) -> Bool {
   first = attempt.tries.first() else return false
-  first.mark.changed < first.mark.fewest
+  first.mark.changed < first.mark.fewest and can_reverse(rule, attempt)
+}
+
+fn can_reverse(rule: Rule, attempt: MarkedAttempt) -> Bool {
+  limits.can_reverse(rule, attempt.facts, attempt.limits)
 }

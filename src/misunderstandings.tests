@@ -1,6 +1,5 @@
 import ../share/eligibility { Amount, Comparison }
-import ../share/limits { Limits }
-import ./plain_model { DrawnRule, DrawnTry, Small, Work }
+import ./plain_model { DrawnLimit, DrawnRule, DrawnTry, Small, Work }
 import ./state { Attempt, Decision }
 
 type Junior = jo | kit | al
@@ -10,6 +9,7 @@ type DrawnTries = List<DrawnTry> where it.size <= 3
 data DrawnAnswer {
   junior: Junior,
   facts: [Small; 3],
+  limits: [DrawnLimit; 3]? = none,
   misread: [Bool; 3],
   qualifies: Bool,
   tries: DrawnTries,
@@ -24,6 +24,7 @@ fn DrawnAnswer.work(self, rule: Rule) -> Work {
     junior: @junior.name,
     client: "Maya",
     facts,
+    limits: plain_model.limits_around(@limits else [DrawnLimit.unlimited; 3], facts),
     best: plain_model.best_reversals(rule, facts),
     decision: Decision {
       readings: List.filled_by(met.size, i => met[i] != @misread[i]),
@@ -40,7 +41,7 @@ fn answer_for(rule: Rule, work: Work) -> Answer {
     junior: work.junior,
     client_id: "id of {work.client}",
     client: work.client,
-    attempt: attempts.marked(rule, work.facts, work.facts.map(_ => Limits {}), attempt),
+    attempt: attempts.marked(rule, work.facts, work.limits, attempt),
   }
 }
 
@@ -62,12 +63,20 @@ test "the report agrees with a plain version" (drawn: DrawnRule, class: Class) {
 test "a junior who gets everything right at once counts against nothing" (
   drawn: DrawnRule,
   facts: [Small; 3],
+  limits: [DrawnLimit; 3]?,
 ) {
   rule = drawn.rule()
-  var work =
-    DrawnAnswer { junior: :jo, facts, misread: [false; 3], qualifies: false, tries: [] }.work(rule)
+  var work = DrawnAnswer {
+    junior: :jo,
+    facts,
+    limits,
+    misread: [false; 3],
+    qualifies: false,
+    tries: [],
+  }.work(rule)
+
   work.decision.qualifies = plain_model.qualifies(rule, work.facts)
-  for best in work.best {
+  for best in work.worked_answer(rule) {
     answers = [answer_for(rule, Work { ..work, tries: [best] })]
     expect thresholds(rule, answers).all(it => it.misunderstood == 0 and it.juniors.is_empty())
     expect logic(rule, answers).misunderstood == 0

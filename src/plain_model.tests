@@ -2,6 +2,7 @@
 // the best reversals by trying every set of facts, so it only takes small numbers. It calls none of
 // the code that it checks, and has to stay that way.
 import ../share/eligibility { Amount, Comparison, Condition, Needs, Rule }
+import ../share/limits { Limits }
 import ./marking { Grade, Move }
 import ./misunderstandings { Landing, LogicReport, Tally, ThresholdReport }
 import ./state { Attempt, Decision }
@@ -27,6 +28,20 @@ pub fn DrawnRule.rule(self) -> Rule {
   })
 
   Rule { needs: @needs, conditions }
+}
+
+// Each end is moved out to the client's value if it has to be.
+pub type DrawnLimit = unlimited | fixed | between(Small?, Small?)
+
+pub fn limits_around(drawn: [DrawnLimit], facts: [Amount]) -> List<Limits> {
+  List.filled_by(facts.size, i => match drawn[i] {
+    :unlimited => Limits {}
+    :fixed => Limits { is_fixed: true }
+    :between(low, high) => Limits {
+      lowest: low.map(it => min(it, facts[i])),
+      highest: high.map(it => max(it, facts[i])),
+    }
+  })
 }
 
 // A try is a best reversal, or has a new value for some of the facts.
@@ -71,9 +86,36 @@ fn all_facts(size: Int) -> List<List<Amount>> {
   all_facts(size - 1).flat_map(start => List.filled_by(largest + 1, last => start + [last]))
 }
 
+fn allowed_values(limits: Limits, value: Amount) -> List<Amount> {
+  if limits.is_fixed { return [value] }
+  var values = List<Amount>()
+  for it in (limits.lowest else 0)..=(limits.highest else largest) { values.push(it) }
+  values
+}
+
+pub fn is_allowed(facts: [Amount], limits: [Limits], altered: [Amount]) -> Bool {
+  changed(facts, altered).all(at => allowed_values(limits[at], facts[at]).has(altered[at]))
+}
+
+// This goes by the brief, which has no limits.
 pub fn best_reversals(rule: Rule, facts: [Amount]) -> List<List<Amount>> {
+  best_among(rule, facts, all_facts(facts.size))
+}
+
+pub fn Work.worked_answer(self, rule: Rule) -> List<List<Amount>> {
+  best_among(rule, @facts, all_facts(@facts.size).filter(it => is_allowed(@facts, @limits, it)))
+}
+
+fn Work.is_possible(self, rule: Rule) -> Bool { not @worked_answer(rule).is_empty() }
+
+fn Work.is_stuck(self, rule: Rule, at: Int) -> Bool {
+  result = qualifies(rule, @facts)
+  allowed_values(@limits[at], @facts[at]).all(it => meets(rule.conditions[at], it) == result)
+}
+
+fn best_among(rule: Rule, facts: [Amount], candidates: [List<Amount>]) -> List<List<Amount>> {
   result = qualifies(rule, facts)
-  working = all_facts(facts.size).filter(it => qualifies(rule, it) != result)
+  working = candidates.filter(it => qualifies(rule, it) != result)
   fewest = working.map(it => changed(facts, it).size).min()
   small = working.filter(it => changed(facts, it).size == fewest)
   small.filter(it => not small.any(other => is_nearer(facts, other, than: it)))
@@ -89,6 +131,7 @@ pub data Work {
   junior: Text,
   client: Text,
   facts: List<Amount>,
+  limits: List<Limits>,
   best: List<List<Amount>>,
   decision: Decision,
   tries: List<List<Amount>>,
@@ -111,8 +154,9 @@ fn Work.landing(self, rule: Rule, altered: [Amount], at: Int) -> Landing? {
   target = try @best.map(it => it[at]).first_where(it => it != from)
   way = if target > from { 1 } else { -1 }
   if to == from { return none }
-  if (to - from) * way < 0 { return some(:wrong_way) }
   past = (to - target) * way
+  if past < 0 and @is_stuck(rule, at) { return some(:out_of_reach) }
+  if (to - from) * way < 0 { return some(:wrong_way) }
   some(
     if past < -1 {
       :short
@@ -127,6 +171,7 @@ fn Work.landing(self, rule: Rule, altered: [Amount], at: Int) -> Landing? {
 pub fn Work.moves(self, rule: Rule, altered: [Amount]) -> List<Move> {
   List.filled_by(altered.size, at => match @landing(rule, altered, at) {
     none => if altered[at] == @facts[at] { :kept } else { :needless }
+    some(:out_of_reach) => :out_of_reach
     some(:wrong_way) => :wrong_way
     some(:short | :one_short) => :too_short
     some(:exact) => :exact
@@ -187,6 +232,10 @@ pub fn logic(rule: Rule, class: [Work]) -> LogicReport {
   slips = class.map(work => {
     is_inconsistent = follows(rule, work.decision.readings) != work.decision.qualifies
     first = work.tries.first() else return (is_inconsistent, false, false)
+    if not work.is_possible(rule) {
+      return (is_inconsistent, work.moves(rule, first).has(:needless), false)
+    }
+
     (moved, needed) = (changed(work.facts, first), work.best.map(it => changed(work.facts, it)))
 
     // Each fact that it moved had to move, if they're all moved by one best reversal.

@@ -63,10 +63,12 @@ test "the report follows new answers, and tells a near miss from a wide one" {
 
     answer(joined("jo"), id, ids[0], [true, false], true, [[250, 5]])
     expect becomes_true(15s, () => tab.is_visible("4 of 5 answers"))
-    expect tab.texts(css(".chart li"))
-      == ["Wrong way 0", "Well short 2", "One short 1", "Exact 0", "One past 0", "Well past 1"]
+    expect tab.texts(css(".chart li")) == [
+      "Out of reach 0", "Wrong way 0", "Well short 2", "One short 1", "Exact 0", "One past 0",
+      "Well past 1",
+    ]
     expect tab.attribute(css(".chart li:last-child .bar"), "style") == "height: 36px;"
-    expect tab.is_visible("No first try has moved this fact yet.")
+    expect tab.is_visible("No first try to chart yet")
     expect tab.texts(css(".logic li strong")) == ["0", "1", "0"]
   })
 }

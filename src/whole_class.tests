@@ -10,7 +10,7 @@ import ./clients { Details, Fact }
 import ./examples
 import ./main { play }
 import ./people { invited }
-import ./plain_model { DrawnRule, DrawnTry, Small, Work }
+import ./plain_model { DrawnLimit, DrawnRule, DrawnTry, Small, Work }
 import ./practice { Brief, ListedCase, PracticeTest }
 import ./results { Score }
 import ./state { Decision, Definition }
@@ -18,13 +18,14 @@ import ./tests
 
 type Junior = jo | kit
 type Person = maya | lee
+data DrawnClient { facts: [Small; 3], limits: [DrawnLimit; 3]? }
 type Tries = List<DrawnTry> where it.size <= 4
 
 // An `answer` sends a decision and then its tries, whether or not they'll be refused.
 type Step =
   | answer(junior: Junior, client: Person, readings: [Bool; 3], qualifies: Bool, tries: Tries)
   | try_again(junior: Junior, client: Person, drawn: DrawnTry)
-  | edit_client(client: Person, facts: [Small; 3])
+  | edit_client(client: Person, drawn: DrawnClient)
   | set_open(Bool)
   | crash
 
@@ -38,30 +39,34 @@ data Class {
   client_ids: List<Text>,
   definition: Definition,
   facts: List<List<Amount>>,
+  limits: List<List<Limits>>,
   is_open: Bool = true,
   works: List<Work> = [],
 }
 
-fn details(rule: Rule, client: Person, values: [Amount]) -> Details {
+fn details(rule: Rule, client: Person, values: [Amount], limits: [Limits]) -> Details {
   facts = List.filled_by(values.size, i => Fact {
     measure: rule.conditions[i].measure(),
     value: values[i],
+    limits: limits[i],
   })
 
   Details { name: client.name, note: "A note on {client.name}.", facts }
 }
 
-fn cut(rule: Rule, facts: [Small; 3]) -> List<Amount> {
-  List.filled_by(rule.conditions.size, i => facts[i])
+fn cut(rule: Rule, drawn: DrawnClient) -> (List<Amount>, List<Limits>) {
+  facts: List<Amount> = List.filled_by(rule.conditions.size, i => drawn.facts[i])
+  (facts, plain_model.limits_around(drawn.limits else [DrawnLimit.unlimited; 3], facts))
 }
 
-fn set_up(rule: Rule, drawn: [[Small; 3]; 2]) -> Class {
+fn set_up(rule: Rule, drawn: [DrawnClient; 2]) -> Class {
   (sue, _) = invited("sue", :senior)
-  (definition, facts) = (Definition { title: "Drawn", rule }, drawn.map(it => cut(rule, it)))
+  definition = Definition { title: "Drawn", rule }
+  (facts, limits) = (drawn.map(it => cut(rule, it).0), drawn.map(it => cut(rule, it).1))
 
   // The facts are sent last first, so that only their ids tie them to the conditions.
   all = Person.all.map(client => {
-    in_order = details(rule, client, facts[Int(client)])
+    in_order = details(rule, client, facts[Int(client)], limits[Int(client)])
     Details { ..in_order, facts: in_order.facts.reversed() }
   })
 
@@ -73,6 +78,7 @@ fn set_up(rule: Rule, drawn: [[Small; 3]; 2]) -> Class {
     client_ids,
     definition,
     facts,
+    limits,
   }
 }
 
@@ -86,7 +92,7 @@ fn Class.brief(self, client: Person) -> Brief {
     name: client.name,
     story: "",
     facts: @facts[Int(client)],
-    limits: @facts[Int(client)].map(_ => Limits {}),
+    limits: @limits[Int(client)],
   }
 }
 
@@ -96,9 +102,17 @@ fn Class.decide(edit self, junior: Junior, client: Person, decision: Decision) {
   is_due = @is_open and @find(junior, client) is none
   expect_outcome(@juniors[Int(junior)].post_call(call), is_due)
   if not is_due { return }
-  facts = @facts[Int(client)]
+  (facts, limits) = (@facts[Int(client)], @limits[Int(client)])
   best = plain_model.best_reversals(@definition.rule, facts)
-  @works.push(Work { junior: junior.name, client: client.name, facts, best, decision, tries: [] })
+  @works.push(Work {
+    junior: junior.name,
+    client: client.name,
+    facts,
+    limits,
+    best,
+    decision,
+    tries: [],
+  })
 }
 
 fn Class.try_reversal(edit self, junior: Junior, client: Person, drawn: DrawnTry) {
@@ -109,18 +123,25 @@ fn Class.try_reversal(edit self, junior: Junior, client: Person, drawn: DrawnTry
     and at is some(i)
     and not @works[i].is_finished()
     and altered != @works[i].facts
+    and plain_model.is_allowed(@works[i].facts, @works[i].limits, altered)
     and not @works[i].tries.has(altered)
   expect_outcome(@juniors[Int(junior)].post_call(call), is_due)
   if is_due and at is some(i) { @works[i].tries.push(altered) }
 }
 
-fn Class.edit_client(edit self, client: Person, facts: List<Amount>) {
+fn Class.edit_client(edit self, client: Person, drawn: DrawnClient) {
   rule = @definition.rule
-  change = Edit.of(details(rule, client, @facts[Int(client)]), details(rule, client, facts))
+  (facts, limits) = cut(rule, drawn)
+  change = Edit.of(
+    details(rule, client, @facts[Int(client)], @limits[Int(client)]),
+    details(rule, client, facts, limits),
+  )
   is_due = not @works.any(it => it.client == client.name)
   reply = @sue.post_call(Server.clients.update(@test_id, @client_ids[Int(client)], change))
   expect reply.status() == if is_due { 200 } else { 403 }
-  if is_due { @facts[Int(client)] = facts }
+  if not is_due { return }
+  @facts[Int(client)] = facts
+  @limits[Int(client)] = limits
 }
 
 // A write's reply never has a note, and a refusal is never the server's own error.
@@ -168,7 +189,7 @@ fn Class.check_case(self, junior: Junior, client: Person) {
   expect attempt.tries.map(it => (it.altered, it.mark.grade, it.mark.moves))
     == work.tries.map(it => (it, work.grade(rule, it), work.moves(rule, it)))
   expect shown.solution?.reversals.sorted()
-    == if work.is_finished() { work.best.sorted() } else { none }
+    == if work.is_finished() { work.worked_answer(rule).sorted() } else { none }
 }
 
 fn Class.is_decision_right(self, work: Work) -> Bool {
@@ -224,11 +245,11 @@ fn Class.check(self) {
   @check_scores(report.cases, it => it.client)
 }
 
-test "the server agrees with a plain model" (rule: DrawnRule, facts: [[Small; 3]; 2], steps: Steps)
+test "the server agrees with a plain model" (rule: DrawnRule, all: [DrawnClient; 2], steps: Steps)
     with scenarios {
   set_time_limit(5m)
   play(() => {
-    var class = set_up(rule.rule(), facts)
+    var class = set_up(rule.rule(), all)
     class.check()
     for step in steps {
       match step {
@@ -241,8 +262,7 @@ test "the server agrees with a plain model" (rule: DrawnRule, facts: [[Small; 3]
           }
         }
         :try_again(junior, client, drawn) => class.try_reversal(junior, client, drawn)
-        :edit_client(client, values) =>
-          class.edit_client(client, cut(class.definition.rule, values))
+        :edit_client(client, drawn) => class.edit_client(client, drawn)
         :set_open(is_open) => {
           class.sue.send(Server.tests.set_open(class.test_id, is_open))
           class.is_open = is_open

@@ -2,9 +2,13 @@
 import calls { Edit }
 import test_tabs { BrowserTab, css }
 import server/scenarios { TestClient }
+import ../share/eligibility { Amount }
+import ../share/limits { Limits }
 import ./account { joined }
-import ./clients
-import ./examples { answer, dana, deciding, eli, open_test, presence_test }
+import ./clients { Details }
+import ./examples {
+  answer, dana, deciding, eli, findings, fixed, open_test, presence_test, with_limits,
+}
 import ./main { play }
 import ./people { invited }
 import ./practice
@@ -61,6 +65,44 @@ test "a try may go down to the lowest, and no further" {
     ])) fails e and e.message == "Days abroad can't be less than 300 days."
     expect scene.open_case(scene.eli_id).texts(css(".readings .limits"))
       == ["Lowest 300 days, highest 329 days", "Can't change"]
+  })
+}
+
+test "a stuck fact is out of reach, which counts against its threshold and has its own bar" {
+  play(() => {
+    scene = set_up()
+    answer(scene.jo, scene.test_id, scene.dana_id, [true, true, true], true, [[340, 130_000, 30]])
+    tab = scene.open_case(scene.dana_id)
+    expect tab.texts(css(".try[open] .badge")) == ["Not reversed", "Out of reach", "Not far enough"]
+    check(tab, ["340", "100,000", "31"])
+    expect tab.texts(css(".try[open] .badge"))
+      == ["Changed too much", "Should have stayed", "Just far enough"]
+
+    report = scene.sue.open_tab("/tests/{scene.test_id}?part=thresholds")
+    expect findings(report) == [
+      "Income: 1 of 1 answer",
+      "US stay: 1 of 1 answer",
+      "Days abroad: 0 of 1 answer",
+      "All or any: 1 of 1 answer",
+    ]
+    expect report.texts(css(".chart li:not(.zero)")) == ["Out of reach 1", "One short 1"]
+  })
+}
+
+test "where no reversal fits, only `Should have stayed` counts against all or any" {
+  play(() => {
+    scene = set_up()
+    var walled = dana()
+    walled.facts[2].limits.highest = 30
+    (details, altered, counts): (Details, List<Amount>, List<Text>) = each(
+      (eli(), [320, 130_000, 10], ["0", "0", "0"]),
+      (walled, [340, 130_000, 30], ["0", "0", "0"]),
+      (with_limits(eli(), [fixed, fixed, Limits {}]), [320, 140_000, 11], ["0", "1", "0"]),
+    )
+    id = scene.sue.send(Server.clients.add(scene.test_id, details))
+    answer(scene.jo, scene.test_id, id, [true, true, true], true, [altered])
+    report = scene.sue.open_tab("/tests/{scene.test_id}?part=thresholds")
+    expect report.texts(css(".logic li strong")) == counts
   })
 }
 

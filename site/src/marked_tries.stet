@@ -55,12 +55,13 @@ view MovedFact(condition: Condition, from: Amount, to: Amount, move: Move) {
 }
 
 table move_label(move: Move) -> Str {
-  :kept      => "Unchanged"
-  :exact     => "Just far enough"
-  :too_far   => "Too far"
-  :too_short => "Not far enough"
-  :wrong_way => "Wrong way"
-  :needless  => "Should have stayed"
+  :kept         => "Unchanged"
+  :exact        => "Just far enough"
+  :too_far      => "Too far"
+  :too_short    => "Not far enough"
+  :wrong_way    => "Wrong way"
+  :needless     => "Should have stayed"
+  :out_of_reach => "Out of reach"
 }
 
 fn explanation(mark: Mark, qualified: Bool) -> Text {

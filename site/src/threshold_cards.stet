@@ -60,7 +60,7 @@ view LandingChart(landings: [Tally]) {
   <figure>
     <figcaption class="eyebrow">"Where first tries put it"</figcaption>
     if @tallest == 0 {
-      <p class="muted">"No first try has moved this fact yet."</p>
+      <p class="muted">"No first try to chart yet"</p>
     } else {
       <ol class="chart">
         for tally in landings {
@@ -76,12 +76,13 @@ view LandingChart(landings: [Tally]) {
 }
 
 table landing_label(landing: Landing) -> Str {
-  :wrong_way   => "Wrong way"
-  :short       => "Well short"
-  :one_short   => "One short"
-  :exact       => "Exact"
-  :one_too_far => "One past"
-  :too_far     => "Well past"
+  :out_of_reach => "Out of reach"
+  :wrong_way    => "Wrong way"
+  :short        => "Well short"
+  :one_short    => "One short"
+  :exact        => "Exact"
+  :one_too_far  => "One past"
+  :too_far      => "Well past"
 }
 
 view LogicCard(logic: LogicReport, needs: Needs, answers: Int) {

@@ -50,11 +50,13 @@ test "a junior can't tell that another has answered, or how" with scenarios {
     answer = deciding(jo, test_id, client_ids[0], [false, true, true], false)
     _ = worlds.secretly(owner: jo, outsiders: [copy kit, anonymous()], () => {
       jo.send(answer)
+      jo.send(Server.practice.rule_out(test_id, client_ids[0], [true, false, false]))
       jo.post_call(Server.practice.try_reversal(test_id, client_ids[0], [330, 9, 9]))
     })
 
     pry(kit, test_id, client_ids, jo_id)
     kit.send(deciding(kit, test_id, client_ids[0], [true, true, true], true))
+    kit.send(Server.practice.rule_out(test_id, client_ids[0], [true, false, false]))
     kit.send(Server.practice.try_reversal(test_id, client_ids[0], [330, 9, 9]))
     pry(kit, test_id, client_ids, jo_id)
   })
@@ -75,6 +77,7 @@ test "a junior can't tell that there's a draft" with scenarios {
     })
 
     pry(jo, hidden.text_at("test"), [hidden.text_at("client")], jo_id)
+    jo.send(Server.practice.rule_out(open_id, client_ids[0], [true, false]))
     jo.send(Server.practice.try_reversal(open_id, client_ids[0], [201, 2]))
   })
 }
@@ -95,7 +98,9 @@ test "a junior can't tell what the note says until they've finished the case" wi
     // It stays hidden when another junior finishes that case, and when Jo finishes another.
     pry(jo, test_id, ids, jo_id)
     examples.answer(kit, test_id, ids[0], [false, false], false, [[201, 2]])
-    examples.answer(jo, test_id, ids[1], [false, false], false, [[201, 2]])
+    examples.answer(jo, test_id, ids[1], [false, false], false, [])
+    jo.send(Server.practice.rule_out(test_id, ids[1], [true, false]))
+    jo.send(Server.practice.try_reversal(test_id, ids[1], [201, 2]))
     examples.answer(jo, test_id, ids[0], [false, false], false, [[200, 2], [202, 2]])
     pry(jo, test_id, ids, jo_id)
   })
@@ -118,9 +123,9 @@ fn pry(outsider: TestClient, test_id: Str, client_ids: [Text], junior_id: Str) {
 // about.
 const not_for_juniors = """
   /_calls/* except /_calls/practice/list /_calls/practice/get /_calls/practice/decide
-  /_calls/practice/try_reversal /_calls/account/profile /_calls/account/join /_calls/account/sign_in
-  /_calls/account/change_password /_calls/reset/send_link /_calls/reset/set_password
-  /_calls/session /_calls/sign_out
+  /_calls/practice/try_reversal /_calls/practice/rule_out /_calls/account/profile
+  /_calls/account/join /_calls/account/sign_in /_calls/account/change_password
+  /_calls/reset/send_link /_calls/reset/set_password /_calls/session /_calls/sign_out
   """
 
 // List what a lower role may use after `except`, so that a route that's added later is refused too.
@@ -137,10 +142,17 @@ fn set_up_users(name: Str) -> Customer {
   ((senior, _), (leaver, leaver_id)) =
     (invited("senior-{name}", :senior), invited("left-{name}", :senior))
   work_on_a_draft(senior)
-  cases = [examples.client("Maya", [300, 9, 9]), examples.client("Lee", [340, 9, 9])]
+  cases = [
+    examples.client("Maya", [300, 9, 9]),
+    examples.client("Lee", [340, 9, 9]),
+    examples.eli(),
+  ]
   (test_id, client_ids) = open_test(senior, presence_test(), cases)
   user.send(deciding(user, test_id, client_ids[0], [false, true, true], false))
   user.send(Server.practice.try_reversal(test_id, client_ids[0], [331, 9, 9]))
+  user.send(deciding(user, test_id, client_ids[2], [false, false, true], false))
+  user.send(Server.practice.rule_out(test_id, client_ids[2], [true, true, false]))
+  user.send(Server.practice.rule_out(test_id, client_ids[2], [false, true, true]))
   Customer {
     people: [copy user],
     staff: [copy admin, copy senior],  // They may see every user's data.

@@ -2,17 +2,27 @@
 import ../share/eligibility { Amount, Rule }
 import ../share/limits { Limits }
 import ./due
-import ./marking { Mark }
+import ./marking { Mark, Verdict }
 import ./marking_proofs { earns_full_credit, full_credit_follows_the_brief }
 import ./state { Attempt, Decision, max_tries }
 
-pub type Standing = not_begun | under_way | full_credit | out_of_tries
+pub type Standing = not_begun | under_way | full_credit | ruled_out | out_of_tries
 
-pub fn Standing.is_finished(self) -> Bool { self is :full_credit | :out_of_tries }
+pub fn Standing.is_finished(self) -> Bool { self is :full_credit | :ruled_out | :out_of_tries }
 
-pub data MarkedTry { altered: List<Amount>, mark: Mark }
+pub type MarkedTry =
+  | reversal(altered: List<Amount>, mark: Mark)
+  | ruling(ticks: List<Bool>, verdict: Verdict)
 
-// `facts` and `limits` are the client's, and `met` and `qualifies` are the right answers.
+pub fn MarkedTry.solves(self) -> Bool {
+  match self {
+    :reversal(_, mark) => mark.grade is :full_credit
+    :ruling(_, verdict) => verdict is :rightly_ruled_out
+  }
+}
+
+// `facts` and `limits` are the client's, and `met` and `qualifies` are the right answers. A junior
+// is sent this while they still have tries, so it mustn't say which facts are stuck.
 pub data MarkedAttempt {
   facts: List<Amount>,
   limits: List<Limits>,
@@ -30,16 +40,18 @@ pub fn MarkedAttempt.is_decision_right(self) -> Bool { @decision.qualifies == @q
 pub fn marked(rule: Rule, facts: [Amount], limits: [Limits], attempt: Attempt) -> MarkedAttempt {
   claim due.is_marked(result, rule, facts, limits, attempt)
 
-  tries = attempt.tries.map(altered => MarkedTry {
-    altered,
-    mark: marking.mark_within(rule, facts, limits, altered),
+  tries: List<MarkedTry> = attempt.tries.map(sent => match sent {
+    :reversal(altered) => :reversal(altered, marking.mark_within(rule, facts, limits, altered))
+    :ruling(ticks) => :ruling(ticks, marking.verdict(rule, facts, limits, ticks))
   })
 
-  prove every altered in attempt.tries {
-    (marking.mark(rule, facts, altered).grade == :full_credit)
-      == earns_full_credit(rule, facts, altered)
+  prove every sent in attempt.tries {
+    if sent is :reversal(altered) {
+      (marking.mark(rule, facts, altered).grade == :full_credit)
+        == earns_full_credit(rule, facts, altered)
+    }
   } by {
-    full_credit_follows_the_brief(rule, facts, altered)
+    if sent is :reversal(altered) { full_credit_follows_the_brief(rule, facts, altered) }
   }
 
   MarkedAttempt {
@@ -56,6 +68,7 @@ pub fn marked(rule: Rule, facts: [Amount], limits: [Limits], attempt: Attempt) -
 }
 
 fn standing(tries: [MarkedTry]) -> Standing {
-  if tries.any(it => it.mark.grade is :full_credit) { return :full_credit }
+  if tries.any(it => it is :reversal(_, _) and it.solves()) { return :full_credit }
+  if tries.any(it => it is :ruling(_, _) and it.solves()) { return :ruled_out }
   if tries.size < max_tries { :under_way } else { :out_of_tries }
 }

@@ -1,4 +1,4 @@
-// Tries at a reversal, as anyone could send them.
+// Tries at a reversal, or at ruling one out, as anyone could send them.
 import calls { ExportCall }
 import tasks
 import server/scenarios { TestClient, kill, start }
@@ -26,6 +26,10 @@ fn Scene.decide(self) {
 
 fn Scene.trying(self, days: Amount) -> ExportCall<()> {
   Server.practice.try_reversal(@test_id, @client_id, [days, 9, 9])
+}
+
+fn Scene.ruling(self, ticks: List<Bool>) -> ExportCall<()> {
+  Server.practice.rule_out(@test_id, @client_id, ticks)
 }
 
 fn Scene.case(self) -> ShownCase { @jo.send(Server.practice.get(@test_id, @client_id)) }
@@ -79,6 +83,41 @@ test "a closed test keeps a junior's work, and takes tries again when it's reope
     expect scene.case().attempt?.tries_left == 2 and not scene.case().is_open
     scene.sue.send(Server.tests.set_open(scene.test_id, true))
     scene.jo.send(scene.trying(330))
+  })
+}
+
+test "a ruling that makes no sense is refused, and isn't counted" {
+  play(() => {
+    scene = set_up()
+    expect scene.jo.send(scene.ruling([true, false, false])) fails e
+      and e.message == "Decide whether the client qualifies first."
+    scene.decide()
+    scene.jo.send(scene.ruling([true, false, false]))
+    scene.jo.send(scene.trying(329))
+    expect scene.jo.send(scene.ruling([true, false, false])) fails e
+      and e.message == "You've already tried those ticks."
+    expect scene.jo.send(scene.ruling([false, false, false])) fails e
+      and e.message == "Tick at least one fact that's stuck."
+    expect scene.jo.send(scene.ruling([true])) fails e
+      and e.message == "Say whether each fact is stuck."
+    expect scene.sue.send(scene.ruling([true, true, true])) fails e and e.kind is :forbidden
+    expect scene.case().attempt?.tries_left == 1
+  })
+}
+
+test "rulings and reversals that are sent at once share the three tries" {
+  play(() => {
+    simulate(only: [], () => {
+      scene = set_up()
+      scene.decide()
+      replies = tasks.map_index(6, i => {
+        call = if i < 3 { scene.ruling([i == 0, i == 1, i == 2]) } else { scene.trying(340 + i) }
+        scene.jo.post_call(call)
+      })
+
+      expect replies.count(reply => reply.status() == 200) == 3
+      expect scene.case().attempt?.standing == :out_of_tries
+    })
   })
 }
 

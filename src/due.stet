@@ -4,21 +4,45 @@ import server/backend { Staff, Tx }
 import ../share/eligibility { Amount, Condition, Rule }
 import ../share/limits { Limits }
 import ./access { Case }
-import ./attempts { MarkedAttempt, Standing }
+import ./attempts { MarkedAttempt, MarkedTry, Standing }
 import ./marking
 import ./marking_proofs { earns_full_credit }
 import ./misunderstandings { Answer, ThresholdReport }
 import ./practice { Brief, ListedCase, Solution }
 import ./results { Score }
 import ./roles { Role }
-import ./state { Attempt, Client, State }
+import ./state { Attempt, Client, State, Try }
 
 // ## Marks
 
-pub spec fn standing(rule: Rule, facts: [Amount], attempt: Attempt?) -> Standing {
+pub spec fn standing(rule: Rule, facts: [Amount], limits: [Limits], attempt: Attempt?) -> Standing {
   tries = attempt?.tries else return :not_begun
-  if any altered in tries { earns_full_credit(rule, facts, altered) } { return :full_credit }
+  if any sent in tries {
+    sent is :reversal(altered) and earns_full_credit(rule, facts, altered)
+  } {
+    return :full_credit
+  }
+
+  if any sent in tries {
+    sent is :ruling(ticks) and is_right_ruling(rule, facts, limits, ticks)
+  } {
+    return :ruled_out
+  }
+
   if tries.size == 3 { :out_of_tries } else { :under_way }
+}
+
+spec fn is_right_ruling(rule: Rule, facts: [Amount], limits: [Limits], ticks: [Bool]) -> Bool {
+  facts.size == rule.conditions.size
+    and limits.size == facts.size
+    and marking.verdict(rule, facts, limits, ticks) == :rightly_ruled_out
+}
+
+spec fn as_sent(shown: MarkedTry) -> Try {
+  match shown {
+    :reversal(altered, _) => :reversal(altered)
+    :ruling(ticks, _) => :ruling(ticks)
+  }
 }
 
 // Its marks are those of its own facts and tries.
@@ -29,8 +53,12 @@ pub spec fn is_sound(shown: MarkedAttempt, rule: Rule) -> Bool {
     and (every i, condition in rule.conditions { shown.met[i] == condition.is_met(shown.facts[i]) })
     and shown.qualifies == rule.qualifies(shown.facts)
     and every it in shown.tries {
-      it.altered.size == shown.facts.size
-        and it.mark == marking.mark_within(rule, shown.facts, shown.limits, it.altered)
+      match it {
+        :reversal(altered, mark) => altered.size == shown.facts.size
+          and mark == marking.mark_within(rule, shown.facts, shown.limits, altered)
+        :ruling(ticks, verdict) => ticks.size == shown.facts.size
+          and verdict == marking.verdict(rule, shown.facts, shown.limits, ticks)
+      }
     }
 }
 
@@ -48,9 +76,9 @@ pub spec fn is_marked(
     and shown.decision == attempt.decision
     and shown.decided_at == attempt.decided_at
     and shown.tries.size == attempt.tries.size
-    and (every i, altered in attempt.tries { shown.tries[i].altered == altered })
+    and (every i, sent in attempt.tries { as_sent(shown.tries[i]) == sent })
     and shown.tries_left == 3 - attempt.tries.size
-    and shown.standing == standing(rule, facts, attempt)
+    and shown.standing == standing(rule, facts, limits, attempt)
 }
 
 // `at` is the condition's position in its test.
@@ -63,13 +91,13 @@ pub spec fn misreads(shown: MarkedAttempt, condition: Condition, at: Int) -> Boo
 // anywhere but the nearest number across. If the try worked, only a fact that crossed can count.
 pub spec fn misunderstands(shown: MarkedAttempt, condition: Condition, at: Int) -> Bool {
   if misreads(shown, condition, at) { return true }
-  first = shown.tries.first() else return false
+  some(:reversal(altered, mark)) = shown.tries.first() else return false
   from = shown.facts.get(at) else return false
-  to = first.altered.get(at) else return false
+  to = altered.get(at) else return false
   condition.is_met(from) == shown.qualifies
     and to != from
     and to != condition.nearest_across(from)
-    and (first.mark.grade is :not_reversed or condition.is_met(to) != condition.is_met(from))
+    and (mark.grade is :not_reversed or condition.is_met(to) != condition.is_met(from))
 }
 
 // ## Juniors
@@ -102,10 +130,12 @@ pub spec fn case_to_answer(db: State, tx: Tx, test_id: Text, client_id: Text) ->
 }
 
 pub spec fn case_standing(own: Case) -> Standing {
-  standing(own.definition.rule, own.facts, own.attempt)
+  standing(own.definition.rule, own.facts, own.limits, own.attempt)
 }
 
-pub spec fn is_finished(own: Case) -> Bool { case_standing(own) is :full_credit | :out_of_tries }
+pub spec fn is_finished(own: Case) -> Bool {
+  case_standing(own) is :full_credit | :ruled_out | :out_of_tries
+}
 
 // `cases` has each case of this test that the user may see, once, in order.
 pub spec fn are_cases(cases: [Case], db: State, user_id: Text, test_id: Text) -> Bool {
@@ -240,8 +270,9 @@ pub spec fn are_answers(answers: [Answer], db: State, test_id: Text) -> Bool {
 pub spec fn are_totals(score: Score, own: [MarkedAttempt]) -> Bool {
   score.answers == own.size
     and score.right_decisions == own.count(it => it.decision.qualifies == it.qualifies)
-    and score.first_try_credit
-      == own.count(it => it.tries.size > 0 and it.tries[0].mark.grade == :full_credit)
+    and score.first_try_credit == own.count(
+      it => it.tries.first() is some(:reversal(_, mark)) and mark.grade == :full_credit
+    )
     and score.full_credit == own.count(it => it.standing == :full_credit)
 }
 

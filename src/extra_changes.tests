@@ -61,7 +61,9 @@ test "tries that the server starts with keep their grades, and are marked in the
     kill()
     start([])
     attempt = scene.jo.send(Server.practice.get(scene.test_id, scene.dana)).attempt
-    marks = (attempt else panic("their attempt is missing")).tries.map(it => it.mark)
+    marks = (attempt else panic("their attempt is missing")).tries.filter_map(
+      it => if it is :reversal(_, mark) { mark } else { none }
+    )
     expect marks.map(it => it.grade) == [:too_much, :full_credit]
     expect marks[0].moves == [:exact, :needless, :needless]
   })

@@ -1,7 +1,8 @@
-// Marks a try at reversing a client's result. `facts` are the client's, and `altered` are what the
-// junior has made of them. marking_proofs.stet shows that this is the brief's rule.
+// Marks a try at reversing a client's result, or at ruling that out. `facts` are the client's, and
+// `altered` are what the junior has made of them. marking_proofs.stet shows that this is the
+// brief's rule.
 import ../share/eligibility { Amount, Condition, Rule }
-import ../share/limits { Limits, fits, stuck }
+import ../share/limits { Limits, can_reverse, fits, stuck }
 
 pub type Grade = not_reversed | too_much | full_credit
 
@@ -10,6 +11,16 @@ pub type Grade = not_reversed | too_much | full_credit
 pub type Move = kept | exact | too_far | too_short | wrong_way | needless | out_of_reach
 
 pub data Mark { grade: Grade, moves: List<Move>, changed: Int, fewest: Int }
+
+pub type Verdict = can_be_reversed | wrong_reason | rightly_ruled_out
+
+// Marks "Nothing would change it". `ticks` says of each fact whether the junior thinks it's stuck.
+pub fn verdict(rule: Rule, facts: [Amount], limits: [Limits], ticks: [Bool]) -> Verdict {
+  require facts.size == rule.conditions.size and limits.size == facts.size
+
+  if can_reverse(rule, facts, limits) { return :can_be_reversed }
+  if ticks == stuck(rule, facts, limits) { :rightly_ruled_out } else { :wrong_reason }
+}
 
 // Limits change no grade. They only stop a junior being sent on toward a number that isn't allowed.
 pub fn mark_within(rule: Rule, facts: [Amount], limits: [Limits], altered: [Amount]) -> Mark {

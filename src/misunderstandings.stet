@@ -101,8 +101,8 @@ fn misunderstands(attempt: MarkedAttempt, at: Int) -> Bool {
   }
 
   misreads(attempt, at)
-    or (attempt.tries.first() is some(first)
-      and first.mark.moves[at] is :wrong_way | :too_short | :out_of_reach | :too_far)
+    or (attempt.tries.first() is some(:reversal(_, mark))
+      and mark.moves[at] is :wrong_way | :too_short | :out_of_reach | :too_far)
 }
 
 fn misreads(attempt: MarkedAttempt, at: Int) -> Bool {
@@ -111,9 +111,9 @@ fn misreads(attempt: MarkedAttempt, at: Int) -> Bool {
 
 // Returns none unless the first try moved this fact, and moving it could have helped.
 fn landing(attempt: MarkedAttempt, condition: Condition, at: Int) -> Landing? {
-  first = try attempt.tries.first()
-  is_one_off = (first.altered[at] - condition.nearest_across(attempt.facts[at])).abs() == 1
-  match first.mark.moves[at] {
+  some(:reversal(altered, mark)) = attempt.tries.first() else return none
+  is_one_off = (altered[at] - condition.nearest_across(attempt.facts[at])).abs() == 1
+  match mark.moves[at] {
     :kept | :needless => none
     :exact => some(:exact)
     :out_of_reach => some(:out_of_reach)
@@ -142,14 +142,13 @@ fn is_inconsistent(rule: Rule, attempt: MarkedAttempt) -> Bool {
 
 // Where no reversal fits, there's no right number of facts to change.
 fn changes_extra(rule: Rule, attempt: MarkedAttempt) -> Bool {
-  first = attempt.tries.first() else return false
-  (first.mark.changed > first.mark.fewest and can_reverse(rule, attempt))
-    or first.mark.moves.has(:needless)
+  some(:reversal(_, mark)) = attempt.tries.first() else return false
+  (mark.changed > mark.fewest and can_reverse(rule, attempt)) or mark.moves.has(:needless)
 }
 
 fn changes_too_few(rule: Rule, attempt: MarkedAttempt) -> Bool {
-  first = attempt.tries.first() else return false
-  first.mark.changed < first.mark.fewest and can_reverse(rule, attempt)
+  some(:reversal(_, mark)) = attempt.tries.first() else return false
+  mark.changed < mark.fewest and can_reverse(rule, attempt)
 }
 
 fn can_reverse(rule: Rule, attempt: MarkedAttempt) -> Bool {

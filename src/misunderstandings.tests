@@ -1,6 +1,6 @@
 import ../share/eligibility { Amount, Comparison }
 import ./plain_model { DrawnLimit, DrawnRule, DrawnTry, Small, Work }
-import ./state { Attempt, Decision }
+import ./state { Attempt, Decision, Try }
 
 type Junior = jo | kit | al
 type DrawnTries = List<DrawnTry> where it.size <= 3
@@ -35,7 +35,12 @@ fn DrawnAnswer.work(self, rule: Rule) -> Work {
 }
 
 fn answer_for(rule: Rule, work: Work) -> Answer {
-  attempt = Attempt { decision: work.decision, decided_at: Moment.epoch(), tries: work.tries }
+  attempt = Attempt {
+    decision: work.decision,
+    decided_at: Moment.epoch(),
+    tries: work.tries.map(it => Try.reversal(it)),
+  }
+
   Answer {
     junior_id: "id of {work.junior}",
     junior: work.junior,
@@ -50,7 +55,12 @@ test "the report agrees with a plain version" (drawn: DrawnRule, class: Class) {
   works = class.map(it => it.work(rule))
   answers = works.map(it => answer_for(rule, it))
   for i, work in works {
-    marks = answers[i].attempt.tries.map(it => (it.mark.grade, it.mark.moves))
+    marks = answers[i].attempt.tries.filter_map(it => if it is :reversal(_, mark) {
+      (mark.grade, mark.moves)
+    } else {
+      none
+    })
+
     expect marks == work.tries.map(it => (work.grade(rule, it), work.moves(rule, it)))
   }
 

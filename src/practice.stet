@@ -10,7 +10,7 @@ import ./attempts { MarkedAttempt, Standing }
 import ./due
 import ./marking
 import ./misunderstandings
-import ./state { Attempt, Definition, State }
+import ./state { Attempt, Definition, State, Try }
 
 pub type Decision = state.Decision
 
@@ -158,23 +158,62 @@ export mutation try_reversal(
       and altered.size == found.facts.size
       and altered != found.facts
       and limits.fits(found.facts, found.limits, altered)
-      and not earlier.tries.has(altered))
+      and not earlier.tries.has(:reversal(altered)))
   claim if succeeds {
     own?.attempt is some(earlier)
       and db.attempt(test_id, client_id, tx.user_id) is some(later)
-      and later.tries == earlier.tries + [altered]
+      and later.tries == earlier.tries + [Try.reversal(altered)]
   }
 
   case = access.case_to_answer(db, tx, test_id, client_id)
-  var attempt = case.attempt else fail calls.invalid("Decide whether the client qualifies first.")
-  if standing(case).is_finished() { fail calls.invalid("You've already finished this case.") }
+  var attempt = attempt_under_way(case)
   if altered.size != case.facts.size { fail calls.invalid("Give a value for each fact.") }
   if altered == case.facts { fail calls.invalid("Change at least one fact.") }
   check_limits(case, altered)
-  if attempt.tries.has(altered) { fail calls.invalid("You've already tried those numbers.") }
+  if attempt.tries.has(:reversal(altered)) {
+    fail calls.invalid("You've already tried those numbers.")
+  }
 
-  attempt.tries.push(altered)
+  attempt.tries.push(:reversal(altered))
   db.attempts.put((test_id, client_id, tx.user_id), Private(tx.user_id, attempt))
+}
+
+// Spends a try on "Nothing would change it". `ticks` says of every fact whether it's thought stuck.
+export mutation rule_out(
+  edit db: State,
+  edit tx: Tx,
+  test_id: Text,
+  client_id: Text,
+  ticks: List<Bool>,
+) {
+  spec own = due.case_to_answer(old db, old tx, test_id, client_id)
+  claim succeeds
+    == (own is some(found)
+      and found.attempt is some(earlier)
+      and not due.is_finished(found)
+      and ticks.size == found.facts.size
+      and ticks.has(true)
+      and not earlier.tries.has(:ruling(ticks)))
+  claim if succeeds {
+    own?.attempt is some(earlier)
+      and db.attempt(test_id, client_id, tx.user_id) is some(later)
+      and later.tries == earlier.tries + [Try.ruling(ticks)]
+  }
+
+  case = access.case_to_answer(db, tx, test_id, client_id)
+  var attempt = attempt_under_way(case)
+  if ticks.size != case.facts.size { fail calls.invalid("Say whether each fact is stuck.") }
+  if not ticks.has(true) { fail calls.invalid("Tick at least one fact that's stuck.") }
+  if attempt.tries.has(:ruling(ticks)) { fail calls.invalid("You've already tried those ticks.") }
+
+  attempt.tries.push(:ruling(ticks))
+  db.attempts.put((test_id, client_id, tx.user_id), Private(tx.user_id, attempt))
+}
+
+fn attempt_under_way(case: Case) -> Attempt {
+  attempt = case.attempt else fail calls.invalid("Decide whether the client qualifies first.")
+  if standing(case).is_finished() { fail calls.invalid("You've already finished this case.") }
+  attempt
 }
 
 fn check_limits(case: Case, altered: [Amount]) {

@@ -155,6 +155,22 @@ pub fn try_reversal_keeps_secrets(
   proof_only(identical(in_a, in_b))
 }
 
+pub fn rule_out_keeps_secrets(
+  edit a: State,
+  edit b: State,
+  edit tx: Tx,
+  test_id: Text,
+  client_id: Text,
+  ticks: List<Bool>,
+) -> ProofOnly<Bool> fails nothing {
+  proved require look_alike(a, b, tx.user_id)
+  claim result
+
+  in_a = outcome(() => practice.rule_out(edit a, edit tx, test_id, client_id, ticks))
+  in_b = outcome(() => practice.rule_out(edit b, edit tx, test_id, client_id, ticks))
+  proof_only(identical(in_a, in_b))
+}
+
 // ## Lemmas
 
 proof fn same_tests(

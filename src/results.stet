@@ -167,7 +167,9 @@ fn scores(rule: Rule, answers: [Answer], by: fn(Answer) -> (Text, Text)) -> List
     name,
     answers: group.size,
     right_decisions: group.count(it => it.is_decision_right()),
-    first_try_credit: group.count(it => it.tries.first()?.mark.grade == :full_credit),
+    first_try_credit: group.count(
+      it => it.tries.first() is some(:reversal(_, mark)) and mark.grade == :full_credit
+    ),
     full_credit: group.count(it => it.standing is :full_credit),
     misunderstood: misunderstandings.misunderstood_by(group, rule).map(it => it.fact).join("; "),
   })

@@ -105,7 +105,10 @@ pub fn fits_its_case(db: State, test_id: Str, client_id: Str, attempt: Attempt) 
   conditions = test.definition.rule.conditions
   conditions.all(condition => client.facts.has(condition.id))
     and attempt.decision.readings.size == conditions.size
-    and attempt.tries.all(altered => altered.size == conditions.size)
+    and attempt.tries.all(sent => match sent {
+      :reversal(altered) => altered.size == conditions.size
+      :ruling(ticks) => ticks.size == conditions.size
+    })
 }
 
 // An attempt that can't be marked is left to `fits_its_case`, here and below.
@@ -113,16 +116,22 @@ pub fn keeps_to_its_limits(db: State, test_id: Str, client_id: Str, attempt: Att
   rule = db.tests.get(test_id)?.definition.rule else return true
   client = db.clients.get((test_id, client_id)) else return true
   facts = client.facts_for(rule) else return true
-  attempt.tries.all(altered => {
-    altered.size != facts.size or limits.fits(facts, client.limits_for(rule), altered)
+  attempt.tries.all(sent => match sent {
+    :reversal(altered) =>
+      altered.size != facts.size or limits.fits(facts, client.limits_for(rule), altered)
+    :ruling(_) => true
   })
 }
 
-pub fn stops_at_full_credit(db: State, test_id: Str, client_id: Str, attempt: Attempt) -> Bool {
+pub fn stops_once_solved(db: State, test_id: Str, client_id: Str, attempt: Attempt) -> Bool {
   rule = db.tests.get(test_id)?.definition.rule else return true
-  facts = db.clients.get((test_id, client_id))?.facts_for(rule) else return true
+  client = db.clients.get((test_id, client_id)) else return true
+  facts = client.facts_for(rule) else return true
   followed = attempt.tries[..max(attempt.tries.size - 1, 0)]
-  not followed.any(altered => {
-    altered.size == facts.size and marking.mark(rule, facts, altered).grade is :full_credit
+  not followed.any(sent => match sent {
+    :reversal(altered) =>
+      altered.size == facts.size and marking.mark(rule, facts, altered).grade is :full_credit
+    :ruling(ticks) =>
+      marking.verdict(rule, facts, client.limits_for(rule), ticks) is :rightly_ruled_out
   })
 }

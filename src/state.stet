@@ -77,9 +77,28 @@ pub data Decision { readings: List<Bool>, qualifies: Bool }
 
 pub const max_tries = 3
 
-// One junior's work on one case. Each try at the reversal has a value for every fact.
-pub data Attempt { decision: Decision, decided_at: Moment, tries: List<List<Amount>> = [] }
+// A reversal has a value for every fact. A ruling says that nothing would change the result, and
+// says of every fact whether the junior ticked it as stuck.
+pub type Try = reversal(altered: List<Amount>) | ruling(ticks: List<Bool>)
+
+// One junior's work on one case.
+pub data Attempt { decision: Decision, decided_at: Moment, tries: List<Try> = [] }
   where tries.size <= max_tries
+
+pub Attempt is store.Row {
+  version = 2
+
+  fn upgrade(take old: AttemptV1) -> Attempt {
+    tries = old.tries.map(altered => Try.reversal(altered))
+    Attempt { decision: old.decision, decided_at: old.decided_at, tries }
+  }
+}
+
+// This is an Attempt from before a case could be ruled out.
+data AttemptV1 { decision: Decision, decided_at: Moment, tries: List<List<Amount>> = [] }
+  where tries.size <= max_tries
+
+pub AttemptV1 is store.Row
 
 fn Attempt.follows(self, earlier: Attempt) -> Bool {
   @decision == earlier.decision
@@ -230,10 +249,10 @@ pub State is saved_state.Stored {
 
     all_stop = after.attempts.all_changes(before.attempts, (key, _, row) => {
       attempt = row?.read(private_rows.read_as(key.2)) else return true
-      rules.stops_at_full_credit(after, key.0, key.1, attempt)
+      rules.stops_once_solved(after, key.0, key.1, attempt)
     })
 
-    is_stopped = checks.keeps_rule("no try follows full credit", all_stop)
+    is_stopped = checks.keeps_rule("no try follows one that solved the case", all_stop)
     proved require is_stopped
 
     proved require if before.is_valid() and checks.have_passed() { after.is_valid() }

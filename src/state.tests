@@ -12,21 +12,21 @@ fn someone(name: Name) -> Client {
   client
 }
 
-fn days(values: [Amount]) -> List<List<Amount>> { values.map(value => [value, 9, 9]) }
+fn days(values: [Amount]) -> List<Try> { values.map(value => Try.reversal([value, 9, 9])) }
 
 fn attempt_by(
   junior_id: Str,
   qualifies: Bool = true,
   readings: List<Bool> = [true, true, true],
-  tries: List<List<Amount>> = [[5, 9, 9]],
+  tries: List<Try> = [:reversal([5, 9, 9])],
 ) -> Private<Attempt> {
   decision = Decision { readings, qualifies }
   Private(junior_id, Attempt { decision, decided_at: Moment.epoch(), tries })
 }
 
 // Returns the first rule that this user's edit breaks. Sue and Sam are seniors. Sue has a draft and
-// an open test. In that, Jo has answered Maya's case, nobody has answered Lee's, and Al lacks a
-// fact.
+// an open test. In that, Jo has answered Maya's case, nobody has answered Lee's, Al lacks a
+// fact, and Ty's days can't change.
 fn broken_rule(user_id: Str, make_edit: fn(edit State)) -> Text? {
   var before = State {}
   before.tests.insert("draft", test_by("sue"))
@@ -36,6 +36,9 @@ fn broken_rule(user_id: Str, make_edit: fn(edit State)) -> Text? {
   before.clients.insert(("open", "lee"), someone("Lee"))
   before.clients.insert(("open", "al"), someone("Al"))
   _ = before.clients.update(("open", "al"), al => { _ = al.facts.swap_remove(2) })
+  var ty = someone("Ty")
+  ty.limits[1] = Limits { is_fixed: true }
+  before.clients.insert(("open", "ty"), ty)
   before.attempts.insert(("open", "maya", "jo"), attempt_by("jo"))
   var after = copy before, tx = saved_state.fake_tx(user_id, Moment.epoch(), role(user_id).rank())
   make_edit(edit after)
@@ -154,8 +157,9 @@ test "a decision, each try and their client have a value for each condition" {
   (client_id, attempt) = each(
     ("lee", attempt_by("kit", readings: [true, true])),
     ("lee", attempt_by("kit", readings: [true, true, true, true])),
-    ("lee", attempt_by("kit", tries: [[5, 9]])),
-    ("lee", attempt_by("kit", tries: [[5, 9, 9], [5, 9, 9, 9]])),
+    ("lee", attempt_by("kit", tries: [:reversal([5, 9])])),
+    ("lee", attempt_by("kit", tries: [:reversal([5, 9, 9]), :reversal([5, 9, 9, 9])])),
+    ("lee", attempt_by("kit", tries: [:ruling([true, true])])),
     ("al", attempt_by("kit")),
   )
   expect broken_rule("kit", db => db.attempts.put(("open", client_id, "kit"), attempt))
@@ -177,5 +181,13 @@ test "no try follows full credit" {
   ]))))
   tries = days(each([330, 5], [330, 5, 6], [5, 330, 6]))
   expect broken_rule("kit", db => db.attempts.put(key, attempt_by("kit", tries: tries)))
-    == "no try follows full credit"
+    == "no try follows one that solved the case"
+}
+
+test "no try follows a case that's rightly ruled out" {
+  key = ("open", "ty", "kit")
+  (right, wrong) = (Try.ruling([true, false, false]), Try.ruling([true, true, false]))
+  expect is_allowed("kit", db => db.attempts.put(key, attempt_by("kit", tries: [wrong, right])))
+  expect broken_rule("kit", db => db.attempts.put(key, attempt_by("kit", tries: [right, wrong])))
+    == "no try follows one that solved the case"
 }

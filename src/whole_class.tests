@@ -186,8 +186,12 @@ fn Class.check_case(self, junior: Junior, client: Person) {
   expect attempt.decision == work.decision and attempt.standing == standing(work)
   expect attempt.met == plain_model.readings(rule, work.facts)
   expect attempt.qualifies == plain_model.qualifies(rule, work.facts)
-  expect attempt.tries.map(it => (it.altered, it.mark.grade, it.mark.moves))
-    == work.tries.map(it => (it, work.grade(rule, it), work.moves(rule, it)))
+  expect attempt.tries.filter_map(it => if it is :reversal(altered, mark) {
+    (altered, mark.grade, mark.moves)
+  } else {
+    none
+  }) == work.tries.map(it => (it, work.grade(rule, it), work.moves(rule, it)))
+
   expect shown.solution?.reversals.sorted()
     == if work.is_finished() { work.worked_answer(rule).sorted() } else { none }
 }

@@ -1,8 +1,9 @@
-// Says of each try whether it reversed the result, and whether it changed too much.
+// Says of each try whether it reversed the result, and whether it changed too much, or else
+// whether it was right to rule the case out.
 import ../../share/eligibility { Amount, Condition, Rule }
 import ../../share/wording
 import ../../src/attempts { MarkedAttempt, Standing }
-import ../../src/marking { Grade, Mark, Move }
+import ../../src/marking { Grade, Mark, Move, Verdict }
 import ./number_line { NumberLine }
 
 pub view MarkedTries(rule: Rule, attempt: MarkedAttempt) {
@@ -10,19 +11,44 @@ pub view MarkedTries(rule: Rule, attempt: MarkedAttempt) {
     <details class="try" open={i == attempt.tries.size - 1}>
       <summary>
         "Try {i + 1} "
-        <GradeBadge grade={tried.mark.grade}/>
+        match tried {
+          :reversal(_, mark) => <GradeBadge grade={mark.grade}/>
+          :ruling(_, verdict) => <VerdictBadge verdict={verdict}/>
+        }
       </summary>
-      <p class="explanation" role="status">{explanation(tried.mark, attempt.qualifies)}</p>
-      for at, move in tried.mark.moves if move is not :kept key at {
-        <MovedFact
-          condition={rule.conditions[at]}
-          from={attempt.facts[at]}
-          to={tried.altered[at]}
-          move={move}
+      match tried {
+        :reversal(altered, mark) => <MarkedReversal
+          rule={rule}
+          attempt={attempt}
+          altered={altered}
+          mark={mark}
         />
+        :ruling(ticks, verdict) => <MarkedRuling rule={rule} ticks={ticks} verdict={verdict}/>
       }
     </details>
   }
+}
+
+view MarkedReversal(rule: Rule, attempt: MarkedAttempt, altered: [Amount], mark: Mark) {
+  <p class="explanation" role="status">{explanation(mark, attempt.qualifies)}</p>
+  for at, move in mark.moves if move is not :kept key at {
+    <MovedFact
+      condition={rule.conditions[at]}
+      from={attempt.facts[at]}
+      to={altered[at]}
+      move={move}
+    />
+  }
+}
+
+view MarkedRuling(rule: Rule, ticks: [Bool], verdict: Verdict) {
+  <p class="explanation" role="status">{verdict_explanation(verdict)}</p>
+  <div class="moved ticked">
+    <p class="muted">"Ruled out, with these ticked as stuck:"</p>
+    <ul>
+      for at, condition in rule.conditions if ticks[at] { <li>{condition.fact}</li> }
+    </ul>
+  </div>
 }
 
 pub view StandingBadge(standing: Standing) {
@@ -30,6 +56,7 @@ pub view StandingBadge(standing: Standing) {
     :not_begun => <span class="badge">"Not begun"</span>
     :under_way => <span class="badge primary">"Under way"</span>
     :full_credit => <span class="badge success">"Full credit"</span>
+    :ruled_out => <span class="badge success">"Rightly ruled out"</span>
     :out_of_tries => <span class="badge warning">"Out of tries"</span>
   }
 }
@@ -39,6 +66,14 @@ view GradeBadge(grade: Grade) {
     :full_credit => <span class="badge success">"Full credit"</span>
     :too_much => <span class="badge warning">"Changed too much"</span>
     :not_reversed => <span class="badge danger">"Not reversed"</span>
+  }
+}
+
+view VerdictBadge(verdict: Verdict) {
+  match verdict {
+    :rightly_ruled_out => <span class="badge success">"Rightly ruled out"</span>
+    :wrong_reason => <span class="badge warning">"Wrong reason"</span>
+    :can_be_reversed => <span class="badge danger">"It can be reversed"</span>
   }
 }
 
@@ -62,6 +97,12 @@ table move_label(move: Move) -> Str {
   :wrong_way    => "Wrong way"
   :needless     => "Should have stayed"
   :out_of_reach => "Out of reach"
+}
+
+table verdict_explanation(verdict: Verdict) -> Str {
+  :rightly_ruled_out => "No reversal fits the limits, and the ticks are exactly the stuck facts."
+  :wrong_reason      => "No reversal fits the limits, but the ticks aren't exactly the stuck facts."
+  :can_be_reversed   => "Some change within the limits would reverse the result."
 }
 
 fn explanation(mark: Mark, qualified: Bool) -> Text {

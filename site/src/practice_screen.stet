@@ -38,7 +38,7 @@ view PracticeScreen() at "/" in Shell {
 
 view Totals(cases: [ListedCase]) {
   live decided = cases.count(case => case.is_decision_right is not none)
-  live finished = cases.count(case => case.standing is :full_credit | :out_of_tries)
+  live finished = cases.count(case => case.standing is :full_credit | :ruled_out | :out_of_tries)
 
   <dl class="stats">
     <div><dt>"Cases finished"</dt><dd>"{@finished} of {cases.size}"</dd></div>

@@ -5,10 +5,13 @@ import ../../share/eligibility { Amount, Rule }
 import ../../src/attempts { MarkedAttempt }
 import ./decision { FactAndRequirement }
 
-// Each try starts from the one before it.
+// Each try starts from the last one that altered the facts.
 pub view ReversalForm(rule: Rule, attempt: MarkedAttempt, on.try_out: List<Amount>) {
   live facts = attempt.facts
-  live start = attempt.tries.last()?.altered else @facts
+  live start = attempt.tries
+      .filter_map(it => if it is :reversal(altered, _) { altered } else { none })
+      .last()
+    else @facts
   var draft = Draft<List<Amount>>.blank().preset((edit new) => new.set(@start))
   live changed = List.filled_by(@facts.size, i => @draft.get(i)?.value() != @facts[i])
   live count = @changed.count(is_changed => is_changed)

@@ -1,13 +1,17 @@
 // Where a junior works on one case.
 import avatar { Avatar }
 import calls
+import widgets/tabs
+import ../../share/eligibility { Rule }
 import ../../share/wording
+import ../../src/attempts { MarkedAttempt }
 import ../../src/practice { ShownCase }
 import ./decision { DecisionForm, MarkedDecision }
 import ./layout { BackLink, Shell }
 import ./marked_tries { MarkedTries }
 import ./reversal_form { ReversalForm }
 import ./rule_summary { RuleSummary }
+import ./ruling_form { RulingForm }
 import ./worked_answer { WorkedAnswer }
 
 view CaseScreen(test_id: Text, client_id: Text) at "/practice/{test_id}/{client_id}" in Shell {
@@ -59,7 +63,7 @@ view ReversalStep(test_id: Str, client_id: Str, case: ShownCase) {
       <p class="goal">
         "Change as few facts as you can, each only as far as it has to go, so that "
         <strong>"{case.brief.name} {wording.result(not attempt.qualifies)}"</strong>
-        "."
+        ". Keep within any limits, and if nothing would do it, rule the case out."
       </p>
       <MarkedTries rule={@rule} attempt={attempt}/>
       if case.solution is some(solution) {
@@ -78,11 +82,7 @@ view ReversalStep(test_id: Str, client_id: Str, case: ShownCase) {
           }
         </div>
       } else if case.is_open {
-        <ReversalForm
-          rule={@rule}
-          attempt={attempt}
-          on.try_out={await Server.practice.try_reversal(test_id, client_id, value)}
-        />
+        <NextTry test_id={test_id} client_id={client_id} rule={@rule} attempt={attempt}/>
       }
     } else {
       <p class="muted">
@@ -90,6 +90,38 @@ view ReversalStep(test_id: Str, client_id: Str, case: ShownCase) {
       </p>
     }
   </Step>
+}
+
+type Approach = alter | rule_out
+
+table approach_label(approach: Approach) -> Str {
+  :alter    => "Alter the facts"
+  :rule_out => "Nothing would change it"
+}
+
+// Both forms stay drawn, so that a look at one loses nothing that's been entered in the other.
+view NextTry(test_id: Str, client_id: Str, rule: Rule, attempt: MarkedAttempt) {
+  var approach = Approach.alter
+
+  <tabs.Tabs id="approach" aria-label="Your next try" items={Approach.all} selected={@approach} on.select={@approach = value}>
+    view label(item) { {approach_label(item)} }
+  </tabs.Tabs>
+  <tabs.Panel id="approach">
+    <div hidden={@approach is not :alter}>
+      <ReversalForm
+        rule={rule}
+        attempt={attempt}
+        on.try_out={await Server.practice.try_reversal(test_id, client_id, value)}
+      />
+    </div>
+    <div hidden={@approach is not :rule_out}>
+      <RulingForm
+        rule={rule}
+        attempt={attempt}
+        on.rule_out={await Server.practice.rule_out(test_id, client_id, value)}
+      />
+    </div>
+  </tabs.Panel>
 }
 
 view Step(number: Int, title: Str, children: view()) {

@@ -88,11 +88,18 @@ pub spec fn misreads(shown: MarkedAttempt, condition: Condition, at: Int) -> Boo
 }
 
 // They misread it, or its fact was holding the result in place and their first try moved that to
-// anywhere but the nearest number across. If the try worked, only a fact that crossed can count.
+// anywhere but the nearest number across. If the try worked, only a fact that crossed can count. Or
+// their first try was a ruling, whose tick didn't say whether the fact was stuck.
 pub spec fn misunderstands(shown: MarkedAttempt, condition: Condition, at: Int) -> Bool {
   if misreads(shown, condition, at) { return true }
-  some(:reversal(altered, mark)) = shown.tries.first() else return false
   from = shown.facts.get(at) else return false
+  if shown.tries.first() is some(:ruling(ticks, _)) {
+    is_stuck = condition.is_met(from) == shown.qualifies
+      and shown.limits.get(at)?.allow(from, condition.nearest_across(from)) == false
+    return ticks.get(at) == not is_stuck
+  }
+
+  some(:reversal(altered, mark)) = shown.tries.first() else return false
   to = altered.get(at) else return false
   condition.is_met(from) == shown.qualifies
     and to != from
@@ -270,10 +277,12 @@ pub spec fn are_answers(answers: [Answer], db: State, test_id: Text) -> Bool {
 pub spec fn are_totals(score: Score, own: [MarkedAttempt]) -> Bool {
   score.answers == own.size
     and score.right_decisions == own.count(it => it.decision.qualifies == it.qualifies)
-    and score.first_try_credit == own.count(
-      it => it.tries.first() is some(:reversal(_, mark)) and mark.grade == :full_credit
-    )
-    and score.full_credit == own.count(it => it.standing == :full_credit)
+    and score.solved_first_try == own.count(it => match it.tries.first() {
+      some(:reversal(_, mark)) => mark.grade == :full_credit
+      some(:ruling(_, verdict)) => verdict == :rightly_ruled_out
+      none => false
+    })
+    and score.solved == own.count(it => it.standing == :full_credit or it.standing == :ruled_out)
 }
 
 // There's one row for each junior, or for each case, and it adds up just that one's answers.

@@ -116,5 +116,5 @@ pub fn deciding(
 // Each card's fact, and how often it was misunderstood.
 pub fn findings(report: BrowserTab) -> List<Text> {
   (titles, shares) = (report.texts(css(".finding h3")), report.texts(css(".share strong")))
-  List.filled_by(titles.size, i => "{titles[i].cut(':').0}: {shares[i]}")
+  List.filled_by(shares.size, i => "{titles[i].cut(':').0}: {shares[i]}")
 }

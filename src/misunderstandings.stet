@@ -27,6 +27,9 @@ pub data LogicReport {
   changed_too_few: Int,
 }
 
+// Counts of first tries that mistook whether any reversal fits the limits.
+pub data PossibilityReport { altered_in_vain: Int, ruled_out_too_soon: Int }
+
 pub data Answer {
   junior_id: Text,
   junior: Text,
@@ -52,11 +55,11 @@ fn threshold(rule: Rule, at: Int, answers: [Answer]) -> ThresholdReport {
   }
 
   condition = rule.conditions[at]
-  mistaken = answers.filter(answer => misunderstands(answer.attempt, at))
+  mistaken = answers.filter(answer => misunderstands(rule, answer.attempt, at))
   proof if every it in answers { due.is_sound(it.attempt, rule) } {
     count_same(
       answers,
-      it => misunderstands(it.attempt, at),
+      it => misunderstands(rule, it.attempt, at),
       it => due.misunderstands(it.attempt, condition, at),
     )
   }
@@ -86,23 +89,23 @@ pub fn misunderstood_by(all: [MarkedAttempt], rule: Rule) -> List<Condition> {
 
   var found = List<Condition>()
   for at, condition in rule.conditions {
-    if all.any(attempt => misunderstands(attempt, at)) { found.push(condition) }
+    if all.any(attempt => misunderstands(rule, attempt, at)) { found.push(condition) }
   }
 
   found
 }
 
 // `at` is the condition's position in its test.
-fn misunderstands(attempt: MarkedAttempt, at: Int) -> Bool {
-  claim every rule: Rule {
-    if due.is_sound(attempt, rule) and rule.conditions.get(at) is some(condition) {
-      result == due.misunderstands(attempt, condition, at)
-    }
+fn misunderstands(rule: Rule, attempt: MarkedAttempt, at: Int) -> Bool {
+  claim if due.is_sound(attempt, rule) and rule.conditions.get(at) is some(condition) {
+    result == due.misunderstands(attempt, condition, at)
   }
 
-  misreads(attempt, at)
-    or (attempt.tries.first() is some(:reversal(_, mark))
-      and mark.moves[at] is :wrong_way | :too_short | :out_of_reach | :too_far)
+  misreads(attempt, at) or match attempt.tries.first() {
+    some(:reversal(_, mark)) => mark.moves[at] is :wrong_way | :too_short | :out_of_reach | :too_far
+    some(:ruling(ticks, _)) => ticks[at] != stuck(rule, attempt)[at]
+    none => false
+  }
 }
 
 fn misreads(attempt: MarkedAttempt, at: Int) -> Bool {
@@ -135,9 +138,12 @@ pub fn logic(rule: Rule, answers: [Answer]) -> LogicReport {
   }
 }
 
-// The decision doesn't follow from the junior's own reading of the conditions.
+// The decision doesn't follow from the junior's own reading of the conditions, or their ruling
+// doesn't follow from their own ticks, which were right.
 fn is_inconsistent(rule: Rule, attempt: MarkedAttempt) -> Bool {
   rule.needs.is_satisfied(attempt.decision.readings) != attempt.decision.qualifies
+    or (attempt.tries.first() is some(:ruling(ticks, :can_be_reversed))
+      and ticks == stuck(rule, attempt))
 }
 
 // Where no reversal fits, there's no right number of facts to change.
@@ -149,6 +155,21 @@ fn changes_extra(rule: Rule, attempt: MarkedAttempt) -> Bool {
 fn changes_too_few(rule: Rule, attempt: MarkedAttempt) -> Bool {
   some(:reversal(_, mark)) = attempt.tries.first() else return false
   mark.changed < mark.fewest and can_reverse(rule, attempt)
+}
+
+pub fn possibility(rule: Rule, answers: [Answer]) -> PossibilityReport {
+  PossibilityReport {
+    altered_in_vain: answers.count(it => {
+      it.attempt.tries.first() is some(:reversal(_, _)) and not can_reverse(rule, it.attempt)
+    }),
+    ruled_out_too_soon: answers.count(
+      it => it.attempt.tries.first() is some(:ruling(_, :can_be_reversed))
+    ),
+  }
+}
+
+fn stuck(rule: Rule, attempt: MarkedAttempt) -> List<Bool> {
+  limits.stuck(rule, attempt.facts, attempt.limits)
 }
 
 fn can_reverse(rule: Rule, attempt: MarkedAttempt) -> Bool {

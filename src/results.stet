@@ -7,7 +7,7 @@ import ./access
 import ./account
 import ./attempts { MarkedAttempt }
 import ./due
-import ./misunderstandings { Answer, LogicReport, ThresholdReport }
+import ./misunderstandings { Answer, LogicReport, PossibilityReport, ThresholdReport }
 import ./state { State }
 
 // The totals for one junior, or for one case. `misunderstood` names the facts that gave trouble.
@@ -16,8 +16,8 @@ pub data Score {
   name: Text,
   answers: Int,
   right_decisions: Int,
-  first_try_credit: Int,
-  full_credit: Int,
+  solved_first_try: Int,
+  solved: Int,
   misunderstood: Text,
 }
 
@@ -27,6 +27,7 @@ pub data Report {
   answers: Int,
   thresholds: List<ThresholdReport>,
   logic: LogicReport,
+  possibility: PossibilityReport,
   juniors: List<Score>,
   cases: List<Score>,
 }
@@ -53,6 +54,7 @@ export query report(senior: Staff, db: State, test_id: Text) -> Report {
     answers: answers.size,
     thresholds: misunderstandings.thresholds(rule, answers),
     logic: misunderstandings.logic(rule, answers),
+    possibility: misunderstandings.possibility(rule, answers),
     juniors: scores(rule, answers, by: answer => (answer.junior_id, answer.junior)),
     cases: scores(rule, answers, by: answer => (answer.client_id, answer.client)),
   }
@@ -167,10 +169,8 @@ fn scores(rule: Rule, answers: [Answer], by: fn(Answer) -> (Text, Text)) -> List
     name,
     answers: group.size,
     right_decisions: group.count(it => it.is_decision_right()),
-    first_try_credit: group.count(
-      it => it.tries.first() is some(:reversal(_, mark)) and mark.grade == :full_credit
-    ),
-    full_credit: group.count(it => it.standing is :full_credit),
+    solved_first_try: group.count(it => it.tries.first() is some(first) and first.solves()),
+    solved: group.count(it => it.standing is :full_credit | :ruled_out),
     misunderstood: misunderstandings.misunderstood_by(group, rule).map(it => it.fact).join("; "),
   })
 }

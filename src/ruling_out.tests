@@ -1,10 +1,14 @@
 // What a junior and a senior are told when a junior says that nothing would change a result.
 import test_tabs { BrowserTab, css }
 import server/scenarios { TestClient, wait }
+import ../share/limits { Limits }
 import ./account { joined }
-import ./examples { answer, dana, eli, open_test, presence_test }
+import ./examples {
+  accounts_test, answer, client, dana, eli, findings, fixed, open_test, presence_test, with_limits,
+}
 import ./main { play }
 import ./people { invited }
+import ./practice
 
 with scenarios, test_tabs
 
@@ -41,6 +45,20 @@ fn alter(tab: BrowserTab, entries: [(Str, Str)]) {
 
 fn last_marks(tab: BrowserTab) -> List<Text> { tab.texts(css(".try[open] .badge")) }
 
+fn report(senior: TestClient, test_id: Str) -> BrowserTab {
+  senior.open_tab("/tests/{test_id}?part=thresholds")
+}
+
+fn possible_or_not(altered: Int, ruled_out: Int) -> List<Text> {
+  ["Altered facts where no reversal fits {altered}", "Ruled out where a reversal fits {ruled_out}"]
+}
+
+// The headings, and then each case's row.
+fn case_scores(senior: TestClient, test_id: Str) -> List<Text> {
+  tab = senior.open_tab("/tests/{test_id}?part=cases")
+  tab.texts(css("th, td")).chunks(6).map(row => row.join("|"))
+}
+
 test "ruling out a case that can be reversed costs a try, but not twice for the same ticks" {
   play(() => {
     scene = set_up()
@@ -58,6 +76,19 @@ test "ruling out a case that can be reversed costs a try, but not twice for the 
 
     alter(jo, [("US stay", "31")])
     expect jo.texts(css(".try summary")) == ["Try 1 It can be reversed", "Try 2 Full credit"]
+
+    // Jo's ticks were right, so she mistook how they combine. Kit mistook one threshold.
+    tab = report(scene.sue, scene.test_id)
+    expect findings(tab) == [
+      "US stay: 1 of 2 answers",
+      "Days abroad: 0 of 2 answers",
+      "Income: 0 of 2 answers",
+      "All or any: 1 of 2 answers",
+    ]
+    expect tab.texts(css(".who")) == ["Go over it with kit."]
+    expect tab.texts(css(".logic li"))[0] == "Decided against their own reading 1"
+    expect tab.texts(css(".possibility li")) == possible_or_not(altered: 0, ruled_out: 2)
+    expect tab.texts(css("figure p")) == List.filled(3, Text("No first try to chart yet"))
   })
 }
 
@@ -92,6 +123,71 @@ test "a case that nothing would reverse is finished by ticking just the stuck fa
     expect work.texts(css("article h2 + .badge")) == ["Rightly ruled out"]
     expect work.texts(css(".try summary"))
       == ["Try 1 Not reversed", "Try 2 Wrong reason", "Try 3 Rightly ruled out"]
+
+    results = report(scene.sue, scene.test_id)
+    expect findings(results) == [
+      "Days abroad: 1 of 2 answers",
+      "Income: 0 of 2 answers",
+      "US stay: 0 of 2 answers",
+      "All or any: 0 of 2 answers",
+    ]
+    expect results.texts(css(".possibility li")) == possible_or_not(altered: 2, ruled_out: 0)
+    expect case_scores(scene.sue, scene.test_id) == [
+      "Client|Answers|Right decisions|Solved, first try|Solved, any try|Misunderstood",
+      "Eli|2|2|0|1|Days abroad",
+    ]
+  })
+}
+
+test "ruling out rightly at once is solving on the first try, and counts against nothing" {
+  play(() => {
+    scene = set_up()
+    rule_out(scene.at_eli(joined("jo")), ["Days abroad"])
+    expect case_scores(scene.sue, scene.test_id)[1] == "Eli|1|1|1|1|"
+    expect findings(report(scene.sue, scene.test_id)).all(it => it.ends_with("0 of 1 answer"))
+  })
+}
+
+test "under `any`, a tick too many or too few counts against that threshold" {
+  play(() => {
+    ((sue, _), jo) = (invited("sue", :senior), joined("jo"))
+    var accounts = accounts_test()
+    for edit condition in accounts.rule.conditions { condition.threshold *= 1_000 }
+    (id, ids) = open_test(sue, accounts, [
+      with_limits(client("Grace", [250_000, 515_000]), [Limits { lowest: 200_000 }, fixed]),
+      with_limits(client("Walt", [150_000, 262_000]), [
+        Limits { highest: 200_000 },
+        Limits { highest: 300_000 },
+      ]),
+    ])
+    answer(jo, id, ids[0], [true, true], true, [])
+    answer(jo, id, ids[1], [false, false], false, [])
+
+    tab = jo.open_tab("/practice/{id}/{ids[0]}")
+    rule_out(tab, ["Year end", "Peak"])
+    rule_out(tab, ["Peak"])
+    expect tab.texts(css(".try summary")) == ["Try 1 Wrong reason", "Try 2 Rightly ruled out"]
+    expect jo.send(Server.practice.rule_out(id, ids[0], [true, false])) fails e
+      and e.message == "You've already finished this case."
+
+    tab.click("Next case")
+    rule_out(tab, ["Year end"])
+    rule_out(tab, ["Year end", "Peak"])
+    expect tab.texts(css(".try summary")) == ["Try 1 Wrong reason", "Try 2 Rightly ruled out"]
+
+    results = report(sue, id)
+    expect findings(results)
+      == ["Year end: 1 of 2 answers", "Peak: 1 of 2 answers", "All or any: 0 of 2 answers"]
+    expect results.texts(css(".possibility li")) == possible_or_not(altered: 0, ruled_out: 0)
+    expect case_scores(sue, id)[1..] == ["Grace|1|1|0|1|Year end", "Walt|1|1|0|1|Peak"]
+
+    tab.click("Back to all cases")
+    expect tab.texts(css(".stats dt")) == ["Cases finished", "Right decisions", "Solved"]
+    expect tab.texts(css(".stats dd")) == ["2 of 2", "2 of 2", "2 of 2"]
+    expect tab.texts(css(".revisit p:not(.eyebrow)")) == [
+      "Year end: $200,001 meets it, and $200,000 doesn't.",
+      "Peak: $300,001 meets it, and $300,000 doesn't.",
+    ]
   })
 }
 

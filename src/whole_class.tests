@@ -228,8 +228,8 @@ fn Class.check_scores(self, scores: [Score], name_of: fn(Work) -> Text) {
       name: score.name,
       answers: own.size,
       right_decisions: own.count(it => @is_decision_right(it)),
-      first_try_credit: own.count(it => it.tries.first() is some(first) and it.best.has(first)),
-      full_credit: own.count(it => it.has_full_credit()),
+      solved_first_try: own.count(it => it.tries.first() is some(first) and it.best.has(first)),
+      solved: own.count(it => it.has_full_credit()),
       misunderstood: plain_model.misunderstood(@definition.rule, own).map(it => it.fact).join("; "),
     }
   }

@@ -12,6 +12,7 @@ import ./examples {
 import ./main { play }
 import ./people { invited }
 import ./practice
+import ./results
 
 with scenarios, test_tabs
 
@@ -53,6 +54,8 @@ test "a junior sees the limits before deciding, and a try outside them costs not
     check(tab, ["340", "90,000", "31"])
     expect tab.texts(css(".try summary")) == ["Try 1 Full credit"]
     expect tab.texts(css(".worked li")) == ["US stay: 10 days → 31 days"]
+    score = scene.sue.send(Server.results.report(scene.test_id)).cases[0]
+    expect score.solved_first_try == 1 and score.solved == 1
   })
 }
 

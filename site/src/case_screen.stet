@@ -103,7 +103,13 @@ table approach_label(approach: Approach) -> Str {
 view NextTry(test_id: Str, client_id: Str, rule: Rule, attempt: MarkedAttempt) {
   var approach = Approach.alter
 
-  <tabs.Tabs id="approach" aria-label="Your next try" items={Approach.all} selected={@approach} on.select={@approach = value}>
+  <tabs.Tabs
+    id="approach"
+    aria-label="Your next try"
+    items={Approach.all}
+    selected={@approach}
+    on.select={@approach = value}
+  >
     view label(item) { {approach_label(item)} }
   </tabs.Tabs>
   <tabs.Panel id="approach">

@@ -47,8 +47,8 @@ view Totals(cases: [ListedCase]) {
       <dd>"{cases.count(case => case.is_decision_right == true)} of {@decided}"</dd>
     </div>
     <div>
-      <dt>"Reversals with full credit"</dt>
-      <dd>"{cases.count(case => case.standing is :full_credit)} of {@finished}"</dd>
+      <dt>"Solved"</dt>
+      <dd>"{cases.count(case => case.standing is :full_credit | :ruled_out)} of {@finished}"</dd>
     </div>
   </dl>
 }

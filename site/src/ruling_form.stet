@@ -14,7 +14,11 @@ pub view RulingForm(rule: Rule, attempt: MarkedAttempt, on.rule_out: List<Bool>)
     <ul class="facts">
       for i, condition in rule.conditions {
         <li>
-          <FactAndRequirement condition={condition} value={attempt.facts[i]} limits={attempt.limits[i]}/>
+          <FactAndRequirement
+            condition={condition}
+            value={attempt.facts[i]}
+            limits={attempt.limits[i]}
+          />
           <label class="tick">
             <input type="checkbox" aria-label="{condition.fact}: stuck" checked={edit @draft[i]}/>
             "Stuck"

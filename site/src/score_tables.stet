@@ -26,8 +26,8 @@ fn columns(name_label: Str) -> List<data_table.Column> {
     data_table.column("name", name_label),
     data_table.column("answers", "Answers"),
     data_table.column("right_decisions", "Right decisions"),
-    data_table.column("first_try_credit", "Full credit, first try"),
-    data_table.column("full_credit", "Full credit, any try"),
+    data_table.column("solved_first_try", "Solved, first try"),
+    data_table.column("solved", "Solved, any try"),
     data_table.column("misunderstood", "Misunderstood", cell_class: "wrap"),
   ]
 }

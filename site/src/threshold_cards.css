@@ -2,7 +2,7 @@
 .share { display: grid; gap: .375rem }
 .track { height: .5rem; overflow: hidden; border-radius: 1rem; background: var(--muted) }
 .track > div { height: 100%; background: var(--mistake) }
-.logic li:first-child { border-top: 0 }
+:is(.logic, .possibility) li:first-child { border-top: 0 }
 
 figure { display: grid; gap: .5rem; margin: 0 }
 .chart { display: grid; grid-template-columns: repeat(7, minmax(0, 1fr)); margin: 0; padding: 0; list-style: none }

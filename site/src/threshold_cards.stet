@@ -1,7 +1,9 @@
 // Shows a senior which thresholds are misunderstood, and how.
 import ../../share/eligibility { Needs }
 import ../../share/wording
-import ../../src/misunderstandings { Landing, LogicReport, Tally, ThresholdReport }
+import ../../src/misunderstandings {
+  Landing, LogicReport, PossibilityReport, Tally, ThresholdReport,
+}
 import ../../src/results { Report }
 
 pub view ThresholdCards(report: Report, needs: Needs) {
@@ -17,6 +19,7 @@ pub view ThresholdCards(report: Report, needs: Needs) {
       <ThresholdCard threshold={threshold} answers={report.answers}/>
     }
     <LogicCard logic={report.logic} needs={needs} answers={report.answers}/>
+    <PossibilityCard possibility={report.possibility}/>
   }
 }
 
@@ -100,6 +103,25 @@ view LogicCard(logic: LogicReport, needs: Needs, answers: Int) {
         <strong>"{logic.changed_extra}"</strong>
       </li>
       <li><span>"Changed too few facts "</span><strong>"{logic.changed_too_few}"</strong></li>
+    </ul>
+  </article>
+}
+
+view PossibilityCard(possibility: PossibilityReport) {
+  <article class="card finding possibility">
+    <hgroup>
+      <h3>"Possible or not"</h3>
+      <p>"First tries that mistook whether any reversal fits the client's limits."</p>
+    </hgroup>
+    <ul class="facts">
+      <li>
+        <span>"Altered facts where no reversal fits "</span>
+        <strong>"{possibility.altered_in_vain}"</strong>
+      </li>
+      <li>
+        <span>"Ruled out where a reversal fits "</span>
+        <strong>"{possibility.ruled_out_too_soon}"</strong>
+      </li>
     </ul>
   </article>
 }

@@ -1,6 +1,6 @@
 import ../share/eligibility { Amount, Comparison }
 import ./plain_model { DrawnLimit, DrawnRule, DrawnTry, Small, Work }
-import ./state { Attempt, Decision, Try }
+import ./state { Attempt, Decision }
 
 type Junior = jo | kit | al
 type DrawnTries = List<DrawnTry> where it.size <= 3
@@ -20,27 +20,20 @@ type Class = List<DrawnAnswer> where it.size <= 6
 fn DrawnAnswer.work(self, rule: Rule) -> Work {
   facts: List<Amount> = List.filled_by(rule.conditions.size, i => @facts[i])
   met = plain_model.readings(rule, facts)
+  limits = plain_model.limits_around(@limits else [DrawnLimit.unlimited; 3], facts)
+  decision = Decision {
+    readings: List.filled_by(met.size, i => met[i] != @misread[i]),
+    qualifies: @qualifies,
+  }
+
   Work {
-    junior: @junior.name,
-    client: "Maya",
-    facts,
-    limits: plain_model.limits_around(@limits else [DrawnLimit.unlimited; 3], facts),
-    best: plain_model.best_reversals(rule, facts),
-    decision: Decision {
-      readings: List.filled_by(met.size, i => met[i] != @misread[i]),
-      qualifies: @qualifies,
-    },
-    tries: @tries.map(it => it.altered(rule, facts)),
+    ..plain_model.begin(rule, @junior.name, "Maya", facts, limits, decision),
+    tries: @tries.map(it => it.sent(rule, facts, limits)),
   }
 }
 
 fn answer_for(rule: Rule, work: Work) -> Answer {
-  attempt = Attempt {
-    decision: work.decision,
-    decided_at: Moment.epoch(),
-    tries: work.tries.map(it => Try.reversal(it)),
-  }
-
+  attempt = Attempt { decision: work.decision, decided_at: Moment.epoch(), tries: work.tries }
   Answer {
     junior_id: "id of {work.junior}",
     junior: work.junior,
@@ -55,17 +48,12 @@ test "the report agrees with a plain version" (drawn: DrawnRule, class: Class) {
   works = class.map(it => it.work(rule))
   answers = works.map(it => answer_for(rule, it))
   for i, work in works {
-    marks = answers[i].attempt.tries.filter_map(it => if it is :reversal(_, mark) {
-      (mark.grade, mark.moves)
-    } else {
-      none
-    })
-
-    expect marks == work.tries.map(it => (work.grade(rule, it), work.moves(rule, it)))
+    expect plain_model.told_by_server(answers[i].attempt.tries) == work.told(rule)
   }
 
   expect thresholds(rule, answers) == plain_model.thresholds(rule, works)
   expect logic(rule, answers) == plain_model.logic(rule, works)
+  expect possibility(rule, answers) == plain_model.possibility(works)
   expect misunderstood_by(answers.map(it => it.attempt), rule)
     == plain_model.misunderstood(rule, works)
 }
@@ -86,10 +74,12 @@ test "a junior who gets everything right at once counts against nothing" (
   }.work(rule)
 
   work.decision.qualifies = plain_model.qualifies(rule, work.facts)
-  for best in work.worked_answer(rule) {
+  for best in work.solutions() {
     answers = [answer_for(rule, Work { ..work, tries: [best] })]
     expect thresholds(rule, answers).all(it => it.misunderstood == 0 and it.juniors.is_empty())
     expect logic(rule, answers).misunderstood == 0
+    expect possibility(rule, answers)
+      == PossibilityReport { altered_in_vain: 0, ruled_out_too_soon: 0 }
   }
 }
 

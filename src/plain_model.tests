@@ -3,9 +3,10 @@
 // the code that it checks, and has to stay that way.
 import ../share/eligibility { Amount, Comparison, Condition, Needs, Rule }
 import ../share/limits { Limits }
-import ./marking { Grade, Move }
-import ./misunderstandings { Landing, LogicReport, Tally, ThresholdReport }
-import ./state { Attempt, Decision }
+import ./attempts { MarkedTry }
+import ./marking { Grade, Move, Verdict }
+import ./misunderstandings { Landing, LogicReport, PossibilityReport, Tally, ThresholdReport }
+import ./state { Decision, Try }
 
 // ## What's generated
 
@@ -44,13 +45,15 @@ pub fn limits_around(drawn: [DrawnLimit], facts: [Amount]) -> List<Limits> {
   })
 }
 
-// A try is a best reversal, or has a new value for some of the facts.
-pub type DrawnTry = best | moving([Small?; 3])
+// A try is a best reversal or has a new value for some of the facts, or else it rules the case out.
+pub type DrawnTry = best | moving([Small?; 3]) | ticking_stuck | ticking([Bool; 3])
 
-pub fn DrawnTry.altered(self, rule: Rule, facts: [Amount]) -> List<Amount> {
+pub fn DrawnTry.sent(self, rule: Rule, facts: [Amount], limits: [Limits]) -> Try {
   match self {
-    :best => best_reversals(rule, facts)[0]
-    :moving(values) => List.filled_by(facts.size, i => values[i] else facts[i])
+    :best => :reversal(worked_answer(rule, facts, limits).first() else best_reversals(rule, facts)[0])
+    :moving(values) => :reversal(List.filled_by(facts.size, i => values[i] else facts[i]))
+    :ticking_stuck => :ruling(stuck(rule, facts, limits))
+    :ticking(ticks) => :ruling(ticks[..facts.size])
   }
 }
 
@@ -102,15 +105,15 @@ pub fn best_reversals(rule: Rule, facts: [Amount]) -> List<List<Amount>> {
   best_among(rule, facts, all_facts(facts.size))
 }
 
-pub fn Work.worked_answer(self, rule: Rule) -> List<List<Amount>> {
-  best_among(rule, @facts, all_facts(@facts.size).filter(it => is_allowed(@facts, @limits, it)))
+pub fn worked_answer(rule: Rule, facts: [Amount], limits: [Limits]) -> List<List<Amount>> {
+  best_among(rule, facts, all_facts(facts.size).filter(it => is_allowed(facts, limits, it)))
 }
 
-fn Work.is_possible(self, rule: Rule) -> Bool { not @worked_answer(rule).is_empty() }
-
-fn Work.is_stuck(self, rule: Rule, at: Int) -> Bool {
-  result = qualifies(rule, @facts)
-  allowed_values(@limits[at], @facts[at]).all(it => meets(rule.conditions[at], it) == result)
+pub fn stuck(rule: Rule, facts: [Amount], limits: [Limits]) -> List<Bool> {
+  result = qualifies(rule, facts)
+  List.filled_by(facts.size, at => {
+    allowed_values(limits[at], facts[at]).all(it => meets(rule.conditions[at], it) == result)
+  })
 }
 
 fn best_among(rule: Rule, facts: [Amount], candidates: [List<Amount>]) -> List<List<Amount>> {
@@ -126,21 +129,60 @@ fn is_nearer(facts: [Amount], one: [Amount], than: [Amount]) -> Bool {
     and changed(facts, one).any(i => (one[i] - facts[i]).abs() < (than[i] - facts[i]).abs())
 }
 
-// One junior's attempt at one case, with that case's best reversals.
+// One junior's attempt at one case. `best` has its best reversals, and `fitting` its worked answer.
 pub data Work {
   junior: Text,
   client: Text,
   facts: List<Amount>,
   limits: List<Limits>,
   best: List<List<Amount>>,
+  fitting: List<List<Amount>>,
+  stuck: List<Bool>,
   decision: Decision,
-  tries: List<List<Amount>>,
+  tries: List<Try> = [],
 }
 
-pub fn Work.has_full_credit(self) -> Bool { @tries.any(it => @best.has(it)) }
-pub fn Work.is_finished(self) -> Bool { @has_full_credit() or @tries.size == 3 }
+pub fn begin(rule: Rule, junior: Str, client: Str, facts: [Amount], limits: [Limits], decision: Decision) -> Work {
+  Work {
+    junior,
+    client,
+    facts,
+    limits,
+    best: best_reversals(rule, facts),
+    fitting: worked_answer(rule, facts, limits),
+    stuck: stuck(rule, facts, limits),
+    decision,
+  }
+}
 
-pub fn Work.grade(self, rule: Rule, altered: List<Amount>) -> Grade {
+// Each try that would solve the case.
+pub fn Work.solutions(self) -> List<Try> {
+  if @fitting.is_empty() { [:ruling(@stuck)] } else { @fitting.map(it => Try.reversal(it)) }
+}
+
+pub fn Work.is_solved(self) -> Bool { @tries.any(it => @solutions().has(it)) }
+pub fn Work.is_finished(self) -> Bool { @is_solved() or @tries.size == 3 }
+
+// What a junior is told of a try.
+pub type Told = reversal(List<Amount>, Grade, List<Move>) | ruling(List<Bool>, Verdict)
+
+pub fn told_by_server(tries: [MarkedTry]) -> List<Told> {
+  tries.map(it => match it {
+    :reversal(altered, mark) => Told.reversal(altered, mark.grade, mark.moves)
+    :ruling(ticks, verdict) => Told.ruling(ticks, verdict)
+  })
+}
+
+pub fn Work.told(self, rule: Rule) -> List<Told> {
+  @tries.map(sent => match sent {
+    :reversal(altered) => Told.reversal(altered, @grade(rule, altered), @moves(rule, altered))
+    :ruling(ticks) if @solutions().has(sent) => Told.ruling(ticks, :rightly_ruled_out)
+    :ruling(ticks) if @fitting.is_empty() => Told.ruling(ticks, :wrong_reason)
+    :ruling(ticks) => Told.ruling(ticks, :can_be_reversed)
+  })
+}
+
+fn Work.grade(self, rule: Rule, altered: List<Amount>) -> Grade {
   if @best.has(altered) { return :full_credit }
   if qualifies(rule, altered) == qualifies(rule, @facts) { :not_reversed } else { :too_much }
 }
@@ -155,7 +197,7 @@ fn Work.landing(self, rule: Rule, altered: [Amount], at: Int) -> Landing? {
   way = if target > from { 1 } else { -1 }
   if to == from { return none }
   past = (to - target) * way
-  if past < 0 and @is_stuck(rule, at) { return some(:out_of_reach) }
+  if past < 0 and @stuck[at] { return some(:out_of_reach) }
   if (to - from) * way < 0 { return some(:wrong_way) }
   some(
     if past < -1 {
@@ -168,7 +210,7 @@ fn Work.landing(self, rule: Rule, altered: [Amount], at: Int) -> Landing? {
   )
 }
 
-pub fn Work.moves(self, rule: Rule, altered: [Amount]) -> List<Move> {
+fn Work.moves(self, rule: Rule, altered: [Amount]) -> List<Move> {
   List.filled_by(altered.size, at => match @landing(rule, altered, at) {
     none => if altered[at] == @facts[at] { :kept } else { :needless }
     some(:out_of_reach) => :out_of_reach
@@ -182,7 +224,8 @@ pub fn Work.moves(self, rule: Rule, altered: [Amount]) -> List<Move> {
 // ## The report
 
 fn Work.first_landing(self, rule: Rule, at: Int) -> Landing? {
-  @landing(rule, try @tries.first(), at)
+  some(:reversal(first)) = @tries.first() else return none
+  @landing(rule, first, at)
 }
 
 fn Work.misreads(self, rule: Rule, at: Int) -> Bool {
@@ -191,6 +234,7 @@ fn Work.misreads(self, rule: Rule, at: Int) -> Bool {
 
 fn Work.misunderstands(self, rule: Rule, at: Int) -> Bool {
   @misreads(rule, at) or (@first_landing(rule, at) else :exact) != :exact
+    or (@tries.first() is some(:ruling(ticks)) and ticks[at] != @stuck[at])
 }
 
 pub fn misunderstood(rule: Rule, class: [Work]) -> List<Condition> {
@@ -231,8 +275,12 @@ pub fn thresholds(rule: Rule, class: [Work]) -> List<ThresholdReport> {
 pub fn logic(rule: Rule, class: [Work]) -> LogicReport {
   slips = class.map(work => {
     is_inconsistent = follows(rule, work.decision.readings) != work.decision.qualifies
-    first = work.tries.first() else return (is_inconsistent, false, false)
-    if not work.is_possible(rule) {
+    if work.tries.first() == Try.ruling(work.stuck) and not work.fitting.is_empty() {
+      return (true, false, false)
+    }
+
+    some(:reversal(first)) = work.tries.first() else return (is_inconsistent, false, false)
+    if work.fitting.is_empty() {
       return (is_inconsistent, work.moves(rule, first).has(:needless), false)
     }
 
@@ -248,5 +296,14 @@ pub fn logic(rule: Rule, class: [Work]) -> LogicReport {
     inconsistent: slips.count(it => it.0),
     changed_extra: slips.count(it => it.1),
     changed_too_few: slips.count(it => it.2),
+  }
+}
+
+pub fn possibility(class: [Work]) -> PossibilityReport {
+  (impossible, possible) =
+    (class.filter(it => it.fitting.is_empty()), class.filter(it => not it.fitting.is_empty()))
+  PossibilityReport {
+    altered_in_vain: impossible.count(it => it.tries.first() is some(:reversal(_))),
+    ruled_out_too_soon: possible.count(it => it.tries.first() is some(:ruling(_))),
   }
 }

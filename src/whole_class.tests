@@ -103,30 +103,30 @@ fn Class.decide(edit self, junior: Junior, client: Person, decision: Decision) {
   expect_outcome(@juniors[Int(junior)].post_call(call), is_due)
   if not is_due { return }
   (facts, limits) = (@facts[Int(client)], @limits[Int(client)])
-  best = plain_model.best_reversals(@definition.rule, facts)
-  @works.push(Work {
-    junior: junior.name,
-    client: client.name,
-    facts,
-    limits,
-    best,
-    decision,
-    tries: [],
-  })
+  @works.push(
+    plain_model.begin(@definition.rule, junior.name, client.name, facts, limits, decision)
+  )
 }
 
-fn Class.try_reversal(edit self, junior: Junior, client: Person, drawn: DrawnTry) {
-  altered = drawn.altered(@definition.rule, @facts[Int(client)])
-  call = Server.practice.try_reversal(@test_id, @client_ids[Int(client)], altered)
+fn Class.send_try(edit self, junior: Junior, client: Person, drawn: DrawnTry) {
+  (facts, limits, client_id) = (@facts[Int(client)], @limits[Int(client)], @client_ids[Int(client)])
+  sent = drawn.sent(@definition.rule, facts, limits)
+  (call, makes_sense) = match sent {
+    :reversal(altered) => (
+      Server.practice.try_reversal(@test_id, client_id, altered),
+      altered != facts and plain_model.is_allowed(facts, limits, altered),
+    )
+    :ruling(ticks) => (Server.practice.rule_out(@test_id, client_id, ticks), ticks.has(true))
+  }
+
   at = @find(junior, client)
   is_due = @is_open
     and at is some(i)
     and not @works[i].is_finished()
-    and altered != @works[i].facts
-    and plain_model.is_allowed(@works[i].facts, @works[i].limits, altered)
-    and not @works[i].tries.has(altered)
+    and makes_sense
+    and not @works[i].tries.has(sent)
   expect_outcome(@juniors[Int(junior)].post_call(call), is_due)
-  if is_due and at is some(i) { @works[i].tries.push(altered) }
+  if is_due and at is some(i) { @works[i].tries.push(sent) }
 }
 
 fn Class.edit_client(edit self, client: Person, drawn: DrawnClient) {
@@ -151,8 +151,8 @@ fn expect_outcome(reply: Reply, is_due: Bool) {
 }
 
 fn standing(work: Work) -> Standing {
-  if work.has_full_credit() {
-    :full_credit
+  if work.is_solved() {
+    if work.fitting.is_empty() { :ruled_out } else { :full_credit }
   } else if work.is_finished() {
     :out_of_tries
   } else {
@@ -186,14 +186,9 @@ fn Class.check_case(self, junior: Junior, client: Person) {
   expect attempt.decision == work.decision and attempt.standing == standing(work)
   expect attempt.met == plain_model.readings(rule, work.facts)
   expect attempt.qualifies == plain_model.qualifies(rule, work.facts)
-  expect attempt.tries.filter_map(it => if it is :reversal(altered, mark) {
-    (altered, mark.grade, mark.moves)
-  } else {
-    none
-  }) == work.tries.map(it => (it, work.grade(rule, it), work.moves(rule, it)))
-
+  expect plain_model.told_by_server(attempt.tries) == work.told(rule)
   expect shown.solution?.reversals.sorted()
-    == if work.is_finished() { work.worked_answer(rule).sorted() } else { none }
+    == if work.is_finished() { work.fitting.sorted() } else { none }
 }
 
 fn Class.is_decision_right(self, work: Work) -> Bool {
@@ -228,8 +223,10 @@ fn Class.check_scores(self, scores: [Score], name_of: fn(Work) -> Text) {
       name: score.name,
       answers: own.size,
       right_decisions: own.count(it => @is_decision_right(it)),
-      solved_first_try: own.count(it => it.tries.first() is some(first) and it.best.has(first)),
-      solved: own.count(it => it.has_full_credit()),
+      solved_first_try: own.count(
+        it => it.tries.first() is some(first) and it.solutions().has(first)
+      ),
+      solved: own.count(it => it.is_solved()),
       misunderstood: plain_model.misunderstood(@definition.rule, own).map(it => it.fact).join("; "),
     }
   }
@@ -245,6 +242,7 @@ fn Class.check(self) {
   expect report.answers == @works.size
   expect report.thresholds == plain_model.thresholds(@definition.rule, @works)
   expect report.logic == plain_model.logic(@definition.rule, @works)
+  expect report.possibility == plain_model.possibility(@works)
   @check_scores(report.juniors, it => it.junior)
   @check_scores(report.cases, it => it.client)
 }
@@ -262,10 +260,10 @@ test "the server agrees with a plain model" (rule: DrawnRule, all: [DrawnClient;
           class.decide(junior, client, Decision { readings: readings[..size], qualifies })
           for drawn in tries {
             class.check()
-            class.try_reversal(junior, client, drawn)
+            class.send_try(junior, client, drawn)
           }
         }
-        :try_again(junior, client, drawn) => class.try_reversal(junior, client, drawn)
+        :try_again(junior, client, drawn) => class.send_try(junior, client, drawn)
         :edit_client(client, drawn) => class.edit_client(client, drawn)
         :set_open(is_open) => {
           class.sue.send(Server.tests.set_open(class.test_id, is_open))

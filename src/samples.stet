@@ -1,6 +1,7 @@
 // Tests that a senior can load to get started. They're simplified from US rules, and the clients
 // are invented.
 import ../share/eligibility { Amount, Comparison, Condition, Rule, Unit }
+import ../share/limits { Limits }
 import ./state { Client, Definition }
 
 pub data Sample { definition: Definition, clients: List<Client> }
@@ -39,6 +40,17 @@ fn earned_income() -> Sample {
       story: "Priya moved to Singapore in March, to open her firm's office there. She goes back to Chicago for board meetings.",
       note: "Two conditions fail, so mending one changes nothing. Her income was never the problem.",
     ),
+    client(
+      "Tomás Rivera",
+      [341, 26, 118_000],
+      story: "Tomás manages a hotel in Mexico City. With 26 days of his twelve months to go, he may yet spend some of them in Texas, and may be paid a bonus of up to $8,000.",
+      note: "Months that he has already spent abroad can't be undone, and even the whole bonus leaves him under the limit. Only a long visit home would change the advice.",
+      limits: [
+        Limits { lowest: 315, highest: 341 },
+        fixed,
+        Limits { lowest: 118_000, highest: 126_000 },
+      ],
+    ),
   ]
 
   Sample { definition, clients }
@@ -74,6 +86,13 @@ fn foreign_assets() -> Sample {
       [284_000, 331_500],
       story: "Omar is a surgeon in Dubai, with a brokerage account and a workplace savings plan.",
       note: "Either condition is enough by itself, so both totals have to come down, each to its threshold exactly.",
+    ),
+    client(
+      "Nora Whitfield",
+      [236_000, 412_000],
+      story: "Nora's inheritance passed through her London account in June. It's now November, and she asks whether moving money home before the year ends would spare her the form.",
+      note: "She can bring her year-end balance down, but June's peak has already happened, and either condition is enough. The useful advice is that she has to file.",
+      limits: [Limits { lowest: 150_000 }, fixed],
     ),
   ]
 
@@ -121,8 +140,11 @@ fn condition(
   Condition { id, fact, comparison, threshold, unit }
 }
 
-fn client(name: Str, values: [Amount], story: Str, note: Str) -> Client {
-  var facts = Map<Int, Amount>()
+const fixed = Limits { is_fixed: true }
+
+fn client(name: Str, values: [Amount], story: Str, note: Str, limits: [Limits] = []) -> Client {
+  var facts = Map<Int, Amount>(), limits_by_id = Map<Int, Limits>()
   for id, value in values { facts[id] = value }
-  Client { name, story, note, facts }
+  for id, it in limits { limits_by_id[id] = it }
+  Client { name, story, note, facts, limits: limits_by_id }
 }

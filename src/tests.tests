@@ -191,8 +191,20 @@ test "a senior loads the samples once, and juniors can start on them" {
     tab = admin.open_tab("/")
     tab.click("Load the samples")
     expect tab.count(css("article")) == 3
-    expect joined("jo").send(Server.practice.list()).map(test => test.cases.size) == [3, 3, 2]
+    expect joined("jo").send(Server.practice.list()).map(test => test.cases.size) == [4, 4, 2]
     expect admin.send(Server.tests.load_samples()) fails e
       and e.message.contains("tests here already")
+  })
+}
+
+test "one sample's limits leave only some of its reversals, and another's leave none" {
+  play(() => {
+    admin = signed_in("admin")
+    admin.send(Server.tests.load_samples())
+    all = admin.send(Server.tests.list()).flat_map(test => admin.send(Server.clients.list(test.id)))
+    expect all.first_where(it => it.details.name == "Tomás Rivera")?.key?.reversals
+      == [[329, 26, 118_000]]
+    expect all.filter(it => it.key?.reversals.is_empty() == true).map(it => it.details.name)
+      == ["Nora Whitfield"]
   })
 }

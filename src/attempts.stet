@@ -38,6 +38,7 @@ pub data MarkedAttempt {
 pub fn MarkedAttempt.is_decision_right(self) -> Bool { @decision.qualifies == @qualifies }
 
 pub fn marked(rule: Rule, facts: [Amount], limits: [Limits], attempt: Attempt) -> MarkedAttempt {
+  require limits.size == facts.size
   claim due.is_marked(result, rule, facts, limits, attempt)
 
   tries: List<MarkedTry> = attempt.tries.map(sent => match sent {

@@ -35,6 +35,7 @@ pub spec fn standing(rule: Rule, facts: [Amount], limits: [Limits], attempt: Att
 spec fn is_right_ruling(rule: Rule, facts: [Amount], limits: [Limits], ticks: [Bool]) -> Bool {
   facts.size == rule.conditions.size
     and limits.size == facts.size
+    and ticks.size == facts.size
     and marking.verdict(rule, facts, limits, ticks) == :rightly_ruled_out
 }
 
@@ -71,14 +72,20 @@ pub spec fn is_marked(
   attempt: Attempt,
 ) -> Bool {
   is_sound(shown, rule)
-    and shown.facts == facts
-    and shown.limits == limits
-    and shown.decision == attempt.decision
-    and shown.decided_at == attempt.decided_at
+    // This names every field, so one that told which facts are stuck couldn't be added unnoticed.
+    and shown == MarkedAttempt {
+      facts,
+      limits,
+      decision: attempt.decision,
+      decided_at: attempt.decided_at,
+      met: shown.met,
+      qualifies: shown.qualifies,
+      tries: shown.tries,
+      tries_left: 3 - attempt.tries.size,
+      standing: standing(rule, facts, limits, attempt),
+    }
     and shown.tries.size == attempt.tries.size
-    and (every i, sent in attempt.tries { as_sent(shown.tries[i]) == sent })
-    and shown.tries_left == 3 - attempt.tries.size
-    and shown.standing == standing(rule, facts, limits, attempt)
+    and every i, sent in attempt.tries { as_sent(shown.tries[i]) == sent }
 }
 
 // `at` is the condition's position in its test.

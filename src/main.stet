@@ -16,6 +16,7 @@ import server/private_rows
 import server/saved_state
 import ./access
 import ./clients
+import ./limits_proofs
 import ./marking
 import ./marking_proofs
 import ./people

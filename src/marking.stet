@@ -17,6 +17,7 @@ pub type Verdict = can_be_reversed | wrong_reason | rightly_ruled_out
 // Marks "Nothing would change it". `ticks` says of each fact whether the junior thinks it's stuck.
 pub fn verdict(rule: Rule, facts: [Amount], limits: [Limits], ticks: [Bool]) -> Verdict {
   require facts.size == rule.conditions.size and limits.size == facts.size
+  require ticks.size == facts.size
 
   if can_reverse(rule, facts, limits) { return :can_be_reversed }
   if ticks == stuck(rule, facts, limits) { :rightly_ruled_out } else { :wrong_reason }

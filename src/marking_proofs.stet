@@ -3,7 +3,7 @@
 import ../share/eligibility { Amount, Condition, Rule }
 import ./marking { best_reversals, count_changed, fewest_changes, mark, positions }
 
-spec fn reverses(rule: Rule, facts: [Amount], altered: [Amount]) -> Bool {
+pub spec fn reverses(rule: Rule, facts: [Amount], altered: [Amount]) -> Bool {
   facts.size == rule.conditions.size
     and altered.size == facts.size
     and rule.qualifies(altered) != rule.qualifies(facts)
@@ -68,7 +68,7 @@ pub proof fn full_credit_follows_the_brief(rule: Rule, facts: [Amount], altered:
   if moves_least(rule, facts, altered) { least_moves_are_exact(rule, facts, altered) }
 }
 
-// No junior is set a case that can't be done, or shown a worked answer that would lose credit.
+// With no limits, every case can be reversed. limits_proofs.stet goes on from this.
 pub proof fn worked_answers_earn_full_credit(rule: Rule, facts: [Amount]) {
   require facts.size == rule.conditions.size
   claim not best_reversals(rule, facts).is_empty()

@@ -50,7 +50,8 @@ pub type DrawnTry = best | moving([Small?; 3]) | ticking_stuck | ticking([Bool; 
 
 pub fn DrawnTry.sent(self, rule: Rule, facts: [Amount], limits: [Limits]) -> Try {
   match self {
-    :best => :reversal(worked_answer(rule, facts, limits).first() else best_reversals(rule, facts)[0])
+    :best =>
+      :reversal(worked_answer(rule, facts, limits).first() else best_reversals(rule, facts)[0])
     :moving(values) => :reversal(List.filled_by(facts.size, i => values[i] else facts[i]))
     :ticking_stuck => :ruling(stuck(rule, facts, limits))
     :ticking(ticks) => :ruling(ticks[..facts.size])
@@ -142,7 +143,14 @@ pub data Work {
   tries: List<Try> = [],
 }
 
-pub fn begin(rule: Rule, junior: Str, client: Str, facts: [Amount], limits: [Limits], decision: Decision) -> Work {
+pub fn begin(
+  rule: Rule,
+  junior: Str,
+  client: Str,
+  facts: [Amount],
+  limits: [Limits],
+  decision: Decision,
+) -> Work {
   Work {
     junior,
     client,
@@ -233,7 +241,8 @@ fn Work.misreads(self, rule: Rule, at: Int) -> Bool {
 }
 
 fn Work.misunderstands(self, rule: Rule, at: Int) -> Bool {
-  @misreads(rule, at) or (@first_landing(rule, at) else :exact) != :exact
+  @misreads(rule, at)
+    or (@first_landing(rule, at) else :exact) != :exact
     or (@tries.first() is some(:ruling(ticks)) and ticks[at] != @stuck[at])
 }
 

@@ -10,6 +10,7 @@ import ./attempts { MarkedAttempt, Standing }
 import ./due
 import ./marking
 import ./misunderstandings
+import ./rules
 import ./state { Attempt, Definition, State, Try }
 
 pub type Decision = state.Decision
@@ -175,7 +176,7 @@ export mutation try_reversal(
   }
 
   attempt.tries.push(:reversal(altered))
-  db.attempts.put((test_id, client_id, tx.user_id), Private(tx.user_id, attempt))
+  save(edit db, tx.user_id, test_id, client_id, attempt)
 }
 
 // Spends a try on "Nothing would change it". `ticks` says of every fact whether it's thought stuck.
@@ -207,13 +208,25 @@ export mutation rule_out(
   if attempt.tries.has(:ruling(ticks)) { fail calls.invalid("You've already tried those ticks.") }
 
   attempt.tries.push(:ruling(ticks))
-  db.attempts.put((test_id, client_id, tx.user_id), Private(tx.user_id, attempt))
+  save(edit db, tx.user_id, test_id, client_id, attempt)
 }
 
 fn attempt_under_way(case: Case) -> Attempt {
   attempt = case.attempt else fail calls.invalid("Decide whether the client qualifies first.")
   if standing(case).is_finished() { fail calls.invalid("You've already finished this case.") }
   attempt
+}
+
+// Saves an attempt that has gained a try.
+fn save(edit db: State, junior_id: Text, test_id: Text, client_id: Text, attempt: Attempt) {
+  proved require if db.is_valid() {
+    rules.fits_its_case(db, test_id, client_id, attempt)
+      and rules.keeps_to_its_limits(db, test_id, client_id, attempt)
+  }
+
+  claim if (old db).is_valid() { db.is_valid() }
+
+  db.attempts.put((test_id, client_id, junior_id), Private(junior_id, attempt))
 }
 
 fn check_limits(case: Case, altered: [Amount]) {
@@ -279,6 +292,11 @@ fn listed(id: Str, own: [Case]) -> PracticeTest {
 
   // The page spells out each of these thresholds, which would give away a case that's under way.
   finished = own.filter_map(marked).filter(attempt => attempt.standing.is_finished())
+  prove every shown in finished {
+    due.is_sound(shown, definition.rule)
+      and any case in own { due.is_finished(case) and due.is_marked_case(shown, case) }
+  }
+
   misunderstood = misunderstandings.misunderstood_by(finished, definition.rule)
   cases = own.map(case => ListedCase {
     client_id: case.client_id,

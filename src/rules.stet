@@ -1,11 +1,10 @@
 // The tests that `State.rules` and `State.invariants` make of every change. They share nothing with
 // access.stet, so that a slip in one is caught by the other.
 import server/saved_state { Tx }
-import ../share/eligibility { Condition }
-import ../share/limits
+import ../share/eligibility { Condition, Rule }
 import ./marking
 import ./roles { Role }
-import ./state { Attempt, State, Test }
+import ./state { Attempt, Client, State, Test, Try }
 
 fn is_senior(tx: Tx) -> Bool { tx.role >= Role.senior.rank() }
 
@@ -111,18 +110,21 @@ pub fn fits_its_case(db: State, test_id: Str, client_id: Str, attempt: Attempt) 
     })
 }
 
-// An attempt that can't be marked is left to `fits_its_case`, here and below.
 pub fn keeps_to_its_limits(db: State, test_id: Str, client_id: Str, attempt: Attempt) -> Bool {
-  rule = db.tests.get(test_id)?.definition.rule else return true
-  client = db.clients.get((test_id, client_id)) else return true
-  facts = client.facts_for(rule) else return true
-  attempt.tries.all(sent => match sent {
-    :reversal(altered) =>
-      altered.size != facts.size or limits.fits(facts, client.limits_for(rule), altered)
-    :ruling(_) => true
-  })
+  rule = db.tests.get(test_id)?.definition.rule else return false
+  client = db.clients.get((test_id, client_id)) else return false
+  attempt.tries.all(sent => is_within_limits(rule, client, sent))
 }
 
+fn is_within_limits(rule: Rule, client: Client, sent: Try) -> Bool {
+  :reversal(altered) = sent else return true
+  altered.size == rule.conditions.size and every at, condition in rule.conditions {
+    client.facts.get(condition.id) is some(from)
+      and client.limits_on(condition).allow(from, to: altered[at])
+  }
+}
+
+// An attempt that can't be marked is left to `fits_its_case`.
 pub fn stops_once_solved(db: State, test_id: Str, client_id: Str, attempt: Attempt) -> Bool {
   rule = db.tests.get(test_id)?.definition.rule else return true
   client = db.clients.get((test_id, client_id)) else return true
@@ -131,7 +133,7 @@ pub fn stops_once_solved(db: State, test_id: Str, client_id: Str, attempt: Attem
   not followed.any(sent => match sent {
     :reversal(altered) =>
       altered.size == facts.size and marking.mark(rule, facts, altered).grade is :full_credit
-    :ruling(ticks) =>
-      marking.verdict(rule, facts, client.limits_for(rule), ticks) is :rightly_ruled_out
+    :ruling(ticks) => ticks.size == facts.size
+      and marking.verdict(rule, facts, client.limits_for(rule), ticks) is :rightly_ruled_out
   })
 }

@@ -51,6 +51,11 @@ pub fn Client.limits_on(self, condition: Condition) -> Limits {
 }
 
 pub fn Client.limits_for(self, rule: Rule) -> List<Limits> {
+  claim result.size == rule.conditions.size
+  claim every i, condition in rule.conditions {
+    if @limits.get(condition.id) is some(own) { result[i] == own } else { result[i] == Limits {} }
+  }
+
   rule.conditions.map(condition => @limits_on(condition))
 }
 
@@ -213,7 +218,8 @@ pub State is saved_state.Stored {
     is_kept = tx.keeps_rule("what a junior has sent is never changed or removed", only_adds)
     proved require is_kept
 
-    // No mutation saves an attempt that can't be marked, so the guard for that below never trips.
+    // No mutation saves an attempt that can't be marked or that breaks a limit, so the guards for
+    // those below never trip.
     if not tx.skips_proof {
       proved require if before.is_valid() { after.is_valid() }
     }
@@ -240,12 +246,12 @@ pub State is saved_state.Stored {
     )
 
     all_within = after.attempts.all_changes(before.attempts, (key, _, row) => {
-      attempt = row?.read(private_rows.read_as(key.2)) else return true
-      rules.keeps_to_its_limits(after, key.0, key.1, attempt)
+      stored = row else return true
+      stored.read(private_rows.read_as(key.2)) is some(attempt)
+        and rules.keeps_to_its_limits(after, key.0, key.1, attempt)
     })
 
-    is_within = checks.keeps_rule("no try puts a fact outside its limits", all_within)
-    proved require is_within
+    checks.guard_rule("no try puts a fact outside its limits", all_within)
 
     all_stop = after.attempts.all_changes(before.attempts, (key, _, row) => {
       attempt = row?.read(private_rows.read_as(key.2)) else return true
@@ -267,12 +273,13 @@ pub spec fn State.attempt(self, test_id: Text, client_id: Text, junior_id: Text)
   stored.read(private_rows.read_as(junior_id))
 }
 
-// Each attempt is filed under its owner, and can be marked.
+// Each attempt is filed under its owner, can be marked, and keeps to its client's limits.
 pub spec fn State.is_valid(self) -> Bool {
   every key: (Text, Text, Text) {
     if @attempts.row(key) is not none {
       @attempt(key.0, key.1, key.2) is some(attempt)
         and rules.fits_its_case(self, key.0, key.1, attempt)
+        and rules.keeps_to_its_limits(self, key.0, key.1, attempt)
     }
   }
 }

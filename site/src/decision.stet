@@ -8,6 +8,7 @@ import ../../src/practice { Brief, Decision }
 import ./worked_answer { LimitsNote, MetBadge }
 
 pub view DecisionForm(brief: Brief, on.decide: Decision) {
+  // allow(unchecked-edit): A decision is made once, so these fields start blank and replace nothing.
   <form on.submit={await on.decide(form)}>
     <ul class="facts">
       for i, condition in brief.definition.rule.conditions {

@@ -213,16 +213,14 @@ test "until the first try, a case that's stuck looks like one that isn't, apart 
   })
 }
 
-test "a look at the other form loses nothing that's been entered" {
+test "a junior who gives up on a number and rules the case out isn't warned that it's unsaved" {
   play(() => {
     tab = set_up().at_eli(joined("jo"))
-    tab.type("Income", "5")
-    tab.click("Nothing would change it")
-    tab.click("Income: stuck")
-    tab.click("Alter the facts")
-    expect tab.value("Income") == "5"
-    tab.click("Nothing would change it")
-    expect tab.is_checked("Income: stuck")
+    alter(tab, [("Days abroad", "330")])
+    (fact, verdict) = each(("Income", "Wrong reason"), ("Days abroad", "Rightly ruled out"))
+    rule_out(tab, [fact])
+    wait(5s)
+    expect last_marks(tab) == [verdict] and not tab.has_text(css("body"), "You had typed")
   })
 }
 

@@ -99,7 +99,7 @@ table approach_label(approach: Approach) -> Str {
   :rule_out => "Nothing would change it"
 }
 
-// Both forms stay drawn, so that a look at one loses nothing that's been entered in the other.
+// Only the chosen form is drawn, or a try from one would warn of unsaved text in the other.
 view NextTry(test_id: Str, client_id: Str, rule: Rule, attempt: MarkedAttempt) {
   var approach = Approach.alter
 
@@ -113,20 +113,18 @@ view NextTry(test_id: Str, client_id: Str, rule: Rule, attempt: MarkedAttempt) {
     view label(item) { {approach_label(item)} }
   </tabs.Tabs>
   <tabs.Panel id="approach">
-    <div hidden={@approach is not :alter}>
-      <ReversalForm
+    match @approach {
+      :alter => <ReversalForm
         rule={rule}
         attempt={attempt}
         on.try_out={await Server.practice.try_reversal(test_id, client_id, value)}
       />
-    </div>
-    <div hidden={@approach is not :rule_out}>
-      <RulingForm
+      :rule_out => <RulingForm
         rule={rule}
         attempt={attempt}
         on.rule_out={await Server.practice.rule_out(test_id, client_id, value)}
       />
-    </div>
+    }
   </tabs.Panel>
 }
 

@@ -57,14 +57,34 @@ test "a senior gives a client limits, and one that the value breaks is refused a
   })
 }
 
-test "`Can't change` takes the place of a lowest and a highest, even of one that's mistyped" {
+test "a broken limit can be mended by changing the value, or by fixing the fact" {
+  play(() => {
+    (sue, _) = invited("sue", :senior)
+    (id, ids) = open_test(sue, presence_test(), [eli()])
+    tab = sue.open_tab("/tests/{id}/clients/{ids[0]}")
+    tab.type("Days abroad", "330")
+    tab.click("Save the client")
+    expect tab.attribute("Days abroad: highest", "aria-invalid") == "true"
+    if each(true, false) {
+      tab.type("Days abroad", "329")
+    } else {
+      tab.click("Days abroad: can't change")
+    }
+
+    tab.click("Save the client")
+    expect tab.address() == "/tests/{id}"
+  })
+}
+
+test "`Can't change` takes the place of a lowest and a highest, once any slip in them is mended" {
   play(() => {
     (sue, _) = invited("sue", :senior)
     (id, ids) = open_test(sue, presence_test(), [eli()])
     tab = sue.open_tab("/tests/{id}/clients/{ids[0]}")
     tab.type("Days abroad: lowest", "x")
     tab.click("Days abroad: can't change")
-    expect tab.is_disabled("Days abroad: lowest") and tab.value("Days abroad: highest") == ""
+    tab.type("Days abroad: lowest", "5")
+    expect not tab.is_visible("Days abroad: lowest") and not tab.is_visible("Days abroad: highest")
     tab.type("Days abroad", "335")
     tab.click("US stay: can't change")
     tab.click("Save the client")

@@ -22,6 +22,9 @@ fn filled_in(sue: TestClient, form: Form) -> BrowserTab {
 
   if form is :new_client | :edit_client {
     for field in ["Name", "Story", "Year end", "Peak", "Teaching note"] { tab.type(field, "7") }
+    tab.type("Year end: highest", "9")
+    tab.type("Peak: lowest", "5")
+    tab.click("Peak: can't change")
     return tab
   }
 

@@ -2,7 +2,7 @@
 import editing { Draft }
 import router
 import ../../share/eligibility { Condition, Rule }
-import ../../share/limits { Limits, can_reverse }
+import ../../share/limits { can_reverse }
 import ../../share/wording
 import ../../src/clients { Details, Fact }
 import ./layout { Field, Shell }
@@ -112,7 +112,8 @@ view ClientFields(edit client: Draft<Details>, rule: Rule, test_id: Str) {
 }
 
 view FactFields(edit fact: Draft<Fact>, condition: Condition) {
-  live is_fixed = @fact.limits.is_fixed.value() == true
+  // This is false while a limit is mistyped, since that stops the form until it's mended.
+  live is_fixed = @fact.limits.value()?.is_fixed == true
 
   <div class="fact-fields">
     <div class="value">
@@ -122,31 +123,30 @@ view FactFields(edit fact: Draft<Fact>, condition: Condition) {
         <small>"The test asks for {wording.requirement(condition)}."</small>
       </label>
     </div>
-    <Field
-      label="Lowest"
-      aria-label="{condition.fact}: lowest"
-      inputmode="numeric"
-      placeholder={if not @is_fixed { "No limit" }}
-      value={edit @fact.limits.lowest}
-      disabled={@is_fixed}
-    />
-    <Field
-      label="Highest"
-      aria-label="{condition.fact}: highest"
-      inputmode="numeric"
-      placeholder={if not @is_fixed { "No limit" }}
-      value={edit @fact.limits.highest}
-      disabled={@is_fixed}
-    />
     <label class="fixed">
       <input
         type="checkbox"
         aria-label="{condition.fact}: can't change"
         checked={edit @fact.limits.is_fixed}
-        on.change={if checked { @fact.limits.set(Limits { is_fixed: true }) }}
       />
       "Can't change"
     </label>
+    if not @is_fixed {
+      <Field
+        label="Lowest"
+        aria-label="{condition.fact}: lowest"
+        inputmode="numeric"
+        placeholder="No limit"
+        value={edit @fact.limits.lowest}
+      />
+      <Field
+        label="Highest"
+        aria-label="{condition.fact}: highest"
+        inputmode="numeric"
+        placeholder="No limit"
+        value={edit @fact.limits.highest}
+      />
+    }
   </div>
 }
 

@@ -1,7 +1,7 @@
 // How a senior limits a client's facts, and what becomes of the limits when the test changes.
 import calls { Edit }
 import test_tabs { css }
-import server/scenarios { TestClient }
+import server/scenarios { TestClient, wait }
 import ../share/limits { Limits }
 import ./clients { Details }
 import ./examples { client, dana, eli, fixed, open_test, presence_test, with_limits }
@@ -121,6 +121,19 @@ test "the server keeps no limit that the form wouldn't send" {
     id = sue.send(Server.tests.add(presence_test()))
     _ = sue.send(Server.clients.add(id, odd))
     expect saved_limits(sue, id) == [fixed, Limits {}, Limits {}]
+  })
+}
+
+test "an answer key that's on screen follows the removal of the one stuck fact" {
+  play(() => {
+    (sue, _) = invited("sue", :senior)
+    (id, _) = open_test(sue, presence_test(), [eli()])
+    tab = sue.open_tab("/tests/{id}")
+    var shorter = presence_test()
+    _ = shorter.rule.conditions.remove(0)
+    _ = sue.send(Server.tests.update(id, Edit.of(presence_test(), shorter)))
+    wait(15s)
+    expect tab.texts(css(".worked li")) == ["Income: $140,000 → $130,000"]
   })
 }
 

@@ -30,6 +30,9 @@ view ClientCard(test: ShownTest, client: ShownClient) {
   live details = client.details
   live rule = test.definition.rule
 
+  // After an edit of the test, its rule and its clients may not arrive together.
+  live is_in_step = @details.facts.map(it => it.measure) == @rule.conditions.map(it => it.measure())
+
   <article class="card stack client">
     <div class="row">
       <h3>{@details.name}</h3>
@@ -38,13 +41,15 @@ view ClientCard(test: ShownTest, client: ShownClient) {
     if not @details.story.is_blank() { <p class="prose muted">{@details.story}</p> }
     <FactList rule={@rule} client={client}/>
     if client.key is some(key) {
-      <WorkedAnswer
-        rule={@rule}
-        facts={key.facts}
-        limits={@details.facts.map(fact => fact.limits)}
-        reversals={key.reversals}
-        note={@details.note}
-      />
+      if @is_in_step {
+        <WorkedAnswer
+          rule={@rule}
+          facts={key.facts}
+          limits={@details.facts.map(fact => fact.limits)}
+          reversals={key.reversals}
+          note={@details.note}
+        />
+      }
     } else {
       <p class="alert warning">"Juniors won't see this client until every fact is filled in."</p>
     }

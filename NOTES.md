@@ -36,7 +36,7 @@ Attempts:
 - A test has one to six conditions. Each says that a fact is at least, more than, at most or less than a threshold.
 - Each condition has a fact of its own, so a test that names a fact twice is refused.
 - Facts and thresholds are whole numbers from 0 to 999,999,999,999. A unit doesn't limit them, so "more than 100%" is accepted, and a try may have 400 days in a year unless the client's limits forbid it.
-- Each of a client's facts may have a lowest and a highest number. Both ends are allowed, and a blank is no limit. "Can't change" takes the place of both, and holds the fact at whatever value it's saved with.
+- Each of a client's facts may have a lowest and a highest number. Both ends are allowed, and a blank is no limit. "Can't change" takes the place of both, which aren't saved with it, and holds the fact at whatever value it's saved with.
 - A client whose value is outside its own limits is refused, at the field of the limit that it breaks.
 - Limits show beside their fact, for juniors from the start. They're frozen and copied with the client, and an edit of the test that keeps a value keeps its limits.
 - A fact is stuck if it's on the result's side (met by a client who qualifies, or not met by one who doesn't) and no number within its limits crosses its threshold.
@@ -51,6 +51,7 @@ Attempts:
 - They then have three tries, each of which alters the facts or rules the case out. The case is solved by full credit or "Rightly ruled out", and is finished once it's solved or after the third try. Full credit is for reversals alone, and the totals count what's solved.
 - A try that changes nothing, ticks nothing or repeats an earlier one is refused and isn't counted. So is one that puts a fact outside its limits, and its refusal names the first such fact and its limit.
 - Any case can be ruled out, by choosing "Nothing would change it" and ticking the facts that are stuck. That's marked "It can be reversed" if some reversal fits the limits, "Rightly ruled out" if none does and the ticks are exactly the stuck facts, and otherwise "Wrong reason", which doesn't say which ticks are wrong.
+- Switching between altering the facts and ruling out drops what was entered but not sent. The numbers start from the last try that had any.
 - A worked answer lists only the reversals that fit the limits. Where none does, it says so, and gives each stuck fact with its limit and the number that it would need. So do the answer key and, as the senior types, the client's form.
 - The decision is marked apart from the reversal, so a wrong one doesn't cost full credit. A junior is told the true result before they try to reverse it.
 - Where changing any one fact would do, each earns full credit at its own nearest number.

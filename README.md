@@ -1,6 +1,6 @@
 # What Would Change the Answer
 
-A web app for training advisers to Americans abroad, written in Stet. A senior writes a practice eligibility test as a few numeric conditions, and adds fictional clients. A junior decides whether each client qualifies, and then alters the facts just enough to reverse the result. The app marks each try, and shows the senior which thresholds are misunderstood, how, and by whom.
+A web app for training advisers to Americans abroad, written in Stet. A senior writes a practice eligibility test as a few numeric conditions, and adds fictional clients, with limits on how far each fact could really change. A junior decides whether each client qualifies, and then alters the facts just enough to reverse the result, or says that nothing would and which facts are stuck. The app marks each try, and shows the senior which thresholds are misunderstood, how, and by whom.
 
 SPEC.md is the brief. NOTES.md has the open questions and the rules.
 
@@ -10,11 +10,11 @@ SPEC.md is the brief. NOTES.md has the open questions and the rules.
 
 Open http://127.0.0.1:8081, sign in as that admin, and press "Load the samples". Joining is by invitation only. To be a junior, invite another address on the People screen. Its link is printed in the terminal, in place of mail. Open that in a private window, choose a password and sign in. On the People screen, seniors invite and disable juniors, and admins give roles. Any admin can demote or disable another. The server also starts with no settings, but then nobody can write a test.
 
-`stet prove` checks the proofs, and `stet test` runs the tests. Those and `stet run --watch` need Node 22.15 or later.
+`stet prove` checks the proofs, and `stet test` runs the tests. Those and `stet run --watch` need Node 22.15 or later. `stet test --scripts` also needs Python 3.
 
 ## Rewriting a condition
 
-Giving a condition a different unit clears every client's value for it, and the form warns of that. A new name, comparison or threshold with the same unit keeps the values, since the app can't tell a corrected spelling from a different fact. So if "Days abroad" becomes "Days in the US", a client's 340 days stay. To be asked for new values, add a condition and remove the old one.
+Giving a condition a different unit clears every client's value and limits for it, and the form warns of that. A new name, comparison or threshold with the same unit keeps them, since the app can't tell a corrected spelling from a different fact. So if "Days abroad" becomes "Days in the US", a client's 340 days stay. To be asked for new values, add a condition and remove the old one.
 
 ## What's proved
 
@@ -22,52 +22,59 @@ The proofs take it that Stet's store works as documented, and that Stet hands ea
 
 Of the marking, for every test, client and try (src/marking_proofs.stet):
 - A try gets full credit exactly when it reverses the result, no reversal changes fewer facts, and it would stop working if any one fact were moved less. It's marked "not reversed" exactly when the result stays the same.
-- Every case has a worked answer, and each worked answer earns full credit.
 - "At least" and the other three comparisons mean what they say.
 - Each move is named truly, as the wrong way, not far enough, just far enough, too far or needless. "Needless", which the page calls "Should have stayed", means that the fact was already on the side that the reversal needs, or that the try reversed the result without taking it across. A reversal still works if such a move is undone, and is never told "not far enough" or "wrong way". The counts of facts changed, and of the fewest that would do, are right.
 
+Of limits and ruling out, for every test and every client who can be saved (src/limits_proofs.stet):
+- Every case can be solved, either by full credit within its limits or by ruling it out, and never both.
+- Each reversal in a worked answer fits the limits and earns full credit, and it has none exactly when no reversal fits. That it lists every such reversal is only tested.
+- A fact is found to be stuck exactly when it's on the result's side and no number within its limits crosses its threshold. Each ruling is marked as NOTES.md says.
+- Limits change no grade. They only turn a stuck fact's "not far enough" or "wrong way" into "out of reach", so either of those hints means that the fact could cross within its limits.
+- A client who has no limits can be reversed, and their tries are marked as they were before there were limits.
+
 Of what a junior is sent (src/privacy.stet, and the claims in src/practice.stet):
-- Nothing that they get from the practice list, a case, a decision, a try or their profile depends on anyone else's attempts, on a draft, or on the note of a case that they haven't finished. That includes refusals, counts and order. Their other exports are for joining, signing in and passwords, and aren't covered.
-- A case comes with the result exactly when they've decided it, and with the worked answer and the note exactly when they've finished it. Their list says whether a decision was right only once it's made, and spells out a threshold only if a finished case misunderstood it.
-- Their tries are marked against that client's facts, in the conditions' order. Their list has just the cases that they may see, and says "Full credit" exactly when one of their own tries earned it.
-- A decision or a try is accepted exactly when NOTES.md allows it, and is saved as it was sent. A decision is refused if the case has changed since they read it.
+- Nothing that they get from the practice list, a case, a decision, a try of either kind or their profile depends on anyone else's attempts, on a draft, or on the note of a case that they haven't finished. That includes refusals, counts and order. Their other exports are for joining, signing in and passwords, and aren't covered.
+- A case comes with the result exactly when they've decided it, and with the worked answer and the note exactly when they've finished it. Apart from those, it has only the test, the client's facts and limits, their own tries with the marks, and which case is next. Their list says whether a decision was right only once it's made, and spells out a threshold only if a finished case misunderstood it.
+- Their tries are marked against that client's facts and limits, in the conditions' order. Their list has just the cases that they may see, and says "Full credit" or "Rightly ruled out" exactly when one of their own tries earned it.
+- A decision or a try is accepted exactly when NOTES.md allows it, and is saved as it was sent. A decision is refused if the case, with its limits, has changed since they read it.
 
 Of the senior's report (the claims in src/results.stet):
-- It counts each attempt under the test once, marked against its own client's facts. For each junior and each case, the totals of answers, right decisions and full credit, on the first try and on any, are right.
+- It counts each attempt under the test once, marked against its own client's facts. For each junior and each case, the totals of answers, right decisions and cases solved, on the first try and on any, are right.
 - Each threshold's counts of answers that misread it and misunderstood it are right, and the most misunderstood come first.
 - One junior's page has each of their attempts under the test, and nobody else's.
 
 Of editing a test or a client (the claims in src/tests.stet and src/clients.stet):
-- Saving a test keeps its clients' names, stories and notes, and their values for each condition that has kept its unit. It changes no other test's clients.
-- The code that turns a client's form into a saved client only takes a value that was sent in its condition's present unit. That the form sends each value with the unit that it was typed under is only tested.
+- Saving a test keeps its clients' names, stories and notes, and their values and limits for each condition that has kept its unit. It changes no other test's clients.
+- The code that turns a client's form into a saved client only takes a value that was sent in its condition's present unit, with the limits that were sent beside it. That the form sends each with the unit that it was typed under is only tested.
 
 Of every mutation, including any that's added later (`State.rules` and `State.invariants` in src/state.stet):
 - Once anyone has answered a case, its test can't be reworded or deleted, and that client can't be changed or removed.
 - Only a junior answers, only in their own name, and only under an open test. A decision or a try is never changed or removed.
 - Only a senior writes a test, and only its author or an admin changes it or its clients. A deleted test leaves no clients behind.
 - Only a senior sets someone else's name.
-- After a test is edited, its clients have values only for conditions that it already had, in the same units.
-- A decision, each try and their client have a value for each condition. No try follows full credit. No two conditions of a test read the same saved fact.
+- After a test is edited, its clients have values and limits only for conditions that it already had, in the same units.
+- A decision, each try and their client have a value or a tick for each condition. No try puts a fact outside its limits, or follows one that solved the case. No two conditions of a test read the same saved fact.
 
 ## What's checked at run time
 
-No rule on saved data is only checked at run time, and no change may skip its proof. Each is still checked on every change. Rows that another release saved are outside the proofs, so a new release checks the last line above on all of them, and doesn't start if one fails. Limits on a single value, such as an amount's range or a title's length, are checked as each request is read.
+That a client's limits each belong to a value, and that the value is within them, is checked whenever a client is made, changed or read. The other rules on saved data are proved, and no change may skip its proof. Each is still checked on every change. Rows that another release saved are outside the proofs, so a new release checks the last line above on all of them, and doesn't start if one fails. Limits on a single value, such as an amount's range or a title's length, are checked as each request is read.
 
-The compiler checks three more things (src/main.stet). Of the calls that this version of Stet has for making an account, only a senior's invitation and the adding of the settings' admin use any. Apart from the rules, only two functions can look inside a saved attempt, and it's proved that one reads only for its owner and the other only for a senior. Only a finished case and the answer key can call the code for a worked answer.
+The compiler checks three more things (src/main.stet). Of the calls that this version of Stet has for making an account, only a senior's invitation and the adding of the settings' admin use any. Apart from the rules, only two functions can look inside a saved attempt, and it's proved that one reads only for its owner and the other only for a senior. Only a finished case and the answer key can call the code that lists reversals, and only through the function that holds them to the limits. Which facts are stuck is worked out on the page too, from what a junior can already see.
 
 ## What's only tested
 
 - That a junior can call no other exports, that a visitor sees nothing, that a request to join is refused and sends no mail, and who may invite, disable or promote someone. src/access.tests finds each export by itself, and also compares the real server's replies with each secret and without it.
-- The rest of the report: the chart of where first tries landed, the "all or any" counts, the names under each threshold and the "Misunderstood" column. Also that a junior's list leaves out no threshold that they misunderstood. These are compared with a plain version on generated classes (src/plain_model.tests), and so are the replies of the real server.
-- That a client's facts are saved as the senior typed them, the answer key, the refusal of a fact that's named twice, and which case comes next.
+- The rest of the report: the chart of where first tries landed, the "all or any" and "Possible or not" counts, the names under each threshold and the "Misunderstood" column. Also that a junior's list leaves out no threshold that they misunderstood. These are compared with a plain version on generated classes (src/plain_model.tests), and so are the replies of the real server.
+- That a client's facts and limits are saved and copied as the senior typed them, which field a broken limit is refused at, the answer key, the refusal of a fact that's named twice, and which case comes next.
 - That no request makes the server panic.
-- The hints, and every word, figure and drawing on the page.
+- The hints, and every word, figure and drawing on the page. That includes its giving no sign of which facts are stuck before the first try.
+- That attempts from before there were limits keep their marks and counts. test/upgrade.py starts the built server on a store that the earlier release wrote.
 - That unsaved typing comes back after a reload, and that deleting a test erases nothing that the senior hadn't been shown.
 - Screens that are out of date, people acting at once, lost replies, crashes and restarts.
 
 ## The code
 
-- share/eligibility.stet defines a test's rule, and src/marking.stet marks a try. Start with those.
+- share/eligibility.stet defines a test's rule, share/limits.stet says which facts are stuck, and src/marking.stet marks a try. Start with those.
 - src/state.stet has the saved data, src/rules.stet what every change has to pass, and src/access.stet who may see and do what.
 - src/tests.stet, clients.stet and results.stet serve seniors, and practice.stet serves juniors. The screens are in site/src/.
 - src/due.stet defines the words that their claims use, such as which cases a junior may see.
@@ -83,3 +90,5 @@ For a hosting service, run `stet release --verify --target x86_64-linux-gnu` and
 - DATA is the folder that it saves in, which has to be on a disk that lasts. After the first start, set DATA_THERE=1, so that it won't start empty if that disk is missing. Back it up with `out/backup --from FOLDER --to NEW_FOLDER`, and never with cp.
 - ADMIN_EMAIL and ADMIN_PASSWORD add an admin. Use an address that's yours, since its mail can reset the password. If no admin can sign in, a new address adds another.
 - SMTP is the mail relay's HOST:PORT, and SMTP_LOGIN is user:password@HOST if it needs a login. MAIL_FROM is the sender's address, and SITE_URL is where a mail's links lead.
+
+A release from before there were limits won't start on data that this one has written, so take a backup before you upgrade.

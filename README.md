@@ -34,7 +34,7 @@ Of limits and ruling out, for every test and every client who can be saved (src/
 
 Of what a junior is sent (src/privacy.stet, and the claims in src/practice.stet):
 - Nothing that they get from the practice list, a case, a decision, a try of either kind or their profile depends on anyone else's attempts, on a draft, or on the note of a case that they haven't finished. That includes refusals, counts and order. Their other exports are for joining, signing in and passwords, and aren't covered.
-- A case comes with the result exactly when they've decided it, and with the worked answer and the note exactly when they've finished it. Apart from those, it has only the test, the client's facts and limits, their own tries with the marks, and which case is next. Their list says whether a decision was right only once it's made, and spells out a threshold only if a finished case misunderstood it.
+- A case comes with the result exactly when they've decided it, and with the worked answer and the note exactly when they've finished it. Apart from those, it has only the test, the client's name, story, facts and limits, their own decision and tries with the marks, and which case is next. Their list says whether a decision was right only once it's made, and spells out a threshold only if a finished case misunderstood it.
 - Their tries are marked against that client's facts and limits, in the conditions' order. Their list has just the cases that they may see, and says "Full credit" or "Rightly ruled out" exactly when one of their own tries earned it.
 - A decision or a try is accepted exactly when NOTES.md allows it, and is saved as it was sent. A decision is refused if the case, with its limits, has changed since they read it.
 

@@ -1,7 +1,7 @@
 # Notes
 
 ## Open questions
-- Should the sample Daniel Reyes get a lowest of 30 months? The ticket cites him, but asks only for two new samples, so he has no limits.
+- When a client is copied, should a value cross to a fact that has the same name and another unit? The ticket matches facts by name alone, but 340 days would then become 340 months. So it doesn't cross and isn't converted, and the fact is named under "Not carried over".
 
 ## Rules that always hold
 Who may do what:
@@ -20,8 +20,10 @@ Marking:
 - Marks needn't be saved, but no release may change the grade of a saved try. Attempts from before there were limits keep their marks and their counts.
 
 Clients:
-- No edit makes a client's value or limit appear in a unit other than the one it was entered in.
+- No edit or copy makes a client's value or limit appear in a unit other than the one it was entered in.
 - A value is within its own limits, and whatever clears a value clears its limits.
+- Copying a client changes nothing about the original, and brings no attempts with it.
+- A saved copy is a client of its own. Changing or removing either leaves the other alone.
 
 Attempts:
 - Nobody answers in someone else's name, and only an open test takes answers.
@@ -63,5 +65,10 @@ Attempts:
 - "Possible or not" counts the first tries that altered facts where no reversal fits, and separately those that ruled out where one does.
 - Deleting a test deletes its clients. It's refused if the test or any client has changed since they were shown.
 - Any senior can copy a test, with its clients and without its attempts, into a draft of their own. That's how a frozen test is corrected.
+- Any senior can copy any client, even one who's frozen or is another senior's. "Copy to…" offers the other tests that she may add a client to, by title and newest first, whether they're drafts, open, closed or frozen. If there are none, it says so.
+- Choosing a test opens its form for a new client, with the original's name and story and a blank note. Nothing is saved until she saves, and Save and Cancel both lead to the test that she chose.
+- A copied value goes, with its limits or its "Can't change", to the fact that has the same name and unit. Names match as they do when a fact is named twice, so capitals and spaces at either end don't matter. Any other fact is blank, with no limits.
+- "Not carried over" names each fact of the original whose value didn't come across, and isn't shown if there are none. A fact that the original has no value for isn't named.
+- A copy's form holds the original as they were when it was opened or last reloaded, even if they're then changed or removed. If they had already gone, it says so and starts blank.
 - A junior's first screen spells out the thresholds that they misunderstood, but only from cases that they've finished.
-- The sample tests can be loaded only while there are no tests, and are open at once.
+- The sample tests can be loaded only while there are no tests, and are open at once. A new release doesn't change samples that are already loaded.

@@ -33,6 +33,7 @@ fn earned_income() -> Sample {
       [348, 30, 130_000],
       story: "Daniel is a software engineer in Berlin. He has just had a raise, and worries that it has taken him over the limit.",
       note: "“At most” includes the limit itself. When every condition holds, breaking any one of them is enough.",
+      limits: [Limits {}, Limits { lowest: 30 }, Limits {}],
     ),
     client(
       "Priya Nair",

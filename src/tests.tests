@@ -208,3 +208,25 @@ test "one sample's limits leave only some of its reversals, and another's leave 
       == ["Nora Whitfield"]
   })
 }
+
+test "the sample Daniel Reyes can't undo the months that he has spent abroad" {
+  play(() => {
+    (admin, jo) = (signed_in("admin"), joined("jo"))
+    admin.send(Server.tests.load_samples())
+    sample = jo.send(Server.practice.list())[0]
+    daniel = sample.cases[1]
+    expect daniel.name == "Daniel Reyes"
+    expect admin.open_tab("/tests/{sample.id}").texts(css(".client:nth-child(2) .worked li")) == [
+      "Full days abroad in 12 months: 348 days → 329 days",
+      "Foreign earned income: $130,000 → $130,001",
+    ]
+
+    examples.answer(jo, sample.id, daniel.client_id, [true, true, true], true, [])
+    tab = jo.open_tab("/practice/{sample.id}/{daniel.client_id}")
+    tab.type("Time with a tax home abroad", "11")
+    tab.click("Check my reversal")
+    expect tab.texts(css(".field-error"))
+      == ["Time with a tax home abroad can't be less than 30 months."]
+    expect tab.has_text(css(".tally"), "3 tries left")
+  })
+}

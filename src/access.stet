@@ -3,7 +3,7 @@
 import calls
 import server/backend { Staff, Tx, User }
 import server/private_rows { Private }
-import ../share/eligibility { Amount }
+import ../share/eligibility { Amount, Rule }
 import ../share/limits { Limits }
 import ./due
 import ./roles { Role }
@@ -34,6 +34,11 @@ pub fn clients(db: State, _senior: Staff, test_id: Str) -> List<(Text, Client)> 
 
 pub fn client(db: State, _senior: Staff, test_id: Str, id: Str) -> Client {
   existing_client(db, test_id, id)
+}
+
+// Returns a client and their test's rule, or none if either has gone.
+pub fn find_client(db: State, _senior: Staff, test_id: Str, id: Str) -> (Client, Rule)? {
+  (try db.clients.get((test_id, id)), (try db.tests.get(test_id)).definition.rule)
 }
 
 // The page asks this too, so that it offers only what the server would allow.

@@ -37,6 +37,7 @@ test "only seniors can tell what a junior's email address is" with scenarios {
       () => admin.post_call(Server.people.invite("Ann", "ann@example.com", :junior)),
       () => admin.post_call(Server.people.invite("Ann", "amy@example.com", :junior)),
     )
+    expect bo.post_call(Server.clients.copied("any", "any", "any")).status() == 403
     expect bo.post_call(Server.tests.load_samples()).status() == 403
   })
 }
@@ -112,6 +113,7 @@ fn pry(outsider: TestClient, test_id: Str, client_ids: [Text], junior_id: Str) {
   for client_id in client_ids {
     _ = outsider.post_call(Server.practice.get(test_id, client_id))
     expect outsider.post_call(Server.clients.get(test_id, client_id)).status() == 403
+    expect outsider.post_call(Server.clients.copied(test_id, client_id, test_id)).status() == 403
   }
 
   expect outsider.post_call(Server.results.junior(test_id, junior_id)).status() == 403

@@ -1,9 +1,10 @@
 // What seniors do with a test's fictional clients.
 import calls { Edit, Seen }
 import json { Json }
+import unicode
 import xxh
 import server/backend { Staff, Tx }
-import ../share/eligibility { Amount, Measure, Rule }
+import ../share/eligibility { Amount, Condition, FactName, Measure, Rule }
 import ../share/limits { Limits }
 import ../share/wording
 import ./access
@@ -39,6 +40,17 @@ export query get(senior: Staff, db: State, test_id: Text, id: Text) -> ShownClie
     rule,
     access.client_answers(db, senior, test_id, id),
   )
+}
+
+// What a new client's form starts with, when they're copied from another test.
+pub data Copied { details: Details, not_carried_over: List<FactName> }
+
+// Fits the client `id`, of the test `from_id`, to the test `to_id`. It saves nothing. An original
+// who has gone gives none and not a refusal, which would take the place of a half-filled form.
+export query copied(senior: Staff, db: State, from_id: Text, id: Text, to_id: Text) -> Copied? {
+  rule = access.test(db, senior, to_id).definition.rule
+  (original, own_rule) = try access.find_client(db, senior, from_id, id)
+  carry_over(original, from: own_rule, to: rule)
 }
 
 // Returns the new client's id.
@@ -106,6 +118,31 @@ fn details_of(client: Client, rule: Rule) -> Details {
   })
 
   Details { name: client.name, story: client.story, note: client.note, facts }
+}
+
+// Two conditions name the same fact if they have the same key.
+pub fn fact_key(condition: Condition) -> Text { unicode.name_key(condition.fact) }
+
+// The units have to match too, or 340 days could become 340 months.
+fn is_same_fact(one: Condition, other: Condition) -> Bool {
+  one.unit == other.unit and fact_key(one) == fact_key(other)
+}
+
+// The note stays behind, since it was written for other thresholds.
+pub fn carry_over(original: Client, from: Rule, to: Rule) -> Copied {
+  known = from.conditions.filter(it => original.facts.has(it.id))
+  facts = to.conditions.map(condition => {
+    measure = condition.measure()
+    source = known.first_where(it => is_same_fact(it, condition))
+      else return Fact { measure, value: none }
+    Fact { measure, value: original.facts.get(source.id), limits: original.limits_on(source) }
+  })
+
+  left = known.filter(it => not to.conditions.any(condition => is_same_fact(it, condition)))
+  Copied {
+    details: Details { name: original.name, story: original.story, facts },
+    not_carried_over: left.map(it => it.fact),
+  }
 }
 
 // The conditions may have changed since the form was opened, so this keeps what still applies.

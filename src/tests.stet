@@ -1,11 +1,10 @@
 // What seniors do with eligibility tests.
 import calls { Edit, Seen }
-import unicode
 import server/backend { Staff, Tx }
 import ../share/eligibility { Condition, Rule }
 import ./access
 import ./account
-import ./clients { digest }
+import ./clients { digest, fact_key }
 import ./due
 import ./rules
 import ./samples
@@ -182,7 +181,7 @@ fn check_distinct(conditions: [Condition]) {
 
   var ids = Set<Int>(), facts = Set<Text>()
   for i, condition in conditions {
-    if not ids.add(condition.id) or not facts.add(unicode.name_key(condition.fact)) {
+    if not ids.add(condition.id) or not facts.add(fact_key(condition)) {
       fail calls.invalid(
         "Another condition is already about this fact.",
         field: "definition.rule.conditions[{i}].fact",

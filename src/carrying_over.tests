@@ -1,0 +1,102 @@
+// Which of a client's facts come across when they're copied to another test.
+import calls { Edit, Seen }
+import server/scenarios
+import ../share/eligibility { Amount, Condition, Rule, Unit }
+import ./clients { carry_over, Copied, Details, Fact }
+import ./examples { dana, presence_test }
+import ./main { play }
+import ./people { invited }
+import ./plain_model { DrawnLimit, Small }
+import ./state { Client }
+import ./tests
+
+// Spellings that have the same `meaning` name the same fact.
+table Spelling | meaning: Int | words: Str {
+  stay         | 0            | "US stay"
+  stay_capital | 0            | "US Stay"
+  stay_spaced  | 0            | " us stay "
+  stay_longer  | 1            | "US stays"
+  pension      | 2            | "Épargne"
+  pension_low  | 2            | "épargne"
+  income       | 3            | "Income"
+}
+
+data DrawnFact { spelling: Spelling, is_in_months: Bool, value: Small?, limit: DrawnLimit }
+type DrawnFacts = List<DrawnFact> where 1 <= it.size <= 6
+
+// Leaves out each fact that an earlier one names, since the server refuses such a test.
+fn distinct(drawn: [DrawnFact]) -> List<DrawnFact> {
+  var meanings = Set<Int>(), kept = List<DrawnFact>()
+  for it in drawn {
+    if meanings.add(it.spelling.meaning) { kept.push(it) }
+  }
+
+  kept
+}
+
+fn rule(drawn: [DrawnFact]) -> Rule {
+  // The ids are out of order, so that mistaking one for a position shows.
+  conditions = List.filled_by(drawn.size, i => Condition {
+    id: [2, 0, 3, 1][i],
+    fact: drawn[i].spelling.words,
+    threshold: 4,
+    unit: if drawn[i].is_in_months { Unit.months } else { :days },
+  })
+
+  Rule { conditions }
+}
+
+test "a copy agrees with a plain model" (drawn_from: DrawnFacts, drawn_to: DrawnFacts) {
+  (from, to) = (distinct(drawn_from), distinct(drawn_to))
+  var original = Client { name: "Fay", story: "A story.", note: "A note.", facts: Map() }
+
+  // The model starts blank, and takes each value of the original to its place if it has one.
+  var facts = rule(to).conditions.map(it => Fact { measure: it.measure(), value: none })
+  var left = List<Text>()
+  for i, it in from {
+    value: Amount = it.value else continue
+    limits = plain_model.limits_around([it.limit], [value])[0]
+    original.facts[rule(from).conditions[i].id] = value
+    original.limits[rule(from).conditions[i].id] = limits
+    place = to.find_where(other => other.spelling.meaning == it.spelling.meaning)
+    if place is some(at) and to[at].is_in_months == it.is_in_months {
+      facts[at] = Fact { ..facts[at], value, limits }
+    } else {
+      left.push(it.spelling.words)
+    }
+  }
+
+  found = carry_over(original, from: rule(from), to: rule(to))
+  expect found.details == Details { name: "Fay", story: "A story.", note: "", facts }
+  expect found.not_carried_over.map(it => Text(it)) == left
+}
+
+test "a value whose condition has been removed isn't carried over, or named" with scenarios {
+  play(() => {
+    (sue, _) = invited("sue", :senior)
+    from_id = sue.send(Server.tests.add(presence_test()))
+    to_id = sue.send(Server.tests.add(presence_test()))
+    id = sue.send(Server.clients.add(from_id, dana()))
+    var shorter = presence_test()
+    _ = shorter.rule.conditions.remove(0)
+    _ = sue.send(Server.tests.update(from_id, Edit.of(presence_test(), shorter)))
+
+    var details = Details { ..dana(), note: "" }
+    details.facts[0] = Fact { measure: details.facts[0].measure, value: none }
+    expect sue.send(Server.clients.copied(from_id, id, to_id))
+      == Copied { details, not_carried_over: [] }
+  })
+}
+
+test "there's no copy of a client who has gone, or for a test that has" with scenarios {
+  play(() => {
+    (sue, _) = invited("sue", :senior)
+    from_id = sue.send(Server.tests.add(presence_test()))
+    to_id = sue.send(Server.tests.add(presence_test()))
+    id = sue.send(Server.clients.add(from_id, dana()))
+    sue.send(Server.clients.remove(from_id, id, Seen.of(dana())))
+    expect sue.send(Server.clients.copied(from_id, id, to_id)) is none
+    sue.send(examples.deleting(sue, to_id))
+    expect sue.send(Server.clients.copied(from_id, id, to_id)) fails e and e.kind is :not_found
+  })
+}

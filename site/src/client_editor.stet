@@ -1,7 +1,7 @@
-// Where a senior adds a fictional client to a test, or edits one.
+// Where a senior adds a fictional client to a test, afresh or from another test, or edits one.
 import editing { Draft }
 import router
-import ../../share/eligibility { Condition, Rule }
+import ../../share/eligibility { Condition, FactName, Rule }
 import ../../share/limits { can_reverse }
 import ../../share/wording
 import ../../src/clients { Details, Fact }
@@ -11,11 +11,48 @@ import ../../src/tests
 
 view NewClient(test_id: Text) at "/tests/{test_id}/new-client" in Shell {
   live test = await Server.tests.get(test_id)
-  var draft =
-    Draft<Details>.blank().preset((edit new) => fit_facts(edit new, @test.definition.rule))
 
   <title>"New client"</title>
   <hgroup><h1>"New client"</h1><p>{@test.definition.title}</p></hgroup>
+  <NewClientForm test_id={test_id} rule={@test.definition.rule}/>
+}
+
+view CopyClient(test_id: Text, from_id: Text, id: Text)
+    at "/tests/{test_id}/new-client/from/{from_id}/{id}" in Shell {
+  live test = await Server.tests.get(test_id)
+  live latest = await Server.clients.copied(from_id, id, to_id: test_id)
+
+  // This is a var so that nothing that's later done to the original changes the form.
+  var copied = @latest
+
+  <title>"New client"</title>
+  <hgroup><h1>"New client"</h1><p>{@test.definition.title}</p></hgroup>
+  if @copied is some(copied) {
+    if not copied.not_carried_over.is_empty() { <NotCarriedOver facts={copied.not_carried_over}/> }
+  } else {
+    <p class="alert warning long-form">"The original has been removed, so nothing was copied."</p>
+  }
+  <NewClientForm test_id={test_id} rule={@test.definition.rule} start={@copied?.details}/>
+}
+
+view NotCarriedOver(facts: [FactName]) {
+  <div class="card stack long-form left-behind">
+    <hgroup>
+      <h2>"Not carried over"</h2>
+      <p>"A value only comes across to a fact that has the same name and unit."</p>
+    </hgroup>
+    <ul>
+      for i, fact in facts key i { <li>{fact}</li> }
+    </ul>
+  </div>
+}
+
+view NewClientForm(test_id: Str, rule: Rule, start: Details? = none) {
+  var draft = Draft<Details>.blank().preset((edit new) => {
+    if start is some(details) { new.set(details) }
+    fit_facts(edit new, rule)
+  })
+
   <form
     class="long-form"
     edits={edit @draft}
@@ -25,7 +62,7 @@ view NewClient(test_id: Text) at "/tests/{test_id}/new-client" in Shell {
       router.push("/tests/{test_id}")
     }
   >
-    <ClientFields client={edit @draft} rule={@test.definition.rule} test_id={test_id}/>
+    <ClientFields client={edit @draft} rule={rule} test_id={test_id}/>
   </form>
 }
 

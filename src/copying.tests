@@ -1,0 +1,192 @@
+// A senior uses a client under another test.
+import calls { Edit, Seen }
+import test_tabs { BrowserTab, css }
+import server/scenarios { TestClient }
+import ../share/eligibility { Condition, Rule }
+import ./account { joined }
+import ./clients { Details }
+import ./examples { answer, client_under, open_test, presence_test }
+import ./main { play }
+import ./people { invited }
+import ./state { Definition }
+import ./tests
+import ./results
+
+with scenarios, test_tabs
+
+pub fn next_year_test() -> Definition {
+  conditions: List<Condition> = [
+    Condition { id: 1, fact: "US Stay", comparison: :less_than, threshold: 36, unit: :days },
+    Condition { id: 2, fact: "Income", comparison: :at_most, threshold: 120_000, unit: :dollars },
+    Condition { id: 3, fact: "Days abroad", comparison: :at_least, threshold: 330, unit: :days },
+  ]
+
+  Definition { title: "Next year", rule: Rule { needs: :all_of, conditions } }
+}
+
+fn wealth_test() -> Definition {
+  conditions: List<Condition> = [
+    Condition { id: 2, fact: "Net worth", threshold: 2_000_000, unit: :dollars },
+    Condition { id: 3, fact: "Income", comparison: :more_than, threshold: 200_000, unit: :dollars },
+  ]
+
+  Definition { title: "Wealth", rule: Rule { needs: :any_of, conditions } }
+}
+
+pub fn dana() -> Details { Details { ..examples.dana(), story: "Dana lives in Oslo." } }
+
+// The Texts are ids. Dana is under Sue's Presence, and Walt is under Sam's Wealth.
+pub data Scene {
+  sue: TestClient,
+  sam: TestClient,
+  presence: Text,
+  next_year: Text,
+  wealth: Text,
+  dana: Text,
+  walt: Text,
+}
+
+pub fn set_up() -> Scene {
+  ((sue, _), (sam, _)) = (invited("sue", :senior), invited("sam", :senior))
+  (presence, sues) = open_test(sue, presence_test(), [dana()])
+  next_year = sue.send(Server.tests.add(next_year_test()))
+  walt = client_under(wealth_test().rule, "Walt", [2_500_000, 50_000])
+  (wealth, sams) = open_test(sam, wealth_test(), [walt])
+  Scene { sue, sam, presence, next_year, wealth, dana: sues[0], walt: sams[0] }
+}
+
+pub fn Scene.copy_dana(self, senior: TestClient, to: Str) -> BrowserTab {
+  senior.open_tab("/tests/{to}/new-client/from/{@presence}/{@dana}")
+}
+
+pub fn Scene.clients_of(self, test_id: Str) -> List<Details> {
+  @sue.send(Server.clients.list(test_id)).map(it => it.details)
+}
+
+// Gives what the form has for each fact, as in "10 [5..31]", "10 [..]" or "340 [fixed]".
+pub fn facts_in(form: BrowserTab, facts: [Str]) -> List<Text> {
+  facts.map(fact => {
+    if form.is_checked("{fact}: can't change") { return "{form.value(fact)} [fixed]" }
+    "{form.value(fact)} [{form.value("{fact}: lowest")}..{form.value("{fact}: highest")}]"
+  })
+}
+
+pub fn words_in(form: BrowserTab) -> List<Text> {
+  ["Name", "Story", "Teaching note"].map(field => form.value(field))
+}
+
+pub fn not_carried_over(form: BrowserTab) -> List<Text> {
+  facts = form.texts(css(".left-behind li"))
+  expect form.is_visible("Not carried over") == not facts.is_empty()
+  facts
+}
+
+test "every fact comes across with its limits, whatever its order or its capitals" {
+  play(() => {
+    scene = set_up()
+    tab = scene.copy_dana(scene.sue, to: scene.next_year)
+    expect words_in(tab) == ["Dana", "Dana lives in Oslo.", ""]
+    expect facts_in(tab, ["US Stay", "Income", "Days abroad"])
+      == ["10 [..31]", "90000 [..130000]", "340 [fixed]"]
+    expect not_carried_over(tab).is_empty()
+
+    tab.click("Save the client")
+    expect tab.texts(css("h1")) == ["Next year"] and tab.texts(css(".result")) == ["Qualifies"]
+    expect tab.texts(css(".facts li")) == [
+      "US Stay Highest 31 days 10 days Met",
+      "Income Highest $130,000 $90,000 Met",
+      "Days abroad Can't change 340 days Met",
+    ]
+    expect tab.texts(css(".worked li")) == ["Income: $90,000 → $120,001"]
+  })
+}
+
+test "a fact that's new is blank, and those that had a value and no place are named" {
+  play(() => {
+    scene = set_up()
+    if each(false, true) {
+      // Dana's own test gains a net worth, which she then lacks.
+      var longer = presence_test()
+      longer.rule.conditions.push(Condition {
+        id: 4,
+        fact: "Net worth",
+        comparison: :at_most,
+        threshold: 5_000_000,
+        unit: :dollars,
+      })
+
+      _ = scene.sue.send(Server.tests.update(scene.presence, Edit.of(presence_test(), longer)))
+    }
+
+    tab = scene.copy_dana(scene.sam, to: scene.wealth)
+    expect facts_in(tab, ["Net worth", "Income"]) == [" [..]", "90000 [..130000]"]
+    expect not_carried_over(tab) == ["Days abroad", "US stay"]
+    tab.click("Save the client")
+    expect scene.clients_of(scene.wealth).size == 1
+
+    tab.type("Net worth", "1,500,000")
+    tab.click("Save the client")
+    expect tab.texts(css(".client h3")) == ["Walt", "Dana"]
+    expect tab.texts(css(".client:last-child .result")) == ["Doesn't qualify"]
+    expect tab.texts(css(".client:last-child .worked li")) == ["Net worth: $1,500,000 → $2,000,000"]
+  })
+}
+
+test "days don't come across as months" {
+  play(() => {
+    scene = set_up()
+    var in_months = next_year_test()
+    in_months.rule.conditions[2].unit = :months
+    _ = scene.sue.send(Server.tests.update(scene.next_year, Edit.of(next_year_test(), in_months)))
+    tab = scene.copy_dana(scene.sue, to: scene.next_year)
+    expect facts_in(tab, ["US Stay", "Income", "Days abroad"])
+      == ["10 [..31]", "90000 [..130000]", " [..]"]
+    expect not_carried_over(tab) == ["Days abroad"]
+  })
+}
+
+test "a frozen client's copy has none of their attempts, and isn't frozen" {
+  play(() => {
+    (scene, jo) = (set_up(), joined("jo"))
+    answer(jo, scene.wealth, scene.walt, [true, false], true, [])
+    answer(jo, scene.presence, scene.dana, [true, true, true], true, [[340, 90_000, 31]])
+    answered = [scene.presence, scene.wealth]
+    reports = answered.map(id => scene.sue.send(Server.results.report(id)))
+
+    tab = scene.copy_dana(scene.sam, to: scene.wealth)
+    tab.type("Net worth", "1,500,000")
+    tab.click("Save the client")
+    practice = jo.open_tab("/")
+    expect practice.texts(css("article h2")) == ["Presence", "Wealth"]
+    expect practice.texts(css(".case-row"))
+      == ["Dana Full credit", "Walt Under way", "Dana Not begun"]
+    expect answered.map(id => scene.sue.send(Server.results.report(id))) == reports
+
+    tab.click("Edit Dana")
+    tab.type("Income", "95,000")
+    tab.click("Save the client")
+    expect scene.clients_of(scene.wealth)[1].facts.map(it => it.value) == [1_500_000, 95_000]
+    expect scene.clients_of(scene.presence) == [dana()]
+    original = scene.sue.open_tab("/tests/{scene.presence}")
+    expect original.is_visible("Frozen, with 1 answer") and not original.is_visible("Edit Dana")
+  })
+}
+
+test "nothing is saved until she saves, and the copy then outlives the original" {
+  play(() => {
+    scene = set_up()
+    scene.copy_dana(scene.sue, to: scene.next_year).click("Cancel")
+    expect scene.clients_of(scene.next_year).is_empty()
+
+    tab = scene.copy_dana(scene.sue, to: scene.next_year)
+    tab.type("Income", "125,000")
+    tab.click("Save the client")
+    expect tab.texts(css(".result")) == ["Doesn't qualify"]
+    expect tab.texts(css(".worked li")) == ["Income: $125,000 → $120,000"]
+    expect scene.clients_of(scene.presence) == [dana()]
+
+    saved = scene.clients_of(scene.next_year)
+    scene.sue.send(Server.clients.remove(scene.presence, scene.dana, Seen.of(dana())))
+    expect scene.clients_of(scene.next_year) == saved
+  })
+}

@@ -3,7 +3,7 @@ import calls { Edit, Seen }
 import test_tabs { BrowserTab, css }
 import server/scenarios { TestClient }
 import ../share/eligibility { Condition, Rule }
-import ./account { joined }
+import ./account { joined, signed_in }
 import ./clients { Details }
 import ./examples { answer, client_under, open_test, presence_test }
 import ./main { play }
@@ -55,8 +55,22 @@ pub fn set_up() -> Scene {
   Scene { sue, sam, presence, next_year, wealth, dana: sues[0], walt: sams[0] }
 }
 
+// Opens the form for a copy, under the test that has the title `to`.
 pub fn Scene.copy_dana(self, senior: TestClient, to: Str) -> BrowserTab {
-  senior.open_tab("/tests/{to}/new-client/from/{@presence}/{@dana}")
+  tab = senior.open_tab("/tests/{@presence}")
+  tab.click("Dana: Copy to…")
+  tab.click(to)
+  tab
+}
+
+fn offered(senior: TestClient, test_id: Str, name: Str) -> List<Text> {
+  tab = senior.open_tab("/tests/{test_id}")
+  tab.click("{name}: Copy to…")
+  titles = tab.texts(css("dialog a"))
+  expect tab.is_visible("There's no other test that you can add a client to.") == titles.is_empty()
+  tab.click("Close")
+  expect tab.count(css("dialog")) == 0
+  titles
 }
 
 pub fn Scene.clients_of(self, test_id: Str) -> List<Details> {
@@ -81,10 +95,33 @@ pub fn not_carried_over(form: BrowserTab) -> List<Text> {
   facts
 }
 
-test "every fact comes across with its limits, whatever its order or its capitals" {
+test "a senior is offered the other tests that she may add a client to, newest first" {
   play(() => {
     scene = set_up()
-    tab = scene.copy_dana(scene.sue, to: scene.next_year)
+    expect offered(scene.sue, scene.presence, "Dana") == ["Next year"]
+    expect offered(scene.sam, scene.presence, "Dana") == ["Wealth"]
+    expect offered(signed_in("admin"), scene.presence, "Dana") == ["Wealth", "Next year"]
+    expect offered(scene.sam, scene.wealth, "Walt").is_empty()
+  })
+}
+
+test "a test that's frozen, or has been closed, is offered too" {
+  play(() => {
+    scene = set_up()
+    answer(joined("jo"), scene.presence, scene.dana, [true, true, true], true, [])
+    expect offered(scene.sue, scene.wealth, "Walt") == ["Next year", "Presence"]
+    scene.sue.send(Server.tests.set_open(scene.presence, false))
+    expect offered(scene.sue, scene.wealth, "Walt") == ["Next year", "Presence"]
+  })
+}
+
+test "on a phone, every fact comes across with its limits, whatever its order or its capitals" {
+  play(() => {
+    scene = set_up()
+    tab = scene.sue.open_tab("/tests/{scene.presence}")
+    tab.resize(390, 800)
+    tab.click("Dana: Copy to…")
+    tab.click("Next year")
     expect words_in(tab) == ["Dana", "Dana lives in Oslo.", ""]
     expect facts_in(tab, ["US Stay", "Income", "Days abroad"])
       == ["10 [..31]", "90000 [..130000]", "340 [fixed]"]
@@ -118,7 +155,7 @@ test "a fact that's new is blank, and those that had a value and no place are na
       _ = scene.sue.send(Server.tests.update(scene.presence, Edit.of(presence_test(), longer)))
     }
 
-    tab = scene.copy_dana(scene.sam, to: scene.wealth)
+    tab = scene.copy_dana(scene.sam, to: "Wealth")
     expect facts_in(tab, ["Net worth", "Income"]) == [" [..]", "90000 [..130000]"]
     expect not_carried_over(tab) == ["Days abroad", "US stay"]
     tab.click("Save the client")
@@ -138,7 +175,7 @@ test "days don't come across as months" {
     var in_months = next_year_test()
     in_months.rule.conditions[2].unit = :months
     _ = scene.sue.send(Server.tests.update(scene.next_year, Edit.of(next_year_test(), in_months)))
-    tab = scene.copy_dana(scene.sue, to: scene.next_year)
+    tab = scene.copy_dana(scene.sue, to: "Next year")
     expect facts_in(tab, ["US Stay", "Income", "Days abroad"])
       == ["10 [..31]", "90000 [..130000]", " [..]"]
     expect not_carried_over(tab) == ["Days abroad"]
@@ -153,7 +190,7 @@ test "a frozen client's copy has none of their attempts, and isn't frozen" {
     answered = [scene.presence, scene.wealth]
     reports = answered.map(id => scene.sue.send(Server.results.report(id)))
 
-    tab = scene.copy_dana(scene.sam, to: scene.wealth)
+    tab = scene.copy_dana(scene.sam, to: "Wealth")
     tab.type("Net worth", "1,500,000")
     tab.click("Save the client")
     practice = jo.open_tab("/")
@@ -175,10 +212,15 @@ test "a frozen client's copy has none of their attempts, and isn't frozen" {
 test "nothing is saved until she saves, and the copy then outlives the original" {
   play(() => {
     scene = set_up()
-    scene.copy_dana(scene.sue, to: scene.next_year).click("Cancel")
-    expect scene.clients_of(scene.next_year).is_empty()
+    tab = scene.copy_dana(scene.sue, to: "Next year")
+    tab.type("Name", "Dee")
+    tab.click("Cancel")
+    expect tab.texts(css("h1")) == ["Next year"] and scene.clients_of(scene.next_year).is_empty()
 
-    tab = scene.copy_dana(scene.sue, to: scene.next_year)
+    tab.visit("/tests/{scene.presence}")
+    tab.click("Dana: Copy to…")
+    tab.click("Next year")
+    expect tab.value("Name") == "Dana"
     tab.type("Income", "125,000")
     tab.click("Save the client")
     expect tab.texts(css(".result")) == ["Doesn't qualify"]

@@ -6,6 +6,7 @@ import ../../share/eligibility { Rule }
 import ../../share/wording
 import ../../src/clients { ShownClient }
 import ../../src/tests { ShownTest }
+import ./copy_button { CopyButton }
 import ./worked_answer { LimitsNote, MetBadge, ResultBadge, WorkedAnswer }
 
 pub view ClientCards(test: ShownTest, clients: [ShownClient]) {
@@ -53,14 +54,17 @@ view ClientCard(test: ShownTest, client: ShownClient) {
     } else {
       <p class="alert warning">"Juniors won't see this client until every fact is filled in."</p>
     }
-    if client.answers > 0 {
-      <p class="row muted card-foot">
-        <Icon name={icons.snowflake}/>
-        "Frozen, with {client.answers.with_noun("answer", "answers")}"
-      </p>
-    } else if test.may_change {
-      <ClientButtons test_id={test.id} client={client}/>
-    }
+    <div class="row card-foot">
+      if client.answers > 0 {
+        <p class="row muted">
+          <Icon name={icons.snowflake}/>
+          "Frozen, with {client.answers.with_noun("answer", "answers")}"
+        </p>
+      } else if test.may_change {
+        <ClientButtons test_id={test.id} client={client}/>
+      }
+      <CopyButton test_id={test.id} client_id={client.id} name={@details.name}/>
+    </div>
   </article>
 }
 
@@ -90,20 +94,18 @@ view ClientButtons(test_id: Str, client: ShownClient) {
   live name = client.details.name
   live decision = calls.deciding_on(client.details)
 
-  <div class="row card-foot">
-    <a class="button small" href="/tests/{test_id}/clients/{client.id}" aria-label="Edit {@name}">
-      "Edit"
-    </a>
-    <button
-      class="ghost small"
-      aria-label="Remove {@name}"
-      on.click={
-        if await dialog.confirm("Remove {@name}?", accept: "Remove", is_destructive: true) {
-          await Server.clients.remove(test_id, client.id, @decision.seen)
-        }
+  <a class="button small" href="/tests/{test_id}/clients/{client.id}" aria-label="Edit {@name}">
+    "Edit"
+  </a>
+  <button
+    class="ghost small"
+    aria-label="Remove {@name}"
+    on.click={
+      if await dialog.confirm("Remove {@name}?", accept: "Remove", is_destructive: true) {
+        await Server.clients.remove(test_id, client.id, @decision.seen)
       }
-    >
-      "Remove"
-    </button>
-  </div>
+    }
+  >
+    "Remove"
+  </button>
 }

@@ -195,12 +195,21 @@ fn insist_on_saving(tab: BrowserTab) {
   }
 }
 
-test "neither client form saves a value or a limit from before the unit changed, whatever it was doing" {
+test "no client form saves a value or a limit from before the unit changed, whatever it was doing" {
   set_time_limit(2m)
   play(() => {
     scene = set_up()
     editing: Text = "clients/{scene.dana_id}"
-    (screen, days) = each((Text("new-client"), "335"), (editing, "335"), (editing, ""))
+    twin_id = scene.sue.send(Server.tests.duplicate(scene.test_id))
+    twin_dana_id = scene.sue.send(Server.clients.list(twin_id))[0].id
+    copying: Text = "new-client/from/{twin_id}/{twin_dana_id}"
+    (screen, days) = each(
+      (Text("new-client"), "335"),
+      (editing, "335"),
+      (editing, ""),
+      (copying, "335"),
+      (copying, ""),
+    )
     first_tab = scene.sue.open_tab("/tests/{scene.test_id}/" + screen)
     first_tab.type("Name", "Fay")
     if days != "" {

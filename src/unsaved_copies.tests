@@ -1,0 +1,154 @@
+// A copy's form, while other things happen around it.
+import calls { Edit, Seen }
+import test_tabs { BrowserTab, css }
+import server/scenarios { wait }
+import ../share/limits { Limits }
+import ./clients { Details }
+import ./copying { dana, facts_in, next_year_test, not_carried_over, Scene, set_up, words_in }
+import ./examples { client, presence_test }
+import ./main { play }
+import ./tests
+
+with scenarios, test_tabs
+
+type Change = edited | removed | test_deleted | unit_changed
+
+fn change_the_original(scene: Scene, change: Change) {
+  match change {
+    :edited => {
+      edit_to_dee = Edit.of(dana(), client("Dee", [1, 2, 3]))
+      _ = scene.sue.send(Server.clients.update(scene.presence, scene.dana, edit_to_dee))
+    }
+    :removed => scene.sue.send(Server.clients.remove(scene.presence, scene.dana, Seen.of(dana())))
+    :test_deleted => scene.sue.send(examples.deleting(scene.sue, scene.presence))
+    :unit_changed => {
+      var edited = presence_test()
+      edited.rule.conditions[0].unit = :months
+      _ = scene.sue.send(Server.tests.update(scene.presence, Edit.of(presence_test(), edited)))
+    }
+  }
+}
+
+fn next_years_facts(form: BrowserTab) -> List<Text> {
+  facts_in(form, ["US Stay", "Income", "Days abroad"])
+}
+
+test "nothing that's done to the original changes a form that's open" {
+  play(() => {
+    (scene, has_begun) = (set_up(), each(true, false))
+    tab = scene.copy_dana(scene.sam, to: "Wealth")
+    if has_begun { tab.type("Net worth", "5") }
+    change_the_original(scene, each(Change.all))
+    wait(5s)
+    expect not_carried_over(tab) == ["Days abroad", "US stay"]
+    if not has_begun { tab.type("Net worth", "5") }
+    tab.click("Save the client")
+    saved = scene.clients_of(scene.wealth)[1]
+    expect (saved.name, saved.story) == ("Dana", "Dana lives in Oslo.")
+    expect saved.facts.map(it => (it.value, it.limits))
+      == [(5, Limits {}), (90_000, Limits { highest: 130_000 })]
+  })
+}
+
+test "a form that's opened again has the original as they now are" {
+  play(() => {
+    scene = set_up()
+    tab = scene.copy_dana(scene.sue, to: "Next year")
+    tab.back()
+    change_the_original(scene, :edited)
+    wait(5s)
+    tab.click("Dee: Copy to…")
+    tab.click("Next year")
+    expect tab.value("Name") == "Dee" and next_years_facts(tab) == ["3 [..]", "2 [..]", "1 [..]"]
+  })
+}
+
+test "a form that's opened once the original has gone says so, and is blank" {
+  play(() => {
+    scene = set_up()
+    tab = scene.copy_dana(scene.sue, to: "Next year")
+    change_the_original(scene, each(Change.removed, :test_deleted))
+    tab.reload()
+    expect tab.is_visible("The original has been removed, so nothing was copied.")
+    expect words_in(tab) == ["", "", ""] and next_years_facts(tab) == [" [..]", " [..]", " [..]"]
+  })
+}
+
+test "what she has changed or cleared is still so after a reload, or a look at another screen" {
+  play(() => {
+    scene = set_up()
+    tab = scene.copy_dana(scene.sue, to: "Next year")
+    tab.type("Story", "")
+    tab.type("Teaching note", "Mind the new limit.")
+    tab.type("US Stay: highest", "")
+    tab.type("Income", "125000")
+    tab.click("Days abroad: can't change")
+    tab.type("Days abroad: lowest", "300")
+    if each(true, false) {
+      tab.reload()
+    } else {
+      tab.click("People")
+      tab.back()
+    }
+
+    expect words_in(tab) == ["Dana", "", "Mind the new limit."]
+    expect next_years_facts(tab) == ["10 [..]", "125000 [..130000]", "340 [300..]"]
+  })
+}
+
+test "what's typed for one copy doesn't turn up in another, or in a blank form" {
+  play(() => {
+    scene = set_up()
+    _ = scene.sue.send(Server.clients.add(scene.presence, client("Eli", [1, 2, 3])))
+    tab = scene.copy_dana(scene.sue, to: "Next year")
+    tab.type("Teaching note", "About Dana.")
+    tab.back()
+    tab.click("Eli: Copy to…")
+    tab.click("Next year")
+    expect words_in(tab) == ["Eli", "", ""]
+    tab.visit("/tests/{scene.next_year}/new-client")
+    expect words_in(tab) == ["", "", ""] and next_years_facts(tab) == [" [..]", " [..]", " [..]"]
+  })
+}
+
+test "days that came across aren't saved as months if the chosen test changes meanwhile" {
+  play(() => {
+    (scene, has_heard) = (set_up(), each(true, false))
+    tab = scene.copy_dana(scene.sue, to: "Next year")
+    if each(true, false) { tab.type("Teaching note", "She has begun.") }
+    if not has_heard {
+      tab.set_network(:late_request(10s))
+      tab.click("Save the client")
+    }
+
+    var edited = next_year_test()
+    edited.rule.conditions[2].unit = :months
+    _ = scene.sue.send(Server.tests.update(scene.next_year, Edit.of(next_year_test(), edited)))
+    wait(1m)
+    if has_heard {
+      expect next_years_facts(tab) == ["10 [..31]", "90000 [..130000]", " [..]"]
+      tab.type("Days abroad", "11")
+      tab.click("Save the client")
+    }
+
+    saved = scene.clients_of(scene.next_year)[0].facts
+    expect saved.map(it => it.value) == [10, 90_000, if has_heard { 11 } else { none }]
+    expect saved[2].limits == Limits {}
+  })
+}
+
+test "two seniors copy one client at once, and a lost reply saves no second copy" {
+  play(() => {
+    scene = set_up()
+    sues = scene.copy_dana(scene.sue, to: "Next year")
+    sams = scene.copy_dana(scene.sam, to: "Wealth")
+    sams.type("Net worth", "5")
+    sues.set_network(:lost_reply(1))
+    sues.click("Save the client")
+    sams.click("Save the client")
+    wait(1m)
+    expect sues.texts(css(".client h3")) == ["Dana"]
+    expect sams.texts(css(".client h3")) == ["Walt", "Dana"]
+    expect scene.clients_of(scene.presence) == [dana()]
+  })
+}

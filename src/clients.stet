@@ -8,6 +8,7 @@ import ../share/eligibility { Amount, Condition, FactName, Measure, Rule }
 import ../share/limits { Limits }
 import ../share/wording
 import ./access
+import ./due
 import ./marking
 import ./state { Client, Name, Paragraph, State }
 
@@ -48,6 +49,18 @@ pub data Copied { details: Details, not_carried_over: List<FactName> }
 // Fits the client `id`, of the test `from_id`, to the test `to_id`. It saves nothing. An original
 // who has gone gives none and not a refusal, which would take the place of a half-filled form.
 export query copied(senior: Staff, db: State, from_id: Text, id: Text, to_id: Text) -> Copied? {
+  claim succeeds == (db.tests.row(to_id) is not none)
+  claim if succeeds {
+    (result is none) == (db.clients.row((from_id, id)) is none or db.tests.row(from_id) is none)
+  }
+
+  claim if succeeds and result is some(found) {
+    db.clients.row((from_id, id)) is some(client)
+      and db.tests.row(from_id) is some(from)
+      and db.tests.row(to_id) is some(to)
+      and due.is_copy(found, client, from.definition.rule, to.definition.rule)
+  }
+
   rule = access.test(db, senior, to_id).definition.rule
   (original, own_rule) = try access.find_client(db, senior, from_id, id)
   carry_over(original, from: own_rule, to: rule)
@@ -61,6 +74,16 @@ export mutation add(
   test_id: Text,
   details: Details,
 ) -> Text {
+  // A copy is saved by this too, so it changes no other client and has no attempts.
+  claim if succeeds {
+    (old db).clients.row((test_id, result)) is none
+      and due.changes_one_client(db, old db, test_id, result)
+  }
+
+  claim if succeeds and (old db).is_valid() {
+    every junior_id: Text { db.attempts.row((test_id, result, junior_id)) is none }
+  }
+
   rule = access.test_to_change(db, tx, test_id).definition.rule
   id = tx.new_id()
   db.clients.insert((test_id, id), to_save(details, rule))
@@ -75,6 +98,8 @@ export mutation update(
   id: Text,
   details: Edit<Details>,
 ) -> Details {
+  claim if succeeds { due.changes_one_client(db, old db, test_id, id) }
+
   rule = access.test_to_change(db, tx, test_id).definition.rule
   saved = access.unfrozen_client(db, tx, test_id, id)
   client = to_save(details.over(details_of(saved, rule)), rule)
@@ -90,6 +115,8 @@ export mutation remove(
   id: Text,
   seen: Seen<Details>,
 ) {
+  claim if succeeds { due.changes_one_client(db, old db, test_id, id) }
+
   rule = access.test_to_change(db, tx, test_id).definition.rule
   seen.check_unchanged(details_of(access.unfrozen_client(db, tx, test_id, id), rule))
   db.clients.remove((test_id, id))
@@ -130,19 +157,32 @@ fn is_same_fact(one: Condition, other: Condition) -> Bool {
 
 // The note stays behind, since it was written for other thresholds.
 pub fn carry_over(original: Client, from: Rule, to: Rule) -> Copied {
-  known = from.conditions.filter(it => original.facts.has(it.id))
-  facts = to.conditions.map(condition => {
-    measure = condition.measure()
-    source = known.first_where(it => is_same_fact(it, condition))
-      else return Fact { measure, value: none }
-    Fact { measure, value: original.facts.get(source.id), limits: original.limits_on(source) }
-  })
+  claim due.is_copy(result, original, from, to)
 
-  left = known.filter(it => not to.conditions.any(condition => is_same_fact(it, condition)))
+  facts = to.conditions.map(place => carried_fact(original, from, place))
   Copied {
     details: Details { name: original.name, story: original.story, facts },
-    not_carried_over: left.map(it => it.fact),
+    not_carried_over: left_behind(original, from, to),
   }
+}
+
+fn carried_fact(original: Client, from: Rule, place: Condition) -> Fact {
+  claim due.is_filled_in(result, place, original, from)
+
+  measure = place.measure()
+  own = from.conditions.first_where(it => original.facts.has(it.id) and is_same_fact(it, place))
+    else return Fact { measure, value: none }
+  Fact { measure, value: original.facts.get(own.id), limits: original.limits_on(own) }
+}
+
+fn left_behind(original: Client, from: Rule, to: Rule) -> List<FactName> {
+  claim due.are_left_behind(result, original, from, to)
+
+  from.conditions
+    .filter(
+      own => original.facts.has(own.id) and not to.conditions.any(it => is_same_fact(own, it))
+    )
+    .map(own => own.fact)
 }
 
 // The conditions may have changed since the form was opened, so this keeps what still applies.

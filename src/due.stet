@@ -1,10 +1,12 @@
 // What each person is due to be shown, said in terms of the saved rows and the brief's rule. The
 // claims in the other files use these words. Nothing here runs.
+import unicode
 import server/backend { Staff, Tx }
-import ../share/eligibility { Amount, Condition, Rule }
+import ../share/eligibility { Amount, Condition, FactName, Rule }
 import ../share/limits { Limits }
 import ./access { Case }
 import ./attempts { MarkedAttempt, MarkedTry, Standing }
+import ./clients { Copied, Fact }
 import ./marking
 import ./marking_proofs { earns_full_credit }
 import ./misunderstandings { Answer, ThresholdReport }
@@ -245,6 +247,54 @@ pub spec fn is_carried_over(now: Client?, was: Client?, earlier: Rule, later: Ru
           (none, none)
         }
     }
+}
+
+// No test, no attempt and no other client has changed.
+pub spec fn changes_one_client(now: State, was: State, test_id: Text, id: Text) -> Bool {
+  identical(now, State { ..was, clients: now.clients })
+    and now.clients.differs_only_at(was.clients, (test_id, id))
+}
+
+// `copied` is what a form under the rule `to` starts with, for a client whose own rule is `from`.
+pub spec fn is_copy(copied: Copied, original: Client, from: Rule, to: Rule) -> Bool {
+  details = copied.details
+  (details.name == original.name and details.story == original.story and details.note == "")
+    and details.facts.size == to.conditions.size
+    and (every i, place in to.conditions { is_filled_in(details.facts[i], place, original, from) })
+    and are_left_behind(copied.not_carried_over, original, from, to)
+}
+
+// A value is the original's, in the same unit and with its own limits. A blank has no limits, and
+// had no value that it could take.
+pub spec fn is_filled_in(fact: Fact, place: Condition, original: Client, from: Rule) -> Bool {
+  fact.measure.condition_id == place.id and fact.measure.unit == place.unit and match fact.value {
+    some(value) => any own in from.conditions {
+      are_alike(own, place)
+        and original.facts.get(own.id) == value
+        and fact.limits == (original.limits.get(own.id) else Limits {})
+    }
+    none => fact.limits == Limits {} and every own in from.conditions {
+      not (are_alike(own, place) and original.facts.has(own.id))
+    }
+  }
+}
+
+// `names` has just the facts that have a value and no place for it.
+pub spec fn are_left_behind(names: [FactName], original: Client, from: Rule, to: Rule) -> Bool {
+  (every name in names {
+    any own in from.conditions { own.fact == name and is_left_behind(own, original, to) }
+  })
+    and every own in from.conditions {
+      if is_left_behind(own, original, to) { names.has(own.fact) }
+    }
+}
+
+spec fn is_left_behind(own: Condition, original: Client, to: Rule) -> Bool {
+  original.facts.has(own.id) and every place in to.conditions { not are_alike(own, place) }
+}
+
+spec fn are_alike(own: Condition, place: Condition) -> Bool {
+  unicode.name_key(own.fact) == unicode.name_key(place.fact) and own.unit == place.unit
 }
 
 // `answer` is a saved attempt under this test, marked against its own client's facts.

@@ -17,8 +17,11 @@ view NewClient(test_id: Text) at "/tests/{test_id}/new-client" in Shell {
   <NewClientForm test_id={test_id} rule={@test.definition.rule}/>
 }
 
-view CopyClient(test_id: Text, from_id: Text, id: Text)
-    at "/tests/{test_id}/new-client/from/{from_id}/{id}" in Shell {
+view CopyClient(
+  test_id: Text,
+  from_id: Text,
+  id: Text,
+) at "/tests/{test_id}/new-client/from/{from_id}/{id}" in Shell {
   live test = await Server.tests.get(test_id)
   live latest = await Server.clients.copied(from_id, id, to_id: test_id)
 

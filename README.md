@@ -16,6 +16,10 @@ Open http://127.0.0.1:8081, sign in as that admin, and press "Load the samples".
 
 Giving a condition a different unit clears every client's value and limits for it, and the form warns of that. A new name, comparison or threshold with the same unit keeps them, since the app can't tell a corrected spelling from a different fact. So if "Days abroad" becomes "Days in the US", a client's 340 days stay. To be asked for new values, add a condition and remove the old one.
 
+## Using a client under another test
+
+"Copy to…" on a client's card opens another test's form for a new client, with the name, the story and each matching fact's value and limits filled in. Facts match if they have the same name, whatever its capitals, and the same unit. Values that have no match are named under "Not carried over". Once it's saved, the copy has no tie to the original.
+
 ## What's proved
 
 The proofs take it that Stet's store works as documented, and that Stet hands each export the user who is signed in and their role. They say nothing of how long a call takes, of a call that panics, or of the page.
@@ -46,6 +50,8 @@ Of the senior's report (the claims in src/results.stet):
 Of editing a test or a client (the claims in src/tests.stet and src/clients.stet):
 - Saving a test keeps its clients' names, stories and notes, and their values and limits for each condition that has kept its unit. It changes no other test's clients.
 - The code that turns a client's form into a saved client only takes a value that was sent in its condition's present unit, with the limits that were sent beside it. That the form sends each with the unit that it was typed under is only tested.
+- Adding, editing or removing a client changes no other client, no test and no attempt, and a new client has no attempts. A copy is saved as any new client is, so it and its original leave each other alone.
+- What the server sends for a copy's form has the original's name and story, and a blank note. Each fact has the original's value and limits for a fact of the same name and unit, or is blank with no limits if there's no such value. "Not carried over" has just the facts that have a value and no match. Which spellings count as one name is only tested.
 
 Of every mutation, including any that's added later (`State.rules` and `State.invariants` in src/state.stet):
 - Once anyone has answered a case, its test can't be reworded or deleted, and that client can't be changed or removed.
@@ -66,6 +72,7 @@ The compiler checks three more things (src/main.stet). Of the calls that this ve
 - That a junior can call no other exports, that a visitor sees nothing, that a request to join is refused and sends no mail, and who may invite, disable or promote someone. src/access.tests finds each export by itself, and also compares the real server's replies with each secret and without it.
 - The rest of the report: the chart of where first tries landed, the "all or any" and "Possible or not" counts, the names under each threshold and the "Misunderstood" column. Also that a junior's list leaves out no threshold that they misunderstood. These are compared with a plain version on generated classes (src/plain_model.tests), and so are the replies of the real server.
 - That a client's facts and limits are saved and copied as the senior typed them, which field a broken limit is refused at, the answer key, the refusal of a fact that's named twice, and which case comes next.
+- Which tests "Copy to…" offers, and that the form shows and saves what the server sent for a copy, even if the original then changes.
 - That no request makes the server panic.
 - The hints, and every word, figure and drawing on the page. That includes its giving no sign of which facts are stuck before the first try.
 - That attempts from before there were limits keep their marks and counts. test/upgrade.py starts the built server on a store that the earlier release wrote.
@@ -79,7 +86,7 @@ The compiler checks three more things (src/main.stet). Of the calls that this ve
 - src/tests.stet, clients.stet and results.stet serve seniors, and practice.stet serves juniors. The screens are in site/src/.
 - src/due.stet defines the words that their claims use, such as which cases a junior may see.
 
-The page uses Stet's look, data table, tabs, dialog, avatar and icons. The number line and the bar chart are drawn by hand, since this copy of Stet has no part for charts. Clients are cards and not a data table, since each has a story and a worked answer.
+The page uses Stet's look, data table, tabs, dialog, avatar and icons. The number line and the bar chart are drawn by hand, since this copy of Stet has no part for charts. Clients are cards and not a data table, since each has a story and a worked answer. "Copy to…" opens a dialog and not a menu, since its tests are fetched once it's open, each has a line of badges, and there may be none.
 
 ## Putting it online
 Stet's pages are experimental, and `stet doc KNOWN.pages` lists their known bugs.

@@ -22,23 +22,27 @@ Giving a condition a different unit clears every client's value and limits for i
 
 ## What's proved
 
-The proofs take it that Stet's store works as documented, and that Stet hands each export the user who is signed in and their role. They say nothing of how long a call takes, of a call that panics, or of the page.
+The proofs take it that Stet's store works as documented, and that Stet hands each export the user who is signed in and their role. They're about the server, and say nothing of what the page shows or sends, of how long a call takes, or of a call that panics.
 
 Of the marking, for every test, client and try (src/marking_proofs.stet):
 - A try gets full credit exactly when it reverses the result, no reversal changes fewer facts, and it would stop working if any one fact were moved less. It's marked "not reversed" exactly when the result stays the same.
 - "At least" and the other three comparisons mean what they say.
-- Each move is named truly, as the wrong way, not far enough, just far enough, too far or needless. "Needless", which the page calls "Should have stayed", means that the fact was already on the side that the reversal needs, or that the try reversed the result without taking it across. A reversal still works if such a move is undone, and is never told "not far enough" or "wrong way". The counts of facts changed, and of the fewest that would do, are right.
+- Each move is named truly, as "Wrong way", "Not far enough", "Just far enough", "Too far" or "Should have stayed". The last means that the fact was already on the side that the reversal needs, or that the try reversed the result without taking it across.
+- A try that reverses the result is never told "Not far enough" or "Wrong way", and would still reverse it without any one move that "Should have stayed".
+- The counts of facts changed, and of the fewest that would do, are right.
 
 Of limits and ruling out, for every test and every client who can be saved (src/limits_proofs.stet):
 - Every case can be solved, either by full credit within its limits or by ruling it out, and never both.
-- Each reversal in a worked answer fits the limits and earns full credit, and it has none exactly when no reversal fits. That it lists every such reversal is only tested.
-- A fact is found to be stuck exactly when it's on the result's side and no number within its limits crosses its threshold. Each ruling is marked as NOTES.md says.
-- Limits change no grade. They only turn a stuck fact's "not far enough" or "wrong way" into "out of reach", so either of those hints means that the fact could cross within its limits.
+- A junior's worked answer lists only reversals that fit the limits and earn full credit, and lists one whenever any fits. That it lists them all, and that the senior's answer key is the same, is only tested.
+- A fact is found to be stuck exactly when it's on the result's side and no number within its limits crosses its threshold.
+- Ruling a case out is marked "It can be reversed" if some reversal fits the limits, "Rightly ruled out" if none does and just the stuck facts are ticked, and otherwise "Wrong reason".
+- Limits change no reversal's grade. They only turn a stuck fact's "Not far enough" or "Wrong way" into "Out of reach", so either of those hints means that the fact could cross within its limits.
 - A client who has no limits can be reversed, and their tries are marked as they were before there were limits.
 
 Of what a junior is sent (src/privacy.stet, and the claims in src/practice.stet):
-- Nothing that they get from the practice list, a case, a decision, a try of either kind or their profile depends on anyone else's attempts, on a draft, or on the note of a case that they haven't finished. That includes refusals, counts and order. Their other exports are for joining, signing in and passwords, and aren't covered.
-- A case comes with the result exactly when they've decided it, and with the worked answer and the note exactly when they've finished it. Apart from those, it has only the test, the client's name, story, facts and limits, their own decision and tries with the marks, and which case is next. Their list says whether a decision was right only once it's made, and spells out a threshold only if a finished case misunderstood it.
+- Nothing that they get from the practice list, a case, a decision, a try of either kind or their profile depends on anyone else's attempts, on a draft, or on the note of a case that they haven't finished. That includes refusals, counts and order. That they're refused the seniors' calls, such as the answer key and the report, is only tested. So are signing in and passwords.
+- A case comes with the result exactly when they've decided it, and with the worked answer and the note exactly when they've finished it. Apart from those, it has only the test, the client's name, story, facts and limits, their own decision and tries with the marks, and which case is next.
+- Their list says whether a decision was right only once it's made, and spells out a threshold only if a finished case misunderstood it.
 - Their tries are marked against that client's facts and limits, in the conditions' order. Their list has just the cases that they may see, and says "Full credit" or "Rightly ruled out" exactly when one of their own tries earned it.
 - A decision or a try is accepted exactly when NOTES.md allows it, and is saved as it was sent. A decision is refused if the case, with its limits, has changed since they read it.
 
@@ -48,35 +52,36 @@ Of the senior's report (the claims in src/results.stet):
 - One junior's page has each of their attempts under the test, and nobody else's.
 
 Of editing a test or a client (the claims in src/tests.stet and src/clients.stet):
-- Saving a test keeps its clients' names, stories and notes, and their values and limits for each condition that has kept its unit. It changes no other test's clients.
-- The code that turns a client's form into a saved client only takes a value that was sent in its condition's present unit, with the limits that were sent beside it. That the form sends each with the unit that it was typed under is only tested.
-- Adding, editing or removing a client changes no other client, no test and no attempt, and a new client has no attempts. A copy is saved as any new client is, so it and its original leave each other alone.
-- What the server sends for a copy's form has the original's name and story, and a blank note. Each fact has the original's value and limits for a fact of the same name and unit, or is blank with no limits if there's no such value. "Not carried over" has just the facts that have a value and no match. Which spellings count as one name is only tested.
+- Saving a test keeps its clients' names, stories and notes, and their values and limits for each condition that has kept its unit. It changes no other test's clients. Copying or deleting a whole test has no such proof.
+- The step that reads a client's form keeps a value only if it was sent in its condition's present unit, and keeps it with its own limits. That the form sends the right unit, and that every such value ends up saved, is only tested.
+- Adding, editing or removing a client changes no other client, no test and no attempt, and a new client has no attempts. That includes a client made by "Copy to…", so editing or removing them or their original leaves the other alone.
+- What the server sends to fill in the form for "Copy to…" has the original's name and story, and a blank note. Each fact has the original's value and limits for a fact of the same name and unit, or is blank with no limits if there's no such value. "Not carried over" has just the facts that have a value and no match. Which spellings count as one name is only tested.
 
-Of every mutation, including any that's added later (`State.rules` and `State.invariants` in src/state.stet):
+Of every change to the saved data, including any that's added later (`State.rules` and `State.invariants` in src/state.stet):
 - Once anyone has answered a case, its test can't be reworded or deleted, and that client can't be changed or removed.
 - Only a junior answers, only in their own name, and only under an open test. A decision or a try is never changed or removed.
 - Only a senior writes a test, and only its author or an admin changes it or its clients. A deleted test leaves no clients behind.
 - Only a senior sets someone else's name.
-- After a test is edited, its clients have values and limits only for conditions that it already had, in the same units.
-- A decision, each try and their client have a value or a tick for each condition. No try puts a fact outside its limits, or follows one that solved the case. No two conditions of a test read the same saved fact.
+- A condition that's added, or given a new unit, starts with no client's value or limits.
+- Each condition has a value of its own. That two conditions can't have the same name is only tested.
+- A decision, each try and their client have a value or a tick for each condition. No try puts a fact outside its limits, or follows one that solved the case.
 
 ## What's checked at run time
 
-That a client's limits each belong to a value, and that the value is within them, is checked whenever a client is made, changed or read. The other rules on saved data are proved, and no change may skip its proof. Each is still checked on every change. Rows that another release saved are outside the proofs, so a new release checks the last line above on all of them, and doesn't start if one fails. Limits on a single value, such as an amount's range or a title's length, are checked as each request is read.
+That a client's limits each belong to a value, and that the value is within them, is checked whenever a client is made, changed or read. The other rules on saved data are proved, and no change may skip its proof. Each is still checked on every change. Rows that another release saved are outside the proofs, so a new release checks them as it starts. It stops if conditions share a value, or if an attempt lacks a value or a tick, breaks a limit, or goes on after the case was solved. Limits on a single value, such as an amount's range or a title's length, are checked as each request is read.
 
-The compiler checks three more things (src/main.stet). Of the calls that this version of Stet has for making an account, only a senior's invitation and the adding of the settings' admin use any. Apart from the rules, only two functions can look inside a saved attempt, and it's proved that one reads only for its owner and the other only for a senior. Only a finished case and the answer key can call the code that lists reversals, and only through the function that holds them to the limits. Which facts are stuck is worked out on the page too, from what a junior can already see.
+The compiler checks three more things (src/main.stet). Of the calls that this version of Stet has for making an account, only a senior's invitation and the adding of the settings' admin use any. Apart from the rules, only two functions can look inside a saved attempt, and it's proved that one opens it only when given its owner's id, and the other only for a senior. Only a finished case and the answer key can call the code that lists reversals, and only through the function that holds them to the limits. Which facts are stuck is worked out on the page too, from what a junior can already see.
 
 ## What's only tested
 
 - That a junior can call no other exports, that a visitor sees nothing, that a request to join is refused and sends no mail, and who may invite, disable or promote someone. src/access.tests finds each export by itself, and also compares the real server's replies with each secret and without it.
 - The rest of the report: the chart of where first tries landed, the "all or any" and "Possible or not" counts, the names under each threshold and the "Misunderstood" column. Also that a junior's list leaves out no threshold that they misunderstood. These are compared with a plain version on generated classes (src/plain_model.tests), and so are the replies of the real server.
-- That a client's facts and limits are saved and copied as the senior typed them, which field a broken limit is refused at, the answer key, the refusal of a fact that's named twice, and which case comes next.
+- That a test, and a client's facts and limits, are saved and copied as the senior typed them, which field a broken limit is refused at, the answer key, the refusal of a fact that's named twice, and which case comes next.
 - Which tests "Copy to…" offers, and that the form shows and saves what the server sent for a copy, even if the original then changes.
 - That no request makes the server panic.
 - The hints, and every word, figure and drawing on the page. That includes its giving no sign of which facts are stuck before the first try.
 - That attempts from before there were limits keep their marks and counts. test/upgrade.py starts the built server on a store that the earlier release wrote.
-- That unsaved typing comes back after a reload, and that deleting a test erases nothing that the senior hadn't been shown.
+- That a senior's unsaved typing comes back after a reload, and that deleting a test erases nothing that she hadn't been shown. A junior's unsent try doesn't always come back whole (REVIEWS.md).
 - Screens that are out of date, people acting at once, lost replies, crashes and restarts.
 
 ## The code

@@ -32,3 +32,34 @@ I saw each of these. None is clearly against the rules, but each could hurt a us
 - **Repeats, races and restarts:** eight tries at once, four loads of the samples at once, double clicks, lost and late replies, and a kill of the server, after which the report was the same.
 - **Size:** one test with 1,000 clients, every text and amount at its limit, and 8,000 attempts. Listing, copying and deleting it, the report and a junior's screens each took the server under 0.1 s.
 - **The forms, in scenes:** a reload, Back, a closed tab and a sign-out, while the original, the test or the client was edited, frozen, closed or removed. Also two editors at once, odd numbers such as "1,5" and "130.000", markup in names, and pictures at a phone's width.
+
+## 2027-01-09, at b57708a
+A second look, at the same code, mostly in Chromium against the built server. I found one more bug, on the senior's page. It's less serious than the one above, which hasn't been fixed.
+
+### Bug: a client's form shows a saved fact as blank, and saving can then drop its limits
+**Input.** Presence and Dana are as in the ticket's cases.
+1. Sue presses "Edit" on Dana, types nothing, and switches to another tab of the browser.
+2. There she adds a condition to Presence, "Age at least 65 years", and saves. She then edits Dana, gives her an Age of 70 and "Can't change", and saves. The answer key lists only US stay.
+3. She goes back to the first tab, changes the teaching note, and presses "Save the client".
+
+**Right answer.** The form has Age as it's saved, 70 and "Can't change", since she never touched it there. A reload shows that. Saving a new note leaves the facts and the answer key alone.
+
+**What it did.** The form gained the Age row, but **blank and with no limits**, and it was still so 30 seconds later. Other changes from the second tab, such as a new income, do come in, so it looks up to date. Save was refused with "This is required." Once she had typed 70, Save asked "Facts: This changed while you were editing. Keep mine / Use theirs", which names no fact and doesn't show what's saved. "Keep mine" and Save erased the "Can't change" that the form had never shown, and the answer key gained "Age: 70 years → 64 years". A junior's answer would freeze that. "Use theirs" keeps the limit.
+
+The same happens if step 2 gives a condition a new unit and fills that in again. It doesn't if the form stays in view and the two saves are a few seconds apart.
+
+### For the owner to decide
+- **Inviting someone again resets their role, with no notice.** An admin invited Pat as a senior, and then filled in the form again to send a new link, leaving the role as it starts. Pat became a junior.
+- **Disabling someone who's invited ends their link for good.** After "Enable" they're still listed as invited, but the link is refused as used or expired.
+- **A browser that's set to German or French won't take an amount as the app writes it.** The page shows $130,000, but in German "130,001" gets "That could be two numbers. Write 130001 or 130,0010." No try is spent.
+- **A reload drops the ticks under "Nothing would change it",** with no notice, and goes back to "Alter the facts". README.md says that an unsent try may not come back whole.
+- **Each new ADMIN_EMAIL adds an admin, even while another can sign in.** They're all named "Admin", and no screen changes a name once its owner has joined.
+
+### What I tried
+- **Seniors' typing:** 163 random sessions over the five forms for tests and clients, each with three reloads or Backs. Every field came back as it was left.
+- **Several tabs:** nine at once, one left in the background while conditions were added, removed or given a new unit, and an abandoned draft of a test that someone else then edited.
+- **A shared browser:** signing out in one tab with a try typed in another, Back after a junior signs in where a senior was, and disabling a senior whose screen is open. Nothing leaked, or was sent in the wrong name.
+- **Accounts:** two admins demoting each other at once, 200 times, and then disabling each other. One was always left. Also restarts with ADMIN_EMAIL naming a demoted, disabled, junior or invited account, 150 invitations in a row, and odd addresses.
+- **The saved data:** a journal that's cut short, has a bit flipped or is missing, and a second server on one folder. Each time the server refused to start, and said why. A folder reached through a link works, and a Save pressed while the server was down was saved once. I didn't try `stet release` or out/backup.
+- **Input:** numbers written 17 ways in four browser languages, none of them misread. NUL, a byte order mark, line separators and right-to-left marks in names and stories. Double clicks on buttons whose label then changes, a slow network, and a try sent offline.
+- **Size:** 60 juniors answering 30 cases at once with the report open, and pictures of the result at a phone's width. A test's screen with 1,000 clients drew in under 2 s.

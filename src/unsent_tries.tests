@@ -1,0 +1,103 @@
+// A try that a junior hasn't sent comes back whole or not at all, and only to her.
+import test_tabs { BrowserTab, css }
+import server/scenarios { TestClient }
+import ./account { joined, sign_in_by_form }
+import ./clients { Details }
+import ./examples { answer, client, dana, open_test, presence_test }
+import ./main { play }
+import ./people { invited }
+
+with scenarios, test_tabs
+
+// Jo has decided the case of this test's one client.
+data Scene { jo: TestClient, test_id: Text, client_id: Text }
+
+fn set_up(details: Details) -> Scene {
+  (test_id, ids) = open_test(invited("sue", :senior).0, presence_test(), [details])
+  scene = Scene { jo: joined("jo"), test_id, client_id: ids[0] }
+  scene.decide(scene.jo)
+  scene
+}
+
+fn Scene.decide(self, junior: TestClient) {
+  answer(junior, @test_id, @client_id, [true, true, true], true, [])
+}
+
+fn Scene.open(self) -> BrowserTab { @jo.open_tab("/practice/{@test_id}/{@client_id}") }
+
+fn maya() -> Details { client("Maya", [340, 90_000, 10]) }
+
+const facts: List<Text> = ["Days abroad", "Income", "US stay"]
+
+fn numbers(tab: BrowserTab) -> List<Text> { facts.map(fact => tab.value(fact)) }
+fn ticks(tab: BrowserTab) -> List<Bool> { facts.map(fact => tab.is_checked("{fact}: stuck")) }
+fn marks(tab: BrowserTab) -> List<Text> { tab.texts(css(".try summary")) }
+
+type Absence = reload | back
+
+fn come_back(tab: BrowserTab, absence: Absence) {
+  match absence {
+    :reload => tab.reload()
+    :back => {
+      tab.click("All cases")
+      tab.back()
+    }
+  }
+}
+
+fn after_a_first_try() -> BrowserTab {
+  tab = set_up(maya()).open()
+  tab.type("Income", "100,000")
+  tab.click("Check my reversal")
+  tab
+}
+
+test "a fact that was put back stays so, beside one that was typed, and earns full credit" {
+  play(() => {
+    (tab, types_first) = (after_a_first_try(), each(false, true))
+    if types_first { tab.type("Days abroad", "329") }
+    tab.click("Put back Income")
+    if not types_first { tab.type("Days abroad", "329") }
+    come_back(tab, each(Absence.all))
+    expect numbers(tab) == ["329", "90000", "10"]
+    tab.click("Check my reversal")
+    expect marks(tab) == ["Try 1 Not reversed", "Try 2 Full credit"]
+  })
+}
+
+test "a fact that was put back stays so, though nothing was typed" {
+  play(() => {
+    tab = after_a_first_try()
+    tab.click("Put back Income")
+    come_back(tab, each(Absence.all))
+    expect numbers(tab) == ["340", "90000", "10"]
+  })
+}
+
+test "a ruling comes back with its ticks, until she switches to altering the facts" {
+  play(() => {
+    tab = set_up(dana()).open()
+    tab.click("Nothing would change it")
+    tab.click("Days abroad: stuck")
+    come_back(tab, each(Absence.all))
+    expect tab.is_visible("Rule it out") and ticks(tab) == [true, false, false]
+    expect tab.texts(css(".tally")) == ["3 tries left"]
+    tab.click("Alter the facts")
+    tab.click("Nothing would change it")
+    expect ticks(tab) == [false, false, false]
+  })
+}
+
+test "the next junior at the same browser is shown nothing of it" {
+  play(() => {
+    scene = set_up(maya())
+    scene.decide(joined("kit"))
+    tab = scene.open()
+    tab.type("Days abroad", "329")
+    tab.click("Sign out")
+    sign_in_by_form(tab, "kit", "a-password")
+    expect not tab.screen().contains("329")
+    tab.click(css(".case-row"))
+    expect numbers(tab) == ["340", "90000", "10"] and not tab.screen().contains("329")
+  })
+}

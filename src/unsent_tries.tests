@@ -1,6 +1,7 @@
 // A try that a junior hasn't sent comes back whole or not at all, and only to her.
 import test_tabs { BrowserTab, css }
 import server/scenarios { TestClient }
+import ../share/eligibility { Amount }
 import ./account { joined, sign_in_by_form }
 import ./clients { Details }
 import ./examples { answer, client, dana, open_test, presence_test }
@@ -99,5 +100,97 @@ test "the next junior at the same browser is shown nothing of it" {
     expect not tab.screen().contains("329")
     tab.click(css(".case-row"))
     expect numbers(tab) == ["340", "90000", "10"] and not tab.screen().contains("329")
+  })
+}
+
+type Place = Int where 0 <= it <= 2
+
+// None of these solves Maya's case, so only a third try finishes it. The last two aren't amounts.
+table Entry | typed: Str {
+  low       | "7"
+  high      | "100,000"
+  blank     | ""
+  mistyped  | "32x"
+}
+
+// `enter` types in a fact's field, or presses its box if she's ruling the case out.
+type Step = enter(Place, Entry) | put_back(Place) | switch | send | leave(Absence)
+type Steps = List<Step> where it.size <= 12
+
+// What her form should have. `start` has the numbers of her last try that had any.
+data Model {
+  is_ruling: Bool = false,
+  start: List<Amount> = [340, 90_000, 10],
+  typed: List<Text> = ["340", "90000", "10"],
+  ticks: List<Bool> = [false, false, false],
+  sent: List<Text> = [],
+}
+
+fn Model.drop_unsent(edit self) {
+  @typed = @start.map(it => "{it}")
+  @ticks = [false, false, false]
+}
+
+fn Model.amounts(self) -> List<Amount> {
+  @typed.filter_map(text => Amount.of(try text.replace(",", "").to_int()))
+}
+
+// A try that the form or the server refuses stays as it is.
+fn Model.send(edit self) {
+  is_whole = if @is_ruling {
+    @ticks.has(true)
+  } else {
+    @amounts().size == 3 and @amounts() != [340, 90_000, 10]
+  }
+
+  attempt: Text = if @is_ruling { "{@ticks}" } else { "{@amounts()}" }
+  if not is_whole or @sent.has(attempt) { return }
+  @sent.push(attempt)
+  if not @is_ruling { @start = @amounts() }
+  @drop_unsent()
+}
+
+fn take_step(tab: BrowserTab, edit model: Model, step: Step) {
+  match step {
+    :enter(at, _) if model.is_ruling => {
+      tab.click("{facts[at]}: stuck")
+      model.ticks[at] = not model.ticks[at]
+    }
+    :enter(at, entry) => {
+      tab.type(facts[at], entry.typed)
+      model.typed[at] = entry.typed
+    }
+    :put_back(at) => if not model.is_ruling and tab.is_enabled("Put back {facts[at]}") {
+      tab.click("Put back {facts[at]}")
+      model.typed[at] = Model {}.typed[at]
+    }
+    :switch => {
+      tab.click(if model.is_ruling { "Alter the facts" } else { "Nothing would change it" })
+      model.is_ruling = not model.is_ruling
+      model.drop_unsent()
+    }
+    :send => if model.sent.size < 2 {
+      tab.click(if model.is_ruling { "Rule it out" } else { "Check my reversal" })
+      model.send()
+    }
+    :leave(absence) => come_back(tab, absence)
+  }
+}
+
+test "whatever she does, leaving and coming back changes nothing in her form" (
+  steps: Steps,
+  last: Absence,
+) {
+  set_time_limit(2m)
+  play(() => {
+    scene = set_up(maya())
+    tab = scene.open()
+    var model = Model {}
+    for step in steps + [Step.leave(last)] {
+      take_step(tab, edit model, step)
+      expect marks(tab).size == model.sent.size
+      expect tab.is_visible("Rule it out") == model.is_ruling
+      expect if model.is_ruling { ticks(tab) == model.ticks } else { numbers(tab) == model.typed }
+    }
   })
 }

@@ -28,6 +28,7 @@ Clients:
 Attempts:
 - Nobody answers in someone else's name, and only an open test takes answers.
 - A decision or a try is never changed or removed once it's sent.
+- A junior's unsent try comes back whole or not at all, and only to them.
 - A decision and each try have one value or tick for each condition, and no try follows one that solved the case.
 - Once anyone has answered a case, its test can't be edited or deleted, and nor can that client.
 - Nobody is marked against a test or a client that changed after they read it.
@@ -53,7 +54,9 @@ Attempts:
 - They then have three tries, each of which alters the facts or rules the case out. The case is solved by full credit or "Rightly ruled out", and is finished once it's solved or after the third try. Full credit is for reversals alone, and the totals count what's solved.
 - A try that changes nothing, ticks nothing or repeats an earlier one is refused and isn't counted. So is one that puts a fact outside its limits, and its refusal names the first such fact and its limit.
 - Any case can be ruled out, by choosing "Nothing would change it" and ticking the facts that are stuck. That's marked "It can be reversed" if some reversal fits the limits, "Rightly ruled out" if none does and the ticks are exactly the stuck facts, and otherwise "Wrong reason", which doesn't say which ticks are wrong.
-- Switching between altering the facts and ruling out drops what was entered but not sent. The numbers start from the last try that had any.
+- Switching between altering the facts and ruling out drops what was entered but not sent. The numbers start from the last try that had any, and the form opens on the same kind as the last try.
+- An unsent try, with its kind and its numbers or ticks, stays on the junior's device, for their account, until they send it, switch or discard it. That lasts through a reload, Back and a sign-out.
+- If that try has been spent elsewhere, or the test has closed, what was entered is listed and isn't put back. If the device couldn't store it, a reload brings back none of it, and says so.
 - A worked answer lists only the reversals that fit the limits. Where none does, it says so, and gives each stuck fact with its limit and the number that it would need. So do the answer key and, as the senior types, the client's form.
 - The decision is marked apart from the reversal, so a wrong one doesn't cost full credit. A junior is told the true result before they try to reverse it.
 - Where changing any one fact would do, each earns full credit at its own nearest number.

@@ -81,7 +81,8 @@ The compiler checks three more things (src/main.stet). Of the calls that this ve
 - That no request makes the server panic.
 - The hints, and every word, figure and drawing on the page. That includes its giving no sign of which facts are stuck before the first try.
 - That attempts from before there were limits keep their marks and counts. test/upgrade.py starts the built server on a store that the earlier release wrote.
-- That a senior's unsaved typing comes back after a reload, and that deleting a test erases nothing that she hadn't been shown. A junior's unsent try doesn't always come back whole (REVIEWS.md).
+- That a senior's unsaved typing comes back after a reload, and that deleting a test erases nothing that she hadn't been shown.
+- That a junior's unsent try comes back whole or not at all, and only to them. Drawn runs of typing, ticking, sending, reloads and Back are compared with a plain model (src/unsent_tries.tests).
 - Screens that are out of date, people acting at once, lost replies, crashes and restarts.
 
 ## The code

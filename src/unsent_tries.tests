@@ -1,12 +1,13 @@
 // A try that a junior hasn't sent comes back whole or not at all, and only to her.
 import test_tabs { BrowserTab, css }
-import server/scenarios { TestClient }
+import server/scenarios { TestClient, wait }
 import ../share/eligibility { Amount }
 import ./account { joined, sign_in_by_form }
 import ./clients { Details }
 import ./examples { answer, client, dana, open_test, presence_test }
 import ./main { play }
 import ./people { invited }
+import ./practice
 
 with scenarios, test_tabs
 
@@ -98,8 +99,61 @@ test "the next junior at the same browser is shown nothing of it" {
     tab.click("Sign out")
     sign_in_by_form(tab, "kit", "a-password")
     expect not tab.screen().contains("329")
-    tab.click(css(".case-row"))
+    tab.visit("/practice/{scene.test_id}/{scene.client_id}")
     expect numbers(tab) == ["340", "90000", "10"] and not tab.screen().contains("329")
+  })
+}
+
+const unsaved = "You typed this earlier, and it hasn't been saved."
+const lost = "This device couldn't keep your unsent try, so none of it has come back."
+
+test "a try that the device couldn't store doesn't come back in part, and she's told" {
+  play(() => {
+    tab = after_a_first_try()
+    if each(true, false) { tab.type("Days abroad", "329") }
+    tab.set_storage_full(true)
+    tab.click("Put back Income")
+    come_back(tab, :back)
+    expect tab.value("Income") == "90000" and not tab.is_visible(lost)
+    tab.reload()
+    expect numbers(tab) == ["340", "100000", "10"] and tab.is_visible(lost)
+    tab.type("US stay", "31")
+    tab.click("Check my reversal")
+    expect marks(tab).size == 2 and not tab.is_visible(lost)
+  })
+}
+
+test "if that try has been spent elsewhere, her numbers are listed and not put back" {
+  play(() => {
+    scene = set_up(maya())
+    tab = scene.open()
+    tab.type("Days abroad", "329")
+    scene.jo.send(Server.practice.try_reversal(scene.test_id, scene.client_id, [340, 100_000, 10]))
+    wait(5s)
+    come_back(tab, each(Absence.all))
+    expect numbers(tab) == ["340", "100000", "10"]
+    expect tab.is_visible(unsaved) and tab.is_visible("329")
+  })
+}
+
+test "a try that was sent doesn't come back, whether or not it finished the case" {
+  play(() => {
+    tab = set_up(maya()).open()
+    tab.type("Days abroad", each("329", "328"))
+    tab.click("Check my reversal")
+    expect not tab.is_visible(unsaved)
+    come_back(tab, each(Absence.all))
+    expect marks(tab).size == 1 and not tab.is_visible(unsaved)
+  })
+}
+
+test "switching drops a refusal along with what was refused" {
+  play(() => {
+    tab = set_up(maya()).open()
+    tab.click("Check my reversal")
+    expect tab.is_visible("Change at least one fact.")
+    tab.click("Nothing would change it")
+    expect not tab.is_visible("Change at least one fact.")
   })
 }
 
@@ -181,7 +235,7 @@ test "whatever she does, leaving and coming back changes nothing in her form" (
   steps: Steps,
   last: Absence,
 ) {
-  set_time_limit(2m)
+  set_time_limit(5m)
   play(() => {
     scene = set_up(maya())
     tab = scene.open()

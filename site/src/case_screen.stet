@@ -1,17 +1,13 @@
 // Where a junior works on one case.
 import avatar { Avatar }
 import calls
-import widgets/tabs
-import ../../share/eligibility { Rule }
 import ../../share/wording
-import ../../src/attempts { MarkedAttempt }
 import ../../src/practice { ShownCase }
 import ./decision { DecisionForm, MarkedDecision }
 import ./layout { BackLink, Shell }
 import ./marked_tries { MarkedTries }
-import ./reversal_form { ReversalForm }
+import ./next_try { NextTry }
 import ./rule_summary { RuleSummary }
-import ./ruling_form { RulingForm }
 import ./worked_answer { WorkedAnswer }
 
 view CaseScreen(test_id: Text, client_id: Text) at "/practice/{test_id}/{client_id}" in Shell {
@@ -90,42 +86,6 @@ view ReversalStep(test_id: Str, client_id: Str, case: ShownCase) {
       </p>
     }
   </Step>
-}
-
-type Approach = alter | rule_out
-
-table approach_label(approach: Approach) -> Str {
-  :alter    => "Alter the facts"
-  :rule_out => "Nothing would change it"
-}
-
-// Only the chosen form is drawn, or a try from one would warn of unsaved text in the other.
-view NextTry(test_id: Str, client_id: Str, rule: Rule, attempt: MarkedAttempt) {
-  var approach = Approach.alter
-
-  <tabs.Tabs
-    id="approach"
-    aria-label="Your next try"
-    items={Approach.all}
-    selected={@approach}
-    on.select={@approach = value}
-  >
-    view label(item) { {approach_label(item)} }
-  </tabs.Tabs>
-  <tabs.Panel id="approach">
-    match @approach {
-      :alter => <ReversalForm
-        rule={rule}
-        attempt={attempt}
-        on.try_out={await Server.practice.try_reversal(test_id, client_id, value)}
-      />
-      :rule_out => <RulingForm
-        rule={rule}
-        attempt={attempt}
-        on.rule_out={await Server.practice.rule_out(test_id, client_id, value)}
-      />
-    }
-  </tabs.Panel>
 }
 
 view Step(number: Int, title: Str, children: view()) {

@@ -2,7 +2,7 @@
 import calls { Edit }
 import test_tabs { BrowserTab, css }
 import server/scenarios { TestClient, wait }
-import ../share/eligibility { Amount, Condition, Rule }
+import ../share/eligibility { Amount, Condition, Measure, Rule }
 import ../share/limits { Limits }
 import ./clients { Details, Fact }
 import ./copying { facts_in }
@@ -80,5 +80,145 @@ test "so does a fact that was given a new unit and filled in again" {
 
     expect facts_in(scene.tab, ["US stay"]) == ["1 [fixed]"]
     scene.save_a_note()
+  })
+}
+
+// A place wraps round to one of the conditions that the test has by then.
+type Place = Int where 0 <= it <= 3
+type Value = Int where 1 <= it <= 9
+type Limit = no_limit | cant_change | highest
+
+// `fill` gives Dana a value for each fact that she lacks, as well as for that one.
+type Change = add | remove(Place) | new_unit(Place) | swap(Place) | fill(Place, Value, Limit)
+type Changes = List<Change> where 1 <= it.size <= 3
+
+type Step =
+  | watch(Change)
+  | miss(Absence, Changes)
+  | type_note
+  | type_value(Place, Value)
+  | press_box(Place)
+  | reload
+  | go_back
+
+type Steps = List<Step> where it.size <= 6
+
+fn Scene.conditions(self) -> List<Condition> {
+  @sue.send(Server.tests.get(@test_id)).definition.rule.conditions
+}
+
+// Each condition that's added takes `next_id`.
+fn Scene.make(self, change: Change, edit next_id: Int) {
+  size = @conditions().size
+  match change {
+    :add => if size < eligibility.max_conditions {
+      added = Condition { id: next_id, fact: "Fact {next_id}", threshold: 5 }
+      @edit_rule((edit rule) => rule.conditions.push(added))
+      next_id += 1
+    }
+    :remove(at) => if size > 1 {
+      @edit_rule((edit rule) => { _ = rule.conditions.remove(at % size) })
+    }
+    :new_unit(at) => @edit_rule((edit rule) => {
+      edit condition = rule.conditions[at % size]
+      condition.unit = if condition.unit is :days { :months } else { :days }
+    })
+    :swap(at) => @edit_rule((edit rule) => rule.conditions.swap(0, at % size))
+    :fill(at, value, limit) => {
+      limits = match limit {
+        :no_limit => Limits {}
+        :cant_change => fixed
+        :highest => Limits { highest: value + 20 }
+      }
+
+      for i, fact in @dana().facts {
+        if i == at % size or fact.value is none { @fill_in(i, value, limits) }
+      }
+    }
+  }
+}
+
+// A saved fact, written as `facts_in` writes a form's.
+fn as_in_a_form(fact: Fact) -> Text {
+  if fact.limits.is_fixed { return "{digits(fact.value)} [fixed]" }
+  "{digits(fact.value)} [{digits(fact.limits.lowest)}..{digits(fact.limits.highest)}]"
+}
+
+fn digits(amount: Amount?) -> Text { amount.map(it => "{it}") else "" }
+
+fn Scene.expect_saved_facts_to_show(self, touched: [Measure]) {
+  saved = @dana().facts
+  for i, condition in @conditions() {
+    if touched.has(condition.measure()) { continue }
+    expect facts_in(@tab, [condition.fact]) == [as_in_a_form(saved[i])]
+  }
+}
+
+// A click has to match one button, so each is picked out by the position of something round it.
+fn answer_every_question(tab: BrowserTab, answer: Str) {
+  for position in 1..=20 {
+    if not tab.is_visible(answer) { return }
+    button = css("form :nth-child({position}) button", text: answer)
+    if tab.count(button) == 1 { tab.click(button) }
+  }
+}
+
+test "whatever happens elsewhere, a fact that she hasn't touched shows as saved, and stays so" (
+  steps: Steps,
+  keeps_hers: Bool,
+) {
+  set_time_limit(5m)
+  play(() => {
+    scene = set_up()
+    tab = scene.tab
+    var touched = List<Measure>(), next_id = 4
+    for step in steps {
+      conditions = scene.conditions()
+      match step {
+        :watch(change) => {
+          scene.make(change, edit next_id)
+          wait(5s)
+        }
+        :miss(absence, changes) => scene.behind_the_form(absence, () => {
+          for change in changes { scene.make(change, edit next_id) }
+        })
+        :type_note => tab.type("Teaching note", "A new note.")
+        :type_value(at, value) => {
+          tab.type(conditions[at % conditions.size].fact, "{value}")
+          touched.push(conditions[at % conditions.size].measure())
+        }
+        :press_box(at) => {
+          tab.click("{conditions[at % conditions.size].fact}: can't change")
+          touched.push(conditions[at % conditions.size].measure())
+        }
+        :reload => tab.reload()
+        :go_back => {
+          tab.click("People")
+          tab.back()
+        }
+      }
+
+      scene.expect_saved_facts_to_show(touched)
+    }
+
+    before = scene.dana().facts
+    answer = if keeps_hers { "Keep mine" } else { "Use theirs" }
+    tab.type("Name", "Dee")
+    for _ in 0..4 {
+      if not tab.is_visible("Save the client") { break }
+      for condition in scene.conditions() {
+        if tab.value(condition.fact) != "" { continue }
+        tab.type(condition.fact, "1")
+        touched.push(condition.measure())
+      }
+
+      tab.click("Save the client")
+      answer_every_question(tab, answer)
+    }
+
+    after = scene.dana()
+    expect after.name == "Dee"
+    expect after.facts.filter(it => not touched.has(it.measure))
+      == before.filter(it => not touched.has(it.measure))
   })
 }

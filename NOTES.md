@@ -21,6 +21,7 @@ Marking:
 
 Clients:
 - No edit or copy makes a client's value or limit appear in a unit other than the one it was entered in.
+- Saving an edit of a client never changes a fact that the senior didn't touch in that form.
 - A value is within its own limits, and whatever clears a value clears its limits.
 - Copying a client changes nothing about the original, and brings no attempts with it.
 - A saved copy is a client of its own. Changing or removing either leaves the other alone.
@@ -49,7 +50,8 @@ Attempts:
 - A frozen test takes new clients, and those whom nobody has answered can still be changed or removed.
 - If a condition is added, each client is hidden from juniors until the senior gives them that fact.
 - Saving a condition with a different unit clears every client's value for it, under that test alone, which hides them in the same way. The test's form warns of that first, naming the fact. Changing the unit back before saving clears nothing, and changing it back afterwards restores nothing.
-- When a client's form hears that a unit has changed, it empties that fact's value and limits, and keeps the rest. A new client who's sent before it has heard is saved without that fact.
+- In a saved client's form, a fact that the senior hasn't touched shows its saved value and limits, even if it was added or filled in elsewhere while the form was open.
+- When a client's form hears that a unit has changed, it drops the value and limits that it had for that fact, and keeps the rest. A new client who's sent before it has heard is saved without that fact.
 - To decide, a junior marks each condition met or not met, and says whether the client qualifies. They decide once.
 - They then have three tries, each of which alters the facts or rules the case out. The case is solved by full credit or "Rightly ruled out", and is finished once it's solved or after the third try. Full credit is for reversals alone, and the totals count what's solved.
 - A try that changes nothing, ticks nothing or repeats an earlier one is refused and isn't counted. So is one that puts a fact outside its limits, and its refusal names the first such fact and its limit.

@@ -83,6 +83,7 @@ The compiler checks three more things (src/main.stet). Of the calls that this ve
 - That attempts from before there were limits keep their marks and counts. test/upgrade.py starts the built server on a store that the earlier release wrote.
 - That a senior's unsaved typing comes back after a reload, and that deleting a test erases nothing that she hadn't been shown.
 - That a junior's unsent try comes back whole or not at all, and only to them. Drawn runs of typing, ticking, sending, reloads and Back are compared with a plain model (src/unsent_tries.tests).
+- That a fact which a senior hasn't touched in a client's form shows as it's saved, and that saving leaves it alone. src/untouched_facts.tests draws edits that are made elsewhere among her own.
 - Screens that are out of date, people acting at once, lost replies, crashes and restarts.
 
 ## The code

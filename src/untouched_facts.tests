@@ -38,12 +38,23 @@ fn Scene.fill_in(self, at: Int, value: Amount, limits: Limits) {
   _ = @sue.send(Server.clients.update(@test_id, @dana_id, Edit.of(was, edited)))
 }
 
-type Absence = hidden | offline
+type Absence = hidden | offline | reloading | on_another_screen
 
 fn Scene.behind_the_form(self, absence: Absence, changes: fn()) {
-  if absence is :hidden { @tab.hide() } else { @tab.set_network(:offline) }
+  match absence {
+    :hidden => @tab.hide()
+    :offline | :reloading => @tab.set_network(:offline)
+    :on_another_screen => @tab.click("People")
+  }
+
   changes()
-  if absence is :hidden { @tab.show() } else { @tab.set_network(:ok) }
+  match absence {
+    :hidden => @tab.show()
+    :offline | :reloading => @tab.set_network(:ok)
+    :on_another_screen => @tab.back()
+  }
+
+  if absence is :reloading { @tab.reload() }
   wait(10s)
 }
 
@@ -97,9 +108,8 @@ type Step =
   | miss(Absence, Changes)
   | type_note
   | type_value(Place, Value)
+  | mistype(Place)
   | press_box(Place)
-  | reload
-  | go_back
 
 type Steps = List<Step> where it.size <= 6
 
@@ -128,7 +138,7 @@ fn Scene.make(self, change: Change, edit next_id: Int) {
       limits = match limit {
         :no_limit => Limits {}
         :cant_change => fixed
-        :highest => Limits { highest: value + 20 }
+        :highest => Limits { highest: value * 1_000_000 }
       }
 
       for i, fact in @dana().facts {
@@ -154,12 +164,14 @@ fn Scene.expect_saved_facts_to_show(self, touched: [Measure]) {
   }
 }
 
-// A click has to match one button, so each is picked out by the position of something round it.
+// A click has to match one button, so each is picked out by the positions of what's round it.
 fn answer_every_question(tab: BrowserTab, answer: Str) {
-  for position in 1..=20 {
-    if not tab.is_visible(answer) { return }
-    button = css("form :nth-child({position}) button", text: answer)
-    if tab.count(button) == 1 { tab.click(button) }
+  for outer in 1..=12 {
+    for inner in 1..=12 {
+      if not tab.is_visible(answer) { return }
+      button = css(":nth-child({outer}) > :nth-child({inner}) button", text: answer)
+      if tab.count(button) == 1 { tab.click(button) }
+    }
   }
 }
 
@@ -187,14 +199,13 @@ test "whatever happens elsewhere, a fact that she hasn't touched shows as saved,
           tab.type(conditions[at % conditions.size].fact, "{value}")
           touched.push(conditions[at % conditions.size].measure())
         }
+        :mistype(at) => {
+          tab.type(conditions[at % conditions.size].fact, "x")
+          touched.push(conditions[at % conditions.size].measure())
+        }
         :press_box(at) => {
           tab.click("{conditions[at % conditions.size].fact}: can't change")
           touched.push(conditions[at % conditions.size].measure())
-        }
-        :reload => tab.reload()
-        :go_back => {
-          tab.click("People")
-          tab.back()
         }
       }
 
@@ -207,7 +218,7 @@ test "whatever happens elsewhere, a fact that she hasn't touched shows as saved,
     for _ in 0..4 {
       if not tab.is_visible("Save the client") { break }
       for condition in scene.conditions() {
-        if tab.value(condition.fact) != "" { continue }
+        if tab.value(condition.fact) is not ("" | "x") { continue }
         tab.type(condition.fact, "1")
         touched.push(condition.measure())
       }

@@ -56,6 +56,12 @@ view NewClientForm(test_id: Str, rule: Rule, start: Details? = none) {
     fit_facts(edit new, rule)
   })
 
+  task follow_conditions {
+    restart on rule
+
+    fit_facts(edit @draft, rule)
+  }
+
   <form
     class="long-form"
     edits={edit @draft}
@@ -72,7 +78,24 @@ view NewClientForm(test_id: Str, rule: Rule, start: Details? = none) {
 view EditClient(test_id: Text, id: Text) at "/tests/{test_id}/clients/{id}" in Shell {
   live test = await Server.tests.get(test_id)
   live client = await Server.clients.get(test_id, id)
+
+  // The server sends a fact for each condition, and the draft follows that. A row that code added
+  // here would count as her own edit, and would hide the saved one.
   var draft = Draft.of(@client.details)
+  var earlier = @client.details.facts
+
+  // What she entered for a fact that has gone is dropped, or it would stop the form or be asked
+  // about. The draft loses an untouched one by itself, and removing that would count as an edit.
+  task drop_entries_for_gone_facts {
+    restart on @client.details.facts
+
+    @draft.facts.retain(fact => {
+      is_untouched = fact.value() is some(whole) and @earlier.has(whole)
+      is_untouched or @client.details.facts.any(it => it.measure == fact.measure.value())
+    })
+
+    @earlier = @client.details.facts
+  }
 
   <title>"Edit {@client.details.name}"</title>
   <hgroup><h1>"Edit the client"</h1><p>{@test.definition.title}</p></hgroup>
@@ -102,12 +125,6 @@ view ClientFields(edit client: Draft<Details>, rule: Rule, test_id: Str) {
     typed = try fact.limits.value()
     if typed.admit(try fact.value.value()) { typed } else { none }
   })
-
-  task follow_conditions {
-    restart on rule
-
-    fit_facts(edit @client, rule)
-  }
 
   <Field label="Name" value={edit @client.name} placeholder="Someone invented" required/>
   <div>
@@ -190,8 +207,8 @@ view FactFields(edit fact: Draft<Fact>, condition: Condition) {
   </div>
 }
 
-// Leaves the draft with one fact for each of the rule's conditions, and keeps what's typed in
-// those whose unit is the same.
+// Leaves a new client's draft with one fact for each of the rule's conditions, and keeps what's
+// typed in those whose unit is the same.
 fn fit_facts(edit client: Draft<Details>, rule: Rule) {
   client.facts.retain(fact => fact.measure.value() is some(measure) and rule.asks_for(measure))
   for at, condition in rule.conditions {

@@ -1,10 +1,13 @@
 // A test's form warns before it erases its clients' values.
+import calls { Edit }
 import test_tabs { BrowserTab, css }
-import server/scenarios { TestClient }
+import server/scenarios { TestClient, wait }
+import ../share/eligibility { Condition, max_conditions }
 import ./clients { Details }
 import ./examples { dana, open_test, presence_test }
 import ./main { play }
 import ./people { invited }
+import ./tests
 
 with scenarios, test_tabs
 
@@ -46,5 +49,71 @@ test "removing a saved condition is warned of, even once another has its name" {
     scene.tab.click("Add a condition")
     scene.tab.click("Remove condition 4")
     expect scene.warnings().is_empty()
+  })
+}
+
+// A row wraps round to one of those that the form has by then.
+type Row = Int where 0 <= it <= 3
+type Step = remove(Row) | replace(Row) | rename(Row) | new_unit(Row) | add | add_elsewhere | reload
+type Steps = List<Step> where it.size <= 6
+
+fn Scene.conditions(self) -> List<Condition> {
+  @sue.send(Server.tests.get(@test_id)).definition.rule.conditions
+}
+
+// Adds a condition as another tab would, and gives Dana a value for it.
+fn Scene.add_elsewhere(self, added: Condition) {
+  was = @sue.send(Server.tests.get(@test_id)).definition
+  var longer = copy was
+  longer.rule.conditions.push(added)
+  _ = @sue.send(Server.tests.update(@test_id, Edit.of(was, longer)))
+
+  shown = @sue.send(Server.clients.list(@test_id))[0]
+  var filled = copy shown.details
+  filled.facts[was.rule.conditions.size].value = 7
+  _ = @sue.send(Server.clients.update(@test_id, shown.id, Edit.of(shown.details, filled)))
+}
+
+// `number` is the step's own, and keeps the names apart.
+fn Scene.take_step(self, step: Step, number: Int) {
+  rows = @rows()
+  has_room = rows < max_conditions and @conditions().size < max_conditions
+  match step {
+    :remove(row) => if rows > 1 { @tab.click("Remove condition {row % rows + 1}") }
+    :replace(row) => if has_room {
+      @add_condition(@tab.value("Fact {row % rows + 1}"))
+      @tab.click("Remove condition {row % rows + 1}")
+    }
+    :rename(row) => @tab.type("Fact {row % rows + 1}", "Renamed {number}")
+    :new_unit(row) =>
+      @tab.type("Unit {row % rows + 1}", if number % 2 == 0 { "years" } else { "days" })
+    :add => if has_room { @add_condition("Added {number}") }
+    :add_elsewhere => if has_room {
+      @add_elsewhere(Condition { id: 4 + number, fact: "Theirs {number}", threshold: 5 })
+    }
+    :reload => @tab.reload()
+  }
+
+  wait(2s)
+}
+
+test "the form warns of just the facts whose values are erased by saving it" (steps: Steps) {
+  set_time_limit(5m)
+  play(() => {
+    scene = set_up()
+    for number, step in steps { scene.take_step(step, number) }
+    (conditions, before) = (scene.conditions(), scene.dana().facts)
+
+    // A warning's first quotation is the fact's saved name.
+    warned = scene.warnings().map(it => Text((it.cut_text("“").1 else "").cut_text("”").0))
+
+    // The first press may stop to point out what was added elsewhere.
+    scene.tab.click("Save")
+    if scene.tab.is_visible("Save") { scene.tab.click("Save") }
+    expect not scene.tab.is_visible("Save")
+
+    after = scene.dana().facts
+    erased = List.filled_by(before.size, i => i).filter(i => not after.has(before[i]))
+    expect warned.sorted() == erased.map(i => Text(conditions[i].fact)).sorted()
   })
 }

@@ -50,6 +50,7 @@ Attempts:
 - A frozen test takes new clients, and those whom nobody has answered can still be changed or removed.
 - If a condition is added, each client is hidden from juniors until the senior gives them that fact.
 - Saving a condition with a different unit clears every client's value for it, under that test alone, which hides them in the same way. The test's form warns of that first, naming the fact. Changing the unit back before saving clears nothing, and changing it back afterwards restores nothing.
+- Saving a test without one of its conditions erases every client's value and limits for it. The test's form warns of that first, naming each saved condition that the senior has removed, even if she has added another of the same name.
 - In a saved client's form, a fact that the senior hasn't touched shows its saved value and limits, even if it was added or filled in elsewhere while the form was open.
 - When a client's form hears that a unit has changed, it drops the value and limits that it had for that fact, and keeps the rest. A new client who's sent before it has heard is saved without that fact.
 - To decide, a junior marks each condition met or not met, and says whether the client qualifies. They decide once.

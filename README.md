@@ -14,7 +14,7 @@ Open http://127.0.0.1:8081, sign in as that admin, and press "Load the samples".
 
 ## Rewriting a condition
 
-Giving a condition a different unit clears every client's value and limits for it, and the form warns of that. A new name, comparison or threshold with the same unit keeps them, since the app can't tell a corrected spelling from a different fact. So if "Days abroad" becomes "Days in the US", a client's 340 days stay. To be asked for new values, add a condition and remove the old one.
+Giving a condition a different unit clears every client's value and limits for it, and the form warns of that. A new name, comparison or threshold with the same unit keeps them, since the app can't tell a corrected spelling from a different fact. So if "Days abroad" becomes "Days in the US", a client's 340 days stay. To be asked for new values, add a condition and remove the old one. Removing one erases every client's value and limits for it, and the form warns of that too.
 
 ## Using a client under another test
 
@@ -84,6 +84,7 @@ The compiler checks three more things (src/main.stet). Of the calls that this ve
 - That a senior's unsaved typing comes back after a reload, and that deleting a test erases nothing that she hadn't been shown.
 - That a junior's unsent try comes back whole or not at all, and only to them. Drawn runs of typing, ticking, sending, reloads and Back are compared with a plain model (src/unsent_tries.tests).
 - That a fact which a senior hasn't touched in a client's form shows as it's saved, and that saving leaves it alone. src/untouched_facts.tests draws edits that are made elsewhere among her own.
+- That a test's form warns of just the facts whose values saving it would erase (src/removed_conditions.tests).
 - Screens that are out of date, people acting at once, lost replies, crashes and restarts.
 
 ## The code

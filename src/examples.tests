@@ -118,3 +118,15 @@ pub fn findings(report: BrowserTab) -> List<Text> {
   (titles, shares) = (report.texts(css(".finding h3")), report.texts(css(".share strong")))
   List.filled_by(shares.size, i => "{titles[i].cut(':').0}: {shares[i]}")
 }
+
+// Gives one answer, such as "Keep mine", to all that a form asks about someone else's changes.
+// A click has to match one button, so each is picked out by the positions of what's round it.
+pub fn answer_every_question(tab: BrowserTab, choice: Str) {
+  for outer in 1..=12 {
+    for inner in 1..=12 {
+      if not tab.is_visible(choice) { return }
+      button = css(":nth-child({outer}) > :nth-child({inner}) button", text: choice)
+      if tab.count(button) == 1 { tab.click(button) }
+    }
+  }
+}

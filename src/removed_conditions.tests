@@ -4,7 +4,7 @@ import test_tabs { BrowserTab, css }
 import server/scenarios { TestClient, wait }
 import ../share/eligibility { Condition, max_conditions }
 import ./clients { Details }
-import ./examples { dana, open_test, presence_test }
+import ./examples { answer_every_question, dana, open_test, presence_test }
 import ./main { play }
 import ./people { invited }
 import ./tests
@@ -52,9 +52,36 @@ test "removing a saved condition is warned of, even once another has its name" {
   })
 }
 
+test "a condition that's added elsewhere while she's away isn't called removed" {
+  play(() => {
+    scene = set_up()
+    scene.tab.click("Remove condition 1")
+    scene.take_step(:add_elsewhere(is_away: true), 0)
+    expect scene.warnings().size == 1 and scene.warnings()[0].contains("“Days abroad”")
+  })
+}
+
+test "the warning shows on a device that can store nothing" {
+  play(() => {
+    scene = set_up()
+    scene.tab.set_storage_full(true)
+    scene.tab.click("Remove condition 1")
+    expect scene.warnings().size == 1
+  })
+}
+
 // A row wraps round to one of those that the form has by then.
 type Row = Int where 0 <= it <= 3
-type Step = remove(Row) | replace(Row) | rename(Row) | new_unit(Row) | add | add_elsewhere | reload
+
+type Step =
+  | remove(Row)
+  | replace(Row)
+  | rename(Row)
+  | new_unit(Row)
+  | add
+  | add_elsewhere(is_away: Bool)
+  | reload
+
 type Steps = List<Step> where it.size <= 6
 
 fn Scene.conditions(self) -> List<Condition> {
@@ -77,7 +104,10 @@ fn Scene.add_elsewhere(self, added: Condition) {
 // `number` is the step's own, and keeps the names apart.
 fn Scene.take_step(self, step: Step, number: Int) {
   rows = @rows()
-  has_room = rows < max_conditions and @conditions().size < max_conditions
+
+  // A test with too many conditions is refused, and the form may not yet show those added
+  // elsewhere.
+  has_room = rows + (@conditions().size - 3) < max_conditions
   match step {
     :remove(row) => if rows > 1 { @tab.click("Remove condition {row % rows + 1}") }
     :replace(row) => if has_room {
@@ -88,8 +118,10 @@ fn Scene.take_step(self, step: Step, number: Int) {
     :new_unit(row) =>
       @tab.type("Unit {row % rows + 1}", if number % 2 == 0 { "years" } else { "days" })
     :add => if has_room { @add_condition("Added {number}") }
-    :add_elsewhere => if has_room {
+    :add_elsewhere(is_away) => if has_room {
+      if is_away { @tab.click("People") }
       @add_elsewhere(Condition { id: 4 + number, fact: "Theirs {number}", threshold: 5 })
+      if is_away { @tab.back() }
     }
     :reload => @tab.reload()
   }
@@ -109,6 +141,7 @@ test "the form warns of just the facts whose values are erased by saving it" (st
 
     // The first press may stop to point out what was added elsewhere.
     scene.tab.click("Save")
+    answer_every_question(scene.tab, "Keep mine")
     if scene.tab.is_visible("Save") { scene.tab.click("Save") }
     expect not scene.tab.is_visible("Save")
 

@@ -6,7 +6,7 @@ import ../share/eligibility { Amount, Condition, Measure, Rule }
 import ../share/limits { Limits }
 import ./clients { Details, Fact }
 import ./copying { facts_in }
-import ./examples { dana, fixed, open_test, presence_test }
+import ./examples { answer_every_question, dana, fixed, open_test, presence_test }
 import ./main { play }
 import ./people { invited }
 import ./tests
@@ -161,17 +161,6 @@ fn Scene.expect_saved_facts_to_show(self, touched: [Measure]) {
   for i, condition in @conditions() {
     if touched.has(condition.measure()) { continue }
     expect facts_in(@tab, [condition.fact]) == [as_in_a_form(saved[i])]
-  }
-}
-
-// A click has to match one button, so each is picked out by the positions of what's round it.
-fn answer_every_question(tab: BrowserTab, answer: Str) {
-  for outer in 1..=12 {
-    for inner in 1..=12 {
-      if not tab.is_visible(answer) { return }
-      button = css(":nth-child({outer}) > :nth-child({inner}) button", text: answer)
-      if tab.count(button) == 1 { tab.click(button) }
-    }
   }
 }
 

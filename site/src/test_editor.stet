@@ -3,7 +3,9 @@
 import drafts
 import editing { Draft }
 import icons { Icon }
+import json { Json }
 import router
+import storage
 import ../../share/eligibility { Comparison, Condition, max_conditions, Needs, Rule, Unit }
 import ../../share/wording
 import ../../src/tests { Definition }
@@ -41,9 +43,16 @@ view NewTest() at "/new-test" in Shell {
   </form>
 }
 
+// The conditions that she has pressed Remove on. A draft can't say which those are, since one that
+// has been brought back also lacks any condition that was added elsewhere meanwhile.
+data Removed { ids: List<Int> = [] }
+
+Removed is Json
+
 view EditTest(id: Text) at "/tests/{id}/edit" in Shell {
   live test = await Server.tests.get(id)
   var draft = Draft.of(@test.definition)
+  live removed = storage.slot("removed from {id}", Removed {}, area: :unsent, shows_notice: false)
 
   <title>"Edit {@test.definition.title}"</title>
   <h1>"Edit the test"</h1>
@@ -60,7 +69,17 @@ view EditTest(id: Text) at "/tests/{id}/edit" in Shell {
     }
   >
     <drafts.Autosave name="test"/>
-    <DefinitionFields definition={edit @draft} saved={@test.definition.rule.conditions}/>
+    <DefinitionFields
+      definition={edit @draft}
+      saved={@test.definition.rule.conditions}
+      on.remove={@removed.change(it => it.ids.push(value))}
+    />
+    for was in @test.definition.rule.conditions if @removed.value.ids.has(was.id) {
+      if @draft.rule.conditions.any(row => row.id.value() == was.id) { continue }
+      <p class="alert warning removed" role="alert">
+        "You've removed “{was.fact}”, so saving erases every client's value and limits for it."
+      </p>
+    }
     <footer>
       <button class="primary">"Save"</button>
       <button
@@ -76,8 +95,8 @@ view EditTest(id: Text) at "/tests/{id}/edit" in Shell {
   </form>
 }
 
-// `saved` has the test's conditions as the server has them.
-view DefinitionFields(edit definition: Draft<Definition>, saved: [Condition]) {
+// `saved` has the test's conditions as the server has them. `on.remove` is given a condition's id.
+view DefinitionFields(edit definition: Draft<Definition>, saved: [Condition], on.remove: Int) {
   <Field label="Title" value={edit @definition.title} required/>
   <div>
     <label>
@@ -85,10 +104,10 @@ view DefinitionFields(edit definition: Draft<Definition>, saved: [Condition]) {
       <textarea value={edit @definition.background} placeholder="What is this test for?"></textarea>
     </label>
   </div>
-  <RuleFields rule={edit @definition.rule} saved={saved}/>
+  <RuleFields rule={edit @definition.rule} saved={saved} on.remove={on.remove(value)}/>
 }
 
-view RuleFields(edit rule: Draft<Rule>, saved: [Condition]) {
+view RuleFields(edit rule: Draft<Rule>, saved: [Condition], on.remove: Int) {
   <fieldset class="choices">
     <legend>"A client qualifies if"</legend>
     <label>
@@ -106,7 +125,7 @@ view RuleFields(edit rule: Draft<Rule>, saved: [Condition]) {
       saved={saved.first_where(it => it.id == row.id.value())}
       number={i + 1}
       is_only={@rule.conditions.size == 1}
-      on.remove={_ = @rule.conditions.remove(i)}
+      on.remove={if @rule.conditions.remove(i).id.value() is some(id) { on.remove(id) }}
     />
   }
   if @rule.conditions.size < max_conditions {

@@ -39,3 +39,62 @@ test "a copy whose reply was lost isn't saved again after a reload, but a fresh 
     expect scene.copies() == 2
   })
 }
+
+// How a press of Save goes. After any but the first, she reloads before the page has heard.
+type Delivery = prompt | reply_lost | request_lost | request_late
+
+// `second_tab` opens the form's address again, and she goes on there.
+type Step = type_note | press_save(Delivery) | reload | look_away | second_tab
+type Steps = List<Step> where it.size <= 4
+
+// Leaves the tab at the form's address.
+fn press_save(tab: BrowserTab, delivery: Delivery) {
+  address = tab.address()
+  match delivery {
+    :prompt => {}
+    :reply_lost => tab.set_network(:lost_reply(test_server.every_time))
+    :request_lost => tab.set_network(:lost_request(test_server.every_time))
+    :request_late => tab.set_network(:late_request(5s))
+  }
+
+  tab.click(save)
+  tab.set_network(:ok)
+  if tab.address() != address { tab.back() } else if delivery is not :prompt { tab.reload() }
+}
+
+test "each choice adds one client, however often and wherever its form is saved" (
+  first: Steps,
+  second: Steps,
+) {
+  set_time_limit(5m)
+  play(() => {
+    scene = set_up()
+    var tab = scene.sue.open_tab("/tests")
+    for earlier, steps in [first, second] {
+      scene.choose_afresh(tab)
+      var left_open = List<BrowserTab>()
+      for step in steps {
+        match step {
+          :type_note => if tab.is_visible(save) { tab.type("Teaching note", "A note.") }
+          :press_save(delivery) => if tab.is_visible(save) { press_save(tab, delivery) }
+          :reload => tab.reload()
+          :look_away => {
+            tab.click("People")
+            tab.back()
+          }
+          :second_tab => {
+            left_open.push(tab)
+            tab = scene.sue.open_tab(tab.address())
+          }
+        }
+      }
+
+      for form in left_open + [tab] {
+        if form.is_visible(save) { form.click(save) }
+      }
+
+      wait(10s)
+      expect scene.copies() == earlier + 1
+    }
+  })
+}

@@ -24,6 +24,7 @@ Clients:
 - Saving an edit of a client never changes a fact that the senior didn't touch in that form.
 - A value is within its own limits, and whatever clears a value clears its limits.
 - Copying a client changes nothing about the original, and brings no attempts with it.
+- Each choice of "Copy to…" adds one client at most, however often its form is saved.
 - A saved copy is a client of its own. Changing or removing either leaves the other alone.
 
 Attempts:
@@ -73,6 +74,7 @@ Attempts:
 - Any senior can copy a test, with its clients and without its attempts, into a draft of their own. That's how a frozen test is corrected.
 - Any senior can copy any client, even one who's frozen or is another senior's. "Copy to…" offers the other tests that she may add a client to, by title and newest first, whether they're drafts, open, closed or frozen. If there are none, it says so.
 - Choosing a test opens its form for a new client, with the original's name and story and a blank note. Nothing is saved until she saves, and Save and Cancel both lead to the test that she chose.
+- Once a copy is saved, its form says so in place of its fields, whether it's reached by a reload, Back or another tab. If that client is then removed, the form can be saved again.
 - A copied value goes, with its limits or its "Can't change", to the fact that has the same name and unit. Names match as they do when a fact is named twice, so capitals and spaces at either end don't matter. Any other fact is blank, with no limits.
 - "Not carried over" names each fact of the original whose value didn't come across, and isn't shown if there are none. A fact that the original has no value for isn't named.
 - A copy's form holds the original as they were when it was opened or last reloaded, even if they're then changed or removed. If they had already gone, it says so and starts blank.

@@ -18,7 +18,7 @@ Giving a condition a different unit clears every client's value and limits for i
 
 ## Using a client under another test
 
-"Copy to…" on a client's card opens another test's form for a new client, with the name, the story and each matching fact's value and limits filled in. Facts match if they have the same name, whatever its capitals, and the same unit. Values that have no match are named under "Not carried over". Once it's saved, the copy has no tie to the original.
+"Copy to…" on a client's card opens another test's form for a new client, with the name, the story and each matching fact's value and limits filled in. Facts match if they have the same name, whatever its capitals, and the same unit. Values that have no match are named under "Not carried over". Once it's saved, the copy has no tie to the original. Each choice of "Copy to…" gets a random key, which is in the form's address and is saved with the client, so the same form can't add them twice.
 
 ## What's proved
 
@@ -55,6 +55,7 @@ Of editing a test or a client (the claims in src/tests.stet and src/clients.stet
 - Saving a test keeps its clients' names, stories and notes, and their values and limits for each condition that has kept its unit. It changes no other test's clients. Copying or deleting a whole test has no such proof.
 - The step that reads a client's form keeps a value only if it was sent in its condition's present unit, and keeps it with its own limits. That the form sends the right unit, and that every such value ends up saved, is only tested.
 - Adding, editing or removing a client changes no other client, no test and no attempt, and a new client has no attempts. That includes a client made by "Copy to…", so editing or removing them or their original leaves the other alone.
+- A copy isn't added to a test that already has a client with its key. A copy is saved with its key, editing them keeps it, and the server says that a copy is saved exactly when the test has a client with that key. That the page keeps one key for each choice, through reloads and Back, is only tested.
 - What the server sends to fill in the form for "Copy to…" has the original's name and story, and a blank note. Each fact has the original's value and limits for a fact of the same name and unit, or is blank with no limits if there's no such value. "Not carried over" has just the facts that have a value and no match. Which spellings count as one name is only tested.
 
 Of every change to the saved data, including any that's added later (`State.rules` and `State.invariants` in src/state.stet):
@@ -106,4 +107,4 @@ For a hosting service, run `stet release --verify --target x86_64-linux-gnu` and
 - ADMIN_EMAIL and ADMIN_PASSWORD add an admin. Use an address that's yours, since its mail can reset the password. If no admin can sign in, a new address adds another.
 - SMTP is the mail relay's HOST:PORT, and SMTP_LOGIN is user:password@HOST if it needs a login. MAIL_FROM is the sender's address, and SITE_URL is where a mail's links lead.
 
-A release from before there were limits won't start on data that this one has written, so take a backup before you upgrade.
+An earlier release, from before there were limits or before copies had keys, won't start on data that this one has written, so take a backup before you upgrade.

@@ -66,13 +66,26 @@ export query copied(senior: Staff, db: State, from_id: Text, id: Text, to_id: Te
   carry_over(original, from: own_rule, to: rule)
 }
 
+// Says whether this "Copy to…" has already added its client to the test.
+export query is_copy_saved(senior: Staff, db: State, test_id: Text, copy_key: Int?) -> Bool {
+  claim succeeds and result == due.has_copy(db, test_id, copy_key)
+
+  has_copy(db, senior, test_id, copy_key)
+}
+
+fn has_copy(db: State, senior: Staff, test_id: Str, copy_key: Int?) -> Bool {
+  copy_key is not none
+    and access.clients(db, senior, test_id).any(((_, it)) => it.copy_key == copy_key)
+}
+
 // Returns the new client's id.
 export mutation add(
-  _: Staff,
+  senior: Staff,
   edit db: State,
   edit tx: Tx,
   test_id: Text,
   details: Details,
+  copy_key: Int? = none,
 ) -> Text {
   // A copy is saved by this too, so it changes no other client and has no attempts.
   claim if succeeds {
@@ -84,9 +97,19 @@ export mutation add(
     every junior_id: Text { db.attempts.row((test_id, result, junior_id)) is none }
   }
 
+  // No key adds a second client to a test.
+  claim if succeeds {
+    not due.has_copy(old db, test_id, copy_key)
+      and db.clients.row((test_id, result))?.copy_key == copy_key
+  }
+
   rule = access.test_to_change(db, tx, test_id).definition.rule
+  if has_copy(db, senior, test_id, copy_key) {
+    fail calls.invalid("This copy has already been saved.")
+  }
+
   id = tx.new_id()
-  db.clients.insert((test_id, id), to_save(details, rule))
+  db.clients.insert((test_id, id), Client { ..to_save(details, rule), copy_key })
   id
 }
 
@@ -99,11 +122,14 @@ export mutation update(
   details: Edit<Details>,
 ) -> Details {
   claim if succeeds { due.changes_one_client(db, old db, test_id, id) }
+  claim if succeeds {
+    db.clients.row((test_id, id))?.copy_key == (old db).clients.row((test_id, id))?.copy_key
+  }
 
   rule = access.test_to_change(db, tx, test_id).definition.rule
   saved = access.unfrozen_client(db, tx, test_id, id)
   client = to_save(details.over(details_of(saved, rule)), rule)
-  db.clients.put((test_id, id), client)
+  db.clients.put((test_id, id), Client { ..client, copy_key: saved.copy_key })
   details_of(client, rule)
 }
 

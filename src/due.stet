@@ -255,6 +255,11 @@ pub spec fn changes_one_client(now: State, was: State, test_id: Text, id: Text) 
     and now.clients.differs_only_at(was.clients, (test_id, id))
 }
 
+// One of the test's clients was added with this key. A client who isn't a copy has none.
+pub spec fn has_copy(db: State, test_id: Text, copy_key: Int?) -> Bool {
+  copy_key is not none and any id: Text { db.clients.row((test_id, id))?.copy_key == copy_key }
+}
+
 // `copied` is what a form under the rule `to` starts with, for a client whose own rule is `from`.
 pub spec fn is_copy(copied: Copied, original: Client, from: Rule, to: Rule) -> Bool {
   details = copied.details

@@ -120,13 +120,14 @@ pub fn findings(report: BrowserTab) -> List<Text> {
 }
 
 // Gives one answer, such as "Keep mine", to all that a form asks about someone else's changes.
-// A click has to match one button, so each is picked out by the positions of what's round it.
+// A click has to match one button, so each is picked out by its place in the form or in a fact's
+// row.
 pub fn answer_every_question(tab: BrowserTab, choice: Str) {
-  for outer in 1..=12 {
-    for inner in 1..=12 {
+  for parent in [Text("form")] + List.filled_by(6, i => ".fact-fields:nth-child({i + 1})") {
+    for place in 1..=24 {
       if not tab.is_visible(choice) { return }
-      button = css(":nth-child({outer}) > :nth-child({inner}) button", text: choice)
-      if tab.count(button) == 1 { tab.click(button) }
+      button = css("{parent} > :nth-child({place}) button", text: choice)
+      while tab.count(button) == 1 { tab.click(button) }
     }
   }
 }

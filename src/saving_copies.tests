@@ -1,7 +1,9 @@
 // Each "Copy to…" adds one client at most.
+import calls { Edit }
 import test_server
 import test_tabs { BrowserTab }
 import server/scenarios { wait }
+import ./clients { Details }
 import ./copying { Scene, set_up }
 import ./main { play }
 
@@ -37,6 +39,41 @@ test "a copy whose reply was lost isn't saved again after a reload, but a fresh 
     scene.choose_afresh(tab)
     tab.click(save)
     expect scene.copies() == 2
+  })
+}
+
+const saved = "This copy has been saved. To make another, choose “Copy to…” again."
+
+test "a saved copy's form says so in place of its fields, even once the copy has been edited" {
+  play(() => {
+    scene = set_up()
+    tab = scene.copy_dana(scene.sue, to: "Next year")
+    tab.type("Teaching note", "Mind the new limit.")
+    expect not tab.is_visible(saved)
+    tab.click(save)
+    expect tab.address() == "/tests/{scene.next_year}"
+      and not tab.screen().contains("You had typed")
+
+    added = scene.sue.send(Server.clients.list(scene.next_year))[0]
+    renaming = Edit.of(added.details, Details { ..added.details, name: "Dee" })
+    _ = scene.sue.send(Server.clients.update(scene.next_year, added.id, renaming))
+    tab.back()
+    expect tab.is_visible(saved) and not tab.is_visible(save)
+    tab.click("Go to the test")
+    expect tab.is_visible("Edit Dee")
+  })
+}
+
+test "two tabs that save one copy at once add one client" {
+  play(() => {
+    scene = set_up()
+    tab = scene.copy_dana(scene.sue, to: "Next year")
+    other = scene.sue.open_tab(tab.address())
+    tab.set_network(:late_request(1s))
+    tab.click(save)
+    other.click(save)
+    wait(1m)
+    expect scene.copies() == 1 and tab.is_visible(saved)
   })
 }
 

@@ -24,13 +24,15 @@ pub data Definition { title: Title, background: Paragraph = "", rule: Rule }
 // Juniors can answer its cases only while it's open.
 pub data Test { author_id: Text, definition: Definition, is_open: Bool = false }
 
-// `note` is what the senior wants a junior to learn from the case.
+// `note` is what the senior wants a junior to learn from the case. `copy_key` is the random number
+// of the "Copy to…" that added them, if one did, and keeps it from adding them again.
 pub data Client {
   name: Name,
   story: Paragraph,
   note: Paragraph,
   facts: Map<Int, Amount>,           // by condition id
   limits: Map<Int, Limits> = Map(),  // by condition id
+  copy_key: Int? = none,
 } where limits.all((id, it) => facts.get(id) is some(value) and it.admit(value))
 
 // Returns a value for each of the rule's conditions, in order, or none if the client lacks one.

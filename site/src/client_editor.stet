@@ -21,21 +21,42 @@ view CopyClient(
   test_id: Text,
   from_id: Text,
   id: Text,
+  edit copy_key: Int? = none,
 ) at "/tests/{test_id}/new-client/from/{from_id}/{id}" in Shell {
   live test = await Server.tests.get(test_id)
   live latest = await Server.clients.copied(from_id, id, to_id: test_id)
+  live is_saved = await Server.clients.is_copy_saved(test_id, @copy_key)
 
   // This is a var so that nothing that's later done to the original changes the form.
   var copied = @latest
 
+  // "Copy to…" leads here with no key. It's in the address so that a reload or Back keeps it.
+  task choose_a_key {
+    run while @copy_key is none
+
+    @copy_key = Random.below(1 << 50)
+  }
+
   <title>"New client"</title>
   <hgroup><h1>"New client"</h1><p>{@test.definition.title}</p></hgroup>
+  if @is_saved {
+    <p class="alert success long-form" role="status">
+      "This copy has been saved. To make another, choose “Copy to…” again."
+    </p>
+    <div><a class="button primary" href="/tests/{test_id}">"Go to the test"</a></div>
+    return
+  }
   if @copied is some(copied) {
     if not copied.not_carried_over.is_empty() { <NotCarriedOver facts={copied.not_carried_over}/> }
   } else {
     <p class="alert warning long-form">"The original has been removed, so nothing was copied."</p>
   }
-  <NewClientForm test_id={test_id} rule={@test.definition.rule} start={@copied?.details}/>
+  <NewClientForm
+    test_id={test_id}
+    rule={@test.definition.rule}
+    start={@copied?.details}
+    copy_key={@copy_key}
+  />
 }
 
 view NotCarriedOver(facts: [FactName]) {
@@ -50,7 +71,7 @@ view NotCarriedOver(facts: [FactName]) {
   </div>
 }
 
-view NewClientForm(test_id: Str, rule: Rule, start: Details? = none) {
+view NewClientForm(test_id: Str, rule: Rule, start: Details? = none, copy_key: Int? = none) {
   var draft = Draft<Details>.blank().preset((edit new) => {
     if start is some(details) { new.set(details) }
     fit_facts(edit new, rule)
@@ -67,7 +88,7 @@ view NewClientForm(test_id: Str, rule: Rule, start: Details? = none) {
     edits={edit @draft}
     key={test_id}
     on.submit={
-      _ = await Server.clients.add(test_id, form)
+      _ = await Server.clients.add(test_id, form, copy_key: copy_key)
       router.push("/tests/{test_id}")
     }
   >

@@ -1,7 +1,7 @@
 # Notes
 
 ## Open questions
-- When a client is copied, should a value cross to a fact that has the same name and another unit? The ticket matches facts by name alone, but 340 days would then become 340 months. So it doesn't cross and isn't converted, and the fact is named under "Not carried over".
+None.
 
 ## Rules that always hold
 Who may do what:
@@ -20,7 +20,7 @@ Marking:
 - Marks needn't be saved, but no release may change the grade of a saved try. Attempts from before there were limits keep their marks and their counts.
 
 Clients:
-- No edit or copy makes a client's value or limit appear in a unit other than the one it was entered in.
+- No edit or copy makes a client's value or limit appear in a unit other than the one it was entered in, and none converts it.
 - Saving an edit of a client never changes a fact that the senior didn't touch in that form.
 - A value is within its own limits, and whatever clears a value clears its limits.
 - Copying a client changes nothing about the original, and brings no attempts with it.
@@ -77,6 +77,7 @@ Attempts:
 - Once a copy is saved, its form says so in place of its fields, whether it's reached by a reload, Back or another tab. If that client is then removed, the form can be saved again.
 - A copied value goes, with its limits or its "Can't change", to the fact that has the same name and unit. Names match as they do when a fact is named twice, so capitals and spaces at either end don't matter. Any other fact is blank, with no limits.
 - "Not carried over" names each fact of the original whose value didn't come across, and isn't shown if there are none. A fact that the original has no value for isn't named.
+- If the chosen test removes a fact or gives it a new unit while a copy's form is open, the form drops that value and names it there at once, even if the unit is then changed back. A fact that the test gains meanwhile starts blank.
 - A copy's form holds the original as they were when it was opened or last reloaded, even if they're then changed or removed. If they had already gone, it says so and starts blank.
 - A junior's first screen spells out the thresholds that they misunderstood, but only from cases that they've finished.
 - The sample tests can be loaded only while there are no tests, and are open at once. A new release doesn't change samples that are already loaded.

@@ -56,7 +56,7 @@ Of editing a test or a client (the claims in src/tests.stet and src/clients.stet
 - The step that reads a client's form keeps a value only if it was sent in its condition's present unit, and keeps it with its own limits. That the form sends the right unit, and that every such value ends up saved, is only tested.
 - Adding, editing or removing a client changes no other client, no test and no attempt, and a new client has no attempts. That includes a client made by "Copy to…", so editing or removing them or their original leaves the other alone.
 - A copy isn't added to a test that already has a client with its key. A copy is saved with its key, editing them keeps it, and the server says that a copy is saved exactly when the test has a client with that key. That the page keeps one key for each choice, through reloads and Back, is only tested.
-- What the server sends to fill in the form for "Copy to…" has the original's name and story, and a blank note. Each fact has the original's value and limits for a fact of the same name and unit, or is blank with no limits if there's no such value. "Not carried over" has just the facts that have a value and no match. Which spellings count as one name is only tested.
+- What the server sends to fill in the form for "Copy to…" has the original's name and story, and a blank note. Each fact has the original's value and limits for a fact of the same name and unit, or is blank with no limits if there's no such value. For "Not carried over", it lists just the facts that have a value, each with its match or with none if there's no match. Which spellings count as one name is only tested.
 
 Of every change to the saved data, including any that's added later (`State.rules` and `State.invariants` in src/state.stet):
 - Once anyone has answered a case, its test can't be reworded or deleted, and that client can't be changed or removed.
@@ -78,7 +78,7 @@ The compiler checks three more things (src/main.stet). Of the calls that this ve
 - That a junior can call no other exports, that a visitor sees nothing, that a request to join is refused and sends no mail, and who may invite, disable or promote someone. src/access.tests finds each export by itself, and also compares the real server's replies with each secret and without it.
 - The rest of the report: the chart of where first tries landed, the "all or any" and "Possible or not" counts, the names under each threshold and the "Misunderstood" column. Also that a junior's list leaves out no threshold that they misunderstood. These are compared with a plain version on generated classes (src/plain_model.tests), and so are the replies of the real server.
 - That a test, and a client's facts and limits, are saved and copied as the senior typed them, which field a broken limit is refused at, the answer key, the refusal of a fact that's named twice, and which case comes next.
-- Which tests "Copy to…" offers, and that the form shows and saves what the server sent for a copy, even if the original then changes.
+- Which tests "Copy to…" offers, and that the form shows and saves what the server sent for a copy, even if the original then changes. Also that "Not carried over" names just the values that aren't in the form, even if the chosen test changes.
 - That no request makes the server panic.
 - The hints, and every word, figure and drawing on the page. That includes its giving no sign of which facts are stuck before the first try.
 - That attempts from before there were limits keep their marks and counts. test/upgrade.py starts the built server on a store that the earlier release wrote.

@@ -2,7 +2,7 @@
 import calls { Edit, Seen }
 import server/scenarios
 import ../share/eligibility { Amount, Condition, Rule, Unit }
-import ./clients { carry_over, Copied, Details, Fact }
+import ./clients { carry_over, Copied, Details, Fact, Source }
 import ./examples { dana, presence_test }
 import ./main { play }
 import ./people { invited }
@@ -52,7 +52,7 @@ test "a copy agrees with a plain model" (drawn_from: DrawnFacts, drawn_to: Drawn
 
   // The model starts blank, and takes each value of the original to its place if it has one.
   var facts = rule(to).conditions.map(it => Fact { measure: it.measure(), value: none })
-  var left = List<Text>()
+  var sources = List<Source>()
   for i, it in from {
     value: Amount = it.value else continue
     limits = plain_model.limits_around([it.limit], [value])[0]
@@ -61,14 +61,15 @@ test "a copy agrees with a plain model" (drawn_from: DrawnFacts, drawn_to: Drawn
     place = to.find_where(other => other.spelling.meaning == it.spelling.meaning)
     if place is some(at) and to[at].is_in_months == it.is_in_months {
       facts[at] = Fact { ..facts[at], value, limits }
+      sources.push(Source { fact: it.spelling.words, place: facts[at].measure })
     } else {
-      left.push(it.spelling.words)
+      sources.push(Source { fact: it.spelling.words, place: none })
     }
   }
 
   found = carry_over(original, from: rule(from), to: rule(to))
   expect found.details == Details { name: "Fay", story: "A story.", note: "", facts }
-  expect found.not_carried_over.map(it => Text(it)) == left
+  expect found.sources == sources
 }
 
 test "a value whose condition has been removed isn't carried over, or named" with scenarios {
@@ -83,8 +84,8 @@ test "a value whose condition has been removed isn't carried over, or named" wit
 
     var details = Details { ..dana(), note: "" }
     details.facts[0] = Fact { measure: details.facts[0].measure, value: none }
-    expect sue.send(Server.clients.copied(from_id, id, to_id))
-      == Copied { details, not_carried_over: [] }
+    sources = shorter.rule.conditions.map(it => Source { fact: it.fact, place: it.measure() })
+    expect sue.send(Server.clients.copied(from_id, id, to_id)) == Copied { details, sources }
   })
 }
 

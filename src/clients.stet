@@ -43,8 +43,11 @@ export query get(senior: Staff, db: State, test_id: Text, id: Text) -> ShownClie
   )
 }
 
+// A fact that the original has a value for. `place` is where that went, if it was carried over.
+pub data Source { fact: FactName, place: Measure? }
+
 // What a new client's form starts with, when they're copied from another test.
-pub data Copied { details: Details, not_carried_over: List<FactName> }
+pub data Copied { details: Details, sources: List<Source> }
 
 // Fits the client `id`, of the test `from_id`, to the test `to_id`. It saves nothing. An original
 // who has gone gives none and not a refusal, which would take the place of a half-filled form.
@@ -188,7 +191,7 @@ pub fn carry_over(original: Client, from: Rule, to: Rule) -> Copied {
   facts = to.conditions.map(place => carried_fact(original, from, place))
   Copied {
     details: Details { name: original.name, story: original.story, facts },
-    not_carried_over: left_behind(original, from, to),
+    sources: sources(original, from, to),
   }
 }
 
@@ -201,14 +204,17 @@ fn carried_fact(original: Client, from: Rule, place: Condition) -> Fact {
   Fact { measure, value: original.facts.get(own.id), limits: original.limits_on(own) }
 }
 
-fn left_behind(original: Client, from: Rule, to: Rule) -> List<FactName> {
-  claim due.are_left_behind(result, original, from, to)
+fn sources(original: Client, from: Rule, to: Rule) -> List<Source> {
+  claim due.are_sources(result, original, from, to)
 
-  from.conditions
-    .filter(
-      own => original.facts.has(own.id) and not to.conditions.any(it => is_same_fact(own, it))
-    )
-    .map(own => own.fact)
+  from.conditions.filter(own => original.facts.has(own.id)).map(own => source(own, to))
+}
+
+fn source(own: Condition, to: Rule) -> Source {
+  claim due.is_source(result, own, to)
+
+  place = to.conditions.first_where(it => is_same_fact(own, it))
+  Source { fact: own.fact, place: place?.measure() }
 }
 
 // The conditions may have changed since the form was opened, so this keeps what still applies.

@@ -2,11 +2,11 @@
 // claims in the other files use these words. Nothing here runs.
 import unicode
 import server/backend { Staff, Tx }
-import ../share/eligibility { Amount, Condition, FactName, Rule }
+import ../share/eligibility { Amount, Condition, Rule }
 import ../share/limits { Limits }
 import ./access { Case }
 import ./attempts { MarkedAttempt, MarkedTry, Standing }
-import ./clients { Copied, Fact }
+import ./clients { Copied, Fact, Source }
 import ./marking
 import ./marking_proofs { earns_full_credit }
 import ./misunderstandings { Answer, ThresholdReport }
@@ -266,7 +266,7 @@ pub spec fn is_copy(copied: Copied, original: Client, from: Rule, to: Rule) -> B
   (details.name == original.name and details.story == original.story and details.note == "")
     and details.facts.size == to.conditions.size
     and (every i, place in to.conditions { is_filled_in(details.facts[i], place, original, from) })
-    and are_left_behind(copied.not_carried_over, original, from, to)
+    and are_sources(copied.sources, original, from, to)
 }
 
 // A value is the original's, in the same unit and with its own limits. A blank has no limits, and
@@ -284,18 +284,26 @@ pub spec fn is_filled_in(fact: Fact, place: Condition, original: Client, from: R
   }
 }
 
-// `names` has just the facts that have a value and no place for it.
-pub spec fn are_left_behind(names: [FactName], original: Client, from: Rule, to: Rule) -> Bool {
-  (every name in names {
-    any own in from.conditions { own.fact == name and is_left_behind(own, original, to) }
+// `sources` has just the facts that have a value.
+pub spec fn are_sources(sources: [Source], original: Client, from: Rule, to: Rule) -> Bool {
+  (every source in sources {
+    any own in from.conditions { original.facts.has(own.id) and is_source(source, own, to) }
   })
     and every own in from.conditions {
-      if is_left_behind(own, original, to) { names.has(own.fact) }
+      if original.facts.has(own.id) {
+        any source in sources { is_source(source, own, to) }
+      }
     }
 }
 
-spec fn is_left_behind(own: Condition, original: Client, to: Rule) -> Bool {
-  original.facts.has(own.id) and every place in to.conditions { not are_alike(own, place) }
+// Its place is a fact of the same name and unit, and it has none only if there's no such fact.
+pub spec fn is_source(source: Source, own: Condition, to: Rule) -> Bool {
+  source.fact == own.fact and match source.place {
+    some(measure) => any place in to.conditions {
+      are_alike(own, place) and measure.condition_id == place.id and measure.unit == place.unit
+    }
+    none => every place in to.conditions { not are_alike(own, place) }
+  }
 }
 
 spec fn are_alike(own: Condition, place: Condition) -> Bool {

@@ -4,7 +4,7 @@ import router
 import ../../share/eligibility { Condition, FactName, Rule }
 import ../../share/limits { can_reverse }
 import ../../share/wording
-import ../../src/clients { Details, Fact }
+import ../../src/clients { Copied, Details, Fact }
 import ./layout { Field, Shell }
 import ./worked_answer { StuckFacts }
 import ../../src/tests
@@ -30,6 +30,13 @@ view CopyClient(
   // This is a var so that nothing that's later done to the original changes the form.
   var copied = @latest
 
+  task follow_conditions {
+    restart on @test.definition.rule
+
+    rule = @test.definition.rule
+    if edit @copied is some(copied) { drop_unplaced(edit copied, rule) }
+  }
+
   // "Copy to…" leads here with no key. It's in the address so that a reload or Back keeps it.
   task choose_a_key {
     run while @copy_key is none
@@ -47,7 +54,8 @@ view CopyClient(
     return
   }
   if @copied is some(copied) {
-    if not copied.not_carried_over.is_empty() { <NotCarriedOver facts={copied.not_carried_over}/> }
+    left_behind = copied.sources.filter(it => it.place is none).map(it => it.fact)
+    if not left_behind.is_empty() { <NotCarriedOver facts={left_behind}/> }
   } else {
     <p class="alert warning long-form">"The original has been removed, so nothing was copied."</p>
   }
@@ -57,6 +65,15 @@ view CopyClient(
     start={@copied?.details}
     copy_key={@copy_key}
   />
+}
+
+// Drops each value that the rule no longer has a place for. It stays out even if its unit comes
+// back.
+fn drop_unplaced(edit copied: Copied, rule: Rule) {
+  copied.details.facts.retain(fact => rule.asks_for(fact.measure))
+  for edit source in copied.sources {
+    if source.place is some(measure) and not rule.asks_for(measure) { source.place = none }
+  }
 }
 
 view NotCarriedOver(facts: [FactName]) {

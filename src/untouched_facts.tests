@@ -101,7 +101,7 @@ type Limit = no_limit | cant_change | highest
 
 // `fill` gives Dana a value for each fact that she lacks, as well as for that one.
 type Change = add | remove(Place) | new_unit(Place) | swap(Place) | fill(Place, Value, Limit)
-type Changes = List<Change> where 1 <= it.size <= 3
+type Changes = List<Change> where it.size <= 3
 
 type Step =
   | watch(Change)

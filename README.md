@@ -55,7 +55,7 @@ Of editing a test or a client (the claims in src/tests.stet and src/clients.stet
 - Saving a test keeps its clients' names, stories and notes, and their values and limits for each condition that has kept its unit. It changes no other test's clients. Copying or deleting a whole test has no such proof.
 - The step that reads a client's form keeps a value only if it was sent in its condition's present unit, and keeps it with its own limits. That the form sends the right unit, and that every such value ends up saved, is only tested.
 - Adding, editing or removing a client changes no other client, no test and no attempt, and a new client has no attempts. That includes a client made by "Copy to…", so editing or removing them or their original leaves the other alone.
-- A copy isn't added to a test that already has a client with its key. A copy is saved with its key, editing them keeps it, and the server says that a copy is saved exactly when the test has a client with that key. That the page keeps one key for each choice, through reloads and Back, is only tested.
+- A copy isn't added to a test that already has a client with its key. A copy is saved with its key, editing them keeps it, and the server says that a copy is saved exactly when the test has a client with that key. That the page keeps one key for each choice, through reloads and Back, and that a copy with a new key is accepted, are only tested.
 - What the server sends to fill in the form for "Copy to…" has the original's name and story, and a blank note. Each fact has the original's value and limits for a fact of the same name and unit, or is blank with no limits if there's no such value. For "Not carried over", it lists just the facts that have a value, each with its match or with none if there's no match. Which spellings count as one name is only tested.
 
 Of every change to the saved data, including any that's added later (`State.rules` and `State.invariants` in src/state.stet):

@@ -46,7 +46,10 @@ test "a junior can't tell that another has answered, or how" with scenarios {
   set_time_limit(5m)
   two_worlds.run(play, worlds => {
     ((sue, _), (jo, jo_id), kit) = (invited("sue", :senior), invited("jo"), joined("kit"))
-    cases = [examples.client("Maya", [300, 9, 9]), examples.client("Lee", [340, 9, 9])]
+    cases = [
+      examples.presence_client("Mia", [300, 9, 9]),
+      examples.presence_client("Lee", [340, 9, 9]),
+    ]
     (test_id, client_ids) = open_test(sue, presence_test(), cases)
     answer = deciding(jo, test_id, client_ids[0], [false, true, true], false)
     _ = worlds.secretly(owner: jo, outsiders: [copy kit, anonymous()], () => {
@@ -67,11 +70,12 @@ test "a junior can't tell that there's a draft" with scenarios {
   set_time_limit(5m)
   two_worlds.run(play, worlds => {
     ((sue, _), (jo, jo_id)) = (invited("sue", :senior), invited("jo"))
-    (open_id, client_ids) = open_test(sue, accounts_test(), [examples.client("Lee", [1, 2])])
+    (open_id, client_ids) =
+      open_test(sue, accounts_test(), [examples.accounts_client("Lee", [1, 2])])
     jo.send(deciding(jo, open_id, client_ids[0], [false, false], false))
     hidden = worlds.secretly(owner: sue, outsiders: [copy jo, anonymous()], () => {
       id = sue.send(Server.tests.add(presence_test()))
-      reply = sue.post_call(Server.clients.add(id, examples.client("Maya", [300, 9, 9])))
+      reply = sue.post_call(Server.clients.add(id, examples.presence_client("Mia", [300, 9, 9])))
 
       // Only this reply reaches the other world, so it carries both ids.
       Reply { ..reply, body: `{"test":"` + id + `","client":` + reply.body + "}" }
@@ -87,11 +91,11 @@ test "a junior can't tell what the note says until they've finished the case" wi
   set_time_limit(5m)
   two_worlds.run(play, worlds => {
     ((sue, _), (jo, jo_id), kit) = (invited("sue", :senior), invited("jo"), joined("kit"))
-    (maya, lee) = (examples.client("Maya", [1, 2]), examples.client("Lee", [1, 2]))
-    (test_id, ids) = open_test(sue, accounts_test(), [maya, lee])
+    (mia, lee) = (examples.accounts_client("Mia", [1, 2]), examples.accounts_client("Lee", [1, 2]))
+    (test_id, ids) = open_test(sue, accounts_test(), [mia, lee])
     _ = worlds.secretly(owner: sue, outsiders: [copy jo, anonymous()], () => {
-      sue.post_call(Server.clients.update(test_id, ids[0], Edit.of(maya, Details {
-        ..maya,
+      sue.post_call(Server.clients.update(test_id, ids[0], Edit.of(mia, Details {
+        ..mia,
         note: "Psst.",
       })))
     })
@@ -145,8 +149,8 @@ fn set_up_users(name: Str) -> Customer {
     (invited("senior-{name}", :senior), invited("left-{name}", :senior))
   work_on_a_draft(senior)
   cases = [
-    examples.client("Maya", [300, 9, 9]),
-    examples.client("Lee", [340, 9, 9]),
+    examples.presence_client("Mia", [300, 9, 9]),
+    examples.presence_client("Lee", [340, 9, 9]),
     examples.eli(),
   ]
   (test_id, client_ids) = open_test(senior, presence_test(), cases)
@@ -172,9 +176,9 @@ fn set_up_users(name: Str) -> Customer {
 fn work_on_a_draft(senior: TestClient) {
   test_id = senior.send(Server.tests.add(presence_test()))
   _ = senior.send(Server.tests.update(test_id, Edit.of(presence_test(), accounts_test())))
-  (maya, lee) = (examples.client("Maya", [1, 2]), examples.client("Lee", [3, 4]))
-  id = senior.send(Server.clients.add(test_id, maya))
-  _ = senior.send(Server.clients.update(test_id, id, Edit.of(maya, lee)))
+  (mia, lee) = (examples.accounts_client("Mia", [1, 2]), examples.accounts_client("Lee", [3, 4]))
+  id = senior.send(Server.clients.add(test_id, mia))
+  _ = senior.send(Server.clients.update(test_id, id, Edit.of(mia, lee)))
   senior.send(Server.clients.remove(test_id, id, Seen.of(lee)))
   senior.send(examples.deleting(senior, test_id))
 }

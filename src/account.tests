@@ -3,7 +3,7 @@ import test_tabs { BrowserTab, open_tab }
 import server/scenarios {
   Checkpoint, TestClient, anonymous, as_user, becomes_true, checkpoint, last_as_reply, wait,
 }
-import ./examples { answer, client, open_test, presence_test }
+import ./examples { answer, maya, open_test, presence_test }
 import ./main { play }
 import ./people { invited }
 import ./results
@@ -50,7 +50,7 @@ test "a stranger can't join, and answers a case only once a senior has invited t
     with scenarios, test_tabs {
   play(() => {
     (sue, _) = invited("sue", :senior)
-    (id, ids) = open_test(sue, presence_test(), [client("Dana", [340, 90_000, 10])])
+    (id, ids) = open_test(sue, presence_test(), [maya()])
     (everyone, since, tab) = (sue.send(Server.people.list()), checkpoint(), open_tab("/"))
 
     // This is what the earlier page sent, first to ask for a code and then to bring it.
@@ -71,7 +71,7 @@ test "a stranger can't join, and answers a case only once a senior has invited t
     tab.click("Set password")
     tab.click("Sign in with it")
     sign_in_by_form(tab, "ann", "a-password")
-    expect tab.is_visible("Dana")
+    expect tab.is_visible("Maya")
     answer(signed_in("ann"), id, ids[0], [true, true, true], true, [[329, 90_000, 10]])
     expect sue.send(Server.results.report(id)).juniors.map(it => it.name) == ["Ann"]
   })

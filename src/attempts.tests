@@ -3,7 +3,7 @@ import calls { ExportCall }
 import tasks
 import server/scenarios { TestClient, kill, start }
 import ./account { joined }
-import ./examples { client, deciding, open_test, presence_test }
+import ./examples { deciding, open_test, presence_client, presence_test }
 import ./main { play }
 import ./people { invited }
 import ./practice { ShownCase, Solution }
@@ -11,12 +11,12 @@ import ./tests
 
 with scenarios
 
-// Jo has one case, in which Maya is 30 days abroad short of qualifying.
+// Jo has one case, in which Mia is 30 days abroad short of qualifying.
 data Scene { sue: TestClient, jo: TestClient, test_id: Text, client_id: Text }
 
 fn set_up() -> Scene {
   (sue, _) = invited("sue", :senior)
-  (test_id, client_ids) = open_test(sue, presence_test(), [client("Maya", [300, 9, 9])])
+  (test_id, client_ids) = open_test(sue, presence_test(), [presence_client("Mia", [300, 9, 9])])
   Scene { sue, jo: joined("jo"), test_id, client_id: client_ids[0] }
 }
 
@@ -43,12 +43,12 @@ test "the worked answer and the note come only with full credit, or after the th
       each(([330], :full_credit), ([329, 331, 330], :full_credit), ([329, 331, 332], :out_of_tries))
     for days in tries {
       reply = scene.jo.post_call(Server.practice.get(scene.test_id, scene.client_id))
-      expect scene.case().solution is none and not reply.contains("A note on Maya")
+      expect scene.case().solution is none and not reply.contains("A note on Mia")
       scene.jo.send(scene.trying(days))
     }
 
     expect scene.case().attempt?.standing == ending
-    expect scene.case().solution == Solution { reversals: [[330, 9, 9]], note: "A note on Maya." }
+    expect scene.case().solution == Solution { reversals: [[330, 9, 9]], note: "A note on Mia." }
     expect scene.jo.send(scene.trying(340)) fails e
       and e.message == "You've already finished this case."
   })

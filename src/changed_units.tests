@@ -6,7 +6,7 @@ import ../share/eligibility { Amount, Unit }
 import ../share/limits { Limits }
 import ./account { joined }
 import ./clients
-import ./examples { client, open_test, presence_test }
+import ./examples { noah, open_test, presence_client, presence_test }
 import ./main { play }
 import ./people { invited }
 import ./practice
@@ -14,15 +14,15 @@ import ./tests
 
 with scenarios, test_tabs
 
-data Scene { sue: TestClient, test_id: Text, dana_id: Text }
+data Scene { sue: TestClient, test_id: Text, nell_id: Text }
 
 fn set_up() -> Scene {
   (sue, _) = invited("sue", :senior)
-  var dana = client("Dana", [340, 90_000, 10])
-  dana.story = "Dana lives in Oslo."
-  dana.facts[0].limits.highest = 365
-  (test_id, ids) = open_test(sue, presence_test(), [dana, client("Eli", [320, 140_000, 10])])
-  Scene { sue, test_id, dana_id: ids[0] }
+  var nell = presence_client("Nell", [340, 90_000, 10])
+  nell.story = "Nell lives in Oslo."
+  nell.facts[0].limits.highest = 365
+  (test_id, ids) = open_test(sue, presence_test(), [nell, noah()])
+  Scene { sue, test_id, nell_id: ids[0] }
 }
 
 fn Scene.set_first_unit(self, unit: Unit) {
@@ -59,17 +59,17 @@ test "a new unit is warned of, and clears that fact from this test's clients" {
     tab.type("Unit 1", "dollars")
     warned = warnings(tab)
     tab.click("Save")
-    expect scene.values("Dana") == [none, 90_000, 10] and cases(jo).is_empty()
-    expect tab.is_visible("Dana lives in Oslo.")
+    expect scene.values("Nell") == [none, 90_000, 10] and cases(jo).is_empty()
+    expect tab.is_visible("Nell lives in Oslo.")
     expect warned == [
       "The unit has changed, so saving clears every client's value for “Days abroad”. Juniors won't see a client until you've filled in “Net worth” for them.",
     ]
 
-    tab.click("Edit Dana")
+    tab.click("Edit Nell")
     tab.type("Net worth", "2,500,000")
     tab.click("Save the client")
-    expect scene.values("Dana") == [2_500_000, 90_000, 10] and cases(jo) == ["Dana"]
-    expect tab.is_visible("A note on Dana.")
+    expect scene.values("Nell") == [2_500_000, 90_000, 10] and cases(jo) == ["Nell"]
+    expect tab.is_visible("A note on Nell.")
     tab.visit("/tests/{copy_id}")
     expect tab.texts(css(".facts li"))[0] == "Days abroad Highest 365 days 340 days Met"
   })
@@ -88,8 +88,8 @@ test "a new name, comparison and threshold keep the values, and so does a unit t
     expect warnings(tab).is_empty()
     tab.click("Save")
     expect tab.texts(css(".rule li"))[0] == "Full days abroad more than 335 days"
-    expect scene.values("Dana") == [340, 90_000, 10] and scene.values("Eli") == [320, 140_000, 10]
-    expect cases(joined("jo")) == ["Dana", "Eli"]
+    expect scene.values("Nell") == [340, 90_000, 10] and scene.values("Noah") == [320, 140_000, 10]
+    expect cases(joined("jo")) == ["Nell", "Noah"]
   })
 }
 
@@ -98,7 +98,7 @@ test "putting a unit back after it was saved restores nothing" {
     scene = set_up()
     scene.set_first_unit(:months)
     scene.set_first_unit(:days)
-    expect scene.values("Dana") == [none, 90_000, 10]
+    expect scene.values("Nell") == [none, 90_000, 10]
   })
 }
 
@@ -136,10 +136,10 @@ test "a new unit that arrives just after the first answer is refused, and clears
     tab.type("Unit 1", "months")
     tab.set_network(:late_request(10s))
     tab.click("Save")
-    examples.answer(jo, scene.test_id, scene.dana_id, [true, true, true], true, [])
+    examples.answer(jo, scene.test_id, scene.nell_id, [true, true, true], true, [])
     wait(1m)
     expect tab.has_text(css("form"), "This test is frozen")
-    expect scene.values("Dana") == [340, 90_000, 10] and scene.values("Eli") == [320, 140_000, 10]
+    expect scene.values("Nell") == [340, 90_000, 10] and scene.values("Noah") == [320, 140_000, 10]
   })
 }
 
@@ -152,7 +152,7 @@ test "a condition that's removed, and comes back in another unit, brings no valu
     in_months.rule.conditions[0].unit = :months
     _ = scene.sue.send(Server.tests.update(scene.test_id, Edit.of(presence_test(), without)))
     _ = scene.sue.send(Server.tests.update(scene.test_id, Edit.of(without, in_months)))
-    expect scene.values("Dana") == [none, 90_000, 10]
+    expect scene.values("Nell") == [none, 90_000, 10]
   })
 }
 
@@ -199,10 +199,10 @@ test "no client form saves a value or a limit from before the unit changed, what
   set_time_limit(2m)
   play(() => {
     scene = set_up()
-    editing: Text = "clients/{scene.dana_id}"
+    editing: Text = "clients/{scene.nell_id}"
     twin_id = scene.sue.send(Server.tests.duplicate(scene.test_id))
-    twin_dana_id = scene.sue.send(Server.clients.list(twin_id))[0].id
-    copying: Text = "new-client/from/{twin_id}/{twin_dana_id}"
+    twin_nell_id = scene.sue.send(Server.clients.list(twin_id))[0].id
+    copying: Text = "new-client/from/{twin_id}/{twin_nell_id}"
     (screen, days) = each(
       (Text("new-client"), "335"),
       (editing, "335"),

@@ -2,7 +2,7 @@ import test_tabs { css }
 import server/scenarios { wait }
 import ../share/eligibility { Condition }
 import ./account { joined }
-import ./examples { client, presence_test }
+import ./examples { presence_client, presence_test }
 import ./main { play }
 import ./people { invited }
 import ./tests
@@ -14,7 +14,7 @@ test "a senior adds a client, reads the answer key, edits them and removes them"
     (sue, _) = invited("sue", :senior)
     tab = sue.open_tab("/tests/{sue.send(Server.tests.add(presence_test()))}")
     tab.click("Add a client")
-    tab.type("Name", "Maya")
+    tab.type("Name", "Mia")
     tab.type("Days abroad", "300")
     tab.type("Income", "130,000")
     tab.type("US stay", "31")
@@ -27,7 +27,7 @@ test "a senior adds a client, reads the answer key, edits them and removes them"
       == ["Days abroad: 300 days → 330 days", "US stay: 31 days → 30 days"]
     expect tab.is_visible("What would change the answer: all of these")
 
-    tab.click("Edit Maya")
+    tab.click("Edit Mia")
     tab.type("Days abroad", "330")
     tab.type("US stay", "0")
     tab.click("Save the client")
@@ -39,7 +39,7 @@ test "a senior adds a client, reads the answer key, edits them and removes them"
     ]
     expect tab.is_visible("What would change the answer: any one of these")
 
-    tab.click("Remove Maya")
+    tab.click("Remove Mia")
     tab.click("Remove")
     expect tab.count(css(".client")) == 0
   })
@@ -49,7 +49,7 @@ test "facts stay with their conditions when the test is edited, and a new one is
   play(() => {
     (sue, _) = invited("sue", :senior)
     id = sue.send(Server.tests.add(presence_test()))
-    _ = sue.send(Server.clients.add(id, client("Maya", [300, 90_000, 10])))
+    _ = sue.send(Server.clients.add(id, presence_client("Mia", [300, 90_000, 10])))
     var edited = presence_test()
     _ = edited.rule.conditions.remove(0)
     edited.rule.conditions.push(Condition { id: 9, fact: "Age", threshold: 18, unit: :years })
@@ -59,7 +59,7 @@ test "facts stay with their conditions when the test is edited, and a new one is
     expect tab.texts(css(".facts li"))
       == ["Income $90,000 Met", "US stay 10 days Met", "Age Missing"]
     expect tab.is_visible("Juniors won't see this client until every fact is filled in.")
-    tab.click("Edit Maya")
+    tab.click("Edit Mia")
     tab.type("Age", "17")
     tab.click("Save the client")
     expect tab.texts(css(".worked li")) == ["Age: 17 years → 18 years"]
@@ -71,12 +71,12 @@ test "a new client's form asks for a condition that's added while it's being fil
     (sue, _) = invited("sue", :senior)
     id = sue.send(Server.tests.add(presence_test()))
     tab = sue.open_tab("/tests/{id}/new-client")
-    tab.type("Name", "Maya")
+    tab.type("Name", "Mia")
     var longer = presence_test()
     longer.rule.conditions.push(Condition { id: 9, fact: "Age", threshold: 18 })
     _ = sue.send(Server.tests.update(id, Edit.of(presence_test(), longer)))
     wait(5s)
-    expect tab.count(css(`input[aria-label="Age"]`)) == 1 and tab.value("Name") == "Maya"
+    expect tab.count(css(`input[aria-label="Age"]`)) == 1 and tab.value("Name") == "Mia"
   })
 }
 
@@ -85,8 +85,8 @@ test "a client's form follows any change to the conditions, and saves each fact 
   play(() => {
     (sue, _) = invited("sue", :senior)
     id = sue.send(Server.tests.add(presence_test()))
-    maya_id = sue.send(Server.clients.add(id, client("Maya", [1, 2, 3])))
-    tab = sue.open_tab("/tests/{id}/" + each("new-client", Text("clients/{maya_id}")))
+    mia_id = sue.send(Server.clients.add(id, presence_client("Mia", [1, 2, 3])))
+    tab = sue.open_tab("/tests/{id}/" + each("new-client", Text("clients/{mia_id}")))
 
     (was, age) = (presence_test().rule.conditions, Condition { id: 9, fact: "Age", threshold: 18 })
     conditions: List<Condition> = match each(0..4) {
@@ -127,15 +127,16 @@ test "a client's form follows any change to the conditions, and saves each fact 
 test "a junior can't read an answer key, and only the test's author changes its clients" {
   play(() => {
     ((sue, _), (sam, _), jo) = (invited("sue", :senior), invited("sam", :senior), joined("jo"))
-    (test_id, maya) = (sue.send(Server.tests.add(presence_test())), client("Maya", [1, 2, 3]))
-    id = sue.send(Server.clients.add(test_id, maya))
+    (test_id, mia) =
+      (sue.send(Server.tests.add(presence_test())), presence_client("Mia", [1, 2, 3]))
+    id = sue.send(Server.clients.add(test_id, mia))
     expect jo.send(Server.clients.list(test_id)) fails e and e.kind is :forbidden
-    expect not sam.open_tab("/tests/{test_id}").is_visible("Edit Maya")
+    expect not sam.open_tab("/tests/{test_id}").is_visible("Edit Mia")
     for other in [sam, jo] {
-      expect other.send(Server.clients.add(test_id, maya)) fails e and e.kind is :forbidden
-      expect other.send(Server.clients.update(test_id, id, Edit.of(maya, maya))) fails e
+      expect other.send(Server.clients.add(test_id, mia)) fails e and e.kind is :forbidden
+      expect other.send(Server.clients.update(test_id, id, Edit.of(mia, mia))) fails e
         and e.kind is :forbidden
-      expect other.send(Server.clients.remove(test_id, id, Seen.of(maya))) fails e
+      expect other.send(Server.clients.remove(test_id, id, Seen.of(mia))) fails e
         and e.kind is :forbidden
     }
   })
@@ -144,10 +145,10 @@ test "a junior can't read an answer key, and only the test's author changes its 
 test "a client can't be added to a test that has been deleted" {
   play(() => {
     (sue, _) = invited("sue", :senior)
-    (id, maya) = (sue.send(Server.tests.add(presence_test())), client("Maya", [1, 2, 3]))
-    _ = sue.send(Server.clients.add(id, maya))
+    (id, mia) = (sue.send(Server.tests.add(presence_test())), presence_client("Mia", [1, 2, 3]))
+    _ = sue.send(Server.clients.add(id, mia))
     sue.send(examples.deleting(sue, id))
-    expect sue.send(Server.clients.add(id, maya)) fails e
+    expect sue.send(Server.clients.add(id, mia)) fails e
       and e.message == "There's no such test. It may have been deleted."
   })
 }

@@ -5,7 +5,7 @@ import server/scenarios { TestClient }
 import ../share/eligibility { Condition, Rule }
 import ./account { joined, signed_in }
 import ./clients { Details }
-import ./examples { answer, client_under, open_test, presence_test }
+import ./examples { answer, client_under, dana, open_test, presence_test }
 import ./main { play }
 import ./people { invited }
 import ./state { Definition }
@@ -32,8 +32,6 @@ fn wealth_test() -> Definition {
 
   Definition { title: "Wealth", rule: Rule { needs: :any_of, conditions } }
 }
-
-pub fn dana() -> Details { Details { ..examples.dana(), story: "Dana lives in Oslo." } }
 
 // The Texts are ids. Dana is under Sue's Presence, and Walt is under Sam's Wealth.
 pub data Scene {

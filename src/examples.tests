@@ -28,16 +28,17 @@ pub fn accounts_test() -> Definition {
   Definition { title: "Accounts", rule: Rule { needs: :any_of, conditions } }
 }
 
-// Three values make a client for the presence test, and two make one for the accounts test.
-pub fn client(name: Str, values: [Amount]) -> Details {
-  client_under(
-    (if values.size == 2 { accounts_test() } else { presence_test() }).rule,
-    name,
-    values,
-  )
+pub fn presence_client(name: Str, values: [Amount]) -> Details {
+  client_under(presence_test().rule, name, values)
+}
+
+pub fn accounts_client(name: Str, values: [Amount]) -> Details {
+  client_under(accounts_test().rule, name, values)
 }
 
 pub fn client_under(rule: Rule, name: Str, values: [Amount]) -> Details {
+  require values.size == rule.conditions.size
+
   facts = List.filled_by(values.size, i => Fact {
     measure: rule.conditions[i].measure(),
     value: values[i],
@@ -53,18 +54,24 @@ pub fn with_limits(take details: Details, all: [Limits]) -> Details {
   details
 }
 
-// She qualifies under the presence test, and only her US stay could cross its threshold.
+// These four are for the presence test. A scene that needs other facts gives its client another
+// name.
+
+// She qualifies, and has no limits.
+pub fn maya() -> Details { presence_client("Maya", [340, 90_000, 10]) }
+
+// She has Maya's facts, but only her US stay could cross its threshold.
 pub fn dana() -> Details {
-  with_limits(client("Dana", [340, 90_000, 10]), [
-    fixed,
-    Limits { highest: 130_000 },
-    Limits { highest: 31 },
-  ])
+  details = Details { ..presence_client("Dana", [340, 90_000, 10]), story: "Dana lives in Oslo." }
+  with_limits(details, [fixed, Limits { highest: 130_000 }, Limits { highest: 31 }])
 }
 
-// He doesn't qualify, and his days abroad can't get to 330.
+// He has too few days abroad and too much income, and has no limits.
+pub fn noah() -> Details { presence_client("Noah", [320, 140_000, 10]) }
+
+// He has Noah's facts, but his days abroad can't get to 330.
 pub fn eli() -> Details {
-  with_limits(client("Eli", [320, 140_000, 10]), [
+  with_limits(presence_client("Eli", [320, 140_000, 10]), [
     Limits { lowest: 300, highest: 329 },
     Limits {},
     fixed,

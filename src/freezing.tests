@@ -5,7 +5,7 @@ import test_tabs { css }
 import server/scenarios { becomes_true, kill, start }
 import ./account { joined, signed_in }
 import ./clients
-import ./examples { client, deciding, open_test, presence_test }
+import ./examples { deciding, open_test, presence_client, presence_test }
 import ./main { play }
 import ./people { invited }
 import ./practice
@@ -24,8 +24,9 @@ fn stricter() -> Definition {
 
 test "one answer freezes the test and that client, for good" {
   play(() => {
-    ((sue, _), jo, maya) = (invited("sue", :senior), joined("jo"), client("Maya", [340, 9, 9]))
-    (id, client_ids) = open_test(sue, presence_test(), [maya])
+    ((sue, _), jo, mia) =
+      (invited("sue", :senior), joined("jo"), presence_client("Mia", [340, 9, 9]))
+    (id, client_ids) = open_test(sue, presence_test(), [mia])
     jo.send(deciding(jo, id, client_ids[0], [true, true, true], true))
     sue.send(Server.tests.set_open(id, false))
     kill()
@@ -35,10 +36,10 @@ test "one answer freezes the test and that client, for good" {
       expect senior.send(Server.tests.update(id, Edit.of(presence_test(), stricter()))) fails e
         and e.message == frozen_test
       expect senior.send(examples.deleting(senior, id)) fails e and e.message == frozen_test
-      change = Edit.of(maya, client("Maya", [1, 9, 9]))
+      change = Edit.of(mia, presence_client("Mia", [1, 9, 9]))
       expect senior.send(Server.clients.update(id, client_ids[0], change)) fails e
         and e.message == "This client is frozen, since someone has answered their case."
-      expect senior.send(Server.clients.remove(id, client_ids[0], Seen.of(maya))) fails e
+      expect senior.send(Server.clients.remove(id, client_ids[0], Seen.of(mia))) fails e
         and e.kind is :forbidden
     }
   })
@@ -47,7 +48,7 @@ test "one answer freezes the test and that client, for good" {
 test "the senior's screens follow the freeze, and unanswered clients can still change" {
   play(() => {
     ((sue, _), jo) = (invited("sue", :senior), joined("jo"))
-    both = [client("Maya", [340, 9, 9]), client("Lee", [1, 9, 9])]
+    both = [presence_client("Mia", [340, 9, 9]), presence_client("Lee", [1, 9, 9])]
     (id, client_ids) = open_test(sue, presence_test(), both)
     (tab, editor) = (sue.open_tab("/tests/{id}"), sue.open_tab("/tests/{id}/edit"))
     editor.type("Threshold 1", "350")
@@ -57,10 +58,10 @@ test "the senior's screens follow the freeze, and unanswered clients can still c
 
     expect becomes_true(15s, () => tab.is_visible("Frozen, with 1 answer"))
     expect tab.texts(css(".byline .badge")) == ["Open", "Frozen"]
-    expect not tab.is_visible("Delete") and not tab.is_visible("Edit Maya")
+    expect not tab.is_visible("Delete") and not tab.is_visible("Edit Mia")
     tab.click("Remove Lee")
     tab.click("Remove")
-    expect tab.texts(css(".client h3")) == ["Maya"]
+    expect tab.texts(css(".client h3")) == ["Mia"]
     tab.click("Close to juniors")
     expect tab.texts(css(".byline .badge")) == ["Closed", "Frozen"]
   })
@@ -70,7 +71,7 @@ test "of an edit and a first answer that race, exactly one is saved" {
   play(() => {
     simulate(only: [], () => {
       ((sue, _), jo) = (invited("sue", :senior), joined("jo"))
-      (id, client_ids) = open_test(sue, presence_test(), [client("Maya", [340, 9, 9])])
+      (id, client_ids) = open_test(sue, presence_test(), [presence_client("Mia", [340, 9, 9])])
       answer = deciding(jo, id, client_ids[0], [true, true, true], true)
       editing = Server.tests.update(id, Edit.of(presence_test(), stricter()))
       replies =
@@ -85,10 +86,13 @@ test "of an edit and a first answer that race, exactly one is saved" {
 
 test "a decision isn't marked against a client who has changed since they were read" {
   play(() => {
-    ((sue, _), jo, maya) = (invited("sue", :senior), joined("jo"), client("Maya", [340, 9, 9]))
-    (id, client_ids) = open_test(sue, presence_test(), [maya])
+    ((sue, _), jo, mia) =
+      (invited("sue", :senior), joined("jo"), presence_client("Mia", [340, 9, 9]))
+    (id, client_ids) = open_test(sue, presence_test(), [mia])
     answer = deciding(jo, id, client_ids[0], [true, true, true], true)
-    _ = sue.send(Server.clients.update(id, client_ids[0], Edit.of(maya, client("Maya", [1, 9, 9]))))
+    _ = sue.send(Server.clients.update(id, client_ids[0], Edit.of(mia, presence_client("Mia", [
+      1, 9, 9,
+    ]))))
     expect jo.send(answer) fails e
       and e.message == "This case has just been edited. Read it again before you decide."
   })
@@ -97,7 +101,7 @@ test "a decision isn't marked against a client who has changed since they were r
 test "another senior corrects a frozen test by copying it, which leaves the original alone" {
   play(() => {
     ((sue, _), (sam, _), jo) = (invited("sue", :senior), invited("sam", :senior), joined("jo"))
-    (id, client_ids) = open_test(sue, presence_test(), [client("Maya", [340, 9, 9])])
+    (id, client_ids) = open_test(sue, presence_test(), [presence_client("Mia", [340, 9, 9])])
     jo.send(deciding(jo, id, client_ids[0], [true, true, true], true))
     tab = sam.open_tab("/tests/{id}")
     tab.click("Copy")
@@ -105,7 +109,7 @@ test "another senior corrects a frozen test by copying it, which leaves the orig
     tab.click("Edit")
     tab.type("Threshold 1", "350")
     tab.click("Save")
-    expect tab.texts(css(".client h3")) == ["Maya"]
+    expect tab.texts(css(".client h3")) == ["Mia"]
       and tab.texts(css(".result")) == ["Doesn't qualify"]
     expect sue.send(Server.tests.get(id)).definition == presence_test()
   })

@@ -4,7 +4,9 @@ import server/scenarios { anonymous, becomes_true, wait }
 import ../share/eligibility { Condition }
 import ./account { joined }
 import ./clients
-import ./examples { accounts_test, client, client_under, deciding, open_test, presence_test }
+import ./examples {
+  accounts_client, accounts_test, client_under, deciding, open_test, presence_client, presence_test,
+}
 import ./main { play }
 import ./people { invited }
 import ./tests
@@ -19,11 +21,11 @@ test "a junior sees a test only while it's open" {
     senior.click("Open to juniors")
     expect senior.has_text(css("body"), "Add a client, with every fact filled in, before you open")
 
-    _ = sue.send(Server.clients.add(id, client("Maya", [300, 90_000, 10])))
+    _ = sue.send(Server.clients.add(id, presence_client("Mia", [300, 90_000, 10])))
     junior.reload()
     expect junior.count(css("article")) == 0
     senior.click("Open to juniors")
-    expect becomes_true(15s, () => junior.is_visible("Presence")) and junior.is_visible("Maya")
+    expect becomes_true(15s, () => junior.is_visible("Presence")) and junior.is_visible("Mia")
     senior.click("Close to juniors")
     expect becomes_true(15s, () => junior.count(css("article")) == 0)
   })
@@ -32,7 +34,7 @@ test "a junior sees a test only while it's open" {
 test "a client who lacks a fact is hidden from juniors" {
   play(() => {
     ((sue, _), jo) = (invited("sue", :senior), joined("jo"))
-    (id, _) = open_test(sue, presence_test(), [client("Maya", [300, 90_000, 10])])
+    (id, _) = open_test(sue, presence_test(), [presence_client("Mia", [300, 90_000, 10])])
     var longer = presence_test()
     longer.rule.conditions.push(Condition { id: 4, fact: "Age", threshold: 18 })
     _ = sue.send(Server.tests.update(id, Edit.of(presence_test(), longer)))
@@ -45,7 +47,8 @@ test "a client who lacks a fact is hidden from juniors" {
 
 test "only its author opens or closes a test" {
   play(() => {
-    (id, _) = open_test(invited("sue", :senior).0, presence_test(), [client("Maya", [1, 2, 3])])
+    (id, _) =
+      open_test(invited("sue", :senior).0, presence_test(), [presence_client("Mia", [1, 2, 3])])
     for other in [invited("sam", :senior).0, joined("jo")] {
       expect other.send(Server.tests.set_open(id, false)) fails e and e.kind is :forbidden
     }
@@ -63,9 +66,11 @@ fn fill_in_decision(tab: BrowserTab, readings: [Str], verdict: Str) {
 
 test "a junior decides, and is then told the result and what they misread" {
   play(() => {
-    _ = open_test(invited("sue", :senior).0, presence_test(), [client("Maya", [330, 90_000, 31])])
+    _ = open_test(invited("sue", :senior).0, presence_test(), [
+      presence_client("Mia", [330, 90_000, 31]),
+    ])
     tab = joined("jo").open_tab("/")
-    tab.click("Maya")
+    tab.click("Mia")
     (us_stay, verdict, told, misread) = each(
       ("not met", "No", "Right decision.", ""),
       ("met", "Yes", "Wrong decision.", "Misread as met "),
@@ -82,7 +87,8 @@ test "a junior decides, and is then told the result and what they misread" {
 
 test "a decision isn't sent with a condition left out" {
   play(() => {
-    (id, ids) = open_test(invited("sue", :senior).0, presence_test(), [client("Maya", [1, 2, 3])])
+    (id, ids) =
+      open_test(invited("sue", :senior).0, presence_test(), [presence_client("Mia", [1, 2, 3])])
     jo = joined("jo")
     tab = jo.open_tab("/practice/{id}/{ids[0]}")
     tab.click("Income: met")
@@ -97,7 +103,8 @@ test "a decision isn't sent with a condition left out" {
 
 test "a junior decides once, even if the reply is lost" {
   play(() => {
-    (id, ids) = open_test(invited("sue", :senior).0, presence_test(), [client("Maya", [1, 2, 3])])
+    (id, ids) =
+      open_test(invited("sue", :senior).0, presence_test(), [presence_client("Mia", [1, 2, 3])])
     jo = joined("jo")
     tab = jo.open_tab("/practice/{id}/{ids[0]}")
     tab.set_network(each(:lost_request(1), :lost_reply(1), :repeat(5s)))
@@ -112,11 +119,13 @@ test "a junior decides once, even if the reply is lost" {
 
 test "a junior's choices start over if the senior edits the client meanwhile" {
   play(() => {
-    ((sue, _), maya) = (invited("sue", :senior), client("Maya", [1, 2, 3]))
-    (id, ids) = open_test(sue, presence_test(), [maya])
+    ((sue, _), mia) = (invited("sue", :senior), presence_client("Mia", [1, 2, 3]))
+    (id, ids) = open_test(sue, presence_test(), [mia])
     tab = joined("jo").open_tab("/practice/{id}/{ids[0]}")
     tab.click("Days abroad: not met")
-    _ = sue.send(Server.clients.update(id, ids[0], Edit.of(maya, client("Maya", [340, 2, 3]))))
+    _ = sue.send(Server.clients.update(id, ids[0], Edit.of(mia, presence_client("Mia", [
+      340, 2, 3,
+    ]))))
     expect becomes_true(15s, () => tab.has_text(css("form"), "Days abroad: 340 days"))
     expect not tab.is_checked("Days abroad: not met")
   })
@@ -125,7 +134,7 @@ test "a junior's choices start over if the senior edits the client meanwhile" {
 test "seniors and visitors can't answer, and nor can a junior once the test is closed" {
   play(() => {
     ((sue, _), jo) = (invited("sue", :senior), joined("jo"))
-    (id, ids) = open_test(sue, presence_test(), [client("Maya", [1, 2, 3])])
+    (id, ids) = open_test(sue, presence_test(), [presence_client("Mia", [1, 2, 3])])
     answer = deciding(jo, id, ids[0], [false, true, true], false)
     expect sue.send(answer) fails e and e.kind is :forbidden
     expect anonymous().send(answer) fails e and e.kind is :signed_out
@@ -140,7 +149,7 @@ test "seniors and visitors can't answer, and nor can a junior once the test is c
 test "a junior's first screen counts their own work, and nobody else's" {
   play(() => {
     ((sue, _), jo, kit) = (invited("sue", :senior), joined("jo"), joined("kit"))
-    all = ["Ana", "Ben", "Cy", "Di", "Ed"].map(name => client(name, [0, 0]))
+    all = ["Ana", "Ben", "Cy", "Di", "Ed"].map(name => accounts_client(name, [0, 0]))
     (id, ids) = open_test(sue, accounts_test(), all)
     examples.answer(jo, id, ids[0], [false, false], false, [[200, 0], [201, 0]])
     examples.answer(jo, id, ids[1], [true, false], true, [[1, 0], [2, 0], [3, 0]])
@@ -172,7 +181,7 @@ test "a junior's first screen counts their own work, and nobody else's" {
 
 test "Next case skips the finished ones, and goes round to any that were left" {
   play(() => {
-    all = ["Ana", "Ben", "Cy", "Di"].map(name => client(name, [0, 0]))
+    all = ["Ana", "Ben", "Cy", "Di"].map(name => accounts_client(name, [0, 0]))
     ((id, ids), jo) = (open_test(invited("sue", :senior).0, accounts_test(), all), joined("jo"))
     for i in [1, 2] {
       examples.answer(jo, id, ids[i], [false, false], false, [[201, 0]])

@@ -3,7 +3,7 @@ import test_tabs { BrowserTab, css }
 import server/scenarios { wait }
 import ../share/eligibility { Amount }
 import ./account { joined }
-import ./examples { client, deciding, open_test, presence_test }
+import ./examples { deciding, open_test, presence_client, presence_test }
 import ./main { play }
 import ./people { invited }
 
@@ -11,7 +11,7 @@ with scenarios, test_tabs
 
 // Returns the tab of a junior who has decided the case of a client with these facts.
 fn after_deciding(facts: [Amount]) -> BrowserTab {
-  (id, ids) = open_test(invited("sue", :senior).0, presence_test(), [client("Maya", facts)])
+  (id, ids) = open_test(invited("sue", :senior).0, presence_test(), [presence_client("Mia", facts)])
   jo = joined("jo")
   jo.send(deciding(jo, id, ids[0], [true, true, true], true))
   jo.open_tab("/practice/{id}/{ids[0]}")
@@ -28,7 +28,7 @@ fn moves(tab: BrowserTab) -> List<Text> { tab.texts(css(".try[open] .moved > p")
 test "a junior falls short, then overshoots, and then earns full credit" {
   play(() => {
     tab = after_deciding([300, 90_000, 40])
-    expect tab.has_text(css(".goal"), "so that Maya qualifies.")
+    expect tab.has_text(css(".goal"), "so that Mia qualifies.")
     check(tab, [("Days abroad", "330"), ("US stay", "31")])
     expect explanation(tab) == ["On these facts the client still doesn't qualify."]
     expect moves(tab) == ["Days abroad Just far enough", "US stay Not far enough"]
@@ -48,7 +48,7 @@ test "a junior falls short, then overshoots, and then earns full credit" {
       == ["Try 1 Not reversed", "Try 2 Changed too much", "Try 3 Full credit"]
     expect tab.texts(css(".worked li"))
       == ["Days abroad: 300 days → 330 days", "US stay: 40 days → 30 days"]
-    expect tab.is_visible("A note on Maya.") and not tab.is_visible("Check my reversal")
+    expect tab.is_visible("A note on Mia.") and not tab.is_visible("Check my reversal")
   })
 }
 
@@ -64,7 +64,7 @@ test "a junior is told when one change isn't enough" {
 test "two exact changes are too many when one would do" {
   play(() => {
     tab = after_deciding([340, 90_000, 10])
-    expect tab.has_text(css(".goal"), "so that Maya doesn't qualify.")
+    expect tab.has_text(css(".goal"), "so that Mia doesn't qualify.")
     check(tab, [("Days abroad", "329"), ("Income", "130001")])
     expect explanation(tab) == [
       "The reversal worked: the client now doesn't qualify. It changed 2 facts, where 1 would do.",

@@ -4,7 +4,8 @@ import server/scenarios { TestClient, wait }
 import ../share/limits { Limits }
 import ./account { joined }
 import ./examples {
-  accounts_test, answer, client, dana, eli, findings, fixed, open_test, presence_test, with_limits,
+  accounts_client, accounts_test, answer, dana, eli, findings, fixed, open_test, presence_test,
+  with_limits,
 }
 import ./main { play }
 import ./people { invited }
@@ -154,8 +155,11 @@ test "under `any`, a tick too many or too few counts against that threshold" {
     var accounts = accounts_test()
     for edit condition in accounts.rule.conditions { condition.threshold *= 1_000 }
     (id, ids) = open_test(sue, accounts, [
-      with_limits(client("Grace", [250_000, 515_000]), [Limits { lowest: 200_000 }, fixed]),
-      with_limits(client("Walt", [150_000, 262_000]), [
+      with_limits(accounts_client("Grace", [250_000, 515_000]), [
+        Limits { lowest: 200_000 },
+        fixed,
+      ]),
+      with_limits(accounts_client("Walt", [150_000, 262_000]), [
         Limits { highest: 200_000 },
         Limits { highest: 300_000 },
       ]),

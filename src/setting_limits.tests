@@ -4,7 +4,7 @@ import test_tabs { css }
 import server/scenarios { TestClient, wait }
 import ../share/limits { Limits }
 import ./clients { Details }
-import ./examples { client, dana, eli, fixed, open_test, presence_test, with_limits }
+import ./examples { dana, eli, fixed, open_test, presence_test, with_limits }
 import ./main { play }
 import ./people { invited }
 import ./tests

@@ -4,7 +4,7 @@ import test_tabs { BrowserTab }
 import server/scenarios { TestClient, wait }
 import ./account { signed_in }
 import ./clients { Details }
-import ./examples { accounts_test, client, open_test }
+import ./examples { accounts_client, accounts_test, open_test }
 import ./main { play }
 import ./people { invited }
 import ./tests { Definition }
@@ -14,14 +14,14 @@ with scenarios, test_tabs
 type Press = delete_test | remove_client | save_test | save_client
 type Change = reword_test | add_client | name | story | note | fact
 
-// Sue's test has one client, Maya.
+// Sue's test has one client, Mia.
 data Scene { sue: TestClient, test_id: Text, client_id: Text }
 
-fn maya() -> Details { client("Maya", [1, 2]) }
+fn mia() -> Details { accounts_client("Mia", [1, 2]) }
 
 fn set_up() -> Scene {
   (sue, _) = invited("sue", :senior)
-  (test_id, ids) = open_test(sue, accounts_test(), [maya()])
+  (test_id, ids) = open_test(sue, accounts_test(), [mia()])
   Scene { sue, test_id, client_id: ids[0] }
 }
 
@@ -41,7 +41,7 @@ fn get_ready(tab: BrowserTab, press: Press) -> Str {
       "Delete the test"
     }
     :remove_client => {
-      tab.click("Remove Maya")
+      tab.click("Remove Mia")
       "Remove"
     }
     :save_test => {
@@ -50,7 +50,7 @@ fn get_ready(tab: BrowserTab, press: Press) -> Str {
       "Save"
     }
     :save_client => {
-      tab.click("Edit Maya")
+      tab.click("Edit Mia")
       tab.type("Name", "The admin's")
       "Save the client"
     }
@@ -82,16 +82,16 @@ test "what a senior saves outlasts any press that was made before it" {
     }
 
     details = match change {
-      :story => Details { ..maya(), story: "Sue's" }
-      :note => Details { ..maya(), note: "Sue's" }
-      :fact => client("Maya", [1, 3])
-      else => Details { ..maya(), name: "Lee" }
+      :story => Details { ..mia(), story: "Sue's" }
+      :note => Details { ..mia(), note: "Sue's" }
+      :fact => accounts_client("Mia", [1, 3])
+      else => Details { ..mia(), name: "Lee" }
     }
 
     if change is :add_client {
       _ = sue.send(Server.clients.add(test_id, details))
     } else {
-      _ = sue.send(Server.clients.update(test_id, client_id, Edit.of(maya(), details)))
+      _ = sue.send(Server.clients.update(test_id, client_id, Edit.of(mia(), details)))
     }
 
     wait(1m)

@@ -2,7 +2,7 @@ import test_tabs { css }
 import server/scenarios { anonymous }
 import ./account { joined, signed_in }
 import ./clients
-import ./examples { accounts_test, client, presence_test }
+import ./examples { accounts_client, accounts_test, presence_test }
 import ./main { play }
 import ./practice
 import ./people { invited }
@@ -151,7 +151,7 @@ test "a test isn't deleted with a client who was added after Delete was pressed"
     id = sue.send(Server.tests.add(accounts_test()))
     tab = signed_in("admin").open_tab("/tests/{id}")
     tab.click("Delete")
-    _ = sue.send(Server.clients.add(id, client("Lee", [1, 2])))
+    _ = sue.send(Server.clients.add(id, accounts_client("Lee", [1, 2])))
     tab.click("Delete the test")
     expect sue.send(Server.tests.list()).size == 1
     expect tab.texts(css(".client h3")) == ["Lee"]

@@ -4,8 +4,8 @@ import test_tabs { BrowserTab, css }
 import server/scenarios { wait }
 import ../share/limits { Limits }
 import ./clients { Details }
-import ./copying { dana, facts_in, next_year_test, not_carried_over, Scene, set_up, words_in }
-import ./examples { client, presence_test }
+import ./copying { facts_in, next_year_test, not_carried_over, Scene, set_up, words_in }
+import ./examples { dana, presence_client, presence_test }
 import ./main { play }
 import ./tests
 
@@ -16,7 +16,7 @@ type Change = edited | removed | test_deleted | unit_changed
 fn change_the_original(scene: Scene, change: Change) {
   match change {
     :edited => {
-      edit_to_dee = Edit.of(dana(), client("Dee", [1, 2, 3]))
+      edit_to_dee = Edit.of(dana(), presence_client("Dee", [1, 2, 3]))
       _ = scene.sue.send(Server.clients.update(scene.presence, scene.dana, edit_to_dee))
     }
     :removed => scene.sue.send(Server.clients.remove(scene.presence, scene.dana, Seen.of(dana())))
@@ -99,13 +99,13 @@ test "what she has changed or cleared is still so after a reload, or a look at a
 test "what's typed for one copy doesn't turn up in another, or in a blank form" {
   play(() => {
     scene = set_up()
-    _ = scene.sue.send(Server.clients.add(scene.presence, client("Eli", [1, 2, 3])))
+    _ = scene.sue.send(Server.clients.add(scene.presence, presence_client("Lee", [1, 2, 3])))
     tab = scene.copy_dana(scene.sue, to: "Next year")
     tab.type("Teaching note", "About Dana.")
     tab.back()
-    tab.click("Eli: Copy to…")
+    tab.click("Lee: Copy to…")
     tab.click("Next year")
-    expect words_in(tab) == ["Eli", "", ""]
+    expect words_in(tab) == ["Lee", "", ""]
     tab.visit("/tests/{scene.next_year}/new-client")
     expect words_in(tab) == ["", "", ""] and next_years_facts(tab) == [" [..]", " [..]", " [..]"]
   })

@@ -1,7 +1,7 @@
 // What a senior has typed is there when they come back, until they save it or cancel.
 import test_tabs { BrowserTab, css }
 import server/scenarios { TestClient }
-import ./examples { accounts_test, client, open_test }
+import ./examples { accounts_client, accounts_test, open_test }
 import ./main { play }
 import ./people { invited }
 import ./tests
@@ -12,7 +12,7 @@ type Form = new_test | edit_test | new_client | edit_client
 
 // Opens the form and fills it in, adding and removing rows if it has any.
 fn filled_in(sue: TestClient, form: Form) -> BrowserTab {
-  (id, ids) = open_test(sue, accounts_test(), [client("Maya", [1, 2])])
+  (id, ids) = open_test(sue, accounts_test(), [accounts_client("Mia", [1, 2])])
   tab = sue.open_tab(match form {
     :new_test => "/new-test"
     :edit_test => "/tests/{id}/edit"

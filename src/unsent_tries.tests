@@ -4,7 +4,7 @@ import server/scenarios { TestClient, wait }
 import ../share/eligibility { Amount }
 import ./account { joined, sign_in_by_form }
 import ./clients { Details }
-import ./examples { answer, client, dana, open_test, presence_test }
+import ./examples { answer, dana, maya, open_test, presence_test }
 import ./main { play }
 import ./people { invited }
 import ./practice
@@ -26,8 +26,6 @@ fn Scene.decide(self, junior: TestClient) {
 }
 
 fn Scene.open(self) -> BrowserTab { @jo.open_tab("/practice/{@test_id}/{@client_id}") }
-
-fn maya() -> Details { client("Maya", [340, 90_000, 10]) }
 
 const facts: List<Text> = ["Days abroad", "Income", "US stay"]
 

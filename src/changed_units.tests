@@ -1,6 +1,6 @@
 // A client's value and its limits are only ever shown in the unit that they were entered in.
 import calls { Edit }
-import test_tabs { BrowserTab, css }
+import test_tabs { css }
 import server/scenarios { TestClient, wait }
 import ../share/eligibility { Amount, Unit }
 import ../share/limits { Limits }
@@ -10,6 +10,7 @@ import ./examples { noah, open_test, presence_client, presence_test }
 import ./main { play }
 import ./people { invited }
 import ./practice
+import ./tab_steps { Absence, insist_on_saving, warnings, while_away }
 import ./tests
 
 with scenarios, test_tabs
@@ -46,8 +47,6 @@ fn Scene.limits_of(self, name: Str) -> List<Limits>? {
 fn cases(junior: TestClient) -> List<Text> {
   junior.send(Server.practice.list()).flat_map(test => test.cases.map(it => it.name))
 }
-
-fn warnings(tab: BrowserTab) -> List<Text> { tab.texts(css("form .alert.warning")) }
 
 test "a new unit is warned of, and clears that fact from this test's clients" {
   play(() => {
@@ -112,8 +111,7 @@ test "days that were typed for a new client aren't saved as months, and the rest
     tab.type("Income", "80,000")
     tab.type("US stay", "12")
     if has_heard {
-      scene.set_first_unit(:months)
-      wait(5s)
+      scene.change_to_months()
       tab.click("Save the client")
       expect scene.values("Fay") is none
       expect ["Name", "Days abroad", "Income", "US stay"].map(it => tab.value(it))
@@ -156,43 +154,9 @@ test "a condition that's removed, and comes back in another unit, brings no valu
   })
 }
 
-// What a client's form is doing when the unit changes.
-type Meanwhile =
-  | listening
-  | offline
-  | reloading
-  | listening_then_reloading
-  | on_another_screen
-  | closed
-
-// Returns the tab that has the form afterward.
-fn Scene.change_unit_behind(self, tab: BrowserTab, meanwhile: Meanwhile) -> BrowserTab {
-  address = tab.address()
-  match meanwhile {
-    :offline | :reloading => tab.set_network(:offline)
-    :on_another_screen => tab.click("People")
-    :closed => {
-      wait(3s)  // A real browser takes a moment to store what was typed.
-      tab.close()
-    }
-    :listening | :listening_then_reloading => {}
-  }
-
+fn Scene.change_to_months(self) {
   @set_first_unit(:months)
   wait(5s)
-  if meanwhile is :closed { return @sue.open_tab(address) }
-  if meanwhile is :offline | :reloading { tab.set_network(:ok) }
-  if meanwhile is :reloading | :listening_then_reloading { tab.reload() }
-  if meanwhile is :on_another_screen { tab.back() }
-  tab
-}
-
-// A form that edits a saved client stops to point out each change. This insists on what it holds.
-fn insist_on_saving(tab: BrowserTab) {
-  for _ in 0..3 {
-    while tab.is_visible("Keep mine") { tab.click(css("button", text: "Keep mine")) }
-    if tab.is_visible("Save the client") { tab.click("Save the client") }
-  }
 }
 
 test "no client form saves a value or a limit from before the unit changed, whatever it was doing" {
@@ -210,24 +174,34 @@ test "no client form saves a value or a limit from before the unit changed, what
       (copying, "335"),
       (copying, ""),
     )
-    first_tab = scene.sue.open_tab("/tests/{scene.test_id}/" + screen)
-    first_tab.type("Name", "Fay")
+    var tab = scene.sue.open_tab("/tests/{scene.test_id}/" + screen)
+    tab.type("Name", "Fay")
     if days != "" {
-      first_tab.type("Days abroad", days)
-      first_tab.type("Days abroad: lowest", "5")
+      tab.type("Days abroad", days)
+      tab.type("Days abroad: lowest", "5")
     }
 
-    first_tab.type("Income", "80,000")
-    first_tab.type("US stay", "12")
-    first_tab.type("US stay: highest", "40")
+    tab.type("Income", "80,000")
+    tab.type("US stay", "12")
+    tab.type("US stay: highest", "40")
 
-    tab = scene.change_unit_behind(first_tab, each(Meanwhile.all))
-    insist_on_saving(tab)
+    is_closed = each(false, true)
+    if is_closed {
+      address = tab.address()
+      wait(3s)  // A real browser takes a moment to store what was typed.
+      tab.close()
+      scene.change_to_months()
+      tab = scene.sue.open_tab(address)
+    } else {
+      while_away(tab, each(Absence.all), () => scene.change_to_months())
+    }
+
+    insist_on_saving(tab, presses: 3)
     expect scene.values("Fay") is none and tab.value("Days abroad") == ""
 
     // The form has asked for the months, and has kept the rest.
     tab.type("Days abroad", "11")
-    insist_on_saving(tab)
+    insist_on_saving(tab, presses: 3)
     expect scene.values("Fay") == [11, 80_000, 12]
     expect scene.limits_of("Fay") == [Limits {}, Limits {}, Limits { highest: 40 }]
   })

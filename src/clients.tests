@@ -5,6 +5,7 @@ import ./account { joined }
 import ./examples { presence_client, presence_test }
 import ./main { play }
 import ./people { invited }
+import ./tab_steps { insist_on_saving }
 import ./tests
 
 with scenarios, test_tabs
@@ -116,9 +117,7 @@ test "a client's form follows any change to the conditions, and saves each fact 
     }
 
     // A form that edits a saved client stops once, to point out the change.
-    tab.click("Save the client")
-    while tab.is_visible("Keep mine") { tab.click(css("button", text: "Keep mine")) }
-    if tab.is_visible("Save the client") { tab.click("Save the client") }
+    insist_on_saving(tab, presses: 2)
     lee = sue.send(Server.clients.list(id)).first_where(it => it.details.name == "Lee")
     expect lee?.key?.facts == conditions.map(it => it.id * 10)
   })

@@ -9,6 +9,7 @@ import ./examples { answer, client_under, dana, open_test, presence_test }
 import ./main { play }
 import ./people { invited }
 import ./state { Definition }
+import ./tab_steps { facts_in }
 import ./tests
 import ./results
 
@@ -73,14 +74,6 @@ fn offered(senior: TestClient, test_id: Str, name: Str) -> List<Text> {
 
 pub fn Scene.clients_of(self, test_id: Str) -> List<Details> {
   @sue.send(Server.clients.list(test_id)).map(it => it.details)
-}
-
-// Gives what the form has for each fact, as in "10 [5..31]", "10 [..]" or "340 [fixed]".
-pub fn facts_in(form: BrowserTab, facts: [Str]) -> List<Text> {
-  facts.map(fact => {
-    if form.is_checked("{fact}: can't change") { return "{form.value(fact)} [fixed]" }
-    "{form.value(fact)} [{form.value("{fact}: lowest")}..{form.value("{fact}: highest")}]"
-  })
 }
 
 pub fn words_in(form: BrowserTab) -> List<Text> {

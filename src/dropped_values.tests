@@ -4,8 +4,9 @@ import test_tabs
 import server/scenarios { wait }
 import ../share/eligibility { Condition, max_conditions, Rule }
 import ../share/limits { Limits }
-import ./copying { facts_in, not_carried_over, Scene, set_up }
+import ./copying { not_carried_over, Scene, set_up }
 import ./main { play }
+import ./tab_steps { facts_in }
 import ./tests
 
 with scenarios, test_tabs

@@ -1,6 +1,5 @@
 // The tests and clients that the scenes use.
 import calls { ExportCall, Seen }
-import test_tabs { BrowserTab, css }
 import server/scenarios { TestClient }
 import ../share/eligibility { Amount, Condition, Rule }
 import ../share/limits { Limits }
@@ -118,23 +117,4 @@ pub fn deciding(
 ) -> ExportCall<()> {
   seen = Seen.of(junior.send(Server.practice.get(test_id, client_id)).brief)
   Server.practice.decide(test_id, client_id, seen, Decision { readings, qualifies })
-}
-
-// Each card's fact, and how often it was misunderstood.
-pub fn findings(report: BrowserTab) -> List<Text> {
-  (titles, shares) = (report.texts(css(".finding h3")), report.texts(css(".share strong")))
-  List.filled_by(shares.size, i => "{titles[i].cut(':').0}: {shares[i]}")
-}
-
-// Gives one answer, such as "Keep mine", to all that a form asks about someone else's changes.
-// A click has to match one button, so each is picked out by its place in the form or in a fact's
-// row.
-pub fn answer_every_question(tab: BrowserTab, choice: Str) {
-  for parent in [Text("form")] + List.filled_by(6, i => ".fact-fields:nth-child({i + 1})") {
-    for place in 1..=24 {
-      if not tab.is_visible(choice) { return }
-      button = css("{parent} > :nth-child({place}) button", text: choice)
-      while tab.count(button) == 1 { tab.click(button) }
-    }
-  }
 }

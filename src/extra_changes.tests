@@ -3,10 +3,11 @@ import test_tabs { BrowserTab, css }
 import server/scenarios { TestClient, kill, start }
 import ../share/eligibility { Amount }
 import ./account { joined }
-import ./examples { answer, findings, maya, noah, open_test, presence_test }
+import ./examples { answer, maya, noah, open_test, presence_test }
 import ./main { play }
 import ./people { invited }
 import ./practice
+import ./tab_steps { findings }
 
 with scenarios, test_tabs
 

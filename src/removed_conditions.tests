@@ -4,9 +4,10 @@ import test_tabs { BrowserTab, css }
 import server/scenarios { TestClient, wait }
 import ../share/eligibility { Condition, max_conditions }
 import ./clients { Details }
-import ./examples { answer_every_question, dana, open_test, presence_test }
+import ./examples { dana, open_test, presence_test }
 import ./main { play }
 import ./people { invited }
+import ./tab_steps { insist_on_saving, warnings, while_away }
 import ./tests
 
 with scenarios, test_tabs
@@ -21,7 +22,6 @@ fn set_up() -> Scene {
 }
 
 fn Scene.dana(self) -> Details { @sue.send(Server.clients.list(@test_id))[0].details }
-fn Scene.warnings(self) -> List<Text> { @tab.texts(css("form .alert.warning")) }
 fn Scene.rows(self) -> Int { @tab.count(css(".condition")) }
 
 fn Scene.add_condition(self, fact: Str) {
@@ -37,18 +37,18 @@ test "removing a saved condition is warned of, even once another has its name" {
       "You've removed “Days abroad”, so saving erases every client's value and limits for it.",
     ]
     scene.tab.click("Remove condition 1")
-    expect scene.warnings() == warned
+    expect warnings(scene.tab) == warned
     scene.add_condition("Days abroad")
-    expect scene.warnings() == warned
+    expect warnings(scene.tab) == warned
     scene.tab.reload()
-    expect scene.warnings() == warned
+    expect warnings(scene.tab) == warned
     scene.tab.click("Cancel")
     expect scene.dana() == dana()
 
     scene.tab.click("Edit")
     scene.tab.click("Add a condition")
     scene.tab.click("Remove condition 4")
-    expect scene.warnings().is_empty()
+    expect warnings(scene.tab).is_empty()
   })
 }
 
@@ -57,7 +57,7 @@ test "a condition that's added elsewhere while she's away isn't called removed" 
     scene = set_up()
     scene.tab.click("Remove condition 1")
     scene.take_step(:add_elsewhere(is_away: true), 0)
-    expect scene.warnings().size == 1 and scene.warnings()[0].contains("“Days abroad”")
+    expect warnings(scene.tab).size == 1 and warnings(scene.tab)[0].contains("“Days abroad”")
   })
 }
 
@@ -66,7 +66,7 @@ test "the warning shows on a device that can store nothing" {
     scene = set_up()
     scene.tab.set_storage_full(true)
     scene.tab.click("Remove condition 1")
-    expect scene.warnings().size == 1
+    expect warnings(scene.tab).size == 1
   })
 }
 
@@ -119,9 +119,9 @@ fn Scene.take_step(self, step: Step, number: Int) {
       @tab.type("Unit {row % rows + 1}", if number % 2 == 0 { "years" } else { "days" })
     :add => if has_room { @add_condition("Added {number}") }
     :add_elsewhere(is_away) => if has_room {
-      if is_away { @tab.click("People") }
-      @add_elsewhere(Condition { id: 4 + number, fact: "Theirs {number}", threshold: 5 })
-      if is_away { @tab.back() }
+      while_away(@tab, if is_away { :on_another_screen } else { :watching }, () => {
+        @add_elsewhere(Condition { id: 4 + number, fact: "Theirs {number}", threshold: 5 })
+      })
     }
     :reload => @tab.reload()
   }
@@ -137,12 +137,10 @@ test "the form warns of just the facts whose values are erased by saving it" (st
     (conditions, before) = (scene.conditions(), scene.dana().facts)
 
     // A warning's first quotation is the fact's saved name.
-    warned = scene.warnings().map(it => Text((it.cut_text("“").1 else "").cut_text("”").0))
+    warned = warnings(scene.tab).map(it => Text((it.cut_text("“").1 else "").cut_text("”").0))
 
     // The first press may stop to point out what was added elsewhere.
-    scene.tab.click("Save")
-    answer_every_question(scene.tab, "Keep mine")
-    if scene.tab.is_visible("Save") { scene.tab.click("Save") }
+    insist_on_saving(scene.tab, presses: 2)
     expect not scene.tab.is_visible("Save")
 
     after = scene.dana().facts

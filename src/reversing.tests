@@ -6,6 +6,7 @@ import ./account { joined }
 import ./examples { deciding, open_test, presence_client, presence_test }
 import ./main { play }
 import ./people { invited }
+import ./tab_steps { alter }
 
 with scenarios, test_tabs
 
@@ -17,11 +18,6 @@ fn after_deciding(facts: [Amount]) -> BrowserTab {
   jo.open_tab("/practice/{id}/{ids[0]}")
 }
 
-fn check(tab: BrowserTab, entries: [(Str, Str)]) {
-  for (fact, value) in entries { tab.type(fact, value) }
-  tab.click("Check my reversal")
-}
-
 fn explanation(tab: BrowserTab) -> List<Text> { tab.texts(css(".try[open] .explanation")) }
 fn moves(tab: BrowserTab) -> List<Text> { tab.texts(css(".try[open] .moved > p")) }
 
@@ -29,12 +25,12 @@ test "a junior falls short, then overshoots, and then earns full credit" {
   play(() => {
     tab = after_deciding([300, 90_000, 40])
     expect tab.has_text(css(".goal"), "so that Mia qualifies.")
-    check(tab, [("Days abroad", "330"), ("US stay", "31")])
+    alter(tab, [("Days abroad", "330"), ("US stay", "31")])
     expect explanation(tab) == ["On these facts the client still doesn't qualify."]
     expect moves(tab) == ["Days abroad Just far enough", "US stay Not far enough"]
     expect tab.texts(css(".tally")) == ["2 facts changed · 2 tries left"]
 
-    check(tab, [("US stay", "29"), ("Income", "80,000")])
+    alter(tab, [("US stay", "29"), ("Income", "80,000")])
     expect explanation(tab) == [
       "The reversal worked: the client now qualifies. It changed 3 facts, where 2 would do. A nearer number would have worked.",
     ]
@@ -43,7 +39,7 @@ test "a junior falls short, then overshoots, and then earns full credit" {
     expect tab.count(css(".worked")) == 0
 
     tab.click("Put back Income")
-    check(tab, [("US stay", "30")])
+    alter(tab, [("US stay", "30")])
     expect tab.texts(css(".try summary"))
       == ["Try 1 Not reversed", "Try 2 Changed too much", "Try 3 Full credit"]
     expect tab.texts(css(".worked li"))
@@ -55,7 +51,7 @@ test "a junior falls short, then overshoots, and then earns full credit" {
 test "a junior is told when one change isn't enough" {
   play(() => {
     tab = after_deciding([300, 90_000, 40])
-    check(tab, [("Days abroad", "330")])
+    alter(tab, [("Days abroad", "330")])
     expect explanation(tab)
       == ["On these facts the client still doesn't qualify. Another fact has to change too."]
   })
@@ -65,7 +61,7 @@ test "two exact changes are too many when one would do" {
   play(() => {
     tab = after_deciding([340, 90_000, 10])
     expect tab.has_text(css(".goal"), "so that Mia doesn't qualify.")
-    check(tab, [("Days abroad", "329"), ("Income", "130001")])
+    alter(tab, [("Days abroad", "329"), ("Income", "130001")])
     expect explanation(tab) == [
       "The reversal worked: the client now doesn't qualify. It changed 2 facts, where 1 would do.",
     ]
@@ -75,7 +71,7 @@ test "two exact changes are too many when one would do" {
 test "the number line puts each value on its side of the threshold" {
   play(() => {
     tab = after_deciding([300, 90_000, 10])
-    check(tab, [("Days abroad", "330")])
+    alter(tab, [("Days abroad", "330")])
     expect tab.texts(css(".number-line .side")) == ["Not met", "Met"]
     expect tab.texts(css(".point")) == ["from 300 days", "to 330 days"]
     expect tab.attribute(css(".point.from"), "style") == "left: 20%;"
@@ -86,7 +82,7 @@ test "the number line puts each value on its side of the threshold" {
 test "for an upper limit, the number line is met on its low side" {
   play(() => {
     tab = after_deciding([340, 90_000, 40])
-    check(tab, [("US stay", "30")])
+    alter(tab, [("US stay", "30")])
     expect tab.texts(css(".number-line .side")) == ["Met", "Not met"]
     expect tab.attribute(css(".point.to"), "style") == "left: 48%;"
   })
@@ -97,7 +93,7 @@ test "a slip at the keyboard costs no try" {
     tab = after_deciding([300, 90_000, 10])
     (typed, message) =
       each(("300", "Change at least one fact."), ("329.5", "Enter a whole number."))
-    check(tab, [("Days abroad", typed)])
+    alter(tab, [("Days abroad", typed)])
     expect tab.has_text(css("form"), message) and tab.has_text(css(".tally"), "3 tries left")
   })
 }
@@ -106,7 +102,7 @@ test "a try counts once, whatever the network does" {
   play(() => {
     tab = after_deciding([300, 90_000, 10])
     tab.set_network(each(:lost_request(1), :lost_reply(1), :repeat(5s)))
-    check(tab, [("Days abroad", "331")])
+    alter(tab, [("Days abroad", "331")])
     wait(45s)
     expect tab.texts(css(".try summary")) == ["Try 1 Changed too much"]
     expect not tab.has_text(css("body"), "already")

@@ -4,12 +4,12 @@ import server/scenarios { TestClient, wait }
 import ../share/limits { Limits }
 import ./account { joined }
 import ./examples {
-  accounts_client, accounts_test, answer, dana, eli, findings, fixed, open_test, presence_test,
-  with_limits,
+  accounts_client, accounts_test, answer, dana, eli, fixed, open_test, presence_test, with_limits,
 }
 import ./main { play }
 import ./people { invited }
 import ./practice
+import ./tab_steps { alter, findings, rule_out }
 
 with scenarios, test_tabs
 
@@ -30,18 +30,6 @@ fn Scene.at_dana(self, junior: TestClient) -> BrowserTab {
 fn Scene.at_eli(self, junior: TestClient) -> BrowserTab {
   answer(junior, @test_id, @eli_id, [false, false, true], false, [])
   junior.open_tab("/practice/{@test_id}/{@eli_id}")
-}
-
-fn rule_out(tab: BrowserTab, facts: [Str]) {
-  tab.click("Nothing would change it")
-  for fact in facts { tab.click("{fact}: stuck") }
-  tab.click("Rule it out")
-}
-
-fn alter(tab: BrowserTab, entries: [(Str, Str)]) {
-  tab.click("Alter the facts")
-  for (fact, value) in entries { tab.type(fact, value) }
-  tab.click("Check my reversal")
 }
 
 fn last_marks(tab: BrowserTab) -> List<Text> { tab.texts(css(".try[open] .badge")) }
@@ -75,6 +63,7 @@ test "ruling out a case that can be reversed costs a try, but not twice for the 
     expect jo.is_visible("You've already tried those ticks.")
     expect jo.texts(css(".tally")) == ["2 tries left"]
 
+    jo.click("Alter the facts")
     alter(jo, [("US stay", "31")])
     expect jo.texts(css(".try summary")) == ["Try 1 It can be reversed", "Try 2 Full credit"]
 

@@ -6,6 +6,7 @@ import server/scenarios { wait }
 import ./clients { Details }
 import ./copying { Scene, set_up }
 import ./main { play }
+import ./tab_steps { leave_and_return }
 
 with scenarios, test_tabs
 
@@ -115,10 +116,7 @@ test "each choice adds one client, however often and wherever its form is saved"
           :type_note => if tab.is_visible(save) { tab.type("Teaching note", "A note.") }
           :press_save(delivery) => if tab.is_visible(save) { press_save(tab, delivery) }
           :reload => tab.reload()
-          :look_away => {
-            tab.click("People")
-            tab.back()
-          }
+          :look_away => leave_and_return(tab, :on_another_screen)
           :second_tab => {
             left_open.push(tab)
             tab = scene.sue.open_tab(tab.address())

@@ -6,6 +6,7 @@ import ./examples { accounts_client, accounts_test, presence_test }
 import ./main { play }
 import ./practice
 import ./people { invited }
+import ./tab_steps { alter }
 
 with scenarios, test_tabs
 
@@ -223,8 +224,7 @@ test "the sample Daniel Reyes can't undo the months that he has spent abroad" {
 
     examples.answer(jo, sample.id, daniel.client_id, [true, true, true], true, [])
     tab = jo.open_tab("/practice/{sample.id}/{daniel.client_id}")
-    tab.type("Time with a tax home abroad", "11")
-    tab.click("Check my reversal")
+    alter(tab, [("Time with a tax home abroad", "11")])
     expect tab.texts(css(".field-error"))
       == ["Time with a tax home abroad can't be less than 30 months."]
     expect tab.has_text(css(".tally"), "3 tries left")

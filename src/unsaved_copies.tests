@@ -4,9 +4,10 @@ import test_tabs { BrowserTab, css }
 import server/scenarios { wait }
 import ../share/limits { Limits }
 import ./clients { Details }
-import ./copying { facts_in, next_year_test, not_carried_over, Scene, set_up, words_in }
+import ./copying { next_year_test, not_carried_over, Scene, set_up, words_in }
 import ./examples { dana, presence_client, presence_test }
 import ./main { play }
+import ./tab_steps { facts_in, leave_and_return, ways_to_return }
 import ./tests
 
 with scenarios, test_tabs
@@ -84,13 +85,7 @@ test "what she has changed or cleared is still so after a reload, or a look at a
     tab.type("Income", "125000")
     tab.click("Days abroad: can't change")
     tab.type("Days abroad: lowest", "300")
-    if each(true, false) {
-      tab.reload()
-    } else {
-      tab.click("People")
-      tab.back()
-    }
-
+    leave_and_return(tab, each(ways_to_return))
     expect words_in(tab) == ["Dana", "", "Mind the new limit."]
     expect next_years_facts(tab) == ["10 [..]", "125000 [..130000]", "340 [300..]"]
   })

@@ -4,6 +4,7 @@ import server/scenarios { TestClient }
 import ./examples { accounts_client, accounts_test, open_test }
 import ./main { play }
 import ./people { invited }
+import ./tab_steps { leave_and_return, ways_to_return }
 import ./tests
 
 with scenarios, test_tabs
@@ -49,13 +50,7 @@ test "each form is as it was left, after a reload or a look at another screen" {
   play(() => {
     tab = filled_in(invited("sue", :senior).0, each(Form.all))
     typed = entries(tab)
-    if each(true, false) {
-      tab.reload()
-    } else {
-      tab.click("People")
-      tab.back()
-    }
-
+    leave_and_return(tab, each(ways_to_return))
     expect typed.size >= 5 and entries(tab) == typed
   })
 }

@@ -8,6 +8,7 @@ import ./examples { answer, dana, maya, open_test, presence_test }
 import ./main { play }
 import ./people { invited }
 import ./practice
+import ./tab_steps { Absence, alter, leave_and_return, ways_to_return }
 
 with scenarios, test_tabs
 
@@ -33,22 +34,9 @@ fn numbers(tab: BrowserTab) -> List<Text> { facts.map(fact => tab.value(fact)) }
 fn ticks(tab: BrowserTab) -> List<Bool> { facts.map(fact => tab.is_checked("{fact}: stuck")) }
 fn marks(tab: BrowserTab) -> List<Text> { tab.texts(css(".try summary")) }
 
-type Absence = reload | back
-
-fn come_back(tab: BrowserTab, absence: Absence) {
-  match absence {
-    :reload => tab.reload()
-    :back => {
-      tab.click("All cases")
-      tab.back()
-    }
-  }
-}
-
 fn after_a_first_try() -> BrowserTab {
   tab = set_up(maya()).open()
-  tab.type("Income", "100,000")
-  tab.click("Check my reversal")
+  alter(tab, [("Income", "100,000")])
   tab
 }
 
@@ -58,7 +46,7 @@ test "a fact that was put back stays so, beside one that was typed, and earns fu
     if types_first { tab.type("Days abroad", "329") }
     tab.click("Put back Income")
     if not types_first { tab.type("Days abroad", "329") }
-    come_back(tab, each(Absence.all))
+    leave_and_return(tab, each(ways_to_return))
     expect numbers(tab) == ["329", "90000", "10"]
     tab.click("Check my reversal")
     expect marks(tab) == ["Try 1 Not reversed", "Try 2 Full credit"]
@@ -69,7 +57,7 @@ test "a fact that was put back stays so, though nothing was typed" {
   play(() => {
     tab = after_a_first_try()
     tab.click("Put back Income")
-    come_back(tab, each(Absence.all))
+    leave_and_return(tab, each(ways_to_return))
     expect numbers(tab) == ["340", "90000", "10"]
   })
 }
@@ -79,7 +67,7 @@ test "a ruling comes back with its ticks, until she switches to altering the fac
     tab = set_up(dana()).open()
     tab.click("Nothing would change it")
     tab.click("Days abroad: stuck")
-    come_back(tab, each(Absence.all))
+    leave_and_return(tab, each(ways_to_return))
     expect tab.is_visible("Rule it out") and ticks(tab) == [true, false, false]
     expect tab.texts(css(".tally")) == ["3 tries left"]
     tab.click("Alter the facts")
@@ -111,12 +99,11 @@ test "a try that the device couldn't store doesn't come back in part, and she's 
     if each(true, false) { tab.type("Days abroad", "329") }
     tab.set_storage_full(true)
     tab.click("Put back Income")
-    come_back(tab, :back)
+    leave_and_return(tab, :on_another_screen)
     expect tab.value("Income") == "90000" and not tab.is_visible(lost)
     tab.reload()
     expect numbers(tab) == ["340", "100000", "10"] and tab.is_visible(lost)
-    tab.type("US stay", "31")
-    tab.click("Check my reversal")
+    alter(tab, [("US stay", "31")])
     expect marks(tab).size == 2 and not tab.is_visible(lost)
   })
 }
@@ -128,7 +115,7 @@ test "if that try has been spent elsewhere, her numbers are listed and not put b
     tab.type("Days abroad", "329")
     scene.jo.send(Server.practice.try_reversal(scene.test_id, scene.client_id, [340, 100_000, 10]))
     wait(5s)
-    come_back(tab, each(Absence.all))
+    leave_and_return(tab, each(ways_to_return))
     expect numbers(tab) == ["340", "100000", "10"]
     expect tab.is_visible(unsaved) and tab.is_visible("329")
   })
@@ -137,10 +124,9 @@ test "if that try has been spent elsewhere, her numbers are listed and not put b
 test "a try that was sent doesn't come back, whether or not it finished the case" {
   play(() => {
     tab = set_up(maya()).open()
-    tab.type("Days abroad", each("329", "328"))
-    tab.click("Check my reversal")
+    alter(tab, [("Days abroad", each("329", "328"))])
     expect not tab.is_visible(unsaved)
-    come_back(tab, each(Absence.all))
+    leave_and_return(tab, each(ways_to_return))
     expect marks(tab).size == 1 and not tab.is_visible(unsaved)
   })
 }
@@ -165,8 +151,10 @@ table Entry | typed: Str {
   mistyped  | "32x"
 }
 
+type Return = Absence where ways_to_return.has(it)
+
 // `enter` types in a fact's field, or presses its box if she's ruling the case out.
-type Step = enter(Place, Entry) | put_back(Place) | switch | send | leave(Absence)
+type Step = enter(Place, Entry) | put_back(Place) | switch | send | leave(Return)
 type Steps = List<Step> where it.size <= 12
 
 // What her form should have. `start` has the numbers of her last try that had any.
@@ -225,13 +213,13 @@ fn take_step(tab: BrowserTab, edit model: Model, step: Step) {
       tab.click(if model.is_ruling { "Rule it out" } else { "Check my reversal" })
       model.send()
     }
-    :leave(absence) => come_back(tab, absence)
+    :leave(absence) => leave_and_return(tab, absence)
   }
 }
 
 test "whatever she does, leaving and coming back changes nothing in her form" (
   steps: Steps,
-  last: Absence,
+  last: Return,
 ) {
   set_time_limit(5m)
   play(() => {

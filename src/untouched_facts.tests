@@ -5,10 +5,10 @@ import server/scenarios { TestClient, wait }
 import ../share/eligibility { Amount, Condition, Measure, Rule }
 import ../share/limits { Limits }
 import ./clients { Details, Fact }
-import ./copying { facts_in }
-import ./examples { answer_every_question, dana, fixed, open_test, presence_test }
+import ./examples { dana, fixed, open_test, presence_test }
 import ./main { play }
 import ./people { invited }
+import ./tab_steps { Absence, facts_in, insist_on_saving, while_away }
 import ./tests
 
 with scenarios, test_tabs
@@ -38,25 +38,8 @@ fn Scene.fill_in(self, at: Int, value: Amount, limits: Limits) {
   _ = @sue.send(Server.clients.update(@test_id, @dana_id, Edit.of(was, edited)))
 }
 
-type Absence = hidden | offline | reloading | on_another_screen
-
-fn Scene.behind_the_form(self, absence: Absence, changes: fn()) {
-  match absence {
-    :hidden => @tab.hide()
-    :offline | :reloading => @tab.set_network(:offline)
-    :on_another_screen => @tab.click("People")
-  }
-
-  changes()
-  match absence {
-    :hidden => @tab.show()
-    :offline | :reloading => @tab.set_network(:ok)
-    :on_another_screen => @tab.back()
-  }
-
-  if absence is :reloading { @tab.reload() }
-  wait(10s)
-}
+// The form hears nothing until she's back.
+const unheard: List<Absence> = [:hidden, :offline, :offline_then_reloading, :on_another_screen]
 
 // One press has to be enough, with no question asked.
 fn Scene.save_a_note(self) {
@@ -69,12 +52,13 @@ fn Scene.save_a_note(self) {
 test "a condition that was added and filled in elsewhere shows its value and its limit" {
   play(() => {
     scene = set_up()
-    scene.behind_the_form(each(Absence.all), () => {
+    while_away(scene.tab, each(unheard), () => {
       age = Condition { id: 4, fact: "Age", threshold: 65, unit: :years }
       scene.edit_rule((edit rule) => rule.conditions.push(age))
       scene.fill_in(3, 70, fixed)
     })
 
+    wait(10s)
     expect facts_in(scene.tab, ["Age"]) == ["70 [fixed]"]
     scene.save_a_note()
     expect scene.tab.texts(css(".worked li")) == ["US stay: 10 days → 31 days"]
@@ -84,11 +68,12 @@ test "a condition that was added and filled in elsewhere shows its value and its
 test "so does a fact that was given a new unit and filled in again" {
   play(() => {
     scene = set_up()
-    scene.behind_the_form(each(Absence.all), () => {
+    while_away(scene.tab, each(unheard), () => {
       scene.edit_rule((edit rule) => { rule.conditions[2].unit = :months })
       scene.fill_in(2, 1, fixed)
     })
 
+    wait(10s)
     expect facts_in(scene.tab, ["US stay"]) == ["1 [fixed]"]
     scene.save_a_note()
   })
@@ -103,9 +88,11 @@ type Limit = no_limit | cant_change | highest
 type Change = add | remove(Place) | new_unit(Place) | swap(Place) | fill(Place, Value, Limit)
 type Changes = List<Change> where it.size <= 3
 
+type Unheard = Absence where unheard.has(it)
+
 type Step =
   | watch(Change)
-  | miss(Absence, Changes)
+  | miss(Unheard, Changes)
   | type_note
   | type_value(Place, Value)
   | mistype(Place)
@@ -180,9 +167,13 @@ test "whatever happens elsewhere, a fact that she hasn't touched shows as saved,
           scene.make(change, edit next_id)
           wait(5s)
         }
-        :miss(absence, changes) => scene.behind_the_form(absence, () => {
-          for change in changes { scene.make(change, edit next_id) }
-        })
+        :miss(absence, changes) => {
+          while_away(tab, absence, () => {
+            for change in changes { scene.make(change, edit next_id) }
+          })
+
+          wait(10s)
+        }
         :type_note => tab.type("Teaching note", "A new note.")
         :type_value(at, value) => {
           tab.type(conditions[at % conditions.size].fact, "{value}")
@@ -212,8 +203,7 @@ test "whatever happens elsewhere, a fact that she hasn't touched shows as saved,
         touched.push(condition.measure())
       }
 
-      tab.click("Save the client")
-      answer_every_question(tab, answer)
+      insist_on_saving(tab, presses: 1, answer: answer)
     }
 
     after = scene.dana()

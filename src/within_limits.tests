@@ -6,13 +6,12 @@ import ../share/eligibility { Amount }
 import ../share/limits { Limits }
 import ./account { joined }
 import ./clients { Details }
-import ./examples {
-  answer, dana, deciding, eli, findings, fixed, open_test, presence_test, with_limits,
-}
+import ./examples { answer, dana, deciding, eli, fixed, open_test, presence_test, with_limits }
 import ./main { play }
 import ./people { invited }
 import ./practice
 import ./results
+import ./tab_steps { alter, findings }
 
 with scenarios, test_tabs
 
@@ -28,11 +27,6 @@ fn Scene.open_case(self, client_id: Str) -> BrowserTab {
   @jo.open_tab("/practice/{@test_id}/{client_id}")
 }
 
-fn check(tab: BrowserTab, values: [Str]) {
-  for i, fact in ["Days abroad", "Income", "US stay"] { tab.type(fact, values[i]) }
-  tab.click("Check my reversal")
-}
-
 test "a junior sees the limits before deciding, and a try outside them costs nothing" {
   play(() => {
     scene = set_up()
@@ -45,13 +39,13 @@ test "a junior sees the limits before deciding, and a try outside them costs not
 
     answer(scene.jo, scene.test_id, scene.dana_id, [true, true, true], true, [])
     tab.reload()
-    check(tab, ["329", "90,000", "10"])
+    alter(tab, [("Days abroad", "329"), ("Income", "90,000"), ("US stay", "10")])
     expect tab.texts(css(".field-error")) == ["Days abroad can't change from 340 days."]
-    check(tab, ["340", "130,001", "10"])
+    alter(tab, [("Days abroad", "340"), ("Income", "130,001"), ("US stay", "10")])
     expect tab.texts(css(".field-error")) == ["Income can be at most $130,000."]
     expect tab.has_text(css(".tally"), "3 tries left")
 
-    check(tab, ["340", "90,000", "31"])
+    alter(tab, [("Days abroad", "340"), ("Income", "90,000"), ("US stay", "31")])
     expect tab.texts(css(".try summary")) == ["Try 1 Full credit"]
     expect tab.texts(css(".worked li")) == ["US stay: 10 days → 31 days"]
     score = scene.sue.send(Server.results.report(scene.test_id)).cases[0]
@@ -77,7 +71,7 @@ test "a stuck fact is out of reach, which counts against its threshold and has i
     answer(scene.jo, scene.test_id, scene.dana_id, [true, true, true], true, [[340, 130_000, 30]])
     tab = scene.open_case(scene.dana_id)
     expect tab.texts(css(".try[open] .badge")) == ["Not reversed", "Out of reach", "Not far enough"]
-    check(tab, ["340", "100,000", "31"])
+    alter(tab, [("Days abroad", "340"), ("Income", "100,000"), ("US stay", "31")])
     expect tab.texts(css(".try[open] .badge"))
       == ["Changed too much", "Should have stayed", "Just far enough"]
 

@@ -3,19 +3,18 @@ import test_tabs { BrowserTab, css }
 import server/scenarios { wait }
 import ../share/eligibility { Amount }
 import ./account { joined }
-import ./examples { deciding, open_test, presence_client, presence_test }
+import ./examples { presence_client }
 import ./main { play }
-import ./people { invited }
+import ./saved_test { sues_presence }
 import ./tab_steps { alter }
 
 with scenarios, test_tabs
 
 // Returns the tab of a junior who has decided the case of a client with these facts.
 fn after_deciding(facts: [Amount]) -> BrowserTab {
-  (id, ids) = open_test(invited("sue", :senior).0, presence_test(), [presence_client("Mia", facts)])
-  jo = joined("jo")
-  jo.send(deciding(jo, id, ids[0], [true, true, true], true))
-  jo.open_tab("/practice/{id}/{ids[0]}")
+  (presence, jo) = (sues_presence([presence_client("Mia", facts)]), joined("jo"))
+  presence.answer(jo, "Mia", [true, true, true], true, [])
+  presence.open_case(jo, "Mia")
 }
 
 fn explanation(tab: BrowserTab) -> List<Text> { tab.texts(css(".try[open] .explanation")) }

@@ -9,49 +9,38 @@ import ./examples {
 import ./main { play }
 import ./people { invited }
 import ./practice
+import ./saved_test { opened, SavedTest, sues_presence }
 import ./tab_steps { alter, findings, rule_out }
 
 with scenarios, test_tabs
 
-data Scene { sue: TestClient, test_id: Text, dana_id: Text, eli_id: Text }
-
-fn set_up() -> Scene {
-  (sue, _) = invited("sue", :senior)
-  (test_id, ids) = open_test(sue, presence_test(), [dana(), eli()])
-  Scene { sue, test_id, dana_id: ids[0], eli_id: ids[1] }
-}
-
 // These return the tab of a junior who has just decided the case rightly.
-fn Scene.at_dana(self, junior: TestClient) -> BrowserTab {
-  answer(junior, @test_id, @dana_id, [true, true, true], true, [])
-  junior.open_tab("/practice/{@test_id}/{@dana_id}")
+fn at_dana(presence: SavedTest, junior: TestClient) -> BrowserTab {
+  presence.answer(junior, "Dana", [true, true, true], true, [])
+  presence.open_case(junior, "Dana")
 }
 
-fn Scene.at_eli(self, junior: TestClient) -> BrowserTab {
-  answer(junior, @test_id, @eli_id, [false, false, true], false, [])
-  junior.open_tab("/practice/{@test_id}/{@eli_id}")
+fn at_eli(presence: SavedTest, junior: TestClient) -> BrowserTab {
+  presence.answer(junior, "Eli", [false, false, true], false, [])
+  presence.open_case(junior, "Eli")
 }
 
 fn last_marks(tab: BrowserTab) -> List<Text> { tab.texts(css(".try[open] .badge")) }
-
-fn report(senior: TestClient, test_id: Str) -> BrowserTab {
-  senior.open_tab("/tests/{test_id}?part=thresholds")
-}
 
 fn possible_or_not(altered: Int, ruled_out: Int) -> List<Text> {
   ["Altered facts where no reversal fits {altered}", "Ruled out where a reversal fits {ruled_out}"]
 }
 
 // The headings, and then each case's row.
-fn case_scores(senior: TestClient, test_id: Str) -> List<Text> {
-  tab = senior.open_tab("/tests/{test_id}?part=cases")
+fn case_scores(saved: SavedTest) -> List<Text> {
+  tab = saved.author.open_tab("/tests/{saved.id}?part=cases")
   tab.texts(css("th, td")).chunks(6).map(row => row.join("|"))
 }
 
 test "ruling out a case that can be reversed costs a try, but not twice for the same ticks" {
   play(() => {
-    scene = set_up()
-    (jo, kit) = (scene.at_dana(joined("jo")), scene.at_dana(joined("kit")))
+    presence = sues_presence([dana(), eli()])
+    (jo, kit) = (at_dana(presence, joined("jo")), at_dana(presence, joined("kit")))
     rule_out(jo, ["Days abroad", "Income"])
     rule_out(kit, ["Days abroad", "Income", "US stay"])
     expect last_marks(jo) == ["It can be reversed"] and last_marks(kit) == ["It can be reversed"]
@@ -68,7 +57,7 @@ test "ruling out a case that can be reversed costs a try, but not twice for the 
     expect jo.texts(css(".try summary")) == ["Try 1 It can be reversed", "Try 2 Full credit"]
 
     // Jo's ticks were right, so she mistook how they combine. Kit mistook one threshold.
-    tab = report(scene.sue, scene.test_id)
+    tab = presence.open_report()
     expect findings(tab) == [
       "US stay: 1 of 2 answers",
       "Days abroad: 0 of 2 answers",
@@ -84,8 +73,8 @@ test "ruling out a case that can be reversed costs a try, but not twice for the 
 
 test "a case that nothing would reverse is finished by ticking just the stuck facts" {
   play(() => {
-    (scene, (jo, jo_id)) = (set_up(), invited("jo"))
-    tab = scene.at_eli(jo)
+    (presence, (jo, jo_id)) = (sues_presence([dana(), eli()]), invited("jo"))
+    tab = at_eli(presence, jo)
     alter(tab, [("Days abroad", "329"), ("Income", "130,000")])
     expect last_marks(tab) == ["Not reversed", "Out of reach", "Just far enough"]
     rule_out(tab, ["Days abroad", "US stay"])
@@ -105,16 +94,16 @@ test "a case that nothing would reverse is finished by ticking just the stuck fa
     expect tab.texts(css(".worked li"))
       == ["Days abroad would need 330 days, and can be at most 329 days."]
 
-    kit = scene.at_eli(joined("kit"))
+    kit = at_eli(presence, joined("kit"))
     alter(kit, [("Income", "130,000")])
     expect last_marks(kit) == ["Not reversed", "Just far enough"]
 
-    work = scene.sue.open_tab("/tests/{scene.test_id}/juniors/{jo_id}")
+    work = presence.author.open_tab("/tests/{presence.id}/juniors/{jo_id}")
     expect work.texts(css("article h2 + .badge")) == ["Rightly ruled out"]
     expect work.texts(css(".try summary"))
       == ["Try 1 Not reversed", "Try 2 Wrong reason", "Try 3 Rightly ruled out"]
 
-    results = report(scene.sue, scene.test_id)
+    results = presence.open_report()
     expect findings(results) == [
       "Days abroad: 1 of 2 answers",
       "Income: 0 of 2 answers",
@@ -122,7 +111,7 @@ test "a case that nothing would reverse is finished by ticking just the stuck fa
       "All or any: 0 of 2 answers",
     ]
     expect results.texts(css(".possibility li")) == possible_or_not(altered: 2, ruled_out: 0)
-    expect case_scores(scene.sue, scene.test_id) == [
+    expect case_scores(presence) == [
       "Client|Answers|Right decisions|Solved, first try|Solved, any try|Misunderstood",
       "Eli|2|2|0|1|Days abroad",
     ]
@@ -131,19 +120,19 @@ test "a case that nothing would reverse is finished by ticking just the stuck fa
 
 test "ruling out rightly at once is solving on the first try, and counts against nothing" {
   play(() => {
-    scene = set_up()
-    rule_out(scene.at_eli(joined("jo")), ["Days abroad"])
-    expect case_scores(scene.sue, scene.test_id)[1] == "Eli|1|1|1|1|"
-    expect findings(report(scene.sue, scene.test_id)).all(it => it.ends_with("0 of 1 answer"))
+    presence = sues_presence([dana(), eli()])
+    rule_out(at_eli(presence, joined("jo")), ["Days abroad"])
+    expect case_scores(presence)[1] == "Eli|1|1|1|1|"
+    expect findings(presence.open_report()).all(it => it.ends_with("0 of 1 answer"))
   })
 }
 
 test "under `any`, a tick too many or too few counts against that threshold" {
   play(() => {
     ((sue, _), jo) = (invited("sue", :senior), joined("jo"))
-    var accounts = accounts_test()
-    for edit condition in accounts.rule.conditions { condition.threshold *= 1_000 }
-    (id, ids) = open_test(sue, accounts, [
+    var definition = accounts_test()
+    for edit condition in definition.rule.conditions { condition.threshold *= 1_000 }
+    accounts = opened(sue, definition, [
       with_limits(accounts_client("Grace", [250_000, 515_000]), [
         Limits { lowest: 200_000 },
         fixed,
@@ -153,26 +142,27 @@ test "under `any`, a tick too many or too few counts against that threshold" {
         Limits { highest: 300_000 },
       ]),
     ])
-    answer(jo, id, ids[0], [true, true], true, [])
-    answer(jo, id, ids[1], [false, false], false, [])
+    accounts.answer(jo, "Grace", [true, true], true, [])
+    accounts.answer(jo, "Walt", [false, false], false, [])
 
-    tab = jo.open_tab("/practice/{id}/{ids[0]}")
+    tab = accounts.open_case(jo, "Grace")
     rule_out(tab, ["Year end", "Peak"])
     rule_out(tab, ["Peak"])
     expect tab.texts(css(".try summary")) == ["Try 1 Wrong reason", "Try 2 Rightly ruled out"]
-    expect jo.send(Server.practice.rule_out(id, ids[0], [true, false])) fails e
-      and e.message == "You've already finished this case."
+    expect jo.send(Server.practice.rule_out(accounts.id, accounts.id_of("Grace"), [
+      true, false,
+    ])) fails e and e.message == "You've already finished this case."
 
     tab.click("Next case")
     rule_out(tab, ["Year end"])
     rule_out(tab, ["Year end", "Peak"])
     expect tab.texts(css(".try summary")) == ["Try 1 Wrong reason", "Try 2 Rightly ruled out"]
 
-    results = report(sue, id)
+    results = accounts.open_report()
     expect findings(results)
       == ["Year end: 1 of 2 answers", "Peak: 1 of 2 answers", "All or any: 0 of 2 answers"]
     expect results.texts(css(".possibility li")) == possible_or_not(altered: 0, ruled_out: 0)
-    expect case_scores(sue, id)[1..] == ["Grace|1|1|0|1|Year end", "Walt|1|1|0|1|Peak"]
+    expect case_scores(accounts)[1..] == ["Grace|1|1|0|1|Year end", "Walt|1|1|0|1|Peak"]
 
     tab.click("Back to all cases")
     expect tab.texts(css(".stats dt")) == ["Cases finished", "Right decisions", "Solved"]
@@ -208,7 +198,7 @@ test "until the first try, a case that's stuck looks like one that isn't, apart 
 
 test "a junior who gives up on a number and rules the case out isn't warned that it's unsaved" {
   play(() => {
-    tab = set_up().at_eli(joined("jo"))
+    tab = at_eli(sues_presence([dana(), eli()]), joined("jo"))
     alter(tab, [("Days abroad", "330")])
     (fact, verdict) = each(("Income", "Wrong reason"), ("Days abroad", "Rightly ruled out"))
     rule_out(tab, [fact])
@@ -219,7 +209,7 @@ test "a junior who gives up on a number and rules the case out isn't warned that
 
 test "a ruling counts once, whatever the network does" {
   play(() => {
-    tab = set_up().at_eli(joined("jo"))
+    tab = at_eli(sues_presence([dana(), eli()]), joined("jo"))
     tab.set_network(each(:lost_request(1), :lost_reply(1), :repeat(5s)))
     rule_out(tab, ["Income"])
     wait(45s)

@@ -4,29 +4,23 @@ import server/scenarios { TestClient, wait }
 import ../share/eligibility { Amount }
 import ./account { joined, sign_in_by_form }
 import ./clients { Details }
-import ./examples { answer, dana, maya, open_test, presence_test }
+import ./examples { dana, maya }
 import ./main { play }
-import ./people { invited }
 import ./practice
+import ./saved_test { SavedTest, sues_presence }
 import ./tab_steps { Absence, alter, leave_and_return, ways_to_return }
 
 with scenarios, test_tabs
 
-// Jo has decided the case of this test's one client.
-data Scene { jo: TestClient, test_id: Text, client_id: Text }
-
-fn set_up(details: Details) -> Scene {
-  (test_id, ids) = open_test(invited("sue", :senior).0, presence_test(), [details])
-  scene = Scene { jo: joined("jo"), test_id, client_id: ids[0] }
-  scene.decide(scene.jo)
-  scene
+// Has a junior decide the case of Maya or Dana, and returns their tab at the form for a try.
+fn at_the_form(presence: SavedTest, junior: TestClient, name: Str) -> BrowserTab {
+  presence.answer(junior, name, [true, true, true], true, [])
+  presence.open_case(junior, name)
 }
 
-fn Scene.decide(self, junior: TestClient) {
-  answer(junior, @test_id, @client_id, [true, true, true], true, [])
+fn jo_at(client: Details) -> BrowserTab {
+  at_the_form(sues_presence([client]), joined("jo"), client.name)
 }
-
-fn Scene.open(self) -> BrowserTab { @jo.open_tab("/practice/{@test_id}/{@client_id}") }
 
 const facts: List<Text> = ["Days abroad", "Income", "US stay"]
 
@@ -35,7 +29,7 @@ fn ticks(tab: BrowserTab) -> List<Bool> { facts.map(fact => tab.is_checked("{fac
 fn marks(tab: BrowserTab) -> List<Text> { tab.texts(css(".try summary")) }
 
 fn after_a_first_try() -> BrowserTab {
-  tab = set_up(maya()).open()
+  tab = jo_at(maya())
   alter(tab, [("Income", "100,000")])
   tab
 }
@@ -64,7 +58,7 @@ test "a fact that was put back stays so, though nothing was typed" {
 
 test "a ruling comes back with its ticks, until she switches to altering the facts" {
   play(() => {
-    tab = set_up(dana()).open()
+    tab = jo_at(dana())
     tab.click("Nothing would change it")
     tab.click("Days abroad: stuck")
     leave_and_return(tab, each(ways_to_return))
@@ -78,14 +72,14 @@ test "a ruling comes back with its ticks, until she switches to altering the fac
 
 test "the next junior at the same browser is shown nothing of it" {
   play(() => {
-    scene = set_up(maya())
-    scene.decide(joined("kit"))
-    tab = scene.open()
+    presence = sues_presence([maya()])
+    presence.answer(joined("kit"), "Maya", [true, true, true], true, [])
+    tab = at_the_form(presence, joined("jo"), "Maya")
     tab.type("Days abroad", "329")
     tab.click("Sign out")
     sign_in_by_form(tab, "kit", "a-password")
     expect not tab.screen().contains("329")
-    tab.visit("/practice/{scene.test_id}/{scene.client_id}")
+    tab.visit("/practice/{presence.id}/{presence.id_of("Maya")}")
     expect numbers(tab) == ["340", "90000", "10"] and not tab.screen().contains("329")
   })
 }
@@ -110,10 +104,10 @@ test "a try that the device couldn't store doesn't come back in part, and she's 
 
 test "if that try has been spent elsewhere, her numbers are listed and not put back" {
   play(() => {
-    scene = set_up(maya())
-    tab = scene.open()
+    (presence, jo) = (sues_presence([maya()]), joined("jo"))
+    tab = at_the_form(presence, jo, "Maya")
     tab.type("Days abroad", "329")
-    scene.jo.send(Server.practice.try_reversal(scene.test_id, scene.client_id, [340, 100_000, 10]))
+    jo.send(Server.practice.try_reversal(presence.id, presence.id_of("Maya"), [340, 100_000, 10]))
     wait(5s)
     leave_and_return(tab, each(ways_to_return))
     expect numbers(tab) == ["340", "100000", "10"]
@@ -123,7 +117,7 @@ test "if that try has been spent elsewhere, her numbers are listed and not put b
 
 test "a try that was sent doesn't come back, whether or not it finished the case" {
   play(() => {
-    tab = set_up(maya()).open()
+    tab = jo_at(maya())
     alter(tab, [("Days abroad", each("329", "328"))])
     expect not tab.is_visible(unsaved)
     leave_and_return(tab, each(ways_to_return))
@@ -133,7 +127,7 @@ test "a try that was sent doesn't come back, whether or not it finished the case
 
 test "switching drops a refusal along with what was refused" {
   play(() => {
-    tab = set_up(maya()).open()
+    tab = jo_at(maya())
     tab.click("Check my reversal")
     expect tab.is_visible("Change at least one fact.")
     tab.click("Nothing would change it")
@@ -223,8 +217,7 @@ test "whatever she does, leaving and coming back changes nothing in her form" (
 ) {
   set_time_limit(5m)
   play(() => {
-    scene = set_up(maya())
-    tab = scene.open()
+    tab = jo_at(maya())
     var model = Model {}
     for step in steps + [Step.leave(last)] {
       take_step(tab, edit model, step)

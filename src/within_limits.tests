@@ -1,43 +1,31 @@
 // What a junior is shown of a client's limits, and how their reversals are held to them.
 import calls { Edit }
-import test_tabs { BrowserTab, css }
-import server/scenarios { TestClient }
+import test_tabs { css }
+import server/scenarios
 import ../share/eligibility { Amount }
 import ../share/limits { Limits }
 import ./account { joined }
 import ./clients { Details }
-import ./examples { answer, dana, deciding, eli, fixed, open_test, presence_test, with_limits }
+import ./examples { answer, dana, deciding, eli, fixed, with_limits }
 import ./main { play }
-import ./people { invited }
 import ./practice
 import ./results
+import ./saved_test { sues_presence }
 import ./tab_steps { alter, findings }
 
 with scenarios, test_tabs
 
-data Scene { sue: TestClient, jo: TestClient, test_id: Text, dana_id: Text, eli_id: Text }
-
-fn set_up() -> Scene {
-  (sue, _) = invited("sue", :senior)
-  (test_id, ids) = open_test(sue, presence_test(), [dana(), eli()])
-  Scene { sue, jo: joined("jo"), test_id, dana_id: ids[0], eli_id: ids[1] }
-}
-
-fn Scene.open_case(self, client_id: Str) -> BrowserTab {
-  @jo.open_tab("/practice/{@test_id}/{client_id}")
-}
-
 test "a junior sees the limits before deciding, and a try outside them costs nothing" {
   play(() => {
-    scene = set_up()
-    tab = scene.open_case(scene.dana_id)
+    (presence, jo) = (sues_presence([dana(), eli()]), joined("jo"))
+    tab = presence.open_case(jo, "Dana")
     expect tab.texts(css(".fact")) == [
       "Days abroad: 340 days Can't change The test asks for at least 330 days.",
       "Income: $90,000 Highest $130,000 The test asks for at most $130,000.",
       "US stay: 10 days Highest 31 days The test asks for less than 31 days.",
     ]
 
-    answer(scene.jo, scene.test_id, scene.dana_id, [true, true, true], true, [])
+    presence.answer(jo, "Dana", [true, true, true], true, [])
     tab.reload()
     alter(tab, [("Days abroad", "329"), ("Income", "90,000"), ("US stay", "10")])
     expect tab.texts(css(".field-error")) == ["Days abroad can't change from 340 days."]
@@ -48,34 +36,34 @@ test "a junior sees the limits before deciding, and a try outside them costs not
     alter(tab, [("Days abroad", "340"), ("Income", "90,000"), ("US stay", "31")])
     expect tab.texts(css(".try summary")) == ["Try 1 Full credit"]
     expect tab.texts(css(".worked li")) == ["US stay: 10 days → 31 days"]
-    score = scene.sue.send(Server.results.report(scene.test_id)).cases[0]
+    score = presence.author.send(Server.results.report(presence.id)).cases[0]
     expect score.solved_first_try == 1 and score.solved == 1
   })
 }
 
 test "a try may go down to the lowest, and no further" {
   play(() => {
-    scene = set_up()
-    answer(scene.jo, scene.test_id, scene.eli_id, [false, false, true], false, [[300, 0, 10]])
-    expect scene.jo.send(Server.practice.try_reversal(scene.test_id, scene.eli_id, [
+    (presence, jo) = (sues_presence([dana(), eli()]), joined("jo"))
+    presence.answer(jo, "Eli", [false, false, true], false, [[300, 0, 10]])
+    expect jo.send(Server.practice.try_reversal(presence.id, presence.id_of("Eli"), [
       299, 0, 10,
     ])) fails e and e.message == "Days abroad can't be less than 300 days."
-    expect scene.open_case(scene.eli_id).texts(css(".readings .limits"))
+    expect presence.open_case(jo, "Eli").texts(css(".readings .limits"))
       == ["Lowest 300 days, highest 329 days", "Can't change"]
   })
 }
 
 test "a stuck fact is out of reach, which counts against its threshold and has its own bar" {
   play(() => {
-    scene = set_up()
-    answer(scene.jo, scene.test_id, scene.dana_id, [true, true, true], true, [[340, 130_000, 30]])
-    tab = scene.open_case(scene.dana_id)
+    (presence, jo) = (sues_presence([dana(), eli()]), joined("jo"))
+    presence.answer(jo, "Dana", [true, true, true], true, [[340, 130_000, 30]])
+    tab = presence.open_case(jo, "Dana")
     expect tab.texts(css(".try[open] .badge")) == ["Not reversed", "Out of reach", "Not far enough"]
     alter(tab, [("Days abroad", "340"), ("Income", "100,000"), ("US stay", "31")])
     expect tab.texts(css(".try[open] .badge"))
       == ["Changed too much", "Should have stayed", "Just far enough"]
 
-    report = scene.sue.open_tab("/tests/{scene.test_id}?part=thresholds")
+    report = presence.open_report()
     expect findings(report) == [
       "Income: 1 of 1 answer",
       "US stay: 1 of 1 answer",
@@ -88,7 +76,7 @@ test "a stuck fact is out of reach, which counts against its threshold and has i
 
 test "where no reversal fits, only `Should have stayed` counts against all or any" {
   play(() => {
-    scene = set_up()
+    (presence, jo) = (sues_presence([dana(), eli()]), joined("jo"))
     var walled = dana()
     walled.facts[2].limits.highest = 30
     (details, altered, counts): (Details, List<Amount>, List<Text>) = each(
@@ -96,16 +84,17 @@ test "where no reversal fits, only `Should have stayed` counts against all or an
       (walled, [340, 130_000, 30], ["0", "0", "0"]),
       (with_limits(eli(), [fixed, fixed, Limits {}]), [320, 140_000, 11], ["0", "1", "0"]),
     )
-    id = scene.sue.send(Server.clients.add(scene.test_id, details))
-    answer(scene.jo, scene.test_id, id, [true, true, true], true, [altered])
-    report = scene.sue.open_tab("/tests/{scene.test_id}?part=thresholds")
+    id = presence.author.send(Server.clients.add(presence.id, details))
+    answer(jo, presence.id, id, [true, true, true], true, [altered])
+    report = presence.open_report()
     expect report.texts(css(".logic li strong")) == counts
   })
 }
 
 test "a decision on limits that have since changed is refused, and a decision freezes them" {
   play(() => {
-    Scene { sue, jo, test_id, eli_id, .. } = set_up()
+    (presence, jo) = (sues_presence([dana(), eli()]), joined("jo"))
+    (sue, test_id, eli_id) = (presence.author, presence.id, presence.id_of("Eli"))
     var raised = eli()
     raised.facts[0].limits.highest = 330
     stale = deciding(jo, test_id, eli_id, [false, false, true], false)

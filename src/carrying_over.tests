@@ -1,14 +1,13 @@
 // Which of a client's facts come across when they're copied to another test.
-import calls { Edit, Seen }
+import calls { Seen }
 import server/scenarios
 import ../share/eligibility { Amount, Condition, Rule, Unit }
 import ./clients { carry_over, Copied, Details, Fact, Source }
 import ./examples { dana, presence_test }
 import ./main { play }
-import ./people { invited }
 import ./plain_model { DrawnLimit, Small }
+import ./saved_test { drafted, sues_presence }
 import ./state { Client }
-import ./tests
 
 // Spellings that have the same `meaning` name the same fact.
 table Spelling | meaning: Int | words: Str {
@@ -74,30 +73,27 @@ test "a copy agrees with a plain model" (drawn_from: DrawnFacts, drawn_to: Drawn
 
 test "a value whose condition has been removed isn't carried over, or named" with scenarios {
   play(() => {
-    (sue, _) = invited("sue", :senior)
-    from_id = sue.send(Server.tests.add(presence_test()))
-    to_id = sue.send(Server.tests.add(presence_test()))
-    id = sue.send(Server.clients.add(from_id, dana()))
-    var shorter = presence_test()
-    _ = shorter.rule.conditions.remove(0)
-    _ = sue.send(Server.tests.update(from_id, Edit.of(presence_test(), shorter)))
+    from = sues_presence([dana()])
+    (sue, to) = (from.author, drafted(from.author, presence_test()))
+    from.edit_rule((edit rule) => { _ = rule.conditions.remove(0) })
 
     var details = Details { ..dana(), note: "" }
     details.facts[0] = Fact { measure: details.facts[0].measure, value: none }
-    sources = shorter.rule.conditions.map(it => Source { fact: it.fact, place: it.measure() })
-    expect sue.send(Server.clients.copied(from_id, id, to_id)) == Copied { details, sources }
+    kept = presence_test().rule.conditions[1..]
+    sources = kept.map(it => Source { fact: it.fact, place: it.measure() })
+    expect sue.send(Server.clients.copied(from.id, from.id_of("Dana"), to.id))
+      == Copied { details, sources }
   })
 }
 
 test "there's no copy of a client who has gone, or for a test that has" with scenarios {
   play(() => {
-    (sue, _) = invited("sue", :senior)
-    from_id = sue.send(Server.tests.add(presence_test()))
-    to_id = sue.send(Server.tests.add(presence_test()))
-    id = sue.send(Server.clients.add(from_id, dana()))
-    sue.send(Server.clients.remove(from_id, id, Seen.of(dana())))
-    expect sue.send(Server.clients.copied(from_id, id, to_id)) is none
-    sue.send(examples.deleting(sue, to_id))
-    expect sue.send(Server.clients.copied(from_id, id, to_id)) fails e and e.kind is :not_found
+    from = sues_presence([dana()])
+    (sue, to) = (from.author, drafted(from.author, presence_test()))
+    copying = Server.clients.copied(from.id, from.id_of("Dana"), to.id)
+    sue.send(Server.clients.remove(from.id, from.id_of("Dana"), Seen.of(dana())))
+    expect sue.send(copying) is none
+    sue.send(examples.deleting(sue, to.id))
+    expect sue.send(copying) fails e and e.kind is :not_found
   })
 }

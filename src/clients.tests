@@ -5,6 +5,7 @@ import ./account { joined }
 import ./examples { presence_client, presence_test }
 import ./main { play }
 import ./people { invited }
+import ./saved_test { drafted }
 import ./tab_steps { insist_on_saving }
 import ./tests
 
@@ -49,14 +50,14 @@ test "a senior adds a client, reads the answer key, edits them and removes them"
 test "facts stay with their conditions when the test is edited, and a new one is asked for" {
   play(() => {
     (sue, _) = invited("sue", :senior)
-    id = sue.send(Server.tests.add(presence_test()))
-    _ = sue.send(Server.clients.add(id, presence_client("Mia", [300, 90_000, 10])))
-    var edited = presence_test()
-    _ = edited.rule.conditions.remove(0)
-    edited.rule.conditions.push(Condition { id: 9, fact: "Age", threshold: 18, unit: :years })
-    _ = sue.send(Server.tests.update(id, Edit.of(presence_test(), edited)))
+    presence = drafted(sue, presence_test())
+    _ = sue.send(Server.clients.add(presence.id, presence_client("Mia", [300, 90_000, 10])))
+    presence.edit_rule((edit rule) => {
+      _ = rule.conditions.remove(0)
+      rule.conditions.push(Condition { id: 9, fact: "Age", threshold: 18, unit: :years })
+    })
 
-    tab = sue.open_tab("/tests/{id}")
+    tab = sue.open_tab("/tests/{presence.id}")
     expect tab.texts(css(".facts li"))
       == ["Income $90,000 Met", "US stay 10 days Met", "Age Missing"]
     expect tab.is_visible("Juniors won't see this client until every fact is filled in.")
@@ -69,13 +70,11 @@ test "facts stay with their conditions when the test is edited, and a new one is
 
 test "a new client's form asks for a condition that's added while it's being filled in" {
   play(() => {
-    (sue, _) = invited("sue", :senior)
-    id = sue.send(Server.tests.add(presence_test()))
-    tab = sue.open_tab("/tests/{id}/new-client")
+    presence = drafted(invited("sue", :senior).0, presence_test())
+    tab = presence.author.open_tab("/tests/{presence.id}/new-client")
     tab.type("Name", "Mia")
-    var longer = presence_test()
-    longer.rule.conditions.push(Condition { id: 9, fact: "Age", threshold: 18 })
-    _ = sue.send(Server.tests.update(id, Edit.of(presence_test(), longer)))
+    age = Condition { id: 9, fact: "Age", threshold: 18 }
+    presence.edit_rule((edit rule) => rule.conditions.push(age))
     wait(5s)
     expect tab.count(css(`input[aria-label="Age"]`)) == 1 and tab.value("Name") == "Mia"
   })
@@ -85,9 +84,9 @@ test "a client's form follows any change to the conditions, and saves each fact 
   set_time_limit(2m)
   play(() => {
     (sue, _) = invited("sue", :senior)
-    id = sue.send(Server.tests.add(presence_test()))
-    mia_id = sue.send(Server.clients.add(id, presence_client("Mia", [1, 2, 3])))
-    tab = sue.open_tab("/tests/{id}/" + each("new-client", Text("clients/{mia_id}")))
+    presence = drafted(sue, presence_test())
+    mia_id = sue.send(Server.clients.add(presence.id, presence_client("Mia", [1, 2, 3])))
+    tab = sue.open_tab("/tests/{presence.id}/" + each("new-client", Text("clients/{mia_id}")))
 
     (was, age) = (presence_test().rule.conditions, Condition { id: 9, fact: "Age", threshold: 18 })
     conditions: List<Condition> = match each(0..4) {
@@ -106,9 +105,7 @@ test "a client's form follows any change to the conditions, and saves each fact 
       tab.type(condition.fact, if is_slip { "x" } else { "{condition.id * 10}" })
     }
 
-    var edited = presence_test()
-    edited.rule.conditions = conditions
-    _ = sue.send(Server.tests.update(id, Edit.of(presence_test(), edited)))
+    presence.edit_rule((edit rule) => { rule.conditions = conditions })
     wait(5s)
     expect tab.count(css("input[inputmode=numeric][required]")) == conditions.size
     tab.type("Name", "Lee")
@@ -118,7 +115,7 @@ test "a client's form follows any change to the conditions, and saves each fact 
 
     // A form that edits a saved client stops once, to point out the change.
     insist_on_saving(tab, presses: 2)
-    lee = sue.send(Server.clients.list(id)).first_where(it => it.details.name == "Lee")
+    lee = sue.send(Server.clients.list(presence.id)).first_where(it => it.details.name == "Lee")
     expect lee?.key?.facts == conditions.map(it => it.id * 10)
   })
 }

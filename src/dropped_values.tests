@@ -1,37 +1,29 @@
 // "Not carried over" names each value that a copy's form drops when the chosen test changes.
-import calls { Edit }
 import test_tabs
 import server/scenarios { wait }
 import ../share/eligibility { Condition, max_conditions, Rule }
 import ../share/limits { Limits }
-import ./copying { not_carried_over, Scene, set_up }
+import ./copying { copy_dana, not_carried_over, three_tests }
 import ./main { play }
 import ./tab_steps { facts_in }
-import ./tests
 
 with scenarios, test_tabs
 
-fn Scene.edit_next_year(self, change: fn(edit Rule)) {
-  was = @sue.send(Server.tests.get(@next_year)).definition
-  var edited = copy was
-  change(edit edited.rule)
-  _ = @sue.send(Server.tests.update(@next_year, Edit.of(was, edited)))
-  wait(2s)
-}
-
 test "a value is named as soon as its unit changes or its condition is removed" {
   play(() => {
-    scene = set_up()
-    tab = scene.copy_dana(scene.sue, to: "Next year")
+    (presence, next_year, _) = three_tests()
+    tab = copy_dana(presence, to: next_year)
     expect not_carried_over(tab).is_empty()
-    scene.edit_next_year((edit rule) => { rule.conditions[2].unit = :months })
+    next_year.edit_rule((edit rule) => { rule.conditions[2].unit = :months })
+    wait(2s)
     expect facts_in(tab, ["Days abroad"]) == [" [..]"] and not_carried_over(tab) == ["Days abroad"]
-    scene.edit_next_year((edit rule) => { _ = rule.conditions.remove(1) })
+    next_year.edit_rule((edit rule) => { _ = rule.conditions.remove(1) })
+    wait(2s)
     expect not_carried_over(tab) == ["Days abroad", "Income"]
 
     tab.type("Days abroad", "11")
     tab.click("Save the client")
-    expect scene.clients_of(scene.next_year)[0].facts.map(it => (it.value, it.limits))
+    expect next_year.clients()[0].facts.map(it => (it.value, it.limits))
       == [(10, Limits { highest: 31 }), (11, Limits {})]
   })
 }
@@ -77,17 +69,18 @@ test "whatever happens to the chosen test, each value is either in the form or n
 ) {
   set_time_limit(5m)
   play(() => {
-    scene = set_up()
-    tab = scene.copy_dana(scene.sue, to: "Next year")
+    (presence, next_year, _) = three_tests()
+    tab = copy_dana(presence, to: next_year)
     if has_begun { tab.type("Teaching note", "She has begun.") }
     for number, step in steps {
       if step.is_missed { tab.hide() }
-      scene.edit_next_year((edit rule) => make(edit rule, step.change, 4 + number))
+      next_year.edit_rule((edit rule) => make(edit rule, step.change, 4 + number))
+      wait(2s)
       if step.is_missed and number + 1 < steps.size { continue }
       tab.show()
       wait(2s)
 
-      conditions = scene.sue.send(Server.tests.get(scene.next_year)).definition.rule.conditions
+      conditions = next_year.conditions()
       shown = conditions.map(it => tab.value(it.fact))
       missing = Original.all.filter(it => not shown.has(it.digits))
       expect not_carried_over(tab) == missing.map(it => Text(it.fact))

@@ -1,4 +1,4 @@
-// The tests and clients that the scenes use.
+// The tests and clients that the scenes use, and the calls that take more than one step.
 import calls { ExportCall, Seen }
 import server/scenarios { TestClient }
 import ../share/eligibility { Amount, Condition, Rule }

@@ -9,6 +9,7 @@ import ./examples {
 }
 import ./main { play }
 import ./people { invited }
+import ./saved_test { sues_presence }
 import ./tests
 
 with scenarios, test_tabs
@@ -33,14 +34,13 @@ test "a junior sees a test only while it's open" {
 
 test "a client who lacks a fact is hidden from juniors" {
   play(() => {
-    ((sue, _), jo) = (invited("sue", :senior), joined("jo"))
-    (id, _) = open_test(sue, presence_test(), [presence_client("Mia", [300, 90_000, 10])])
-    var longer = presence_test()
-    longer.rule.conditions.push(Condition { id: 4, fact: "Age", threshold: 18 })
-    _ = sue.send(Server.tests.update(id, Edit.of(presence_test(), longer)))
+    (presence, jo) = (sues_presence([presence_client("Mia", [300, 90_000, 10])]), joined("jo"))
+    age = Condition { id: 4, fact: "Age", threshold: 18 }
+    presence.edit_rule((edit rule) => rule.conditions.push(age))
     expect jo.send(Server.practice.list()).is_empty()
 
-    _ = sue.send(Server.clients.add(id, client_under(longer.rule, "Lee", [300, 90_000, 10, 40])))
+    lee = client_under(presence.definition().rule, "Lee", [300, 90_000, 10, 40])
+    _ = presence.author.send(Server.clients.add(presence.id, lee))
     expect jo.send(Server.practice.list())[0].cases.map(case => case.name) == ["Lee"]
   })
 }

@@ -1,72 +1,62 @@
 // A test's form warns before it erases its clients' values.
-import calls { Edit }
 import test_tabs { BrowserTab, css }
-import server/scenarios { TestClient, wait }
+import server/scenarios { wait }
 import ../share/eligibility { Condition, max_conditions }
-import ./clients { Details }
-import ./examples { dana, open_test, presence_test }
+import ./examples { dana }
 import ./main { play }
-import ./people { invited }
+import ./saved_test { SavedTest, sues_presence }
 import ./tab_steps { insist_on_saving, warnings, while_away }
-import ./tests
 
 with scenarios, test_tabs
 
-// `tab` has the form that edits Presence, whose one client is Dana.
-data Scene { sue: TestClient, test_id: Text, tab: BrowserTab }
+fn rows_in(form: BrowserTab) -> Int { form.count(css(".condition")) }
 
-fn set_up() -> Scene {
-  (sue, _) = invited("sue", :senior)
-  (test_id, _) = open_test(sue, presence_test(), [dana()])
-  Scene { sue, test_id, tab: sue.open_tab("/tests/{test_id}/edit") }
-}
-
-fn Scene.dana(self) -> Details { @sue.send(Server.clients.list(@test_id))[0].details }
-fn Scene.rows(self) -> Int { @tab.count(css(".condition")) }
-
-fn Scene.add_condition(self, fact: Str) {
-  @tab.click("Add a condition")
-  @tab.type("Fact {@rows()}", fact)
-  @tab.type("Threshold {@rows()}", "330")
+fn add_condition(form: BrowserTab, fact: Str) {
+  form.click("Add a condition")
+  form.type("Fact {rows_in(form)}", fact)
+  form.type("Threshold {rows_in(form)}", "330")
 }
 
 test "removing a saved condition is warned of, even once another has its name" {
   play(() => {
-    scene = set_up()
+    presence = sues_presence([dana()])
+    tab = presence.open_form()
     warned: List<Text> = [
       "You've removed “Days abroad”, so saving erases every client's value and limits for it.",
     ]
-    scene.tab.click("Remove condition 1")
-    expect warnings(scene.tab) == warned
-    scene.add_condition("Days abroad")
-    expect warnings(scene.tab) == warned
-    scene.tab.reload()
-    expect warnings(scene.tab) == warned
-    scene.tab.click("Cancel")
-    expect scene.dana() == dana()
+    tab.click("Remove condition 1")
+    expect warnings(tab) == warned
+    add_condition(tab, "Days abroad")
+    expect warnings(tab) == warned
+    tab.reload()
+    expect warnings(tab) == warned
+    tab.click("Cancel")
+    expect presence.client("Dana") == dana()
 
-    scene.tab.click("Edit")
-    scene.tab.click("Add a condition")
-    scene.tab.click("Remove condition 4")
-    expect warnings(scene.tab).is_empty()
+    tab.click("Edit")
+    tab.click("Add a condition")
+    tab.click("Remove condition 4")
+    expect warnings(tab).is_empty()
   })
 }
 
 test "a condition that's added elsewhere while she's away isn't called removed" {
   play(() => {
-    scene = set_up()
-    scene.tab.click("Remove condition 1")
-    scene.take_step(:add_elsewhere(is_away: true), 0)
-    expect warnings(scene.tab).size == 1 and warnings(scene.tab)[0].contains("“Days abroad”")
+    presence = sues_presence([dana()])
+    tab = presence.open_form()
+    tab.click("Remove condition 1")
+    take_step(presence, tab, :add_elsewhere(is_away: true), 0)
+    expect warnings(tab).size == 1 and warnings(tab)[0].contains("“Days abroad”")
   })
 }
 
 test "the warning shows on a device that can store nothing" {
   play(() => {
-    scene = set_up()
-    scene.tab.set_storage_full(true)
-    scene.tab.click("Remove condition 1")
-    expect warnings(scene.tab).size == 1
+    presence = sues_presence([dana()])
+    tab = presence.open_form()
+    tab.set_storage_full(true)
+    tab.click("Remove condition 1")
+    expect warnings(tab).size == 1
   })
 }
 
@@ -84,46 +74,33 @@ type Step =
 
 type Steps = List<Step> where it.size <= 6
 
-fn Scene.conditions(self) -> List<Condition> {
-  @sue.send(Server.tests.get(@test_id)).definition.rule.conditions
-}
-
-// Adds a condition as another tab would, and gives Dana a value for it.
-fn Scene.add_elsewhere(self, added: Condition) {
-  was = @sue.send(Server.tests.get(@test_id)).definition
-  var longer = copy was
-  longer.rule.conditions.push(added)
-  _ = @sue.send(Server.tests.update(@test_id, Edit.of(was, longer)))
-
-  shown = @sue.send(Server.clients.list(@test_id))[0]
-  var filled = copy shown.details
-  filled.facts[was.rule.conditions.size].value = 7
-  _ = @sue.send(Server.clients.update(@test_id, shown.id, Edit.of(shown.details, filled)))
-}
-
 // `number` is the step's own, and keeps the names apart.
-fn Scene.take_step(self, step: Step, number: Int) {
-  rows = @rows()
+fn take_step(presence: SavedTest, tab: BrowserTab, step: Step, number: Int) {
+  rows = rows_in(tab)
 
   // A test with too many conditions is refused, and the form may not yet show those added
   // elsewhere.
-  has_room = rows + (@conditions().size - 3) < max_conditions
+  has_room = rows + (presence.conditions().size - 3) < max_conditions
   match step {
-    :remove(row) => if rows > 1 { @tab.click("Remove condition {row % rows + 1}") }
+    :remove(row) => if rows > 1 { tab.click("Remove condition {row % rows + 1}") }
     :replace(row) => if has_room {
-      @add_condition(@tab.value("Fact {row % rows + 1}"))
-      @tab.click("Remove condition {row % rows + 1}")
+      add_condition(tab, tab.value("Fact {row % rows + 1}"))
+      tab.click("Remove condition {row % rows + 1}")
     }
-    :rename(row) => @tab.type("Fact {row % rows + 1}", "Renamed {number}")
+    :rename(row) => tab.type("Fact {row % rows + 1}", "Renamed {number}")
     :new_unit(row) =>
-      @tab.type("Unit {row % rows + 1}", if number % 2 == 0 { "years" } else { "days" })
-    :add => if has_room { @add_condition("Added {number}") }
+      tab.type("Unit {row % rows + 1}", if number % 2 == 0 { "years" } else { "days" })
+    :add => if has_room { add_condition(tab, "Added {number}") }
     :add_elsewhere(is_away) => if has_room {
-      while_away(@tab, if is_away { :on_another_screen } else { :watching }, () => {
-        @add_elsewhere(Condition { id: 4 + number, fact: "Theirs {number}", threshold: 5 })
+      while_away(tab, if is_away { :on_another_screen } else { :watching }, () => {
+        added = Condition { id: 4 + number, fact: "Theirs {number}", threshold: 5 }
+        presence.edit_rule((edit rule) => rule.conditions.push(added))
+        presence.edit_client("Dana", (edit details) => {
+          details.facts[details.facts.size - 1].value = 7
+        })
       })
     }
-    :reload => @tab.reload()
+    :reload => tab.reload()
   }
 
   wait(2s)
@@ -132,18 +109,19 @@ fn Scene.take_step(self, step: Step, number: Int) {
 test "the form warns of just the facts whose values are erased by saving it" (steps: Steps) {
   set_time_limit(5m)
   play(() => {
-    scene = set_up()
-    for number, step in steps { scene.take_step(step, number) }
-    (conditions, before) = (scene.conditions(), scene.dana().facts)
+    presence = sues_presence([dana()])
+    tab = presence.open_form()
+    for number, step in steps { take_step(presence, tab, step, number) }
+    (conditions, before) = (presence.conditions(), presence.client("Dana").facts)
 
     // A warning's first quotation is the fact's saved name.
-    warned = warnings(scene.tab).map(it => Text((it.cut_text("“").1 else "").cut_text("”").0))
+    warned = warnings(tab).map(it => Text((it.cut_text("“").1 else "").cut_text("”").0))
 
     // The first press may stop to point out what was added elsewhere.
-    insist_on_saving(scene.tab, presses: 2)
-    expect not scene.tab.is_visible("Save")
+    insist_on_saving(tab, presses: 2)
+    expect not tab.is_visible("Save")
 
-    after = scene.dana().facts
+    after = presence.client("Dana").facts
     erased = List.filled_by(before.size, i => i).filter(i => not after.has(before[i]))
     expect warned.sorted() == erased.map(i => Text(conditions[i].fact)).sorted()
   })

@@ -34,9 +34,9 @@ pub fn SavedTest.id_of(self, name: Str) -> Text {
 
 // ## What the server has now
 
-pub fn SavedTest.conditions(self) -> List<Condition> {
-  @author.send(Server.tests.get(@id)).definition.rule.conditions
-}
+pub fn SavedTest.definition(self) -> Definition { @author.send(Server.tests.get(@id)).definition }
+
+pub fn SavedTest.conditions(self) -> List<Condition> { @definition().rule.conditions }
 
 pub fn SavedTest.clients(self) -> List<Details> {
   @author.send(Server.clients.list(@id)).map(it => it.details)
@@ -49,7 +49,7 @@ pub fn SavedTest.client(self, name: Str) -> Details {
 // ## What its author does, as from another tab
 
 pub fn SavedTest.edit_rule(self, change: fn(edit Rule)) {
-  was = @author.send(Server.tests.get(@id)).definition
+  was = @definition()
   var edited = copy was
   change(edit edited.rule)
   _ = @author.send(Server.tests.update(@id, Edit.of(was, edited)))

@@ -4,15 +4,14 @@ import test_server
 import test_tabs { BrowserTab }
 import server/scenarios { wait }
 import ./clients { Details }
-import ./copying { Scene, set_up }
+import ./copying { copy_dana, three_tests }
 import ./main { play }
+import ./saved_test { SavedTest }
 import ./tab_steps { leave_and_return }
 
 with scenarios, test_tabs
 
 const save = "Save the client"
-
-fn Scene.copies(self) -> Int { @clients_of(@next_year).size }
 
 fn save_and_hear_nothing(tab: BrowserTab) {
   tab.set_network(:lost_reply(test_server.every_time), only: "/_calls/")
@@ -21,25 +20,25 @@ fn save_and_hear_nothing(tab: BrowserTab) {
   tab.set_network(:ok)
 }
 
-fn Scene.choose_afresh(self, tab: BrowserTab) {
-  tab.visit("/tests/{@presence}")
+fn choose_afresh(tab: BrowserTab, presence: SavedTest) {
+  tab.visit("/tests/{presence.id}")
   tab.click("Dana: Copy to…")
   tab.click("Next year")
 }
 
 test "a copy whose reply was lost isn't saved again after a reload, but a fresh one is" {
   play(() => {
-    scene = set_up()
-    tab = scene.copy_dana(scene.sue, to: "Next year")
+    (presence, next_year, _) = three_tests()
+    tab = copy_dana(presence, to: next_year)
     if each(false, true) { tab.type("Teaching note", "Mind the new limit.") }
     save_and_hear_nothing(tab)
     tab.reload()
     if tab.is_visible(save) { tab.click(save) }
-    expect scene.copies() == 1
+    expect next_year.clients().size == 1
 
-    scene.choose_afresh(tab)
+    choose_afresh(tab, presence)
     tab.click(save)
-    expect scene.copies() == 2
+    expect next_year.clients().size == 2
   })
 }
 
@@ -47,17 +46,16 @@ const saved = "This copy has been saved. To make another, choose “Copy to…�
 
 test "a saved copy's form says so in place of its fields, even once the copy has been edited" {
   play(() => {
-    scene = set_up()
-    tab = scene.copy_dana(scene.sue, to: "Next year")
+    (presence, next_year, _) = three_tests()
+    tab = copy_dana(presence, to: next_year)
     tab.type("Teaching note", "Mind the new limit.")
     expect not tab.is_visible(saved)
     tab.click(save)
-    expect tab.address() == "/tests/{scene.next_year}"
-      and not tab.screen().contains("You had typed")
+    expect tab.address() == "/tests/{next_year.id}" and not tab.screen().contains("You had typed")
 
-    added = scene.sue.send(Server.clients.list(scene.next_year))[0]
+    added = presence.author.send(Server.clients.list(next_year.id))[0]
     renaming = Edit.of(added.details, Details { ..added.details, name: "Dee" })
-    _ = scene.sue.send(Server.clients.update(scene.next_year, added.id, renaming))
+    _ = presence.author.send(Server.clients.update(next_year.id, added.id, renaming))
     tab.back()
     expect tab.is_visible(saved) and not tab.is_visible(save)
     tab.click("Go to the test")
@@ -67,14 +65,14 @@ test "a saved copy's form says so in place of its fields, even once the copy has
 
 test "two tabs that save one copy at once add one client" {
   play(() => {
-    scene = set_up()
-    tab = scene.copy_dana(scene.sue, to: "Next year")
-    other = scene.sue.open_tab(tab.address())
+    (presence, next_year, _) = three_tests()
+    tab = copy_dana(presence, to: next_year)
+    other = presence.author.open_tab(tab.address())
     tab.set_network(:late_request(1s))
     tab.click(save)
     other.click(save)
     wait(1m)
-    expect scene.copies() == 1 and tab.is_visible(saved)
+    expect next_year.clients().size == 1 and tab.is_visible(saved)
   })
 }
 
@@ -106,10 +104,10 @@ test "each choice adds one client, however often and wherever its form is saved"
 ) {
   set_time_limit(5m)
   play(() => {
-    scene = set_up()
-    var tab = scene.sue.open_tab("/tests")
+    (presence, next_year, _) = three_tests()
+    var tab = presence.author.open_tab("/tests")
     for earlier, steps in [first, second] {
-      scene.choose_afresh(tab)
+      choose_afresh(tab, presence)
       var left_open = List<BrowserTab>()
       for step in steps {
         match step {
@@ -119,7 +117,7 @@ test "each choice adds one client, however often and wherever its form is saved"
           :look_away => leave_and_return(tab, :on_another_screen)
           :second_tab => {
             left_open.push(tab)
-            tab = scene.sue.open_tab(tab.address())
+            tab = presence.author.open_tab(tab.address())
           }
         }
       }
@@ -129,7 +127,7 @@ test "each choice adds one client, however often and wherever its form is saved"
       }
 
       wait(10s)
-      expect scene.copies() == earlier + 1
+      expect next_year.clients().size == earlier + 1
     }
   })
 }

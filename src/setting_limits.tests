@@ -1,5 +1,4 @@
 // How a senior limits a client's facts, and what becomes of the limits when the test changes.
-import calls { Edit }
 import test_tabs { css }
 import server/scenarios { TestClient, wait }
 import ../share/limits { Limits }
@@ -7,6 +6,7 @@ import ./clients { Details }
 import ./examples { dana, eli, fixed, open_test, presence_test, with_limits }
 import ./main { play }
 import ./people { invited }
+import ./saved_test { sues_presence }
 import ./tests
 
 with scenarios, test_tabs
@@ -59,9 +59,8 @@ test "a senior gives a client limits, and one that the value breaks is refused a
 
 test "a broken limit can be mended by changing the value, or by fixing the fact" {
   play(() => {
-    (sue, _) = invited("sue", :senior)
-    (id, ids) = open_test(sue, presence_test(), [eli()])
-    tab = sue.open_tab("/tests/{id}/clients/{ids[0]}")
+    presence = sues_presence([eli()])
+    tab = presence.open_client_form("Eli")
     tab.type("Days abroad", "330")
     tab.click("Save the client")
     expect tab.attribute("Days abroad: highest", "aria-invalid") == "true"
@@ -72,15 +71,14 @@ test "a broken limit can be mended by changing the value, or by fixing the fact"
     }
 
     tab.click("Save the client")
-    expect tab.address() == "/tests/{id}"
+    expect tab.address() == "/tests/{presence.id}"
   })
 }
 
 test "`Can't change` takes the place of a lowest and a highest, once any slip in them is mended" {
   play(() => {
-    (sue, _) = invited("sue", :senior)
-    (id, ids) = open_test(sue, presence_test(), [eli()])
-    tab = sue.open_tab("/tests/{id}/clients/{ids[0]}")
+    presence = sues_presence([eli()])
+    tab = presence.open_client_form("Eli")
     tab.type("Days abroad: lowest", "x")
     tab.click("Days abroad: can't change")
     tab.type("Days abroad: lowest", "5")
@@ -88,15 +86,14 @@ test "`Can't change` takes the place of a lowest and a highest, once any slip in
     tab.type("Days abroad", "335")
     tab.click("US stay: can't change")
     tab.click("Save the client")
-    expect saved_limits(sue, id) == [fixed, Limits {}, Limits {}]
+    expect saved_limits(presence.author, presence.id) == [fixed, Limits {}, Limits {}]
   })
 }
 
 test "a client's form says when nothing would reverse the result, as the senior types" {
   play(() => {
-    (sue, _) = invited("sue", :senior)
-    (id, ids) = open_test(sue, presence_test(), [dana()])
-    tab = sue.open_tab("/tests/{id}/clients/{ids[0]}")
+    presence = sues_presence([dana()])
+    tab = presence.open_client_form("Dana")
     expect not tab.is_visible("Nothing would change the answer")
     tab.type("US stay: highest", "30")
     expect tab.is_visible("Nothing would change the answer")
@@ -126,12 +123,9 @@ test "the server keeps no limit that the form wouldn't send" {
 
 test "an answer key that's on screen follows the removal of the one stuck fact" {
   play(() => {
-    (sue, _) = invited("sue", :senior)
-    (id, _) = open_test(sue, presence_test(), [eli()])
-    tab = sue.open_tab("/tests/{id}")
-    var shorter = presence_test()
-    _ = shorter.rule.conditions.remove(0)
-    _ = sue.send(Server.tests.update(id, Edit.of(presence_test(), shorter)))
+    presence = sues_presence([eli()])
+    tab = presence.author.open_tab("/tests/{presence.id}")
+    presence.edit_rule((edit rule) => { _ = rule.conditions.remove(0) })
     wait(15s)
     expect tab.texts(css(".worked li")) == ["Income: $140,000 → $130,000"]
   })

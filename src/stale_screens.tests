@@ -4,9 +4,10 @@ import test_tabs { BrowserTab }
 import server/scenarios { TestClient, wait }
 import ./account { signed_in }
 import ./clients { Details }
-import ./examples { accounts_client, accounts_test, open_test }
+import ./examples { accounts_client, accounts_test }
 import ./main { play }
 import ./people { invited }
+import ./saved_test { opened, SavedTest }
 import ./tests { Definition }
 
 with scenarios, test_tabs
@@ -14,20 +15,13 @@ with scenarios, test_tabs
 type Press = delete_test | remove_client | save_test | save_client
 type Change = reword_test | add_client | name | story | note | fact
 
-// Sue's test has one client, Mia.
-data Scene { sue: TestClient, test_id: Text, client_id: Text }
-
 fn mia() -> Details { accounts_client("Mia", [1, 2]) }
 
-fn set_up() -> Scene {
-  (sue, _) = invited("sue", :senior)
-  (test_id, ids) = open_test(sue, accounts_test(), [mia()])
-  Scene { sue, test_id, client_id: ids[0] }
-}
+fn sues_accounts() -> SavedTest { opened(invited("sue", :senior).0, accounts_test(), [mia()]) }
 
 // An admin presses a button, and the request takes ten seconds to arrive.
-fn Scene.press_slowly(self, press: Press) {
-  tab = signed_in("admin").open_tab("/tests/{@test_id}")
+fn press_slowly(accounts: SavedTest, press: Press) {
+  tab = signed_in("admin").open_tab("/tests/{accounts.id}")
   button = get_ready(tab, press)
   tab.set_network(:late_request(10s))
   tab.click(button)
@@ -57,27 +51,21 @@ fn get_ready(tab: BrowserTab, press: Press) -> Str {
   }
 }
 
-fn Scene.definitions(self) -> List<Definition> {
-  @sue.send(Server.tests.list()).map(it => it.definition)
-}
-
-fn Scene.clients(self) -> List<Details> {
-  if @definitions().is_empty() { return [] }
-  @sue.send(Server.clients.list(@test_id)).map(it => it.details)
+fn definitions(senior: TestClient) -> List<Definition> {
+  senior.send(Server.tests.list()).map(it => it.definition)
 }
 
 test "what a senior saves outlasts any press that was made before it" {
   set_time_limit(2m)
   play(() => {
-    scene = set_up()
-    Scene { sue, test_id, client_id } = scene
-    scene.press_slowly(each(Press.all))
+    accounts = sues_accounts()
+    press_slowly(accounts, each(Press.all))
     change = each(Change.all)
     if change is :reword_test {
       reworded = Definition { ..accounts_test(), background: "Sue's" }
-      _ = sue.send(Server.tests.update(test_id, Edit.of(accounts_test(), reworded)))
+      _ = accounts.author.send(Server.tests.update(accounts.id, Edit.of(accounts_test(), reworded)))
       wait(1m)
-      expect scene.definitions() == [reworded]
+      expect definitions(accounts.author) == [reworded]
       return
     }
 
@@ -89,26 +77,27 @@ test "what a senior saves outlasts any press that was made before it" {
     }
 
     if change is :add_client {
-      _ = sue.send(Server.clients.add(test_id, details))
+      _ = accounts.author.send(Server.clients.add(accounts.id, details))
     } else {
-      _ = sue.send(Server.clients.update(test_id, client_id, Edit.of(mia(), details)))
+      editing = Server.clients.update(accounts.id, accounts.id_of("Mia"), Edit.of(mia(), details))
+      _ = accounts.author.send(editing)
     }
 
     wait(1m)
-    expect scene.clients().has(details)
+    expect accounts.clients().has(details)
   })
 }
 
 test "a slow press still works if nothing has changed" {
   play(() => {
-    (scene, press) = (set_up(), each(Press.all))
-    scene.press_slowly(press)
+    (accounts, press) = (sues_accounts(), each(Press.all))
+    press_slowly(accounts, press)
     wait(1m)
     expect match press {
-      :delete_test => scene.definitions().is_empty()
-      :remove_client => scene.clients().is_empty()
-      :save_test => scene.definitions()[0].title == "The admin's"
-      :save_client => scene.clients()[0].name == "The admin's"
+      :delete_test => definitions(accounts.author).is_empty()
+      :remove_client => accounts.clients().is_empty()
+      :save_test => definitions(accounts.author)[0].title == "The admin's"
+      :save_client => accounts.clients()[0].name == "The admin's"
     }
   })
 }

@@ -1,32 +1,29 @@
 // A copy's form, while other things happen around it.
-import calls { Edit, Seen }
+import calls { Seen }
 import test_tabs { BrowserTab, css }
 import server/scenarios { wait }
 import ../share/limits { Limits }
 import ./clients { Details }
-import ./copying { next_year_test, not_carried_over, Scene, set_up, words_in }
-import ./examples { dana, presence_client, presence_test }
+import ./copying { copy_dana, not_carried_over, three_tests, words_in }
+import ./examples { dana, presence_client }
 import ./main { play }
+import ./saved_test { SavedTest }
 import ./tab_steps { facts_in, leave_and_return, ways_to_return }
-import ./tests
 
 with scenarios, test_tabs
 
 type Change = edited | removed | test_deleted | unit_changed
 
-fn change_the_original(scene: Scene, change: Change) {
+fn change_the_original(presence: SavedTest, change: Change) {
+  sue = presence.author
   match change {
-    :edited => {
-      edit_to_dee = Edit.of(dana(), presence_client("Dee", [1, 2, 3]))
-      _ = scene.sue.send(Server.clients.update(scene.presence, scene.dana, edit_to_dee))
-    }
-    :removed => scene.sue.send(Server.clients.remove(scene.presence, scene.dana, Seen.of(dana())))
-    :test_deleted => scene.sue.send(examples.deleting(scene.sue, scene.presence))
-    :unit_changed => {
-      var edited = presence_test()
-      edited.rule.conditions[0].unit = :months
-      _ = scene.sue.send(Server.tests.update(scene.presence, Edit.of(presence_test(), edited)))
-    }
+    :edited => presence.edit_client("Dana", (edit details) => {
+      details = presence_client("Dee", [1, 2, 3])
+    })
+    :removed =>
+      sue.send(Server.clients.remove(presence.id, presence.id_of("Dana"), Seen.of(dana())))
+    :test_deleted => sue.send(examples.deleting(sue, presence.id))
+    :unit_changed => presence.edit_rule((edit rule) => { rule.conditions[0].unit = :months })
   }
 }
 
@@ -36,15 +33,16 @@ fn next_years_facts(form: BrowserTab) -> List<Text> {
 
 test "nothing that's done to the original changes a form that's open" {
   play(() => {
-    (scene, has_begun) = (set_up(), each(true, false))
-    tab = scene.copy_dana(scene.sam, to: "Wealth")
+    (presence, _, wealth) = three_tests()
+    has_begun = each(true, false)
+    tab = copy_dana(presence, to: wealth)
     if has_begun { tab.type("Net worth", "5") }
-    change_the_original(scene, each(Change.all))
+    change_the_original(presence, each(Change.all))
     wait(5s)
     expect not_carried_over(tab) == ["Days abroad", "US stay"]
     if not has_begun { tab.type("Net worth", "5") }
     tab.click("Save the client")
-    saved = scene.clients_of(scene.wealth)[1]
+    saved = wealth.clients()[1]
     expect (saved.name, saved.story) == ("Dana", "Dana lives in Oslo.")
     expect saved.facts.map(it => (it.value, it.limits))
       == [(5, Limits {}), (90_000, Limits { highest: 130_000 })]
@@ -53,10 +51,10 @@ test "nothing that's done to the original changes a form that's open" {
 
 test "a form that's opened again has the original as they now are" {
   play(() => {
-    scene = set_up()
-    tab = scene.copy_dana(scene.sue, to: "Next year")
+    (presence, next_year, _) = three_tests()
+    tab = copy_dana(presence, to: next_year)
     tab.back()
-    change_the_original(scene, :edited)
+    change_the_original(presence, :edited)
     wait(5s)
     tab.click("Dee: Copy to…")
     tab.click("Next year")
@@ -66,9 +64,9 @@ test "a form that's opened again has the original as they now are" {
 
 test "a form that's opened once the original has gone says so, and is blank" {
   play(() => {
-    scene = set_up()
-    tab = scene.copy_dana(scene.sue, to: "Next year")
-    change_the_original(scene, each(Change.removed, :test_deleted))
+    (presence, next_year, _) = three_tests()
+    tab = copy_dana(presence, to: next_year)
+    change_the_original(presence, each(Change.removed, :test_deleted))
     tab.reload()
     expect tab.is_visible("The original has been removed, so nothing was copied.")
     expect words_in(tab) == ["", "", ""] and next_years_facts(tab) == [" [..]", " [..]", " [..]"]
@@ -77,8 +75,8 @@ test "a form that's opened once the original has gone says so, and is blank" {
 
 test "what she has changed or cleared is still so after a reload, or a look at another screen" {
   play(() => {
-    scene = set_up()
-    tab = scene.copy_dana(scene.sue, to: "Next year")
+    (presence, next_year, _) = three_tests()
+    tab = copy_dana(presence, to: next_year)
     tab.type("Story", "")
     tab.type("Teaching note", "Mind the new limit.")
     tab.type("US Stay: highest", "")
@@ -93,32 +91,31 @@ test "what she has changed or cleared is still so after a reload, or a look at a
 
 test "what's typed for one copy doesn't turn up in another, or in a blank form" {
   play(() => {
-    scene = set_up()
-    _ = scene.sue.send(Server.clients.add(scene.presence, presence_client("Lee", [1, 2, 3])))
-    tab = scene.copy_dana(scene.sue, to: "Next year")
+    (presence, next_year, _) = three_tests()
+    _ = presence.author.send(Server.clients.add(presence.id, presence_client("Lee", [1, 2, 3])))
+    tab = copy_dana(presence, to: next_year)
     tab.type("Teaching note", "About Dana.")
     tab.back()
     tab.click("Lee: Copy to…")
     tab.click("Next year")
     expect words_in(tab) == ["Lee", "", ""]
-    tab.visit("/tests/{scene.next_year}/new-client")
+    tab.visit("/tests/{next_year.id}/new-client")
     expect words_in(tab) == ["", "", ""] and next_years_facts(tab) == [" [..]", " [..]", " [..]"]
   })
 }
 
 test "days that came across aren't saved as months if the chosen test changes meanwhile" {
   play(() => {
-    (scene, has_heard) = (set_up(), each(true, false))
-    tab = scene.copy_dana(scene.sue, to: "Next year")
+    (presence, next_year, _) = three_tests()
+    has_heard = each(true, false)
+    tab = copy_dana(presence, to: next_year)
     if each(true, false) { tab.type("Teaching note", "She has begun.") }
     if not has_heard {
       tab.set_network(:late_request(10s))
       tab.click("Save the client")
     }
 
-    var edited = next_year_test()
-    edited.rule.conditions[2].unit = :months
-    _ = scene.sue.send(Server.tests.update(scene.next_year, Edit.of(next_year_test(), edited)))
+    next_year.edit_rule((edit rule) => { rule.conditions[2].unit = :months })
     wait(1m)
     if has_heard {
       expect next_years_facts(tab) == ["10 [..31]", "90000 [..130000]", " [..]"]
@@ -126,7 +123,7 @@ test "days that came across aren't saved as months if the chosen test changes me
       tab.click("Save the client")
     }
 
-    saved = scene.clients_of(scene.next_year)[0].facts
+    saved = next_year.clients()[0].facts
     expect saved.map(it => it.value) == [10, 90_000, if has_heard { 11 } else { none }]
     expect saved[2].limits == Limits {}
   })
@@ -134,9 +131,9 @@ test "days that came across aren't saved as months if the chosen test changes me
 
 test "two seniors copy one client at once, and a lost reply saves no second copy" {
   play(() => {
-    scene = set_up()
-    sues = scene.copy_dana(scene.sue, to: "Next year")
-    sams = scene.copy_dana(scene.sam, to: "Wealth")
+    (presence, next_year, wealth) = three_tests()
+    sues = copy_dana(presence, to: next_year)
+    sams = copy_dana(presence, to: wealth)
     sams.type("Net worth", "5")
     sues.set_network(:lost_reply(1))
     sues.click("Save the client")
@@ -144,6 +141,6 @@ test "two seniors copy one client at once, and a lost reply saves no second copy
     wait(1m)
     expect sues.texts(css(".client h3")) == ["Dana"]
     expect sams.texts(css(".client h3")) == ["Walt", "Dana"]
-    expect scene.clients_of(scene.presence) == [dana()]
+    expect presence.clients() == [dana()]
   })
 }

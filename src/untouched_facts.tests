@@ -1,81 +1,62 @@
 // A fact that a senior hasn't touched in a client's form shows as it's saved, and stays so.
-import calls { Edit }
 import test_tabs { BrowserTab, css }
-import server/scenarios { TestClient, wait }
-import ../share/eligibility { Amount, Condition, Measure, Rule }
+import server/scenarios { wait }
+import ../share/eligibility { Amount, Condition, Measure }
 import ../share/limits { Limits }
 import ./clients { Details, Fact }
-import ./examples { dana, fixed, open_test, presence_test }
+import ./examples { dana, fixed }
 import ./main { play }
-import ./people { invited }
+import ./saved_test { SavedTest, sues_presence }
 import ./tab_steps { Absence, facts_in, insist_on_saving, while_away }
-import ./tests
 
 with scenarios, test_tabs
 
-// `tab` has Dana's form. The methods are what Sue does elsewhere.
-data Scene { sue: TestClient, test_id: Text, dana_id: Text, tab: BrowserTab }
-
-fn set_up() -> Scene {
-  (sue, _) = invited("sue", :senior)
-  (test_id, ids) = open_test(sue, presence_test(), [dana()])
-  Scene { sue, test_id, dana_id: ids[0], tab: sue.open_tab("/tests/{test_id}/clients/{ids[0]}") }
-}
-
-fn Scene.dana(self) -> Details { @sue.send(Server.clients.get(@test_id, @dana_id)).details }
-
-fn Scene.edit_rule(self, change: fn(edit Rule)) {
-  was = @sue.send(Server.tests.get(@test_id)).definition
-  var edited = copy was
-  change(edit edited.rule)
-  _ = @sue.send(Server.tests.update(@test_id, Edit.of(was, edited)))
-}
-
-fn Scene.fill_in(self, at: Int, value: Amount, limits: Limits) {
-  was = @dana()
-  var edited = copy was
-  edited.facts[at] = Fact { measure: was.facts[at].measure, value, limits }
-  _ = @sue.send(Server.clients.update(@test_id, @dana_id, Edit.of(was, edited)))
+fn fill_in(presence: SavedTest, at: Int, value: Amount, limits: Limits) {
+  presence.edit_client("Dana", (edit details) => {
+    details.facts[at] = Fact { measure: details.facts[at].measure, value, limits }
+  })
 }
 
 // The form hears nothing until she's back.
 const unheard: List<Absence> = [:hidden, :offline, :offline_then_reloading, :on_another_screen]
 
 // One press has to be enough, with no question asked.
-fn Scene.save_a_note(self) {
-  before = @dana()
-  @tab.type("Teaching note", "A new note.")
-  @tab.click("Save the client")
-  expect @dana() == Details { ..before, note: "A new note." }
+fn save_a_note(presence: SavedTest, tab: BrowserTab) {
+  before = presence.client("Dana")
+  tab.type("Teaching note", "A new note.")
+  tab.click("Save the client")
+  expect presence.client("Dana") == Details { ..before, note: "A new note." }
 }
 
 test "a condition that was added and filled in elsewhere shows its value and its limit" {
   play(() => {
-    scene = set_up()
-    while_away(scene.tab, each(unheard), () => {
+    presence = sues_presence([dana()])
+    tab = presence.open_client_form("Dana")
+    while_away(tab, each(unheard), () => {
       age = Condition { id: 4, fact: "Age", threshold: 65, unit: :years }
-      scene.edit_rule((edit rule) => rule.conditions.push(age))
-      scene.fill_in(3, 70, fixed)
+      presence.edit_rule((edit rule) => rule.conditions.push(age))
+      fill_in(presence, 3, 70, fixed)
     })
 
     wait(10s)
-    expect facts_in(scene.tab, ["Age"]) == ["70 [fixed]"]
-    scene.save_a_note()
-    expect scene.tab.texts(css(".worked li")) == ["US stay: 10 days → 31 days"]
+    expect facts_in(tab, ["Age"]) == ["70 [fixed]"]
+    save_a_note(presence, tab)
+    expect tab.texts(css(".worked li")) == ["US stay: 10 days → 31 days"]
   })
 }
 
 test "so does a fact that was given a new unit and filled in again" {
   play(() => {
-    scene = set_up()
-    while_away(scene.tab, each(unheard), () => {
-      scene.edit_rule((edit rule) => { rule.conditions[2].unit = :months })
-      scene.fill_in(2, 1, fixed)
+    presence = sues_presence([dana()])
+    tab = presence.open_client_form("Dana")
+    while_away(tab, each(unheard), () => {
+      presence.edit_rule((edit rule) => { rule.conditions[2].unit = :months })
+      fill_in(presence, 2, 1, fixed)
     })
 
     wait(10s)
-    expect facts_in(scene.tab, ["US stay"]) == ["1 [fixed]"]
-    scene.save_a_note()
+    expect facts_in(tab, ["US stay"]) == ["1 [fixed]"]
+    save_a_note(presence, tab)
   })
 }
 
@@ -100,27 +81,23 @@ type Step =
 
 type Steps = List<Step> where it.size <= 6
 
-fn Scene.conditions(self) -> List<Condition> {
-  @sue.send(Server.tests.get(@test_id)).definition.rule.conditions
-}
-
 // Each condition that's added takes `next_id`.
-fn Scene.make(self, change: Change, edit next_id: Int) {
-  size = @conditions().size
+fn make(presence: SavedTest, change: Change, edit next_id: Int) {
+  size = presence.conditions().size
   match change {
     :add => if size < eligibility.max_conditions {
       added = Condition { id: next_id, fact: "Fact {next_id}", threshold: 5 }
-      @edit_rule((edit rule) => rule.conditions.push(added))
+      presence.edit_rule((edit rule) => rule.conditions.push(added))
       next_id += 1
     }
     :remove(at) => if size > 1 {
-      @edit_rule((edit rule) => { _ = rule.conditions.remove(at % size) })
+      presence.edit_rule((edit rule) => { _ = rule.conditions.remove(at % size) })
     }
-    :new_unit(at) => @edit_rule((edit rule) => {
+    :new_unit(at) => presence.edit_rule((edit rule) => {
       edit condition = rule.conditions[at % size]
       condition.unit = if condition.unit is :days { :months } else { :days }
     })
-    :swap(at) => @edit_rule((edit rule) => rule.conditions.swap(0, at % size))
+    :swap(at) => presence.edit_rule((edit rule) => rule.conditions.swap(0, at % size))
     :fill(at, value, limit) => {
       limits = match limit {
         :no_limit => Limits {}
@@ -128,8 +105,8 @@ fn Scene.make(self, change: Change, edit next_id: Int) {
         :highest => Limits { highest: value * 1_000_000 }
       }
 
-      for i, fact in @dana().facts {
-        if i == at % size or fact.value is none { @fill_in(i, value, limits) }
+      for i, fact in presence.client("Dana").facts {
+        if i == at % size or fact.value is none { fill_in(presence, i, value, limits) }
       }
     }
   }
@@ -143,11 +120,11 @@ fn as_in_a_form(fact: Fact) -> Text {
 
 fn digits(amount: Amount?) -> Text { amount.map(it => "{it}") else "" }
 
-fn Scene.expect_saved_facts_to_show(self, touched: [Measure]) {
-  saved = @dana().facts
-  for i, condition in @conditions() {
+fn expect_saved_facts_to_show(presence: SavedTest, tab: BrowserTab, touched: [Measure]) {
+  saved = presence.client("Dana").facts
+  for i, condition in presence.conditions() {
     if touched.has(condition.measure()) { continue }
-    expect facts_in(@tab, [condition.fact]) == [as_in_a_form(saved[i])]
+    expect facts_in(tab, [condition.fact]) == [as_in_a_form(saved[i])]
   }
 }
 
@@ -157,19 +134,19 @@ test "whatever happens elsewhere, a fact that she hasn't touched shows as saved,
 ) {
   set_time_limit(5m)
   play(() => {
-    scene = set_up()
-    tab = scene.tab
+    presence = sues_presence([dana()])
+    tab = presence.open_client_form("Dana")
     var touched = List<Measure>(), next_id = 4
     for step in steps {
-      conditions = scene.conditions()
+      conditions = presence.conditions()
       match step {
         :watch(change) => {
-          scene.make(change, edit next_id)
+          make(presence, change, edit next_id)
           wait(5s)
         }
         :miss(absence, changes) => {
           while_away(tab, absence, () => {
-            for change in changes { scene.make(change, edit next_id) }
+            for change in changes { make(presence, change, edit next_id) }
           })
 
           wait(10s)
@@ -189,15 +166,15 @@ test "whatever happens elsewhere, a fact that she hasn't touched shows as saved,
         }
       }
 
-      scene.expect_saved_facts_to_show(touched)
+      expect_saved_facts_to_show(presence, tab, touched)
     }
 
-    before = scene.dana().facts
+    before = presence.client("Dana").facts
     answer = if keeps_hers { "Keep mine" } else { "Use theirs" }
     tab.type("Name", "Dee")
     for _ in 0..4 {
       if not tab.is_visible("Save the client") { break }
-      for condition in scene.conditions() {
+      for condition in presence.conditions() {
         if tab.value(condition.fact) is not ("" | "x") { continue }
         tab.type(condition.fact, "1")
         touched.push(condition.measure())
@@ -206,7 +183,7 @@ test "whatever happens elsewhere, a fact that she hasn't touched shows as saved,
       insist_on_saving(tab, presses: 1, answer: answer)
     }
 
-    after = scene.dana()
+    after = presence.client("Dana")
     expect after.name == "Dee"
     expect after.facts.filter(it => not touched.has(it.measure))
       == before.filter(it => not touched.has(it.measure))

@@ -1,5 +1,6 @@
 // Which of a client's facts come across when they're copied to another test.
 import calls { Seen }
+import json
 import server/scenarios
 import ../share/eligibility { Amount, Condition, Rule, Unit }
 import ./clients { carry_over, Copied, Details, Fact, Source }
@@ -95,5 +96,18 @@ test "there's no copy of a client who has gone, or for a test that has" with sce
     expect sue.send(copying) is none
     sue.send(examples.deleting(sue, to.id))
     expect sue.send(copying) fails e and e.kind is :not_found
+  })
+}
+
+// A tab that was opened before a deploy goes on making these calls, by these names.
+test "the calls that a copy's form makes keep their addresses and their names" with scenarios {
+  play(() => {
+    from = sues_presence([dana()])
+    (sue, to) = (from.author, drafted(from.author, presence_test()))
+    ids = json.fill(`{"from_id":?,"id":?,"to_id":?}`, from.id, from.id_of("Dana"), to.id)
+    expect sue.post("/_calls/clients/copied", ids)
+      .contains(`"sources":[{"fact":"Days abroad","place":{"condition_id":1,"unit":"days"}}`)
+    key = json.fill(`{"test_id":?,"copy_key":7}`, to.id)
+    expect sue.post("/_calls/clients/is_copy_saved", key).body == "false"
   })
 }

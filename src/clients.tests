@@ -2,10 +2,10 @@ import test_tabs { css }
 import server/scenarios { wait }
 import ../share/eligibility { Condition }
 import ./account { joined }
-import ./examples { presence_client, presence_test }
+import ./examples { dana, maya, presence_client, presence_test }
 import ./main { play }
 import ./people { invited }
-import ./saved_test { drafted }
+import ./saved_test { drafted, sues_presence }
 import ./tab_steps { insist_on_saving }
 import ./tests
 
@@ -44,6 +44,20 @@ test "a senior adds a client, reads the answer key, edits them and removes them"
     tab.click("Remove Mia")
     tab.click("Remove")
     expect tab.count(css(".client")) == 0
+  })
+}
+
+test "a new client's form says whether they qualify once every fact is filled in" {
+  play(() => {
+    presence = sues_presence([dana(), maya()])
+    tab = presence.author.open_tab("/tests/{presence.id}/new-client")
+    tab.type("Days abroad", "330")
+    tab.type("Income", "130,000")
+    expect tab.texts(css("output")) == ["Fill in every fact to see whether the client qualifies."]
+    tab.type("US stay", "30")
+    expect tab.texts(css("output")) == ["On these facts, the client qualifies."]
+    tab.type("US stay", "31")
+    expect tab.texts(css("output")) == ["On these facts, the client doesn't qualify."]
   })
 }
 

@@ -2,7 +2,8 @@
 import test_tabs { BrowserTab, css }
 import server/scenarios { wait }
 import ../share/eligibility { Condition, max_conditions }
-import ./examples { dana }
+import ./account { sign_in_by_form }
+import ./examples { dana, maya }
 import ./main { play }
 import ./saved_test { SavedTest, sues_presence }
 import ./tab_steps { insist_on_saving, warnings, while_away }
@@ -10,6 +11,11 @@ import ./tab_steps { insist_on_saving, warnings, while_away }
 with scenarios, test_tabs
 
 fn rows_in(form: BrowserTab) -> Int { form.count(css(".condition")) }
+
+// A warning's first quotation is the fact's saved name.
+fn facts_warned_of(form: BrowserTab) -> List<Text> {
+  warnings(form).map(it => Text((it.cut_text("“").1 else "").cut_text("”").0))
+}
 
 fn add_condition(form: BrowserTab, fact: Str) {
   form.click("Add a condition")
@@ -47,6 +53,33 @@ test "a condition that's added elsewhere while she's away isn't called removed" 
     tab.click("Remove condition 1")
     take_step(presence, tab, :add_elsewhere(is_away: true), 0)
     expect warnings(tab).size == 1 and warnings(tab)[0].contains("“Days abroad”")
+  })
+}
+
+test "an unsaved removal and its warning last through a sign-out" {
+  play(() => {
+    presence = sues_presence([dana(), maya()])
+    tab = presence.open_form()
+    tab.click("Remove condition 1")
+    tab.type("Title", "Presence 2027")
+    tab.click("Sign out")
+    sign_in_by_form(tab, "sue", "a-password")
+    tab.visit("/tests/{presence.id}/edit")
+    expect tab.value("Title") == "Presence 2027" and rows_in(tab) == 2
+    expect facts_warned_of(tab) == ["Days abroad"]
+  })
+}
+
+test "the form has one to six conditions, and warns only of the saved ones that have gone" {
+  play(() => {
+    tab = sues_presence([dana(), maya()]).open_form()
+    for _ in 0..3 { tab.click("Add a condition") }
+    expect rows_in(tab) == 6 and not tab.is_visible("Add a condition")
+    tab.click("Remove condition 6")
+    expect tab.is_visible("Add a condition")
+    for _ in 0..4 { tab.click("Remove condition 2") }
+    expect rows_in(tab) == 1 and tab.count(css(".condition button")) == 0
+    expect facts_warned_of(tab) == ["Income", "US stay"]
   })
 }
 
@@ -114,8 +147,7 @@ test "the form warns of just the facts whose values are erased by saving it" (st
     for number, step in steps { take_step(presence, tab, step, number) }
     (conditions, before) = (presence.conditions(), presence.client("Dana").facts)
 
-    // A warning's first quotation is the fact's saved name.
-    warned = warnings(tab).map(it => Text((it.cut_text("“").1 else "").cut_text("”").0))
+    warned = facts_warned_of(tab)
 
     // The first press may stop to point out what was added elsewhere.
     insist_on_saving(tab, presses: 2)

@@ -2,12 +2,12 @@
 import calls { Edit }
 import test_server
 import test_tabs { BrowserTab }
-import server/scenarios { wait }
+import server/scenarios { becomes_true, wait }
 import ./clients { Details }
 import ./copying { copy_dana, three_tests }
 import ./main { play }
 import ./saved_test { SavedTest }
-import ./tab_steps { leave_and_return }
+import ./tab_steps { facts_in, leave_and_return }
 
 with scenarios, test_tabs
 
@@ -60,6 +60,26 @@ test "a saved copy's form says so in place of its fields, even once the copy has
     expect tab.is_visible(saved) and not tab.is_visible(save)
     tab.click("Go to the test")
     expect tab.is_visible("Edit Dee")
+  })
+}
+
+test "a copy that's removed can be saved again from its form" {
+  play(() => {
+    (presence, next_year, _) = three_tests()
+    tab = copy_dana(presence, to: next_year)
+    address = tab.address()
+    tab.click(save)
+    other = presence.author.open_tab(address)
+    expect other.is_visible(saved) and not other.is_visible(save)
+
+    tab.click("Remove Dana")
+    tab.click("Remove")
+    expect becomes_true(15s, () => other.is_visible(save)) and not other.is_visible(saved)
+    other.reload()
+    expect facts_in(other, ["US Stay", "Income", "Days abroad"])
+      == ["10 [..31]", "90000 [..130000]", "340 [fixed]"]
+    other.click(save)
+    expect next_year.clients().map(it => it.name) == ["Dana"]
   })
 }
 

@@ -6,6 +6,7 @@ import ./examples { accounts_client, accounts_test, presence_test }
 import ./main { play }
 import ./practice
 import ./people { invited }
+import ./saved_test { drafted }
 import ./tab_steps { alter }
 
 with scenarios, test_tabs
@@ -161,6 +162,18 @@ test "a test isn't deleted with a client who was added after Delete was pressed"
     tab.click("Delete")
     tab.click("Delete the test")
     expect sue.send(Server.tests.list()).is_empty()
+  })
+}
+
+test "a copy's title gains ` (copy)` if there's room, and is otherwise the original's" {
+  play(() => {
+    (size, ending) = each((93, " (copy)"), (94, ""))
+    title = "é".repeat(size)
+    original = drafted(invited("sue", :senior).0, Definition { ..presence_test(), title })
+    tab = original.author.open_tab("/tests/{original.id}")
+    tab.click("Copy")
+    expect tab.address() != "/tests/{original.id}" and tab.texts(css(".byline .badge")) == ["Draft"]
+    expect tab.texts(css("h1")) == [title + ending]
   })
 }
 

@@ -8,7 +8,7 @@ import ./examples { dana, maya }
 import ./main { play }
 import ./practice
 import ./saved_test { SavedTest, sues_presence }
-import ./tab_steps { Absence, alter, leave_and_return, ways_to_return }
+import ./tab_steps { Absence, alter, leave_and_return, rule_out, ways_to_return, while_away }
 
 with scenarios, test_tabs
 
@@ -70,6 +70,19 @@ test "a ruling comes back with its ticks, until she switches to altering the fac
   })
 }
 
+test "it's still there when she next signs in" {
+  play(() => {
+    tab = jo_at(maya())
+    tab.type("Days abroad", "329")
+    tab.click("Sign out")
+    sign_in_by_form(tab, "jo", "a-password")
+    tab.click("Maya")
+    expect numbers(tab) == ["329", "90000", "10"]
+    tab.click("Check my reversal")
+    expect marks(tab) == ["Try 1 Full credit"]
+  })
+}
+
 test "the next junior at the same browser is shown nothing of it" {
   play(() => {
     presence = sues_presence([maya()])
@@ -112,6 +125,38 @@ test "if that try has been spent elsewhere, her numbers are listed and not put b
     leave_and_return(tab, each(ways_to_return))
     expect numbers(tab) == ["340", "100000", "10"]
     expect tab.is_visible(unsaved) and tab.is_visible("329")
+  })
+}
+
+test "her numbers are listed while the test is closed, and are put back once it opens again" {
+  play(() => {
+    presence = sues_presence([maya()])
+    tab = at_the_form(presence, joined("jo"), "Maya")
+    tab.type("Days abroad", "329")
+    while_away(tab, :reloading, () => presence.set_open(false))
+    expect tab.is_visible("This test is closed. You can read your work, but can't add to it.")
+    expect tab.is_visible(unsaved) and tab.is_visible("329")
+    expect not tab.is_visible("Check my reversal")
+
+    while_away(tab, :reloading, () => presence.set_open(true))
+    expect numbers(tab) == ["329", "90000", "10"]
+    expect tab.texts(css(".tally")) == ["1 fact changed · 3 tries left"]
+  })
+}
+
+test "a new tab opens on the kind of her last try, and keeps the last numbers that she sent" {
+  play(() => {
+    (presence, jo) = (sues_presence([maya()]), joined("jo"))
+    first_tab = at_the_form(presence, jo, "Maya")
+    alter(first_tab, [("Days abroad", "335")])
+    rule_out(first_tab, ["Income"])
+    expect marks(first_tab) == ["Try 1 Not reversed", "Try 2 It can be reversed"]
+
+    tab = presence.open_case(jo, "Maya")
+    expect tab.texts(css(`[role="tab"][aria-selected="true"]`)) == ["Nothing would change it"]
+    expect ticks(tab) == [false, false, false] and tab.texts(css(".tally")) == ["1 try left"]
+    tab.click("Alter the facts")
+    expect numbers(tab) == ["335", "90000", "10"]
   })
 }
 

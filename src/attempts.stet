@@ -1,41 +1,11 @@
-// An attempt with its marks. Marks aren't saved, since what they depend on is frozen.
+// Marks a saved attempt. Marks aren't saved, since what they depend on is frozen.
 import ../share/eligibility { Amount, Rule }
 import ../share/limits { Limits }
+import ../share/marks { MarkedAttempt, MarkedTry, Standing }
 import ./due
-import ./marking { Mark, Verdict }
+import ./marking
 import ./marking_proofs { earns_full_credit, full_credit_follows_the_brief }
-import ./state { Attempt, Decision, max_tries }
-
-pub type Standing = not_begun | under_way | full_credit | ruled_out | out_of_tries
-
-pub fn Standing.is_finished(self) -> Bool { self is :full_credit | :ruled_out | :out_of_tries }
-
-pub type MarkedTry =
-  | reversal(altered: List<Amount>, mark: Mark)
-  | ruling(ticks: List<Bool>, verdict: Verdict)
-
-pub fn MarkedTry.solves(self) -> Bool {
-  match self {
-    :reversal(_, mark) => mark.grade is :full_credit
-    :ruling(_, verdict) => verdict is :rightly_ruled_out
-  }
-}
-
-// `facts` and `limits` are the client's, and `met` and `qualifies` are the right answers. A junior
-// is sent this while they still have tries, so it mustn't say which facts are stuck.
-pub data MarkedAttempt {
-  facts: List<Amount>,
-  limits: List<Limits>,
-  decision: Decision,
-  decided_at: Moment,
-  met: List<Bool>,
-  qualifies: Bool,
-  tries: List<MarkedTry>,
-  tries_left: Int,
-  standing: Standing,
-}
-
-pub fn MarkedAttempt.is_decision_right(self) -> Bool { @decision.qualifies == @qualifies }
+import ./state { Attempt, max_tries }
 
 pub fn marked(rule: Rule, facts: [Amount], limits: [Limits], attempt: Attempt) -> MarkedAttempt {
   require limits.size == facts.size

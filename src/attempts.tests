@@ -2,6 +2,7 @@
 import calls { ExportCall }
 import tasks
 import server/scenarios { TestClient, kill, start }
+import ../share/marks { Standing }
 import ./account { joined }
 import ./clients { Details }
 import ./examples { presence_client }

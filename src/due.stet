@@ -4,8 +4,9 @@ import unicode
 import server/backend { Staff, Tx }
 import ../share/eligibility { Amount, Condition, Rule }
 import ../share/limits { Limits }
+import ../share/marks { MarkedAttempt, MarkedTry, Standing }
 import ./access { Case }
-import ./attempts { MarkedAttempt, MarkedTry, Standing }
+import ./attempts
 import ./clients { Copied, Fact, Source }
 import ./marking
 import ./marking_proofs { earns_full_credit }

@@ -3,9 +3,10 @@ import calls { ExportCall, Seen }
 import server/scenarios { TestClient }
 import ../share/eligibility { Amount, Condition, Rule }
 import ../share/limits { Limits }
+import ../share/marks { Decision }
 import ./clients { Details, Fact }
 import ./practice
-import ./state { Decision, Definition }
+import ./state { Definition }
 import ./tests { Contents }
 
 pub fn presence_test() -> Definition {

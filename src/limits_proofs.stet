@@ -2,6 +2,7 @@
 // and the proofs that share/limits.stet and marking.stet follow them.
 import ../share/eligibility { Amount, Rule }
 import ../share/limits { Limits, can_reverse, fits, stuck }
+import ../share/marks { Mark }
 import ./marking { best_reversals, fitting_reversals, mark, mark_within, verdict }
 import ./marking_proofs {
   earns_full_credit, full_credit_follows_the_brief, reverses, worked_answers_earn_full_credit,
@@ -157,7 +158,7 @@ pub proof fn only_stuck_moves_are_renamed(
 
   spec plain = mark(rule, facts, altered)
   spec shown = mark_within(rule, facts, limits, altered)
-  claim shown == marking.Mark { ..plain, moves: shown.moves } and shown.moves.size == facts.size
+  claim shown == Mark { ..plain, moves: shown.moves } and shown.moves.size == facts.size
   claim every at in 0..facts.size {
     shown.moves[at]
       == if is_stuck(rule, facts, limits, at) and plain.moves[at] is :too_short | :wrong_way {

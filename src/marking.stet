@@ -3,16 +3,7 @@
 // brief's rule.
 import ../share/eligibility { Amount, Condition, Rule }
 import ../share/limits { Limits, can_reverse, fits, stuck }
-
-pub type Grade = not_reversed | too_much | full_credit
-
-// What a try did to one fact. Changing it is `needless` if it wasn't holding the result in place,
-// or if the result was reversed without its crossing the threshold.
-pub type Move = kept | exact | too_far | too_short | wrong_way | needless | out_of_reach
-
-pub data Mark { grade: Grade, moves: List<Move>, changed: Int, fewest: Int }
-
-pub type Verdict = can_be_reversed | wrong_reason | rightly_ruled_out
+import ../share/marks { Grade, Mark, Move, Verdict }
 
 // Marks "Nothing would change it". `ticks` says of each fact whether the junior thinks it's stuck.
 pub fn verdict(rule: Rule, facts: [Amount], limits: [Limits], ticks: [Bool]) -> Verdict {

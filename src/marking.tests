@@ -1,3 +1,4 @@
+import ../share/marks { Mark }
 import ./examples { accounts_test, presence_test }
 
 // This takes 330 days abroad or more, an income of up to 130,000, and a US stay of under 31 days.

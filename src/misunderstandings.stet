@@ -2,7 +2,8 @@
 // first try count, since the later tries follow hints.
 import ../share/eligibility { Condition, Rule }
 import ../share/limits
-import ./attempts { MarkedAttempt }
+import ../share/marks { MarkedAttempt }
+import ./attempts
 import ./due
 
 // Where a first try put a fact, compared with the nearest number across its threshold.

@@ -3,10 +3,9 @@
 // the code that it checks, and has to stay that way.
 import ../share/eligibility { Amount, Comparison, Condition, Needs, Rule }
 import ../share/limits { Limits }
-import ./attempts { MarkedTry }
-import ./marking { Grade, Move, Verdict }
+import ../share/marks { Decision, Grade, MarkedTry, Move, Verdict }
 import ./misunderstandings { Landing, LogicReport, PossibilityReport, Tally, ThresholdReport }
-import ./state { Decision, Try }
+import ./state { Try }
 
 // ## What's generated
 

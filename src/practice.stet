@@ -4,16 +4,15 @@ import server/backend { Tx, User }
 import server/private_rows { Private }
 import ../share/eligibility { Amount, Condition }
 import ../share/limits { Limits }
+import ../share/marks { Decision, MarkedAttempt, Standing }
 import ../share/wording
 import ./access { Case }
-import ./attempts { MarkedAttempt, Standing }
+import ./attempts
 import ./due
 import ./marking
 import ./misunderstandings
 import ./rules
 import ./state { Attempt, Definition, State, Try }
-
-pub type Decision = state.Decision
 
 // `is_decision_right` is none until the junior has decided.
 pub data ListedCase {

@@ -4,11 +4,12 @@
 import calls { Seen }
 import server/backend { Tx, User }
 import ../share/eligibility { Amount }
+import ../share/marks { Decision }
 import ./access { Case }
 import ./account
 import ./due
 import ./practice { Brief }
-import ./state { Client, Decision, Paragraph, State }
+import ./state { Client, Paragraph, State }
 
 // They have the same cases for this user, and the same note on each case that's finished.
 spec fn look_alike(a: State, b: State, user_id: Text) -> Bool {

@@ -3,9 +3,10 @@ import calls
 import fields
 import server/backend { Staff }
 import ../share/eligibility { Rule }
+import ../share/marks { MarkedAttempt }
 import ./access
 import ./account
-import ./attempts { MarkedAttempt }
+import ./attempts
 import ./due
 import ./misunderstandings { Answer, LogicReport, PossibilityReport, ThresholdReport }
 import ./state { State }
@@ -170,7 +171,7 @@ fn scores(rule: Rule, answers: [Answer], by: fn(Answer) -> (Text, Text)) -> List
     answers: group.size,
     right_decisions: group.count(it => it.is_decision_right()),
     solved_first_try: group.count(it => it.tries.first() is some(first) and first.solves()),
-    solved: group.count(it => it.standing is :full_credit | :ruled_out),
+    solved: group.count(it => it.standing.is_solved()),
     misunderstood: misunderstandings.misunderstood_by(group, rule).map(it => it.fact).join("; "),
   })
 }

@@ -6,6 +6,7 @@ import server/saved_state
 import server/store
 import ../share/eligibility { Amount, Condition, Rule }
 import ../share/limits { Limits }
+import ../share/marks { Decision }
 import ./roles { Role }
 import ./rules
 
@@ -78,9 +79,6 @@ pub fn Client.clear_values(edit self, conditions: [Condition]) {
     @facts.swap_remove(condition.id)
   }
 }
-
-// `readings` says whether the junior thinks that each condition is met.
-pub data Decision { readings: List<Bool>, qualifies: Bool }
 
 pub const max_tries = 3
 

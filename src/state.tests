@@ -1,5 +1,6 @@
 // These tests break each rule in `State.rules` and `State.invariants` on purpose. The mutations
 // never do, so nothing else would notice if a rule were weakened or removed.
+import ../share/marks { Decision }
 import ./examples { presence_test }
 
 fn test_by(author_id: Str) -> Test { Test { author_id, definition: presence_test() } }

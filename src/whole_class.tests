@@ -4,8 +4,8 @@ import calls { Edit, Seen }
 import server/scenarios { Reply, TestClient, kill, start }
 import ../share/eligibility { Amount, Rule }
 import ../share/limits { Limits }
+import ../share/marks { Decision, Standing }
 import ./account { joined }
-import ./attempts { Standing }
 import ./clients { Details, Fact }
 import ./examples
 import ./main { play }
@@ -13,7 +13,7 @@ import ./people { invited }
 import ./plain_model { DrawnLimit, DrawnRule, DrawnTry, Small, Work }
 import ./practice { Brief, ListedCase, PracticeTest }
 import ./results { Score }
-import ./state { Decision, Definition }
+import ./state { Definition }
 import ./tests
 
 type Junior = jo | kit

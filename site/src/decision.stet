@@ -2,9 +2,9 @@
 import icons { Icon }
 import ../../share/eligibility { Amount, Condition, Rule }
 import ../../share/limits { Limits }
+import ../../share/marks { Decision, MarkedAttempt }
 import ../../share/wording
-import ../../src/attempts { MarkedAttempt }
-import ../../src/practice { Brief, Decision }
+import ../../src/practice { Brief }
 import ./worked_answer { LimitsNote, MetBadge }
 
 pub view DecisionForm(brief: Brief, on.decide: Decision) {
@@ -58,7 +58,7 @@ pub view DecisionForm(brief: Brief, on.decide: Decision) {
 }
 
 pub view MarkedDecision(rule: Rule, attempt: MarkedAttempt) {
-  live is_right = attempt.decision.qualifies == attempt.qualifies
+  live is_right = attempt.is_decision_right()
 
   <p class="alert decided" class.success={@is_right} class.danger={not @is_right} role="status">
     <Icon name={if @is_right { icons.circle_check } else { icons.circle_x }}/>

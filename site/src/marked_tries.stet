@@ -1,9 +1,8 @@
 // Says of each try whether it reversed the result, and whether it changed too much, or else
 // whether it was right to rule the case out.
 import ../../share/eligibility { Amount, Condition, Rule }
+import ../../share/marks { Grade, Mark, MarkedAttempt, Move, Standing, Verdict }
 import ../../share/wording
-import ../../src/attempts { MarkedAttempt, Standing }
-import ../../src/marking { Grade, Mark, Move, Verdict }
 import ./number_line { NumberLine }
 
 pub view MarkedTries(rule: Rule, attempt: MarkedAttempt) {

@@ -5,7 +5,7 @@ import notices
 import router
 import widgets/tabs
 import ../../share/eligibility { Amount, Rule }
-import ../../src/attempts { MarkedAttempt }
+import ../../share/marks { MarkedAttempt }
 import ../../src/practice
 import ./reversal_fields { ReversalFields }
 import ./ruling_fields { RulingFields }

@@ -38,7 +38,7 @@ view PracticeScreen() at "/" in Shell {
 
 view Totals(cases: [ListedCase]) {
   live decided = cases.count(case => case.is_decision_right is not none)
-  live finished = cases.count(case => case.standing is :full_credit | :ruled_out | :out_of_tries)
+  live finished = cases.count(case => case.standing.is_finished())
 
   <dl class="stats">
     <div><dt>"Cases finished"</dt><dd>"{@finished} of {cases.size}"</dd></div>
@@ -48,7 +48,7 @@ view Totals(cases: [ListedCase]) {
     </div>
     <div>
       <dt>"Solved"</dt>
-      <dd>"{cases.count(case => case.standing is :full_credit | :ruled_out)} of {@finished}"</dd>
+      <dd>"{cases.count(case => case.standing.is_solved())} of {@finished}"</dd>
     </div>
   </dl>
 }

@@ -2,7 +2,7 @@
 import editing { Draft }
 import icons { Icon }
 import ../../share/eligibility { Amount, Rule }
-import ../../src/attempts { MarkedAttempt }
+import ../../share/marks { MarkedAttempt }
 import ./decision { FactAndRequirement }
 
 pub view ReversalFields(edit altered: Draft<List<Amount>>, rule: Rule, attempt: MarkedAttempt) {

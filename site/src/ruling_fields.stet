@@ -1,7 +1,7 @@
 // Where a junior says that nothing would change the result, and which facts are stuck.
 import editing { Draft }
 import ../../share/eligibility { Rule }
-import ../../src/attempts { MarkedAttempt }
+import ../../share/marks { MarkedAttempt }
 import ./decision { FactAndRequirement }
 
 pub view RulingFields(edit ticks: Draft<List<Bool>>, rule: Rule, attempt: MarkedAttempt) {

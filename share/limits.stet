@@ -8,19 +8,19 @@ pub data Limits { lowest: Amount? = none, highest: Amount? = none, is_fixed: Boo
 
 pub Limits is Json
 
-// `from` is the client's own value.
-pub fn Limits.allow(self, from: Amount, to: Amount) -> Bool {
+// Says whether a try may move a fact from the client's own value to another.
+pub fn Limits.allow_move(self, from: Amount, to: Amount) -> Bool {
   if @is_fixed { to == from } else { (@lowest else to) <= to <= (@highest else to) }
 }
 
-// Says whether a client may have this value under these limits.
-pub fn Limits.admit(self, value: Amount) -> Bool { @allow(from: value, to: value) }
+// Says whether a client's own value is within these limits. "Can't change" suits any value.
+pub fn Limits.contain(self, value: Amount) -> Bool { @allow_move(from: value, to: value) }
 
 // `facts` are a client's and `limits` are theirs, both in the conditions' order.
 pub fn fits(facts: [Amount], limits: [Limits], altered: [Amount]) -> Bool {
   require limits.size == facts.size and altered.size == facts.size
 
-  every i in 0..facts.size { limits[i].allow(from: facts[i], to: altered[i]) }
+  every i in 0..facts.size { limits[i].allow_move(from: facts[i], to: altered[i]) }
 }
 
 // Says of each fact whether it's on the result's side, with no way across within its limits.
@@ -31,7 +31,7 @@ pub fn stuck(rule: Rule, facts: [Amount], limits: [Limits]) -> List<Bool> {
   List.filled_by(facts.size, i => {
     (condition, value) = (rule.conditions[i], facts[i])
     condition.is_met(value) == qualifies
-      and not limits[i].allow(from: value, to: condition.nearest_across(value))
+      and not limits[i].allow_move(from: value, to: condition.nearest_across(value))
   })
 }
 

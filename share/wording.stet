@@ -61,7 +61,7 @@ pub fn range(limits: Limits, unit: Unit) -> Text? {
 
 // Names the limit that stops a fact from going to `to`, in words such as "can be at most 329 days".
 pub fn broken_limit(limits: Limits, unit: Unit, from: Amount, to: Amount) -> Text {
-  require not limits.allow(from, to)
+  require not limits.allow_move(from, to)
 
   if limits.is_fixed { return "can't change from {amount(from, unit)}" }
   if limits.lowest is some(low) and to < low { return "can't be less than {amount(low, unit)}" }

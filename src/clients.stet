@@ -248,7 +248,7 @@ fn to_save(details: Details, rule: Rule) -> Client {
 // `at` is the fact's position in the form.
 fn limits_to_save(fact: Fact, value: Amount, at: Int) -> Limits {
   if fact.limits.is_fixed { return Limits { is_fixed: true } }
-  if fact.limits.admit(value) { return fact.limits }
+  if fact.limits.contain(value) { return fact.limits }
   (end, side) = if fact.limits.lowest is some(lowest) and value < lowest {
     ("lowest", "above")
   } else {

@@ -105,7 +105,7 @@ pub spec fn misunderstands(shown: MarkedAttempt, condition: Condition, at: Int) 
   from = shown.facts.get(at) else return false
   if shown.tries.first() is some(:ruling(ticks, _)) {
     is_stuck = condition.is_met(from) == shown.qualifies
-      and shown.limits.get(at)?.allow(from, condition.nearest_across(from)) == false
+      and shown.limits.get(at)?.allow_move(from, condition.nearest_across(from)) == false
     return ticks.get(at) == not is_stuck
   }
 

@@ -231,7 +231,7 @@ fn save(edit db: State, junior_id: Text, test_id: Text, client_id: Text, attempt
 fn check_limits(case: Case, altered: [Amount]) {
   for at, condition in case.definition.rule.conditions {
     (from, to) = (case.facts[at], altered[at])
-    if not case.limits[at].allow(from, to) {
+    if not case.limits[at].allow_move(from, to) {
       fail calls.invalid(
         "{condition.fact} {wording.broken_limit(case.limits[at], condition.unit, from, to)}.",
         field: "altered[{at}]",

@@ -120,7 +120,7 @@ fn is_within_limits(rule: Rule, client: Client, sent: Try) -> Bool {
   :reversal(altered) = sent else return true
   altered.size == rule.conditions.size and every at, condition in rule.conditions {
     client.facts.get(condition.id) is some(from)
-      and client.limits_on(condition).allow(from, to: altered[at])
+      and client.limits_on(condition).allow_move(from, to: altered[at])
   }
 }
 

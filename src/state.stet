@@ -34,7 +34,7 @@ pub data Client {
   facts: Map<Int, Amount>,           // by condition id
   limits: Map<Int, Limits> = Map(),  // by condition id
   copy_key: Int? = none,
-} where limits.all((id, it) => facts.get(id) is some(value) and it.admit(value))
+} where limits.all((id, it) => facts.get(id) is some(value) and it.contain(value))
 
 // Returns a value for each of the rule's conditions, in order, or none if the client lacks one.
 pub fn Client.facts_for(self, rule: Rule) -> List<Amount>? {

@@ -161,7 +161,7 @@ view ClientFields(edit client: Draft<Details>, rule: Rule, test_id: Str) {
   // This leaves out any that are mistyped, or that their own value breaks.
   live limits = @drafts.filter_map(fact => {
     typed = try fact.limits.value()
-    if typed.admit(try fact.value.value()) { typed } else { none }
+    if typed.contain(try fact.value.value()) { typed } else { none }
   })
 
   <Field label="Name" value={edit @client.name} placeholder="Someone invented" required/>

@@ -6,8 +6,10 @@ import ../../share/eligibility { Rule }
 import ../../share/wording
 import ../../src/clients { ShownClient }
 import ../../src/tests { ShownTest }
+import ./badges { MetBadge, ResultBadge }
 import ./copy_button { CopyButton }
-import ./worked_answer { LimitsNote, MetBadge, ResultBadge, WorkedAnswer }
+import ./fact_labels { LimitsNote }
+import ./worked_answer { WorkedAnswer }
 
 pub view ClientCards(test: ShownTest, clients: [ShownClient]) {
   if test.may_change {

@@ -1,4 +1,3 @@
-.fact { display: grid }
 .verdict > strong { white-space: normal }
 
 /* A pair of radio buttons, side by side. */
@@ -9,6 +8,6 @@
 
 @media (width < 36rem) {
   .facts > li { flex-wrap: wrap }
-  .facts > li > .fact { flex-basis: 100% }
+  .facts > li > :global(.fact) { flex-basis: 100% }
   .toggle { width: 100% }
 }

@@ -1,11 +1,11 @@
 // The first step of a case: whether each condition is met, and whether the client qualifies.
 import icons { Icon }
-import ../../share/eligibility { Amount, Condition, Rule }
-import ../../share/limits { Limits }
+import ../../share/eligibility { Rule }
 import ../../share/marks { Decision, MarkedAttempt }
 import ../../share/wording
 import ../../src/practice { Brief }
-import ./worked_answer { LimitsNote, MetBadge }
+import ./badges { MetBadge }
+import ./fact_labels { FactAndRequirement }
 
 pub view DecisionForm(brief: Brief, on.decide: Decision) {
   // allow(unchecked-edit): A decision is made once, so these fields start blank and replace nothing.
@@ -86,12 +86,4 @@ pub view MarkedDecision(rule: Rule, attempt: MarkedAttempt) {
       </li>
     }
   </ul>
-}
-
-pub view FactAndRequirement(condition: Condition, value: Amount, limits: Limits) {
-  <div class="fact">
-    <span>"{condition.fact}: " <strong>"{wording.amount(value, condition.unit)} "</strong></span>
-    <LimitsNote limits={limits} unit={condition.unit}/>
-    <small class="muted">"The test asks for {wording.requirement(condition)}. "</small>
-  </div>
 }

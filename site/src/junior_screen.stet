@@ -3,9 +3,10 @@ import locale
 import ../../share/eligibility { Rule }
 import ../../src/results { Work }
 import ../../src/tests
+import ./badges { StandingBadge }
 import ./decision { MarkedDecision }
 import ./layout { BackLink, Shell }
-import ./marked_tries { MarkedTries, StandingBadge }
+import ./marked_tries { MarkedTries }
 
 view JuniorScreen(
   test_id: Text,

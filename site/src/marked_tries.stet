@@ -1,7 +1,7 @@
 // Says of each try whether it reversed the result, and whether it changed too much, or else
 // whether it was right to rule the case out.
 import ../../share/eligibility { Amount, Condition, Rule }
-import ../../share/marks { Grade, Mark, MarkedAttempt, Move, Standing, Verdict }
+import ../../share/marks { Grade, Mark, MarkedAttempt, Move, Verdict }
 import ../../share/wording
 import ./number_line { NumberLine }
 
@@ -48,16 +48,6 @@ view MarkedRuling(rule: Rule, ticks: [Bool], verdict: Verdict) {
       for at, condition in rule.conditions if ticks[at] { <li>{condition.fact}</li> }
     </ul>
   </div>
-}
-
-pub view StandingBadge(standing: Standing) {
-  match standing {
-    :not_begun => <span class="badge">"Not begun"</span>
-    :under_way => <span class="badge primary">"Under way"</span>
-    :full_credit => <span class="badge success">"Full credit"</span>
-    :ruled_out => <span class="badge success">"Rightly ruled out"</span>
-    :out_of_tries => <span class="badge warning">"Out of tries"</span>
-  }
 }
 
 view GradeBadge(grade: Grade) {

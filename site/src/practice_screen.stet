@@ -4,8 +4,8 @@ import router
 import ../../share/wording
 import ../../src/account
 import ../../src/practice { ListedCase, PracticeTest }
+import ./badges { StandingBadge }
 import ./layout { Shell }
-import ./marked_tries { StandingBadge }
 
 view PracticeScreen() at "/" in Shell {
   live profile = await Server.account.profile()

@@ -3,7 +3,7 @@ import editing { Draft }
 import icons { Icon }
 import ../../share/eligibility { Amount, Rule }
 import ../../share/marks { MarkedAttempt }
-import ./decision { FactAndRequirement }
+import ./fact_labels { FactAndRequirement }
 
 pub view ReversalFields(edit altered: Draft<List<Amount>>, rule: Rule, attempt: MarkedAttempt) {
   live facts = attempt.facts

@@ -2,7 +2,7 @@
 import editing { Draft }
 import ../../share/eligibility { Rule }
 import ../../share/marks { MarkedAttempt }
-import ./decision { FactAndRequirement }
+import ./fact_labels { FactAndRequirement }
 
 pub view RulingFields(edit ticks: Draft<List<Bool>>, rule: Rule, attempt: MarkedAttempt) {
   <p class="muted">

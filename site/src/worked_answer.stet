@@ -1,27 +1,8 @@
 // The right answers to a case, which a senior sees at once and a junior earns.
 import icons { Icon }
-import ../../share/eligibility { Amount, Rule, Unit }
+import ../../share/eligibility { Amount, Rule }
 import ../../share/limits { Limits }
 import ../../share/wording
-
-pub view ResultBadge(qualifies: Bool, ...span) {
-  <span class="badge result" class.primary={qualifies} ...>
-    if qualifies { "Qualifies" } else { "Doesn't qualify" }
-  </span>
-}
-
-pub view MetBadge(is_met: Bool) {
-  <span class="badge met" class.primary={is_met}>
-    if is_met { "Met" } else { "Not met" }
-  </span>
-}
-
-// What goes beside a fact that has limits.
-pub view LimitsNote(limits: Limits, unit: Unit) {
-  if wording.range(limits, unit) is some(words) {
-    <small class="limits"><Icon name={icons.lock}/>"{words} "</small>
-  }
-}
 
 // Each of `reversals` is a whole set of facts that fits the limits and earns full credit.
 pub view WorkedAnswer(

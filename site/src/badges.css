@@ -1,0 +1,1 @@
+.met { justify-content: center; min-width: 4.25rem }

@@ -93,7 +93,7 @@ The compiler checks three more things (src/main.stet). Of the calls that this ve
 - share/eligibility.stet defines a test's rule, share/limits.stet says which facts are stuck, and src/marking.stet marks a try. Start with those.
 - src/state.stet has the saved data, src/rules.stet what every change has to pass, and src/access.stet who may see and do what.
 - src/tests.stet, clients.stet and results.stet serve seniors, and practice.stet serves juniors. The screens are in site/src/.
-- src/due.stet defines the words that their claims use, such as which cases a junior may see.
+- The src/due_*.stet files define the words that their claims use, such as which cases a junior may see.
 
 The page uses Stet's look, data table, tabs, dialog, avatar and icons. The number line and the bar chart are drawn by hand, since this copy of Stet has no part for charts. Clients are cards and not a data table, since each has a story and a worked answer. "Copy to…" opens a dialog and not a menu, since its tests are fetched once it's open, each has a line of badges, and there may be none.
 

@@ -5,7 +5,9 @@ import server/backend { Staff, Tx, User }
 import server/private_rows { Private }
 import ../share/eligibility { Amount, Rule }
 import ../share/limits { Limits }
-import ./due
+import ./due_cases
+import ./due_report
+import ./lemmas
 import ./roles { Role }
 import ./state { Attempt, Client, Definition, State, Test }
 
@@ -83,7 +85,7 @@ pub fn client_answers(db: State, _senior: Staff, test_id: Str, id: Str) -> Int {
 
 // Everyone's attempts at one case, each with its junior's id.
 pub fn attempts(db: State, senior: Staff, test_id: Str, client_id: Str) -> List<(Text, Attempt)> {
-  spec is_whole = due.sees_all(db, senior)
+  spec is_whole = due_report.sees_all(db, senior)
   claim if is_whole {
     every (id, attempt) in result { identical(db.attempt(test_id, client_id, id), some(attempt)) }
   }
@@ -114,7 +116,7 @@ pub fn attempts(db: State, senior: Staff, test_id: Str, client_id: Str) -> List<
       }
     }
 
-    due.keeps_order(
+    lemmas.keeps_order(
       rows,
       row => (row.0.2, try read_as_senior(senior, row.1)),
       row => row.0.2,
@@ -148,7 +150,7 @@ pub data Case {
 
 // The id of each test in which this user has a case to see, oldest first, with those cases.
 pub fn cases_by_test(db: State, user: User) -> List<(Text, List<Case>)> {
-  claim due.are_cases_by_test(result, db, user.id)
+  claim due_cases.are_cases_by_test(result, db, user.id)
 
   db.tests.all().keys().filter_map(id => {
     found = cases(db, user, id)
@@ -157,10 +159,10 @@ pub fn cases_by_test(db: State, user: User) -> List<(Text, List<Case>)> {
 }
 
 pub fn cases(db: State, user: User, test_id: Str) -> List<Case> {
-  claim due.are_cases(result, db, user.id, test_id)
+  claim due_cases.are_cases(result, db, user.id, test_id)
 
   keys = db.clients.all().under(test_id).keys()
-  proof due.keeps_order(
+  proof lemmas.keeps_order(
     keys,
     key => find_case(db, user.id, test_id, key.1),
     key => key.1,
@@ -193,7 +195,7 @@ const not_open = "This case isn't open. A senior may have closed its test."
 
 // Once a test is closed, a junior keeps the cases that they had begun.
 fn find_case(db: State, user_id: Str, test_id: Str, client_id: Str) -> Case? {
-  claim identical(result, due.case(db, user_id, test_id, client_id))
+  claim identical(result, due_cases.case(db, user_id, test_id, client_id))
 
   test = try db.tests.get(test_id)
   client = try db.clients.get((test_id, client_id))

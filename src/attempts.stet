@@ -2,14 +2,14 @@
 import ../share/eligibility { Amount, Rule }
 import ../share/limits { Limits }
 import ../share/marks { MarkedAttempt, MarkedTry, Standing }
-import ./due
+import ./due_marks
 import ./marking
 import ./marking_proofs { earns_full_credit, full_credit_follows_the_brief }
 import ./state { Attempt, max_tries }
 
 pub fn marked(rule: Rule, facts: [Amount], limits: [Limits], attempt: Attempt) -> MarkedAttempt {
   require limits.size == facts.size
-  claim due.is_marked(result, rule, facts, limits, attempt)
+  claim due_marks.is_marked(result, rule, facts, limits, attempt)
 
   tries: List<MarkedTry> = attempt.tries.map(sent => match sent {
     :reversal(altered) => :reversal(altered, marking.mark_within(rule, facts, limits, altered))

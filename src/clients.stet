@@ -8,7 +8,8 @@ import ../share/eligibility { Amount, Condition, FactName, Measure, Rule }
 import ../share/limits { Limits }
 import ../share/wording
 import ./access
-import ./due
+import ./due_copies
+import ./due_edits
 import ./marking
 import ./state { Client, Name, Paragraph, State }
 
@@ -61,7 +62,7 @@ export query copied(senior: Staff, db: State, from_id: Text, id: Text, to_id: Te
     db.clients.row((from_id, id)) is some(client)
       and db.tests.row(from_id) is some(from)
       and db.tests.row(to_id) is some(to)
-      and due.is_copy(found, client, from.definition.rule, to.definition.rule)
+      and due_copies.is_copy(found, client, from.definition.rule, to.definition.rule)
   }
 
   rule = access.test(db, senior, to_id).definition.rule
@@ -71,7 +72,7 @@ export query copied(senior: Staff, db: State, from_id: Text, id: Text, to_id: Te
 
 // Says whether this "Copy to…" has already added its client to the test.
 export query is_copy_saved(senior: Staff, db: State, test_id: Text, copy_key: Int?) -> Bool {
-  claim succeeds and result == due.has_copy(db, test_id, copy_key)
+  claim succeeds and result == due_copies.has_copy(db, test_id, copy_key)
 
   has_copy(db, senior, test_id, copy_key)
 }
@@ -93,7 +94,7 @@ export mutation add(
   // A copy is saved by this too, so it changes no other client and has no attempts.
   claim if succeeds {
     (old db).clients.row((test_id, result)) is none
-      and due.changes_one_client(db, old db, test_id, result)
+      and due_edits.changes_one_client(db, old db, test_id, result)
   }
 
   claim if succeeds and (old db).is_valid() {
@@ -102,7 +103,7 @@ export mutation add(
 
   // No key adds a second client to a test.
   claim if succeeds {
-    not due.has_copy(old db, test_id, copy_key)
+    not due_copies.has_copy(old db, test_id, copy_key)
       and db.clients.row((test_id, result))?.copy_key == copy_key
   }
 
@@ -124,7 +125,7 @@ export mutation update(
   id: Text,
   details: Edit<Details>,
 ) -> Details {
-  claim if succeeds { due.changes_one_client(db, old db, test_id, id) }
+  claim if succeeds { due_edits.changes_one_client(db, old db, test_id, id) }
   claim if succeeds {
     db.clients.row((test_id, id))?.copy_key == (old db).clients.row((test_id, id))?.copy_key
   }
@@ -144,7 +145,7 @@ export mutation remove(
   id: Text,
   seen: Seen<Details>,
 ) {
-  claim if succeeds { due.changes_one_client(db, old db, test_id, id) }
+  claim if succeeds { due_edits.changes_one_client(db, old db, test_id, id) }
 
   rule = access.test_to_change(db, tx, test_id).definition.rule
   seen.check_unchanged(details_of(access.unfrozen_client(db, tx, test_id, id), rule))
@@ -186,7 +187,7 @@ fn is_same_fact(one: Condition, other: Condition) -> Bool {
 
 // The note stays behind, since it was written for other thresholds.
 pub fn carry_over(original: Client, from: Rule, to: Rule) -> Copied {
-  claim due.is_copy(result, original, from, to)
+  claim due_copies.is_copy(result, original, from, to)
 
   facts = to.conditions.map(place => carried_fact(original, from, place))
   Copied {
@@ -196,7 +197,7 @@ pub fn carry_over(original: Client, from: Rule, to: Rule) -> Copied {
 }
 
 fn carried_fact(original: Client, from: Rule, place: Condition) -> Fact {
-  claim due.is_filled_in(result, place, original, from)
+  claim due_copies.is_filled_in(result, place, original, from)
 
   measure = place.measure()
   own = from.conditions.first_where(it => original.facts.has(it.id) and is_same_fact(it, place))
@@ -205,13 +206,13 @@ fn carried_fact(original: Client, from: Rule, place: Condition) -> Fact {
 }
 
 fn sources(original: Client, from: Rule, to: Rule) -> List<Source> {
-  claim due.are_sources(result, original, from, to)
+  claim due_copies.are_sources(result, original, from, to)
 
   from.conditions.filter(own => original.facts.has(own.id)).map(own => source(own, to))
 }
 
 fn source(own: Condition, to: Rule) -> Source {
-  claim due.is_source(result, own, to)
+  claim due_copies.is_source(result, own, to)
 
   place = to.conditions.first_where(it => is_same_fact(own, it))
   Source { fact: own.fact, place: place?.measure() }

@@ -3,8 +3,8 @@
 import ../share/eligibility { Condition, Rule }
 import ../share/limits
 import ../share/marks { MarkedAttempt }
-import ./attempts
-import ./due
+import ./due_marks
+import ./due_report
 
 // Where a first try put a fact, compared with the nearest number across its threshold.
 pub type Landing = out_of_reach | wrong_way | short | one_short | exact | one_too_far | too_far
@@ -41,8 +41,8 @@ pub data Answer {
 
 // The most misunderstood come first, and ties keep the test's order.
 pub fn thresholds(rule: Rule, answers: [Answer]) -> List<ThresholdReport> {
-  claim if every it in answers { due.is_sound(it.attempt, rule) } {
-    due.are_thresholds(result, rule, answers)
+  claim if every it in answers { due_marks.is_sound(it.attempt, rule) } {
+    due_report.are_thresholds(result, rule, answers)
   }
 
   reports = List.filled_by(rule.conditions.size, at => threshold(rule, at, answers))
@@ -51,17 +51,17 @@ pub fn thresholds(rule: Rule, answers: [Answer]) -> List<ThresholdReport> {
 
 fn threshold(rule: Rule, at: Int, answers: [Answer]) -> ThresholdReport {
   require 0 <= at < rule.conditions.size
-  claim if every it in answers { due.is_sound(it.attempt, rule) } {
-    due.is_threshold(result, rule.conditions[at], at, answers)
+  claim if every it in answers { due_marks.is_sound(it.attempt, rule) } {
+    due_report.is_threshold(result, rule.conditions[at], at, answers)
   }
 
   condition = rule.conditions[at]
   mistaken = answers.filter(answer => misunderstands(rule, answer.attempt, at))
-  proof if every it in answers { due.is_sound(it.attempt, rule) } {
+  proof if every it in answers { due_marks.is_sound(it.attempt, rule) } {
     count_same(
       answers,
       it => misunderstands(rule, it.attempt, at),
-      it => due.misunderstands(it.attempt, condition, at),
+      it => due_marks.misunderstands(it.attempt, condition, at),
     )
   }
 
@@ -80,10 +80,10 @@ fn threshold(rule: Rule, at: Int, answers: [Answer]) -> ThresholdReport {
 
 // Returns the conditions that any of these attempts misunderstood.
 pub fn misunderstood_by(all: [MarkedAttempt], rule: Rule) -> List<Condition> {
-  claim if every it in all { due.is_sound(it, rule) } {
+  claim if every it in all { due_marks.is_sound(it, rule) } {
     every found in result {
       any at, condition in rule.conditions {
-        found == condition and any it in all { due.misunderstands(it, condition, at) }
+        found == condition and any it in all { due_marks.misunderstands(it, condition, at) }
       }
     }
   }
@@ -98,8 +98,8 @@ pub fn misunderstood_by(all: [MarkedAttempt], rule: Rule) -> List<Condition> {
 
 // `at` is the condition's position in its test.
 fn misunderstands(rule: Rule, attempt: MarkedAttempt, at: Int) -> Bool {
-  claim if due.is_sound(attempt, rule) and rule.conditions.get(at) is some(condition) {
-    result == due.misunderstands(attempt, condition, at)
+  claim if due_marks.is_sound(attempt, rule) and rule.conditions.get(at) is some(condition) {
+    result == due_marks.misunderstands(attempt, condition, at)
   }
 
   misreads(attempt, at) or match attempt.tries.first() {

@@ -2,6 +2,7 @@ import ../share/eligibility { Amount, Comparison }
 import ../share/marks { Decision }
 import ./plain_model { DrawnLimit, DrawnRule, DrawnTry, Small, Work }
 import ./state { Attempt }
+import ./attempts
 
 type Junior = jo | kit | al
 type DrawnTries = List<DrawnTry> where it.size <= 3

@@ -8,7 +8,8 @@ import ../share/marks { Decision, MarkedAttempt, Standing }
 import ../share/wording
 import ./access { Case }
 import ./attempts
-import ./due
+import ./due_cases
+import ./due_marks
 import ./marking
 import ./misunderstandings
 import ./rules
@@ -54,12 +55,13 @@ export query list(user: User, db: State) -> List<PracticeTest> {
   // It lists just the cases that the user may see, each with what their own attempt earned.
   claim succeeds and every test in result {
     every shown in test.cases {
-      due.case(db, user.id, test.id, shown.client_id) is some(own) and due.is_listed(shown, own)
+      due_cases.case(db, user.id, test.id, shown.client_id) is some(own)
+        and due_cases.is_listed(shown, own)
     }
   }
 
   claim succeeds and every test_id: Text, client_id: Text {
-    if due.case(db, user.id, test_id, client_id) is not none {
+    if due_cases.case(db, user.id, test_id, client_id) is not none {
       any test in result {
         test.id == test_id and any shown in test.cases { shown.client_id == client_id }
       }
@@ -69,7 +71,8 @@ export query list(user: User, db: State) -> List<PracticeTest> {
   claim succeeds and every test in result {
     every condition in test.misunderstood {
       any client_id: Text {
-        due.case(db, user.id, test.id, client_id) is some(own) and due.may_spell_out(condition, own)
+        due_cases.case(db, user.id, test.id, client_id) is some(own)
+          and due_cases.may_spell_out(condition, own)
       }
     }
   }
@@ -78,13 +81,13 @@ export query list(user: User, db: State) -> List<PracticeTest> {
 }
 
 export query get(user: User, db: State, test_id: Text, client_id: Text) -> ShownCase {
-  spec own = due.case(db, user.id, test_id, client_id)
+  spec own = due_cases.case(db, user.id, test_id, client_id)
   claim succeeds == (own is not none)
 
   // This names every field, so one that's added can't slip past these claims.
   claim if succeeds and own is some(found) {
     result == ShownCase {
-      brief: due.brief(found),
+      brief: due_cases.brief(found),
       is_open: found.is_open,
       attempt: result.attempt,
       solution: result.solution,
@@ -93,10 +96,12 @@ export query get(user: User, db: State, test_id: Text, client_id: Text) -> Shown
   }
 
   // The result comes with the marked attempt, so only once the junior has decided.
-  claim if succeeds and own is some(found) { due.is_marked_case(result.attempt, found) }
+  claim if succeeds and own is some(found) { due_cases.is_marked_case(result.attempt, found) }
 
   // The worked answer and the note come once the case is finished, and not before.
-  claim if succeeds and own is some(found) { result.solution == due.solution(db, test_id, found) }
+  claim if succeeds and own is some(found) {
+    result.solution == due_cases.solution(db, test_id, found)
+  }
 
   case = access.case(db, user, test_id, client_id)
   ShownCase {
@@ -117,11 +122,11 @@ export mutation decide(
   seen: Seen<Brief>,
   decision: Decision,
 ) {
-  spec own = due.case_to_answer(old db, old tx, test_id, client_id)
+  spec own = due_cases.case_to_answer(old db, old tx, test_id, client_id)
   claim succeeds
     == (own is some(found)
       and found.attempt is none
-      and seen.value == due.brief(found)
+      and seen.value == due_cases.brief(found)
       and decision.readings.size == found.facts.size)
   claim if succeeds {
     db.attempt(test_id, client_id, tx.user_id)
@@ -150,11 +155,11 @@ export mutation try_reversal(
   client_id: Text,
   altered: List<Amount>,
 ) {
-  spec own = due.case_to_answer(old db, old tx, test_id, client_id)
+  spec own = due_cases.case_to_answer(old db, old tx, test_id, client_id)
   claim succeeds
     == (own is some(found)
       and found.attempt is some(earlier)
-      and not due.is_finished(found)
+      and not due_cases.is_finished(found)
       and altered.size == found.facts.size
       and altered != found.facts
       and limits.fits(found.facts, found.limits, altered)
@@ -186,11 +191,11 @@ export mutation rule_out(
   client_id: Text,
   ticks: List<Bool>,
 ) {
-  spec own = due.case_to_answer(old db, old tx, test_id, client_id)
+  spec own = due_cases.case_to_answer(old db, old tx, test_id, client_id)
   claim succeeds
     == (own is some(found)
       and found.attempt is some(earlier)
-      and not due.is_finished(found)
+      and not due_cases.is_finished(found)
       and ticks.size == found.facts.size
       and ticks.has(true)
       and not earlier.tries.has(:ruling(ticks)))
@@ -280,11 +285,11 @@ fn listed(id: Str, own: [Case]) -> PracticeTest {
 
   claim result.id == id and result.cases.size == own.size
   claim every i, case in own {
-    result.cases[i].client_id == case.client_id and due.is_listed(result.cases[i], case)
+    result.cases[i].client_id == case.client_id and due_cases.is_listed(result.cases[i], case)
   }
 
   claim every condition in result.misunderstood {
-    any case in own { due.may_spell_out(condition, case) }
+    any case in own { due_cases.may_spell_out(condition, case) }
   }
 
   Case { definition, is_open, .. } = own[0]
@@ -292,8 +297,9 @@ fn listed(id: Str, own: [Case]) -> PracticeTest {
   // The page spells out each of these thresholds, which would give away a case that's under way.
   finished = own.filter_map(marked).filter(attempt => attempt.standing.is_finished())
   prove every shown in finished {
-    due.is_sound(shown, definition.rule)
-      and any case in own { due.is_finished(case) and due.is_marked_case(shown, case) }
+    due_marks.is_sound(shown, definition.rule) and any case in own {
+      due_cases.is_finished(case) and due_cases.is_marked_case(shown, case)
+    }
   }
 
   misunderstood = misunderstandings.misunderstood_by(finished, definition.rule)

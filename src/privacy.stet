@@ -7,17 +7,21 @@ import ../share/eligibility { Amount }
 import ../share/marks { Decision }
 import ./access { Case }
 import ./account
-import ./due
+import ./due_cases
 import ./practice { Brief }
 import ./state { Client, Paragraph, State }
 
 // They have the same cases for this user, and the same note on each case that's finished.
 spec fn look_alike(a: State, b: State, user_id: Text) -> Bool {
   every test_id: Text, client_id: Text {
-    identical(due.case(a, user_id, test_id, client_id), due.case(b, user_id, test_id, client_id))
-      and if due.case(a, user_id, test_id, client_id) is some(own) and due.is_finished(own) {
-        a.clients.row((test_id, client_id))?.note == b.clients.row((test_id, client_id))?.note
-      }
+    identical(
+      due_cases.case(a, user_id, test_id, client_id),
+      due_cases.case(b, user_id, test_id, client_id),
+    )
+      and if due_cases.case(a, user_id, test_id, client_id) is some(own)
+          and due_cases.is_finished(own) {
+            a.clients.row((test_id, client_id))?.note == b.clients.row((test_id, client_id))?.note
+          }
   }
 }
 
@@ -60,7 +64,7 @@ pub proof fn early_notes_are_hidden(
   key: (Text, Text),
   other_note: Paragraph,
 ) {
-  require not (due.case(a, user_id, key.0, key.1) is some(own) and due.is_finished(own))
+  require not (due_cases.case(a, user_id, key.0, key.1) is some(own) and due_cases.is_finished(own))
   require a.clients.row(key) is some(client)
     and identical(b.clients.row(key), some(Client { ..client, note: other_note }))
   require b.clients.differs_only_at(a.clients, key)
@@ -182,7 +186,8 @@ proof fn same_tests(
   in_b: [(Text, List<Case>)],
 ) {
   require look_alike(a, b, user_id)
-  require due.are_cases_by_test(in_a, a, user_id), due.are_cases_by_test(in_b, b, user_id)
+  require due_cases.are_cases_by_test(in_a, a, user_id),
+    due_cases.are_cases_by_test(in_b, b, user_id)
   claim identical(in_a, in_b)
 
   prove every entry in in_a {
@@ -210,11 +215,11 @@ proof fn is_in_both(
 ) {
   require look_alike(a, b, user_id)
   require not cases.is_empty(),
-    due.are_cases(cases, a, user_id, id),
-    due.are_cases_by_test(in_b, b, user_id)
+    due_cases.are_cases(cases, a, user_id, id),
+    due_cases.are_cases_by_test(in_b, b, user_id)
   claim any other in in_b { identical((id, cases), other) }
 
-  prove due.case(b, user_id, id, cases[0].client_id) is not none
+  prove due_cases.case(b, user_id, id, cases[0].client_id) is not none
 
   if in_b.first_where(other => other.0 == id) is some(other) {
     same_cases(a, b, user_id, id, cases, other.1)
@@ -223,7 +228,8 @@ proof fn is_in_both(
 
 proof fn same_cases(a: State, b: State, user_id: Text, test_id: Text, in_a: [Case], in_b: [Case]) {
   require look_alike(a, b, user_id)
-  require due.are_cases(in_a, a, user_id, test_id), due.are_cases(in_b, b, user_id, test_id)
+  require due_cases.are_cases(in_a, a, user_id, test_id),
+    due_cases.are_cases(in_b, b, user_id, test_id)
   claim identical(in_a, in_b)
 
   same_members_sorted(in_a, in_b, (x, y) => x.client_id < y.client_id)

@@ -7,7 +7,7 @@ import ../share/marks { MarkedAttempt }
 import ./access
 import ./account
 import ./attempts
-import ./due
+import ./due_report
 import ./misunderstandings { Answer, LogicReport, PossibilityReport, ThresholdReport }
 import ./state { State }
 
@@ -38,14 +38,14 @@ pub data JuniorsWork { name: Text, cases: List<Work> }
 
 export query report(senior: Staff, db: State, test_id: Text) -> Report {
   claim succeeds == (db.tests.row(test_id) is not none)
-  claim if succeeds and due.sees_all(db, senior) {
+  claim if succeeds and due_report.sees_all(db, senior) {
     any answers: List<Answer> {
-      due.are_answers(answers, db, test_id)
+      due_report.are_answers(answers, db, test_id)
         and result.answers == answers.size
         and db.tests.row(test_id) is some(test)
-        and due.are_thresholds(result.thresholds, test.definition.rule, answers)
-        and due.are_scores(result.juniors, answers, it => (it.junior_id, it.junior))
-        and due.are_scores(result.cases, answers, it => (it.client_id, it.client))
+        and due_report.are_thresholds(result.thresholds, test.definition.rule, answers)
+        and due_report.are_scores(result.juniors, answers, it => (it.junior_id, it.junior))
+        and due_report.are_scores(result.cases, answers, it => (it.client_id, it.client))
     }
   }
 
@@ -62,9 +62,9 @@ export query report(senior: Staff, db: State, test_id: Text) -> Report {
 }
 
 export query junior(senior: Staff, db: State, test_id: Text, junior_id: Text) -> JuniorsWork {
-  claim if succeeds and due.sees_all(db, senior) {
+  claim if succeeds and due_report.sees_all(db, senior) {
     every work in result.cases {
-      due.is_answer(
+      due_report.is_answer(
         Answer {
           junior_id,
           junior: result.name,
@@ -78,7 +78,7 @@ export query junior(senior: Staff, db: State, test_id: Text, junior_id: Text) ->
     }
   }
 
-  claim if due.sees_all(db, senior) {
+  claim if due_report.sees_all(db, senior) {
     every client_id: Text {
       if db.attempt(test_id, client_id, junior_id) is not none {
         succeeds and any work in result.cases { work.client_id == client_id }
@@ -104,14 +104,14 @@ export query junior(senior: Staff, db: State, test_id: Text, junior_id: Text) ->
 
 fn marked_answers(db: State, senior: Staff, test_id: Str, rule: Rule) -> List<Answer> {
   proved require identical(db.tests.row(test_id)?.definition.rule, some(rule))
-  spec is_whole = due.sees_all(db, senior)
-  claim if is_whole { due.are_answers(result, db, test_id) }
+  spec is_whole = due_report.sees_all(db, senior)
+  claim if is_whole { due_report.are_answers(result, db, test_id) }
 
   var answers = List<Answer>()
   clients = access.clients(db, senior, test_id)
   for at, (client_id, client) in clients {
     invariant if is_whole {
-      every answer in answers { due.is_answer(answer, db, test_id) }
+      every answer in answers { due_report.is_answer(answer, db, test_id) }
     }
 
     invariant if is_whole {
@@ -122,14 +122,14 @@ fn marked_answers(db: State, senior: Staff, test_id: Str, rule: Rule) -> List<An
 
     invariant if is_whole {
       every j in 0..answers.size {
-        every i in 0..j { due.is_before(answers[i], answers[j]) }
+        every i in 0..j { due_report.is_before(answers[i], answers[j]) }
       }
     }
 
     invariant if is_whole {
       every i in 0..at, id: Text {
         if db.attempt(test_id, clients[i].0, id) is not none {
-          due.has_answer(answers, clients[i].0, id)
+          due_report.has_answer(answers, clients[i].0, id)
         }
       }
     }
@@ -151,7 +151,7 @@ fn marked_answers(db: State, senior: Staff, test_id: Str, rule: Rule) -> List<An
 
 // `by` gives the id and the name of the row that an answer counts toward.
 fn scores(rule: Rule, answers: [Answer], by: fn(Answer) -> (Text, Text)) -> List<Score> {
-  claim due.are_scores(result, answers, by)
+  claim due_report.are_scores(result, answers, by)
 
   var groups = Map<(Text, Text), List<MarkedAttempt>>()
   for at, answer in answers {

@@ -5,7 +5,7 @@ import ../share/eligibility { Condition, Rule }
 import ./access
 import ./account
 import ./clients { digest, fact_key }
-import ./due
+import ./due_edits
 import ./rules
 import ./samples
 import ./state { Client, State, Test, Title }
@@ -109,7 +109,7 @@ export mutation update(
   claim if succeeds {
     (old db).tests.row(id) is some(was) and every key: (Text, Text) {
       if key.0 == id {
-        due.is_carried_over(
+        due_edits.is_kept_through_edit(
           db.clients.row(key),
           (old db).clients.row(key),
           was.definition.rule,
@@ -141,7 +141,12 @@ fn clear_values(edit db: State, test_id: Str, earlier: Rule, later: Rule) {
   for done, key in keys {
     invariant every other: (Text, Text) {
       if any i in 0..done { keys[i] == other } {
-        due.is_carried_over(db.clients.row(other), (old db).clients.row(other), earlier, later)
+        due_edits.is_kept_through_edit(
+          db.clients.row(other),
+          (old db).clients.row(other),
+          earlier,
+          later,
+        )
       } else {
         identical(db.clients.row(other), (old db).clients.row(other))
       }

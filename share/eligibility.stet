@@ -1,5 +1,6 @@
 // The rule of an eligibility test: a few numeric conditions, of which all or any must hold.
 import json { Json }
+import unicode
 
 pub const max_amount = 999_999_999_999
 pub const max_conditions = 6
@@ -27,6 +28,9 @@ pub data Condition {
 
 pub data Rule { needs: Needs = :all_of, conditions: List<Condition> }
   where 1 <= conditions.size <= max_conditions, "A test needs one to six conditions."
+
+// Two conditions name the same fact if they have the same key.
+pub fn Condition.fact_key(self) -> Text { unicode.name_key(@fact) }
 
 // What a client's value is a value of. It only applies to a condition that has the same measure.
 pub data Measure { condition_id: Int, unit: Unit }

@@ -1,7 +1,6 @@
 // What seniors do with a test's fictional clients.
 import calls { Edit, Seen }
 import json { Json }
-import unicode
 import xxh
 import server/backend { Staff, Tx }
 import ../share/eligibility { Amount, Condition, FactName, Measure, Rule }
@@ -12,6 +11,8 @@ import ./due_copies
 import ./due_edits
 import ./marking
 import ./state { Client, Name, Paragraph, State }
+
+part copying
 
 // `value` is none if its condition has been added, or given a new unit, since the client was saved.
 // The unit is in the key so that a form never merges what was typed under one unit into another.
@@ -44,45 +45,7 @@ export query get(senior: Staff, db: State, test_id: Text, id: Text) -> ShownClie
   )
 }
 
-// A fact that the original has a value for. `place` is where that went, if it was carried over.
-pub data Source { fact: FactName, place: Measure? }
-
-// What a new client's form starts with, when they're copied from another test.
-pub data Copied { details: Details, sources: List<Source> }
-
-// Fits the client `id`, of the test `from_id`, to the test `to_id`. It saves nothing. An original
-// who has gone gives none and not a refusal, which would take the place of a half-filled form.
-export query copied(senior: Staff, db: State, from_id: Text, id: Text, to_id: Text) -> Copied? {
-  claim succeeds == (db.tests.row(to_id) is not none)
-  claim if succeeds {
-    (result is none) == (db.clients.row((from_id, id)) is none or db.tests.row(from_id) is none)
-  }
-
-  claim if succeeds and result is some(found) {
-    db.clients.row((from_id, id)) is some(client)
-      and db.tests.row(from_id) is some(from)
-      and db.tests.row(to_id) is some(to)
-      and due_copies.is_copy(found, client, from.definition.rule, to.definition.rule)
-  }
-
-  rule = access.test(db, senior, to_id).definition.rule
-  (original, own_rule) = try access.find_client(db, senior, from_id, id)
-  carry_over(original, from: own_rule, to: rule)
-}
-
-// Says whether this "Copy to…" has already added its client to the test.
-export query is_copy_saved(senior: Staff, db: State, test_id: Text, copy_key: Int?) -> Bool {
-  claim succeeds and result == due_copies.has_copy(db, test_id, copy_key)
-
-  has_copy(db, senior, test_id, copy_key)
-}
-
-fn has_copy(db: State, senior: Staff, test_id: Str, copy_key: Int?) -> Bool {
-  copy_key is not none
-    and access.clients(db, senior, test_id).any(((_, it)) => it.copy_key == copy_key)
-}
-
-// Returns the new client's id.
+// Returns the new client's id. Only the form for "Copy to…" sends a `copy_key` (copying.stet).
 export mutation add(
   senior: Staff,
   edit db: State,
@@ -108,10 +71,7 @@ export mutation add(
   }
 
   rule = access.test_to_change(db, tx, test_id).definition.rule
-  if has_copy(db, senior, test_id, copy_key) {
-    fail calls.invalid("This copy has already been saved.")
-  }
-
+  check_copy_is_new(db, senior, test_id, copy_key)
   id = tx.new_id()
   db.clients.insert((test_id, id), Client { ..to_save(details, rule), copy_key })
   id
@@ -175,47 +135,6 @@ fn details_of(client: Client, rule: Rule) -> Details {
   })
 
   Details { name: client.name, story: client.story, note: client.note, facts }
-}
-
-// Two conditions name the same fact if they have the same key.
-pub fn fact_key(condition: Condition) -> Text { unicode.name_key(condition.fact) }
-
-// The units have to match too, or 340 days could become 340 months.
-fn is_same_fact(one: Condition, other: Condition) -> Bool {
-  one.unit == other.unit and fact_key(one) == fact_key(other)
-}
-
-// The note stays behind, since it was written for other thresholds.
-pub fn carry_over(original: Client, from: Rule, to: Rule) -> Copied {
-  claim due_copies.is_copy(result, original, from, to)
-
-  facts = to.conditions.map(place => carried_fact(original, from, place))
-  Copied {
-    details: Details { name: original.name, story: original.story, facts },
-    sources: sources(original, from, to),
-  }
-}
-
-fn carried_fact(original: Client, from: Rule, place: Condition) -> Fact {
-  claim due_copies.is_filled_in(result, place, original, from)
-
-  measure = place.measure()
-  own = from.conditions.first_where(it => original.facts.has(it.id) and is_same_fact(it, place))
-    else return Fact { measure, value: none }
-  Fact { measure, value: original.facts.get(own.id), limits: original.limits_on(own) }
-}
-
-fn sources(original: Client, from: Rule, to: Rule) -> List<Source> {
-  claim due_copies.are_sources(result, original, from, to)
-
-  from.conditions.filter(own => original.facts.has(own.id)).map(own => source(own, to))
-}
-
-fn source(own: Condition, to: Rule) -> Source {
-  claim due_copies.is_source(result, own, to)
-
-  place = to.conditions.first_where(it => is_same_fact(own, it))
-  Source { fact: own.fact, place: place?.measure() }
 }
 
 // The conditions may have changed since the form was opened, so this keeps what still applies.

@@ -15,21 +15,23 @@ pub spec fn is_copy(copied: Copied, original: Client, from: Rule, to: Rule) -> B
   details = copied.details
   (details.name == original.name and details.story == original.story and details.note == "")
     and details.facts.size == to.conditions.size
-    and (every i, place in to.conditions { is_filled_in(details.facts[i], place, original, from) })
+    and (every i, target in to.conditions {
+      is_filled_in(details.facts[i], target, original, from)
+    })
     and are_sources(copied.sources, original, from, to)
 }
 
 // A value is the original's, in the same unit and with its own limits. A blank has no limits, and
 // had no value that it could take.
-pub spec fn is_filled_in(fact: Fact, place: Condition, original: Client, from: Rule) -> Bool {
-  fact.measure.condition_id == place.id and fact.measure.unit == place.unit and match fact.value {
+pub spec fn is_filled_in(fact: Fact, target: Condition, original: Client, from: Rule) -> Bool {
+  fact.measure.condition_id == target.id and fact.measure.unit == target.unit and match fact.value {
     some(value) => any own in from.conditions {
-      are_alike(own, place)
+      are_alike(own, target)
         and original.facts.get(own.id) == value
         and fact.limits == (original.limits.get(own.id) else Limits {})
     }
     none => fact.limits == Limits {} and every own in from.conditions {
-      not (are_alike(own, place) and original.facts.has(own.id))
+      not (are_alike(own, target) and original.facts.has(own.id))
     }
   }
 }
@@ -46,16 +48,16 @@ pub spec fn are_sources(sources: [Source], original: Client, from: Rule, to: Rul
     }
 }
 
-// Its place is a fact of the same name and unit, and it has none only if there's no such fact.
+// It's carried to a fact of the same name and unit, and to none only if there's no such fact.
 pub spec fn is_source(source: Source, own: Condition, to: Rule) -> Bool {
-  source.fact == own.fact and match source.place {
-    some(measure) => any place in to.conditions {
-      are_alike(own, place) and measure.condition_id == place.id and measure.unit == place.unit
+  source.fact == own.fact and match source.carried_to {
+    some(measure) => any target in to.conditions {
+      are_alike(own, target) and measure.condition_id == target.id and measure.unit == target.unit
     }
-    none => every place in to.conditions { not are_alike(own, place) }
+    none => every target in to.conditions { not are_alike(own, target) }
   }
 }
 
-spec fn are_alike(own: Condition, place: Condition) -> Bool {
-  unicode.name_key(own.fact) == unicode.name_key(place.fact) and own.unit == place.unit
+spec fn are_alike(own: Condition, target: Condition) -> Bool {
+  unicode.name_key(own.fact) == unicode.name_key(target.fact) and own.unit == target.unit
 }

@@ -4,7 +4,7 @@ import server/backend { Staff, Tx }
 import ../share/eligibility { Condition, Rule }
 import ./access
 import ./account
-import ./clients { digest, fact_key }
+import ./clients { digest }
 import ./due_edits
 import ./rules
 import ./samples
@@ -186,7 +186,7 @@ fn check_distinct(conditions: [Condition]) {
 
   var ids = Set<Int>(), facts = Set<Text>()
   for i, condition in conditions {
-    if not ids.add(condition.id) or not facts.add(fact_key(condition)) {
+    if not ids.add(condition.id) or not facts.add(condition.fact_key()) {
       fail calls.invalid(
         "Another condition is already about this fact.",
         field: "definition.rule.conditions[{i}].fact",

@@ -54,7 +54,7 @@ view CopyClient(
     return
   }
   if @copied is some(copied) {
-    left_behind = copied.sources.filter(it => it.place is none).map(it => it.fact)
+    left_behind = copied.sources.filter(it => it.carried_to is none).map(it => it.fact)
     if not left_behind.is_empty() { <NotCarriedOver facts={left_behind}/> }
   } else {
     <p class="alert warning long-form">"The original has been removed, so nothing was copied."</p>
@@ -72,7 +72,9 @@ view CopyClient(
 fn drop_unplaced(edit copied: Copied, rule: Rule) {
   copied.details.facts.retain(fact => rule.asks_for(fact.measure))
   for edit source in copied.sources {
-    if source.place is some(measure) and not rule.asks_for(measure) { source.place = none }
+    if source.carried_to is some(measure) and not rule.asks_for(measure) {
+      source.carried_to = none
+    }
   }
 }
 

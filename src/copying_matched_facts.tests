@@ -50,7 +50,7 @@ test "a copy agrees with a plain model" (drawn_from: DrawnFacts, drawn_to: Drawn
   (from, to) = (distinct(drawn_from), distinct(drawn_to))
   var original = Client { name: "Fay", story: "A story.", note: "A note.", facts: Map() }
 
-  // The model starts blank, and takes each value of the original to its place if it has one.
+  // The model starts blank, and takes each value of the original to the fact that matches, if any.
   var facts = rule(to).conditions.map(it => Fact { measure: it.measure(), value: none })
   var sources = List<Source>()
   for i, it in from {
@@ -58,12 +58,12 @@ test "a copy agrees with a plain model" (drawn_from: DrawnFacts, drawn_to: Drawn
     limits = plain_model.limits_around([it.limit], [value])[0]
     original.facts[rule(from).conditions[i].id] = value
     original.limits[rule(from).conditions[i].id] = limits
-    place = to.find_where(other => other.spelling.meaning == it.spelling.meaning)
-    if place is some(at) and to[at].is_in_months == it.is_in_months {
+    named_at = to.find_where(other => other.spelling.meaning == it.spelling.meaning)
+    if named_at is some(at) and to[at].is_in_months == it.is_in_months {
       facts[at] = Fact { ..facts[at], value, limits }
-      sources.push(Source { fact: it.spelling.words, place: facts[at].measure })
+      sources.push(Source { fact: it.spelling.words, carried_to: facts[at].measure })
     } else {
-      sources.push(Source { fact: it.spelling.words, place: none })
+      sources.push(Source { fact: it.spelling.words, carried_to: none })
     }
   }
 
@@ -81,7 +81,7 @@ test "a value whose condition has been removed isn't carried over, or named" wit
     var details = Details { ..dana(), note: "" }
     details.facts[0] = Fact { measure: details.facts[0].measure, value: none }
     kept = presence_test().rule.conditions[1..]
-    sources = kept.map(it => Source { fact: it.fact, place: it.measure() })
+    sources = kept.map(it => Source { fact: it.fact, carried_to: it.measure() })
     expect sue.send(Server.clients.copied(from.id, from.id_of("Dana"), to.id))
       == Copied { details, sources }
   })

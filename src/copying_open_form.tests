@@ -3,8 +3,8 @@ import calls { Seen }
 import test_tabs { BrowserTab, css }
 import server/scenarios { wait }
 import ../share/limits { Limits }
-import ./clients { Details }
-import ./copying { copy_dana, not_carried_over, three_tests, words_in }
+import ./clients
+import ./copying_helpers { copy_dana, not_carried_over, three_tests, words_in }
 import ./examples { dana, presence_client }
 import ./main { play }
 import ./saved_test { SavedTest }

@@ -3,7 +3,7 @@ import test_tabs
 import server/scenarios { wait }
 import ../share/eligibility { Condition, max_conditions, Rule }
 import ../share/limits { Limits }
-import ./copying { copy_dana, not_carried_over, three_tests }
+import ./copying_helpers { copy_dana, not_carried_over, three_tests }
 import ./main { play }
 import ./tab_steps { facts_in }
 

@@ -4,7 +4,7 @@ import test_server
 import test_tabs { BrowserTab }
 import server/scenarios { becomes_true, wait }
 import ./clients { Details }
-import ./copying { copy_dana, three_tests }
+import ./copying_helpers { copy_dana, three_tests }
 import ./main { play }
 import ./saved_test { SavedTest }
 import ./tab_steps { facts_in, leave_and_return }

@@ -46,7 +46,7 @@ pub fn words_in(form: BrowserTab) -> List<Text> {
 }
 
 pub fn not_carried_over(form: BrowserTab) -> List<Text> {
-  facts = form.texts(css(".left-behind li"))
+  facts = form.texts(css(".not-carried-over li"))
   expect form.is_visible("Not carried over") == not facts.is_empty()
   facts
 }

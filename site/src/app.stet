@@ -5,8 +5,10 @@ import site
 import ./layout { Layout }
 import ./account_screen
 import ./case_screen
-import ./client_editor
+import ./copy_client_screen
+import ./edit_client_screen
 import ./junior_screen
+import ./new_client_screen
 import ./people_screen
 import ./practice_screen
 import ./reset_screens

@@ -1,0 +1,1 @@
+.not-carried-over { overflow-wrap: anywhere }

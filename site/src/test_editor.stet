@@ -3,12 +3,11 @@
 import drafts
 import editing { Draft }
 import icons { Icon }
-import json { Json }
 import router
-import storage
 import ../../share/eligibility { Comparison, Condition, max_conditions, Needs, Rule, Unit }
 import ../../share/wording
 import ../../src/tests { Definition }
+import ./erasure_warnings { NewUnitWarning, removals, RemovalWarnings }
 import ./layout { Field, Shell }
 
 view NewTest() at "/new-test" in Shell {
@@ -27,7 +26,8 @@ view NewTest() at "/new-test" in Shell {
     }
   >
     <drafts.Autosave name="test"/>
-    <DefinitionFields definition={edit @draft} saved={[]}/>
+    <TextFields definition={edit @draft}/>
+    <RuleFields rule={edit @draft.rule} saved={[]}/>
     <footer>
       <button class="primary">"Save as a draft"</button>
       <button
@@ -43,16 +43,11 @@ view NewTest() at "/new-test" in Shell {
   </form>
 }
 
-// The conditions that she has pressed Remove on. A draft can't say which those are, since one that
-// has been brought back also lacks any condition that was added elsewhere meanwhile.
-data Removed { ids: List<Int> = [] }
-
-Removed is Json
-
 view EditTest(id: Text) at "/tests/{id}/edit" in Shell {
   live test = await Server.tests.get(id)
   var draft = Draft.of(@test.definition)
-  live removed = storage.slot("removed from {id}", Removed {}, area: :unsent, shows_notice: false)
+  live saved = @test.definition.rule.conditions
+  live removed = removals(id)
 
   <title>"Edit {@test.definition.title}"</title>
   <h1>"Edit the test"</h1>
@@ -69,17 +64,9 @@ view EditTest(id: Text) at "/tests/{id}/edit" in Shell {
     }
   >
     <drafts.Autosave name="test"/>
-    <DefinitionFields
-      definition={edit @draft}
-      saved={@test.definition.rule.conditions}
-      on.remove={@removed.change(it => it.ids.push(value))}
-    />
-    for was in @test.definition.rule.conditions if @removed.value.ids.has(was.id) {
-      if @draft.rule.conditions.any(row => row.id.value() == was.id) { continue }
-      <p class="alert warning removed" role="alert">
-        "You've removed “{was.fact}”, so saving erases every client's value and limits for it."
-      </p>
-    }
+    <TextFields definition={edit @draft}/>
+    <RuleFields rule={edit @draft.rule} saved={@saved} on.remove={@removed.add(value)}/>
+    <RemovalWarnings saved={@saved} rows={@draft.rule.conditions} removed={@removed}/>
     <footer>
       <button class="primary">"Save"</button>
       <button
@@ -95,8 +82,7 @@ view EditTest(id: Text) at "/tests/{id}/edit" in Shell {
   </form>
 }
 
-// `saved` has the test's conditions as the server has them. `on.remove` is given a condition's id.
-view DefinitionFields(edit definition: Draft<Definition>, saved: [Condition], on.remove: Int) {
+view TextFields(edit definition: Draft<Definition>) {
   <Field label="Title" value={edit @definition.title} required/>
   <div>
     <label>
@@ -104,9 +90,9 @@ view DefinitionFields(edit definition: Draft<Definition>, saved: [Condition], on
       <textarea value={edit @definition.background} placeholder="What is this test for?"></textarea>
     </label>
   </div>
-  <RuleFields rule={edit @definition.rule} saved={saved} on.remove={on.remove(value)}/>
 }
 
+// `saved` has the test's conditions as the server has them. `on.remove` is given a condition's id.
 view RuleFields(edit rule: Draft<Rule>, saved: [Condition], on.remove: Int) {
   <fieldset class="choices">
     <legend>"A client qualifies if"</legend>
@@ -120,13 +106,26 @@ view RuleFields(edit rule: Draft<Rule>, saved: [Condition], on.remove: Int) {
     </label>
   </fieldset>
   for i, row in @rule.conditions {
-    <ConditionFields
-      condition={edit @rule.conditions[i]}
-      saved={saved.first_where(it => it.id == row.id.value())}
-      number={i + 1}
-      is_only={@rule.conditions.size == 1}
-      on.remove={if @rule.conditions.remove(i).id.value() is some(id) { on.remove(id) }}
-    />
+    number = i + 1
+    <div class="card condition" role="group" aria-label="Condition {number}">
+      <ConditionFields condition={edit @rule.conditions[i]} number={number}/>
+      <NewUnitWarning saved={saved} row={row}/>
+      <footer>
+        <small class="muted boundary">
+          if row.value() is some(whole) { {wording.boundary(whole)} }
+        </small>
+        if @rule.conditions.size > 1 {
+          <button
+            type="button"
+            class="ghost small"
+            aria-label="Remove condition {number}"
+            on.click={if @rule.conditions.remove(i).id.value() is some(id) { on.remove(id) }}
+          >
+            "Remove"
+          </button>
+        }
+      </footer>
+    </div>
   }
   if @rule.conditions.size < max_conditions {
     <div>
@@ -139,62 +138,33 @@ view RuleFields(edit rule: Draft<Rule>, saved: [Condition], on.remove: Int) {
   }
 }
 
-view ConditionFields(
-  edit condition: Draft<Condition>,
-  saved: Condition?,
-  number: Int,
-  is_only: Bool,
-  on.remove,
-) {
-  <div class="card condition" role="group" aria-label="Condition {number}">
-    <Field
-      label="Fact"
-      aria-label="Fact {number}"
-      value={edit @condition.fact}
-      placeholder="Full days abroad"
-      required
-    />
-    <label>
-      "Must be"
-      <select aria-label="Comparison {number}" value={edit @condition.comparison}>
-        for comparison in Comparison.all {
-          <option value={comparison}>{wording.comparison(comparison)}</option>
-        }
-      </select>
-    </label>
-    <Field
-      label="Threshold"
-      aria-label="Threshold {number}"
-      inputmode="numeric"
-      value={edit @condition.threshold}
-      required
-    />
-    <label>
-      "Unit"
-      <select aria-label="Unit {number}" value={edit @condition.unit}>
-        for unit in Unit.all { <option value={unit}>{unit.name}</option> }
-      </select>
-    </label>
-    if saved is some(was) and @condition.unit.value() != was.unit {
-      <p class="alert warning" role="alert">
-        "The unit has changed, so saving clears every client's value for “{was.fact}”. "
-        "Juniors won't see a client until you've filled in “{@condition.fact.value() else was.fact}” for them."
-      </p>
-    }
-    <footer>
-      <small class="muted boundary">
-        if @condition.value() is some(whole) { {wording.boundary(whole)} }
-      </small>
-      if not is_only {
-        <button
-          type="button"
-          class="ghost small"
-          aria-label="Remove condition {number}"
-          on.click={on.remove()}
-        >
-          "Remove"
-        </button>
+view ConditionFields(edit condition: Draft<Condition>, number: Int) {
+  <Field
+    label="Fact"
+    aria-label="Fact {number}"
+    value={edit @condition.fact}
+    placeholder="Full days abroad"
+    required
+  />
+  <label>
+    "Must be"
+    <select aria-label="Comparison {number}" value={edit @condition.comparison}>
+      for comparison in Comparison.all {
+        <option value={comparison}>{wording.comparison(comparison)}</option>
       }
-    </footer>
-  </div>
+    </select>
+  </label>
+  <Field
+    label="Threshold"
+    aria-label="Threshold {number}"
+    inputmode="numeric"
+    value={edit @condition.threshold}
+    required
+  />
+  <label>
+    "Unit"
+    <select aria-label="Unit {number}" value={edit @condition.unit}>
+      for unit in Unit.all { <option value={unit}>{unit.name}</option> }
+    </select>
+  </label>
 }

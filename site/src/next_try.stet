@@ -2,11 +2,11 @@
 import drafts
 import editing { Draft }
 import notices
-import router
 import widgets/tabs
 import ../../share/eligibility { Amount, Rule }
 import ../../share/marks { MarkedAttempt }
 import ../../src/practice
+import ./lost_try { LostTryNotice, try_loss }
 import ./reversal_fields { ReversalFields }
 import ./ruling_fields { RulingFields }
 
@@ -40,6 +40,7 @@ pub view NextTry(test_id: Str, client_id: Str, rule: Rule, attempt: MarkedAttemp
   var draft =
     Draft<UnsentTry>.blank().preset((edit new) => new.set(fresh_try(attempt, @last_approach)))
   live approach = @draft.approach.value() else @last_approach
+  live loss = try_loss("/practice/{test_id}/{client_id}", @number)
 
   fn send(unsent: UnsentTry) {
     match unsent.approach {
@@ -56,7 +57,7 @@ pub view NextTry(test_id: Str, client_id: Str, rule: Rule, attempt: MarkedAttemp
     }
   }
 
-  <LostTryNotice address="/practice/{test_id}/{client_id}" number={@number}/>
+  if @loss.is_lost { <LostTryNotice/> }
   <tabs.Tabs
     id="approach"
     aria-label="Your next try"
@@ -84,34 +85,4 @@ pub view NextTry(test_id: Str, client_id: Str, rule: Rule, attempt: MarkedAttemp
       }
     </form>
   </tabs.Panel>
-}
-
-// A device that's full can't store a try, and may still have an earlier state of it. The address
-// says so meanwhile, since that lasts through a reload, and none of the try is then brought back.
-view LostTryNotice(address: Href, number: Int) {
-  live kept = drafts.all.filter(it => it.path == address)
-  live is_stored = @kept.all(it => it.is_stored)
-  live is_marked = router.query("unstored") is not none
-  var lost_number = if @is_marked and @is_stored { some(number) } else { none }
-
-  task drop_earlier_state {
-    if @lost_number is none { return }
-    for earlier in @kept { drafts.discard(earlier) }
-  }
-
-  task mark_the_address {
-    restart on @is_stored
-
-    if not @is_stored {
-      router.replace("{address}?unstored")
-    } else if @is_marked {
-      router.replace(address)
-    }
-  }
-
-  if @lost_number == number {
-    <p class="alert warning" role="alert">
-      "This device couldn't keep your unsent try, so none of it has come back."
-    </p>
-  }
 }

@@ -5,10 +5,8 @@ import site
 import ./layout { Layout }
 import ./account_screen
 import ./case_screen
-import ./copy_client_screen
-import ./edit_client_screen
+import ./client_editor
 import ./junior_screen
-import ./new_client_screen
 import ./people_screen
 import ./practice_screen
 import ./reset_screens

@@ -2,6 +2,7 @@
 .fixed { margin-top: 2.1rem; white-space: nowrap }
 .stuck { display: grid; gap: .375rem; overflow-wrap: anywhere }
 .stuck:empty { position: absolute }
+.not-carried-over { overflow-wrap: anywhere }
 
 @media (width < 44rem) {
   .fact-fields { grid-template-columns: repeat(2, minmax(0, 1fr)) }

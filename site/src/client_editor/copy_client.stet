@@ -1,10 +1,5 @@
 // Where "Copy to…" leads: a new client's form, filled in from a client of another test.
-import ../../share/eligibility { Rule }
-import ../../src/clients { Copied, Source }
-import ../../src/tests
-import ./changed_conditions { trim_copied }
-import ./layout { Shell }
-import ./new_client_screen { NewClientForm }
+part of client_editor
 
 // This reads the address and asks the server. CopyForm does the rest.
 view CopyClient(

@@ -1,14 +1,7 @@
 // The fields of a client's form, whether they're new, copied or saved.
-import editing { Draft }
-import router
-import ../../share/eligibility { Condition, Rule }
-import ../../share/limits { can_reverse }
-import ../../share/wording
-import ../../src/clients { Details, Fact }
-import ./layout { Field }
-import ./worked_answer { StuckFacts }
+part of client_editor
 
-pub view ClientFields(edit client: Draft<Details>, rule: Rule, test_id: Str) {
+view ClientFields(edit client: Draft<Details>, rule: Rule, test_id: Str) {
   // These go by measure, since the test's conditions may change while the form is open.
   live drafts = rule.conditions.filter_map(condition => {
     @client.facts.first_where(it => it.measure.value() == condition.measure())

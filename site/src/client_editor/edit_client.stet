@@ -1,11 +1,5 @@
 // Where a senior edits a client who has been saved.
-import editing { Draft }
-import router
-import ../../src/clients
-import ../../src/tests
-import ./changed_conditions { trim_saved_client }
-import ./client_fields { ClientFields }
-import ./layout { Shell }
+part of client_editor
 
 view EditClient(test_id: Text, id: Text) at "/tests/{test_id}/clients/{id}" in Shell {
   live test = await Server.tests.get(test_id)

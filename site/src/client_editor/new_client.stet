@@ -1,12 +1,5 @@
 // Where a senior adds a fictional client to a test.
-import editing { Draft }
-import router
-import ../../share/eligibility { Rule }
-import ../../src/clients { Details }
-import ../../src/tests
-import ./changed_conditions { fit_new_client }
-import ./client_fields { ClientFields }
-import ./layout { Shell }
+part of client_editor
 
 view NewClient(test_id: Text) at "/tests/{test_id}/new-client" in Shell {
   live test = await Server.tests.get(test_id)
@@ -17,7 +10,7 @@ view NewClient(test_id: Text) at "/tests/{test_id}/new-client" in Shell {
 }
 
 // Only a copy has a `start` and a `copy_key`.
-pub view NewClientForm(test_id: Str, rule: Rule, start: Details? = none, copy_key: Int? = none) {
+view NewClientForm(test_id: Str, rule: Rule, start: Details? = none, copy_key: Int? = none) {
   var draft = Draft<Details>.blank().preset((edit new) => {
     if start is some(details) { new.set(details) }
     fit_new_client(edit new, rule)

@@ -1,1 +1,0 @@
-.not-carried-over { overflow-wrap: anywhere }

@@ -28,7 +28,7 @@ import ./state { database }
 // An account is only made by an invitation, or for the admin whom the settings name. The claims
 // after the first two rule out Stet's other ways to make one.
 claim never uses password_reset.invite except [people.Invitation.save]
-claim never uses members.add_admin_from_env_with except [people.add_first_admin]
+claim never uses members.add_admin_from_env_with except [people.add_admin_from_settings]
 claim never uses backend.sign_up
 claim never uses backend.sign_up_with_code
 claim never uses members.add_account
@@ -61,7 +61,7 @@ fn main() {
   with saved_state.Store = database.open(state.store_options) {
     // After a deploy, a returning visitor then downloads only what has changed in the scripts.
     earlier_pages.remember(edit page, database.upload_folder().path)
-    people.add_first_admin()
+    people.add_admin_from_settings()
 
     // Up to four cores serve requests. They share what's provided above, and each has its own
     // copy of anything that's created inside this call (stet doc SERVICE.cores).

@@ -144,3 +144,20 @@ test "two seniors copy one client at once, and a lost reply saves no second copy
     expect presence.clients() == [dana()]
   })
 }
+
+test "a form goes on holding the original while its copy is saved, in case that's removed" {
+  play(() => {
+    (presence, next_year, _) = three_tests()
+    tab = copy_dana(presence, to: next_year)
+    other = presence.author.open_tab(tab.address())
+    tab.click("Save the client")
+    change_the_original(presence, :edited)
+    wait(5s)
+    expect not other.is_visible("Save the client")
+    tab.click("Remove Dana")
+    tab.click("Remove")
+    wait(5s)
+    expect other.value("Name") == "Dana"
+    expect next_years_facts(other) == ["10 [..31]", "90000 [..130000]", "340 [fixed]"]
+  })
+}
